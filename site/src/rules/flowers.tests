@@ -1,0 +1,22 @@
+import ./catalog { original_flower }
+
+expect Color.blush.is_like(:pink) and Color.pink.is_like(:blush) and Color.red.is_like(:red)
+expect not Color.blush.is_like(:blue) and not Color.white.is_like(:red)
+
+test "zinnias go four across a three-foot bed, nine inches apart" {
+  zinnia = original_flower("zinnia")
+  expect zinnia.plants_in(3, 36) == 16
+  expect zinnia.feet_for(16, 36) == 3
+  expect zinnia.feet_for(17, 36) == 4
+}
+
+test "a length holds its plants, and a foot less wouldn't" (
+  spacing: Spacing,
+  plants: u16,
+  width: u8,
+) {
+  flower = Flower { ..original_flower("zinnia"), spacing }
+  feet = flower.feet_for(plants, width)
+  expect flower.plants_in(feet, width) >= plants
+  expect feet == 0 or flower.plants_in(feet - 1, width) < plants
+}
