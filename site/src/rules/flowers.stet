@@ -96,6 +96,11 @@ pub data Flower {
 pub Flower is Json
 pub Flower is fields.Fields
 
+// With no cooler, stems can be cut this many days before they're needed.
+pub const days_in_a_bucket = 2
+
+pub fn Flower.gains_from_cooler(self) -> Bool { @days_in_cooler > days_in_a_bucket }
+
 fn Flower.rows_across(self, bed_width: Int) -> Int { max(1, bed_width / @spacing) }
 
 // How many plants go in a length of bed. A bed's width is in inches, as spacings are.
