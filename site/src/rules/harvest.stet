@@ -1,0 +1,114 @@
+// When a crop is in bloom in each kind of season, and how many stems that gives for the wedding.
+import ./days { Day, Span }
+
+pub table Season | label: Str | direction: Int {
+  early          | "Early"    | -1
+  ordinary       | "Ordinary" | 0
+  late           | "Late"     | 1
+}
+
+// A season moves the whole calendar, blooms and frosts alike, by this many days.
+pub fn Season.shift(self, swing: Int) -> Int { @direction * swing }
+
+pub type Count = Int where it >= 0
+pub type Positive = Int where it >= 1
+pub type LossPercent = Int where 0 <= it < 100
+
+// `openings` has the day that each sowing first flowers, and `frost` is the day that they're all
+// killed. Those are for an ordinary season. Stems for the wedding are cut on the `cutting` days.
+pub data Bloom { openings: List<Day>, days: Positive, frost: Day, swing: Int, cutting: Span }
+
+// The days that a sowing would flower if there were no frost.
+pub fn Bloom.full_band(self, opening: Day, shift: Int) -> Span {
+  Span { from: opening + shift, until: opening + shift + @days }
+}
+
+pub fn Bloom.band(self, opening: Day, shift: Int) -> Span {
+  claim every day: Day {
+    result.has(day) == (opening + shift <= day < opening + shift + @days and day < @frost + shift)
+  }
+
+  Span { from: opening + shift, until: min(opening + @days, @frost) + shift }
+}
+
+// Adds up, over the sowings, the cutting days on which each is in flower.
+pub fn Bloom.days_cut(self, shift: Int) -> Int {
+  claim result >= 0
+
+  @openings.sum(opening => @band(opening, shift).shared_with(@cutting).length())
+}
+
+pub fn Bloom.days_cut_in(self, season: Season) -> Int { @days_cut(season.shift(@swing)) }
+
+// The seasons in which there's nothing to cut for the wedding.
+pub fn Bloom.gaps(self) -> List<Season> { Season.all.filter(season => @days_cut_in(season) == 0) }
+
+// Of all the years from early to late, this is the shift of the one with the least to cut. It may
+// lie between the three seasons, if those each happen to catch two sowings at once.
+pub fn Bloom.leanest_shift(self) -> Int {
+  var leanest = 0
+  for shift in -@swing..=@swing {
+    if @days_cut(shift) < @days_cut(leanest) { leanest = shift }
+  }
+
+  leanest
+}
+
+// Each sowing has `plants` plants, whose stems are spread evenly over its days in bloom.
+pub data Harvest {
+  bloom: Bloom,
+  plants: Count,
+  stems_per_hundred_plants: Count,
+  loss_percent: LossPercent,
+}
+
+// The stems that are fit for the wedding, rounded down, in a year that runs `shift` days late.
+pub fn Harvest.stems_at(self, shift: Int) -> Int {
+  cut = @plants * @stems_per_hundred_plants * @bloom.days_cut(shift)
+  cut * (100 - @loss_percent) / (100 * 100 * @bloom.days)
+}
+
+pub fn Harvest.stems_in(self, season: Season) -> Int { @stems_at(season.shift(@bloom.swing)) }
+
+// Whether this many stems are left after losses, with no rounding. It's written apart from the code
+// above on purpose, so that a slip there can't change it too.
+spec fn has_stems(harvest: Harvest, shift: Int, stems: Int) -> Bool {
+  bloom = harvest.bloom
+  days_cut = bloom.openings.sum(opening => {
+    first = max(opening + shift, bloom.cutting.from)
+    end = min(min(opening + bloom.days + shift, bloom.frost + shift), bloom.cutting.until)
+    max(0, end - first)
+  })
+
+  stems * 100 * 100 * bloom.days
+    <= harvest.plants * harvest.stems_per_hundred_plants * days_cut * (100 - harvest.loss_percent)
+}
+
+pub spec fn has_in_all_seasons(harvest: Harvest, stems: Int) -> Bool {
+  swing = harvest.bloom.swing
+  has_stems(harvest, -swing, stems)
+    and has_stems(harvest, 0, stems)
+    and has_stems(harvest, swing, stems)
+}
+
+// The most stems that she can count on, whichever of the three seasons comes.
+pub fn Harvest.sure_stems(self) -> Int {
+  claim result >= 0
+  claim every stems: Int { has_in_all_seasons(self, stems) == (stems <= result) }
+
+  min(@stems_in(:early), min(@stems_in(:ordinary), @stems_in(:late)))
+}
+
+// How many plants each sowing needs for `wanted` stems. It's 0 if no number of plants would do.
+pub fn Harvest.plants_for(self, wanted: Int) -> Int {
+  if not @bloom.gaps().is_empty() or @stems_per_hundred_plants == 0 { return 0 }
+
+  // The years between the three seasons are provided for too, unless one has nothing at all.
+  var days_cut = @bloom.days_cut(@bloom.leanest_shift())
+  if days_cut == 0 {
+    days_cut = Season.all.map(season => @bloom.days_cut_in(season)).min() else panic("no seasons")
+  }
+
+  needed = wanted * 100 * 100 * @bloom.days
+  needed.ceil_div(@stems_per_hundred_plants * days_cut * (100 - @loss_percent))
+}
