@@ -64,8 +64,19 @@ pub data Harvest {
 
 // The stems that are fit for the wedding, rounded down, in a year that runs `shift` days late.
 pub fn Harvest.stems_at(self, shift: Int) -> Int {
-  cut = @plants * @stems_per_hundred_plants * @bloom.days_cut(shift)
-  cut * (100 - @loss_percent) / (100 * 100 * @bloom.days)
+  claim result >= 0
+  claim every stems: Int { has_stems(self, shift, stems) == (stems <= result) }
+
+  kept = @plants * @stems_per_hundred_plants * @bloom.days_cut(shift) * (100 - @loss_percent)
+  proof rounds_down(kept, @bloom.days)
+  kept / (100 * 100 * @bloom.days)
+}
+
+proof fn rounds_down(kept: Int, days: Int) {
+  require kept >= 0 and days >= 1
+  claim every stems: Int {
+    (stems * 100 * 100 * days <= kept) == (stems <= kept / (100 * 100 * days))
+  }
 }
 
 pub fn Harvest.stems_in(self, season: Season) -> Int { @stems_at(season.shift(@bloom.swing)) }

@@ -1,0 +1,132 @@
+// The beds, and which crop has each stretch of them.
+import ./days { Day, Span }
+import ./flowers { FlowerId }
+
+pub data Bed { name: Text, feet: Int, free_from: Day, is_tunnel: Bool = false }
+
+// One sowing's need for ground, from the day that it goes out until it can be cleared.
+pub data Tenant { flower: FlowerId, sowing: Int, days: Span, is_in_tunnel: Bool }
+
+// `bed` is a position in the layout's beds, and `start` and `end` are feet from that bed's head.
+pub data Stretch { bed: Size, start: Int, end: Int, tenant: Tenant }
+
+pub fn Stretch.feet(self) -> Int { @end - @start }
+
+spec fn holds(stretch: Stretch, bed: Int, foot: Int, day: Day) -> Bool {
+  days = stretch.tenant.days
+  stretch.bed == bed and stretch.start <= foot < stretch.end and days.from <= day < days.until
+}
+
+spec fn are_apart(a: Stretch, b: Stretch) -> Bool {
+  a.bed != b.bed
+    or a.end <= b.start
+    or b.end <= a.start
+    or a.tenant.days.until <= b.tenant.days.from
+    or b.tenant.days.until <= a.tenant.days.from
+}
+
+spec fn fits(stretch: Stretch, bed: Bed) -> Bool {
+  0 <= stretch.start < stretch.end <= bed.feet
+    and bed.free_from <= stretch.tenant.days.from
+    and bed.is_tunnel == stretch.tenant.is_in_tunnel
+}
+
+pub type Layout { pub readonly beds: List<Bed>, pub readonly stretches: List<Stretch> }
+  claim every later in 0..@stretches.size {
+    every earlier in 0..later { are_apart(@stretches[earlier], @stretches[later]) }
+  }
+  // Nothing runs off the end of its bed, or goes in before the bed's last crop is out.
+  claim every stretch in @stretches {
+    stretch.bed < @beds.size and fits(stretch, @beds[stretch.bed])
+  }
+
+pub proof fn no_foot_holds_two_crops(
+  layout: Layout,
+  first: Size,
+  second: Size,
+  bed: Int,
+  foot: Int,
+  day: Day,
+) {
+  require first < second < layout.stretches.size
+  claim not (holds(layout.stretches[first], bed, foot, day)
+    and holds(layout.stretches[second], bed, foot, day))
+}
+
+pub fn Layout.new(take beds: List<Bed>) -> Layout { Layout { beds, stretches: [] } }
+
+// The first foot of a bed past everything that's in it on any of these days.
+fn Layout.first_free_foot(self, bed: Size, days: Span) -> Int {
+  claim result >= 0
+  claim every stretch in @stretches {
+    if is_in_the_way(stretch, bed, days) { stretch.end <= result }
+  }
+
+  var foot = 0
+  for stretch in @stretches {
+    if is_in_the_way(stretch, bed, days) { foot = max(foot, stretch.end) }
+  }
+
+  foot
+}
+
+fn is_in_the_way(stretch: Stretch, bed: Size, days: Span) -> Bool {
+  stretch.bed == bed
+    and stretch.tenant.days.from < days.until
+    and days.from < stretch.tenant.days.until
+}
+
+// Gives a sowing up to `feet`, running on from one bed into the next, and returns how many it got.
+pub fn Layout.place(edit self, tenant: Tenant, feet: Int) -> Int {
+  require feet >= 0
+  claim 0 <= result <= feet
+  claim @feet_of(tenant) == old @feet_of(tenant) + result
+
+  var placed = 0
+  for at in 0..@beds.size {
+    invariant @feet_of(tenant) == old @feet_of(tenant) + placed
+
+    if @beds[at].is_tunnel != tenant.is_in_tunnel or tenant.days.from < @beds[at].free_from {
+      continue
+    }
+
+    start = @first_free_foot(at, tenant.days)
+    end = min(@beds[at].feet, start + feet - placed)
+    if start >= end { continue }
+    @stretches.push(Stretch { bed: at, start, end, tenant })
+    placed += end - start
+  }
+
+  placed
+}
+
+pub spec fn Layout.feet_of(self, tenant: Tenant) -> Int {
+  @stretches.sum(stretch => if stretch.tenant == tenant { stretch.end - stretch.start } else { 0 })
+}
+
+// The most feet, up to `wanted`, that each of these sowings could be given.
+pub fn Layout.room_for(self, tenants: [Tenant], wanted: Int) -> Int {
+  if @has_room(tenants, wanted) { return wanted }
+
+  var enough = 0, too_much = wanted
+  while enough + 1 < too_much {
+    middle = (enough + too_much) / 2
+    if @has_room(tenants, middle) { enough = middle } else { too_much = middle }
+  }
+
+  enough
+}
+
+fn Layout.has_room(self, tenants: [Tenant], feet: Int) -> Bool {
+  var trial = copy self
+  for tenant in tenants {
+    if trial.place(tenant, feet) < feet { return false }
+  }
+
+  true
+}
+
+// How far along a bed the wedding's crops reach.
+pub fn Layout.feet_used(self, bed: Size) -> Int {
+  @stretches.filter(stretch => stretch.bed == bed).map(stretch => stretch.end).max() else 0
+}
