@@ -1,0 +1,126 @@
+// Turns the answers that count into the facts that a plan is made from.
+import ./beds { Bed }
+import ./days { Day, Span, Yearly, date_of }
+import ./flowers { Flower }
+import ./harvest { LossPercent }
+import ./notebook { Notebook }
+import ./questions { Picking, Question, Topic, about }
+
+// A bed that's free all year has been since before any date that the interview takes.
+pub const always: Day = 0
+
+pub data Farm {
+  wedding: Day,
+  start: Day,
+  frost_free: Span,
+  swing: Int,
+  loss_percent: LossPercent,
+  beds: List<Bed>,
+  bed_width: Int,
+  cooler_days: Int,
+  tunnel_shelter: Int,
+  tunnel_lead: Int,
+}
+
+// This is none until she has given her dates, her frosts and her beds, which can't be guessed.
+pub fn Farm.of(notebook: Notebook) -> Farm? {
+  if notebook.counted(Question { topic: :beds }) is none { return none }
+
+  Farm {
+    wedding: try day_for(notebook, :wedding_date),
+    start: try day_for(notebook, :start_date),
+    frost_free: try frost_free_days(notebook),
+    swing: notebook.number(Question { topic: :swing }),
+    loss_percent: notebook.number(Question { topic: :losses }),
+    beds: beds_in(notebook),
+    bed_width: notebook.number(Question { topic: :bed_width }),
+    cooler_days: notebook.number(Question { topic: :cooler_days }),
+    tunnel_shelter: notebook.number(Question { topic: :tunnel_shelter }),
+    tunnel_lead: notebook.number(Question { topic: :tunnel_lead }),
+  }
+}
+
+pub fn day_for(notebook: Notebook, topic: Topic) -> Day? {
+  some(:date(date)) = notebook.counted(Question { topic }) else return none
+  date.day_number()
+}
+
+pub fn words_for(notebook: Notebook, topic: Topic) -> Text? {
+  some(:words(words)) = notebook.counted(Question { topic }) else return none
+  words
+}
+
+pub fn frost_free_days(notebook: Notebook) -> Span? {
+  some(:yearly(last)) = notebook.counted(Question { topic: :last_frost }) else return none
+  some(:yearly(first)) = notebook.counted(Question { topic: :first_frost }) else return none
+  summer_nearest(try day_for(notebook, :wedding_date), last, first)
+}
+
+// South of the equator, a summer runs over the new year.
+fn summer_nearest(wedding: Day, last_frost: Yearly, first_frost: Yearly) -> Span {
+  wedding_year: Int = date_of(wedding).year
+  summers = [wedding_year - 1, wedding_year, wedding_year + 1].map(year => {
+    from = last_frost.in_year(year)
+    ending_year = if first_frost.in_year(year) < from { year + 1 } else { year }
+    Span { from, until: first_frost.in_year(ending_year) }
+  })
+
+  summers.min_by(it => ((it.from + it.until) / 2 - wedding).abs()) else panic("there are three")
+}
+
+pub fn beds_in(notebook: Notebook) -> List<Bed> {
+  var found = List<Bed>()
+  if notebook.counted(Question { topic: :beds }) is some(:beds(free_beds)) {
+    for bed in free_beds {
+      free_from: Day = bed.free_from?.day_number() else always
+      found.push(Bed { name: bed.name, feet: bed.feet, free_from })
+    }
+  }
+
+  if notebook.says_yes(Question { topic: :has_tunnel }) {
+    feet = notebook.number(Question { topic: :tunnel_feet })
+    found.push(Bed { name: "Tunnel", feet, free_from: always, is_tunnel: true })
+  }
+
+  found
+}
+
+// Perennials that are already growing, in ground of their own.
+pub data Patch { age: Int, plants: Int }
+
+// How she means to grow one flower.
+pub data Method {
+  sowings: Int = 1,
+  sowing_gap: Int = 0,
+  is_pinched: Bool = false,
+  picking: Picking = :often,
+  patch: Patch? = none,
+  is_in_tunnel: Bool = false,
+  is_in_cooler: Bool = false,
+}
+
+pub fn Method.of(notebook: Notebook, flower: Flower) -> Method {
+  var method = Method {
+    is_pinched: notebook.says_yes(about(flower, :pinches)),
+    is_in_tunnel: notebook.says_yes(about(flower, :in_tunnel)),
+    is_in_cooler: notebook.says_yes(about(flower, :in_cooler)),
+  }
+
+  if notebook.says_yes(about(flower, :staggers)) {
+    method.sowings = notebook.number(about(flower, :sowings))
+    method.sowing_gap = notebook.number(about(flower, :sowing_gap))
+  }
+
+  if notebook.counted(about(flower, :picking)) is some(:picking(picking)) {
+    method.picking = picking
+  }
+
+  if notebook.says_yes(about(flower, :is_established)) {
+    method.patch = Patch {
+      age: notebook.number(about(flower, :plant_age)),
+      plants: notebook.number(about(flower, :plant_count)),
+    }
+  }
+
+  method
+}
