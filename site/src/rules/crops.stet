@@ -1,0 +1,109 @@
+// A crop is one flower, sized for the stems that are wanted and the ground that's left.
+import ./beds { Layout, Tenant }
+import ./days { Day, Span }
+import ./farm { Farm, Method, always }
+import ./flowers { Flower }
+import ./growing { Sowing, schedule, stems_per_hundred_plants }
+import ./harvest { Harvest, has_in_all_seasons }
+
+// `feet` is the length of bed that each sowing has.
+pub data Crop {
+  flower: Flower,
+  method: Method,
+  wanted: Int,
+  harvest: Harvest,
+  sowings: List<Sowing>,
+  feet: Int,
+  is_behind: Bool,
+}
+
+pub fn Crop.promised(self) -> Int {
+  claim has_in_all_seasons(@harvest, result)
+  claim result <= @wanted
+  claim result == @wanted or not has_in_all_seasons(@harvest, result + 1)
+
+  min(@wanted, @harvest.sure_stems())
+}
+
+pub fn Crop.shortfall(self) -> Int { @wanted - @promised() }
+
+pub fn Crop.total_feet(self) -> Int { @feet * @sowings.size }
+
+// The seeds, tubers, corms or plants for one sowing, allowing for those that don't come up.
+pub fn Crop.stock_per_sowing(self) -> Int { (@harvest.plants * 100).ceil_div(@flower.germination) }
+
+// Works out a crop, and gives it its ground.
+pub fn grow(edit layout: Layout, farm: Farm, flower: Flower, method: Method, wanted: Int) -> Crop {
+  // Waiting for a bed to come free gives more room but a later bloom, so each such day is tried.
+  var best = size_crop(layout, farm, flower, method, wanted, always)
+  for day in layout.beds.map(bed => bed.free_from).filter(day => day != always).sorted() {
+    if best.shortfall() == 0 { break }
+    later = size_crop(layout, farm, flower, method, wanted, day)
+    if later.promised() > best.promised() { best = later }
+  }
+
+  for tenant in best.tenants() {
+    if layout.place(tenant, best.feet) != best.feet { panic("a sowing didn't get its ground") }
+  }
+
+  best
+}
+
+fn size_crop(
+  layout: Layout,
+  farm: Farm,
+  flower: Flower,
+  method: Method,
+  wanted: Int,
+  bed_free_from: Day,
+) -> Crop {
+  timing = schedule(farm, flower, method, bed_free_from)
+  harvest = Harvest {
+    bloom: timing.bloom,
+    plants: method.patch?.plants else 0,
+    stems_per_hundred_plants: stems_per_hundred_plants(flower, method, timing),
+    loss_percent: farm.loss_percent,
+  }
+
+  var crop = Crop {
+    flower,
+    method,
+    wanted,
+    harvest,
+    sowings: timing.sowings,
+    feet: 0,
+    is_behind: timing.is_behind,
+  }
+
+  if method.patch is none { crop.fit_into(layout, farm.bed_width) }
+  crop
+}
+
+fn Crop.fit_into(edit self, layout: Layout, bed_width: Int) {
+  needed = @harvest.plants_for(@wanted)
+  room = layout.room_for(@tenants(), @flower.feet_for(needed, bed_width))
+  @harvest.plants = min(needed, @flower.plants_in(room, bed_width))
+
+  // A crop that can't be promised isn't worth any seed or ground.
+  if @promised() == 0 {
+    @harvest.plants = 0
+    @sowings.clear()
+  }
+
+  @feet = @flower.feet_for(@harvest.plants, bed_width)
+}
+
+// Each sowing keeps its ground until it would finish in a late season.
+fn Crop.tenants(self) -> List<Tenant> {
+  bloom = @harvest.bloom
+  List.filled_by(@sowings.size, sowing => {
+    from = @sowings[sowing].planted_out
+    until = max(from + 1, bloom.band(bloom.openings[sowing], bloom.swing).until)
+    Tenant {
+      flower: @flower.id,
+      sowing,
+      days: Span { from, until },
+      is_in_tunnel: @method.is_in_tunnel,
+    }
+  })
+}

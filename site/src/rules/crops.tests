@@ -1,0 +1,48 @@
+import ./beds { Bed }
+import ./catalog { original_flower }
+import ./days { day_of, short }
+import ./farm { Patch }
+import ./sample
+
+const larkfield = Farm.of(sample.wedding(2027)) else panic("the sample has a farm")
+const twice = Method { sowings: 2, sowing_gap: 10 }
+
+fn one_bed(feet: Int, free_from: Day = always) -> Layout {
+  Layout([Bed { name: "Bed", feet, free_from }])
+}
+
+// Two of a sunflower's ten days are cut and a fifth is lost, so each plant is worth 0.16 of a stem.
+test "forty sunflowers take 250 plants in each sowing" {
+  var layout = one_bed(100)
+  crop = grow(edit layout, larkfield, original_flower("sunflower"), twice, 40)
+  expect (crop.promised(), crop.harvest.plants, crop.feet, crop.stock_per_sowing())
+    == (40, 250, 21, 278)
+  expect layout.stretches.map(it => it.tenant.days.in_words())
+    == ["Jul 9 to Sep 23", "Jul 19 to Oct 3"]
+}
+
+test "a short bed cuts the promise" {
+  var layout = one_bed(21)
+  crop = grow(edit layout, larkfield, original_flower("sunflower"), twice, 40)
+  expect (crop.feet, crop.harvest.plants, crop.promised()) == (10, 120, 19)
+}
+
+test "nothing is sown for a crop that has a gap" {
+  var layout = one_bed(100)
+  crop = grow(edit layout, larkfield, original_flower("sunflower"), Method {}, 40)
+  expect crop.promised() == 0 and crop.sowings.is_empty() and layout.stretches.is_empty()
+}
+
+test "a crop waits for a bed if it can still bloom in time" {
+  var layout = one_bed(100, free_from: day_of(2027, 7, 10))
+  crop = grow(edit layout, larkfield, original_flower("zinnia"), Method {}, 40)
+  expect crop.promised() == 40 and short(crop.sowings[0].planted_out) == "Jul 10"
+}
+
+// Ten plants give 300 stems over 98 days, so two days give 6.1, and losses leave 4.9.
+test "established perennials take no bed, and give only what they have" {
+  var layout = one_bed(100)
+  patch = Method { patch: Patch { age: 3, plants: 10 } }
+  expect grow(edit layout, larkfield, original_flower("mint"), patch, 40).promised() == 4
+  expect layout.stretches.is_empty()
+}
