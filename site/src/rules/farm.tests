@@ -7,11 +7,11 @@ expect day_for(sample.wedding(2027), :wedding_date) == day_of(2027, 9, 18)
 
 test "the tunnel is a bed only while she has one" {
   with_tunnel = sample.wedding(2027)
-  expect beds_in(with_tunnel).map(bed => bed.feet) == [60, 25, 50, 30]
+  expect beds_in(with_tunnel).map(bed => bed.feet) == [60, 40, 50, 30]
   expect Method.of(with_tunnel, original_flower("lisianthus")).is_in_tunnel
 
   without = with_tunnel.given(Question { topic: :has_tunnel }, :no)
-  expect beds_in(without).map(bed => bed.feet) == [60, 25, 50]
+  expect beds_in(without).map(bed => bed.feet) == [60, 40, 50]
   expect not Method.of(without, original_flower("lisianthus")).is_in_tunnel
 }
 

@@ -46,7 +46,7 @@ fn farm_answers(year: Int) -> List<(Topic, Answer)> {
   third_saturday = mid_september + (6 - date_of(mid_september).weekday()).floor_mod(7)
   beds: List<FreeBed> = [
     FreeBed { name: "Long bed", feet: 60 },
-    FreeBed { name: "Orchard bed", feet: 25 },
+    FreeBed { name: "Orchard bed", feet: 40 },
     FreeBed { name: "Garlic bed", feet: 50, free_from: date_of(day_of(year, 7, 5)) },
   ]
 
