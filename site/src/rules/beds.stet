@@ -82,8 +82,11 @@ pub fn Layout.place(edit self, tenant: Tenant, feet: Int) -> Int {
   claim 0 <= result <= feet
   claim @feet_of(tenant) == old @feet_of(tenant) + result
 
+  // Beds that come free late are filled first, to save the others for crops that need them sooner.
+  in_turn = List.filled_by(@beds.size, at => at).sorted_by(at => -@beds[at].free_from)
+
   var placed = 0
-  for at in 0..@beds.size {
+  for at in in_turn {
     invariant @feet_of(tenant) == old @feet_of(tenant) + placed
 
     if @beds[at].is_tunnel != tenant.is_in_tunnel or tenant.days.from < @beds[at].free_from {

@@ -14,11 +14,11 @@ fn places(layout: Layout) -> List<Text> {
   layout.stretches.map(it => "{layout.beds[it.bed].name} {it.start}-{it.end}")
 }
 
-test "a sowing runs on into the next bed, but only once that's free" {
+test "a sowing starts in the last bed to have come free, and runs on into the next" {
   var layout = small_farm()
   expect layout.room_for([staying(49, 90)], 14) == 10
-  expect layout.place(staying(50, 90), 14) == 14
-  expect places(layout) == ["Near 0-10", "Garlic 0-4"]
+  expect layout.place(staying(50, 90), 24) == 24
+  expect places(layout) == ["Garlic 0-20", "Near 0-4"]
 }
 
 test "ground is used again once it's cleared, and not a day before" {
