@@ -15,6 +15,10 @@ pub table Unit | one: Str  | many: Str {
   plants       | "plant"   | "plants"
 }
 
+pub fn Unit.counting(self, count: Int) -> Text {
+  "{count.with_commas()} {if count == 1 { @one } else { @many }}"
+}
+
 // `usual` is what the page suggests, and what it assumes until the question is answered.
 pub type Kind =
   | yes_or_no
