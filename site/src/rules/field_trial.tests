@@ -1,0 +1,125 @@
+// Plans generated weddings, and then walks through each one a day at a time, to see that the
+// letter's stems are really there. It shares none of the planner's arithmetic.
+import sim
+import ./catalog { original }
+import ./crops { Crop }
+import ./days { Day, date_of, day_of }
+import ./helpers { plan_of, sample_with }
+import ./letter { promises }
+import ./plans { Plan }
+import ./questions { Answer, FreeBed, Picking, Topic, flower_topics }
+
+const new_year = day_of(2027, 1, 1)
+
+fn any_answer(topic: Topic) -> Answer {
+  match topic.kind {
+    :number(low, high, usual, _) => :number(low + Sim.below(min(high, usual * 3) - low + 1))
+    :picking => :picking(Picking.all[Sim.below(3)])
+    else => if Sim.below(3) == 0 { :no } else { :yes }
+  }
+}
+
+fn any_bed() -> FreeBed {
+  var bed = FreeBed { name: "Bed", feet: 1 + Sim.below(80) }
+  if Sim.below(2) == 0 { bed.free_from = date_of(new_year + 100 + Sim.below(130)) }
+  bed
+}
+
+fn any_plan() -> Plan {
+  order: List<Text> = List.filled_by(6, _ => original[Sim.below(original.size)].id)
+  var answers: List<(Text, Topic, Answer)> = [
+    ("", :order, :flowers(order)),
+    ("", :wedding_date, :date(date_of(new_year + 140 + Sim.below(170)))),
+    ("", :start_date, :date(date_of(new_year + Sim.below(150)))),
+    ("", :beds, :beds(List.filled_by(3, _ => any_bed()))),
+  ]
+
+  for topic in Topic.all {
+    if flower_topics.has(topic) {
+      for flower in original { answers.push((flower.id, topic, any_answer(topic))) }
+    } else if topic.kind is :yes_or_no | :number(_, _, _, _) {
+      answers.push(("", topic, any_answer(topic)))
+    }
+  }
+
+  for id in order {
+    answers.push((id, :substitute, :flower(original[Sim.below(original.size)].id)))
+  }
+
+  plan_of(sample_with(answers))
+}
+
+fn grace_days(plan: Plan, crop: Crop) -> Int {
+  crop.flower.hardiness.grace_days
+    + (if crop.method.is_in_tunnel { plan.farm.tunnel_shelter } else { 0 })
+}
+
+fn first_flowers(plan: Plan, crop: Crop) -> List<Day> {
+  if crop.flower.habit == :perennial { return [day_of(2027, 5, 5) + crop.flower.days_to_bloom] }
+  delay = if crop.method.is_pinched { 14 } else { 0 }
+  lead = if crop.method.is_in_tunnel { plan.farm.tunnel_lead } else { 0 }
+  crop.sowings.map(sowing => sowing.sown + crop.flower.days_to_bloom + delay - lead)
+}
+
+fn stems_of_one_plant(crop: Crop) -> F64 {
+  var stems = F64(crop.flower.stems_per_plant) * F64(crop.method.picking.percent_of_stems) / 100.0
+  if crop.method.is_pinched { stems *= 1.5 }
+  if crop.flower.habit == :perennial {
+    age = crop.method.patch?.age else 1
+    stems *= F64([0, 1, 2].count(years => age >= crop.flower.first_cutting_year + years)) / 3.0
+  }
+
+  stems
+}
+
+fn stems_in_the_buckets(plan: Plan, crop: Crop, shift: Int) -> F64 {
+  farm = plan.farm
+  keeps = if crop.method.is_in_cooler {
+    min(farm.cooler_days, crop.flower.days_in_cooler)
+  } else {
+    2
+  }
+
+  lasts = (F64(crop.flower.days_in_bloom * crop.method.picking.percent_of_days) / 100.0).ceil()
+
+  var stems = 0.0
+  for day in farm.wedding - keeps..farm.wedding {
+    if day >= day_of(2027, 10, 10) + grace_days(plan, crop) + shift { break }
+    for opening in first_flowers(plan, crop) {
+      if 0.0 <= F64(day - opening - shift) < lasts {
+        stems += F64(crop.harvest.plants) * stems_of_one_plant(crop) / lasts
+      }
+    }
+  }
+
+  stems * (1.0 - F64(farm.loss_percent) / 100.0)
+}
+
+fn check_the_ground(plan: Plan, crop: Crop) {
+  rows = max(1, plan.farm.bed_width / crop.flower.spacing)
+  for number, sowing in crop.sowings {
+    expect sowing.sown >= plan.farm.start
+    expect sowing.planted_out >= day_of(2027, 5, 5) + plan.farm.swing - grace_days(plan, crop)
+
+    ground = plan.layout.stretches.filter(
+      it => it.tenant.flower == crop.flower.id and it.tenant.sowing == number
+    )
+    expect ground.sum(it => it.feet()) * 12 * rows >= crop.harvest.plants * crop.flower.spacing
+    expect ground.all(it => it.tenant.days.from == sowing.planted_out)
+  }
+}
+
+test "every promised stem is in the buckets, from plants that have ground" (_run: u16) {
+  plan = any_plan()
+  promised = promises(plan.crops())
+  expect Set.of(promised.map(it => it.flower.id)).size == promised.size
+
+  for promise in promised {
+    crop = plan.crop_of(promise.flower.id) else panic("a promise has no crop")
+    expect crop.method.patch is not none or not crop.sowings.is_empty()
+    check_the_ground(plan, crop)
+    for shift in [-plan.farm.swing, 0, plan.farm.swing] {
+      expect stems_in_the_buckets(plan, crop, shift) + 1e-9 >= F64(promise.stems)
+    }
+  }
+}
