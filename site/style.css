@@ -38,3 +38,23 @@ h1, h2, h3, p, figure { margin: 0 }
   letter-spacing: 0.18em;
   text-transform: uppercase;
 }
+
+.book { display: grid; grid-template-columns: 15rem minmax(0, 1fr); align-items: start }
+.book > main { padding: 1.6rem clamp(1rem, 3.2vw, 3rem) 3rem }
+
+.sample-notice {
+  margin: -0.9rem 0 0.9rem;
+  color: var(--faded-ink);
+  font-size: 0.88rem;
+  font-style: italic;
+  text-align: center;
+}
+
+@media (max-width: 760px) { .book { display: block } }
+
+@media print {
+  :root { print-color-adjust: exact; --background: white }
+  .book { display: block }
+  .book > main { padding: 0 }
+  .screen-only { display: none !important }
+}

@@ -1,3 +1,35 @@
-import ./views/cover { Cover }
+import site
+import widgets/dialog
+import ./book
+import ./pages
+import ./views/chapter { ChapterPage }
+import ./views/contents { Contents }
+import ./views/cover { Cover, open_own_wedding }
 
-view Page() { <main class="light"><Cover/></main> }
+const config = site.Config { base: "./" }
+
+claim before book.start_over() { dialog.confirm returned true }
+
+view Page() {
+  <div class="book light">
+    <Contents/>
+    <main>
+      if book.shows_sample {
+        <p class="sample-notice screen-only">
+          "This is the sample wedding. Change whatever you like. "
+          <button class="link" on.click={open_own_wedding()}>"Go to my own wedding"</button>
+        </p>
+      }
+      <OpenPage id={pages.current} key={(pages.current, book.shows_sample)}/>
+    </main>
+    <dialog.ConfirmDialog/>
+  </div>
+}
+
+view OpenPage(id: Str) {
+  if book.contents.first_where(it => it.id == id) is some(found) {
+    <ChapterPage chapter={found}/>
+  } else {
+    <Cover/>
+  }
+}

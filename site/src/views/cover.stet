@@ -1,3 +1,5 @@
+import ../book
+import ../pages
 import ../rules/catalog { original_flower }
 import ../rules/flowers { Flower }
 import ./drawings { Bouquet }
@@ -9,6 +11,7 @@ const pictured: List<Flower> = [
 ].map(id => original_flower(id))
 
 pub view Cover() {
+  <title>"Flowers for a Fixed Date"</title>
   <article class="cover">
     <p class="rubric">"The grower’s wedding almanac"</p>
     <h1>"Flowers " <i>"for a"</i> " Fixed Date"</h1>
@@ -17,5 +20,25 @@ pub view Cover() {
       "The wedding won’t move, but the season will. Answer some questions about your farm, and learn "
       "how many stems you can promise, and when to sow them."
     </p>
+    <div class="row">
+      <button class="primary" on.click={open_own_wedding()}>
+        if book.has_begun { "Go on with my wedding" } else { "Begin the interview" }
+      </button>
+      <button on.click={open_sample()}>"See a sample wedding"</button>
+    </div>
+    <small class="muted">
+      "Your answers stay in this browser. The catalog’s growing times are made up."
+    </small>
   </article>
+}
+
+// Opens the book at her first unanswered question, or else at its last page.
+pub fn open_own_wedding() {
+  book.show_sample(false)
+  pages.turn_to(book.unfinished.first()?.id else pages.in_order[pages.in_order.size - 1].id)
+}
+
+fn open_sample() {
+  book.show_sample(true)
+  pages.turn_to("wedding")
 }

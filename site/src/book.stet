@@ -1,0 +1,49 @@
+// What the page knows. Only the answers and the catalog are saved, and the rest follows from them.
+import locale
+import storage
+import time
+import ./rules/catalog
+import ./rules/chapters { chapters_of }
+import ./rules/notebook { Notebook }
+import ./rules/plans { Plan }
+import ./rules/questions { Answer, Question }
+import ./rules/sample
+
+pub var today = locale.local_date(Clock.now()) else time.date(Clock.now())
+
+// The sample has a notebook of its own, so that trying things there can't spoil her wedding.
+live own_slot = storage.slot("wedding", Notebook())
+live sample_slot = storage.slot("sample", sample.wedding(sample_year(@today)))
+live showing_slot = storage.slot("shows-sample", false, area: :session)
+live catalog_slot = storage.slot("catalog", catalog.original)
+
+pub live shows_sample = @showing_slot.value
+pub live answers = if @shows_sample { @sample_slot.value } else { @own_slot.value }
+pub live has_begun = @own_slot.value != Notebook()
+pub live flowers = @catalog_slot.value
+pub live plan = Plan.of(@answers, @flowers)
+pub live contents = chapters_of(@answers, @flowers, @plan)
+pub live unfinished = @contents.filter(chapter => not chapter.unanswered.is_empty())
+
+fn sample_year(date: time.Date) -> Int {
+  if date.month <= 6 { date.year } else { date.year + 1 }
+}
+
+pub fn show_sample(is_shown: Bool) { @showing_slot.set(is_shown) }
+
+pub fn answer(question: Question, given: Answer) {
+  if @shows_sample {
+    @sample_slot.change(it => it.write(question, given))
+  } else {
+    @own_slot.change(it => it.write(question, given))
+  }
+}
+
+// Erases the wedding that's open, or puts the sample back as it came.
+pub fn start_over() {
+  if @shows_sample {
+    @sample_slot.set(sample.wedding(sample_year(@today)))
+  } else {
+    @own_slot.set(Notebook())
+  }
+}

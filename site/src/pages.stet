@@ -1,0 +1,21 @@
+// The book's pages, and their addresses. Those are in the query, so that any file host can serve
+// them.
+import router
+import ./book
+
+pub data Stop { key id: Text, title: Text }
+
+// The cover's id is empty.
+pub live current = router.query("page") else ""
+
+pub live in_order = book.contents.map(chapter => Stop { id: chapter.id, title: chapter.title })
+
+pub fn address(id: Str) -> Href { "?page={id}" }
+
+pub fn turn_to(id: Str) { router.push(address(id)) }
+
+// The page that's this many further on, or back.
+pub fn neighbor(id: Str, step: Int) -> Stop? {
+  at = try @in_order.find_where(stop => stop.id == id)
+  @in_order.get(at + step)
+}

@@ -1,0 +1,16 @@
+import ../book
+import ../rules/chapters { Chapter }
+import ./leaf { Leaf }
+
+pub view ChapterPage(chapter: Chapter) {
+  live number = (book.contents.find_where(other => other.id == chapter.id) else 0) + 1
+
+  <Leaf
+    id={chapter.id}
+    rubric="Chapter {@number}"
+    title={chapter.title}
+    is_finished={chapter.unanswered.is_empty()}
+  >
+    <p>{chapter.questions.size.with_noun("question", "questions")}</p>
+  </Leaf>
+}

@@ -1,0 +1,74 @@
+// The table of contents, which is down the side of the book, or behind a button on a phone.
+import icons { Icon }
+import widgets/dialog
+import ../book
+import ../pages
+import ../rules/chapters { Chapter }
+import ./drawings { Sprig }
+
+pub view Contents() {
+  var is_unfolded = false
+
+  task fold_at_each_page {
+    restart on pages.current
+
+    @is_unfolded = false
+  }
+
+  <header class="contents" class.unfolded={@is_unfolded}>
+    <a class="title" href={pages.address("")}>"Flowers " <i>"for a"</i> " Fixed Date"</a>
+    <button class="fold" aria-expanded={@is_unfolded} on.click={@is_unfolded = not @is_unfolded}>
+      "Contents"
+    </button>
+    <nav aria-label="Contents">
+      <h2>"The farm"</h2>
+      for chapter in book.contents if chapter.subject is :part(_) {
+        <ChapterEntry chapter={chapter}/>
+      }
+      <h2>"The flowers"</h2>
+      for chapter in book.contents if chapter.subject is :flower(_) {
+        <ChapterEntry chapter={chapter}/>
+      }
+      if book.contents.all(chapter => chapter.subject is :part(_)) {
+        <p>"Each flower that they ask for gets a chapter."</p>
+      }
+      <footer>
+        <button class="plain" on.click={ask_to_start_over()}>
+          if book.shows_sample { "Reset the sample" } else { "Start over" }
+        </button>
+      </footer>
+    </nav>
+  </header>
+}
+
+view Entry(id: Str, children: view()) {
+  <a href={pages.address(id)} aria-current={if pages.current == id { "page" }}>
+    children()
+  </a>
+}
+
+view ChapterEntry(chapter: Chapter) {
+  <Entry id={chapter.id}>
+    if chapter.subject is :flower(flower) { <Sprig flower={flower}/> }
+    <span class="name">{chapter.title}</span>
+    if chapter.unanswered.is_empty() {
+      <span class="mark" role="img" aria-label="answered"><Icon name={icons.check}/></span>
+    }
+  </Entry>
+}
+
+action ask_to_start_over() {
+  skip if running
+
+  title = if book.shows_sample {
+    "Put the sample back as it came?"
+  } else {
+    "Erase all your answers?"
+  }
+
+  detail = "The catalog stays as it is."
+  if await dialog.confirm(title, detail: detail, accept: "Yes, start over", is_destructive: true) {
+    book.start_over()
+    pages.turn_to("")
+  }
+}
