@@ -1,5 +1,6 @@
 import ../book
 import ../rules/chapters { Chapter }
+import ./interview { Interview }
 import ./leaf { Leaf }
 
 pub view ChapterPage(chapter: Chapter) {
@@ -11,6 +12,8 @@ pub view ChapterPage(chapter: Chapter) {
     title={chapter.title}
     is_finished={chapter.unanswered.is_empty()}
   >
-    <p>{chapter.questions.size.with_noun("question", "questions")}</p>
+    <div class="spread">
+      <Interview chapter={chapter}/>
+    </div>
   </Leaf>
 }

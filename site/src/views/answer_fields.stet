@@ -1,0 +1,118 @@
+// The fields that take an answer. Each sends `on.keep` when it holds a whole answer, so that the
+// figures follow it and leaving the page loses nothing, and `on.finish` when she moves on.
+import ../rules/days { Yearly, days_in_month, month_names }
+import ../rules/questions { Answer, FarmDate, Question, Unit }
+import ./wording { in_words }
+
+pub view NextButton() { <button class="primary">"Next"</button> }
+
+pub view Choices(question: Question, choices: [Answer], given: Answer?, on.finish: Answer) {
+  <div class="row" role="group" aria-labelledby="prompt">
+    for at, choice in choices key at {
+      <button class="choice" aria-pressed={given == choice} on.click={on.finish(choice)}>
+        {in_words(question, choice)}
+      </button>
+    }
+  </div>
+}
+
+pub view WordsField(first: Str, on.keep: Answer, on.finish: Answer) {
+  var words: Text = first
+
+  <form on.submit={if not @words.is_blank() { on.finish(:words(@words.trim())) }}>
+    <input
+      id="answer"
+      aria-labelledby="prompt"
+      required
+      pattern=".*\\S.*"
+      value={edit @words}
+      on.change={if not @words.is_blank() { on.keep(:words(@words.trim())) }}
+    />
+    <NextButton/>
+  </form>
+}
+
+pub view DateField(first: FarmDate?, on.keep: Answer, on.finish: Answer) {
+  var date: FarmDate? = first
+
+  <form on.submit={if @date is some(date) { on.finish(:date(date)) }}>
+    <input
+      id="answer"
+      type="date"
+      aria-labelledby="prompt"
+      required
+      value={edit @date}
+      on.change={if @date is some(date) { on.keep(:date(date)) }}
+    />
+    <NextButton/>
+  </form>
+}
+
+pub view YearlyField(first: Yearly, on.keep: Answer, on.finish: Answer) {
+  var date = first
+
+  fn choose(month: Int, day: Int) {
+    @date = Yearly { month, day: min(day, days_in_month(month)) }
+    on.keep(:yearly(@date))
+  }
+
+  <form on.submit={on.finish(:yearly(@date))}>
+    <select id="answer" aria-label="Month" value={@date.month} on.change={choose(value, @date.day)}>
+      for at, name in month_names key at { <option value={at + 1}>{name}</option> }
+    </select>
+    <select aria-label="Day" value={@date.day} on.change={choose(@date.month, value)}>
+      for day in 1..=days_in_month(@date.month) { <option value={day}>"{day}"</option> }
+    </select>
+    <NextButton/>
+  </form>
+}
+
+pub view NumberField(
+  first: Int,
+  low: Int,
+  high: Int,
+  usual: Int,
+  unit: Unit,
+  on.keep: Answer,
+  on.finish: Answer,
+) {
+  var typed = "{first}"
+  live number = in_range(@typed, low, high)
+  live slid_to = @number else first
+
+  <form on.submit={if @number is some(number) { on.finish(:number(number)) }}>
+    // The slider covers the likely answers, and a larger one can be typed.
+    <input
+      type="range"
+      aria-label="Slide to choose"
+      min={low}
+      max={min(high, usual * 5)}
+      value={@slid_to}
+      on.input={
+        @typed = "{value}"
+        on.keep(:number(value))
+      }
+    />
+    <input
+      id="answer"
+      class="amount"
+      inputmode="numeric"
+      aria-labelledby="prompt"
+      aria-invalid={@number is none}
+      value={edit @typed}
+      on.change={if @number is some(number) { on.keep(:number(number)) }}
+    />
+    <span class="unit">{unit.many}</span>
+    <NextButton/>
+    if @number is none {
+      <small class="field-error" role="alert">
+        "Give a whole number from {low} to {high.with_commas()}."
+      </small>
+    }
+  </form>
+}
+
+fn in_range(typed: Str, low: Int, high: Int) -> Int? {
+  number = try typed.trim().to_int()
+  if low <= number <= high { number } else { none }
+}

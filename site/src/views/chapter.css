@@ -1,0 +1,3 @@
+.spread { display: grid; grid-template-columns: minmax(0, 5fr) minmax(0, 7fr); align-items: start; gap: 1.5rem 2.5rem }
+
+@media (max-width: 1100px) { .spread { grid-template-columns: minmax(0, 1fr) } }

@@ -1,0 +1,131 @@
+// A chapter's questions. One is open at a time, and the rest are lines that open at a click.
+import ../book
+import ../rules/chapters { Chapter }
+import ../rules/days { Yearly }
+import ../rules/questions { Answer, FarmDate, Picking, Question, Topic }
+import ./answer_fields { Choices, DateField, NumberField, WordsField, YearlyField }
+import ./wording { in_words, wording_of }
+
+pub view Interview(chapter: Chapter) {
+  var chosen: Topic? = none
+  live open = chapter.questions.first_where(it => it.topic == @chosen)?.topic
+    else chapter.unanswered.first()?.topic
+
+  fn keep(question: Question, answer: Answer) {
+    @chosen = question.topic
+    book.answer(question, answer)
+  }
+
+  fn finish(question: Question, answer: Answer) {
+    @chosen = none
+    book.answer(question, answer)
+    move_focus()
+  }
+
+  <ol class="questions">
+    for question in chapter.questions key question.topic {
+      <li>
+        if question.topic == @open {
+          <OpenQuestion
+            question={question}
+            on.keep={keep(question, value)}
+            on.finish={finish(question, value)}
+          />
+        } else {
+          <ClosedQuestion
+            question={question}
+            on.open={
+              @chosen = question.topic
+              move_focus()
+            }
+          />
+        }
+      </li>
+    }
+  </ol>
+}
+
+// The focus goes to the open question, or to the next page's link when there's none.
+action move_focus() {
+  restart if running
+
+  await next_draw()
+  Window.focus_match("#answer, .open-question .choice, #next-page", 0)
+}
+
+view ClosedQuestion(question: Question, on.open) {
+  live label = wording_of(question).label
+  live given = book.answers.counted(question)
+
+  <button class="plain closed-question" class.unanswered={@given is none} on.click={on.open()}>
+    <span class="topic">{@label}</span>
+    <span class="leader">" "</span>
+    <span class="answer">
+      if @given is some(given) { {in_words(question, given)} } else { "to come" }
+    </span>
+  </button>
+}
+
+view OpenQuestion(question: Question, on.keep: Answer, on.finish: Answer) {
+  live words = wording_of(question)
+
+  <section class="open-question">
+    <h2 id="prompt">{@words.prompt}</h2>
+    <p>{@words.hint}</p>
+    <Field
+      question={question}
+      given={book.answers.counted(question)}
+      on.keep={on.keep(value)}
+      on.finish={on.finish(value)}
+    />
+  </section>
+}
+
+view Field(question: Question, given: Answer?, on.keep: Answer, on.finish: Answer) {
+  match question.topic.kind {
+    :yes_or_no => <Choices
+      question={question}
+      choices={[:yes, :no]}
+      given={given}
+      on.finish={on.finish(value)}
+    />
+    :picking => {
+      choices = Picking.all.map(picking => Answer.picking(picking))
+      <Choices question={question} choices={choices} given={given} on.finish={on.finish(value)}/>
+    }
+    :number(low, high, usual, unit) => <NumberField
+      first={book.answers.number(question)}
+      low={low}
+      high={high}
+      usual={usual}
+      unit={unit}
+      on.keep={on.keep(value)}
+      on.finish={on.finish(value)}
+    />
+    :words => {
+      first = if given is some(:words(words)) { words } else { "" }
+      <WordsField first={first} on.keep={on.keep(value)} on.finish={on.finish(value)}/>
+    }
+    :date => <DateField
+      first={first_date(question.topic, given)}
+      on.keep={on.keep(value)}
+      on.finish={on.finish(value)}
+    />
+    :yearly => <YearlyField
+      first={first_frost_date(question.topic, given)}
+      on.keep={on.keep(value)}
+      on.finish={on.finish(value)}
+    />
+    :beds | :flowers | :flower => {}
+  }
+}
+
+fn first_date(topic: Topic, given: Answer?) -> FarmDate? {
+  if given is some(:date(date)) { return date }
+  if topic == :start_date { FarmDate.of(book.today) } else { none }
+}
+
+fn first_frost_date(topic: Topic, given: Answer?) -> Yearly {
+  if given is some(:yearly(date)) { return date }
+  if topic == :last_frost { Yearly { month: 5, day: 1 } } else { Yearly { month: 10, day: 15 } }
+}

@@ -1,0 +1,97 @@
+import test_tabs { css, open_tab }
+import ./steps { answers, fill_in, open_sample, reopen, turn_to }
+
+with test_tabs
+
+test "the questions come one at a time, and the answers outlast a reload" {
+  tab = open_tab("/?page=wedding")
+  fill_in(tab, " Ana and Bo ")
+  expect tab.texts(css("#prompt")) == ["When is the wedding?"] and tab.is_focused(css("#answer"))
+  fill_in(tab, "2027-09-25")
+  tab.click("Next")
+  fill_in(tab, "Iris")
+  expect tab.is_focused("Next: Frosts and losses")
+
+  tab.reload()
+  expect answers(tab)
+    == ["Ana and Bo", "Saturday, September 25, 2027", "Monday, March 1, 2027", "Iris"]
+}
+
+test "a blank name or a mistyped year isn't taken" {
+  tab = open_tab("/?page=wedding")
+  fill_in(tab, "  ")
+  expect tab.texts(css("#prompt")) == ["Who is getting married?"]
+  reopen(tab, "Wedding day")
+  fill_in(tab, "0027-09-25")
+  expect tab.texts(css("#prompt")) == ["When is the wedding?"]
+}
+
+test "a number that doesn't fit is explained, and the old answer stands" {
+  tab = open_sample("Frosts and losses")
+  reopen(tab, "Losses")
+  fill_in(tab, each("76", "-1", "some", "2.5", ""))
+  expect tab.is_visible("Give a whole number from 0 to 75.")
+  tab.reload()
+  expect answers(tab) == ["May 5", "October 10", "7 days", "20 percent"]
+}
+
+test "an answer is kept if she leaves without pressing Next" {
+  tab = open_sample("Frosts and losses")
+  reopen(tab, "Seasons swing by")
+  tab.type("Slide to choose", "12")
+  reopen(tab, "Losses")
+  tab.type(css("#answer"), "35")
+  turn_to(tab, "Free beds")
+  tab.back()
+  expect answers(tab)[2..] == ["12 days", "35 percent"]
+}
+
+test "a frost on the 31st moves to the end of a shorter month" {
+  tab = open_tab("/?page=frosts")
+  tab.type("Day", "31")
+  tab.type("Month", "April")
+  tab.click("Next")
+  expect answers(tab)[0] == "April 30"
+}
+
+test "the tunnel's answers go with the tunnel, and come back with it" {
+  tab = open_tab("/?page=shelter")
+  tab.click("No")
+  tab.click("Yes")
+  for number in ["44", "12", "3"] { fill_in(tab, number) }
+
+  reopen(tab, "A tunnel")
+  tab.click("No")
+  expect answers(tab) == ["No", "No"]
+  tab.reload()
+  reopen(tab, "A tunnel")
+  tab.click("Yes")
+  expect answers(tab) == ["No", "Yes", "44 feet", "12 days", "3 days"]
+}
+
+test "two tabs add to the same notebook" {
+  (first, second) = (open_tab("/?page=wedding"), open_tab("/?page=wedding"))
+  reopen(second, "Signed")
+  second.type(css("#answer"), "Iris")
+  fill_in(first, "Ana and Bo")
+  second.click("Next")
+  expect answers(first) == ["Ana and Bo", "to come", "Iris"]
+}
+
+test "starting over asks first, and resetting the sample spares her own wedding" {
+  tab = open_tab("/?page=wedding")
+  fill_in(tab, "Ana and Bo")
+  tab.click("Start over")
+  tab.click("Cancel")
+  tab.click("Flowers for a Fixed Date")
+  tab.click("See a sample wedding")
+  tab.click("Reset the sample")
+  tab.click("Yes, start over")
+  tab.click("Go on with my wedding")
+  expect answers(tab)[0] == "Ana and Bo"
+
+  tab.click("Start over")
+  tab.click("Yes, start over")
+  tab.click("Begin the interview")
+  expect tab.value(css("#answer")) == "" and answers(tab) == ["to come", "to come", "to come"]
+}
