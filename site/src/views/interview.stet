@@ -2,12 +2,14 @@
 import ../book
 import ../rules/chapters { Chapter }
 import ../rules/days { Yearly }
-import ../rules/questions { Answer, FarmDate, Picking, Question, Topic }
+import ../rules/questions { Answer, FarmDate, FreeBed, Picking, Question, Topic }
 import ./answer_fields { Choices, DateField, NumberField, WordsField, YearlyField }
+import ./beds_field { BedsField }
+import ./order_field { OrderField }
 import ./wording { in_words, wording_of }
 
-pub view Interview(chapter: Chapter) {
-  var chosen: Topic? = none
+// The question that's open is the `chosen` one, or else the first that has no answer.
+pub view Interview(chapter: Chapter, edit chosen: Topic?) {
   live open = chapter.questions.first_where(it => it.topic == @chosen)?.topic
     else chapter.unanswered.first()?.topic
 
@@ -50,7 +52,7 @@ action move_focus() {
   restart if running
 
   await next_draw()
-  Window.focus_match("#answer, .open-question .choice, #next-page", 0)
+  Window.focus_match("#answer, .bed-name, .open-question .choice, #next-page", 0)
 }
 
 view ClosedQuestion(question: Question, on.open) {
@@ -116,7 +118,13 @@ view Field(question: Question, given: Answer?, on.keep: Answer, on.finish: Answe
       on.keep={on.keep(value)}
       on.finish={on.finish(value)}
     />
-    :beds | :flowers | :flower => {}
+    :beds => {
+      first: List<FreeBed> = if given is some(:beds(beds)) { beds } else { [] }
+      <BedsField first={first} on.keep={on.keep(value)} on.finish={on.finish(value)}/>
+    }
+    :flowers => <OrderField on.keep={on.keep(value)} on.finish={on.finish(value)}/>
+    // A substitute is chosen beside the gap that it fills, and not in the list of questions.
+    :flower => {}
   }
 }
 
