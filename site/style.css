@@ -39,6 +39,18 @@ h1, h2, h3, p, figure { margin: 0 }
   text-transform: uppercase;
 }
 
+.plate { padding: 1.1rem clamp(0.6rem, 2vw, 1.3rem); border: 1px solid var(--rule); background: var(--paper-light) }
+figcaption, .aside { color: var(--faded-ink); font-size: 0.9rem; font-style: italic; text-align: center; text-wrap: balance }
+figcaption { margin-top: 0.5rem }
+.verdict { font-size: 1.25rem; line-height: 1.3; text-align: center }
+.verdict strong { color: var(--green); font-size: 1.7em; font-weight: 700 }
+
+.figures { display: flex; margin: 0; text-align: center }
+.figures div { flex: 1 }
+.figures div + div { border-left: 1px solid var(--rule) }
+.figures dt { color: var(--faded-ink); font-size: 0.72rem; letter-spacing: 0.15em; text-transform: uppercase }
+.figures dd { margin: 0; font-size: 1.35rem }
+
 .book { display: grid; grid-template-columns: 15rem minmax(0, 1fr); align-items: start }
 .book > main { padding: 1.6rem clamp(1rem, 3.2vw, 3rem) 3rem }
 

@@ -1,5 +1,6 @@
 import site
 import widgets/dialog
+import widgets/tooltips
 import ./book
 import ./pages
 import ./views/chapter { ChapterPage }
@@ -23,6 +24,7 @@ view Page() {
       <OpenPage id={pages.current} key={(pages.current, book.shows_sample)}/>
     </main>
     <dialog.ConfirmDialog/>
+    <tooltips.Tooltips/>
   </div>
 }
 

@@ -1,6 +1,7 @@
 import ../book
 import ../rules/chapters { Chapter }
-import ../rules/questions { Question, Topic }
+import ../rules/questions { Answer, Question, Topic }
+import ./flower_page { CropReport, Portrait }
 import ./interview { Interview }
 import ./leaf { Leaf }
 import ./order_field { Gallery }
@@ -9,6 +10,11 @@ pub view ChapterPage(chapter: Chapter) {
   var chosen: Topic? = none
   live number = (book.contents.find_where(other => other.id == chapter.id) else 0) + 1
 
+  fn change_order(order: Answer) {
+    @chosen = :order
+    book.answer(Question { topic: :order }, order)
+  }
+
   <Leaf
     id={chapter.id}
     rubric="Chapter {@number}"
@@ -16,15 +22,18 @@ pub view ChapterPage(chapter: Chapter) {
     is_finished={chapter.unanswered.is_empty()}
   >
     <div class="spread">
-      <Interview chapter={chapter} chosen={edit @chosen}/>
+      <div>
+        if chapter.subject is :flower(flower) { <Portrait flower={flower}/> }
+        <Interview chapter={chapter} chosen={edit @chosen}/>
+      </div>
       <div class="facing">
-        if chapter.subject is :part(:order) {
-          <Gallery
-            on.keep={
-              @chosen = :order
-              book.answer(Question { topic: :order }, value)
-            }
+        match chapter.subject {
+          :flower(flower) => <CropReport
+            flower={flower}
+            is_answered={chapter.unanswered.is_empty()}
           />
+          :part(:order) => <Gallery on.keep={change_order(value)}/>
+          :part(_) => {}
         }
       </div>
     </div>

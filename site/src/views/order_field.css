@@ -1,4 +1,5 @@
-.wish { flex: 1 }
+.stack { --gap: 0.5rem }
+.wish { flex: 1; margin-inline-start: 0.3rem }
 .stack > .primary { margin-inline-start: auto }
 
 .gallery {

@@ -18,3 +18,10 @@ pub fn fill_in(tab: BrowserTab, text: Str) {
 }
 
 pub fn answers(tab: BrowserTab) -> List<Text> { tab.texts(css(".closed-question .answer")) }
+
+// An attribute of each element that matches, where those are the first children of one parent.
+pub fn attributes(tab: BrowserTab, selector: Str, name: Str) -> List<Text> {
+  List.filled_by(tab.count(css(selector)), at => {
+    tab.attribute(css("{selector}:nth-child({at + 1})"), name) else ""
+  })
+}

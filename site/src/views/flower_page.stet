@@ -1,0 +1,46 @@
+// What faces a flower's questions: how its crop comes out, given the answers so far.
+import ../book
+import ../pages
+import ../rules/chapters { chapter_id }
+import ../rules/crops { Crop }
+import ../rules/days { short }
+import ../rules/flowers { Flower }
+import ../rules/questions { Unit }
+import ./blooms { BloomFigure }
+import ./drawings { Sprig }
+
+pub view CropReport(flower: Flower, is_answered: Bool) {
+  if book.plan?.crop_of(flower.id) is some(crop) {
+    <BloomFigure crop={crop}/>
+    if crop.sowings.first() is some(first) { <Needs crop={crop} first_day={short(first.sown)}/> }
+    if not is_answered {
+      <p class="aside">"This is a first guess. It follows each answer that you give."</p>
+    }
+  } else {
+    <p class="plate aside">
+      "The seasons can be drawn once you’ve given your dates, frosts and beds. "
+      <a href={pages.address(book.unfinished.first()?.id else "")}>"Go to those questions"</a>
+    </p>
+  }
+}
+
+view Needs(crop: Crop, first_day: Str) {
+  <dl class="figures">
+    <div><dt>"Start on"</dt><dd>{first_day}</dd></div>
+    <div><dt>"Plants"</dt><dd>{(crop.harvest.plants * crop.sowings.size).with_commas()}</dd></div>
+    <div><dt>"Bed"</dt><dd>{Unit.feet.counting(crop.total_feet())}</dd></div>
+  </dl>
+}
+
+pub view Portrait(flower: Flower) {
+  <div class="portrait">
+    <Sprig flower={flower}/>
+    <p>
+      "{flower.habit.label}, {flower.color.name} and {flower.hardiness.label.lower_ascii()}."
+      if book.plan?.request_with(flower.id)?.crop.flower is some(wanted)
+          and wanted.id != flower.id {
+        " It stands in for " <a href={pages.address(chapter_id(wanted))}>{wanted.name}</a> "."
+      }
+    </p>
+  </div>
+}
