@@ -1,0 +1,49 @@
+import ./catalog { original, original_flower }
+import ./days { date_of, day_of }
+import ./helpers { plan_of, sample_with }
+
+fn advice_on(id: Str, changes: [(Text, Topic, Answer)]) -> (Trouble?, List<Remedy>) {
+  notebook = sample_with(changes)
+  plan = plan_of(notebook)
+  crop = plan.crop_of(id) else panic("it isn't grown")
+  (trouble_with(crop), remedies(notebook, original, plan, crop))
+}
+
+fn wedding_on(month: Int, day: Int) -> (Text, Topic, Answer) {
+  ("", :wedding_date, :date(date_of(day_of(2027, month, day))))
+}
+
+test "each trouble is told from the others" {
+  expect advice_on("zinnia", []).0 is none
+  expect advice_on("white_sunflower", []).0 == :short_run
+  expect advice_on("peony", []).0 == :out_of_season
+  expect advice_on("zinnia", [wedding_on(6, 12)]).0 == :too_soon
+  expect advice_on("zinnia", [wedding_on(10, 5)]).0 == :frost
+  expect advice_on("zinnia", [("zinnia", :stems, :number(5000))]).0 == :no_room
+  expect advice_on("mint", [("mint", :plant_count, :number(3))]).0 == :too_few_plants
+  expect advice_on("peony", [wedding_on(6, 8), ("peony", :plant_age, :number(2))]).0 == :too_young
+}
+
+test "a second sowing closes the sunflowers' gap" {
+  expect advice_on("white_sunflower", []).1
+    == [Remedy { change: :stagger(2, 10), promised: 40, feet: 42, cost: 0 }]
+}
+
+test "the tunnel is offered against frost only if she has one" {
+  expect advice_on("zinnia", [wedding_on(10, 9)]).1.map(it => it.change) == [:use_tunnel]
+  expect advice_on("zinnia", [wedding_on(10, 9), ("", :has_tunnel, :no)]).1 == []
+}
+
+// The zinnias would fill the tunnel, and leave none of it for the 60 lisianthus.
+test "a remedy says what it would take from other flowers" {
+  order: (Text, Topic, Answer) = ("", :order, :flowers(["zinnia", "lisianthus"]))
+  expect advice_on("zinnia", [wedding_on(10, 9), order]).1.map(it => it.cost) == [60]
+}
+
+test "substitutes are of a like color, in bloom, and not already grown" {
+  notebook = sample_with([("peony", :substitute, :no)])
+  offers = substitutes(notebook, original, plan_of(notebook), original_flower("peony"))
+  ids = offers.map(offer => offer.flower.id)
+  expect ids[..2] == ["dahlia", "phlox"] and offers[0].promised == 30
+  expect not ids.has("astilbe") and not ids.has("lisianthus") and not ids.has("cornflower")
+}
