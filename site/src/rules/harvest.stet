@@ -54,6 +54,14 @@ pub fn Bloom.leanest_shift(self) -> Int {
   leanest
 }
 
+// How many sowings are over before the cutting even in a late season, or open after it even in an
+// early one.
+pub fn Bloom.idle_sowings(self) -> Int {
+  @openings.count(
+    opening => opening + @days + @swing <= @cutting.from or opening - @swing >= @cutting.until
+  )
+}
+
 // Each sowing has `plants` plants, whose stems are spread evenly over its days in bloom.
 pub data Harvest {
   bloom: Bloom,

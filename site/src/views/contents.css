@@ -30,6 +30,7 @@ h2 {
 nav a, nav button {
   display: flex;
   align-items: center;
+  justify-content: start;
   gap: 0.45rem;
   min-height: 1.85rem;
   padding: 0.1rem 1rem 0.1rem 0.7rem;
@@ -44,6 +45,7 @@ nav a[aria-current] { background: var(--paper); color: var(--ink) }
 nav p { padding-inline: 0.7rem; font-size: 0.9rem; font-style: italic; opacity: 0.75 }
 .name { flex: 1; overflow-wrap: anywhere }
 .mark { font-size: 0.82rem; white-space: nowrap }
+.short { padding: 0.1rem 0.3rem; border-radius: 3px; background: #f0c9ae; color: #70200f; font-size: 0.72rem }
 footer { display: grid; margin-top: auto; padding-top: 1rem; font-style: italic }
 
 @media (max-width: 760px) {

@@ -51,10 +51,19 @@ view ChapterEntry(chapter: Chapter) {
   <Entry id={chapter.id}>
     if chapter.subject is :flower(flower) { <Sprig flower={flower}/> }
     <span class="name">{chapter.title}</span>
-    if chapter.unanswered.is_empty() {
+    if chapter.unanswered.is_empty() and missing_stems(chapter) > 0 {
+      <span class="mark short">"{missing_stems(chapter).with_commas()} short"</span>
+    } else if chapter.unanswered.is_empty() {
       <span class="mark" role="img" aria-label="answered"><Icon name={icons.check}/></span>
     }
   </Entry>
+}
+
+// What the couple asked for of a chapter's flower, and will get neither of it nor of a substitute.
+fn missing_stems(chapter: Chapter) -> Int {
+  :flower(flower) = chapter.subject else return 0
+  request = book.plan?.request_with(flower.id) else return 0
+  if request.crop.flower.id == flower.id { request.shortfall() } else { 0 }
 }
 
 action ask_to_start_over() {

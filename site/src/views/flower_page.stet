@@ -1,20 +1,26 @@
 // What faces a flower's questions: how its crop comes out, given the answers so far.
 import ../book
 import ../pages
+import ../rules/advice { trouble_with }
 import ../rules/chapters { chapter_id }
 import ../rules/crops { Crop }
 import ../rules/days { short }
 import ../rules/flowers { Flower }
+import ../rules/letter { in_stems }
 import ../rules/questions { Unit }
 import ./blooms { BloomFigure }
 import ./drawings { Sprig }
+import ./shortfall { Shortfall }
 
 pub view CropReport(flower: Flower, is_answered: Bool) {
-  if book.plan?.crop_of(flower.id) is some(crop) {
+  if book.plan is some(plan) and plan.crop_of(flower.id) is some(crop) {
     <BloomFigure crop={crop}/>
     if crop.sowings.first() is some(first) { <Needs crop={crop} first_day={short(first.sown)}/> }
+    <Cautions crop={crop}/>
     if not is_answered {
       <p class="aside">"This is a first guess. It follows each answer that you give."</p>
+    } else if trouble_with(crop) is some(trouble) {
+      <Shortfall plan={plan} crop={crop} trouble={trouble}/>
     }
   } else {
     <p class="plate aside">
@@ -30,6 +36,25 @@ view Needs(crop: Crop, first_day: Str) {
     <div><dt>"Plants"</dt><dd>{(crop.harvest.plants * crop.sowings.size).with_commas()}</dd></div>
     <div><dt>"Bed"</dt><dd>{Unit.feet.counting(crop.total_feet())}</dd></div>
   </dl>
+}
+
+// What the three seasons' figures don't show.
+view Cautions(crop: Crop) {
+  shift = crop.harvest.bloom.leanest_shift()
+
+  if crop.harvest.stems_at(shift) < crop.promised() {
+    <p class="caution">
+      "There’s a lull between your sowings. A season that ran {Unit.days.counting(shift.abs())} "
+      if shift < 0 { "early" } else { "late" }
+      " would give {in_stems(crop.harvest.stems_at(shift))}, so it’s safer to sow closer together."
+    </p>
+  }
+
+  idle = crop.harvest.bloom.idle_sowings()
+
+  if idle > 0 and crop.promised() > 0 {
+    <p class="caution">"{Unit.sowings.counting(idle)} would miss the wedding in any season."</p>
+  }
 }
 
 pub view Portrait(flower: Flower) {

@@ -1,0 +1,57 @@
+import test_tabs { css }
+import ./steps { answers, fill_in, open_sample, reopen, turn_to }
+
+with test_tabs
+
+test "a gap prompts another sowing, which gives what it said it would" {
+  tab = open_sample("Ivory sunflower")
+  expect tab.texts(css(".track-note")) == ["a gap", "in time", "a gap"]
+  expect tab.texts(css("nav .short")) == ["40 short"]
+  expect tab.has_text(css(".reason"), "If the season is early or late,")
+  expect tab.texts(css(".remedy small")) == ["Promise 40 stems from 42 feet of bed"]
+
+  tab.click(css(".remedy strong", text: "Make 2 sowings, 10 days apart"))
+  expect tab.texts(css(".track-note")) == ["40 stems", "40 stems", "40 stems"]
+  expect tab.texts(css(".figures dd")) == ["Jul 11", "500", "42 feet"]
+  expect tab.count(css(".shortfall, nav .short")) == 0
+}
+
+test "a substitute opens a chapter, which keeps its answers if it's withdrawn and offered again" {
+  tab = open_sample("Ivory sunflower")
+  tab.click(css(".offer strong", text: "Calendula"))
+  tab.click("Next: Calendula")
+  for answer in ["Yes", "Once a week", "No", "Yes"] { tab.click(answer) }
+  expect tab.has_text(css(".portrait"), "It stands in for Ivory sunflower.")
+
+  turn_to(tab, "Ivory sunflower")
+  expect tab.texts(css(".chosen-substitute p")) == ["Calendula stands in for 40 stems."]
+  tab.click("Withdraw it")
+  expect tab.is_visible("Next: Zinnia")
+  tab.click(css(".offer strong", text: "Calendula"))
+  tab.click("Next: Calendula")
+  expect answers(tab) == ["Yes", "Once a week", "No", "Yes"]
+}
+
+test "too few perennials are a shortfall and not a gap" {
+  tab = open_sample("Mountain mint")
+  reopen(tab, "Plants")
+  fill_in(tab, "10")
+  expect tab.texts(css(".shortfall h2")) == ["33 stems short"]
+  expect tab.has_text(css(".reason"), "there aren’t enough plants")
+}
+
+// The sowings open on August 15 and every 14 days after, and each blooms for 10.
+test "she's told of a lull between sowings, and of sowings that are no use" {
+  tab = open_sample("Frosts and losses")
+  reopen(tab, "Seasons swing by")
+  fill_in(tab, "14")
+  turn_to(tab, "Ivory sunflower")
+  reopen(tab, "Staggered sowings")
+  tab.click("Yes")
+  fill_in(tab, "5")
+  fill_in(tab, "14")
+  expect tab.texts(css(".caution")) == [
+    "There’s a lull between your sowings. A season that ran 8 days early would give 0 stems, so it’s safer to sow closer together.",
+    "2 sowings would miss the wedding in any season.",
+  ]
+}
