@@ -1,6 +1,6 @@
 .bloom {
   border: 1px solid color-mix(in srgb, currentColor 45%, #4a3b2a);
-  border-radius: 1.5rem 0.25rem;
+  border-radius: 0.25rem 1.5rem;
   background:
     radial-gradient(circle, #4a3b2a26 1px, transparent 1.5px) 0 0 / 8px 8px,
     color-mix(in srgb, currentColor 70%, transparent);
@@ -9,6 +9,6 @@
 
 .frosted {
   border: 1px dashed #7d93a8;
-  border-radius: 1.5rem 0.25rem;
+  border-radius: 0.25rem 1.5rem;
   background: repeating-linear-gradient(135deg, #7d93a866 0 1px, transparent 1px 6px);
 }

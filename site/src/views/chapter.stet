@@ -5,6 +5,7 @@ import ./flower_page { CropReport, Portrait }
 import ./interview { Interview }
 import ./leaf { Leaf }
 import ./order_field { Gallery }
+import ./shortfall { Shortfall }
 
 pub view ChapterPage(chapter: Chapter) {
   var chosen: Topic? = none
@@ -37,5 +38,8 @@ pub view ChapterPage(chapter: Chapter) {
         }
       </div>
     </div>
+    if chapter.subject is :flower(flower) and chapter.unanswered.is_empty() {
+      <Shortfall flower={flower}/>
+    }
   </Leaf>
 }

@@ -1,7 +1,6 @@
 // What faces a flower's questions: how its crop comes out, given the answers so far.
 import ../book
 import ../pages
-import ../rules/advice { trouble_with }
 import ../rules/chapters { chapter_id }
 import ../rules/crops { Crop }
 import ../rules/days { short }
@@ -10,17 +9,14 @@ import ../rules/letter { in_stems }
 import ../rules/questions { Unit }
 import ./blooms { BloomFigure }
 import ./drawings { Sprig }
-import ./shortfall { Shortfall }
 
 pub view CropReport(flower: Flower, is_answered: Bool) {
-  if book.plan is some(plan) and plan.crop_of(flower.id) is some(crop) {
+  if book.plan?.crop_of(flower.id) is some(crop) {
     <BloomFigure crop={crop}/>
     if crop.sowings.first() is some(first) { <Needs crop={crop} first_day={short(first.sown)}/> }
     <Cautions crop={crop}/>
     if not is_answered {
       <p class="aside">"This is a first guess. It follows each answer that you give."</p>
-    } else if trouble_with(crop) is some(trouble) {
-      <Shortfall plan={plan} crop={crop} trouble={trouble}/>
     }
   } else {
     <p class="plate aside">

@@ -47,12 +47,12 @@ pub view Interview(chapter: Chapter, edit chosen: Topic?) {
   </ol>
 }
 
-// The focus goes to the open question, or to the next page's link when there's none.
+// The focus goes to the open question, or else to a shortfall, or else to the next page's link.
 action move_focus() {
   restart if running
 
   await next_draw()
-  Window.focus_match("#answer, .bed-name, .open-question .choice, #next-page", 0)
+  Window.focus_match("#answer, .bed-name, .open-question .choice, .shortfall, #next-page", 0)
 }
 
 view ClosedQuestion(question: Question, on.open) {

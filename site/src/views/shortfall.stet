@@ -1,7 +1,7 @@
 // The prompt under a crop that falls short: what's wrong, and what she might do about it.
 import ../book
 import ../pages
-import ../rules/advice { Change, Trouble, remedies, substitutes }
+import ../rules/advice { Change, Trouble, remedies, substitutes, trouble_with }
 import ../rules/chapters { chapter_id }
 import ../rules/crops { Crop }
 import ../rules/days { short }
@@ -12,10 +12,17 @@ import ../rules/questions { Answer, Unit, about }
 import ./drawings { Sprig }
 import ./wording { wording_of }
 
-pub view Shortfall(plan: Plan, crop: Crop, trouble: Trouble) {
+pub view Shortfall(flower: Flower) {
+  plan = book.plan else return
+  crop = plan.crop_of(flower.id) else return
+
+  if trouble_with(crop) is some(trouble) { <Prompt plan={plan} crop={crop} trouble={trouble}/> }
+}
+
+view Prompt(plan: Plan, crop: Crop, trouble: Trouble) {
   live ways = remedies(book.answers, book.flowers, plan, crop)
 
-  <section class="shortfall">
+  <section class="shortfall" tabindex="-1">
     <h2>
       if crop.harvest.bloom.gaps().is_empty() {
         "{in_stems(crop.shortfall())} short"
