@@ -21,6 +21,8 @@ pub fn Span.has(self, day: Day) -> Bool { @from <= day < @until }
 
 pub fn Span.length(self) -> Int { max(0, @until - @from) }
 
+pub fn Span.moved(self, shift: Int) -> Span { Span { from: @from + shift, until: @until + shift } }
+
 pub fn Span.shared_with(self, other: Span) -> Span {
   claim every day: Day { result.has(day) == (@has(day) and other.has(day)) }
 

@@ -1,6 +1,7 @@
 import ../book
 import ../rules/chapters { Chapter }
 import ../rules/questions { Answer, Question, Topic }
+import ./farm_figures { BedsFigure, FrostFigure, Invitation }
 import ./flower_page { CropReport, Portrait }
 import ./interview { Interview }
 import ./leaf { Leaf }
@@ -34,7 +35,9 @@ pub view ChapterPage(chapter: Chapter) {
             is_answered={chapter.unanswered.is_empty()}
           />
           :part(:order) => <Gallery on.keep={change_order(value)}/>
-          :part(_) => {}
+          :part(:wedding) => <Invitation/>
+          :part(:frosts) => <FrostFigure/>
+          :part(:beds) | :part(:shelter) => <BedsFigure/>
         }
       </div>
     </div>

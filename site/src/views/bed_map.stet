@@ -1,0 +1,53 @@
+// The beds from above, to scale, with each crop's stretch in its color.
+import ../book
+import ../rules/beds { Layout, Stretch }
+import ../rules/catalog
+import ../rules/days { Day, short }
+import ../rules/farm { always }
+import ../rules/questions { Unit }
+
+// With a `day`, only what's in the ground then is filled in.
+pub view BedMap(layout: Layout, day: Day? = none) {
+  longest = layout.beds.map(bed => bed.feet).max() else return
+
+  for at, bed in layout.beds key at {
+    <div class="bed">
+      <p>
+        <strong>{bed.name}</strong>
+        <small>
+          "{layout.feet_used(at)} of {Unit.feet.counting(bed.feet)} used"
+          if bed.free_from != always { ", free from {short(bed.free_from)}" }
+        </small>
+      </p>
+      <div
+        class="soil"
+        class.tunnel={bed.is_tunnel}
+        class.taken={day is some(shown) and shown < bed.free_from}
+        style.width="{percent(bed.feet, longest)}%"
+      >
+        for position, stretch in layout.stretches key position {
+          if stretch.bed == at {
+            <Planting stretch={stretch} bed_feet={bed.feet} day={day}/>
+          }
+        }
+      </div>
+    </div>
+  }
+}
+
+view Planting(stretch: Stretch, bed_feet: Int, day: Day?) {
+  flower = catalog.find(book.flowers, stretch.tenant.flower) else return
+
+  <div
+    class="planting"
+    class.absent={day is some(shown) and not stretch.tenant.days.has(shown)}
+    style.left="{percent(stretch.start, bed_feet)}%"
+    style.width="{percent(stretch.feet(), bed_feet)}%"
+    style.color={flower.color.paint}
+    data-tip="{flower.name}: {Unit.feet.counting(stretch.feet())}, {stretch.tenant.days.in_words()}"
+  >
+    <span>{flower.name}</span>
+  </div>
+}
+
+fn percent(part: Int, whole: Int) -> F64 { F64(part * 100) / F64(whole) }
