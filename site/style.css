@@ -42,6 +42,7 @@ h1, h2, h3, p, figure { margin: 0 }
 .plate { padding: 1.1rem clamp(0.6rem, 2vw, 1.3rem); border: 1px solid var(--rule); background: var(--paper-light) }
 figcaption, .aside { color: var(--faded-ink); font-size: 0.9rem; font-style: italic; text-align: center; text-wrap: balance }
 figcaption { margin-top: 0.5rem }
+.leader { flex: 1; min-width: 1rem; border-bottom: 1px dotted var(--faded-ink) }
 .caution { color: var(--red); font-size: 0.95rem; text-align: center; text-wrap: balance }
 .verdict { font-size: 1.25rem; line-height: 1.3; text-align: center }
 .verdict strong { color: var(--green); font-size: 1.7em; font-weight: 700 }

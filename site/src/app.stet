@@ -1,8 +1,10 @@
 import site
 import widgets/dialog
+import widgets/toasts
 import widgets/tooltips
 import ./book
-import ./pages
+import ./pages { Section }
+import ./views/almanac { AlmanacPage }
 import ./views/chapter { ChapterPage }
 import ./views/contents { Contents }
 import ./views/cover { Cover, open_own_wedding }
@@ -24,6 +26,7 @@ view Page() {
       <OpenPage id={pages.current} key={(pages.current, book.shows_sample)}/>
     </main>
     <dialog.ConfirmDialog/>
+    <toasts.ToastList/>
     <tooltips.Tooltips/>
   </div>
 }
@@ -31,6 +34,8 @@ view Page() {
 view OpenPage(id: Str) {
   if book.contents.first_where(it => it.id == id) is some(found) {
     <ChapterPage chapter={found}/>
+  } else if Section.from_name(id) is some(section) {
+    <AlmanacPage section={section}/>
   } else {
     <Cover/>
   }

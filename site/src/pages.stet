@@ -3,12 +3,19 @@
 import router
 import ./book
 
+// The almanac's pages, which follow the chapters.
+pub table Section | title: Str {
+  seasons         | "Three seasons"
+  letter          | "The letter"
+}
+
 pub data Stop { key id: Text, title: Text }
 
 // The cover's id is empty.
 pub live current = router.query("page") else ""
 
 pub live in_order = book.contents.map(chapter => Stop { id: chapter.id, title: chapter.title })
+  + Section.all.map(section => Stop { id: section.name, title: section.title })
 
 pub fn address(id: Str) -> Href { "?page={id}" }
 

@@ -2,7 +2,7 @@
 import icons { Icon }
 import widgets/dialog
 import ../book
-import ../pages
+import ../pages { Section }
 import ../rules/chapters { Chapter }
 import ./drawings { Sprig }
 
@@ -31,6 +31,10 @@ pub view Contents() {
       }
       if book.contents.all(chapter => chapter.subject is :part(_)) {
         <p>"Each flower that they ask for gets a chapter."</p>
+      }
+      <h2>"The almanac"</h2>
+      for section in Section.all {
+        <Entry id={section.name}><span class="name">{section.title}</span></Entry>
       }
       <footer>
         <button class="plain" on.click={ask_to_start_over()}>

@@ -13,7 +13,6 @@
 
 .closed-question:hover { background: var(--paper-dark) }
 .topic { flex: none }
-.leader { flex: 1; min-width: 1rem; border-bottom: 1px dotted var(--faded-ink) }
 .answer { color: var(--green); font-weight: 700; text-align: end; overflow-wrap: anywhere }
 .unanswered, .unanswered .answer { color: var(--faded-ink); font-style: italic; font-weight: 400 }
 

@@ -1,0 +1,40 @@
+import test_tabs { css, open_tab }
+import ./steps { open_sample, turn_to }
+
+with test_tabs
+
+test "the letter promises what the seasons show, and leaves out the gaps" {
+  tab = open_sample("Three seasons")
+  expect tab.texts(css(".verdict")) == ["You can promise 265 of 305 stems"]
+  expect tab.texts(css(".year small"))
+    == ["60 of 60", "0 of 40", "80 of 80", "50 of 50", "0 of 30", "30 of 30, for Peony", "45 of 45"]
+
+  turn_to(tab, "The letter")
+  expect tab.texts(css(".greeting")) == ["Dear Nora and Theo,"]
+  expect tab.texts(css(".letter li")) == [
+    "Lisianthus, blush 60 stems", "Zinnia, apricot 80 stems", "China aster, lavender 50 stems",
+    "Café dahlia, blush 30 stems", "Mountain mint, green 45 stems",
+  ]
+  expect tab.texts(css(".caution a")) == ["Ivory sunflower"]
+
+  tab.click("Copy the letter")
+  copied = tab.copied() else ""
+  expect copied.contains("I can promise you 265 stems:\n\n  Lisianthus (blush): 60 stems")
+  expect copied.ends_with("Hazel, at Larkfield Farm")
+}
+
+test "there's no letter while any question is unanswered" {
+  tab = open_sample("The couple’s wishes")
+  tab.click(css(".gallery button", text: "Cosmos"))
+  turn_to(tab, "The letter")
+  expect tab.count(css(".letter")) == 0
+    and tab.has_text(css(".not-yet"), "You have 5 questions to go.")
+  tab.click("Go to “Cosmos”")
+  expect tab.texts(css("#prompt")) == ["How many stems would they like?"]
+}
+
+test "before the interview, each page of the almanac leads to its start" {
+  for section in Section.all {
+    expect open_tab("/?page={section.name}").is_visible("Go to “The wedding”")
+  }
+}

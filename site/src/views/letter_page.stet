@@ -1,0 +1,67 @@
+import icons { Icon }
+import widgets/toasts
+import ../book
+import ../pages
+import ../rules/chapters { chapter_id }
+import ../rules/farm { words_for }
+import ../rules/letter { Letter, in_stems }
+import ../rules/plans { Plan }
+import ./drawings { Bouquet, Sprig }
+
+fn letter_for(plan: Plan) -> Letter {
+  Letter.of(
+    plan,
+    words_for(book.answers, :couple) else "",
+    words_for(book.answers, :grower) else "",
+  )
+}
+
+pub view LetterPage(plan: Plan) {
+  live written = letter_for(plan)
+  live lacking =
+    plan.requests.filter(request => request.shortfall() > 0).map(request => request.crop.flower)
+
+  if not @lacking.is_empty() {
+    <p class="caution screen-only">
+      "Before you send it, you might find more stems for "
+      for at, flower in @lacking {
+        if at > 0 { ", " }
+        <a href={pages.address(chapter_id(flower))}>{flower.name}</a>
+      }
+      "."
+    </p>
+  }
+  <div class="plate letter">
+    <Bouquet flowers={@written.promises.map(promise => promise.flower)}/>
+    <p class="greeting">{@written.greeting}</p>
+    <p class="opening">{@written.opening}</p>
+    <ul>
+      for promise in @written.promises key promise.flower.id {
+        <li>
+          <Sprig flower={promise.flower}/>
+          <span>"{promise.flower.name}, " <i>{promise.flower.color.name}</i></span>
+          <span class="leader">" "</span>
+          <strong>{in_stems(promise.stems)}</strong>
+        </li>
+      }
+    </ul>
+    for at, paragraph in @written.paragraphs key at { <p>{paragraph}</p> }
+    <p class="farewell">{@written.farewell} <i>{@written.signature}</i></p>
+  </div>
+}
+
+pub view CopyButton(plan: Plan) {
+  <button on.click={copy_text(letter_for(plan).plain())}>
+    <Icon name={icons.clipboard}/>"Copy the letter"
+  </button>
+}
+
+action copy_text(text: Text) {
+  skip if running
+
+  if await Clipboard.write(text) {
+    toasts.show("The letter is ready to paste.", kind: :success)
+  } else {
+    toasts.show("This browser wouldn’t copy it.", kind: :error)
+  }
+}

@@ -1,0 +1,36 @@
+// Every crop's three seasons, on one timeline.
+import ../pages
+import ../rules/chapters { chapter_id }
+import ../rules/letter { in_stems }
+import ../rules/plans { Plan }
+import ./blooms { Seasons, all_bands }
+import ./drawings { Sprig }
+import ./timeline { Timeline, range_around }
+
+pub view SeasonsPage(plan: Plan) {
+  range = range_around(plan.farm.wedding, plan.crops().flat_map(crop => all_bands(crop)))
+
+  <figure class="plate year">
+    <p class="verdict">
+      "You can promise "
+      <strong>{plan.promised().with_commas()}</strong>
+      " of {in_stems(plan.wanted())}"
+    </p>
+    <Timeline range={range} wedding={plan.farm.wedding}>
+      for request in plan.requests key request.crop.flower.id {
+        for at, crop in request.crops() key at {
+          <h2>
+            <Sprig flower={crop.flower}/>
+            <a href={pages.address(chapter_id(crop.flower))}>{crop.flower.name}</a>
+            <small>
+              "{crop.promised().with_commas()} of {crop.wanted.with_commas()}"
+              if at > 0 { ", for {request.crop.flower.name}" }
+            </small>
+          </h2>
+          <Seasons crop={crop} range={range}/>
+        }
+      }
+    </Timeline>
+    <figcaption>"Each promise goes by that flower’s leanest season, after losses."</figcaption>
+  </figure>
+}
