@@ -6,6 +6,7 @@ import ./book
 // The almanac's pages, which follow the chapters.
 pub table Section | title: Str {
   seasons         | "Three seasons"
+  calendar        | "Sowing calendar"
   letter          | "The letter"
 }
 

@@ -4,6 +4,7 @@ import ../book
 import ../pages { Section }
 import ../rules/chapters { Chapter }
 import ../rules/days { date_of }
+import ./calendar_page { CalendarPage }
 import ./leaf { Leaf }
 import ./letter_page { CopyButton, LetterPage }
 import ./seasons_page { SeasonsPage }
@@ -21,6 +22,7 @@ pub view AlmanacPage(section: Section) {
     } else if book.plan is some(plan) and not plan.requests.is_empty() {
       match section {
         :seasons => <SeasonsPage plan={plan}/>
+        :calendar => <CalendarPage plan={plan}/>
         :letter => <LetterPage plan={plan}/>
       }
       <div class="row centered screen-only">

@@ -38,3 +38,16 @@ test "before the interview, each page of the almanac leads to its start" {
     expect open_tab("/?page={section.name}").is_visible("Go to “The wedding”")
   }
 }
+
+test "the calendar has every crop's chores in order, month by month" {
+  tab = open_sample("Sowing calendar")
+  expect tab.texts(css(".month h2"))
+    == ["April 2027", "May 2027", "June 2027", "July 2027", "August 2027", "September 2027"]
+  expect tab.texts(css(".month:nth-child(2) .day")) == ["Wed 12", "Tue 18", "Tue 25", "Fri 28"]
+  expect tab.texts(css(".month:nth-child(2) .chore p")) == [
+    "Plant out Café dahlia 31 tubers in Orchard bed, 8–31 ft",
+    "Start indoors China aster 251 seeds (sowing 1 of 2)",
+    "Start indoors China aster 251 seeds (sowing 2 of 2)",
+    "Start indoors Zinnia 220 seeds",
+  ]
+}

@@ -1,0 +1,81 @@
+// The sowing calendar: everything that has to be done for a plan, by the day.
+import ./crops { Crop }
+import ./days { Day, short }
+import ./flowers { Flower }
+import ./letter { in_stems }
+import ./plans { Plan }
+import ./questions { Unit }
+
+pub table Job   | verb: Str {
+  start_indoors | "Start indoors"
+  sow           | "Sow in place"
+  plant_out     | "Plant out"
+  pinch         | "Pinch"
+  pick          | "Start picking"
+  cut           | "Cut"
+}
+
+pub data Chore { day: Day, job: Job, flower: Flower, detail: Text }
+
+pub fn chores_in(plan: Plan) -> List<Chore> {
+  var chores = List<Chore>()
+  for crop in plan.crops() {
+    if crop.promised() == 0 { continue }
+    for number in 0..crop.sowings.size { chores.append(sowing_chores(plan, crop, number)) }
+    if crop.flower.habit == :repeat { chores.append(tending_chores(crop)) }
+    chores.push(cutting_chore(crop))
+  }
+
+  chores.sorted_by(chore => chore.day)
+}
+
+fn chore(crop: Crop, day: Day, job: Job, detail: Str) -> Chore {
+  Chore { day, job, flower: crop.flower, detail }
+}
+
+fn sowing_chores(plan: Plan, crop: Crop, number: Size) -> List<Chore> {
+  sowing = crop.sowings[number]
+  stock = crop.flower.stock.counting(crop.stock_per_sowing())
+  ground = ground_in_words(plan, crop.flower, number)
+  which = if crop.sowings.size > 1 { " (sowing {number + 1} of {crop.sowings.size})" } else { "" }
+
+  if sowing.sown == sowing.planted_out {
+    job = if crop.flower.stock == :seeds { Job.sow } else { :plant_out }
+    return [chore(crop, sowing.sown, job, "{stock} in {ground}{which}")]
+  }
+
+  plants = Unit.plants.counting(crop.harvest.plants)
+  [
+    chore(crop, sowing.sown, :start_indoors, "{stock}{which}"),
+    chore(crop, sowing.planted_out, :plant_out, "{plants} in {ground}{which}"),
+  ]
+}
+
+fn ground_in_words(plan: Plan, flower: Flower, sowing: Int) -> Text {
+  stretches =
+    plan.layout.stretches.filter(it => it.tenant.flower == flower.id and it.tenant.sowing == sowing)
+  stretches.map(it => "{plan.layout.beds[it.bed].name}, {it.start}–{it.end} ft").join(" and ")
+}
+
+// A repeat bloomer has just one sowing. It's pinched a third of the way from planting to flowering.
+fn tending_chores(crop: Crop) -> List<Chore> {
+  (out, opening) = (crop.sowings[0].planted_out, crop.harvest.bloom.openings[0])
+  var chores = List<Chore>()
+  if crop.method.is_pinched {
+    chores.push(chore(crop, out + (opening - out) / 3, :pinch, "about now, before any buds form"))
+  }
+
+  if crop.method.picking != :seldom {
+    how_often = crop.method.picking.label.lower_ascii()
+    chores.push(chore(crop, opening, :pick, "{how_often}, from when the first ones open"))
+  }
+
+  chores
+}
+
+fn cutting_chore(crop: Crop) -> Chore {
+  cutting = crop.harvest.bloom.cutting
+  store = if crop.method.is_in_cooler { "the cooler" } else { "water" }
+  detail = "daily through {short(cutting.until - 1)}, into {store}, for {in_stems(crop.promised())}"
+  chore(crop, cutting.from, :cut, detail)
+}
