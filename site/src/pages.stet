@@ -7,6 +7,8 @@ import ./book
 pub table Section | title: Str {
   seasons         | "Three seasons"
   calendar        | "Sowing calendar"
+  seeds           | "Seed order"
+  lengths         | "Bed lengths"
   letter          | "The letter"
 }
 

@@ -4,10 +4,12 @@ import ../book
 import ../pages { Section }
 import ../rules/chapters { Chapter }
 import ../rules/days { date_of }
+import ./beds_page { BedsPage }
 import ./calendar_page { CalendarPage }
 import ./leaf { Leaf }
 import ./letter_page { CopyButton, LetterPage }
 import ./seasons_page { SeasonsPage }
+import ./seeds_page { SeedsPage }
 
 pub view AlmanacPage(section: Section) {
   live rubric = if book.plan is some(plan) {
@@ -23,6 +25,8 @@ pub view AlmanacPage(section: Section) {
       match section {
         :seasons => <SeasonsPage plan={plan}/>
         :calendar => <CalendarPage plan={plan}/>
+        :seeds => <SeedsPage plan={plan}/>
+        :lengths => <BedsPage plan={plan}/>
         :letter => <LetterPage plan={plan}/>
       }
       <div class="row centered screen-only">

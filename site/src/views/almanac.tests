@@ -51,3 +51,21 @@ test "the calendar has every crop's chores in order, month by month" {
     "Start indoors Zinnia 220 seeds",
   ]
 }
+
+test "the seed order covers every sowing, and leaves out what isn't sown" {
+  tab = open_sample("Seed order")
+  expect tab.texts(css("tbody .named")) == ["Lisianthus", "Zinnia", "China aster", "Café dahlia"]
+  expect tab.texts(css("tbody strong")) == ["429 seeds", "220 seeds", "502 seeds", "31 tubers"]
+  expect tab.texts(css("tbody td"))[12..18] == ["China aster", "2", "32", "376", "75%", "502 seeds"]
+}
+
+test "the bed lengths are listed, and the beds can be seen on any day" {
+  tab = open_sample("Bed lengths")
+  expect tab.texts(css("tbody td"))[6..12]
+    == ["China aster", "Long bed", "36–52 ft", "16", "Jun 22", "Sep 27"]
+  expect tab.count(css(".planting")) == 6 and tab.count(css(".absent, .taken")) == 0
+
+  tab.type("Day to show", "-100")
+  expect tab.texts(css(".walk strong")) == ["Jun 10"] and tab.count(css(".taken")) == 1
+  expect tab.texts(css(".planting:not(.absent)")) == ["Café dahlia"]
+}

@@ -5,3 +5,4 @@
 .leaf { fill: #86a06b; stroke: #4c6540; stroke-width: 0.6 }
 .eye { fill: #86602a }
 .ribbon { fill: none; stroke: var(--red); stroke-width: 3.5; stroke-linecap: round; stroke-linejoin: round }
+.named { display: inline-flex; align-items: center; gap: 0.5rem; vertical-align: middle }

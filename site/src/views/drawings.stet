@@ -9,6 +9,10 @@ pub view Sprig(flower: Flower) {
   </svg>
 }
 
+pub view NamedSprig(flower: Flower) {
+  <span class="named"><Sprig flower={flower}/>{flower.name}</span>
+}
+
 // Each stem's angle and length, from the back of the bunch to the front.
 const bunch: List<(Int, Int)> = [
   (-8, 182), (11, 178), (-26, 166), (28, 162), (1, 150), (-42, 132), (44, 130), (-17, 138),
