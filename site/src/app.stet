@@ -5,6 +5,7 @@ import widgets/tooltips
 import ./book
 import ./pages { Section }
 import ./views/almanac { AlmanacPage }
+import ./views/catalog_page { CatalogPage }
 import ./views/chapter { ChapterPage }
 import ./views/contents { Contents }
 import ./views/cover { Cover, open_own_wedding }
@@ -12,6 +13,7 @@ import ./views/cover { Cover, open_own_wedding }
 const config = site.Config { base: "./" }
 
 claim before book.start_over() { dialog.confirm returned true }
+claim before book.restore_catalog() { dialog.confirm returned true }
 
 view Page() {
   <div class="book light">
@@ -36,6 +38,8 @@ view OpenPage(id: Str) {
     <ChapterPage chapter={found}/>
   } else if Section.from_name(id) is some(section) {
     <AlmanacPage section={section}/>
+  } else if id == "catalog" {
+    <CatalogPage/>
   } else {
     <Cover/>
   }

@@ -8,6 +8,7 @@ import ./rules/notebook { Notebook }
 import ./rules/plans { Plan }
 import ./rules/questions { Answer, Question }
 import ./rules/sample
+import ./rules/flowers { Flower }
 
 pub var today = locale.local_date(Clock.now()) else time.date(Clock.now())
 
@@ -46,4 +47,18 @@ pub fn start_over() {
   } else {
     @own_slot.set(Notebook())
   }
+}
+
+pub fn save_flower(flower: Flower) { @catalog_slot.change(it => catalog.put(edit it, flower)) }
+
+// Her answers about the flower stay in the notebook, in case it's put back.
+pub fn remove_flower(id: Str) {
+  @catalog_slot.change(it => it.retain(flower => flower.id != id))
+}
+
+// The flowers that she has added are left alone.
+pub fn restore_catalog() {
+  @catalog_slot.change(it => {
+    for flower in catalog.original { catalog.put(edit it, flower) }
+  })
 }

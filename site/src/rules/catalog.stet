@@ -87,3 +87,11 @@ pub fn find(catalog: [Flower], id: Str) -> Flower? {
 }
 
 pub fn original_flower(id: Str) -> Flower { find(original, id) else panic("no flower has this id") }
+
+// Adds a flower, or replaces the one that has its id.
+pub fn put(edit catalog: List<Flower>, flower: Flower) {
+  match catalog.find_where(other => other.id == flower.id) {
+    some(at) => catalog[at] = flower
+    none => catalog.push(flower)
+  }
+}

@@ -37,6 +37,7 @@ pub view Contents() {
         <Entry id={section.name}><span class="name">{section.title}</span></Entry>
       }
       <footer>
+        <Entry id="catalog"><span class="name">"The catalog"</span></Entry>
         <button class="plain" on.click={ask_to_start_over()}>
           if book.shows_sample { "Reset the sample" } else { "Start over" }
         </button>

@@ -1,0 +1,61 @@
+import test_tabs { BrowserTab, css, open_tab }
+import ./steps { answers, open_sample, turn_to }
+
+with test_tabs
+
+fn change(tab: BrowserTab, field: Str, text: Str) {
+  turn_to(tab, "The catalog")
+  tab.click("Edit China aster")
+  tab.type(field, text)
+  tab.click("Save")
+}
+
+test "a longer growing time moves the sowing, until the catalog is restored" {
+  tab = open_sample("The catalog")
+  change(tab, "Days, sowing to bloom", "120")
+  tab.reload()
+  turn_to(tab, "China aster")
+  expect tab.texts(css(".figures dd"))[0] == "May 8"
+
+  turn_to(tab, "The catalog")
+  tab.click("Restore")
+  tab.click("Restore them")
+  turn_to(tab, "China aster")
+  expect tab.texts(css(".figures dd"))[0] == "May 18"
+}
+
+test "a number that can't be isn't saved" {
+  tab = open_tab("/")
+  change(tab, "Inches apart", "0")
+  expect tab.has_text(css("dialog"), "Give 2 to 72 inches.")
+  tab.type("Inches apart", "6")
+  tab.type("Days indoors first", "110")
+  tab.click("Save")
+  expect tab.has_text(css("dialog"), "It has to go outdoors before it blooms.")
+  tab.click("Cancel")
+  tab.click("Edit China aster")
+  expect tab.value("Days indoors first") == "35"
+}
+
+test "a flower of her own can be requested, and outlasts a restore" {
+  tab = open_tab("/?page=catalog")
+  tab.click("Add a flower")
+  tab.type("Name", "Corncockle")
+  tab.click("Save")
+  tab.click("Restore")
+  tab.click("Restore them")
+  turn_to(tab, "The couple’s wishes")
+  tab.click(css(".gallery button", text: "Corncockle"))
+  tab.click("Next: Corncockle")
+  expect tab.texts(css("h1")) == ["Corncockle"]
+}
+
+test "a flower that's removed leaves the wedding, and Undo brings it back with its answers" {
+  tab = open_sample("The catalog")
+  tab.click("Remove China aster")
+  tab.click("Remove")
+  expect tab.count(css("nav .sprig")) == 6
+  tab.click("Undo")
+  turn_to(tab, "China aster")
+  expect answers(tab) == ["50 stems", "Yes", "2 sowings", "7 days", "No", "Yes"]
+}
