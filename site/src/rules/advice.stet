@@ -24,7 +24,12 @@ pub fn trouble_with(crop: Crop) -> Trouble? {
     return if crop.method.patch is none { :no_room } else { :too_few_plants }
   }
 
-  if bloom.frost - bloom.swing <= bloom.cutting.from { return :frost }
+  meets_frost = bloom.openings.any(opening => opening + bloom.days > bloom.frost)
+  if (meets_frost or crop.flower.habit != :perennial)
+      and bloom.frost - bloom.swing <= bloom.cutting.from {
+    return :frost
+  }
+
   if crop.flower.habit == :perennial { return :out_of_season }
   if crop.is_behind { :too_soon } else { :short_run }
 }

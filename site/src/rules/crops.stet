@@ -6,6 +6,8 @@ import ./flowers { Flower }
 import ./growing { Sowing, schedule, stems_per_hundred_plants }
 import ./harvest { Harvest, has_in_all_seasons }
 
+pub const for_good: Day = Int.max_value()
+
 // `feet` is the length of bed that each sowing has.
 pub data Crop {
   flower: Flower,
@@ -93,12 +95,13 @@ fn Crop.fit_into(edit self, layout: Layout, bed_width: Int) {
   @feet = @flower.feet_for(@harvest.plants, bed_width)
 }
 
-// Each sowing keeps its ground until it would finish in a late season.
+// Each sowing keeps its ground until it would finish in a late season. A perennial stays.
 fn Crop.tenants(self) -> List<Tenant> {
   bloom = @harvest.bloom
   List.filled_by(@sowings.size, sowing => {
     from = @sowings[sowing].planted_out
-    until = max(from + 1, bloom.band(bloom.openings[sowing], bloom.swing).until)
+    finished = max(from + 1, bloom.band(bloom.openings[sowing], bloom.swing).until)
+    until = if @flower.habit == :perennial { for_good } else { finished }
     Tenant {
       flower: @flower.id,
       sowing,

@@ -1,6 +1,7 @@
 import fields
 import extra/data_table { column }
 import ../rules/beds { Stretch }
+import ../rules/crops { for_good }
 import ../rules/days { Day, short }
 import ../rules/flowers { Flower }
 import ../rules/plans { Plan }
@@ -52,7 +53,7 @@ pub view BedsPage(plan: Plan) {
         "flower.name" => <NamedSprig flower={line.flower}/>
         "start" => "{line.start}–{line.start + line.feet} ft"
         "planted" => "{short(line.planted)}"
-        "cleared" => "{short(line.cleared)}"
+        "cleared" => if line.cleared == for_good { "It stays" } else { "{short(line.cleared)}" }
         else => "{@table.cell_text(line, field)}"
       }
     }
