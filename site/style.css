@@ -64,11 +64,14 @@ figcaption { margin-top: 0.5rem }
   text-align: center;
 }
 
-@media (max-width: 760px) { .book { display: block } }
+@media (max-width: 760px) {
+  :root { scroll-padding-top: 4rem }
+  .book { display: block }
+}
 
 @media print {
   :root { print-color-adjust: exact; --background: white }
   .book { display: block }
   .book > main { padding: 0 }
-  .screen-only { display: none !important }
+  .screen-only, .book-leaf:has(.letter) > header { display: none !important }
 }

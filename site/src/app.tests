@@ -1,4 +1,5 @@
 import test_tabs { css, open_tab }
+import ./views/steps { open_sample, turn_to }
 
 with test_tabs
 
@@ -31,4 +32,26 @@ test "the sample has a chapter for each flower, and her own wedding has none yet
 
 test "an address that has no page shows the cover" {
   expect open_tab("/?page=flower-triffid").is_visible("Begin the interview")
+}
+
+test "a page opens at its top, with the focus on its heading" {
+  tab = open_sample("Three seasons")
+  tab.resize(1280, 500)
+  tab.click("Next: Sowing calendar")
+  expect tab.bounding_box(css("h1")).y > 0.0
+  expect tab.is_focused(css("h1"))
+}
+
+test "every page fits a phone" {
+  set_time_limit(2m)
+  tab = open_sample("The wedding")
+  tab.resize(360, 740)
+  while tab.count(css("#next-page")) == 1 {
+    tab.click(css("#next-page"))
+    expect not tab.overflows_horizontally(css("html"))
+  }
+
+  tab.click("Contents")
+  turn_to(tab, "The catalog")
+  expect not tab.overflows_horizontally(css("html")) and not tab.is_visible("The almanac")
 }

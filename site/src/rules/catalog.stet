@@ -16,7 +16,7 @@ table Entry | title: Str | habit: Habit | color: Color | shape: Shape | hardines
   gladiolus       | "Gladiolus"         | :single_cut | :pink     | :spike  | :tender     | :corms  | 85  | 12  | 0  | 6  | 1  | 6  | 95  | 1
   tuberose        | "Tuberose"          | :single_cut | :white    | :spike  | :tender     | :tubers | 120 | 18  | 28 | 4  | 1  | 6  | 85  | 1
   nigella         | "Love-in-a-mist"    | :single_cut | :blue     | :daisy  | :hardy      | :seeds  | 75  | 12  | 0  | 4  | 1  | 4  | 70  | 1
-  lace_flower     | "Queen Anne's lace" | :single_cut | :white    | :umbel  | :hardy      | :seeds  | 80  | 16  | 0  | 5  | 1  | 6  | 65  | 1
+  lace_flower     | "Queen Anne’s lace" | :single_cut | :white    | :umbel  | :hardy      | :seeds  | 80  | 16  | 0  | 5  | 1  | 6  | 65  | 1
   bupleurum       | "Bupleurum"         | :single_cut | :green    | :umbel  | :hardy      | :seeds  | 85  | 14  | 0  | 7  | 1  | 4  | 65  | 1
   bells           | "Bells of Ireland"  | :single_cut | :green    | :spike  | :half_hardy | :seeds  | 100 | 16  | 35 | 6  | 1  | 8  | 55  | 1
   amaranth        | "Amaranth"          | :single_cut | :burgundy | :spike  | :tender     | :seeds  | 75  | 20  | 21 | 5  | 1  | 6  | 85  | 1

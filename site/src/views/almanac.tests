@@ -68,4 +68,6 @@ test "the bed lengths are listed, and the beds can be seen on any day" {
   tab.type("Day to show", "-100")
   expect tab.texts(css(".walk strong")) == ["Jun 10"] and tab.count(css(".taken")) == 1
   expect tab.texts(css(".planting:not(.absent)")) == ["Café dahlia"]
+  tab.type("Day to show", "-25")
+  expect tab.texts(css(".planting:not(.in-leaf)")) == ["Zinnia"]
 }

@@ -20,7 +20,7 @@ small { color: var(--faded-ink); font-style: italic }
   place-items: center;
   container-type: inline-size;
   border-radius: 4px;
-  background: radial-gradient(circle, currentColor 5px, transparent 5.6px) 0 0 / 15px 15px round, #5f7d4d;
+  background: radial-gradient(circle, var(--plant, currentColor) 5px, transparent 5.6px) 0 0 / 15px 15px round, #5f7d4d;
   box-shadow: inset 0 0 0 1px var(--paper-light);
 }
 
@@ -35,6 +35,7 @@ small { color: var(--faded-ink); font-style: italic }
   white-space: nowrap;
 }
 
+.in-leaf { --plant: #93b07a }
 .absent { z-index: 0; background: none; box-shadow: inset 0 0 0 1px #fff4 }
 .absent span { display: none }
 

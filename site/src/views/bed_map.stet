@@ -1,12 +1,11 @@
 // The beds from above, to scale, with each crop's stretch in its color.
 import ../book
 import ../rules/beds { Layout, Stretch }
-import ../rules/catalog
 import ../rules/days { Day, short }
 import ../rules/farm { always }
 import ../rules/questions { Unit }
 
-// With a `day`, only what's in the ground then is filled in.
+// With a `day`, only what's in the ground then is filled in, and it's green until it flowers.
 pub view BedMap(layout: Layout, day: Day? = none) {
   longest = layout.beds.map(bed => bed.feet).max() else return
 
@@ -36,10 +35,14 @@ pub view BedMap(layout: Layout, day: Day? = none) {
 }
 
 view Planting(stretch: Stretch, bed_feet: Int, day: Day?) {
-  flower = catalog.find(book.flowers, stretch.tenant.flower) else return
+  crop = book.plan?.crop_of(stretch.tenant.flower) else return
+  flower = crop.flower
 
   <div
     class="planting"
+    class.in-leaf={
+      day is some(shown) and shown < crop.harvest.bloom.openings[stretch.tenant.sowing]
+    }
     class.absent={day is some(shown) and not stretch.tenant.days.has(shown)}
     style.left="{percent(stretch.start, bed_feet)}%"
     style.width="{percent(stretch.feet(), bed_feet)}%"

@@ -1,5 +1,5 @@
 .months { columns: 19rem 2; column-gap: 3rem; column-rule: 1px solid var(--rule) }
-.month { padding-bottom: 1.3rem }
+.month { padding-bottom: 1.3rem; break-inside: avoid }
 h2 { font-size: 1.6rem; line-height: 1.1; break-after: avoid }
 small { color: var(--faded-ink); font-size: 0.78rem }
 .saying { padding-bottom: 0.25rem; border-bottom: 1px solid var(--ink); color: var(--faded-ink); font-size: 0.9rem; font-style: italic; break-after: avoid }

@@ -3,13 +3,14 @@ import ../rules/days { Day, date_of, long, month_name, weekday_name }
 import ../rules/plans { Plan }
 import ./drawings { Sprig }
 
+// These are for a northern year, from January on.
 const sayings: List<Text> = [
   "The best beds are dug on paper.",
   "Count your seeds while the ground is hard.",
   "A warm sill is worth a week of sun.",
   "One fine day does not end the frost.",
   "Sow one for the slug and one for the vase.",
-  "Pinch in June, and be glad of it soon.",
+  "A stem pinched is two stems earned.",
   "Water the root and not the leaf.",
   "The more you cut, the more will come.",
   "Cut in the cool of the morning.",
@@ -28,12 +29,17 @@ pub view CalendarPage(plan: Plan) {
     for first_day, chores in @months key first_day {
       <section class="month">
         <h2>{month_name(first_day)} <small>" {date_of(first_day).year}"</small></h2>
-        <p class="saying">{sayings[date_of(first_day).month - 1]}</p>
+        <p class="saying">{saying_for(first_day, plan)}</p>
         for at, chore in chores key at { <ChoreLine chore={chore}/> }
       </section>
     }
   </div>
   <p class="red-letter">"The wedding is on {long(plan.farm.wedding)}"</p>
+}
+
+fn saying_for(day: Day, plan: Plan) -> Text {
+  is_southern = date_of(plan.farm.frost_free.from).month > 6
+  sayings[(date_of(day).month - 1 + (if is_southern { 6 } else { 0 })) % 12]
 }
 
 // Each month is known by its first day.

@@ -1,5 +1,5 @@
 import ../book
-import ../pages
+import ../pages { Section }
 import ../rules/catalog { original_flower }
 import ../rules/flowers { Flower }
 import ./drawings { Bouquet }
@@ -40,5 +40,5 @@ pub fn open_own_wedding() {
 
 fn open_sample() {
   book.show_sample(true)
-  pages.turn_to("wedding")
+  pages.turn_to(Section.seasons.name)
 }

@@ -24,5 +24,7 @@
   box-shadow: 0 2px 10px #5a47201a;
 }
 
+li:first-child .open-question { margin-top: 0 }
 h2 { font-size: 1.4rem; line-height: 1.2 }
-p { margin-block: 0.3rem 1rem; color: var(--faded-ink); font-size: 0.95rem; font-style: italic; line-height: 1.35 }
+.aside { margin-top: 0.6rem }
+.open-question p { margin-block: 0.3rem 1rem; color: var(--faded-ink); font-size: 0.95rem; font-style: italic; line-height: 1.35 }

@@ -45,6 +45,7 @@ pub view Interview(chapter: Chapter, edit chosen: Topic?) {
       </li>
     }
   </ol>
+  if @open is none { <p class="aside">"Choose any line to change it."</p> }
 }
 
 // The focus goes to the open question, or else to a shortfall, or else to the next page's link.

@@ -7,7 +7,7 @@ pub view Leaf(id: Str, rubric: Str, title: Str, is_finished: Bool = true, childr
   <article class="book-leaf">
     <header>
       <p class="rubric">{rubric}</p>
-      <h1>{title}</h1>
+      <h1 tabindex="-1" autofocus>{title}</h1>
     </header>
     children()
     <footer class="screen-only">

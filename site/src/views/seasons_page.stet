@@ -31,6 +31,8 @@ pub view SeasonsPage(plan: Plan) {
         }
       }
     </Timeline>
-    <figcaption>"Each promise goes by that flower’s leanest season, after losses."</figcaption>
+    <figcaption>
+      "Each promise goes by that flower’s leanest season, after losses. Hatching is lost to frost."
+    </figcaption>
   </figure>
 }
