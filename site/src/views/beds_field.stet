@@ -16,10 +16,20 @@ pub view BedsField(first: [FreeBed], on.keep: Answer, on.finish: Answer) {
 
   fn remove_row(id: Int) {
     @rows.retain(row => row.id != id)
-    on.keep(answer_from(@rows))
+    keep_if_valid()
   }
 
-  <form on.change={on.keep(answer_from(@rows))} on.submit={on.finish(answer_from(@rows))}>
+  // A field that has a slip in it reads as none, which would drop its bed or free it too soon.
+  action keep_if_valid() {
+    restart if running
+
+    await next_draw()
+    if Window.find(".open-question input:invalid", "aria-label").is_empty() {
+      await on.keep(answer_from(@rows))
+    }
+  }
+
+  <form on.change={keep_if_valid()} on.submit={on.finish(answer_from(@rows))}>
     for at, row in @rows {
       number = at + 1
       <fieldset aria-label="Bed {number}">

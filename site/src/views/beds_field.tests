@@ -1,5 +1,5 @@
-import test_tabs { open_tab }
-import ./steps { answers, open_sample, reopen }
+import test_tabs { css, open_tab }
+import ./steps { answers, open_sample, reopen, turn_to }
 
 with test_tabs
 
@@ -22,4 +22,30 @@ test "removing a bed leaves the others as they were" {
     and tab.value("Free from, bed 2") == "2027-07-05"
   tab.click("Next")
   expect answers(tab)[0] == "2 beds, 110 feet"
+}
+
+test "a slip in a bed's length or date doesn't lose what was saved" {
+  tab = open_sample("Free beds")
+  reopen(tab, "Free beds")
+  (field, slip) = each(("Feet long, bed 3", "5o"), ("Free from, bed 3", "0027-07-05"))
+  tab.type(field, slip)
+  tab.focus("Name of bed 1")
+  tab.reload()
+  expect tab.texts(css(".bed small"))[2] == "0 of 50 feet used, free from Jul 5"
+}
+
+test "a new length is kept if she leaves straight from its field" {
+  tab = open_sample("Free beds")
+  reopen(tab, "Free beds")
+  tab.type("Feet long, bed 1", "70")
+  turn_to(tab, "The letter")
+  tab.back()
+  expect answers(tab)[0] == "3 beds, 160 feet"
+}
+
+test "a double click removes only one bed" {
+  tab = open_sample("Free beds")
+  reopen(tab, "Free beds")
+  tab.double_click("Remove bed 1")
+  expect tab.texts(css(".bed strong")) == ["Orchard bed", "Garlic bed", "Tunnel"]
 }

@@ -59,3 +59,10 @@ test "a flower that's removed leaves the wedding, and Undo brings it back with i
   turn_to(tab, "China aster")
   expect answers(tab) == ["50 stems", "Yes", "2 sowings", "7 days", "No", "Yes"]
 }
+
+test "an open editor takes in another tab's change" {
+  (first, second) = (open_tab("/?page=catalog"), open_tab("/"))
+  first.click("Edit China aster")
+  change(second, "Inches apart", "9")
+  expect first.value("Inches apart") == "9"
+}

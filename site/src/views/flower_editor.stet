@@ -1,19 +1,23 @@
+import calls
 import editing { Draft }
+import form_state
 import widgets/dialog
 import ../book
+import ../rules/catalog
 import ../rules/flowers { Color, Flower, Habit, Hardiness, Shape, Stock }
 import ./drawings { Sprig }
 
 pub view FlowerEditor(flower: Flower, on.close) {
-  var draft = Draft.of(flower)
+  live saved = catalog.find(book.flowers, flower.id) else flower
+  var draft = Draft.of(@saved)
   live pictured = Flower {
     ..flower,
     color: @draft.color.value() else flower.color,
     shape: @draft.shape.value() else flower.shape,
   }
 
-  fn save(changed: Flower) {
-    book.save_flower(changed)
+  fn save(change: calls.Edit<Flower>) {
+    book.save_flower(form_state.typed(change))
     on.close()
   }
 

@@ -55,3 +55,13 @@ test "she's told of a lull between sowings, and of sowings that are no use" {
     "2 sowings would miss the wedding in any season.",
   ]
 }
+
+test "a question that's open follows a remedy that answers it" {
+  tab = open_sample("Ivory sunflower")
+  reopen(tab, "Staggered sowings")
+  tab.click("Yes")
+  fill_in(tab, "2")
+  tab.type("Slide to choose", "3")
+  tab.click(css(".remedy strong", text: "Make 2 sowings, 10 days apart"))
+  expect tab.value(css("#answer")) == "10"
+}
