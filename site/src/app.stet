@@ -25,6 +25,11 @@ view Page() {
           <button class="link" on.click={open_own_wedding()}>"Go to my own wedding"</button>
         </p>
       }
+      if book.is_unreadable {
+        <p class="caution screen-only" role="alert">
+          "Your saved answers or catalog couldn’t be read, and have been set aside."
+        </p>
+      }
       <OpenPage id={pages.current} key={(pages.current, book.shows_sample)}/>
     </main>
     <dialog.ConfirmDialog/>

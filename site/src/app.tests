@@ -1,5 +1,5 @@
 import test_tabs { css, open_tab }
-import ./views/steps { open_sample, turn_to }
+import ./views/steps { fill_in, open_sample, turn_to }
 
 with test_tabs
 
@@ -54,4 +54,44 @@ test "every page fits a phone" {
   tab.click("Contents")
   turn_to(tab, "The catalog")
   expect not tab.overflows_horizontally(css("html")) and not tab.is_visible("The almanac")
+}
+
+// Twenty feet hold 60 cosmos. Pinched and picked weekly, each gives 14.4 stems over 42 days, so two
+// days' cutting is 41.1 stems, and losses leave 32.9.
+test "a whole interview ends in a letter that her one bed can keep" {
+  set_time_limit(2m)
+  tab = open_tab("/")
+  tab.click("Begin the interview")
+  for answer in ["Ana and Bo", "2027-09-11", "2027-03-15", "Iris"] { fill_in(tab, answer) }
+  tab.click("Next: Frosts and losses")
+  for _ in 0..4 { tab.click("Next") }
+  tab.click("Next: Free beds")
+  tab.type("Feet long, bed 1", "20")
+  for _ in 0..2 { tab.click("Next") }
+  tab.click("Next: Cooler and tunnel")
+  for _ in 0..2 { tab.click("No") }
+  tab.click("Next: The couple’s wishes")
+  tab.click(css(".gallery button", text: "Cosmos"))
+  tab.click("Next: Cosmos")
+  fill_in(tab, "50")
+  tab.click("Yes")
+  tab.click("Once a week")
+  expect tab.is_focused(css(".shortfall")) and tab.texts(css(".shortfall h2")) == ["18 stems short"]
+
+  turn_to(tab, "The letter")
+  expect tab.texts(css(".letter li")) == ["Cosmos, white 32 stems"]
+  expect tab.is_visible("You asked for 50 stems of Cosmos, and I can only be sure of 32.")
+}
+
+test "she's told if her saved answers can't be read" {
+  tab = open_tab("/")
+  expect tab.count(css(".caution")) == 0
+  tab.store(:local, "wedding", "torn")
+  tab.reload()
+  expect tab.has_text(css(".caution"), "couldn’t be read")
+}
+
+test "random clicks and keys don't break the page" {
+  set_time_limit(3m)
+  open_sample(each("Free beds", "Ivory sunflower", "The catalog")).run_random_steps(60)
 }

@@ -22,6 +22,7 @@ pub live shows_sample = @showing_slot.value
 pub live answers = if @shows_sample { @sample_slot.value } else { @own_slot.value }
 pub live has_begun = @own_slot.value != Notebook()
 pub live flowers = @catalog_slot.value
+pub live is_unreadable = @own_slot.is_unreadable or @catalog_slot.is_unreadable
 pub live plan = Plan.of(@answers, @flowers)
 pub live contents = chapters_of(@answers, @flowers, @plan)
 pub live unfinished = @contents.filter(chapter => not chapter.unanswered.is_empty())
