@@ -1,5 +1,6 @@
 import ./catalog { original, original_flower }
-import ./days { date_of, day_of }
+import ./chores { chores_in }
+import ./days { Yearly, date_of, day_of }
 import ./helpers { plan_of, sample_with }
 
 fn advice_on(id: Str, changes: [(Text, Topic, Answer)]) -> (Trouble?, List<Remedy>) {
@@ -47,4 +48,20 @@ test "substitutes are of a like color, in bloom, and not already grown" {
   ids = offers.map(offer => offer.flower.id)
   expect ids[..2] == ["dahlia", "phlox"] and offers[0].promised == 30
   expect not ids.has("astilbe") and not ids.has("lisianthus") and not ids.has("cornflower")
+}
+
+test "any flower that the catalog accepts can be planned, for any day of the year" (
+  any_flower: Flower,
+  date: Yearly,
+  is_staggered: Bool,
+) {
+  flower = Flower { ..any_flower, id: "lisianthus" }
+  notebook = sample_with([
+    wedding_on(date.month, date.day),
+    ("lisianthus", :staggers, if is_staggered { :yes } else { :no }),
+  ])
+  plan = Plan.of(notebook, [flower]) else panic("there's no farm")
+  crop = plan.crops()[0]
+  expect remedies(notebook, [flower], plan, crop).all(remedy => remedy.promised <= 60)
+  expect chores_in(plan).is_empty() == (crop.promised() == 0)
 }

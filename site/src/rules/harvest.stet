@@ -131,3 +131,16 @@ pub fn Harvest.plants_for(self, wanted: Int) -> Int {
   needed = wanted * 100 * 100 * @bloom.days
   needed.ceil_div(@stems_per_hundred_plants * days_cut * (100 - @loss_percent))
 }
+
+// What would hurt the couple most: being promised flowers that are dead, unopened or never planted.
+pub proof fn nothing_comes_of_nothing(harvest: Harvest) {
+  spec bloom = harvest.bloom
+  spec may_be_frozen = bloom.frost - bloom.swing <= bloom.cutting.from
+  spec may_be_in_bud = every opening in bloom.openings {
+    opening + bloom.swing >= bloom.cutting.until
+  }
+
+  require may_be_frozen or may_be_in_bud or harvest.plants == 0
+
+  claim not has_in_all_seasons(harvest, 1)
+}

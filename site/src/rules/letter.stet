@@ -18,6 +18,12 @@ pub fn promises(crops: [Crop]) -> List<Promise> {
     }
   }
 
+  claim every crop in crops {
+    if crop.wanted > 0 and has_in_all_seasons(crop.harvest, crop.wanted) {
+      result.has(Promise { flower: crop.flower, stems: crop.wanted })
+    }
+  }
+
   var listed = List<Promise>()
   for crop in crops {
     stems = crop.promised()
