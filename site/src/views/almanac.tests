@@ -8,6 +8,8 @@ test "the letter promises what the seasons show, and leaves out the gaps" {
   expect tab.texts(css(".verdict")) == ["You can promise 265 of 305 stems"]
   expect tab.texts(css(".year small"))
     == ["60 of 60", "0 of 40", "80 of 80", "50 of 50", "0 of 30", "30 of 30, for Peony", "45 of 45"]
+  expect tab.texts(css(".track-note"))[12..18]
+    == ["a gap", "a gap", "a gap", "30 stems", "30 stems", "30 stems"]
 
   turn_to(tab, "The letter")
   expect tab.texts(css(".greeting")) == ["Dear Nora and Theo,"]

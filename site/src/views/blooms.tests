@@ -53,3 +53,9 @@ test "a flower's chapter says what's missing if the farm isn't known yet" {
   tab.click("Go to those questions")
   expect tab.texts(css("h1")) == ["The wedding"]
 }
+
+// The figure has the 78 days from August 9. An early frost takes the five from October 3.
+test "only the days after the frost are hatched" {
+  hatching = css(`.track:nth-child(2) .frosted[style*="left: 70.51%"][style*="width: 6.41%"]`)
+  expect open_sample("Zinnia").count(hatching) == 1
+}

@@ -65,3 +65,22 @@ test "a question that's open follows a remedy that answers it" {
   tab.click(css(".remedy strong", text: "Make 2 sowings, 10 days apart"))
   expect tab.value(css("#answer")) == "10"
 }
+
+// Calendula would take 21 of the last 32 feet, which leaves room for 14 of the 30 dahlias.
+test "an offer says what it would take from other flowers" {
+  expect open_sample("Ivory sunflower").texts(css(".offer small"))[2]
+    == "About 40 stems, but lose 16 stems of other flowers"
+}
+
+test "a gap is explained with its dates" {
+  (wedding, flower, reason) = each(
+    ("2027-10-09", "Zinnia", "In an early season, frost takes them on Oct 3."),
+    ("2027-06-12", "Zinnia", "In a late season, they open on Jul 21."),
+    ("2027-09-18", "Peony", "They ordinarily bloom from May 30 to Jun 12,"),
+  )
+  tab = open_sample("The wedding")
+  reopen(tab, "Wedding day")
+  fill_in(tab, wedding)
+  turn_to(tab, flower)
+  expect tab.has_text(css(".reason"), reason)
+}
