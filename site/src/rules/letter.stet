@@ -43,6 +43,8 @@ pub data Letter {
 }
 
 pub fn Letter.of(plan: Plan, couple: Str, grower: Str) -> Letter {
+  claim result.promises == promises(plan.crops())
+
   promised = promises(plan.crops())
   total = promised.sum(promise => promise.stems)
   day = days.long(plan.farm.wedding)
