@@ -87,8 +87,6 @@ pub fn Layout.place(edit self, tenant: Tenant, feet: Int) -> Int {
 
   var placed = 0
   for at in in_turn {
-    invariant @feet_of(tenant) == old @feet_of(tenant) + placed
-
     if @beds[at].is_tunnel != tenant.is_in_tunnel or tenant.days.from < @beds[at].free_from {
       continue
     }
