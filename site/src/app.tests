@@ -1,4 +1,11 @@
-import test_tabs { css, open_tab }
+import json
+import test_tabs { css, open_blank_tab, open_tab }
+import ./rules/advice { Trouble, trouble_with }
+import ./rules/catalog
+import ./rules/flowers { Flower, Habit }
+import ./rules/generated { any_catalog, any_wedding, odd_wedding }
+import ./rules/notebook { Notebook }
+import ./rules/plans { Plan }
 import ./views/steps { fill_in, open_sample, turn_to }
 
 with test_tabs
@@ -89,6 +96,39 @@ test "she's told if her saved answers can't be read" {
   tab.store(:local, "wedding", "torn")
   tab.reload()
   expect tab.has_text(css(".caution"), "couldn’t be read")
+}
+
+// A panic on any page fails the test.
+fn read_from_cover_to_letter(wedding: Notebook, flowers: List<Flower>) {
+  tab = open_blank_tab()
+  tab.store(:local, "wedding", json.encode(wedding))
+  tab.store(:local, "catalog", json.encode(flowers))
+  tab.visit("/")
+  turn_to(tab, "The wedding")
+  while tab.count(css("#next-page")) == 1 { tab.click(css("#next-page")) }
+  expect tab.count(css(".letter")) == 1
+  tab.close()
+}
+
+// Reading takes seconds, so a wedding is read only if it has a kind of crop that none before it
+// had.
+test "every page opens, for any kind of crop in a likely wedding or an odd one" {
+  set_time_limit(10m)
+  is_odd = each(false, true)
+  var seen = Set<(Habit, Bool, Bool, Trouble?)>()
+  for seed in 0..200 {
+    wedding = if is_odd { odd_wedding(seed) } else { any_wedding(seed) }
+    flowers = if is_odd { any_catalog(seed) } else { catalog.original }
+    plan = Plan.of(wedding, flowers) else panic("there's no farm")
+    known = seen.size
+    for crop in plan.crops() {
+      seen.add(
+        (crop.flower.habit, crop.promised() > 0, crop.sowings.is_empty(), trouble_with(crop))
+      )
+    }
+
+    if seen.size > known { read_from_cover_to_letter(wedding, flowers) }
+  }
 }
 
 test "random clicks and keys don't break the page" {

@@ -1,53 +1,11 @@
 // Plans generated weddings, and then walks through each one a day at a time, to see that the
 // letter's stems are really there. It shares none of the planner's arithmetic.
-import sim
-import ./catalog { original }
 import ./crops { Crop }
-import ./days { Day, date_of, day_of }
-import ./helpers { plan_of, sample_with }
+import ./days { Day, day_of }
+import ./generated { any_wedding }
+import ./helpers { plan_of }
 import ./letter { promises }
 import ./plans { Plan }
-import ./questions { Answer, FreeBed, Picking, Topic, flower_topics }
-
-const new_year = day_of(2027, 1, 1)
-
-fn any_answer(topic: Topic) -> Answer {
-  match topic.kind {
-    :number(low, high, usual, _) => :number(low + Sim.below(min(high, usual * 3) - low + 1))
-    :picking => :picking(Picking.all[Sim.below(3)])
-    else => if Sim.below(3) == 0 { :no } else { :yes }
-  }
-}
-
-fn any_bed() -> FreeBed {
-  var bed = FreeBed { name: "Bed", feet: 1 + Sim.below(80) }
-  if Sim.below(2) == 0 { bed.free_from = date_of(new_year + 100 + Sim.below(130)) }
-  bed
-}
-
-fn any_plan() -> Plan {
-  order: List<Text> = List.filled_by(6, _ => original[Sim.below(original.size)].id)
-  var answers: List<(Text, Topic, Answer)> = [
-    ("", :order, :flowers(order)),
-    ("", :wedding_date, :date(date_of(new_year + 140 + Sim.below(170)))),
-    ("", :start_date, :date(date_of(new_year + Sim.below(150)))),
-    ("", :beds, :beds(List.filled_by(3, _ => any_bed()))),
-  ]
-
-  for topic in Topic.all {
-    if flower_topics.has(topic) {
-      for flower in original { answers.push((flower.id, topic, any_answer(topic))) }
-    } else if topic.kind is :yes_or_no | :number(_, _, _, _) {
-      answers.push(("", topic, any_answer(topic)))
-    }
-  }
-
-  for id in order {
-    answers.push((id, :substitute, :flower(original[Sim.below(original.size)].id)))
-  }
-
-  plan_of(sample_with(answers))
-}
 
 fn grace_days(plan: Plan, crop: Crop) -> Int {
   crop.flower.hardiness.grace_days
@@ -109,8 +67,8 @@ fn check_the_ground(plan: Plan, crop: Crop) {
   }
 }
 
-test "every promised stem is in the buckets, from plants that have ground" (_run: u16) {
-  plan = any_plan()
+test "every promised stem is in the buckets, from plants that have ground" (seed: u32) {
+  plan = plan_of(any_wedding(seed))
   promised = promises(plan.crops())
   expect Set.of(promised.map(it => it.flower.id)).size == promised.size
 

@@ -1,0 +1,107 @@
+// Generated weddings and catalogs, for the tests that have to hold for any of them.
+import random { Rng }
+import ./catalog { original }
+import ./days { Yearly, date_of, day_of }
+import ./flowers { Flower, Habit, Stock }
+import ./helpers { sample_with }
+import ./notebook { Notebook }
+import ./plans { requested_flowers }
+import ./questions { Answer, FreeBed, Picking, Question, Topic, about, flower_topics }
+
+const new_year = day_of(2027, 1, 1)
+
+fn one_of(edit rng: Rng, numbers: [Int]) -> Int { numbers[rng.below(numbers.size)] }
+
+fn any_answer(edit rng: Rng, topic: Topic) -> Answer {
+  match topic.kind {
+    :number(low, high, usual, _) => :number(low + rng.below(min(high, usual * 3) - low + 1))
+    :picking => :picking(Picking.all[rng.below(3)])
+    else => if rng.below(3) == 0 { :no } else { :yes }
+  }
+}
+
+fn any_bed(edit rng: Rng) -> FreeBed {
+  var bed = FreeBed { name: "Bed", feet: 1 + rng.below(80) }
+  if rng.below(2) == 0 { bed.free_from = date_of(new_year + 100 + rng.below(130)) }
+  bed
+}
+
+// A likely wedding in 2027, with the sample's frosts and every question answered.
+pub fn any_wedding(seed: Int) -> Notebook {
+  var rng = random.stream(seed, 0)
+  order: List<Text> = List.filled_by(6, _ => original[rng.below(original.size)].id)
+  var answers: List<(Text, Topic, Answer)> = [
+    ("", :order, :flowers(order)),
+    ("", :wedding_date, :date(date_of(new_year + 140 + rng.below(170)))),
+    ("", :start_date, :date(date_of(new_year + rng.below(150)))),
+    ("", :beds, :beds(List.filled_by(3, _ => any_bed(edit rng)))),
+  ]
+
+  for topic in Topic.all {
+    if flower_topics.has(topic) {
+      for flower in original {
+        answers.push((flower.id, topic, any_answer(edit rng, topic)))
+      }
+    } else if topic.kind is :yes_or_no | :number(_, _, _, _) {
+      answers.push(("", topic, any_answer(edit rng, topic)))
+    }
+  }
+
+  for id in order {
+    answers.push((id, :substitute, :flower(original[rng.below(original.size)].id)))
+  }
+
+  sample_with(answers)
+}
+
+fn odd_answer(edit rng: Rng, topic: Topic) -> Answer? {
+  far_off =
+    date_of(one_of(edit rng, [day_of(2000, 1, 1), day_of(2028, 2, 29), day_of(2200, 12, 31)]))
+  match topic.kind {
+    :number(low, high, _, _) => :number(one_of(edit rng, [low, high]))
+    :date => :date(far_off)
+    :yearly => :yearly(Yearly { month: 1 + rng.below(12), day: 5 })
+    :beds => {
+      beds = [
+        FreeBed { name: "Bed", feet: 1000 },
+        FreeBed { name: "Bed", feet: 1, free_from: far_off },
+      ]
+      :beds(beds[..rng.below(3)])
+    }
+    else => none
+  }
+}
+
+// A wedding with about a quarter of its answers at the edge of what the interview accepts.
+pub fn odd_wedding(seed: Int) -> Notebook {
+  var rng = random.stream(seed, 1), notebook = any_wedding(seed)
+  questions = Topic.all.map(topic => Question { topic })
+    + requested_flowers(notebook, original)
+      .flat_map(flower => flower_topics.map(topic => about(flower, topic)))
+  for question in questions {
+    if rng.below(4) == 0 and odd_answer(edit rng, question.topic) is some(answer) {
+      notebook.write(question, answer)
+    }
+  }
+
+  notebook
+}
+
+// The catalog with every flower edited.
+pub fn any_catalog(seed: Int) -> List<Flower> {
+  var rng = random.stream(seed, 2)
+  original.map(flower => {
+    days_indoors = one_of(edit rng, [0, 0, 0, 1, 28, 180])
+    Flower {
+      ..flower,
+      habit: Habit.all[rng.below(Habit.all.size)],
+      stock: Stock.all[rng.below(Stock.all.size)],
+      days_indoors,
+      days_to_bloom: days_indoors + one_of(edit rng, [1, 20, 60, 90, 185]),
+      days_in_bloom: one_of(edit rng, [1, 14, 30, 60, 365]),
+      stems_per_plant: one_of(edit rng, [1, 12, 100]),
+      spacing: one_of(edit rng, [2, 9, 18, 72, 2 + rng.below(71)]),
+      germination: one_of(edit rng, [1, 95, 100, 1 + rng.below(100)]),
+    }
+  })
+}
