@@ -41,7 +41,8 @@ The page is written in Stet, whose pages are experimental. It has been tried onl
 
 It's also proved that a substitute is asked only for the stems that are missing, and is of a like
 color by the table in flowers.stet, and that Start over and Restore run only after a yes. All that
-the page draws is only tested, as are the calendar, the seed order and the advice.
+the page draws is only tested, as are the calendar, the seed order and the advice. That every page
+opens, for any wedding that the interview accepts, is tested on generated weddings.
 
 ## How it reckons
 
@@ -56,7 +57,8 @@ The brief leaves these open, so they're this page's own choices.
   to late, if the beds allow. She's warned if a year between the three would fall short.
 - A flower with a gap in any season is promised no stems, and takes no seed or bed.
 - Flowers take their beds in the order of the couple's list, and substitutes come last. That isn't
-  always the best possible layout. Established perennials have ground of their own.
+  always the best possible layout. Established perennials have ground of their own. A new one keeps
+  its stretch for good, so the maps give the day that it goes in and no closing date.
 - A request can have one substitute, which can't be a flower that's already in the wedding.
 - The almanac waits until every question is answered. Lengths are in feet and inches.
 

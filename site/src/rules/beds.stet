@@ -1,11 +1,23 @@
 // The beds, and which crop has each stretch of them.
-import ./days { Day, Span }
+import ./days { Day, Span, short }
 import ./flowers { FlowerId }
 
 pub data Bed { name: Text, feet: Int, free_from: Day, is_tunnel: Bool = false }
 
-// One sowing's need for ground, from the day that it goes out until it can be cleared.
-pub data Tenant { flower: FlowerId, sowing: Int, days: Span, is_in_tunnel: Bool }
+// The days from planting until the ground is cleared. A perennial's never is.
+pub data Stay { from: Day, until: Day? }
+
+fn Stay.is_over_by(self, day: Day) -> Bool { @until is some(cleared) and cleared <= day }
+
+pub fn Stay.has(self, day: Day) -> Bool { @from <= day and not @is_over_by(day) }
+
+pub fn Stay.in_words(self) -> Text {
+  until = @until else return "goes in on {short(@from)} and stays"
+  Span { from: @from, until }.in_words()
+}
+
+// One sowing's need for ground.
+pub data Tenant { flower: FlowerId, sowing: Int, days: Stay, is_in_tunnel: Bool }
 
 // `bed` is a position in the layout's beds, and `start` and `end` are feet from that bed's head.
 pub data Stretch { bed: Size, start: Int, end: Int, tenant: Tenant }
@@ -14,15 +26,16 @@ pub fn Stretch.feet(self) -> Int { @end - @start }
 
 spec fn holds(stretch: Stretch, bed: Int, foot: Int, day: Day) -> Bool {
   days = stretch.tenant.days
-  stretch.bed == bed and stretch.start <= foot < stretch.end and days.from <= day < days.until
+  is_cleared = days.until is some(until) and until <= day
+  stretch.bed == bed and stretch.start <= foot < stretch.end and days.from <= day and not is_cleared
 }
 
 spec fn are_apart(a: Stretch, b: Stretch) -> Bool {
   a.bed != b.bed
     or a.end <= b.start
     or b.end <= a.start
-    or a.tenant.days.until <= b.tenant.days.from
-    or b.tenant.days.until <= a.tenant.days.from
+    or a.tenant.days.is_over_by(b.tenant.days.from)
+    or b.tenant.days.is_over_by(a.tenant.days.from)
 }
 
 spec fn fits(stretch: Stretch, bed: Bed) -> Bool {
@@ -56,7 +69,7 @@ pub proof fn no_foot_holds_two_crops(
 pub fn Layout.new(take beds: List<Bed>) -> Layout { Layout { beds, stretches: [] } }
 
 // The first foot of a bed past everything that's in it on any of these days.
-fn Layout.first_free_foot(self, bed: Size, days: Span) -> Int {
+fn Layout.first_free_foot(self, bed: Size, days: Stay) -> Int {
   claim result >= 0
   claim every stretch in @stretches {
     if is_in_the_way(stretch, bed, days) { stretch.end <= result }
@@ -70,10 +83,10 @@ fn Layout.first_free_foot(self, bed: Size, days: Span) -> Int {
   foot
 }
 
-fn is_in_the_way(stretch: Stretch, bed: Size, days: Span) -> Bool {
+fn is_in_the_way(stretch: Stretch, bed: Size, days: Stay) -> Bool {
   stretch.bed == bed
-    and stretch.tenant.days.from < days.until
-    and days.from < stretch.tenant.days.until
+    and not days.is_over_by(stretch.tenant.days.from)
+    and not stretch.tenant.days.is_over_by(days.from)
 }
 
 // Gives a sowing up to `feet`, running on from one bed into the next, and returns how many it got.

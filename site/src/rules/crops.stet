@@ -1,12 +1,10 @@
 // A crop is one flower, sized for the stems that are wanted and the ground that's left.
-import ./beds { Layout, Tenant }
-import ./days { Day, Span }
+import ./beds { Layout, Stay, Tenant }
+import ./days { Day }
 import ./farm { Farm, Method, always }
 import ./flowers { Flower }
 import ./growing { Sowing, schedule, stems_per_hundred_plants }
 import ./harvest { Harvest, has_in_all_seasons }
-
-pub const for_good: Day = Int.max_value()
 
 // `feet` is the length of bed that each sowing has.
 pub data Crop {
@@ -101,11 +99,11 @@ fn Crop.tenants(self) -> List<Tenant> {
   List.filled_by(@sowings.size, sowing => {
     from = @sowings[sowing].planted_out
     finished = max(from + 1, bloom.band(bloom.openings[sowing], bloom.swing).until)
-    until = if @flower.habit == :perennial { for_good } else { finished }
+    until: Day? = if @flower.habit == :perennial { none } else { finished }
     Tenant {
       flower: @flower.id,
       sowing,
-      days: Span { from, until },
+      days: Stay { from, until },
       is_in_tunnel: @method.is_in_tunnel,
     }
   })

@@ -50,7 +50,7 @@ test "established perennials take no bed, and give only what they have" {
 test "a new perennial keeps its ground after it has bloomed" {
   var layout = one_bed(20)
   expect grow(edit layout, larkfield, original_flower("sedum"), Method {}, 4).promised() == 3
-  next_year = Span { from: day_of(2028, 5, 1), until: day_of(2028, 9, 1) }
+  next_year = Stay { from: day_of(2028, 5, 1), until: day_of(2028, 9, 1) }
   newcomer = Tenant { flower: "zinnia", sowing: 0, days: next_year, is_in_tunnel: false }
   expect layout.room_for([newcomer], 20) == 0
 }

@@ -1,4 +1,4 @@
-import test_tabs { BrowserTab, css }
+import test_tabs { BrowserTab, css, wait }
 import ./steps { fill_in, open_sample, turn_to }
 
 with test_tabs
@@ -22,4 +22,22 @@ test "every map draws a new perennial, and says that it stays" {
     == "China aster: 8 feet, Jun 29 to Oct 3"
   expect tab.attribute(css("{orchard}:nth-child(2)"), "data-tip")
     == "Autumn sedum: 21 feet, goes in on Apr 14 and stays"
+}
+
+test "a new perennial is in its bed from the day that it goes in, and is never cleared" {
+  tab = sample_with_new_sedum()
+  turn_to(tab, "Bed lengths")
+  tab.click("Clear by")
+  expect tab.texts(css("tbody td"))[36..]
+    == ["Autumn sedum", "Orchard bed", "8–29 ft", "21", "Apr 14", "It stays"]
+
+  tab.hover(css(".planting", text: "Autumn sedum"))
+  wait(1s)
+  expect tab.is_visible("Autumn sedum: 21 feet, goes in on Apr 14 and stays")
+
+  expect tab.count(css(".absent")) == 0
+  tab.type("Day to show", "-157")
+  expect tab.texts(css(".planting:not(.absent), .walk strong")) == ["Autumn sedum", "Apr 14"]
+  tab.type("Day to show", "-158")
+  expect tab.count(css(".planting:not(.absent)")) == 0
 }

@@ -1,7 +1,6 @@
 import fields
 import extra/data_table { column }
 import ../rules/beds { Stretch }
-import ../rules/crops { for_good }
 import ../rules/days { Day, short }
 import ../rules/flowers { Flower }
 import ../rules/plans { Plan }
@@ -15,7 +14,7 @@ data BedLine {
   feet: Int,
   flower: Flower,
   planted: Day,
-  cleared: Day,
+  cleared: Day?,
 }
 
 BedLine is fields.Fields
@@ -53,7 +52,7 @@ pub view BedsPage(plan: Plan) {
         "flower.name" => <NamedSprig flower={line.flower}/>
         "start" => "{line.start}–{line.start + line.feet} ft"
         "planted" => "{short(line.planted)}"
-        "cleared" => if line.cleared == for_good { "It stays" } else { "{short(line.cleared)}" }
+        "cleared" => if line.cleared is some(day) { "{short(day)}" } else { "It stays" }
         else => "{@table.cell_text(line, field)}"
       }
     }
