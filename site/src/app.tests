@@ -1,12 +1,11 @@
-import json
-import test_tabs { css, open_blank_tab, open_tab }
+import test_tabs { css, open_tab }
 import ./rules/advice { Trouble, trouble_with }
 import ./rules/catalog
 import ./rules/flowers { Flower, Habit }
 import ./rules/generated { any_catalog, any_wedding, odd_wedding }
 import ./rules/notebook { Notebook }
 import ./rules/plans { Plan }
-import ./views/steps { fill_in, open_sample, turn_to }
+import ./views/steps { fill_in, open_sample, open_wedding, turn_to }
 
 with test_tabs
 
@@ -100,11 +99,7 @@ test "she's told if her saved answers can't be read" {
 
 // A panic on any page fails the test.
 fn read_from_cover_to_letter(wedding: Notebook, flowers: List<Flower>) {
-  tab = open_blank_tab()
-  tab.store(:local, "wedding", json.encode(wedding))
-  tab.store(:local, "catalog", json.encode(flowers))
-  tab.visit("/")
-  turn_to(tab, "The wedding")
+  tab = open_wedding(wedding, "The wedding", flowers: flowers)
   while tab.count(css("#next-page")) == 1 { tab.click(css("#next-page")) }
   expect tab.count(css(".letter")) == 1
   tab.close()

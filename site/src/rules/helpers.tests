@@ -1,7 +1,7 @@
 import ./catalog { original, original_flower }
 import ./notebook { Notebook }
 import ./plans { Plan }
-import ./questions { Answer, Question, Topic, about }
+import ./questions { Answer, FreeBed, Question, Topic, about }
 import ./sample
 
 // The sample wedding with some of its answers changed. A question about the farm has "" for its
@@ -16,6 +16,17 @@ pub fn sample_with(changes: [(Text, Topic, Answer)]) -> Notebook {
   }
 
   changed
+}
+
+// A wedding with one flower, on the sample's farm with these beds and no cooler or tunnel.
+pub fn wedding_with_only(id: Str, bed_feet: [Int], answers: [(Topic, Answer)]) -> Notebook {
+  farm: List<(Text, Topic, Answer)> = [
+    ("", :order, :flowers([id])),
+    ("", :beds, :beds(bed_feet.map(feet => FreeBed { name: "Bed", feet }))),
+    ("", :has_cooler, :no),
+    ("", :has_tunnel, :no),
+  ]
+  sample_with(farm + answers.map(((topic, answer)) => (Text(id), topic, answer)))
 }
 
 pub fn plan_of(notebook: Notebook) -> Plan {

@@ -1,5 +1,7 @@
 import test_tabs { css, open_tab }
-import ./steps { open_sample, turn_to }
+import ../rules/helpers { wedding_with_only }
+import ../rules/notebook { Notebook }
+import ./steps { open_sample, open_wedding, turn_to }
 
 with test_tabs
 
@@ -47,7 +49,7 @@ test "the calendar has every crop's chores in order, month by month" {
     == ["April 2027", "May 2027", "June 2027", "July 2027", "August 2027", "September 2027"]
   expect tab.texts(css(".month:nth-child(2) .day")) == ["Wed 12", "Tue 18", "Tue 25", "Fri 28"]
   expect tab.texts(css(".month:nth-child(2) .chore p")) == [
-    "Plant out Café dahlia 31 tubers in Orchard bed, 8–31 ft",
+    "Plant out Café dahlia 31 tubers in Orchard bed, 8–32 ft",
     "Start indoors China aster 251 seeds (sowing 1 of 2)",
     "Start indoors China aster 251 seeds (sowing 2 of 2)",
     "Start indoors Zinnia 220 seeds",
@@ -72,4 +74,85 @@ test "the bed lengths are listed, and the beds can be seen on any day" {
   expect tab.texts(css(".planting:not(.absent)")) == ["Café dahlia"]
   tab.type("Day to show", "-25")
   expect tab.texts(css(".planting:not(.in-leaf)")) == ["Zinnia"]
+}
+
+// What the calendar says to plant for a wedding with one flower, then its seed order and its
+// promise.
+fn almanac_for(wedding: Notebook) -> List<Text> {
+  tab = open_wedding(wedding, "Sowing calendar")
+  var lines = List<Text>()
+  for at, month in tab.texts(css(".month h2")) {
+    days = tab.texts(css(".month:nth-child({at + 1}) .day"))
+    for number, chore in tab.texts(css(".month:nth-child({at + 1}) .detail")) {
+      if chore.contains(" ft") { lines.push("{days[number]} {month}: {chore}") }
+    }
+  }
+
+  turn_to(tab, "Seed order")
+  lines.push(tab.texts(css("tbody td")).join(" | "))
+  turn_to(tab, "The letter")
+  lines + tab.texts(css(".letter li"))
+}
+
+fn hundred_dahlias(bed_feet: [Int]) -> Notebook {
+  wedding_with_only("dahlia", bed_feet, [
+    (:stems, :number(100)), (:pinches, :yes), (:picking, :picking(:often)),
+  ])
+}
+
+fn sixty_in_two_sowings(id: Str, days_apart: Int) -> Notebook {
+  wedding_with_only(
+    id,
+    [100],
+    [
+      (:stems, :number(60)),
+      (:staggers, :yes),
+      (:sowings, :number(2)),
+      (:sowing_gap, :number(days_apart)),
+    ],
+  )
+}
+
+test "a short bed gets the tubers that it holds, and the letter counts on those that come up" {
+  expect almanac_for(hundred_dahlias([60])) == [
+    "Wed 12 May 2027: 80 tubers in Bed, 0–60 ft",
+    "Café dahlia | 1 | 60 | 76 | 95% | 80 tubers",
+    "Café dahlia, blush 40 stems",
+  ]
+}
+
+// Ten feet hold six pairs of tubers, with a foot to spare. Twenty in one piece would hold thirteen.
+test "no tuber is planted half in one bed and half in the next" {
+  expect almanac_for(hundred_dahlias([10, 10])) == [
+    "Wed 12 May 2027: 24 tubers in Bed, 0–9 ft and Bed, 0–9 ft",
+    "Café dahlia | 1 | 18 | 22 | 95% | 24 tubers",
+    "Café dahlia, blush 11 stems",
+  ]
+}
+
+test "each sowing has ground for all of its corms" {
+  expect almanac_for(sixty_in_two_sowings("gladiolus", 12)) == [
+    "Sat 12 June 2027: 474 corms in Bed, 0–40 ft (sowing 1 of 2)",
+    "Thu 24 June 2027: 474 corms in Bed, 40–80 ft (sowing 2 of 2)",
+    "Gladiolus | 2 | 80 | 900 | 95% | 948 corms",
+    "Gladiolus, pink 60 stems",
+  ]
+}
+
+test "tubers that start indoors take ground only for the plants that go out" {
+  wedding = wedding_with_only("tuberose", [100], [(:stems, :number(40)), (:staggers, :no)])
+  expect almanac_for(wedding) == [
+    "Tue 8 June 2027: 450 plants in Bed, 0–38 ft",
+    "Tuberose | 1 | 38 | 450 | 85% | 530 tubers",
+    "Tuberose, white 40 stems",
+  ]
+}
+
+test "seed that's sown in place takes ground only for the plants left after thinning" {
+  expect almanac_for(sixty_in_two_sowings("sunflower", 10)) == [
+    "Fri 9 July 2027: 417 seeds in Bed, 0–32 ft (sowing 1 of 2)",
+    "Mon 19 July 2027: 417 seeds in Bed, 32–64 ft (sowing 2 of 2)",
+    "Sunflower | 2 | 64 | 750 | 90% | 834 seeds",
+    "Sunflower, yellow 60 stems",
+  ]
 }

@@ -41,3 +41,14 @@ test "a new perennial is in its bed from the day that it goes in, and is never c
   tab.type("Day to show", "-158")
   expect tab.count(css(".planting:not(.absent)")) == 0
 }
+
+test "the dahlias get the tubers that fit in what a new perennial leaves" {
+  tab = sample_with_new_sedum()
+  turn_to(tab, "Sowing calendar")
+  expect tab.is_visible("14 tubers in Orchard bed, 29–40 ft")
+  turn_to(tab, "Café dahlia")
+  expect tab.texts(css(".figures dd")) == ["May 12", "13", "11 feet"]
+  turn_to(tab, "The letter")
+  expect tab.texts(css(".letter li")).has("Café dahlia, blush 13 stems")
+  expect tab.has_text(css(".opening"), "I can promise you 258 stems:")
+}

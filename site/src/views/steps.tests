@@ -1,9 +1,26 @@
 // Steps that the page tests share. The tests' clock starts on March 1, 2027.
-import test_tabs { BrowserTab, css, open_tab }
+import json
+import test_tabs { BrowserTab, css, open_blank_tab, open_tab }
+import ../rules/catalog
+import ../rules/flowers { Flower }
+import ../rules/notebook { Notebook }
 
 pub fn open_sample(page: Str) -> BrowserTab {
   tab = open_tab("/")
   tab.click("See a sample wedding")
+  turn_to(tab, page)
+  tab
+}
+
+pub fn open_wedding(
+  wedding: Notebook,
+  page: Str,
+  flowers: List<Flower> = catalog.original,
+) -> BrowserTab {
+  tab = open_blank_tab()
+  tab.store(:local, "wedding", json.encode(wedding))
+  tab.store(:local, "catalog", json.encode(flowers))
+  tab.visit("/")
   turn_to(tab, page)
   tab
 }
