@@ -1,8 +1,10 @@
 // Plans generated weddings, and then walks through each one a day at a time, to see that the
 // letter's stems are really there. It shares none of the planner's arithmetic.
+import ./catalog { original }
+import ./chores { chores_in }
 import ./crops { Crop }
 import ./days { Day, day_of }
-import ./generated { any_wedding }
+import ./generated { any_catalog, any_wedding }
 import ./helpers { plan_of }
 import ./letter { promises }
 import ./plans { Plan }
@@ -79,5 +81,42 @@ test "every promised stem is in the buckets, from plants that have ground" (seed
     for shift in [-plan.farm.swing, 0, plan.farm.swing] {
       expect stems_in_the_buckets(plan, crop, shift) + 1e-9 >= F64(promise.stems)
     }
+  }
+}
+
+fn number_in(words: Str) -> Int {
+  words.replace(",", "").to_int() else panic("it isn't a number")
+}
+
+// Reads a chore such as "24 tubers in Bed, 0–9 ft and Bed, 3–12 ft" as (24, [9, 9]).
+fn count_and_lengths(detail: Str) -> (Int, List<Int>) {
+  words = detail.split(' ').list()
+  lengths = words.filter_map(word => {
+    (start, end) = word.cut_text("–")
+    number_in(try end) - number_in(start)
+  })
+
+  (number_in(words[0]), lengths)
+}
+
+test "whatever the calendar puts straight into a bed fits there, and no others are counted on" (
+  seed: u32,
+) {
+  flowers = if each(false, true) { any_catalog(seed) } else { original }
+  plan = Plan.of(any_wedding(seed), flowers) else panic("there's no farm")
+  chores = chores_in(plan)
+  for chore in chores {
+    flower = chore.flower
+    was_indoors = chores.any(other => other.flower == flower and other.job == :start_indoors)
+    if chore.job != :plant_out or was_indoors { continue }
+
+    (planted, lengths) = count_and_lengths(chore.detail)
+    rows = max(1, plan.farm.bed_width / flower.spacing)
+    places = lengths.sum(feet => feet * 12 / flower.spacing * rows)
+    expect planted <= places
+
+    // Less than a foot is left over, and all that come up are counted.
+    expect (places - planted) / rows * flower.spacing < 12
+    expect plan.crop_of(flower.id)?.harvest.plants == planted * flower.germination / 100
   }
 }
