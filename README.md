@@ -55,6 +55,11 @@ The brief leaves these open, so they're this page's own choices.
 - Sowings are timed to put those days in the middle of the bloom, but nothing goes out before it's
   safe in a late spring. They're of equal size, and large enough for the leanest year from early
   to late, if the beds allow. She's warned if a year between the three would fall short.
+- A tuber, corm or plant that goes straight into a bed takes its place there, whether or not it
+  comes up, and no place is split between two beds. Where ground runs short, the catalog's
+  percentage of those that fit, rounded down, count as plants, and she orders enough for those.
+- Seed sown in place is thinned, and what's started indoors goes out as living plants. Both take
+  ground only for their plants, going by the total length of a sowing's stretches.
 - A flower with a gap in any season is promised no stems, and takes no seed or bed.
 - Flowers take their beds in the order of the couple's list, and substitutes come last. That isn't
   always the best possible layout. Established perennials have ground of their own. A new one keeps

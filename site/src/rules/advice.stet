@@ -106,7 +106,7 @@ fn attempt(
   if improved.promised() <= crop.promised() { return none }
 
   cost = stems_lost(plan, after, crop.flower)
-  Remedy { change, promised: improved.promised(), feet: improved.total_feet(), cost }
+  Remedy { change, promised: improved.promised(), feet: improved.total_feet, cost }
 }
 
 // What's lost by every request but the one that this flower is grown for.

@@ -1,6 +1,6 @@
 // The beds, and which crop has each stretch of them.
 import ./days { Day, Span, short }
-import ./flowers { FlowerId }
+import ./flowers { FlowerId, Spacing }
 
 pub data Bed { name: Text, feet: Int, free_from: Day, is_tunnel: Bool = false }
 
@@ -16,8 +16,8 @@ pub fn Stay.in_words(self) -> Text {
   Span { from: @from, until }.in_words()
 }
 
-// One sowing's need for ground.
-pub data Tenant { flower: FlowerId, sowing: Int, days: Stay, is_in_tunnel: Bool }
+// One sowing's need for ground, which it takes in whole steps of `step` inches.
+pub data Tenant { flower: FlowerId, sowing: Int, days: Stay, is_in_tunnel: Bool, step: Spacing }
 
 // `bed` is a position in the layout's beds, and `start` and `end` are feet from that bed's head.
 pub data Stretch { bed: Size, start: Int, end: Int, tenant: Tenant }
@@ -89,11 +89,14 @@ fn is_in_the_way(stretch: Stretch, bed: Size, days: Stay) -> Bool {
     and not stretch.tenant.days.is_over_by(days.from)
 }
 
-// Gives a sowing up to `feet`, running on from one bed into the next, and returns how many it got.
-pub fn Layout.place(edit self, tenant: Tenant, feet: Int) -> Int {
-  require feet >= 0
-  claim 0 <= result <= feet
-  claim @feet_of(tenant) == old @feet_of(tenant) + result
+// Gives a sowing up to `steps`, running on from one bed into the next, and returns how many it got.
+pub fn Layout.place(edit self, tenant: Tenant, steps: Int) -> Int {
+  require steps >= 0
+  claim 0 <= result <= steps
+
+  // A stretch is whole feet, so it may have a short step to spare.
+  claim @steps_of(tenant) >= old @steps_of(tenant) + result
+  claim if tenant.step >= 12 { @steps_of(tenant) == old @steps_of(tenant) + result }
 
   // Beds that come free late are filled first, to save the others for crops that need them sooner.
   in_turn = List.filled_by(@beds.size, at => at).sorted_by(at => -@beds[at].free_from)
@@ -105,20 +108,25 @@ pub fn Layout.place(edit self, tenant: Tenant, feet: Int) -> Int {
     }
 
     start = @first_free_foot(at, tenant.days)
-    end = min(@beds[at].feet, start + feet - placed)
-    if start >= end { continue }
+    taken = min(steps - placed, (@beds[at].feet - start) * 12 / tenant.step)
+    if taken <= 0 { continue }
+    end = start + (taken * tenant.step).ceil_div(12)
     @stretches.push(Stretch { bed: at, start, end, tenant })
-    placed += end - start
+    placed += taken
   }
 
   placed
 }
 
-pub spec fn Layout.feet_of(self, tenant: Tenant) -> Int {
-  @stretches.sum(stretch => if stretch.tenant == tenant { stretch.end - stretch.start } else { 0 })
+pub spec fn Layout.steps_of(self, tenant: Tenant) -> Int {
+  @stretches.sum(stretch => if stretch.tenant == tenant {
+    (stretch.end - stretch.start) * 12 / tenant.step
+  } else {
+    0
+  })
 }
 
-// The most feet, up to `wanted`, that each of these sowings could be given.
+// The most steps, up to `wanted`, that each of these sowings could be given.
 pub fn Layout.room_for(self, tenants: [Tenant], wanted: Int) -> Int {
   if @has_room(tenants, wanted) { return wanted }
 
@@ -131,10 +139,10 @@ pub fn Layout.room_for(self, tenants: [Tenant], wanted: Int) -> Int {
   enough
 }
 
-fn Layout.has_room(self, tenants: [Tenant], feet: Int) -> Bool {
+fn Layout.has_room(self, tenants: [Tenant], steps: Int) -> Bool {
   var trial = copy self
   for tenant in tenants {
-    if trial.place(tenant, feet) < feet { return false }
+    if trial.place(tenant, steps) < steps { return false }
   }
 
   true

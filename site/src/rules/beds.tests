@@ -7,7 +7,7 @@ fn small_farm() -> Layout {
 }
 
 fn staying(from: Day, until: Day, is_in_tunnel: Bool = false) -> Tenant {
-  Tenant { flower: "zinnia", sowing: 0, days: Stay { from, until }, is_in_tunnel }
+  Tenant { flower: "zinnia", sowing: 0, days: Stay { from, until }, is_in_tunnel, step: 12 }
 }
 
 fn places(layout: Layout) -> List<Text> {

@@ -6,14 +6,15 @@ import ./flowers { Flower }
 import ./growing { Sowing, schedule, stems_per_hundred_plants }
 import ./harvest { Harvest, has_in_all_seasons }
 
-// `feet` is the length of bed that each sowing has.
+// Each sowing has `steps` of bed, by its flower's step, and together they take `total_feet`.
 pub data Crop {
   flower: Flower,
   method: Method,
   wanted: Int,
   harvest: Harvest,
   sowings: List<Sowing>,
-  feet: Int,
+  steps: Int,
+  total_feet: Int,
   is_behind: Bool,
 }
 
@@ -27,10 +28,7 @@ pub fn Crop.promised(self) -> Int {
 
 pub fn Crop.shortfall(self) -> Int { @wanted - @promised() }
 
-pub fn Crop.total_feet(self) -> Int { @feet * @sowings.size }
-
-// The seeds, tubers, corms or plants for one sowing, allowing for those that don't come up.
-pub fn Crop.stock_per_sowing(self) -> Int { (@harvest.plants * 100).ceil_div(@flower.germination) }
+pub fn Crop.stock_per_sowing(self) -> Int { @flower.stock_for(@harvest.plants) }
 
 // Works out a crop, and gives it its ground.
 pub fn grow(edit layout: Layout, farm: Farm, flower: Flower, method: Method, wanted: Int) -> Crop {
@@ -42,10 +40,12 @@ pub fn grow(edit layout: Layout, farm: Farm, flower: Flower, method: Method, wan
     if later.promised() > best.promised() { best = later }
   }
 
+  first_stretch = layout.stretches.size
   for tenant in best.tenants() {
-    if layout.place(tenant, best.feet) != best.feet { panic("a sowing didn't get its ground") }
+    if layout.place(tenant, best.steps) != best.steps { panic("a sowing didn't get its ground") }
   }
 
+  best.total_feet = layout.stretches[first_stretch..].sum(stretch => stretch.feet())
   best
 }
 
@@ -71,7 +71,8 @@ fn size_crop(
     wanted,
     harvest,
     sowings: timing.sowings,
-    feet: 0,
+    steps: 0,
+    total_feet: 0,
     is_behind: timing.is_behind,
   }
 
@@ -81,7 +82,7 @@ fn size_crop(
 
 fn Crop.fit_into(edit self, layout: Layout, bed_width: Int) {
   needed = @harvest.plants_for(@wanted)
-  room = layout.room_for(@tenants(), @flower.feet_for(needed, bed_width))
+  room = layout.room_for(@tenants(), @flower.steps_for(needed, bed_width))
   @harvest.plants = min(needed, @flower.plants_in(room, bed_width))
 
   // A crop that can't be promised isn't worth any seed or ground.
@@ -90,7 +91,7 @@ fn Crop.fit_into(edit self, layout: Layout, bed_width: Int) {
     @sowings.clear()
   }
 
-  @feet = @flower.feet_for(@harvest.plants, bed_width)
+  @steps = @flower.steps_for(@harvest.plants, bed_width)
 }
 
 // Each sowing keeps its ground until it would finish in a late season. A perennial stays.
@@ -105,6 +106,7 @@ fn Crop.tenants(self) -> List<Tenant> {
       sowing,
       days: Stay { from, until },
       is_in_tunnel: @method.is_in_tunnel,
+      step: @flower.step(),
     }
   })
 }

@@ -15,8 +15,8 @@ fn one_bed(feet: Int, free_from: Day = always) -> Layout {
 test "forty sunflowers take 250 plants in each sowing" {
   var layout = one_bed(100)
   crop = grow(edit layout, larkfield, original_flower("sunflower"), twice, 40)
-  expect (crop.promised(), crop.harvest.plants, crop.feet, crop.stock_per_sowing())
-    == (40, 250, 21, 278)
+  expect (crop.promised(), crop.harvest.plants, crop.total_feet, crop.stock_per_sowing())
+    == (40, 250, 42, 278)
   expect layout.stretches.map(it => it.tenant.days.in_words())
     == ["Jul 9 to Sep 23", "Jul 19 to Oct 3"]
 }
@@ -24,7 +24,7 @@ test "forty sunflowers take 250 plants in each sowing" {
 test "a short bed cuts the promise" {
   var layout = one_bed(21)
   crop = grow(edit layout, larkfield, original_flower("sunflower"), twice, 40)
-  expect (crop.feet, crop.harvest.plants, crop.promised()) == (10, 120, 19)
+  expect (crop.total_feet, crop.harvest.plants, crop.promised()) == (20, 120, 19)
 }
 
 test "nothing is sown for a crop that has a gap" {
@@ -51,6 +51,6 @@ test "a new perennial keeps its ground after it has bloomed" {
   var layout = one_bed(20)
   expect grow(edit layout, larkfield, original_flower("sedum"), Method {}, 4).promised() == 3
   next_year = Stay { from: day_of(2028, 5, 1), until: day_of(2028, 9, 1) }
-  newcomer = Tenant { flower: "zinnia", sowing: 0, days: next_year, is_in_tunnel: false }
+  newcomer = Tenant { flower: "zinnia", sowing: 0, days: next_year, is_in_tunnel: false, step: 12 }
   expect layout.room_for([newcomer], 20) == 0
 }

@@ -107,12 +107,29 @@ pub fn Flower.gains_from_cooler(self) -> Bool { @days_in_cooler > days_in_a_buck
 
 fn Flower.rows_across(self, bed_width: Int) -> Int { max(1, bed_width / @spacing) }
 
-// How many plants go in a length of bed. A bed's width is in inches, as spacings are.
-pub fn Flower.plants_in(self, feet: Int, bed_width: Int) -> Int {
-  feet * 12 / @spacing * @rows_across(bed_width)
+// Such a tuber, corm or plant takes its place whether or not it comes up. Seed is thinned instead,
+// and only living plants go out from indoors, where a perennial never is.
+fn Flower.is_planted_direct(self) -> Bool {
+  @stock != :seeds and (@habit == :perennial or @days_indoors == 0)
 }
 
-// The fewest whole feet of bed that hold this many plants.
-pub fn Flower.feet_for(self, plants: Int, bed_width: Int) -> Int {
-  (plants.ceil_div(@rows_across(bed_width)) * @spacing).ceil_div(12)
+// Its ground is measured out in steps of this many inches. For what's planted direct, a step is one
+// place in each row, so that no place is split between two beds.
+pub fn Flower.step(self) -> Spacing {
+  if @is_planted_direct() { @spacing } else { 12 }
+}
+
+// The seeds, tubers, corms or plants to start with, allowing for those that don't come up.
+pub fn Flower.stock_for(self, plants: Int) -> Int { (plants * 100).ceil_div(@germination) }
+
+// How many living plants a length of bed gives. A bed's width is in inches, as spacings are.
+pub fn Flower.plants_in(self, steps: Int, bed_width: Int) -> Int {
+  places = steps * @step() / @spacing * @rows_across(bed_width)
+  if @is_planted_direct() { places * @germination / 100 } else { places }
+}
+
+// The fewest steps of bed that give this many living plants.
+pub fn Flower.steps_for(self, plants: Int, bed_width: Int) -> Int {
+  places = if @is_planted_direct() { @stock_for(plants) } else { plants }
+  (places.ceil_div(@rows_across(bed_width)) * @spacing).ceil_div(@step())
 }

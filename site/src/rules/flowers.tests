@@ -6,17 +6,16 @@ expect not Color.blush.is_like(:blue) and not Color.white.is_like(:red)
 test "zinnias go four across a three-foot bed, nine inches apart" {
   zinnia = original_flower("zinnia")
   expect zinnia.plants_in(3, 36) == 16
-  expect zinnia.feet_for(16, 36) == 3
-  expect zinnia.feet_for(17, 36) == 4
+  expect zinnia.steps_for(16, 36) == 3
+  expect zinnia.steps_for(17, 36) == 4
 }
 
-test "a length holds its plants, and a foot less wouldn't" (
-  spacing: Spacing,
+test "a length holds its plants, and a step less wouldn't" (
+  flower: Flower,
   plants: u16,
   width: u8,
 ) {
-  flower = Flower { ..original_flower("zinnia"), spacing }
-  feet = flower.feet_for(plants, width)
-  expect flower.plants_in(feet, width) >= plants
-  expect feet == 0 or flower.plants_in(feet - 1, width) < plants
+  steps = flower.steps_for(plants, width)
+  expect flower.plants_in(steps, width) >= plants
+  expect steps == 0 or flower.plants_in(steps - 1, width) < plants
 }

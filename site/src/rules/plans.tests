@@ -34,3 +34,14 @@ test "a flower that's requested can't also stand in for another" {
   expect promises([("", :order, :flowers(["peony", "dahlia", "peony"]))])
     == ["0 peony", "60 dahlia"]
 }
+
+test "the sample's stretches" {
+  layout = plan_of(sample_with([])).layout
+  expect layout.stretches.map(
+    it => "{it.tenant.flower} {layout.beds[it.bed].name} {it.start}-{it.end}"
+  )
+    == [
+      "lisianthus Tunnel 0-12", "zinnia Long bed 0-36", "china_aster Long bed 36-52",
+      "china_aster Long bed 52-60", "china_aster Orchard bed 0-8", "dahlia Orchard bed 8-32",
+    ]
+}

@@ -25,11 +25,11 @@ test "the beds are drawn to scale" {
   tab = open_sample("Free beds")
   expect tab.texts(css(".bed small")) == [
     "60 of 60 feet used",
-    "31 of 40 feet used",
+    "32 of 40 feet used",
     "0 of 50 feet used, free from Jul 5",
     "12 of 30 feet used",
   ]
   expect tab.texts(css(".bed:nth-child(2) .planting")) == ["China aster", "Café dahlia"]
-  expect tab.texts(css(`.planting[style*="left: 20%"][style*="width: 57.5%"]`)) == ["Café dahlia"]
+  expect tab.texts(css(`.planting[style*="left: 20%"][style*="width: 60%"]`)) == ["Café dahlia"]
   expect tab.texts(css(`.soil[style*="width: 50%"]`)) == ["Lisianthus"]
 }

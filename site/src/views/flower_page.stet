@@ -30,7 +30,7 @@ view Needs(crop: Crop, first_day: Str) {
   <dl class="figures">
     <div><dt>"Start on"</dt><dd>{first_day}</dd></div>
     <div><dt>"Plants"</dt><dd>{(crop.harvest.plants * crop.sowings.size).with_commas()}</dd></div>
-    <div><dt>"Bed"</dt><dd>{Unit.feet.counting(crop.total_feet())}</dd></div>
+    <div><dt>"Bed"</dt><dd>{Unit.feet.counting(crop.total_feet)}</dd></div>
   </dl>
 }
 

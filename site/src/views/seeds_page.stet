@@ -15,7 +15,7 @@ fn line_for(crop: Crop) -> SeedLine {
     sowings,
     plants: crop.harvest.plants * sowings,
     stock: crop.stock_per_sowing() * sowings,
-    feet: crop.total_feet(),
+    feet: crop.total_feet,
   }
 }
 

@@ -66,10 +66,10 @@ test "a question that's open follows a remedy that answers it" {
   expect tab.value(css("#answer")) == "10"
 }
 
-// Calendula would take 21 of the last 32 feet, which leaves room for 14 of the 30 dahlias.
+// Calendula would take 21 of the last 32 feet, which leaves room for 13 of the 30 dahlias.
 test "an offer says what it would take from other flowers" {
   expect open_sample("Ivory sunflower").texts(css(".offer small"))[2]
-    == "About 40 stems, but lose 16 stems of other flowers"
+    == "About 40 stems, but lose 17 stems of other flowers"
 }
 
 test "a gap is explained with its dates" {
