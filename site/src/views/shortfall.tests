@@ -1,5 +1,8 @@
-import test_tabs { css }
-import ./steps { answers, fill_in, open_sample, reopen, turn_to }
+import test_tabs { BrowserTab, css }
+import ../rules/days { date_of, day_of }
+import ../rules/helpers { wedding_with_only }
+import ../rules/questions { Question }
+import ./steps { answers, fill_in, open_sample, open_wedding, reopen, turn_to }
 
 with test_tabs
 
@@ -83,4 +86,29 @@ test "a gap is explained with its dates" {
   fill_in(tab, wedding)
   turn_to(tab, flower)
   expect tab.has_text(css(".reason"), reason)
+}
+
+// In a late season, the first sowing blooms from July 18 to 27, and the second from August 1.
+fn four_sowings_for_july(day: Int) -> BrowserTab {
+  wedding = wedding_with_only(
+    "sunflower",
+    [100],
+    [(:stems, :number(60)), (:staggers, :yes), (:sowings, :number(4)), (:sowing_gap, :number(14))],
+  )
+  date: Answer = :date(date_of(day_of(2027, 7, day)))
+  open_wedding(wedding.given(Question { topic: :wedding_date }, date), "Sunflower")
+}
+
+test "a wedding that falls between sowings isn't blamed on a late start" {
+  tab = four_sowings_for_july(31)
+  expect tab.texts(css(".verdict")) == ["You can promise 0 of 60 stems"]
+  expect tab.texts(css(".reason"))
+    == ["If the season is early or late, no sowing is in bloom when you need to cut."]
+  expect tab.texts(css(".remedy strong, .remedy small"))
+    == ["Make 2 sowings, 10 days apart", "Promise 60 stems from 64 feet of bed"]
+}
+
+test "a first sowing that opens after the last cutting day can't be started soon enough" {
+  expect four_sowings_for_july(each(17, 18)).texts(css(".reason"))
+    == ["They can’t be started soon enough. In a late season, they open on Jul 18."]
 }
