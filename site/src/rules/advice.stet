@@ -2,6 +2,7 @@
 // whole wedding again, so its figures are those that she gets by taking it.
 import ./crops { Crop }
 import ./flowers { Flower }
+import ./harvest { Bloom, Season }
 import ./notebook { Notebook }
 import ./plans { Plan }
 import ./questions { Answer, Topic, about, most_sowings }
@@ -15,7 +16,25 @@ pub type Trouble =
   | too_few_plants
   | no_room
 
+// What the bands have to show for each trouble to be true.
+spec fn bands_agree(trouble: Trouble, bloom: Bloom) -> Bool {
+  has_gap = not bloom.gaps().is_empty()
+  match trouble {
+    :too_soon => has_gap and every opening in bloom.openings {
+      bloom.band(opening, bloom.swing).from >= bloom.cutting.until
+    }
+    :frost => has_gap and every opening in bloom.openings {
+      bloom.band(opening, Season.early.shift(bloom.swing)).until <= bloom.cutting.from
+    }
+    :short_run | :out_of_season => has_gap
+    :too_young | :too_few_plants | :no_room => not has_gap
+  }
+}
+
 pub fn trouble_with(crop: Crop) -> Trouble? {
+  claim (result is none) == (crop.shortfall() == 0)
+  claim if result is some(trouble) { bands_agree(trouble, crop.harvest.bloom) }
+
   if crop.shortfall() == 0 { return none }
 
   bloom = crop.harvest.bloom
