@@ -61,6 +61,8 @@ The brief leaves these open, so they're this page's own choices.
 - Seed sown in place is thinned, and what's started indoors goes out as living plants. Both take
   ground only for their plants, going by the total length of a sowing's stretches.
 - A flower with a gap in any season is promised no stems, and takes no seed or bed.
+- A gap is blamed on a late start only if the sowings can't be made as early as the wedding calls
+  for, and the first opens after the last cutting day in a late season.
 - Flowers take their beds in the order of the couple's list, and substitutes come last. That isn't
   always the best possible layout. Established perennials have ground of their own. A new one keeps
   its stretch for good, so the maps give the day that it goes in and no closing date.

@@ -50,7 +50,8 @@ pub fn trouble_with(crop: Crop) -> Trouble? {
   }
 
   if crop.flower.habit == :perennial { return :out_of_season }
-  if crop.is_behind { :too_soon } else { :short_run }
+  may_be_in_bud = bloom.openings.all(opening => opening + bloom.swing >= bloom.cutting.until)
+  if crop.is_behind and may_be_in_bud { :too_soon } else { :short_run }
 }
 
 pub type Change =
