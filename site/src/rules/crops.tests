@@ -54,3 +54,22 @@ test "a new perennial keeps its ground after it has bloomed" {
   newcomer = Tenant { flower: "zinnia", sowing: 0, days: next_year, is_in_tunnel: false, step: 12 }
   expect layout.room_for([newcomer], 20) == 0
 }
+
+// It's over in time for a third sowing to have the first one's ground.
+const quick_flower = Flower {
+  ..original_flower("sunflower"),
+  days_to_bloom: 20,
+  days_in_bloom: 14,
+  stems_per_plant: 10,
+}
+
+// Nine feet hold as many plants as ten, but then the second sowing would stand in both beds, and
+// leave the third no room.
+test "sowings keep a length that fits, if a shorter one wouldn't" {
+  var layout = Layout(List.filled(2, Bed { name: "Bed", feet: 10, free_from: always }))
+  thrice = Method { sowings: 3, sowing_gap: 21 }
+  crop = grow(edit layout, larkfield, Flower { ..quick_flower, spacing: 18 }, thrice, 30)
+  expect (crop.harvest.plants, crop.promised()) == (12, 6)
+  expect layout.stretches.map(it => (it.bed, it.start, it.end))
+    == [(0, 0, 10), (1, 0, 10), (0, 0, 10)]
+}
