@@ -2,6 +2,7 @@ import ./beds { Bed }
 import ./catalog { original_flower }
 import ./days { day_of, short }
 import ./farm { Patch }
+import ./flowers { Spacing, Stock }
 import ./sample
 
 const larkfield = Farm.of(sample.wedding(2027)) else panic("the sample has a farm")
@@ -72,4 +73,28 @@ test "sowings keep a length that fits, if a shorter one wouldn't" {
   expect (crop.harvest.plants, crop.promised()) == (12, 6)
   expect layout.stretches.map(it => (it.bed, it.start, it.end))
     == [(0, 0, 10), (1, 0, 10), (0, 0, 10)]
+}
+
+test "every sowing gets ground for its plants, however two short beds are shared" {
+  set_time_limit(2m)
+  spacing: Spacing = each(6, 18, 30)
+  flower = Flower {
+    ..quick_flower,
+    stock: each(Stock.seeds, Stock.corms),
+    spacing,
+    germination: 30,
+  }
+
+  method = Method { sowings: each(3, 5), sowing_gap: 21 }
+  for feet in 1..=12 {
+    for wanted in 1..=40 {
+      var layout = Layout(List.filled(2, Bed { name: "Bed", feet, free_from: always }))
+      crop = grow(edit layout, larkfield, flower, method, wanted)
+      for sowing in 0..crop.sowings.size {
+        ground = layout.stretches.filter(it => it.tenant.sowing == sowing).sum(it => it.feet())
+        planted = if flower.stock == :seeds { crop.harvest.plants } else { crop.stock_per_sowing() }
+        expect ground * 12 / spacing * (36 / spacing) >= planted
+      }
+    }
+  }
 }
