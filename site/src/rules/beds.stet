@@ -139,7 +139,7 @@ pub fn Layout.room_for(self, tenants: [Tenant], wanted: Int) -> Int {
   enough
 }
 
-fn Layout.has_room(self, tenants: [Tenant], steps: Int) -> Bool {
+pub fn Layout.has_room(self, tenants: [Tenant], steps: Int) -> Bool {
   var trial = copy self
   for tenant in tenants {
     if trial.place(tenant, steps) < steps { return false }

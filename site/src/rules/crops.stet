@@ -91,7 +91,9 @@ fn Crop.fit_into(edit self, layout: Layout, bed_width: Int) {
     @sowings.clear()
   }
 
-  @steps = @flower.steps_for(@harvest.plants, bed_width)
+  // A shorter length may not fit where `room` does, if it leaves a sowing in a later one's way.
+  enough = @flower.steps_for(@harvest.plants, bed_width)
+  @steps = if enough < room and layout.has_room(@tenants(), enough) { enough } else { room }
 }
 
 // Each sowing keeps its ground until it would finish in a late season. A perennial stays.

@@ -114,9 +114,12 @@ test "whatever the calendar puts straight into a bed fits there, and no others a
     rows = max(1, plan.farm.bed_width / flower.spacing)
     places = lengths.sum(feet => feet * 12 / flower.spacing * rows)
     expect planted <= places
-
-    // Less than a foot is left over, and all that come up are counted.
-    expect (places - planted) / rows * flower.spacing < 12
     expect plan.crop_of(flower.id)?.harvest.plants == planted * flower.germination / 100
+
+    // Only sowings that take turns in the beds may have as much as a foot left over.
+    stays =
+      plan.layout.stretches.filter(it => it.tenant.flower == flower.id).map(it => it.tenant.days)
+    takes_turns = not stays[0].has(stays[stays.size - 1].from)
+    expect takes_turns or (places - planted) / rows * flower.spacing < 12
   }
 }
