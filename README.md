@@ -32,6 +32,21 @@ The page is written in Stet, whose pages are experimental. It has been tried onl
   end, starts before the bed is free, or is in the tunnel without being meant for it.
 - Only tested: which days each sowing is booked for.
 
+**Every tuber, corm and plant that goes straight into a bed fits there, and the letter counts on no
+others.**
+- Proved: the length that's worked out for a number of plants holds all that's ordered for them.
+  The order for the plants that a given length is reckoned to yield fits in that length. The plants
+  are the catalog's percentage of the order, rounded down. The stretches that are booked hold the
+  length that the beds report having given, with no place split between two beds.
+- Only tested: putting those together for a crop, and the calendar's words.
+
+**The reason given for a gap agrees with the bands.**
+- Proved: a late start is blamed only if every sowing opens after the last cutting day in a late
+  season, and frost only if all are over before the first in an early one. Those, a perennial's
+  season and no sowing being in bloom are given only where there's a gap, and the rest only where
+  there's none. Every shortfall gets a reason.
+- Only tested: which reason is chosen where several would agree, and its sentence.
+
 **Answers on an abandoned branch stop counting, and return intact.**
 - Proved: an answer to a question that isn't being asked doesn't count, and has no effect on what
   else is asked or counted. A fitting answer to one that is asked does count. Giving an answer
