@@ -36,8 +36,8 @@ The page is written in Stet, whose pages are experimental. It has been tried onl
 others.**
 - Proved: the length that's worked out for a number of plants holds all that's ordered for them.
   The order for the plants that a given length is reckoned to yield fits in that length. The plants
-  are the catalog's percentage of the order, rounded down. The stretches that are booked hold the
-  length that the beds report having given, with no place split between two beds.
+  are the catalog's percentage of the order, rounded down. A sowing's stretches hold all the
+  places that it's given, with none split between two beds.
 - Only tested: putting those together for a crop, and the calendar's words.
 
 **The reason given for a gap agrees with the bands.**
@@ -45,7 +45,7 @@ others.**
   season, and frost only if all are over before the first in an early one. Those, a perennial's
   season and no sowing being in bloom are given only where there's a gap, and the rest only where
   there's none. Every shortfall gets a reason.
-- Only tested: which reason is chosen where several would agree, and its sentence.
+- Only tested: finding the gaps, which reason is chosen where several would agree, and its sentence.
 
 **Answers on an abandoned branch stop counting, and return intact.**
 - Proved: an answer to a question that isn't being asked doesn't count, and has no effect on what
@@ -56,8 +56,8 @@ others.**
 
 It's also proved that a substitute is asked only for the stems that are missing, and is of a like
 color by the table in flowers.stet, and that Start over and Restore run only after a yes. All that
-the page draws is only tested, as are the calendar, the seed order and the advice. That every page
-opens, for any wedding that the interview accepts, is tested on generated weddings.
+the page draws is only tested, as are the calendar, the seed order and the suggestions. That every
+page opens, for any wedding that the interview accepts, is tested on generated weddings.
 
 ## How it reckons
 
@@ -74,7 +74,8 @@ The brief leaves these open, so they're this page's own choices.
   comes up, and no place is split between two beds. Where ground runs short, the catalog's
   percentage of those that fit, rounded down, count as plants, and she orders enough for those.
 - Seed sown in place is thinned, and what's started indoors goes out as living plants. Both take
-  ground only for their plants, going by the total length of a sowing's stretches.
+  ground only for their plants, going by the total length of a sowing's stretches. So one that runs
+  on into another bed may stand a little closer than the catalog says.
 - A flower with a gap in any season is promised no stems, and takes no seed or bed.
 - A gap is blamed on a late start only if the sowings can't be made as early as the wedding calls
   for, and the first opens after the last cutting day in a late season.
