@@ -65,6 +65,8 @@ The brief leaves these open, so they're this page's own choices.
 
 - An early or a late season moves every bloom and both frosts by the number of days that she gives.
   Sowing dates don't move. Heat, day length and overwintering aren't modeled.
+- Nothing is cut until the day after it's planted out. A tunnel brings an opening no further forward
+  than that, and the days of bloom that an early season would put before it are lost.
 - A planting's stems are spread evenly over its days in bloom. The wedding gets those that are cut
   on the two days before it, or on more days with a cooler. The cooler never runs out of room.
 - Sowings are timed to put those days in the middle of the bloom, but nothing goes out before it's

@@ -1,87 +1,83 @@
-// Plans generated weddings, and then walks through each one a day at a time, to see that the
-// letter's stems are really there. It shares none of the planner's arithmetic.
+// Plans generated weddings, and then follows each one's calendar in a model of the field, to see
+// that the letter's stems are really there.
 import ./catalog { original }
-import ./chores { chores_in }
+import ./chores { Chore, chores_in }
 import ./crops { Crop }
-import ./days { Day, day_of }
-import ./generated { any_catalog, any_wedding }
-import ./helpers { plan_of }
-import ./letter { promises }
+import ./days { Day, Yearly, date_of, day_of, short }
+import ./field { Field }
+import ./flowers { Flower }
+import ./generated { Setting, any_catalog }
+import ./helpers { plan_of, wedding_with_only }
+import ./letter { Letter }
+import ./notebook { Notebook }
 import ./plans { Plan }
+import ./questions { Question, about }
 
-fn grace_days(plan: Plan, crop: Crop) -> Int {
-  crop.flower.hardiness.grace_days
-    + (if crop.method.is_in_tunnel { plan.farm.tunnel_shelter } else { 0 })
+// The days on which the calendar has a flower go into its bed.
+fn planting_days(chores: [Chore], flower: Flower) -> List<Day> {
+  chores.filter(it => it.flower == flower and it.job is :sow | :plant_out).map(it => it.day)
 }
 
-fn first_flowers(plan: Plan, crop: Crop) -> List<Day> {
-  if crop.flower.habit == :perennial { return [day_of(2027, 5, 5) + crop.flower.days_to_bloom] }
-  delay = if crop.method.is_pinched { 14 } else { 0 }
-  lead = if crop.method.is_in_tunnel { plan.farm.tunnel_lead } else { 0 }
-  crop.sowings.map(sowing => sowing.sown + crop.flower.days_to_bloom + delay - lead)
+fn sowing_days(chores: [Chore], flower: Flower) -> List<Day> {
+  indoors = chores.filter(it => it.flower == flower and it.job == :start_indoors).map(it => it.day)
+  if indoors.is_empty() { planting_days(chores, flower) } else { indoors }
 }
 
-fn stems_of_one_plant(crop: Crop) -> F64 {
-  var stems = F64(crop.flower.stems_per_plant) * F64(crop.method.picking.percent_of_stems) / 100.0
-  if crop.method.is_pinched { stems *= 1.5 }
-  if crop.flower.habit == :perennial {
-    age = crop.method.patch?.age else 1
-    stems *= F64([0, 1, 2].count(years => age >= crop.flower.first_cutting_year + years)) / 3.0
-  }
-
-  stems
-}
-
-fn stems_in_the_buckets(plan: Plan, crop: Crop, shift: Int) -> F64 {
-  farm = plan.farm
-  keeps = if crop.method.is_in_cooler {
-    min(farm.cooler_days, crop.flower.days_in_cooler)
-  } else {
-    2
-  }
-
-  lasts = (F64(crop.flower.days_in_bloom * crop.method.picking.percent_of_days) / 100.0).ceil()
-
-  var stems = 0.0
-  for day in farm.wedding - keeps..farm.wedding {
-    if day >= day_of(2027, 10, 10) + grace_days(plan, crop) + shift { break }
-    for opening in first_flowers(plan, crop) {
-      if 0.0 <= F64(day - opening - shift) < lasts {
-        stems += F64(crop.harvest.plants) * stems_of_one_plant(crop) / lasts
-      }
-    }
-  }
-
-  stems * (1.0 - F64(farm.loss_percent) / 100.0)
-}
-
-fn check_the_ground(plan: Plan, crop: Crop) {
-  rows = max(1, plan.farm.bed_width / crop.flower.spacing)
-  for number, sowing in crop.sowings {
-    expect sowing.sown >= plan.farm.start
-    expect sowing.planted_out >= day_of(2027, 5, 5) + plan.farm.swing - grace_days(plan, crop)
+fn check_the_ground(field: Field, plan: Plan, chores: [Chore], crop: Crop) {
+  flower = crop.flower
+  for number, sown in sowing_days(chores, flower) {
+    planted_out = planting_days(chores, flower)[number]
+    expect sown >= field.day(:start_date) and planted_out >= field.first_safe_day(flower)
+    expect planted_out - sown == if flower.habit == :perennial { 0 } else { flower.days_indoors }
 
     ground = plan.layout.stretches.filter(
-      it => it.tenant.flower == crop.flower.id and it.tenant.sowing == number
+      it => it.tenant.flower == flower.id and it.tenant.sowing == number
     )
-    expect ground.sum(it => it.feet()) * 12 * rows >= crop.harvest.plants * crop.flower.spacing
-    expect ground.all(it => it.tenant.days.from == sowing.planted_out)
+    inches_of_row = ground.sum(it => it.feet()) * 12 * field.rows(flower)
+    expect inches_of_row >= crop.harvest.plants * flower.spacing
+    expect ground.all(it => it.tenant.days.from == planted_out)
+  }
+}
+
+fn check_the_letter(wedding: Notebook, flowers: [Flower]) {
+  plan = Plan.of(wedding, flowers) else panic("there's no farm")
+  (field, chores) = (Field.of(wedding), chores_in(plan))
+  promised = Letter.of(plan, "", "").promises
+  expect Set.of(promised.map(it => it.flower.id)).size == promised.size
+
+  for promise in promised {
+    flower = promise.flower
+    crop = plan.crop_of(flower.id) else panic("a promise has no crop")
+    check_the_ground(field, plan, chores, crop)
+
+    var plants: Int = crop.harvest.plants, sown = sowing_days(chores, flower)
+    expect sown.is_empty() == field.says(flower, :is_established)
+    if sown.is_empty() {
+      plants = wedding.number(about(flower, :plant_count))
+      sown = [field.last_frost]  // Any day would do.
+    }
+
+    for shift in field.seasons() {
+      expect F64(plants) * field.stems_cut(flower, sown, shift) + 1e-9 >= F64(promise.stems)
+    }
   }
 }
 
 test "every promised stem is in the buckets, from plants that have ground" (seed: u32) {
-  plan = plan_of(any_wedding(seed))
-  promised = promises(plan.crops())
-  expect Set.of(promised.map(it => it.flower.id)).size == promised.size
+  flowers = if each(false, true) { any_catalog(seed) } else { original }
+  check_the_letter(each(Setting.likely, :faraway, :odd).wedding(seed), flowers)
+}
 
-  for promise in promised {
-    crop = plan.crop_of(promise.flower.id) else panic("a promise has no crop")
-    expect crop.method.patch is not none or not crop.sowings.is_empty()
-    check_the_ground(plan, crop)
-    for shift in [-plan.farm.swing, 0, plan.farm.swing] {
-      expect stems_in_the_buckets(plan, crop, shift) + 1e-9 >= F64(promise.stems)
-    }
-  }
+// Cosmos bloom for 56 days, so they open 27 days before the cutting. They're sown 75 days before
+// that, and spend 21 indoors.
+test "a southern farm sows in November for a wedding that's cut on a leap day" {
+  wedding = wedding_with_only("cosmos", [100], [])
+    .given(Question { topic: :wedding_date }, :date(date_of(day_of(2028, 3, 2))))
+    .given(Question { topic: :last_frost }, :yearly(Yearly { month: 10, day: 1 }))
+    .given(Question { topic: :first_frost }, :yearly(Yearly { month: 4, day: 20 }))
+  expect chores_in(plan_of(wedding)).map(it => "{short(it.day)} {it.job.verb}")
+    == ["Nov 19 Start indoors", "Dec 10 Plant out", "Feb 2 Start picking", "Feb 29 Cut"]
+  check_the_letter(wedding, original)
 }
 
 fn number_in(words: Str) -> Int {
@@ -103,7 +99,8 @@ test "whatever the calendar puts straight into a bed fits there, and no others a
   seed: u32,
 ) {
   flowers = if each(false, true) { any_catalog(seed) } else { original }
-  plan = Plan.of(any_wedding(seed), flowers) else panic("there's no farm")
+  plan = Plan.of(each(Setting.likely, :faraway, :odd).wedding(seed), flowers)
+    else panic("there's no farm")
   chores = chores_in(plan)
   for chore in chores {
     flower = chore.flower

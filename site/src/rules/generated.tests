@@ -1,7 +1,7 @@
 // Generated weddings and catalogs, for the tests that have to hold for any of them.
 import random { Rng }
 import ./catalog { original }
-import ./days { Yearly, date_of, day_of }
+import ./days { Day, Yearly, date_of, day_of }
 import ./flowers { Flower, Habit, Stock }
 import ./helpers { sample_with }
 import ./notebook { Notebook }
@@ -20,9 +20,9 @@ fn any_answer(edit rng: Rng, topic: Topic) -> Answer {
   }
 }
 
-fn any_bed(edit rng: Rng) -> FreeBed {
+fn any_bed(edit rng: Rng, earliest: Day) -> FreeBed {
   var bed = FreeBed { name: "Bed", feet: 1 + rng.below(80) }
-  if rng.below(2) == 0 { bed.free_from = date_of(new_year + 100 + rng.below(130)) }
+  if rng.below(2) == 0 { bed.free_from = date_of(earliest + rng.below(130)) }
   bed
 }
 
@@ -34,7 +34,7 @@ pub fn any_wedding(seed: Int) -> Notebook {
     ("", :order, :flowers(order)),
     ("", :wedding_date, :date(date_of(new_year + 140 + rng.below(170)))),
     ("", :start_date, :date(date_of(new_year + rng.below(150)))),
-    ("", :beds, :beds(List.filled_by(3, _ => any_bed(edit rng)))),
+    ("", :beds, :beds(List.filled_by(3, _ => any_bed(edit rng, new_year + 100)))),
   ]
 
   for topic in Topic.all {
@@ -52,6 +52,30 @@ pub fn any_wedding(seed: Int) -> Notebook {
   }
 
   sample_with(answers)
+}
+
+// A likely wedding on a farm whose summer begins in any month, so that many run over the new year.
+// 2028 is a leap year, and 2100 isn't.
+fn faraway_wedding(seed: Int) -> Notebook {
+  var rng = random.stream(seed, 3), notebook = any_wedding(seed)
+  thaw = rng.below(365)
+  last_frost = day_of_the_year(thaw)
+  spring = last_frost.in_year(one_of(edit rng, [2027, 2028, 2099]))
+  answers: List<(Topic, Answer)> = [
+    (:last_frost, :yearly(last_frost)),
+    (:first_frost, :yearly(day_of_the_year(thaw + 110 + rng.below(120)))),
+    (:wedding_date, :date(date_of(spring + 20 + rng.below(200)))),
+    (:start_date, :date(date_of(spring - 120 + rng.below(150)))),
+    (:beds, :beds(List.filled_by(3, _ => any_bed(edit rng, spring - 24)))),
+  ]
+
+  for (topic, answer) in answers { notebook.write(Question { topic }, answer) }
+  notebook
+}
+
+fn day_of_the_year(days: Int) -> Yearly {
+  date = date_of(new_year + days % 365)
+  Yearly { month: date.month, day: date.day }
 }
 
 fn odd_answer(edit rng: Rng, topic: Topic) -> Answer? {
@@ -104,4 +128,14 @@ pub fn any_catalog(seed: Int) -> List<Flower> {
       germination: one_of(edit rng, [1, 95, 100, 1 + rng.below(100)]),
     }
   })
+}
+
+pub type Setting = likely | faraway | odd
+
+pub fn Setting.wedding(self, seed: Int) -> Notebook {
+  match self {
+    :likely => any_wedding(seed)
+    :faraway => faraway_wedding(seed)
+    :odd => odd_wedding(seed)
+  }
 }

@@ -43,6 +43,7 @@ fn annual_schedule(farm: Farm, flower: Flower, method: Method, first_day_out: Da
   })
 
   bloom.openings = sowings.map(sowing => sowing.sown + growing_days)
+  bloom.days_rooted = growing_days - flower.days_indoors - 1
   Schedule { sowings, bloom, is_behind: ideal < earliest }
 }
 
@@ -70,6 +71,7 @@ fn bloom_of(farm: Farm, flower: Flower, method: Method) -> Bloom {
     frost: farm.frost_free.until + frost_grace(farm, flower, method),
     swing: farm.swing,
     cutting: Span { from: farm.wedding - days_kept, until: farm.wedding },
+    days_rooted: farm.swing,
   }
 }
 
@@ -82,8 +84,8 @@ fn days_to_bloom(farm: Farm, flower: Flower, method: Method) -> Int {
   if method.is_pinched { total += pinching_delay }
   if method.is_in_tunnel { total -= farm.tunnel_lead }
 
-  // Even in a tunnel and an early season, nothing blooms before it's in the ground.
-  max(total, flower.days_indoors + farm.swing + 1)
+  // A tunnel can't bring a flower into bloom before it's planted there.
+  max(total, flower.days_indoors + 1)
 }
 
 pub fn stems_per_hundred_plants(flower: Flower, method: Method, timing: Schedule) -> Int {

@@ -78,3 +78,19 @@ test "a new perennial gives stems only if it has time to settle" {
     expect stems_per_hundred_plants(original_flower("yarrow"), Method {}, timing) == expected
   }
 }
+
+// This goes out on September 8, five days before it opens.
+const potted_stock = Flower { ..original_flower("white_stock"), days_indoors: 83, days_in_bloom: 8 }
+
+test "a flower that opens soon after it goes out keeps the catalog's time, whatever the swing" {
+  farm = Farm { ..larkfield, swing: each(1, 7, 21) }
+  expect dates(schedule(farm, potted_stock, Method {}, always)) == ["Jun 17, Sep 8, Sep 13"]
+}
+
+test "nothing is in bloom before it's in the ground, even in an early season or a tunnel" {
+  bloom = schedule(larkfield, potted_stock, Method {}, always).bloom
+  expect [-7, 0, 7].map(shift => bloom.band(bloom.openings[0], shift).in_words())
+    == ["Sep 9 to Sep 13", "Sep 13 to Sep 20", "Sep 20 to Sep 27"]
+  expect dates(schedule(larkfield, potted_stock, Method { is_in_tunnel: true }, always))
+    == ["Jun 21, Sep 12, Sep 13"]
+}

@@ -16,19 +16,30 @@ pub type LossPercent = Int where 0 <= it < 100
 
 // `openings` has the day that each sowing first flowers, and `frost` is the day that they're all
 // killed. Those are for an ordinary season. Stems for the wedding are cut on the `cutting` days.
-pub data Bloom { openings: List<Day>, days: Positive, frost: Day, swing: Int, cutting: Span }
+pub data Bloom {
+  openings: List<Day>,
+  days: Positive,
+  frost: Day,
+  swing: Int,
+  cutting: Span,
+  // A sowing has been in the ground for this many whole days when it opens. However early a season
+  // is, there's nothing to cut before those.
+  days_rooted: Count,
+}
 
 // The days that a sowing would flower if there were no frost.
 pub fn Bloom.full_band(self, opening: Day, shift: Int) -> Span {
-  Span { from: opening + shift, until: opening + shift + @days }
+  Span { from: opening + max(shift, -@days_rooted), until: opening + shift + @days }
 }
 
 pub fn Bloom.band(self, opening: Day, shift: Int) -> Span {
   claim every day: Day {
-    result.has(day) == (opening + shift <= day < opening + shift + @days and day < @frost + shift)
+    result.has(day)
+      == (opening + shift <= day < opening + shift + @days
+        and opening - @days_rooted <= day < @frost + shift)
   }
 
-  Span { from: opening + shift, until: min(opening + @days, @frost) + shift }
+  Span { from: opening + max(shift, -@days_rooted), until: min(opening + @days, @frost) + shift }
 }
 
 // Adds up, over the sowings, the cutting days on which each is in flower.
@@ -58,7 +69,8 @@ pub fn Bloom.leanest_shift(self) -> Int {
 // early one.
 pub fn Bloom.idle_sowings(self) -> Int {
   @openings.count(
-    opening => opening + @days + @swing <= @cutting.from or opening - @swing >= @cutting.until
+    opening => opening + @days + @swing <= @cutting.from
+      or @full_band(opening, -@swing).from >= @cutting.until
   )
 }
 
@@ -94,7 +106,7 @@ pub fn Harvest.stems_in(self, season: Season) -> Int { @stems_at(season.shift(@b
 spec fn has_stems(harvest: Harvest, shift: Int, stems: Int) -> Bool {
   bloom = harvest.bloom
   days_cut = bloom.openings.sum(opening => {
-    first = max(opening + shift, bloom.cutting.from)
+    first = max(max(opening + shift, opening - bloom.days_rooted), bloom.cutting.from)
     end = min(min(opening + bloom.days + shift, bloom.frost + shift), bloom.cutting.until)
     max(0, end - first)
   })

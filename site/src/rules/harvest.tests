@@ -1,7 +1,14 @@
 // The wedding is on day 102, so stems are cut on days 100 and 101.
 fn sunflowers(openings: List<Day>, frost: Day = 200, days: Int = 10) -> Harvest {
   Harvest {
-    bloom: Bloom { openings, days, frost, swing: 7, cutting: Span { from: 100, until: 102 } },
+    bloom: Bloom {
+      openings,
+      days,
+      frost,
+      swing: 7,
+      cutting: Span { from: 100, until: 102 },
+      days_rooted: 59,
+    },
     plants: 100,
     stems_per_hundred_plants: 100,
     loss_percent: 20,
