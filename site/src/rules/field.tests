@@ -92,6 +92,17 @@ pub fn Field.flowering(self, flower: Flower, sown: Day, shift: Int) -> List<Day>
     )
 }
 
+// An annual stands until a late season's bloom is over, or frost kills it, perhaps still in bud.
+pub fn Field.day_cleared(self, flower: Flower, sown: Day) -> Day? {
+  if flower.habit == :perennial { return none }
+
+  finished = @opening(flower, sown) + @number(:swing) + @days_in_bloom(flower)
+  killed = @first_frost + @grace_days(flower) + @number(:swing)
+  var day = sown + flower.days_indoors + 1
+  while day < finished and day < killed { day += 1 }
+  day
+}
+
 fn Field.stems_in_a_life(self, flower: Flower, sown: Day) -> F64 {
   stems = F64(flower.stems_per_plant) * F64(@picking(flower).percent_of_stems) / 100.0
   if flower.habit != :perennial {

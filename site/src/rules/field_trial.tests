@@ -36,6 +36,7 @@ fn check_the_ground(field: Field, plan: Plan, chores: [Chore], crop: Crop) {
     inches_of_row = ground.sum(it => it.feet()) * 12 * field.rows(flower)
     expect inches_of_row >= crop.harvest.plants * flower.spacing
     expect ground.all(it => it.tenant.days.from == planted_out)
+    expect ground.all(it => it.tenant.days.until == field.day_cleared(flower, sown))
   }
 }
 
@@ -65,7 +66,7 @@ fn check_the_letter(wedding: Notebook, flowers: [Flower]) {
 
 test "every promised stem is in the buckets, from plants that have ground" (seed: u32) {
   flowers = if each(false, true) { any_catalog(seed) } else { original }
-  check_the_letter(each(Setting.likely, :faraway, :odd).wedding(seed), flowers)
+  check_the_letter(each(Setting.likely, :faraway, :odd, :crowded).wedding(seed), flowers)
 }
 
 // Cosmos bloom for 56 days, so they open 27 days before the cutting. They're sown 75 days before
@@ -78,6 +79,31 @@ test "a southern farm sows in November for a wedding that's cut on a leap day" {
   expect chores_in(plan_of(wedding)).map(it => "{short(it.day)} {it.job.verb}")
     == ["Nov 19 Start indoors", "Dec 10 Plant out", "Feb 2 Start picking", "Feb 29 Cut"]
   check_the_letter(wedding, original)
+}
+
+// This goes by what's growing, and never looks at the days that are booked.
+test "the calendar plants nothing where another crop may still be standing" (seed: u32) {
+  wedding = each(Setting.likely, :faraway, :odd, :crowded).wedding(seed)
+  flowers = if each(false, true) { any_catalog(seed) } else { original }
+  plan = Plan.of(wedding, flowers) else panic("there's no farm")
+  (field, chores) = (Field.of(wedding), chores_in(plan))
+  some(:beds(free_beds)) = wedding.counted(Question { topic: :beds }) else panic("she has no beds")
+
+  var standing = Map<(Int, Int), List<(Day, Day)>>()
+  for stretch in plan.layout.stretches {
+    flower = plan.crop_of(stretch.tenant.flower)?.flower else panic("a stretch has no crop")
+    first = planting_days(chores, flower)[stretch.tenant.sowing]
+    sown = sowing_days(chores, flower)[stretch.tenant.sowing]
+    cleared = field.day_cleared(flower, sown) else Int.max_value()
+
+    expect field.says(flower, :in_tunnel) == (stretch.bed == free_beds.size)
+    if free_beds.get(stretch.bed)?.free_from is some(date) { expect date.day_number() <= first }
+    for foot in stretch.start..stretch.end {
+      edit others = standing.get_or_insert((stretch.bed, foot), [])
+      expect others.all(((from, until)) => until <= first or cleared <= from)
+      others.push((first, cleared))
+    }
+  }
 }
 
 fn number_in(words: Str) -> Int {
@@ -99,7 +125,7 @@ test "whatever the calendar puts straight into a bed fits there, and no others a
   seed: u32,
 ) {
   flowers = if each(false, true) { any_catalog(seed) } else { original }
-  plan = Plan.of(each(Setting.likely, :faraway, :odd).wedding(seed), flowers)
+  plan = Plan.of(each(Setting.likely, :faraway, :odd, :crowded).wedding(seed), flowers)
     else panic("there's no farm")
   chores = chores_in(plan)
   for chore in chores {

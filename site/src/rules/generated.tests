@@ -78,6 +78,32 @@ fn day_of_the_year(days: Int) -> Yearly {
   Yearly { month: date.month, day: date.day }
 }
 
+// Small orders of quick flowers in short beds. They're sown so many times, and so far apart, that
+// the first sowings are cleared before the last go in.
+fn crowded_wedding(seed: Int) -> Notebook {
+  var rng = random.stream(seed, 4), notebook = any_wedding(seed)
+  quick = original.filter(it => it.habit == :single_cut and it.days_to_bloom - it.days_indoors <= 60)
+  order = List.filled_by(3, _ => quick[rng.below(quick.size)])
+  beds = List.filled_by(3, _ => FreeBed { ..any_bed(edit rng, new_year + 60), feet: 4 + rng.below(24) })
+  answers: List<(Topic, Answer)> = [
+    (:order, :flowers(order.map(flower => flower.id))),
+    (:wedding_date, :date(date_of(new_year + 200 + rng.below(70)))),
+    (:swing, :number(1 + rng.below(7))),
+    (:beds, :beds(beds)),
+    (:has_tunnel, :no),
+  ]
+
+  for (topic, answer) in answers { notebook.write(Question { topic }, answer) }
+  for flower in order {
+    notebook.write(about(flower, :stems), :number(1 + rng.below(20)))
+    notebook.write(about(flower, :staggers), :yes)
+    notebook.write(about(flower, :sowings), :number(5 + rng.below(2)))
+    notebook.write(about(flower, :sowing_gap), :number(15 + rng.below(7)))
+  }
+
+  notebook
+}
+
 fn odd_answer(edit rng: Rng, topic: Topic) -> Answer? {
   far_off =
     date_of(one_of(edit rng, [day_of(2000, 1, 1), day_of(2028, 2, 29), day_of(2200, 12, 31)]))
@@ -130,12 +156,13 @@ pub fn any_catalog(seed: Int) -> List<Flower> {
   })
 }
 
-pub type Setting = likely | faraway | odd
+pub type Setting = likely | faraway | odd | crowded
 
 pub fn Setting.wedding(self, seed: Int) -> Notebook {
   match self {
     :likely => any_wedding(seed)
     :faraway => faraway_wedding(seed)
     :odd => odd_wedding(seed)
+    :crowded => crowded_wedding(seed)
   }
 }
