@@ -84,6 +84,9 @@ The brief leaves these open, so they're this page's own choices.
 - Flowers take their beds in the order of the couple's list, and substitutes come last. That isn't
   always the best possible layout. Established perennials have ground of their own. A new one keeps
   its stretch for good, so the maps give the day that it goes in and no closing date.
+- In each bed, a sowing goes in past the last crop that's in its way, even if ground nearer the head
+  has been cleared. So where sowings take turns, a longer length may fit though a shorter one
+  doesn't, and then they're given the longer.
 - A request can have one substitute, which can't be a flower that's already in the wedding.
 - The almanac waits until every question is answered. Lengths are in feet and inches.
 

@@ -126,7 +126,7 @@ pub spec fn Layout.steps_of(self, tenant: Tenant) -> Int {
   })
 }
 
-// The most steps, up to `wanted`, that each of these sowings could be given.
+// The fewest steps, from `wanted` up, that each of these sowings could be given, or else the most.
 pub fn Layout.room_for(self, tenants: [Tenant], wanted: Int) -> Int {
   if @has_room(tenants, wanted) { return wanted }
 
@@ -134,6 +134,17 @@ pub fn Layout.room_for(self, tenants: [Tenant], wanted: Int) -> Int {
   while enough + 1 < too_much {
     middle = (enough + too_much) / 2
     if @has_room(tenants, middle) { enough = middle } else { too_much = middle }
+  }
+
+  // Where sowings take turns in the beds, a longer length may fit though a shorter one doesn't. So
+  // each is tried, for as long as the sowings that stand beside the first still have room.
+  first_turn = tenants.filter(tenant => tenants[0].days.has(tenant.days.from))
+  if first_turn.size == tenants.size { return enough }
+
+  var longer = too_much + 1
+  while enough < wanted and @has_room(first_turn, longer) {
+    if @has_room(tenants, longer) { enough = longer }
+    longer += 1
   }
 
   enough

@@ -75,6 +75,15 @@ test "sowings keep a length that fits, if a shorter one wouldn't" {
     == [(0, 0, 10), (1, 0, 10), (0, 0, 10)]
 }
 
+// Six feet fit, and so do ten, but nothing between. A foot holds 12 plants, and a plant is sure of
+// four sevenths of a stem.
+test "sowings that take turns get a longer length, if that fits where a shorter one doesn't" {
+  (wanted, expected) = each((55, (97, 55)), (75, (120, 68)))
+  var layout = Layout(List.filled(2, Bed { name: "Bed", feet: 10, free_from: always }))
+  crop = grow(edit layout, larkfield, quick_flower, Method { sowings: 3, sowing_gap: 21 }, wanted)
+  expect (crop.harvest.plants, crop.promised()) == expected and crop.steps == 10
+}
+
 test "every sowing gets ground for its plants, however two short beds are shared" {
   set_time_limit(2m)
   spacing: Spacing = each(6, 18, 30)

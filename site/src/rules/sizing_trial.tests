@@ -1,0 +1,149 @@
+// Sizes each crop of a generated wedding again by trying everything, to see that none is given
+// fewer plants than it needs and has room for. That includes the crops that are promised nothing.
+import ./beds { Bed, Stretch }
+import ./catalog { original }
+import ./crops { Crop }
+import ./days { Day }
+import ./field { Field }
+import ./flowers { Flower }
+import ./generated { Setting, any_catalog }
+import ./plans { Plan }
+import ./questions { about }
+
+// A bed is taken as far as its foot `end`, on these days.
+data Taken { bed: Int, end: Int, from: Day, until: Day }
+
+// A flower, with the ground as the crops before it left it.
+data Trial { field: Field, flower: Flower, wanted: Int, beds: List<Bed>, taken: List<Taken> }
+
+const for_good = Int.max_value()
+
+fn Trial.days_indoors(self) -> Int {
+  if @flower.habit == :perennial { 0 } else { @flower.days_indoors }
+}
+
+fn Trial.is_planted_direct(self) -> Bool { @flower.stock != :seeds and @days_indoors() == 0 }
+
+// Starts as soon as she can, and waits for as long as more bloom would come before the cutting than
+// after it.
+fn Trial.sowing_days(self, bed_free_from: Day) -> List<Day> {
+  first_day_out = max(@field.first_safe_day(@flower), bed_free_from)
+  var first = max(@field.day(:start_date), first_day_out - @days_indoors())
+  if @flower.habit == :perennial { return [first] }
+
+  answers = @field.answers
+  sowings = if @field.says(@flower, :staggers) {
+    answers.number(about(@flower, :sowings))
+  } else {
+    1
+  }
+
+  gap = answers.number(about(@flower, :sowing_gap))
+  wedding = @field.day(:wedding_date)
+  var before = wedding - @field.days_kept(@flower) - @field.opening(@flower, first)
+  var after =
+    @field.opening(@flower, first + (sowings - 1) * gap) + @field.days_in_bloom(@flower) - wedding
+  while before > after { (first, before, after) = (first + 1, before - 1, after + 1) }
+  List.filled_by(sowings, number => first + number * gap)
+}
+
+// Paces out `steps` of `inches` for each sowing, past whatever is in its way.
+fn Trial.has_room(self, sowing_days: [Day], steps: Int, inches: Int) -> Bool {
+  is_in_tunnel = @field.says(@flower, :in_tunnel)
+  var taken = copy @taken
+  for sown in sowing_days {
+    (from, until) = (sown + @days_indoors(), @field.day_cleared(@flower, sown) else for_good)
+    var left = steps
+    for bed in List.filled_by(@beds.size, at => at).sorted_by(at => -@beds[at].free_from) {
+      if @beds[bed].is_tunnel != is_in_tunnel or from < @beds[bed].free_from { continue }
+      in_the_way = taken.filter(it => it.bed == bed and max(from, it.from) < min(until, it.until))
+      start = 12 * (in_the_way.map(it => it.end).max() else 0)
+      var reached = start
+      while left > 0 and reached + inches <= 12 * @beds[bed].feet {
+        (left, reached) = (left - 1, reached + inches)
+      }
+
+      if reached > start {
+        taken.push(Taken { bed, end: (reached + 11) / 12, from, until })
+      }
+    }
+
+    if left > 0 { return false }
+  }
+
+  true
+}
+
+// Tries every length, from an equal share of the whole farm downward.
+fn Trial.plants_with_room(self, sowing_days: [Day]) -> Int {
+  inches: Int = if @is_planted_direct() { @flower.spacing } else { 12 }
+  first_cleared = @field.day_cleared(@flower, sowing_days[0]) else for_good
+  together = sowing_days.count(sown => sown + @days_indoors() < first_cleared)
+  var steps = @beds.sum(bed => bed.feet) * 12 / inches / together
+  while not @has_room(sowing_days, steps, inches) { steps -= 1 }
+
+  places = steps * inches / @flower.spacing * @field.rows(@flower)
+  if @is_planted_direct() { places * @flower.germination / 100 } else { places }
+}
+
+// The stems to promise, and the plants in each sowing.
+fn Trial.outcome(self, bed_free_from: Day) -> (Int, Int) {
+  (sown, swing) = (@sowing_days(bed_free_from), @field.number(:swing))
+  years = List.filled_by(2 * swing + 1, at => @field.stems_cut(@flower, sown, at - swing))
+  sure = min(years[0], min(years[swing], years[2 * swing]))
+  if @field.says(@flower, :is_established) {
+    growing = @field.answers.number(about(@flower, :plant_count))
+    return (min(@wanted, rounded_down(F64(growing) * sure)), growing)
+  }
+
+  if sure == 0.0 { return (0, 0) }
+
+  var leanest = sure
+  if not years.has(0.0) {
+    for stems in years { leanest = min(leanest, stems) }
+  }
+
+  needed = -rounded_down(-F64(@wanted) / leanest)
+  plants = min(needed, @plants_with_room(sown))
+  promised = min(@wanted, rounded_down(F64(plants) * sure))
+  (promised, if promised == 0 { 0 } else { plants })
+}
+
+fn rounded_down(amount: F64) -> Int {
+  (amount + 1e-7).floor().to_int() else panic("it's too large")
+}
+
+fn check_its_size(field: Field, beds: List<Bed>, earlier: [Stretch], crop: Crop, wanted: Int) {
+  taken = earlier.map(it => {
+    days = it.tenant.days
+    Taken { bed: it.bed, end: it.end, from: days.from, until: days.until else for_good }
+  })
+
+  trial = Trial { field, flower: crop.flower, wanted, beds, taken }
+  waits = Set.of([0] + beds.map(bed => bed.free_from).sorted())
+  var best = (-1, 0)
+  for day in waits {
+    outcome = trial.outcome(day)
+    if outcome.0 > best.0 { best = outcome }
+  }
+
+  expect (crop.promised(), crop.harvest.plants) == best
+}
+
+test "every crop has the plants that it needs, or else all that it has room for" (seed: u32) {
+  wedding = each(Setting.likely, :faraway, :odd, :crowded).wedding(seed)
+  flowers = if each(false, true) { any_catalog(seed) } else { original }
+  plan = Plan.of(wedding, flowers) else panic("there's no farm")
+  field = Field.of(wedding)
+
+  var in_turn = plan.requests.map(it => (it.crop, wedding.number(about(it.crop.flower, :stems))))
+  for request in plan.requests {
+    if request.substitute is some(other) { in_turn.push((other, request.crop.shortfall())) }
+  }
+
+  var earlier = List<Stretch>()
+  for (crop, wanted) in in_turn {
+    check_its_size(field, plan.layout.beds, earlier, crop, wanted)
+    earlier.append(plan.layout.stretches.filter(it => it.tenant.flower == crop.flower.id))
+  }
+}
