@@ -1,8 +1,9 @@
 // The beds, and which crop has each stretch of them.
-import ./days { Day, Span, short }
+import ./days { Day, FarmDay, Span, short }
 import ./flowers { FlowerId, Spacing }
+import ./questions { Feet }
 
-pub data Bed { name: Text, feet: Int, free_from: Day, is_tunnel: Bool = false }
+pub data Bed { name: Text, feet: Feet, free_from: FarmDay, is_tunnel: Bool = false }
 
 // The days from planting until the ground is cleared. A perennial's never is.
 pub data Stay { from: Day, until: Day? }
@@ -92,6 +93,7 @@ fn is_in_the_way(stretch: Stretch, bed: Size, days: Stay) -> Bool {
 // Gives a sowing up to `steps`, running on from one bed into the next, and returns how many it got.
 pub fn Layout.place(edit self, tenant: Tenant, steps: Int) -> Int {
   require steps >= 0
+  claim never panics
   claim 0 <= result <= steps
 
   // A stretch is whole feet, so it may have a short step to spare.
@@ -128,11 +130,18 @@ pub spec fn Layout.steps_of(self, tenant: Tenant) -> Int {
 
 // The fewest steps, from `wanted` up, that each of these sowings could be given, or else the most.
 pub fn Layout.room_for(self, tenants: [Tenant], wanted: Int) -> Int {
+  require wanted >= 0
+  claim never panics
+  claim terminates
+  claim result >= 0 and @has_room(tenants, result)
+
   if @has_room(tenants, wanted) { return wanted }
 
   var enough = 0, too_much = wanted
   while enough + 1 < too_much {
-    middle = (enough + too_much) / 2
+    invariant 0 <= enough <= too_much <= wanted and @has_room(tenants, enough)
+
+    middle = enough + (too_much - enough) / 2
     if @has_room(tenants, middle) { enough = middle } else { too_much = middle }
   }
 
@@ -141,22 +150,48 @@ pub fn Layout.room_for(self, tenants: [Tenant], wanted: Int) -> Int {
   first_turn = tenants.filter(tenant => tenants[0].days.has(tenant.days.from))
   if first_turn.size == tenants.size { return enough }
 
-  var longer = too_much + 1
-  while enough < wanted and @has_room(first_turn, longer) {
+  whole_farm = @beds.sum(bed => Int(bed.feet)) * 12 / tenants[0].step
+  for longer in too_much..=whole_farm {
+    if enough >= wanted or not @has_room(first_turn, longer) { break }
     if @has_room(tenants, longer) { enough = longer }
-    longer += 1
   }
 
   enough
 }
 
 pub fn Layout.has_room(self, tenants: [Tenant], steps: Int) -> Bool {
-  var trial = copy self
+  require steps >= 0
+  claim never panics
+
+  @planted(tenants, steps) is not none
+}
+
+// The layout once each of these sowings has been given `steps`, if there's room for that.
+pub fn Layout.planted(self, tenants: [Tenant], steps: Int) -> Layout? {
+  require steps >= 0
+  claim never panics
+
+  if steps == 0 { return self }
+
+  var after = copy self
   for tenant in tenants {
-    if trial.place(tenant, steps) < steps { return false }
+    if after.place(tenant, steps) < steps { return none }
   }
 
-  true
+  after
+}
+
+pub fn Layout.feet_given_to(self, flower: Str) -> Int {
+  claim never panics
+
+  var feet = 0
+  for at, stretch in @stretches {
+    invariant 0 <= feet <= at * 1000
+
+    if stretch.tenant.flower == flower { feet += stretch.feet() }
+  }
+
+  feet
 }
 
 // How far along a bed the wedding's crops reach.

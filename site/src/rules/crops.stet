@@ -1,22 +1,23 @@
 // A crop is one flower, sized for the stems that are wanted and the ground that's left.
 import ./beds { Layout, Stay, Tenant }
-import ./days { Day }
+import ./days { Day, FarmDay }
 import ./farm { Farm, Method, always }
 import ./flowers { Flower }
 import ./growing { Sowing, schedule, stems_per_hundred_plants }
-import ./harvest { Harvest, has_in_all_seasons }
+import ./harvest { Count, Harvest, has_in_all_seasons }
+import ./questions { Amount }
 
 // Each sowing has `steps` of bed, by its flower's step, and together they take `total_feet`.
 pub data Crop {
   flower: Flower,
   method: Method,
-  wanted: Int,
+  wanted: Amount,
   harvest: Harvest,
   sowings: List<Sowing>,
-  steps: Int,
+  steps: Count,
   total_feet: Int,
   is_behind: Bool,
-}
+} where sowings.size <= harvest.bloom.openings.size
 
 pub fn Crop.promised(self) -> Int {
   claim has_in_all_seasons(@harvest, result)
@@ -31,7 +32,16 @@ pub fn Crop.shortfall(self) -> Int { @wanted - @promised() }
 pub fn Crop.stock_per_sowing(self) -> Int { @flower.stock_for(@harvest.plants) }
 
 // Works out a crop, and gives it its ground.
-pub fn grow(edit layout: Layout, farm: Farm, flower: Flower, method: Method, wanted: Int) -> Crop {
+pub fn grow(
+  edit layout: Layout,
+  farm: Farm,
+  flower: Flower,
+  method: Method,
+  wanted: Amount,
+) -> Crop {
+  claim never panics
+  claim result.flower == flower and result.method == method and result.wanted == wanted
+
   // Waiting for a bed to come free gives more room but a later bloom, so each such day is tried.
   var best = size_crop(layout, farm, flower, method, wanted, always)
   for day in layout.beds.map(bed => bed.free_from).filter(day => day != always).sorted() {
@@ -40,12 +50,9 @@ pub fn grow(edit layout: Layout, farm: Farm, flower: Flower, method: Method, wan
     if later.promised() > best.promised() { best = later }
   }
 
-  first_stretch = layout.stretches.size
-  for tenant in best.tenants() {
-    if layout.place(tenant, best.steps) != best.steps { panic("a sowing didn't get its ground") }
-  }
-
-  best.total_feet = layout.stretches[first_stretch..].sum(stretch => stretch.feet())
+  // The claims of `size_crop` prove that there's room.
+  layout = layout.planted(best.tenants(), best.steps) else never
+  best.total_feet = layout.feet_given_to(flower.id)
   best
 }
 
@@ -54,9 +61,13 @@ fn size_crop(
   farm: Farm,
   flower: Flower,
   method: Method,
-  wanted: Int,
-  bed_free_from: Day,
+  wanted: Amount,
+  bed_free_from: FarmDay,
 ) -> Crop {
+  claim never panics
+  claim result.flower == flower and result.method == method and result.wanted == wanted
+  claim layout.has_room(result.tenants(), result.steps)
+
   timing = schedule(farm, flower, method, bed_free_from)
   harvest = Harvest {
     bloom: timing.bloom,
@@ -80,15 +91,21 @@ fn size_crop(
   crop
 }
 
-fn Crop.fit_into(edit self, layout: Layout, bed_width: Int) {
+fn Crop.fit_into(edit self, layout: Layout, bed_width: Amount) {
+  claim never panics
+  claim layout.has_room(@tenants(), @steps)
+
   needed = @harvest.plants_for(@wanted)
-  room = layout.room_for(@tenants(), @flower.steps_for(needed, bed_width))
-  @harvest.plants = min(needed, @flower.plants_in(room, bed_width))
+  full_length = @flower.steps_for(needed, bed_width)
+  room = layout.room_for(@tenants(), full_length)
+  @harvest.plants = min(needed, @flower.plants_in(min(room, full_length), bed_width))
 
   // A crop that can't be promised isn't worth any seed or ground.
   if @promised() == 0 {
     @harvest.plants = 0
     @sowings.clear()
+    @steps = 0
+    return
   }
 
   // A shorter length may not fit where `room` does, if it leaves a sowing in a later one's way.
@@ -98,6 +115,8 @@ fn Crop.fit_into(edit self, layout: Layout, bed_width: Int) {
 
 // Each sowing keeps its ground until it would finish in a late season. A perennial stays.
 fn Crop.tenants(self) -> List<Tenant> {
+  claim never panics
+
   bloom = @harvest.bloom
   List.filled_by(@sowings.size, sowing => {
     from = @sowings[sowing].planted_out

@@ -5,6 +5,9 @@ import time
 // A day is counted from January 1, 1970, so that growing times can simply be added to it.
 pub type Day = Int
 
+// The interview takes dates from 2000 to 2200, and this leaves some years to spare on each side.
+pub type FarmDay = Int where 0 <= it <= 100_000
+
 pub const month_names: List<Text> = [
   "January", "February", "March", "April", "May", "June", "July", "August", "September", "October",
   "November", "December",
@@ -42,7 +45,12 @@ pub table days_in_month(month: Int) -> Int {
   else              => 31
 }
 
-pub fn Yearly.in_year(self, year: Int) -> Day { day_of(year, @month, @day) }
+pub fn Yearly.in_year(self, year: Int) -> FarmDay {
+  require 1999 <= year <= 2202
+  claim never panics
+
+  day_of(year, @month, @day)
+}
 
 pub fn Yearly.in_words(self) -> Text { "{month_names[@month - 1]} {@day}" }
 

@@ -1,29 +1,30 @@
 // Turns the answers that count into the facts that a plan is made from.
 import ./beds { Bed }
-import ./days { Day, Span, Yearly, date_of }
+import ./days { Day, FarmDay, Span, Yearly, date_of }
 import ./flowers { Flower }
-import ./harvest { LossPercent }
 import ./notebook { Notebook }
-import ./questions { Picking, Question, Topic, about }
+import ./questions { Amount, LossPercent, Picking, Question, Sowings, Swing, Topic, about }
 
 // A bed that's free all year has been since before any date that the interview takes.
-pub const always: Day = 0
+pub const always: FarmDay = 0
 
 pub data Farm {
-  wedding: Day,
-  start: Day,
+  wedding: FarmDay,
+  start: FarmDay,
   frost_free: Span,
-  swing: Int,
+  swing: Swing,
   loss_percent: LossPercent,
   beds: List<Bed>,
-  bed_width: Int,
-  cooler_days: Int,
-  tunnel_shelter: Int,
-  tunnel_lead: Int,
-}
+  bed_width: Amount,
+  cooler_days: Amount,
+  tunnel_shelter: Amount,
+  tunnel_lead: Amount,
+} where FarmDay.of(frost_free.from) is not none and FarmDay.of(frost_free.until) is not none
 
 // This is none until she has given her dates, her frosts and her beds, which can't be guessed.
 pub fn Farm.of(notebook: Notebook) -> Farm? {
+  claim never panics
+
   if notebook.counted(Question { topic: :beds }) is none { return none }
 
   Farm {
@@ -41,6 +42,11 @@ pub fn Farm.of(notebook: Notebook) -> Farm? {
 }
 
 pub fn day_for(notebook: Notebook, topic: Topic) -> Day? {
+  claim never panics
+  claim if result is some(day) {
+    FarmDay.of(day) is not none and 2000 <= date_of(day).year <= 2200
+  }
+
   some(:date(date)) = notebook.counted(Question { topic }) else return none
   date.day_number()
 }
@@ -57,7 +63,11 @@ pub fn frost_free_days(notebook: Notebook) -> Span? {
 }
 
 // South of the equator, a summer runs over the new year.
-fn summer_nearest(wedding: Day, last_frost: Yearly, first_frost: Yearly) -> Span {
+fn summer_nearest(wedding: FarmDay, last_frost: Yearly, first_frost: Yearly) -> Span {
+  require 2000 <= date_of(wedding).year <= 2200
+  claim never panics
+  claim FarmDay.of(result.from) is not none and FarmDay.of(result.until) is not none
+
   wedding_year: Int = date_of(wedding).year
   summers = [wedding_year - 1, wedding_year, wedding_year + 1].map(year => {
     from = last_frost.in_year(year)
@@ -86,12 +96,12 @@ pub fn beds_in(notebook: Notebook) -> List<Bed> {
 }
 
 // Perennials that are already growing, in ground of their own.
-pub data Patch { age: Int, plants: Int }
+pub data Patch { age: Amount, plants: Amount }
 
 // How she means to grow one flower.
 pub data Method {
-  sowings: Int = 1,
-  sowing_gap: Int = 0,
+  sowings: Sowings = 1,
+  sowing_gap: Amount = 0,
   is_pinched: Bool = false,
   picking: Picking = :often,
   patch: Patch? = none,
@@ -100,6 +110,8 @@ pub data Method {
 }
 
 pub fn Method.of(notebook: Notebook, flower: Flower) -> Method {
+  claim never panics
+
   var method = Method {
     is_pinched: notebook.says_yes(about(flower, :pinches)),
     is_in_tunnel: notebook.says_yes(about(flower, :in_tunnel)),

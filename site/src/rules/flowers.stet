@@ -120,16 +120,16 @@ pub fn Flower.step(self) -> Spacing {
 }
 
 // The seeds, tubers, corms or plants to start with, allowing for those that don't come up.
-pub fn Flower.stock_for(self, plants: Int) -> Int { (plants * 100).ceil_div(@germination) }
+pub inline fn Flower.stock_for(self, plants: Int) -> Int { (plants * 100).ceil_div(@germination) }
 
 // How many living plants a length of bed gives. A bed's width is in inches, as spacings are.
-pub fn Flower.plants_in(self, steps: Int, bed_width: Int) -> Int {
+pub inline fn Flower.plants_in(self, steps: Int, bed_width: Int) -> Int {
   places = steps * @step() / @spacing * @rows_across(bed_width)
   if @is_planted_direct() { places * @germination / 100 } else { places }
 }
 
 // The fewest steps of bed that give this many living plants.
-pub fn Flower.steps_for(self, plants: Int, bed_width: Int) -> Int {
+pub inline fn Flower.steps_for(self, plants: Int, bed_width: Int) -> Int {
   places = if @is_planted_direct() { @stock_for(plants) } else { plants }
   (places.ceil_div(@rows_across(bed_width)) * @spacing).ceil_div(@step())
 }

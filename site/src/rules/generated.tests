@@ -82,9 +82,11 @@ fn day_of_the_year(days: Int) -> Yearly {
 // the first sowings are cleared before the last go in.
 fn crowded_wedding(seed: Int) -> Notebook {
   var rng = random.stream(seed, 4), notebook = any_wedding(seed)
-  quick = original.filter(it => it.habit == :single_cut and it.days_to_bloom - it.days_indoors <= 60)
+  quick =
+    original.filter(it => it.habit == :single_cut and it.days_to_bloom - it.days_indoors <= 60)
   order = List.filled_by(3, _ => quick[rng.below(quick.size)])
-  beds = List.filled_by(3, _ => FreeBed { ..any_bed(edit rng, new_year + 60), feet: 4 + rng.below(24) })
+  beds =
+    List.filled_by(3, _ => FreeBed { ..any_bed(edit rng, new_year + 60), feet: 4 + rng.below(24) })
   answers: List<(Topic, Answer)> = [
     (:order, :flowers(order.map(flower => flower.id))),
     (:wedding_date, :date(date_of(new_year + 200 + rng.below(70)))),

@@ -1,8 +1,9 @@
 // How a flower grows: when to sow it for the wedding, when it then blooms, and what a plant yields.
-import ./days { Day, Span }
+import time { DayNumber }
+import ./days { Day, FarmDay, Span }
 import ./farm { Farm, Method }
 import ./flowers { Flower, days_in_a_bucket }
-import ./harvest { Bloom }
+import ./harvest { Bloom, Yield }
 
 pub const pinching_delay = 14
 const pinched_percent = 150
@@ -11,13 +12,15 @@ const years_to_full_yield = 3
 // A perennial that's planted this spring needs this long before it can flower.
 const days_to_settle = 60
 
-pub data Sowing { sown: Day, planted_out: Day }
+pub data Sowing { sown: DayNumber, planted_out: DayNumber }
 
 // `is_behind` says that the sowings can't be made as early as the wedding calls for.
 pub data Schedule { sowings: List<Sowing>, bloom: Bloom, is_behind: Bool }
 
 // `bed_free_from` is the first day that there's ground to plant in.
-pub fn schedule(farm: Farm, flower: Flower, method: Method, bed_free_from: Day) -> Schedule {
+pub fn schedule(farm: Farm, flower: Flower, method: Method, bed_free_from: FarmDay) -> Schedule {
+  claim never panics
+
   // Nothing goes out until it's safe from the last frost of a late season.
   safe_from = farm.frost_free.from + farm.swing - frost_grace(farm, flower, method)
   first_day_out = max(safe_from, bed_free_from)
@@ -88,7 +91,9 @@ fn days_to_bloom(farm: Farm, flower: Flower, method: Method) -> Int {
   max(total, flower.days_indoors + 1)
 }
 
-pub fn stems_per_hundred_plants(flower: Flower, method: Method, timing: Schedule) -> Int {
+pub fn stems_per_hundred_plants(flower: Flower, method: Method, timing: Schedule) -> Yield {
+  claim never panics
+
   full = flower.stems_per_plant * 100
   match flower.habit {
     :single_cut => full

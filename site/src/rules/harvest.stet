@@ -1,5 +1,8 @@
 // When a crop is in bloom in each kind of season, and how many stems that gives for the wedding.
+import time { DayNumber }
 import ./days { Day, Span }
+import ./flowers { GrowingDays }
+import ./questions { Amount, LossPercent, Swing, most_sowings }
 
 pub table Season | label: Str | direction: Int {
   early          | "Early"    | -1
@@ -11,21 +14,27 @@ pub table Season | label: Str | direction: Int {
 pub fn Season.shift(self, swing: Int) -> Int { @direction * swing }
 
 pub type Count = Int where it >= 0
-pub type Positive = Int where it >= 1
-pub type LossPercent = Int where 0 <= it < 100
+type Shift = Int where -21 <= it <= 21
+
+// These two follow from the limits of the interview and the catalog, and keep a harvest's
+// arithmetic from overflowing.
+pub type Plants = Int where 0 <= it <= 2_000_000_000
+pub type Yield = Int where 0 <= it <= 15_000
 
 // `openings` has the day that each sowing first flowers, and `frost` is the day that they're all
 // killed. Those are for an ordinary season. Stems for the wedding are cut on the `cutting` days.
 pub data Bloom {
-  openings: List<Day>,
-  days: Positive,
-  frost: Day,
-  swing: Int,
+  openings: List<DayNumber>,
+  days: GrowingDays,
+  frost: DayNumber,
+  swing: Swing,
   cutting: Span,
   // A sowing has been in the ground for this many whole days when it opens. However early a season
   // is, there's nothing to cut before those.
   days_rooted: Count,
 }
+  where openings.size <= most_sowings,
+    DayNumber.of(cutting.from) is not none and cutting.from <= cutting.until <= cutting.from + 30
 
 // The days that a sowing would flower if there were no frost.
 pub fn Bloom.full_band(self, opening: Day, shift: Int) -> Span {
@@ -43,8 +52,9 @@ pub fn Bloom.band(self, opening: Day, shift: Int) -> Span {
 }
 
 // Adds up, over the sowings, the cutting days on which each is in flower.
-pub fn Bloom.days_cut(self, shift: Int) -> Int {
-  claim result >= 0
+pub fn Bloom.days_cut(self, shift: Shift) -> Int {
+  claim never panics
+  claim 0 <= result <= 30 * @openings.size
 
   @openings.sum(opening => @band(opening, shift).shared_with(@cutting).length())
 }
@@ -56,8 +66,10 @@ pub fn Bloom.gaps(self) -> List<Season> { Season.all.filter(season => @days_cut_
 
 // Of all the years from early to late, this is the shift of the one with the least to cut. It may
 // lie between the three seasons, if those each happen to catch two sowings at once.
-pub fn Bloom.leanest_shift(self) -> Int {
-  var leanest = 0
+pub fn Bloom.leanest_shift(self) -> Shift {
+  claim never panics
+
+  var leanest: Shift = 0
   for shift in -@swing..=@swing {
     if @days_cut(shift) < @days_cut(leanest) { leanest = shift }
   }
@@ -77,13 +89,14 @@ pub fn Bloom.idle_sowings(self) -> Int {
 // Each sowing has `plants` plants, whose stems are spread evenly over its days in bloom.
 pub data Harvest {
   bloom: Bloom,
-  plants: Count,
-  stems_per_hundred_plants: Count,
+  plants: Plants,
+  stems_per_hundred_plants: Yield,
   loss_percent: LossPercent,
 }
 
 // The stems that are fit for the wedding, rounded down, in a year that runs `shift` days late.
-pub fn Harvest.stems_at(self, shift: Int) -> Int {
+pub fn Harvest.stems_at(self, shift: Shift) -> Int {
+  claim never panics
   claim result >= 0
   claim every stems: Int { has_stems(self, shift, stems) == (stems <= result) }
 
@@ -131,7 +144,9 @@ pub fn Harvest.sure_stems(self) -> Int {
 }
 
 // How many plants each sowing needs for `wanted` stems. It's 0 if no number of plants would do.
-pub fn Harvest.plants_for(self, wanted: Int) -> Int {
+pub fn Harvest.plants_for(self, wanted: Amount) -> Plants {
+  claim never panics
+
   if not @bloom.gaps().is_empty() or @stems_per_hundred_plants == 0 { return 0 }
 
   // The years between the three seasons are provided for too, unless one has nothing at all.

@@ -1,5 +1,5 @@
 // The wedding is on day 102, so stems are cut on days 100 and 101.
-fn sunflowers(openings: List<Day>, frost: Day = 200, days: Int = 10) -> Harvest {
+fn sunflowers(openings: List<DayNumber>, frost: Day = 200, days: Int = 10) -> Harvest {
   Harvest {
     bloom: Bloom {
       openings,

@@ -44,6 +44,10 @@ pub fn Notebook.says_yes(self, question: Question) -> Bool { @counted(question) 
 
 // The number that counts, or else the usual one.
 pub fn Notebook.number(self, question: Question) -> Int {
+  require question.topic.kind is :number(_, _, _, _)
+  claim never panics
+  claim question.topic.takes(:number(result))
+
   if @counted(question) is some(:number(number)) { return number }
   :number(_, _, usual, _) = question.topic.kind else panic("this question doesn't take a number")
   usual

@@ -28,7 +28,11 @@ pub type Plan {
   pub readonly layout: Layout,
 }
 
+// Every page waits on the plan, so no answers and no catalog may stop it.
 pub fn Plan.of(notebook: Notebook, flowers: [Flower]) -> Plan? {
+  claim never panics
+  claim terminates
+
   farm = try Farm.of(notebook)
   var plan = Plan { farm, requests: [], layout: Layout(farm.beds) }
   for flower in requested_flowers(notebook, flowers) {
@@ -43,6 +47,8 @@ pub fn Plan.of(notebook: Notebook, flowers: [Flower]) -> Plan? {
 }
 
 fn Plan.add_substitute(edit self, at: Size, notebook: Notebook, flowers: [Flower]) {
+  claim @requests.size == old @requests.size
+
   crop = copy @requests[at].crop
   some(:flower(id)) = notebook.counted(about(crop.flower, :substitute)) else return
   flower = catalog.find(flowers, id) else return

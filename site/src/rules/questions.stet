@@ -67,6 +67,13 @@ pub Topic is Json
 
 pub const most_sowings = 6
 
+// The planner's types for these answers. `Plan.of` is proved not to panic, so they can't be narrower
+// than the table above.
+pub type Amount = Int where 0 <= it <= 10_000
+pub type Swing = Int where 0 <= it <= 21
+pub type LossPercent = Int where 0 <= it <= 75
+pub type Sowings = Int where 1 <= it <= most_sowings
+
 // A repeat bloomer that's left unpicked sets seed, so it gives fewer stems and stops sooner.
 pub table Picking | label: Str             | percent_of_stems: Int | percent_of_days: Int {
   often           | "Twice a week"         | 100                   | 100
