@@ -2,6 +2,7 @@
 import ./crops { Crop }
 import ./days { Day, short }
 import ./flowers { Flower }
+import ./growing { Sowing }
 import ./letter { in_stems }
 import ./plans { Plan }
 import ./questions { Unit }
@@ -17,7 +18,27 @@ pub table Job   | verb: Str {
 
 pub data Chore { day: Day, job: Job, flower: Flower, detail: Text }
 
+spec fn lists(chores: [Chore], flower: Flower, sowing: Sowing) -> Bool {
+  is_started = any it in chores {
+    it.flower == flower and it.day == sowing.sown and it.job == :start_indoors
+  }
+
+  goes_out = any it in chores {
+    it.flower == flower and it.day == sowing.planted_out and it.job is :sow | :plant_out
+  }
+
+  goes_out and (is_started or sowing.sown == sowing.planted_out)
+}
+
 pub fn chores_in(plan: Plan) -> List<Chore> {
+  // The calendar has every sowing that the letter counts on, on the days that its bloom follows
+  // from.
+  claim every crop in plan.crops() {
+    if crop.promised() > 0 {
+      every sowing in crop.sowings { lists(result, crop.flower, sowing) }
+    }
+  }
+
   var chores = List<Chore>()
   for crop in plan.crops() {
     if crop.promised() == 0 { continue }
@@ -34,6 +55,9 @@ fn chore(crop: Crop, day: Day, job: Job, detail: Str) -> Chore {
 }
 
 fn sowing_chores(plan: Plan, crop: Crop, number: Size) -> List<Chore> {
+  require number < crop.sowings.size
+  claim lists(result, crop.flower, crop.sowings[number])
+
   sowing = crop.sowings[number]
   stock = crop.flower.stock.counting(crop.stock_per_sowing())
   ground = ground_in_words(plan, crop.flower, number)

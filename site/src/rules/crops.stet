@@ -3,8 +3,11 @@ import ./beds { Layout, Stay, Tenant }
 import ./days { Day, FarmDay }
 import ./farm { Farm, Method, always }
 import ./flowers { Flower }
-import ./growing { Sowing, schedule, stems_per_hundred_plants }
-import ./harvest { Count, Harvest, has_in_all_seasons }
+import ./growing {
+  Sowing, can_yield, has_settled, is_bloom_of, is_safe, leads_to, schedule,
+  stems_per_hundred_plants,
+}
+import ./harvest { Count, Harvest, Season, has_in_all_seasons }
 import ./questions { Amount }
 
 // Each sowing has `steps` of bed, by its flower's step, and together they take `total_feet`.
@@ -31,6 +34,51 @@ pub fn Crop.shortfall(self) -> Int { @wanted - @promised() }
 
 pub fn Crop.stock_per_sowing(self) -> Int { @flower.stock_for(@harvest.plants) }
 
+// Every band of bloom that's counted comes from one of the crop's sowings, or from the perennials
+// that she already has.
+pub spec fn Crop.follows_from_sowings(self, farm: Farm) -> Bool {
+  bloom = @harvest.bloom
+  has_its_plants = if @method.patch is some(patch) {
+    @flower.habit == :perennial and @sowings.is_empty() and @harvest.plants == patch.plants
+  } else {
+    @sowings.size == bloom.openings.size or @harvest.plants == 0
+  }
+
+  has_its_plants
+    and is_bloom_of(bloom, farm, @flower, @method)
+    and can_yield(@flower, @method, @harvest.stems_per_hundred_plants)
+    and @harvest.loss_percent == farm.loss_percent
+    and every number, sowing in @sowings {
+      is_safe(sowing, farm, @flower, @method)
+        and leads_to(sowing, bloom, number, farm, @flower, @method)
+        and if @flower.habit == :perennial and @harvest.stems_per_hundred_plants > 0 {
+          has_settled(sowing, farm, @flower)
+        }
+    }
+}
+
+// Whatever the catalog says, no stem is counted from a plant that's still in its tray, or dead.
+pub proof fn only_living_plants_are_cut(
+  crop: Crop,
+  farm: Farm,
+  number: Size,
+  season: Season,
+  day: Day,
+) {
+  require crop.follows_from_sowings(farm) and crop.harvest.stems_per_hundred_plants > 0
+  require number < crop.sowings.size
+
+  spec bloom = crop.harvest.bloom
+
+  require bloom.band(bloom.openings[number], season.shift(farm.swing)).has(day)
+
+  claim farm.start <= crop.sowings[number].planted_out < day
+  claim if crop.flower.hardiness == :tender and not crop.method.is_in_tunnel {
+    farm.frost_free.moved(season.shift(farm.swing)).has(crop.sowings[number].planted_out)
+      and farm.frost_free.moved(season.shift(farm.swing)).has(day)
+  }
+}
+
 // Works out a crop, and gives it its ground.
 pub fn grow(
   edit layout: Layout,
@@ -39,8 +87,10 @@ pub fn grow(
   method: Method,
   wanted: Amount,
 ) -> Crop {
+  proved require method.patch is none or flower.habit == :perennial
   claim never panics
   claim result.flower == flower and result.method == method and result.wanted == wanted
+  claim result.follows_from_sowings(farm)
 
   // Waiting for a bed to come free gives more room but a later bloom, so each such day is tried.
   var best = size_crop(layout, farm, flower, method, wanted, always)
@@ -64,8 +114,10 @@ fn size_crop(
   wanted: Amount,
   bed_free_from: FarmDay,
 ) -> Crop {
+  proved require method.patch is none or flower.habit == :perennial
   claim never panics
   claim result.flower == flower and result.method == method and result.wanted == wanted
+  claim result.follows_from_sowings(farm)
   claim layout.has_room(result.tenants(), result.steps)
 
   timing = schedule(farm, flower, method, bed_free_from)

@@ -111,6 +111,7 @@ pub data Method {
 
 pub fn Method.of(notebook: Notebook, flower: Flower) -> Method {
   claim never panics
+  claim result.patch is none or flower.habit == :perennial
 
   var method = Method {
     is_pinched: notebook.says_yes(about(flower, :pinches)),

@@ -20,6 +20,22 @@ pub data Schedule { sowings: List<Sowing>, bloom: Bloom, is_behind: Bool }
 // `bed_free_from` is the first day that there's ground to plant in.
 pub fn schedule(farm: Farm, flower: Flower, method: Method, bed_free_from: FarmDay) -> Schedule {
   claim never panics
+  claim result.sowings.size
+    == if method.patch is not none and flower.habit == :perennial {
+      0
+    } else {
+      result.bloom.openings.size
+    }
+
+  claim is_bloom_of(result.bloom, farm, flower, method)
+  claim every number, sowing in result.sowings {
+    is_safe(sowing, farm, flower, method)
+      and leads_to(sowing, result.bloom, number, farm, flower, method)
+  }
+
+  claim if flower.habit == :perennial and not result.is_behind {
+    every sowing in result.sowings { has_settled(sowing, farm, flower) }
+  }
 
   // Nothing goes out until it's safe from the last frost of a late season.
   safe_from = farm.frost_free.from + farm.swing - frost_grace(farm, flower, method)
@@ -93,6 +109,8 @@ fn days_to_bloom(farm: Farm, flower: Flower, method: Method) -> Int {
 
 pub fn stems_per_hundred_plants(flower: Flower, method: Method, timing: Schedule) -> Yield {
   claim never panics
+  claim can_yield(flower, method, result)
+  claim if flower.habit == :perennial and timing.is_behind { result == 0 }
 
   full = flower.stems_per_plant * 100
   match flower.habit {
@@ -108,6 +126,83 @@ pub fn stems_per_hundred_plants(flower: Flower, method: Method, timing: Schedule
       } else {
         full * years_cut.clamp(0, years_to_full_yield) / years_to_full_yield
       }
+    }
+  }
+}
+
+// The rest is what the claims mean. It calls none of the code above, so that a slip there can't
+// change it too.
+
+spec fn days_of_shelter(farm: Farm, flower: Flower, method: Method) -> Int {
+  if method.is_in_tunnel {
+    flower.hardiness.grace_days + farm.tunnel_shelter
+  } else {
+    flower.hardiness.grace_days
+  }
+}
+
+// A bloom has her seasons and her frost, lasts as the catalog says, and is cut no sooner than its
+// stems will keep.
+pub spec fn is_bloom_of(bloom: Bloom, farm: Farm, flower: Flower, method: Method) -> Bool {
+  days_kept = if method.is_in_cooler { min(farm.cooler_days, flower.days_in_cooler) } else { 2 }
+  hundredths_of_days = flower.days_in_bloom * method.picking.percent_of_days
+  bloom.swing == farm.swing
+    and bloom.frost == farm.frost_free.until + days_of_shelter(farm, flower, method)
+    and hundredths_of_days <= bloom.days * 100 < hundredths_of_days + 100
+    and bloom.cutting.until == farm.wedding
+    and bloom.cutting.from == farm.wedding - days_kept
+    and if flower.habit == :perennial {
+      bloom.openings.size == 1 and bloom.openings[0] == farm.frost_free.from + flower.days_to_bloom
+    }
+}
+
+// A sowing is made once she can start, and goes out after the last frost of a late spring.
+pub spec fn is_safe(sowing: Sowing, farm: Farm, flower: Flower, method: Method) -> Bool {
+  days_indoors = if flower.habit == :perennial { 0 } else { flower.days_indoors }
+  farm.start <= sowing.sown
+    and sowing.planted_out == sowing.sown + days_indoors
+    and sowing.planted_out + days_of_shelter(farm, flower, method)
+      >= farm.frost_free.from + farm.swing
+}
+
+// An annual opens its growing time after it's sown, and is never cut until after it has gone out.
+pub spec fn leads_to(
+  sowing: Sowing,
+  bloom: Bloom,
+  number: Int,
+  farm: Farm,
+  flower: Flower,
+  method: Method,
+) -> Bool {
+  delay = if method.is_pinched { pinching_delay } else { 0 }
+  lead = if method.is_in_tunnel { farm.tunnel_lead } else { 0 }
+  opening = max(sowing.sown + flower.days_to_bloom + delay - lead, sowing.planted_out + 1)
+  0 <= number < bloom.openings.size
+    and if flower.habit != :perennial {
+      bloom.openings[number] == opening and opening - bloom.days_rooted == sowing.planted_out + 1
+    }
+}
+
+pub spec fn has_settled(sowing: Sowing, farm: Farm, flower: Flower) -> Bool {
+  sowing.planted_out + days_to_settle <= farm.frost_free.from + flower.days_to_bloom - farm.swing
+}
+
+// Whether a hundred plants give this many stems, by the catalog, her picking and their age.
+pub spec fn can_yield(flower: Flower, method: Method, stems: Int) -> Bool {
+  match flower.habit {
+    :single_cut => stems <= flower.stems_per_plant * 100
+    :repeat => stems * 100
+      <= flower.stems_per_plant * method.picking.percent_of_stems
+        * (if method.is_pinched { pinched_percent } else { 100 })
+    :perennial => {
+      age = method.patch?.age else 1
+      thirds = if age < flower.first_cutting_year {
+        0
+      } else {
+        min(3, age - flower.first_cutting_year + 1)
+      }
+
+      stems * 3 <= flower.stems_per_plant * 100 * thirds
     }
   }
 }

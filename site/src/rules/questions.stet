@@ -67,8 +67,8 @@ pub Topic is Json
 
 pub const most_sowings = 6
 
-// The planner's types for these answers. `Plan.of` is proved not to panic, so they can't be narrower
-// than the table above.
+// The planner's types for these answers. `Plan.of` is proved not to panic, so they can't be
+// narrower than the table above.
 pub type Amount = Int where 0 <= it <= 10_000
 pub type Swing = Int where 0 <= it <= 21
 pub type LossPercent = Int where 0 <= it <= 75
