@@ -96,6 +96,8 @@ pub fn Layout.place(edit self, tenant: Tenant, steps: Int) -> Int {
   claim never panics
   claim 0 <= result <= steps
 
+  claim @adds_to(old self, [tenant])
+
   // A stretch is whole feet, so it may have a short step to spare.
   claim @steps_of(tenant) >= old @steps_of(tenant) + result
   claim if tenant.step >= 12 { @steps_of(tenant) == old @steps_of(tenant) + result }
@@ -118,6 +120,18 @@ pub fn Layout.place(edit self, tenant: Tenant, steps: Int) -> Int {
   }
 
   placed
+}
+
+// Whether this is the earlier layout, with more stretches only for these sowings.
+pub spec fn Layout.adds_to(self, earlier: Layout, tenants: [Tenant]) -> Bool {
+  @beds == earlier.beds
+    and earlier.stretches.is_prefix_of(@stretches)
+    and every at in earlier.stretches.size..@stretches.size { tenants.has(@stretches[at].tenant) }
+}
+
+pub proof fn no_ground_is_lost(earlier: Layout, later: Layout, tenant: Tenant) {
+  require earlier.stretches.is_prefix_of(later.stretches)
+  claim later.steps_of(tenant) >= earlier.steps_of(tenant) >= 0
 }
 
 pub spec fn Layout.steps_of(self, tenant: Tenant) -> Int {
@@ -163,19 +177,29 @@ pub fn Layout.has_room(self, tenants: [Tenant], steps: Int) -> Bool {
   require steps >= 0
   claim never panics
 
-  @planted(tenants, steps) is not none
+  steps == 0 or @planted(tenants, steps) is not none
 }
 
 // The layout once each of these sowings has been given `steps`, if there's room for that.
 pub fn Layout.planted(self, tenants: [Tenant], steps: Int) -> Layout? {
   require steps >= 0
   claim never panics
-
-  if steps == 0 { return self }
+  claim if steps == 0 { result is not none }
+  claim if result is some(after) { after.adds_to(self, tenants) }
+  claim if result is some(after) {
+    every tenant in tenants { after.steps_of(tenant) >= steps }
+  }
 
   var after = copy self
-  for tenant in tenants {
+  for at, tenant in tenants {
+    invariant after.adds_to(self, tenants)
+    invariant every done in 0..at { after.steps_of(tenants[done]) >= steps }
+
+    spec before = after
     if after.place(tenant, steps) < steps { return none }
+    prove every other in tenants { after.steps_of(other) >= before.steps_of(other) >= 0 } by {
+      no_ground_is_lost(before, after, other)
+    }
   }
 
   after

@@ -2,7 +2,7 @@
 import ./beds { Layout, Stay, Tenant }
 import ./days { Day, FarmDay }
 import ./farm { Farm, Method, always }
-import ./flowers { Flower }
+import ./flowers { Flower, lengths_agree, more_ground_holds_them, plants_agree }
 import ./growing {
   Sowing, can_yield, has_settled, is_bloom_of, is_safe, leads_to, schedule,
   stems_per_hundred_plants,
@@ -32,7 +32,11 @@ pub fn Crop.promised(self) -> Int {
 
 pub fn Crop.shortfall(self) -> Int { @wanted - @promised() }
 
-pub fn Crop.stock_per_sowing(self) -> Int { @flower.stock_for(@harvest.plants) }
+pub fn Crop.stock_per_sowing(self) -> Int {
+  claim result == (@harvest.plants * 100).ceil_div(@flower.germination)
+
+  @flower.stock_for(@harvest.plants)
+}
 
 // Every band of bloom that's counted comes from one of the crop's sowings, or from the perennials
 // that she already has.
@@ -79,6 +83,30 @@ pub proof fn only_living_plants_are_cut(
   }
 }
 
+// Whether a booking is for one of this crop's sowings, and runs from its planting out through the
+// last day that it could be cut in a late season. A perennial's never ends.
+pub spec fn Crop.is_booked_as(self, tenant: Tenant) -> Bool {
+  bloom = @harvest.bloom
+  tenant.flower == @flower.id
+    and 0 <= tenant.sowing < @sowings.size
+    and tenant.is_in_tunnel == @method.is_in_tunnel
+    and tenant.days.from == @sowings[tenant.sowing].planted_out
+    and if tenant.days.until is some(cleared) {
+      @flower.habit != :perennial
+        and cleared > tenant.days.from
+        and cleared >= min(bloom.openings[tenant.sowing] + bloom.days, bloom.frost) + bloom.swing
+    }
+}
+
+// Each sowing has a booking, whose stretches hold all that's planted for it.
+pub spec fn Crop.has_ground(self, layout: Layout, bed_width: Int) -> Bool {
+  @tenants().size == @sowings.size and every number, tenant in @tenants() {
+    tenant.sowing == number
+      and @is_booked_as(tenant)
+      and @flower.has_places(@harvest.plants, layout.steps_of(tenant), tenant.step, bed_width)
+  }
+}
+
 // Works out a crop, and gives it its ground.
 pub fn grow(
   edit layout: Layout,
@@ -91,6 +119,8 @@ pub fn grow(
   claim never panics
   claim result.flower == flower and result.method == method and result.wanted == wanted
   claim result.follows_from_sowings(farm)
+  claim result.has_ground(layout, farm.bed_width)
+  claim layout.adds_to(old layout, result.tenants())
 
   // Waiting for a bed to come free gives more room but a later bloom, so each such day is tried.
   var best = size_crop(layout, farm, flower, method, wanted, always)
@@ -103,6 +133,19 @@ pub fn grow(
   // The claims of `size_crop` prove that there's room.
   layout = layout.planted(best.tenants(), best.steps) else never
   best.total_feet = layout.feet_given_to(flower.id)
+  prove every tenant in best.tenants() {
+    flower.has_places(best.harvest.plants, layout.steps_of(tenant), tenant.step, farm.bed_width)
+  } by {
+    more_ground_holds_them(
+      flower,
+      best.harvest.plants,
+      best.steps,
+      layout.steps_of(tenant),
+      tenant.step,
+      farm.bed_width,
+    )
+  }
+
   best
 }
 
@@ -118,6 +161,8 @@ fn size_crop(
   claim never panics
   claim result.flower == flower and result.method == method and result.wanted == wanted
   claim result.follows_from_sowings(farm)
+  claim result.sowings.is_empty()
+    or flower.has_places(result.harvest.plants, result.steps, flower.step(), farm.bed_width)
   claim layout.has_room(result.tenants(), result.steps)
 
   timing = schedule(farm, flower, method, bed_free_from)
@@ -145,6 +190,7 @@ fn size_crop(
 
 fn Crop.fit_into(edit self, layout: Layout, bed_width: Amount) {
   claim never panics
+  claim @flower.has_places(@harvest.plants, @steps, @flower.step(), bed_width)
   claim layout.has_room(@tenants(), @steps)
 
   needed = @harvest.plants_for(@wanted)
@@ -162,12 +208,19 @@ fn Crop.fit_into(edit self, layout: Layout, bed_width: Amount) {
 
   // A shorter length may not fit where `room` does, if it leaves a sowing in a later one's way.
   enough = @flower.steps_for(@harvest.plants, bed_width)
+  proof plants_agree(@flower, @harvest.plants, min(room, full_length), bed_width)
+  proof lengths_agree(@flower, @harvest.plants, min(room, full_length), bed_width)
   @steps = if enough < room and layout.has_room(@tenants(), enough) { enough } else { room }
+  proof lengths_agree(@flower, @harvest.plants, @steps, bed_width)
 }
 
 // Each sowing keeps its ground until it would finish in a late season. A perennial stays.
-fn Crop.tenants(self) -> List<Tenant> {
+pub fn Crop.tenants(self) -> List<Tenant> {
   claim never panics
+  claim result.size == @sowings.size
+  claim every number, tenant in result {
+    tenant.sowing == number and tenant.step == @flower.step() and @is_booked_as(tenant)
+  }
 
   bloom = @harvest.bloom
   List.filled_by(@sowings.size, sowing => {
