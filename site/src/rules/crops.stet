@@ -1,5 +1,5 @@
 // A crop is one flower, sized for the stems that are wanted and the ground that's left.
-import ./beds { Layout, Stay, Tenant }
+import ./beds { Layout, Stay, Tenant, no_ground_is_lost }
 import ./days { Day, FarmDay }
 import ./farm { Farm, Method, always }
 import ./flowers { Flower, lengths_agree, more_ground_holds_them, plants_agree }
@@ -40,7 +40,7 @@ pub fn Crop.stock_per_sowing(self) -> Int {
 
 // Every band of bloom that's counted comes from one of the crop's sowings, or from the perennials
 // that she already has.
-pub spec fn Crop.follows_from_sowings(self, farm: Farm) -> Bool {
+spec fn Crop.follows_from_sowings(self, farm: Farm) -> Bool {
   bloom = @harvest.bloom
   has_its_plants = if @method.patch is some(patch) {
     @flower.habit == :perennial and @sowings.is_empty() and @harvest.plants == patch.plants
@@ -99,11 +99,43 @@ pub spec fn Crop.is_booked_as(self, tenant: Tenant) -> Bool {
 }
 
 // Each sowing has a booking, whose stretches hold all that's planted for it.
-pub spec fn Crop.has_ground(self, layout: Layout, bed_width: Int) -> Bool {
+spec fn Crop.has_ground(self, layout: Layout, bed_width: Int) -> Bool {
   @tenants().size == @sowings.size and every number, tenant in @tenants() {
     tenant.sowing == number
       and @is_booked_as(tenant)
       and @flower.has_places(@harvest.plants, layout.steps_of(tenant), tenant.step, bed_width)
+  }
+}
+
+pub spec fn Crop.is_grown_on(self, farm: Farm, layout: Layout) -> Bool {
+  opaque
+
+  @follows_from_sowings(farm) and @has_ground(layout, farm.bed_width)
+}
+
+pub proof fn keeps_its_ground(farm: Farm, earlier: Layout, later: Layout) {
+  require earlier.stretches.is_prefix_of(later.stretches)
+  claim every crop: Crop {
+    if crop.is_grown_on(farm, earlier) { crop.is_grown_on(farm, later) }
+  } by {
+    prove every tenant in crop.tenants() {
+      crop.flower.has_places(
+        crop.harvest.plants,
+        later.steps_of(tenant),
+        tenant.step,
+        farm.bed_width,
+      )
+    } by {
+      no_ground_is_lost(earlier, later, tenant)
+      more_ground_holds_them(
+        crop.flower,
+        crop.harvest.plants,
+        earlier.steps_of(tenant),
+        later.steps_of(tenant),
+        tenant.step,
+        farm.bed_width,
+      )
+    }
   }
 }
 
@@ -118,8 +150,7 @@ pub fn grow(
   proved require method.patch is none or flower.habit == :perennial
   claim never panics
   claim result.flower == flower and result.method == method and result.wanted == wanted
-  claim result.follows_from_sowings(farm)
-  claim result.has_ground(layout, farm.bed_width)
+  claim result.is_grown_on(farm, layout)
   claim layout.adds_to(old layout, result.tenants())
 
   // Waiting for a bed to come free gives more room but a later bloom, so each such day is tried.

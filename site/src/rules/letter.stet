@@ -1,7 +1,7 @@
 // The letter to the couple.
 import ./crops { Crop }
 import ./days
-import ./flowers { Flower }
+import ./flowers { Flower, FlowerId }
 import ./harvest { has_in_all_seasons }
 import ./plans { Plan, Request }
 import ./questions { Unit }
@@ -24,6 +24,10 @@ pub fn promises(crops: [Crop]) -> List<Promise> {
     }
   }
 
+  claim every id: FlowerId {
+    result.count(promise => promise.flower.id == id) <= crops.count(crop => crop.flower.id == id)
+  }
+
   var listed = List<Promise>()
   for crop in crops {
     stems = crop.promised()
@@ -44,6 +48,20 @@ pub data Letter {
 
 pub fn Letter.of(plan: Plan, couple: Str, grower: Str) -> Letter {
   claim result.promises == promises(plan.crops())
+
+  // Each line's stems are there in all three seasons, on plants that are sown in time and have
+  // ground.
+  claim every promise in result.promises {
+    any crop in plan.crops() {
+      crop.flower == promise.flower
+        and has_in_all_seasons(crop.harvest, promise.stems)
+        and crop.is_grown_on(plan.farm, plan.layout)
+    }
+  }
+
+  claim every id: FlowerId {
+    result.promises.count(promise => promise.flower.id == id) <= 1
+  }
 
   promised = promises(plan.crops())
   total = promised.sum(promise => promise.stems)

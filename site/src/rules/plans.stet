@@ -1,12 +1,14 @@
 // The plan for the whole wedding: a crop for each flower requested, and a substitute where one
 // falls short.
-import ./beds { Layout }
+import ./beds { Layout, Stretch, Tenant }
 import ./catalog
-import ./crops { Crop, grow }
+import ./crops { Crop, grow, keeps_its_ground }
+import ./days { Day }
 import ./farm { Farm, Method }
-import ./flowers { Flower }
+import ./flowers { Flower, FlowerId }
+import ./harvest { Season }
 import ./notebook { Notebook }
-import ./questions { about }
+import ./questions { Amount, about }
 
 pub type Request { pub readonly crop: Crop, pub readonly substitute: Crop? }
   // A substitute is of a like color, and only makes up what's missing.
@@ -19,6 +21,8 @@ pub fn Request.promised(self) -> Int { @crop.promised() + (@substitute?.promised
 pub fn Request.shortfall(self) -> Int { @crop.wanted - @promised() }
 
 pub fn Request.crops(self) -> List<Crop> {
+  claim every id: FlowerId { result.count(crop => crop.flower.id == id) == @crops_of(id) }
+
   if @substitute is some(other) { [@crop, other] } else { [@crop] }
 }
 
@@ -26,6 +30,26 @@ pub type Plan {
   pub readonly farm: Farm,
   pub readonly requests: List<Request>,
   pub readonly layout: Layout,
+}
+  claim @layout.beds == @farm.beds
+  // Every crop's bloom follows from its sowings, and they have their ground.
+  claim every request in @requests {
+    request.crop.is_grown_on(@farm, @layout)
+      and if request.substitute is some(other) { other.is_grown_on(@farm, @layout) }
+  }
+  // Every booking is for a sowing, and lasts for as long as that may stand.
+  claim every stretch in @layout.stretches {
+    any request in @requests { request.is_booked_as(stretch.tenant) }
+  }
+  // No flower has two crops, which could count on the same plants or the same ground.
+  claim every id: FlowerId { @requests.sum(request => request.crops_of(id)) <= 1 }
+
+spec fn Request.is_booked_as(self, tenant: Tenant) -> Bool {
+  @crop.is_booked_as(tenant) or (@substitute is some(other) and other.is_booked_as(tenant))
+}
+
+spec fn Request.crops_of(self, id: Str) -> Int {
+  (if @crop.flower.id == id { 1 } else { 0 }) + (if @substitute?.flower.id == id { 1 } else { 0 })
 }
 
 // Every page waits on the plan, so no answers and no catalog may stop it.
@@ -35,19 +59,52 @@ pub fn Plan.of(notebook: Notebook, flowers: [Flower]) -> Plan? {
 
   farm = try Farm.of(notebook)
   var plan = Plan { farm, requests: [], layout: Layout(farm.beds) }
-  for flower in requested_flowers(notebook, flowers) {
-    wanted = notebook.number(about(flower, :stems))
-    crop = grow(edit plan.layout, farm, flower, Method.of(notebook, flower), wanted)
-    plan.requests.push(Request { crop, substitute: none })
+  requested = requested_flowers(notebook, flowers)
+  for at, flower in requested {
+    invariant plan.requests.size == at
+    invariant every done, request in plan.requests {
+      request.crop.flower == requested[done] and request.substitute is none
+    }
+
+    plan.add_request(flower, Method.of(notebook, flower), notebook.number(about(flower, :stems)))
   }
 
   // Substitutes come last, so that none takes ground from a flower that the couple asked for.
-  for at in 0..plan.requests.size { plan.add_substitute(at, notebook, flowers) }
+  for at in 0..requested.size {
+    invariant plan.requests.size == requested.size
+    invariant every left in at..requested.size { plan.requests[left].substitute is none }
+
+    plan.add_substitute(at, notebook, flowers)
+  }
+
   plan
 }
 
+fn Plan.add_request(edit self, flower: Flower, method: Method, wanted: Amount) {
+  proved require method.patch is none or flower.habit == :perennial
+  proved require every request in @requests { request.crops_of(flower.id) == 0 }
+  claim never panics
+  claim @farm == old @farm and @requests.size == old @requests.size + 1
+  claim every at, request in old @requests { @requests[at] == request }
+  claim if @requests.last() is some(added) {
+    added.crop.flower == flower
+      and added.crop.method == method
+      and added.crop.wanted == wanted
+      and added.substitute is none
+  }
+
+  crop = grow(edit @layout, @farm, flower, method, wanted)
+  proof keeps_its_ground(@farm, old @layout, @layout)
+  @requests.push(Request { crop, substitute: none })
+}
+
 fn Plan.add_substitute(edit self, at: Size, notebook: Notebook, flowers: [Flower]) {
-  claim @requests.size == old @requests.size
+  proved require at < @requests.size and @requests[at].substitute is none
+  claim never panics
+  claim @farm == old @farm and @requests.size == old @requests.size
+  claim every other, request in old @requests {
+    @requests[other].crop == request.crop and (other == at or @requests[other] == request)
+  }
 
   crop = copy @requests[at].crop
   some(:flower(id)) = notebook.counted(about(crop.flower, :substitute)) else return
@@ -55,6 +112,7 @@ fn Plan.add_substitute(edit self, at: Size, notebook: Notebook, flowers: [Flower
   if crop.shortfall() == 0 or not @can_stand_in(flower, crop.flower) { return }
 
   substitute = grow(edit @layout, @farm, flower, Method.of(notebook, flower), crop.shortfall())
+  proof keeps_its_ground(@farm, old @layout, @layout)
   @requests[at] = Request { crop, substitute }
 }
 
@@ -65,8 +123,13 @@ pub fn Plan.can_stand_in(self, flower: Flower, wanted: Flower) -> Bool {
 
 // A flower that has been removed from the catalog drops out of the order until it's put back.
 pub fn requested_flowers(notebook: Notebook, flowers: [Flower]) -> List<Flower> {
+  claim every later in 0..result.size {
+    every earlier in 0..later { result[earlier].id != result[later].id }
+  }
+
   var found = List<Flower>()
-  for id in Set.of(notebook.requested()) {
+  for id in notebook.requested() {
+    if found.any(flower => flower.id == id) { continue }
     if catalog.find(flowers, id) is some(flower) { found.push(flower) }
   }
 
@@ -80,10 +143,69 @@ pub fn Plan.request_with(self, id: Str) -> read Request? {
   )
 }
 
-pub fn Plan.crops(self) -> List<Crop> { @requests.flat_map(request => request.crops()) }
+pub fn Plan.crops(self) -> List<Crop> {
+  claim every stretch in @layout.stretches {
+    any crop in result { crop.is_booked_as(stretch.tenant) }
+  }
+
+  claim every crop in result { crop.is_grown_on(@farm, @layout) }
+  claim every id: FlowerId { result.count(crop => crop.flower.id == id) <= 1 }
+
+  prove every id: FlowerId {
+    every done in 0..=@requests.size {
+      @requests[..done].flat_map(request => request.crops()).count(crop => crop.flower.id == id)
+        == @requests[..done].sum(request => request.crops_of(id))
+    }
+  }
+
+  @requests.flat_map(request => request.crops())
+}
 
 pub fn Plan.crop_of(self, id: Str) -> Crop? { @crops().first_where(crop => crop.flower.id == id) }
 
 pub fn Plan.wanted(self) -> Int { @requests.sum(request => request.crop.wanted) }
 
 pub fn Plan.promised(self) -> Int { @requests.sum(request => request.promised()) }
+
+// Whether the calendar has put this crop in a stretch by this day, and its bloom isn't yet over in
+// this season. It doesn't look at the days that are booked.
+spec fn is_standing(crop: Crop, stretch: Stretch, season: Season, day: Day) -> Bool {
+  (bloom, number) = (crop.harvest.bloom, stretch.tenant.sowing)
+  shift = season.direction * bloom.swing
+  stretch.tenant.flower == crop.flower.id
+    and 0 <= number < crop.sowings.size
+    and crop.sowings[number].planted_out <= day
+    and (crop.flower.habit == :perennial
+      or day < min(bloom.openings[number] + bloom.days, bloom.frost) + shift)
+}
+
+// What would hurt the grower most: coming to plant a stretch, and finding a crop still in it.
+pub proof fn nothing_is_dug_up_for_another(
+  plan: Plan,
+  first: Size,
+  second: Size,
+  one: Crop,
+  other: Crop,
+  season: Season,
+  day: Day,
+) {
+  spec stretches = plan.layout.stretches
+
+  require first < second < stretches.size and plan.crops().has(one) and plan.crops().has(other)
+  require is_standing(one, stretches[first], season, day)
+  require is_standing(other, stretches[second], season, day)
+
+  claim stretches[first].bed != stretches[second].bed
+    or stretches[first].end <= stretches[second].start
+    or stretches[second].end <= stretches[first].start
+
+  is_its_booking(plan.crops(), one, stretches[first].tenant)
+  is_its_booking(plan.crops(), other, stretches[second].tenant)
+}
+
+proof fn is_its_booking(crops: [Crop], crop: Crop, tenant: Tenant) {
+  require crops.has(crop) and crop.flower.id == tenant.flower
+  require crops.count(other => other.flower.id == tenant.flower) <= 1
+  require any other in crops { other.is_booked_as(tenant) }
+  claim crop.is_booked_as(tenant)
+}
