@@ -76,6 +76,9 @@ fn Layout.first_free_foot(self, bed: Size, days: Stay) -> Int {
     if is_in_the_way(stretch, bed, days) { stretch.end <= result }
   }
 
+  claim result == 0
+    or any stretch in @stretches { is_in_the_way(stretch, bed, days) and stretch.end == result }
+
   var foot = 0
   for stretch in @stretches {
     if is_in_the_way(stretch, bed, days) { foot = max(foot, stretch.end) }
@@ -90,6 +93,29 @@ fn is_in_the_way(stretch: Stretch, bed: Size, days: Stay) -> Bool {
     and not stretch.tenant.days.is_over_by(days.from)
 }
 
+// Whether a bed is closed to a sowing, or hasn't one more step past the crops that are in its way.
+spec fn is_full(stretches: [Stretch], at: Size, bed: Bed, tenant: Tenant) -> Bool {
+  bed.is_tunnel != tenant.is_in_tunnel
+    or tenant.days.from < bed.free_from
+    or bed.feet * 12 < tenant.step
+    or any stretch in stretches {
+      stretch.bed == at
+        and (stretch.tenant == tenant or is_in_the_way(stretch, at, tenant.days))
+        and (bed.feet - stretch.end) * 12 < tenant.step
+    }
+}
+
+// Beds that come free late are filled first, to save the others for crops that need them sooner.
+fn filling_order(beds: [Bed]) -> List<Int> {
+  claim never panics
+  claim every at in result { 0 <= at < beds.size }
+  claim every at in 0..beds.size { result.has(at) }
+
+  numbers = List.filled_by(beds.size, at => at)
+  prove every at in 0..beds.size { numbers[at] == at and numbers.has(at) }
+  numbers.sorted_by(at => -beds[at].free_from)
+}
+
 // Gives a sowing up to `steps`, running on from one bed into the next, and returns how many it got.
 pub fn Layout.place(edit self, tenant: Tenant, steps: Int) -> Int {
   require steps >= 0
@@ -98,15 +124,19 @@ pub fn Layout.place(edit self, tenant: Tenant, steps: Int) -> Int {
 
   claim @adds_to(old self, [tenant])
 
+  // It gets less than it asks for only if every bed that's open to it is then full.
+  claim result == steps or every at in 0..@beds.size { is_full(@stretches, at, @beds[at], tenant) }
+
   // A stretch is whole feet, so it may have a short step to spare.
   claim @steps_of(tenant) >= old @steps_of(tenant) + result
   claim if tenant.step >= 12 { @steps_of(tenant) == old @steps_of(tenant) + result }
 
-  // Beds that come free late are filled first, to save the others for crops that need them sooner.
-  in_turn = List.filled_by(@beds.size, at => at).sorted_by(at => -@beds[at].free_from)
-
+  in_turn = filling_order(@beds)
   var placed = 0
-  for at in in_turn {
+  for turn, at in in_turn {
+    invariant placed == steps
+      or every bed in in_turn[..turn] { is_full(@stretches, bed, @beds[bed], tenant) }
+
     if @beds[at].is_tunnel != tenant.is_in_tunnel or tenant.days.from < @beds[at].free_from {
       continue
     }
@@ -143,17 +173,18 @@ pub spec fn Layout.steps_of(self, tenant: Tenant) -> Int {
 }
 
 // The fewest steps, from `wanted` up, that each of these sowings could be given, or else the most.
-pub fn Layout.room_for(self, tenants: [Tenant], wanted: Int) -> Int {
-  require wanted >= 0
+pub fn Layout.room_for(self, tenants: [Tenant], wanted: Size) -> Int {
   claim never panics
   claim terminates
   claim result >= 0 and @has_room(tenants, result)
+  claim result >= wanted or @lacks_room(tenants, result + 1)
 
   if @has_room(tenants, wanted) { return wanted }
 
   var enough = 0, too_much = wanted
   while enough + 1 < too_much {
     invariant 0 <= enough <= too_much <= wanted and @has_room(tenants, enough)
+    invariant not @has_room(tenants, too_much)
 
     middle = enough + (too_much - enough) / 2
     if @has_room(tenants, middle) { enough = middle } else { too_much = middle }
@@ -165,12 +196,24 @@ pub fn Layout.room_for(self, tenants: [Tenant], wanted: Int) -> Int {
   if first_turn.size == tenants.size { return enough }
 
   whole_farm = @beds.sum(bed => Int(bed.feet)) * 12 / tenants[0].step
-  for longer in too_much..=whole_farm {
-    if enough >= wanted or not @has_room(first_turn, longer) { break }
-    if @has_room(tenants, longer) { enough = longer }
+  for longer in too_much + 1..max(wanted, whole_farm) + 1 {
+    invariant enough + 1 == longer or not @has_room(tenants, enough + 1)
+
+    if @has_room(tenants, longer) {
+      enough = longer
+      if enough >= wanted { break }
+    } else if not @has_room(first_turn, longer) {
+      break
+    }
   }
 
   enough
+}
+
+pub spec fn Layout.lacks_room(self, tenants: [Tenant], steps: Int) -> Bool {
+  opaque
+
+  0 < steps <= Int.max_value() and @planted(tenants, steps) is none
 }
 
 pub fn Layout.has_room(self, tenants: [Tenant], steps: Int) -> Bool {

@@ -7,7 +7,7 @@ import ./growing {
   Sowing, can_yield, has_settled, is_bloom_of, is_safe, leads_to, schedule,
   stems_per_hundred_plants,
 }
-import ./harvest { Count, Harvest, Season, has_in_all_seasons }
+import ./harvest { Count, Harvest, Plants, Season, has_in_all_seasons, more_plants_give_no_less }
 import ./questions { Amount }
 
 // Each sowing has `steps` of bed, by its flower's step, and together they take `total_feet`.
@@ -153,12 +153,35 @@ pub fn grow(
   claim result.is_grown_on(farm, layout)
   claim layout.adds_to(old layout, result.tenants())
 
+  // It falls short only for want of room or of bloom, whichever bed it might have waited for.
+  claim every day: FarmDay {
+    if result.promised() < wanted
+        and method.patch is none
+        and (day == always or any bed in layout.beds { bed.free_from == day }) {
+      unsized_crop(farm, flower, method, wanted, day)
+        .is_held_to(result.promised(), old layout, farm.bed_width)
+    }
+  }
+
   // Waiting for a bed to come free gives more room but a later bloom, so each such day is tried.
   var best = size_crop(layout, farm, flower, method, wanted, always)
-  for day in layout.beds.map(bed => bed.free_from).filter(day => day != always).sorted() {
+  waits = layout.beds.map(bed => bed.free_from).filter(day => day != always).sorted()
+  for at, day in waits {
+    invariant every tried: FarmDay {
+      if best.promised() < wanted
+          and method.patch is none
+          and (tried == always or waits[..at].has(tried)) {
+        unsized_crop(farm, flower, method, wanted, tried)
+          .is_held_to(best.promised(), layout, farm.bed_width)
+      }
+    }
+
     if best.shortfall() == 0 { break }
     later = size_crop(layout, farm, flower, method, wanted, day)
+    spec (earlier_stems, later_stems) = (best.promised(), later.promised())
     if later.promised() > best.promised() { best = later }
+    proof is_held_to_more(earlier_stems, best.promised(), layout, farm.bed_width)
+    proof is_held_to_more(later_stems, best.promised(), layout, farm.bed_width)
   }
 
   // The claims of `size_crop` prove that there's room.
@@ -195,6 +218,25 @@ fn size_crop(
   claim result.sowings.is_empty()
     or flower.has_places(result.harvest.plants, result.steps, flower.step(), farm.bed_width)
   claim layout.has_room(result.tenants(), result.steps)
+  claim if result.promised() < wanted and method.patch is none {
+    unsized_crop(farm, flower, method, wanted, bed_free_from)
+      .is_held_to(result.promised(), layout, farm.bed_width)
+  }
+
+  var crop = unsized_crop(farm, flower, method, wanted, bed_free_from)
+  if method.patch is none { crop.fit_into(layout, farm.bed_width) }
+  crop
+}
+
+// It has its sowings and its bloom, but no plants yet, unless they're already growing.
+fn unsized_crop(
+  farm: Farm,
+  flower: Flower,
+  method: Method,
+  wanted: Amount,
+  bed_free_from: FarmDay,
+) -> Crop {
+  claim never panics
 
   timing = schedule(farm, flower, method, bed_free_from)
   harvest = Harvest {
@@ -204,7 +246,7 @@ fn size_crop(
     loss_percent: farm.loss_percent,
   }
 
-  var crop = Crop {
+  Crop {
     flower,
     method,
     wanted,
@@ -214,23 +256,96 @@ fn size_crop(
     total_feet: 0,
     is_behind: timing.is_behind,
   }
+}
 
-  if method.patch is none { crop.fit_into(layout, farm.bed_width) }
-  crop
+// Whether any plants that would give more than `stems` need a length that doesn't fit, or a longer
+// one still.
+spec fn Crop.is_held_to(self, stems: Int, layout: Layout, bed_width: Amount) -> Bool {
+  opaque
+
+  every plants: Plants {
+    if @harvest.could_give(plants, stems + 1) {
+      any steps: Int {
+        steps <= @flower.steps_for(plants, bed_width) and layout.lacks_room(@tenants(), steps)
+      }
+    }
+  }
+}
+
+proof fn is_held_to_more(stems: Int, more: Int, layout: Layout, bed_width: Amount) {
+  require stems <= more
+  claim every crop: Crop {
+    if crop.is_held_to(stems, layout, bed_width) { crop.is_held_to(more, layout, bed_width) }
+  } by {
+    prove every plants: Plants {
+      if crop.harvest.could_give(plants, more + 1) { crop.harvest.could_give(plants, stems + 1) }
+    } by {
+      more_plants_give_no_less(crop.harvest, plants, plants, more + 1, stems + 1)
+    }
+  }
+}
+
+proof fn its_room_is_used(
+  crop: Crop,
+  layout: Layout,
+  bed_width: Amount,
+  needed: Plants,
+  usable: Size,
+  given: Plants,
+  promised: Count,
+) {
+  spec (flower, harvest) = (crop.flower, crop.harvest)
+
+  require harvest.could_give(needed, crop.wanted)
+    or every plants: Plants { not harvest.could_give(plants, 1) }
+  require usable <= flower.steps_for(needed, bed_width)
+  require usable == flower.steps_for(needed, bed_width)
+    or layout.lacks_room(crop.tenants(), usable + 1)
+  require given == min(needed, flower.plants_in(usable, bed_width))
+  require promised <= crop.wanted
+    and (promised == crop.wanted or not harvest.could_give(given, promised + 1))
+
+  claim promised == crop.wanted or crop.is_held_to(promised, layout, bed_width)
+
+  if promised == crop.wanted { return }
+
+  prove every plants: Plants {
+    (plants <= flower.plants_in(usable, bed_width))
+      == (flower.steps_for(plants, bed_width) <= usable)
+  } by {
+    plants_agree(flower, plants, usable, bed_width)
+    lengths_agree(flower, plants, usable, bed_width)
+  }
+
+  prove every plants: Plants {
+    if harvest.could_give(plants, promised + 1) {
+      given < min(plants, needed)
+        and usable + 1 <= flower.steps_for(plants, bed_width)
+        and layout.lacks_room(crop.tenants(), usable + 1)
+    }
+  } by {
+    more_plants_give_no_less(harvest, plants, max(plants, given), promised + 1, promised + 1)
+    more_plants_give_no_less(harvest, plants, plants, promised + 1, 1)
+    more_plants_give_no_less(harvest, needed, needed, crop.wanted, promised + 1)
+  }
 }
 
 fn Crop.fit_into(edit self, layout: Layout, bed_width: Amount) {
   claim never panics
   claim @flower.has_places(@harvest.plants, @steps, @flower.step(), bed_width)
   claim layout.has_room(@tenants(), @steps)
+  claim @promised() == @wanted or (old self).is_held_to(@promised(), layout, bed_width)
 
   needed = @harvest.plants_for(@wanted)
   full_length = @flower.steps_for(needed, bed_width)
   room = layout.room_for(@tenants(), full_length)
-  @harvest.plants = min(needed, @flower.plants_in(min(room, full_length), bed_width))
+  usable = min(room, full_length)
+  @harvest.plants = min(needed, @flower.plants_in(usable, bed_width))
+  promised = @promised()
+  proof its_room_is_used(old self, layout, bed_width, needed, usable, @harvest.plants, promised)
 
   // A crop that can't be promised isn't worth any seed or ground.
-  if @promised() == 0 {
+  if promised == 0 {
     @harvest.plants = 0
     @sowings.clear()
     @steps = 0
@@ -239,8 +354,8 @@ fn Crop.fit_into(edit self, layout: Layout, bed_width: Amount) {
 
   // A shorter length may not fit where `room` does, if it leaves a sowing in a later one's way.
   enough = @flower.steps_for(@harvest.plants, bed_width)
-  proof plants_agree(@flower, @harvest.plants, min(room, full_length), bed_width)
-  proof lengths_agree(@flower, @harvest.plants, min(room, full_length), bed_width)
+  proof plants_agree(@flower, @harvest.plants, usable, bed_width)
+  proof lengths_agree(@flower, @harvest.plants, usable, bed_width)
   @steps = if enough < room and layout.has_room(@tenants(), enough) { enough } else { room }
   proof lengths_agree(@flower, @harvest.plants, @steps, bed_width)
 }

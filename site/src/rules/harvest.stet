@@ -68,6 +68,7 @@ pub fn Bloom.gaps(self) -> List<Season> { Season.all.filter(season => @days_cut_
 // lie between the three seasons, if those each happen to catch two sowings at once.
 pub fn Bloom.leanest_shift(self) -> Shift {
   claim never panics
+  claim every shift in -@swing..=@swing { @days_cut(result) <= @days_cut(shift) }
 
   var leanest: Shift = 0
   for shift in -@swing..=@swing {
@@ -143,11 +144,53 @@ pub fn Harvest.sure_stems(self) -> Int {
   min(@stems_in(:early), min(@stems_in(:ordinary), @stems_in(:late)))
 }
 
+pub spec fn Harvest.could_give(self, plants: Plants, stems: Int) -> Bool {
+  has_in_all_seasons(Harvest { ..self, plants }, stems)
+}
+
+pub proof fn more_plants_give_no_less(
+  harvest: Harvest,
+  plants: Plants,
+  more: Plants,
+  stems: Int,
+  fewer: Int,
+) {
+  require plants <= more and fewer <= stems
+  claim if harvest.could_give(plants, stems) { harvest.could_give(more, fewer) }
+}
+
+proof fn a_gap_gives_nothing(harvest: Harvest) {
+  require not harvest.bloom.gaps().is_empty() or harvest.stems_per_hundred_plants == 0
+  claim not has_in_all_seasons(harvest, 1)
+
+  prove every season in harvest.bloom.gaps() { harvest.stems_in(season) == 0 }
+  prove harvest.sure_stems() == 0
+}
+
+proof fn more_days_give_no_less(harvest: Harvest, shift: Shift, days_cut: Int, stems: Int) {
+  spec kept = harvest.plants * harvest.stems_per_hundred_plants * (100 - harvest.loss_percent)
+
+  require days_cut <= harvest.bloom.days_cut(shift)
+  require stems * 100 * 100 * harvest.bloom.days <= kept * days_cut
+
+  claim stems <= harvest.stems_at(shift)
+
+  prove kept * days_cut <= kept * harvest.bloom.days_cut(shift)
+  rounds_down(kept * harvest.bloom.days_cut(shift), harvest.bloom.days)
+}
+
 // How many plants each sowing needs for `wanted` stems. It's 0 if no number of plants would do.
 pub fn Harvest.plants_for(self, wanted: Amount) -> Plants {
   claim never panics
+  claim @could_give(result, wanted) or every plants: Plants { not @could_give(plants, 1) }
 
-  if not @bloom.gaps().is_empty() or @stems_per_hundred_plants == 0 { return 0 }
+  if not @bloom.gaps().is_empty() or @stems_per_hundred_plants == 0 {
+    prove every plants: Plants { not @could_give(plants, 1) } by {
+      a_gap_gives_nothing(Harvest { ..self, plants })
+    }
+
+    return 0
+  }
 
   // The years between the three seasons are provided for too, unless one has nothing at all.
   var days_cut = @bloom.days_cut(@bloom.leanest_shift())
@@ -156,7 +199,12 @@ pub fn Harvest.plants_for(self, wanted: Amount) -> Plants {
   }
 
   needed = wanted * 100 * 100 * @bloom.days
-  needed.ceil_div(@stems_per_hundred_plants * days_cut * (100 - @loss_percent))
+  enough = needed.ceil_div(@stems_per_hundred_plants * days_cut * (100 - @loss_percent))
+  spec grown = Harvest { ..self, plants: enough }
+  proof more_days_give_no_less(grown, -@bloom.swing, days_cut, wanted)
+  proof more_days_give_no_less(grown, 0, days_cut, wanted)
+  proof more_days_give_no_less(grown, @bloom.swing, days_cut, wanted)
+  enough
 }
 
 // What would hurt the couple most: being promised flowers that are dead, unopened or never planted.
