@@ -4,6 +4,8 @@ import ./days { Day, Span }
 import ./flowers { GrowingDays }
 import ./questions { Amount, LossPercent, Swing, most_sowings }
 
+part proofs/harvest
+
 pub table Season | label: Str | direction: Int {
   early          | "Early"    | -1
   ordinary       | "Ordinary" | 0
@@ -106,13 +108,6 @@ pub fn Harvest.stems_at(self, shift: Shift) -> Int {
   kept / (100 * 100 * @bloom.days)
 }
 
-proof fn rounds_down(kept: Int, days: Int) {
-  require kept >= 0 and days >= 1
-  claim every stems: Int {
-    (stems * 100 * 100 * days <= kept) == (stems <= kept / (100 * 100 * days))
-  }
-}
-
 pub fn Harvest.stems_in(self, season: Season) -> Int { @stems_at(season.shift(@bloom.swing)) }
 
 // Whether this many stems are left after losses, with no rounding. It's written apart from the code
@@ -146,37 +141,6 @@ pub fn Harvest.sure_stems(self) -> Int {
 
 pub spec fn Harvest.could_give(self, plants: Plants, stems: Int) -> Bool {
   has_in_all_seasons(Harvest { ..self, plants }, stems)
-}
-
-pub proof fn more_plants_give_no_less(
-  harvest: Harvest,
-  plants: Plants,
-  more: Plants,
-  stems: Int,
-  fewer: Int,
-) {
-  require plants <= more and fewer <= stems
-  claim if harvest.could_give(plants, stems) { harvest.could_give(more, fewer) }
-}
-
-proof fn a_gap_gives_nothing(harvest: Harvest) {
-  require not harvest.bloom.gaps().is_empty() or harvest.stems_per_hundred_plants == 0
-  claim not has_in_all_seasons(harvest, 1)
-
-  prove every season in harvest.bloom.gaps() { harvest.stems_in(season) == 0 }
-  prove harvest.sure_stems() == 0
-}
-
-proof fn more_days_give_no_less(harvest: Harvest, shift: Shift, days_cut: Int, stems: Int) {
-  spec kept = harvest.plants * harvest.stems_per_hundred_plants * (100 - harvest.loss_percent)
-
-  require days_cut <= harvest.bloom.days_cut(shift)
-  require stems * 100 * 100 * harvest.bloom.days <= kept * days_cut
-
-  claim stems <= harvest.stems_at(shift)
-
-  prove kept * days_cut <= kept * harvest.bloom.days_cut(shift)
-  rounds_down(kept * harvest.bloom.days_cut(shift), harvest.bloom.days)
 }
 
 // How many plants each sowing needs for `wanted` stems. It's 0 if no number of plants would do.
