@@ -12,7 +12,7 @@ const new_year = day_of(2027, 1, 1)
 
 fn one_of(edit rng: Rng, numbers: [Int]) -> Int { numbers[rng.below(numbers.size)] }
 
-fn any_answer(edit rng: Rng, topic: Topic) -> Answer {
+pub fn any_answer(edit rng: Rng, topic: Topic) -> Answer {
   match topic.kind {
     :number(low, high, usual, _) => :number(low + rng.below(min(high, usual * 3) - low + 1))
     :picking => :picking(Picking.all[rng.below(3)])

@@ -1,8 +1,10 @@
 // The letter to the couple.
 import ./crops { Crop }
 import ./days
+import ./farm { words_for }
 import ./flowers { Flower, FlowerId }
 import ./harvest { has_in_all_seasons }
+import ./notebook { Notebook }
 import ./plans { Plan, Request }
 import ./questions { Unit }
 
@@ -83,6 +85,10 @@ pub fn Letter.of(plan: Plan, couple: Str, grower: Str) -> Letter {
     farewell: "With every good wish,",
     signature: grower,
   }
+}
+
+pub fn signed_letter(plan: Plan, notebook: Notebook) -> Letter {
+  Letter.of(plan, words_for(notebook, :couple) else "", words_for(notebook, :grower) else "")
 }
 
 pub fn in_stems(count: Int) -> Text { Unit.stems.counting(count) }

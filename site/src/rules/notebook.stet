@@ -1,7 +1,7 @@
 // The notebook has every answer that the grower has given, and decides which of them count.
 import json { Json }
 import ./flowers { Flower, FlowerId }
-import ./questions { Answer, Question, Topic }
+import ./questions { Answer, Question, Topic, about }
 
 data Entry is Json { topic: Topic, flower: FlowerId? }
 
@@ -18,6 +18,7 @@ fn entry_for(question: Question) -> Entry {
 
 pub fn Notebook.write(edit self, question: Question, answer: Answer) {
   claim @answers.get(entry_for(question)) == answer
+  claim (old self).differs_only_at(self, question)
   claim every entry, earlier in old @answers {
     entry == entry_for(question) or @answers.get(entry) == earlier
   }
@@ -132,4 +133,47 @@ pub proof fn answers_return_intact(
 ) {
   require notebook.counted(fork) == first
   claim notebook.given(fork, detour).given(fork, first).counted(other) == notebook.counted(other)
+}
+
+pub spec fn Notebook.differs_only_at(self, other: Notebook, question: Question) -> Bool {
+  every entry: Entry {
+    entry == entry_for(question) or @answers.get(entry) == other.answers.get(entry)
+  }
+}
+
+// An answer about a flower, or one that isn't asked for, has no effect on the farm's.
+pub proof fn the_farm_is_left_alone(
+  notebook: Notebook,
+  other: Notebook,
+  changed: Question,
+  topic: Topic,
+) {
+  require notebook.differs_only_at(other, changed)
+  require changed.flower is not none or not notebook.asks(changed)
+  claim other.counted(Question { topic }) == notebook.counted(Question { topic })
+}
+
+// A flower's answers are affected only by those in its own chapter, and by the choice that made it
+// a substitute for `wanted`.
+pub proof fn a_chapter_is_left_alone(
+  notebook: Notebook,
+  other: Notebook,
+  changed: Question,
+  wanted: Flower,
+  flower: Flower,
+  topic: Topic,
+) {
+  spec choice = about(wanted, :substitute)
+  spec stays_open = notebook.requested().has(flower.id)
+    or (notebook.counted(choice) == Answer.flower(flower.id)
+      and entry_for(choice) != entry_for(changed))
+  spec is_elsewhere = changed.flower is some(its)
+    and (its.id != flower.id or (changed.topic == :substitute and topic != :substitute))
+
+  require notebook.differs_only_at(other, changed)
+
+  claim if (stays_open and is_elsewhere)
+      or (not notebook.asks(changed) and agree(changed, about(flower, topic))) {
+    other.counted(about(flower, topic)) == notebook.counted(about(flower, topic))
+  }
 }

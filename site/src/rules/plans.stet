@@ -8,12 +8,16 @@ import ./farm { Farm, Method }
 import ./flowers { Flower, FlowerId }
 import ./harvest { Season }
 import ./notebook { Notebook }
-import ./questions { Amount, about }
+import ./questions { Amount, Answer, Question, Topic, about }
+
+part proofs/plans
 
 pub type Request { pub readonly crop: Crop, pub readonly substitute: Crop? }
   // A substitute is of a like color, and only makes up what's missing.
   claim if @substitute is some(other) {
-    other.flower.color.is_like(@crop.flower.color) and other.wanted == @crop.shortfall()
+    other.flower.color.is_like(@crop.flower.color)
+      and other.wanted == @crop.shortfall()
+      and other.wanted > 0
   }
 
 pub fn Request.promised(self) -> Int { @crop.promised() + (@substitute?.promised() else 0) }
@@ -56,29 +60,54 @@ spec fn Request.crops_of(self, id: Str) -> Int {
 pub fn Plan.of(notebook: Notebook, flowers: [Flower]) -> Plan? {
   claim never panics
   claim terminates
+  claim result?.farm == Farm.of(notebook)
+  claim if result is some(plan) { plan.follows(notebook, requested_flowers(notebook, flowers)) }
+  claim result == replayed(notebook, flowers)
 
-  farm = try Farm.of(notebook)
-  var plan = Plan { farm, requests: [], layout: Layout(farm.beds) }
+  var plan = Plan(try Farm.of(notebook))
   requested = requested_flowers(notebook, flowers)
+  spec bare = plan
   for at, flower in requested {
-    invariant plan.requests.size == at
-    invariant every done, request in plan.requests {
-      request.crop.flower == requested[done] and request.substitute is none
-    }
+    invariant plan.farm == bare.farm and plan.follows(notebook, requested[..at])
+    invariant every request in plan.requests { request.substitute is none }
+    invariant with_requests(bare, notebook, requested, at) == plan
 
     plan.add_request(flower, Method.of(notebook, flower), notebook.number(about(flower, :stems)))
   }
 
   // Substitutes come last, so that none takes ground from a flower that the couple asked for.
+  spec as_requested = plan
   for at in 0..requested.size {
-    invariant plan.requests.size == requested.size
+    invariant plan.farm == bare.farm and plan.follows(notebook, requested)
     invariant every left in at..requested.size { plan.requests[left].substitute is none }
+    invariant with_substitutes(as_requested, notebook, flowers, at) == plan
 
-    plan.add_substitute(at, notebook, flowers)
+    if plan.substitute_for(at, notebook, flowers) is some(flower) {
+      plan.add_substitute(at, flower, Method.of(notebook, flower))
+    }
   }
 
   plan
 }
+
+// Whether it has a request for each of these flowers, and grows every crop as her answers say.
+spec fn Plan.follows(self, notebook: Notebook, requested: [Flower]) -> Bool {
+  @requests.size == requested.size and every at, request in @requests {
+    request.crop.flower == requested[at] and request.follows(notebook)
+  }
+}
+
+pub spec fn Request.follows(self, notebook: Notebook) -> Bool {
+  notebook.requested().has(@crop.flower.id)
+    and @crop.wanted == notebook.number(about(@crop.flower, :stems))
+    and @crop.method == Method.of(notebook, @crop.flower)
+    and if @substitute is some(other) {
+      notebook.counted(about(@crop.flower, :substitute)) == Answer.flower(other.flower.id)
+        and other.method == Method.of(notebook, other.flower)
+    }
+}
+
+fn Plan.new(farm: Farm) -> Plan { Plan { farm, requests: [], layout: Layout(farm.beds) } }
 
 fn Plan.add_request(edit self, flower: Flower, method: Method, wanted: Amount) {
   proved require method.patch is none or flower.habit == :perennial
@@ -98,20 +127,34 @@ fn Plan.add_request(edit self, flower: Flower, method: Method, wanted: Amount) {
   @requests.push(Request { crop, substitute: none })
 }
 
-fn Plan.add_substitute(edit self, at: Size, notebook: Notebook, flowers: [Flower]) {
+// The substitute that she chose for a request, if it's still needed and can still stand in.
+fn Plan.substitute_for(self, at: Size, notebook: Notebook, flowers: [Flower]) -> Flower? {
+  require at < @requests.size
+  claim never panics
+
+  crop = @requests[at].crop
+  some(:flower(id)) = notebook.counted(about(crop.flower, :substitute)) else return none
+  flower = try catalog.find(flowers, id)
+  if crop.shortfall() > 0 and @can_stand_in(flower, crop.flower) { flower } else { none }
+}
+
+fn Plan.add_substitute(edit self, at: Size, flower: Flower, method: Method) {
   proved require at < @requests.size and @requests[at].substitute is none
+  proved require @can_stand_in(flower, @requests[at].crop.flower)
+  proved require @requests[at].crop.shortfall() > 0
+  proved require method.patch is none or flower.habit == :perennial
   claim never panics
   claim @farm == old @farm and @requests.size == old @requests.size
   claim every other, request in old @requests {
     @requests[other].crop == request.crop and (other == at or @requests[other] == request)
   }
 
-  crop = copy @requests[at].crop
-  some(:flower(id)) = notebook.counted(about(crop.flower, :substitute)) else return
-  flower = catalog.find(flowers, id) else return
-  if crop.shortfall() == 0 or not @can_stand_in(flower, crop.flower) { return }
+  claim @requests[at].substitute is some(added)
+    and added.flower == flower
+    and added.method == method
 
-  substitute = grow(edit @layout, @farm, flower, Method.of(notebook, flower), crop.shortfall())
+  crop = copy @requests[at].crop
+  substitute = grow(edit @layout, @farm, flower, method, crop.shortfall())
   proof keeps_its_ground(@farm, old @layout, @layout)
   @requests[at] = Request { crop, substitute }
 }
@@ -123,12 +166,24 @@ pub fn Plan.can_stand_in(self, flower: Flower, wanted: Flower) -> Bool {
 
 // A flower that has been removed from the catalog drops out of the order until it's put back.
 pub fn requested_flowers(notebook: Notebook, flowers: [Flower]) -> List<Flower> {
+  flowers_with(notebook.requested(), flowers)
+}
+
+fn flowers_with(ids: [FlowerId], flowers: [Flower]) -> List<Flower> {
+  claim never panics
+  claim every id in ids {
+    if catalog.find(flowers, id) is some(flower) {
+      any found in result { found.id == flower.id }
+    }
+  }
+
+  claim every flower in result { ids.has(flower.id) and flowers.has(flower) }
   claim every later in 0..result.size {
     every earlier in 0..later { result[earlier].id != result[later].id }
   }
 
   var found = List<Flower>()
-  for id in notebook.requested() {
+  for id in ids {
     if found.any(flower => flower.id == id) { continue }
     if catalog.find(flowers, id) is some(flower) { found.push(flower) }
   }
@@ -203,9 +258,40 @@ pub proof fn nothing_is_dug_up_for_another(
   is_its_booking(plan.crops(), other, stretches[second].tenant)
 }
 
-proof fn is_its_booking(crops: [Crop], crop: Crop, tenant: Tenant) {
-  require crops.has(crop) and crop.flower.id == tenant.flower
-  require crops.count(other => other.flower.id == tenant.flower) <= 1
-  require any other in crops { other.is_booked_as(tenant) }
-  claim crop.is_booked_as(tenant)
+spec fn agree_about(flower: Flower, notebook: Notebook, other: Notebook) -> Bool {
+  every topic: Topic {
+    topic == :substitute
+      or other.counted(about(flower, topic)) == notebook.counted(about(flower, topic))
+  }
+}
+
+pub spec fn Request.is_answered_alike(self, notebook: Notebook, other: Notebook) -> Bool {
+  choice = about(@crop.flower, :substitute)
+  agree_about(@crop.flower, notebook, other)
+    and (@crop.shortfall() == 0 or other.counted(choice) == notebook.counted(choice))
+    and if @substitute is some(chosen) { agree_about(chosen.flower, notebook, other) }
+}
+
+// A plan depends only on the answers that count about the farm, about the flowers that it grows,
+// and about substitutes for those that are short.
+pub proof fn only_these_answers_matter(
+  notebook: Notebook,
+  other: Notebook,
+  flowers: [Flower],
+  plan: Plan,
+) {
+  require Plan.of(notebook, flowers) == plan
+  require every topic: Topic {
+    other.counted(Question { topic }) == notebook.counted(Question { topic })
+  }
+
+  require every request in plan.requests { request.is_answered_alike(notebook, other) }
+  claim Plan.of(other, flowers) == plan
+
+  farms_agree(notebook, other)
+  requested = requested_flowers(notebook, flowers)
+  requests_agree(Plan(plan.farm), notebook, other, requested, requested.size)
+  if with_requests(Plan(plan.farm), notebook, requested, requested.size) is some(as_requested) {
+    substitutes_agree(as_requested, notebook, other, flowers, requested.size, plan)
+  }
 }

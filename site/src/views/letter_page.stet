@@ -3,21 +3,12 @@ import widgets/toasts
 import ../book
 import ../pages
 import ../rules/chapters { chapter_id }
-import ../rules/farm { words_for }
-import ../rules/letter { Letter, in_stems }
+import ../rules/letter { in_stems, signed_letter }
 import ../rules/plans { Plan }
 import ./drawings { Bouquet, Sprig }
 
-fn letter_for(plan: Plan) -> Letter {
-  Letter.of(
-    plan,
-    words_for(book.answers, :couple) else "",
-    words_for(book.answers, :grower) else "",
-  )
-}
-
 pub view LetterPage(plan: Plan) {
-  live written = letter_for(plan)
+  live written = signed_letter(plan, book.answers)
   live lacking =
     plan.requests.filter(request => request.shortfall() > 0).map(request => request.crop.flower)
 
@@ -51,7 +42,7 @@ pub view LetterPage(plan: Plan) {
 }
 
 pub view CopyButton(plan: Plan) {
-  <button on.click={copy_text(letter_for(plan).plain())}>
+  <button on.click={copy_text(signed_letter(plan, book.answers).plain())}>
     <Icon name={icons.clipboard}/>"Copy the letter"
   </button>
 }

@@ -1,0 +1,67 @@
+// These go by the questions that the interview shows, which the proofs don't look at.
+import random { Rng }
+import ./catalog { original }
+import ./chapters { Chapter, chapters_of }
+import ./generated { Setting, any_answer, any_catalog }
+import ./helpers { sample_with }
+
+fn almanac(notebook: Notebook, flowers: [Flower]) -> (Plan, List<Chapter>, Text) {
+  plan = Plan.of(notebook, flowers) else panic("there's no farm")
+  (plan, chapters_of(notebook, flowers, plan), signed_letter(plan, notebook).plain())
+}
+
+fn questions_shown(notebook: Notebook, flowers: [Flower]) -> List<Question> {
+  (plan, chapters, _) = almanac(notebook, flowers)
+  short = plan.requests.filter(request => request.crop.shortfall() > 0)
+  chapters.flat_map(chapter => chapter.questions)
+    + short.map(request => about(request.crop.flower, :substitute))
+}
+
+fn another_answer(edit rng: Rng, topic: Topic) -> Answer {
+  id = original[rng.below(original.size)].id
+  match topic {
+    :order => :flowers([id])
+    :substitute => :flower(id)
+    else => any_answer(edit rng, topic)
+  }
+}
+
+test "a fresh notebook with only the answers on show gives the same almanac" (seed: u32) {
+  notebook = each(Setting.likely, :crowded).wedding(seed)
+  flowers = if each(false, true) { any_catalog(seed) } else { original }
+  var fresh = Notebook()
+  for question in questions_shown(notebook, flowers) {
+    if notebook.counted(question) is some(answer) { fresh.write(question, answer) }
+  }
+
+  expect almanac(fresh, flowers) == almanac(notebook, flowers)
+}
+
+test "the almanac returns after she answers every question on another branch" (seed: u32) {
+  var rng = random.new(seed)
+  notebook = Setting.likely.wedding(seed)
+  (before, shown) = (almanac(notebook, original), questions_shown(notebook, original))
+  for fork in shown.filter(it => it.topic.kind is :yes_or_no | :flowers | :flower) {
+    first = notebook.counted(fork) else panic("every question is answered")
+    var away = notebook.given(fork, another_answer(edit rng, fork.topic))
+    for opened in questions_shown(away, original).filter(it => not shown.has(it)) {
+      away.write(opened, another_answer(edit rng, opened.topic))
+    }
+
+    expect almanac(away.given(fork, first), original) == before
+  }
+}
+
+fn with_cosmos(is_gap_closed: Answer, pinches: Answer) -> (Plan, List<Chapter>, Text) {
+  changes: List<(Text, Topic, Answer)> = [
+    ("white_sunflower", :substitute, :flower("cosmos")),
+    ("white_sunflower", :staggers, is_gap_closed),
+    ("cosmos", :pinches, pinches),
+  ]
+  almanac(sample_with(changes), original)
+}
+
+test "a substitute's answers count only while its gap is open" {
+  expect with_cosmos(:no, :yes).0 != with_cosmos(:no, :no).0
+  expect with_cosmos(:yes, :yes) == with_cosmos(:yes, :no)
+}

@@ -1,0 +1,126 @@
+// Lemmas about a plan's bookings, and about planning from two notebooks.
+part of plans
+
+proof fn is_its_booking(crops: [Crop], crop: Crop, tenant: Tenant) {
+  require crops.has(crop) and crop.flower.id == tenant.flower
+  require crops.count(other => other.flower.id == tenant.flower) <= 1
+  require any other in crops { other.is_booked_as(tenant) }
+  claim crop.is_booked_as(tenant)
+}
+
+proof fn farms_agree(notebook: Notebook, other: Notebook) {
+  require every topic: Topic {
+    other.counted(Question { topic }) == notebook.counted(Question { topic })
+  }
+
+  claim Farm.of(other) == Farm.of(notebook)
+  claim other.requested() == notebook.requested()
+
+  prove other.counted(Question { topic: :order }) == notebook.counted(Question { topic: :order })
+}
+
+proof fn methods_agree(flower: Flower, notebook: Notebook, other: Notebook) {
+  require agree_about(flower, notebook, other)
+  claim Method.of(other, flower) == Method.of(notebook, flower)
+  claim other.number(about(flower, :stems)) == notebook.number(about(flower, :stems))
+}
+
+// `Plan.of`, with its two loops written as recursions so that two runs can be compared step by
+// step.
+spec fn replayed(notebook: Notebook, flowers: [Flower]) -> Plan? {
+  bare = Plan(try Farm.of(notebook))
+  requested = requested_flowers(notebook, flowers)
+  as_requested = try with_requests(bare, notebook, requested, requested.size)
+  with_substitutes(as_requested, notebook, flowers, requested.size)
+}
+
+spec fn with_requests(bare: Plan, notebook: Notebook, requested: [Flower], count: Int) -> Plan? {
+  decreases max(count, 0)
+
+  if count <= 0 { return bare }
+
+  plan = try with_requests(bare, notebook, requested, count - 1)
+  flower = try requested.get(count - 1)
+  with_request(plan, flower, Method.of(notebook, flower), notebook.number(about(flower, :stems)))
+}
+
+fn with_request(plan: Plan, flower: Flower, method: Method, wanted: Amount) -> Plan? {
+  if method.patch is not none and flower.habit != :perennial { return none }
+  if plan.request_with(flower.id) is not none { return none }
+
+  var after = copy plan
+  after.add_request(flower, method, wanted)
+  after
+}
+
+spec fn with_substitutes(
+  as_requested: Plan,
+  notebook: Notebook,
+  flowers: [Flower],
+  count: Int,
+) -> Plan? {
+  decreases max(count, 0)
+
+  if count <= 0 { return as_requested }
+
+  plan = try with_substitutes(as_requested, notebook, flowers, count - 1)
+  if count > plan.requests.size { return none }
+  flower = plan.substitute_for(count - 1, notebook, flowers) else return plan
+  with_substitute(plan, count - 1, flower, Method.of(notebook, flower))
+}
+
+fn with_substitute(plan: Plan, at: Size, flower: Flower, method: Method) -> Plan? {
+  request = try plan.requests.get(at)
+  if method.patch is not none and flower.habit != :perennial { return none }
+  if request.substitute is not none or request.crop.shortfall() == 0 { return none }
+  if not plan.can_stand_in(flower, request.crop.flower) { return none }
+
+  var after = copy plan
+  after.add_substitute(at, flower, method)
+  after
+}
+
+proof fn requests_agree(
+  bare: Plan,
+  notebook: Notebook,
+  other: Notebook,
+  requested: [Flower],
+  count: Size,
+) {
+  require count <= requested.size
+  require every flower in requested { agree_about(flower, notebook, other) }
+  claim with_requests(bare, other, requested, count)
+    == with_requests(bare, notebook, requested, count)
+
+  if count > 0 {
+    requests_agree(bare, notebook, other, requested, count - 1)
+    methods_agree(requested[count - 1], notebook, other)
+  }
+}
+
+proof fn substitutes_agree(
+  as_requested: Plan,
+  notebook: Notebook,
+  other: Notebook,
+  flowers: [Flower],
+  count: Size,
+  plan: Plan,
+) {
+  require with_substitutes(as_requested, notebook, flowers, count) == plan
+  require every request in plan.requests { request.is_answered_alike(notebook, other) }
+  claim with_substitutes(as_requested, other, flowers, count) == plan
+
+  if count > 0 and with_substitutes(as_requested, notebook, flowers, count - 1) is some(before) {
+    prove every at, request in before.requests {
+      plan.requests[at].is_answered_alike(notebook, other)
+        and request.is_answered_alike(notebook, other)
+    }
+
+    substitutes_agree(as_requested, notebook, other, flowers, count - 1, before)
+    prove before.substitute_for(count - 1, other, flowers)
+      == before.substitute_for(count - 1, notebook, flowers)
+    if before.substitute_for(count - 1, notebook, flowers) is some(flower) {
+      methods_agree(flower, notebook, other)
+    }
+  }
+}
