@@ -33,8 +33,8 @@ pub fn schedule(farm: Farm, flower: Flower, method: Method, bed_free_from: FarmD
       and leads_to(sowing, result.bloom, number, farm, flower, method)
   }
 
-  claim if flower.habit == :perennial and not result.is_behind {
-    every sowing in result.sowings { has_settled(sowing, farm, flower) }
+  claim if flower.habit == :perennial {
+    result.is_behind == any sowing in result.sowings { not has_settled(sowing, farm, flower) }
   }
 
   // Nothing goes out until it's safe from the last frost of a late season.
@@ -110,7 +110,11 @@ fn days_to_bloom(farm: Farm, flower: Flower, method: Method) -> Int {
 pub fn stems_per_hundred_plants(flower: Flower, method: Method, timing: Schedule) -> Yield {
   claim never panics
   claim can_yield(flower, method, result)
-  claim if flower.habit == :perennial and timing.is_behind { result == 0 }
+  claim if flower.habit == :perennial and timing.is_behind {
+    result == 0
+  } else {
+    not can_yield(flower, method, result + 1)
+  }
 
   full = flower.stems_per_plant * 100
   match flower.habit {
