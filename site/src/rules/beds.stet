@@ -111,9 +111,7 @@ fn filling_order(beds: [Bed]) -> List<Int> {
   claim every at in result { 0 <= at < beds.size }
   claim every at in 0..beds.size { result.has(at) }
 
-  numbers = List.filled_by(beds.size, at => at)
-  prove every at in 0..beds.size { numbers[at] == at and numbers.has(at) }
-  numbers.sorted_by(at => -beds[at].free_from)
+  List.filled_by(beds.size, at => at).sorted_by(at => -beds[at].free_from)
 }
 
 // Gives a sowing up to `steps`, running on from one bed into the next, and returns how many it got.
@@ -183,7 +181,6 @@ pub fn Layout.room_for(self, tenants: [Tenant], wanted: Size) -> Int {
 
   var enough = 0, too_much = wanted
   while enough + 1 < too_much {
-    invariant 0 <= enough <= too_much <= wanted and @has_room(tenants, enough)
     invariant not @has_room(tenants, too_much)
 
     middle = enough + (too_much - enough) / 2
@@ -234,10 +231,7 @@ pub fn Layout.planted(self, tenants: [Tenant], steps: Int) -> Layout? {
   }
 
   var after = copy self
-  for at, tenant in tenants {
-    invariant after.adds_to(self, tenants)
-    invariant every done in 0..at { after.steps_of(tenants[done]) >= steps }
-
+  for tenant in tenants {
     spec before = after
     if after.place(tenant, steps) < steps { return none }
     prove every other in tenants { after.steps_of(other) >= before.steps_of(other) >= 0 } by {

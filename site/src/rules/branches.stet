@@ -1,7 +1,7 @@
 // Proves that the plan and the letter ignore abandoned answers, and come back as they were.
 import ./flowers { Flower }
 import ./letter { signed_letter }
-import ./notebook { Notebook, a_chapter_is_left_alone, the_farm_is_left_alone }
+import ./notebook { Notebook, a_chapter_is_left_alone }
 import ./plans { Plan, Request, only_these_answers_matter }
 import ./questions { Answer, Question, Topic, about }
 
@@ -43,8 +43,6 @@ pub proof fn abandoned_answers_change_nothing(
 
   prove every topic: Topic {
     other.counted(Question { topic }) == notebook.counted(Question { topic })
-  } by {
-    the_farm_is_left_alone(notebook, other, abandoned, topic)
   }
 
   prove every request in plan.requests { request.is_answered_alike(notebook, other) } by {

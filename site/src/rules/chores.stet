@@ -41,13 +41,20 @@ pub fn chores_in(plan: Plan) -> List<Chore> {
 
   var chores = List<Chore>()
   for crop in plan.crops() {
-    if crop.promised() == 0 { continue }
-    for number in 0..crop.sowings.size { chores.append(sowing_chores(plan, crop, number)) }
-    if crop.flower.habit == :repeat { chores.append(tending_chores(crop)) }
-    chores.push(cutting_chore(crop))
+    if crop.promised() > 0 { chores.append(crop_chores(plan, crop)) }
   }
 
   chores.sorted_by(chore => chore.day)
+}
+
+fn crop_chores(plan: Plan, crop: Crop) -> List<Chore> {
+  claim every sowing in crop.sowings { lists(result, crop.flower, sowing) }
+
+  var chores = List<Chore>()
+  for number in 0..crop.sowings.size { chores.append(sowing_chores(plan, crop, number)) }
+  if crop.flower.habit == :repeat { chores.append(tending_chores(crop)) }
+  chores.push(cutting_chore(crop))
+  chores
 }
 
 fn chore(crop: Crop, day: Day, job: Job, detail: Str) -> Chore {

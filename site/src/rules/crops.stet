@@ -273,7 +273,6 @@ fn Crop.fit_into(edit self, layout: Layout, bed_width: Amount) {
   // A shorter length may not fit where `room` does, if it leaves a sowing in a later one's way.
   enough = @flower.steps_for(@harvest.plants, bed_width)
   proof plants_agree(@flower, @harvest.plants, usable, bed_width)
-  proof lengths_agree(@flower, @harvest.plants, usable, bed_width)
   @steps = if enough < room and layout.has_room(@tenants(), enough) { enough } else { room }
   proof lengths_agree(@flower, @harvest.plants, @steps, bed_width)
 }

@@ -141,18 +141,6 @@ pub spec fn Notebook.differs_only_at(self, other: Notebook, question: Question) 
   }
 }
 
-// An answer about a flower, or one that isn't asked for, has no effect on the farm's.
-pub proof fn the_farm_is_left_alone(
-  notebook: Notebook,
-  other: Notebook,
-  changed: Question,
-  topic: Topic,
-) {
-  require notebook.differs_only_at(other, changed)
-  require changed.flower is not none or not notebook.asks(changed)
-  claim other.counted(Question { topic }) == notebook.counted(Question { topic })
-}
-
 // A flower's answers are affected only by those in its own chapter, and by the choice that made it
 // a substitute for `wanted`.
 pub proof fn a_chapter_is_left_alone(

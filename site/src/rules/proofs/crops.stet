@@ -15,14 +15,6 @@ pub proof fn keeps_its_ground(farm: Farm, earlier: Layout, later: Layout) {
       )
     } by {
       no_ground_is_lost(earlier, later, tenant)
-      more_ground_holds_them(
-        crop.flower,
-        crop.harvest.plants,
-        earlier.steps_of(tenant),
-        later.steps_of(tenant),
-        tenant.step,
-        farm.bed_width,
-      )
     }
   }
 }
@@ -31,12 +23,6 @@ proof fn is_held_to_more(stems: Int, more: Int, layout: Layout, bed_width: Amoun
   require stems <= more
   claim every crop: Crop {
     if crop.is_held_to(stems, layout, bed_width) { crop.is_held_to(more, layout, bed_width) }
-  } by {
-    prove every plants: Plants {
-      if crop.harvest.could_give(plants, more + 1) { crop.harvest.could_give(plants, stems + 1) }
-    } by {
-      more_plants_give_no_less(crop.harvest, plants, plants, more + 1, stems + 1)
-    }
   }
 }
 
@@ -68,7 +54,6 @@ proof fn its_room_is_used(
     (plants <= flower.plants_in(usable, bed_width))
       == (flower.steps_for(plants, bed_width) <= usable)
   } by {
-    plants_agree(flower, plants, usable, bed_width)
     lengths_agree(flower, plants, usable, bed_width)
   }
 
@@ -80,7 +65,5 @@ proof fn its_room_is_used(
     }
   } by {
     more_plants_give_no_less(harvest, plants, max(plants, given), promised + 1, promised + 1)
-    more_plants_give_no_less(harvest, plants, plants, promised + 1, 1)
-    more_plants_give_no_less(harvest, needed, needed, crop.wanted, promised + 1)
   }
 }

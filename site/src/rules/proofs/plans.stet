@@ -111,14 +111,7 @@ proof fn substitutes_agree(
   claim with_substitutes(as_requested, other, flowers, count) == plan
 
   if count > 0 and with_substitutes(as_requested, notebook, flowers, count - 1) is some(before) {
-    prove every at, request in before.requests {
-      plan.requests[at].is_answered_alike(notebook, other)
-        and request.is_answered_alike(notebook, other)
-    }
-
     substitutes_agree(as_requested, notebook, other, flowers, count - 1, before)
-    prove before.substitute_for(count - 1, other, flowers)
-      == before.substitute_for(count - 1, notebook, flowers)
     if before.substitute_for(count - 1, notebook, flowers) is some(flower) {
       methods_agree(flower, notebook, other)
     }
