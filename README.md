@@ -23,14 +23,32 @@ The page is written in Stet, whose pages are experimental. It has been tried onl
   seasons after losses, and no more than was wanted. A crop that can fill its order is listed in
   full. A crop has no sure stems if it has no plants, is killed before cutting in an early season,
   or is still in bud in a late one.
-- Only tested: working out a crop's dates, plants and yield from the answers, that its plants have
-  enough ground, that no flower is listed twice, and the letter's sentences and total. Generated
-  weddings are checked against a separate day-by-day count.
+- Proved: no flower is listed twice, and each line's plants are either perennials that she has, or
+  sowings that are in the calendar and have ground booked for them. No sowing is made before she can
+  start, or goes out before it's safe in a late spring. An annual's bloom follows from its sowing
+  day, a perennial's from the last frost, and their yield from the catalog, as "How it reckons"
+  says. No stem is counted from a plant that hasn't gone out.
+- Only tested: turning her answers into the farm's dates, frosts and beds and each flower's way of
+  growing, that the calendar has no other sowings, and the letter's sentences and total. A separate
+  day-by-day count follows the calendars of generated weddings, with edited catalogs, summers that
+  begin in any month, leap years and answers at their limits.
+
+**A crop gets the plants that it needs, or else all that it has room for.**
+- Proved: a crop that she plants falls short only if no number of plants would give another stem,
+  or if that would take at least a length that was found not to fit. That holds whichever bed it
+  might have waited for. A sowing is turned away only when every bed that's open to it is full, past
+  the crops in its way.
+- Only tested: that no longer length would fit, that a length is refused only when one of its
+  sowings is turned away, that no more plants are sown than are needed, and the choice of sowing
+  days. A slow model sizes each crop of generated weddings again, by trying every length.
 
 **No stretch of bed holds two crops at once.**
 - Proved: no foot of a bed is booked for two sowings on the same day. No booking runs off its bed's
   end, starts before the bed is free, or is in the tunnel without being meant for it.
-- Only tested: which days each sowing is booked for.
+- Proved: every booking is a sowing's, and runs from its planting out until its bloom is over in a
+  late season, or for good if it's a perennial. So in none of the three seasons do two sowings stand
+  in the same stretch on the same day.
+- Only tested: that ground is kept no longer than that.
 
 **Every tuber, corm and plant that goes straight into a bed fits there, and the letter counts on no
 others.**
@@ -38,7 +56,8 @@ others.**
   The order for the plants that a given length is reckoned to yield fits in that length. The plants
   are the catalog's percentage of the order, rounded down. A sowing's stretches hold all the
   places that it's given, with none split between two beds.
-- Only tested: putting those together for a crop, and the calendar's words.
+- Proved: in every plan, each such sowing's stretches have a place for all that's ordered for it.
+- Only tested: the calendar's words.
 
 **The reason given for a gap agrees with the bands.**
 - Proved: a late start is blamed only if every sowing opens after the last cutting day in a late
@@ -51,13 +70,26 @@ others.**
 - Proved: an answer to a question that isn't being asked doesn't count, and has no effect on what
   else is asked or counted. A fitting answer to one that is asked does count. Giving an answer
   erases no other. If she changes an answer and changes it back, all of them count as they did.
-- Only tested: which answers open which questions, and that a substitute drops out once its gap is
-  closed.
+- Proved: the plan and the letter are the same whatever the answer to an abandoned question is. That
+  covers a question that isn't asked, any about a flower that has no crop, such as a substitute
+  whose gap has closed, and the choice of a substitute for a flower that isn't short. If she changes
+  an answer and changes it back, both return as they were, even if she answered such a question on
+  the way. These proofs start from answers that have a plan, so her dates, frosts and beds are given.
+- Only tested: which answers open which questions, and that the interview shows every question that
+  the plan depends on.
+
+**Planning never stops the page.**
+- Proved: for any answers and any catalog, working out the plan ends and doesn't panic, unless
+  memory runs out.
+- Only tested: that the chapters, the suggestions, the calendar and the letter don't panic as
+  they're made from it.
 
 It's also proved that a substitute is asked only for the stems that are missing, and is of a like
 color by the table in flowers.stet, and that Start over and Restore run only after a yes. All that
-the page draws is only tested, as are the calendar, the seed order and the suggestions. That every
-page opens, for any wedding that the interview accepts, is tested on generated weddings.
+the page draws is only tested, as are the calendar's other chores, the seed order's totals and the
+suggestions. That every page opens, for any wedding that the interview accepts, is tested on
+generated weddings. The limits on her answers and on the catalog are checked at run time, as those
+are typed or read, and the proofs rely on them.
 
 ## How it reckons
 
@@ -65,6 +97,9 @@ The brief leaves these open, so they're this page's own choices.
 
 - An early or a late season moves every bloom and both frosts by the number of days that she gives.
   Sowing dates don't move. Heat, day length and overwintering aren't modeled.
+- Pinching puts a bloom back 14 days, and adds half to its stems. Picking less often gives fewer
+  stems over fewer days. A perennial comes into its full yield over three years, and a new one gives
+  nothing unless it has 60 days to settle. Hardiness and a tunnel each hold off both frosts.
 - Nothing is cut until the day after it's planted out. A tunnel brings an opening no further forward
   than that, and the days of bloom that an early season would put before it are lost.
 - A planting's stems are spread evenly over its days in bloom. The wedding gets those that are cut
@@ -93,8 +128,10 @@ The brief leaves these open, so they're this page's own choices.
 ## The code
 
 site/src/rules has the rules, with no vars or views. Start at notebook.stet, harvest.stet and
-beds.stet, which plans.stet puts together. site/src/book.stet has what's saved, and site/src/views
-draws it. Check it with `stet prove --thorough` and `stet test --thorough --scripts`.
+beds.stet, which crops.stet and plans.stet put together. branches.stet has the claims about abandoned
+answers, proofs/ beside it has lemmas, and field.tests is the day-by-day model. site/src/book.stet
+has what's saved, and site/src/views draws it. Check it with `stet prove --thorough` and
+`stet test --thorough --scripts`.
 
 It uses Stet's look, data_table, sortable, combobox, dialog, toasts, tooltips and icons. These parts
 were left:
