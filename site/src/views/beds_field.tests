@@ -49,3 +49,18 @@ test "a double click removes only one bed" {
   tab.double_click("Remove bed 1")
   expect tab.texts(css(".bed strong")) == ["Orchard bed", "Garlic bed", "Tunnel"]
 }
+
+test "a bed that's added after another was removed doesn't take its neighbor's name" {
+  tab = open_tab("/?page=beds")
+  tab.type("Feet long, bed 1", "20")
+  tab.click("Add a bed")
+  tab.type("Feet long, bed 2", "30")
+  tab.click("Next")
+
+  reopen(tab, "Free beds")
+  tab.click("Remove bed 1")
+  tab.click("Add a bed")
+  tab.type("Feet long, bed 2", "40")
+  tab.click("Next")
+  expect tab.texts(css(".bed strong")) == ["Bed 1", "Bed 2"]
+}
