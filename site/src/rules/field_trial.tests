@@ -7,11 +7,11 @@ import ./days { Day, Yearly, date_of, day_of, short }
 import ./field { Field }
 import ./flowers { Flower }
 import ./generated { Setting, any_catalog }
-import ./helpers { plan_of, wedding_with_only }
+import ./helpers { plan_of, sample_with, wedding_with_only }
 import ./letter { Letter }
 import ./notebook { Notebook }
 import ./plans { Plan }
-import ./questions { Question, about }
+import ./questions { FreeBed, Question, about }
 
 // The days on which the calendar has a flower go into its bed.
 fn planting_days(chores: [Chore], flower: Flower) -> List<Day> {
@@ -103,6 +103,20 @@ test "the calendar plants nothing where another crop may still be standing" (see
       expect others.all(((from, until)) => until <= first or cleared <= from)
       others.push((first, cleared))
     }
+  }
+}
+
+const bed_names: List<Text> = ["", "Bed 2", "Top", "top", "Top (2)", "Tunnel"]
+
+test "whatever she calls her beds, the almanac has a different name for each" {
+  var names = List<Text>()
+  for _ in 0..3 { names.push(bed_names[each(0..bed_names.size)]) }
+  beds = names.map(name => FreeBed { name, feet: 30 })
+  shown = plan_of(sample_with([("", :beds, :beds(beds))])).layout.beds.map(bed => bed.name)
+
+  expect Set.of(shown.map(name => name.lower_ascii())).size == 4
+  for at, name in names {
+    expect shown[at].starts_with(name) and not shown[at].is_blank()
   }
 }
 
