@@ -122,6 +122,8 @@ The brief leaves these open, so they're this page's own choices.
 - In each bed, a sowing goes in past the last crop that's in its way, even if ground nearer the head
   has been cleared. So where sowings take turns, a longer length may fit though a shorter one
   doesn't, and then they're given the longer.
+- A bed with no name goes by its place in her list. If two beds share a name, counting the tunnel,
+  the almanac puts its number after every bed's.
 - A request can have one substitute, which can't be a flower that's already in the wedding.
 - The almanac waits until every question is answered. Lengths are in feet and inches.
 

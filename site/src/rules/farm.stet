@@ -1,4 +1,5 @@
 // Turns the answers that count into the facts that a plan is made from.
+import unicode
 import ./beds { Bed }
 import ./days { Day, FarmDay, Span, Yearly, date_of }
 import ./flowers { Flower }
@@ -81,9 +82,10 @@ fn summer_nearest(wedding: FarmDay, last_frost: Yearly, first_frost: Yearly) -> 
 pub fn beds_in(notebook: Notebook) -> List<Bed> {
   var found = List<Bed>()
   if notebook.counted(Question { topic: :beds }) is some(:beds(free_beds)) {
-    for bed in free_beds {
+    for at, bed in free_beds {
+      name = if bed.name.is_blank() { "Bed {at + 1}" } else { bed.name }
       free_from: Day = bed.free_from?.day_number() else always
-      found.push(Bed { name: bed.name, feet: bed.feet, free_from })
+      found.push(Bed { name, feet: bed.feet, free_from })
     }
   }
 
@@ -92,7 +94,13 @@ pub fn beds_in(notebook: Notebook) -> List<Bed> {
     found.push(Bed { name: "Tunnel", feet, free_from: always, is_tunnel: true })
   }
 
-  found
+  told_apart(found)
+}
+
+// The almanac knows a bed only by its name, so if any two share one, they're all numbered.
+fn told_apart(take beds: List<Bed>) -> List<Bed> {
+  if Set.of(beds.map(bed => unicode.name_key(bed.name))).size == beds.size { return beds }
+  List.filled_by(beds.size, at => Bed { ..beds[at], name: "{beds[at].name} ({at + 1})" })
 }
 
 // Perennials that are already growing, in ground of their own.

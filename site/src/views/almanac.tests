@@ -124,7 +124,7 @@ test "a short bed gets the tubers that it holds, and the letter counts on those 
 // Ten feet hold six pairs of tubers, with a foot to spare. Twenty in one piece would hold thirteen.
 test "no tuber is planted half in one bed and half in the next" {
   expect almanac_for(hundred_dahlias([10, 10])) == [
-    "Wed 12 May 2027: 24 tubers in Bed, 0–9 ft and Bed, 0–9 ft",
+    "Wed 12 May 2027: 24 tubers in Bed (1), 0–9 ft and Bed (2), 0–9 ft",
     "Café dahlia | 1 | 18 | 22 | 95% | 24 tubers",
     "Café dahlia, blush 11 stems",
   ]

@@ -83,10 +83,9 @@ fn rows_for(beds: [FreeBed]) -> List<Row> {
 // A row isn't a bed until it has a length.
 fn answer_from(rows: [Row]) -> Answer {
   var beds = List<FreeBed>()
-  for at, row in rows {
+  for row in rows {
     feet = row.feet else continue
-    name = if row.name.is_blank() { "Bed {at + 1}" } else { Text(row.name.trim()) }
-    beds.push(FreeBed { name, feet, free_from: row.free_from })
+    beds.push(FreeBed { name: row.name.trim(), feet, free_from: row.free_from })
   }
 
   :beds(beds)
