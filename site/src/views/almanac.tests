@@ -130,6 +130,16 @@ test "no tuber is planted half in one bed and half in the next" {
   ]
 }
 
+// Eleven feet hold 14 rows of four zinnias, with half a foot to spare. Each gives 3/7 of a stem.
+test "no seedling is planted half in one bed and half in the next" {
+  wedding = wedding_with_only("zinnia", [11, 11, 11], [])
+  expect almanac_for(wedding) == [
+    "Fri 18 June 2027: 168 plants in Bed (1), 0–11 ft and Bed (2), 0–11 ft and Bed (3), 0–11 ft",
+    "Zinnia | 1 | 33 | 168 | 85% | 198 seeds",
+    "Zinnia, apricot 72 stems",
+  ]
+}
+
 test "each sowing has ground for all of its corms" {
   expect almanac_for(sixty_in_two_sowings("gladiolus", 12)) == [
     "Sat 12 June 2027: 474 corms in Bed, 0–40 ft (sowing 1 of 2)",
