@@ -33,8 +33,8 @@ fn check_the_ground(field: Field, plan: Plan, chores: [Chore], crop: Crop) {
     ground = plan.layout.stretches.filter(
       it => it.tenant.flower == flower.id and it.tenant.sowing == number
     )
-    inches_of_row = ground.sum(it => it.feet()) * 12 * field.rows(flower)
-    expect inches_of_row >= crop.harvest.plants * flower.spacing
+    places = ground.sum(it => it.feet() * 12 / flower.spacing) * field.rows(flower)
+    expect places >= crop.harvest.plants
     expect ground.all(it => it.tenant.days.from == planted_out)
     expect ground.all(it => it.tenant.days.until == field.day_cleared(flower, sown))
   }

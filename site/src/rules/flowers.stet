@@ -137,14 +137,14 @@ pub inline fn Flower.steps_for(self, plants: Int, bed_width: Int) -> Int {
   (places.ceil_div(@rows_across(bed_width)) * @spacing).ceil_div(@step())
 }
 
-// Whether `steps` of bed, each of `inches`, hold a sowing with this many living plants. A tuber,
-// corm or plant that goes straight in needs a place whether or not it comes up.
+// Whether `steps` of bed, each of `inches`, have a whole place for each of a sowing's living plants.
+// A tuber, corm or plant that goes straight in needs one whether or not it comes up.
 pub spec fn Flower.has_places(self, plants: Int, steps: Int, inches: Int, bed_width: Int) -> Bool {
   rows = max(1, bed_width / @spacing)
   if @stock != :seeds and (@habit == :perennial or @days_indoors == 0) {
     inches == @spacing and (plants * 100).ceil_div(@germination) <= steps * rows
   } else {
-    inches == 12 and plants <= steps * 12 / @spacing * rows
+    inches == @spacing and plants <= steps * rows
   }
 }
 
