@@ -50,13 +50,11 @@ The page is written in Stet, whose pages are experimental. It has been tried onl
   in the same stretch on the same day.
 - Only tested: that ground is kept no longer than that.
 
-**Every tuber, corm and plant that goes straight into a bed fits there, and the letter counts on no
-others.**
-- Proved: the length that's worked out for a number of plants holds all that's ordered for them.
-  The order for the plants that a given length is reckoned to yield fits in that length. The plants
-  are the catalog's percentage of the order, rounded down. A sowing's stretches hold all the
-  places that it's given, with none split between two beds.
-- Proved: in every plan, each such sowing's stretches have a place for all that's ordered for it.
+**Whatever goes into a bed fits there, and the letter counts on nothing else.**
+- Proved: in every plan, each sowing's stretches have a place for each of its plants, with none
+  split between two beds.
+- Proved: tubers, corms and plants that go straight in have a place for all that's ordered. Their
+  plants are the catalog's percentage of the order, rounded down.
 - Only tested: the calendar's words.
 
 **The reason given for a gap agrees with the bands.**
@@ -108,11 +106,10 @@ The brief leaves these open, so they're this page's own choices.
   safe in a late spring. They're of equal size, and large enough for the leanest year from early
   to late, if the beds allow. She's warned if a year between the three would fall short.
 - A tuber, corm or plant that goes straight into a bed takes its place there, whether or not it
-  comes up, and no place is split between two beds. Where ground runs short, the catalog's
-  percentage of those that fit, rounded down, count as plants, and she orders enough for those.
+  comes up. Where ground runs short, the catalog's percentage of those that fit, rounded down, count
+  as plants, and she orders enough for those.
 - Seed sown in place is thinned, and what's started indoors goes out as living plants. Both take
-  ground only for their plants, going by the total length of a sowing's stretches. So one that runs
-  on into another bed may stand a little closer than the catalog says.
+  ground only for their plants.
 - A flower with a gap in any season is promised no stems, and takes no seed or bed.
 - A gap is blamed on a late start only if the sowings can't be made as early as the wedding calls
   for, and the first opens after the last cutting day in a late season.

@@ -12,7 +12,7 @@ import ./questions { Amount }
 
 part proofs/crops
 
-// Each sowing has `steps` of bed, by its flower's step, and together they take `total_feet`.
+// Each sowing has `steps` of bed, by its flower's spacing, and together they take `total_feet`.
 pub data Crop {
   flower: Flower,
   method: Method,
@@ -192,7 +192,7 @@ fn size_crop(
   claim result.flower == flower and result.method == method and result.wanted == wanted
   claim result.follows_from_sowings(farm)
   claim result.sowings.is_empty()
-    or flower.has_places(result.harvest.plants, result.steps, flower.step(), farm.bed_width)
+    or flower.has_places(result.harvest.plants, result.steps, flower.spacing, farm.bed_width)
   claim layout.has_room(result.tenants(), result.steps)
   claim if result.promised() < wanted and method.patch is none {
     unsized_crop(farm, flower, method, wanted, bed_free_from)
@@ -250,7 +250,7 @@ spec fn Crop.is_held_to(self, stems: Int, layout: Layout, bed_width: Amount) -> 
 
 fn Crop.fit_into(edit self, layout: Layout, bed_width: Amount) {
   claim never panics
-  claim @flower.has_places(@harvest.plants, @steps, @flower.step(), bed_width)
+  claim @flower.has_places(@harvest.plants, @steps, @flower.spacing, bed_width)
   claim layout.has_room(@tenants(), @steps)
   claim @promised() == @wanted or (old self).is_held_to(@promised(), layout, bed_width)
 
@@ -282,7 +282,7 @@ pub fn Crop.tenants(self) -> List<Tenant> {
   claim never panics
   claim result.size == @sowings.size
   claim every number, tenant in result {
-    tenant.sowing == number and tenant.step == @flower.step() and @is_booked_as(tenant)
+    tenant.sowing == number and tenant.step == @flower.spacing and @is_booked_as(tenant)
   }
 
   bloom = @harvest.bloom
@@ -295,7 +295,7 @@ pub fn Crop.tenants(self) -> List<Tenant> {
       sowing,
       days: Stay { from, until },
       is_in_tunnel: @method.is_in_tunnel,
-      step: @flower.step(),
+      step: @flower.spacing,
     }
   })
 }

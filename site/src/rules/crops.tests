@@ -64,15 +64,19 @@ const quick_flower = Flower {
   stems_per_plant: 10,
 }
 
-// Nine feet hold as many plants as ten, but then the second sowing would stand in both beds, and
-// leave the third no room.
+// Nine feet give as many plants as ten. But where a place fits in the last foot, the second sowing
+// would then stand in both beds, and leave the third no room.
 test "sowings keep a length that fits, if a shorter one wouldn't" {
+  (flower, expected, feet) = each(
+    (Flower { ..quick_flower, stock: :corms, spacing: 12, germination: 15 }, (4, 2), 10),
+    (Flower { ..quick_flower, spacing: 18 }, (12, 6), 9),
+  )
   var layout = Layout(List.filled(2, Bed { name: "Bed", feet: 10, free_from: always }))
   thrice = Method { sowings: 3, sowing_gap: 21 }
-  crop = grow(edit layout, larkfield, Flower { ..quick_flower, spacing: 18 }, thrice, 30)
-  expect (crop.harvest.plants, crop.promised()) == (12, 6)
+  crop = grow(edit layout, larkfield, flower, thrice, 30)
+  expect (crop.harvest.plants, crop.promised()) == expected
   expect layout.stretches.map(it => (it.bed, it.start, it.end))
-    == [(0, 0, 10), (1, 0, 10), (0, 0, 10)]
+    == [(0, 0, feet), (1, 0, feet), (0, 0, feet)]
 }
 
 // Six feet fit, and so do ten, but nothing between. A foot holds 12 plants, and a plant is sure of
@@ -81,7 +85,7 @@ test "sowings that take turns get a longer length, if that fits where a shorter 
   (wanted, expected) = each((55, (97, 55)), (75, (120, 68)))
   var layout = Layout(List.filled(2, Bed { name: "Bed", feet: 10, free_from: always }))
   crop = grow(edit layout, larkfield, quick_flower, Method { sowings: 3, sowing_gap: 21 }, wanted)
-  expect (crop.harvest.plants, crop.promised()) == expected and crop.steps == 10
+  expect (crop.harvest.plants, crop.promised()) == expected and crop.total_feet == 30
 }
 
 test "every sowing gets ground for its plants, however two short beds are shared" {

@@ -116,36 +116,29 @@ fn Flower.is_planted_direct(self) -> Bool {
   @stock != :seeds and (@habit == :perennial or @days_indoors == 0)
 }
 
-// Its ground is measured out in steps of this many inches. For what's planted direct, a step is one
-// place in each row, so that no place is split between two beds.
-pub fn Flower.step(self) -> Spacing {
-  if @is_planted_direct() { @spacing } else { 12 }
-}
-
 // The seeds, tubers, corms or plants to start with, allowing for those that don't come up.
 pub inline fn Flower.stock_for(self, plants: Int) -> Int { (plants * 100).ceil_div(@germination) }
 
-// How many living plants a length of bed gives. A bed's width is in inches, as spacings are.
+// How many living plants a length of bed gives. A step is one place in each row, so that no place
+// is split between two beds. A bed's width is in inches, as spacings are.
 pub inline fn Flower.plants_in(self, steps: Int, bed_width: Int) -> Int {
-  places = steps * @step() / @spacing * @rows_across(bed_width)
+  places = steps * @rows_across(bed_width)
   if @is_planted_direct() { places * @germination / 100 } else { places }
 }
 
 // The fewest steps of bed that give this many living plants.
 pub inline fn Flower.steps_for(self, plants: Int, bed_width: Int) -> Int {
   places = if @is_planted_direct() { @stock_for(plants) } else { plants }
-  (places.ceil_div(@rows_across(bed_width)) * @spacing).ceil_div(@step())
+  places.ceil_div(@rows_across(bed_width))
 }
 
-// Whether `steps` of bed, each of `inches`, have a whole place for each of a sowing's living plants.
-// A tuber, corm or plant that goes straight in needs one whether or not it comes up.
+// Whether `steps` of bed, each of `inches`, have a whole place for each of a sowing's living
+// plants. A tuber, corm or plant that goes straight in needs one whether or not it comes up.
 pub spec fn Flower.has_places(self, plants: Int, steps: Int, inches: Int, bed_width: Int) -> Bool {
   rows = max(1, bed_width / @spacing)
-  if @stock != :seeds and (@habit == :perennial or @days_indoors == 0) {
-    inches == @spacing and (plants * 100).ceil_div(@germination) <= steps * rows
-  } else {
-    inches == @spacing and plants <= steps * rows
-  }
+  goes_straight_in = @stock != :seeds and (@habit == :perennial or @days_indoors == 0)
+  places = if goes_straight_in { (plants * 100).ceil_div(@germination) } else { plants }
+  inches == @spacing and places <= steps * rows
 }
 
 // The length that's asked for holds all that she plants. However short a length is, the order for
@@ -160,7 +153,6 @@ pub proof fn what_is_planted_direct_fits(
 
   spec rows = max(1, bed_width / flower.spacing)
 
-  claim flower.step() == flower.spacing
   claim flower.stock_for(plants) <= flower.steps_for(plants, bed_width) * rows
   claim if plants <= flower.plants_in(steps, bed_width) { flower.stock_for(plants) <= steps * rows }
   claim plants == flower.stock_for(plants) * flower.germination / 100

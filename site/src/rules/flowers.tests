@@ -5,9 +5,9 @@ expect not Color.blush.is_like(:blue) and not Color.white.is_like(:red)
 
 test "zinnias go four across a three-foot bed, nine inches apart" {
   zinnia = original_flower("zinnia")
-  expect zinnia.plants_in(3, 36) == 16
-  expect zinnia.steps_for(16, 36) == 3
-  expect zinnia.steps_for(17, 36) == 4
+  expect zinnia.plants_in(4, 36) == 16
+  expect zinnia.steps_for(16, 36) == 4
+  expect zinnia.steps_for(17, 36) == 5
 }
 
 test "a length holds its plants, and a step less wouldn't" (

@@ -47,9 +47,9 @@ fn Trial.sowing_days(self, bed_free_from: Day) -> List<Day> {
   List.filled_by(sowings, number => first + number * gap)
 }
 
-// Paces out `steps` of `inches` for each sowing, past whatever is in its way.
-fn Trial.has_room(self, sowing_days: [Day], steps: Int, inches: Int) -> Bool {
-  is_in_tunnel = @field.says(@flower, :in_tunnel)
+// Paces out `steps` for each sowing, past whatever is in its way.
+fn Trial.has_room(self, sowing_days: [Day], steps: Int) -> Bool {
+  (inches, is_in_tunnel) = (@flower.spacing, @field.says(@flower, :in_tunnel))
   var taken = copy @taken
   for sown in sowing_days {
     (from, until) = (sown + @days_indoors(), @field.day_cleared(@flower, sown) else for_good)
@@ -76,13 +76,12 @@ fn Trial.has_room(self, sowing_days: [Day], steps: Int, inches: Int) -> Bool {
 
 // Tries every length, from an equal share of the whole farm downward.
 fn Trial.plants_with_room(self, sowing_days: [Day]) -> Int {
-  inches: Int = if @is_planted_direct() { @flower.spacing } else { 12 }
   first_cleared = @field.day_cleared(@flower, sowing_days[0]) else for_good
   together = sowing_days.count(sown => sown + @days_indoors() < first_cleared)
-  var steps = @beds.sum(bed => bed.feet) * 12 / inches / together
-  while not @has_room(sowing_days, steps, inches) { steps -= 1 }
+  var steps = @beds.sum(bed => bed.feet) * 12 / @flower.spacing / together
+  while not @has_room(sowing_days, steps) { steps -= 1 }
 
-  places = steps * inches / @flower.spacing * @field.rows(@flower)
+  places = steps * @field.rows(@flower)
   if @is_planted_direct() { places * @flower.germination / 100 } else { places }
 }
 
