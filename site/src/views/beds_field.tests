@@ -64,3 +64,14 @@ test "a bed that's added after another was removed doesn't take its neighbor's n
   tab.click("Next")
   expect tab.texts(css(".bed strong")) == ["Bed 1", "Bed 2"]
 }
+
+test "a row that's still blank doesn't stop her other changes from being kept" {
+  tab = open_sample("Free beds")
+  reopen(tab, "Free beds")
+  tab.click("Add a bed")
+  tab.type("Feet long, bed 1", "20")
+  tab.click("Remove bed 2")
+  turn_to(tab, "The letter")
+  tab.back()
+  expect answers(tab)[0] == "2 beds, 70 feet"
+}
