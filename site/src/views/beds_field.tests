@@ -1,5 +1,9 @@
+import random
 import test_tabs { css, open_tab }
-import ./steps { answers, open_sample, reopen, turn_to }
+import ../rules/days { date_of, day_of }
+import ../rules/helpers { sample_with }
+import ../rules/questions { Question }
+import ./steps { answers, open_sample, open_wedding, reopen, saved_wedding, turn_to }
 
 with test_tabs
 
@@ -74,4 +78,54 @@ test "a row that's still blank doesn't stop her other changes from being kept" {
   turn_to(tab, "The letter")
   tab.back()
   expect answers(tab)[0] == "2 beds, 70 feet"
+}
+
+test "every whole entry is saved at once, whatever slips the other fields hold" {
+  set_time_limit(2m)
+  var rng = random.new(each(0..6))
+  first = List.filled(3, FreeBed { name: "Bed", feet: 10 })
+  tab = open_wedding(
+    sample_with([("", :beds, :beds(first)), ("", :order, :flowers([]))]),
+    "Free beds",
+  )
+  reopen(tab, "Free beds")
+
+  var rows = first.map(bed => Row { id: 0, name: bed.name, feet: bed.feet })
+  for step in 1..=20 {
+    at = rng.below(rows.size)
+    (feet, date) = ("Feet long, bed {at + 1}", "Free from, bed {at + 1}")
+    match rng.below(8) {
+      0 => tab.type(feet, ["", "0", "5o"][rng.below(3)])
+      1 => tab.type(date, "0027-07-05")
+      2 => {
+        tab.type(feet, "{step}")
+        rows[at].feet = step
+      }
+      3 => {
+        tab.type(date, "2027-07-{step.zero_pad(2)}")
+        rows[at].free_from = date_of(day_of(2027, 7, step))
+      }
+      4 => {
+        tab.type(date, "")
+        rows[at].free_from = none
+      }
+      5 => {
+        tab.type("Name of bed {at + 1}", "Plot {step}")
+        rows[at].name = "Plot {step}"
+      }
+      6 if rows.size > 1 => {
+        tab.press_in("Remove bed {at + 1}", "enter")
+        _ = rows.remove(at)
+      }
+      else => {
+        tab.press_in("Add a bed", "enter")
+        rows.push(Row { id: 0 })
+      }
+    }
+
+    tab.focus("Next")
+    beds =
+      rows.filter_map(it => FreeBed { name: it.name, feet: try it.feet, free_from: it.free_from })
+    expect saved_wedding(tab).counted(Question { topic: :beds }) == Answer.beds(beds)
+  }
 }

@@ -25,6 +25,10 @@ pub fn open_wedding(
   tab
 }
 
+pub fn saved_wedding(tab: BrowserTab) -> Notebook {
+  json.try_decode<Notebook>(tab.stored(:local, "wedding") else "") else panic("none is saved")
+}
+
 pub fn turn_to(tab: BrowserTab, page: Str) { tab.click(css("nav .name", text: page)) }
 
 pub fn reopen(tab: BrowserTab, topic: Str) { tab.click(css(".topic", text: topic)) }
