@@ -2,7 +2,15 @@ import icons { Icon }
 import ../rules/questions { Answer, FarmDate, Feet, FreeBed }
 import ./answer_fields { NextButton }
 
-data Row { key id: Int, name: Text = "", feet: Feet? = none, free_from: FarmDate? = none }
+// `feet` and `free_from` are the last that made sense, since a slip mustn't drop a bed or free it
+// too soon.
+data Row {
+  key id: Int,
+  name: Text = "",
+  typed_feet: Feet? = none,
+  feet: Feet? = none,
+  free_from: FarmDate? = none,
+}
 
 pub view BedsField(first: [FreeBed], on.keep: Answer, on.finish: Answer) {
   var rows = rows_for(first)
@@ -16,20 +24,10 @@ pub view BedsField(first: [FreeBed], on.keep: Answer, on.finish: Answer) {
 
   fn remove_row(id: Int) {
     @rows.retain(row => row.id != id)
-    keep_if_valid()
+    on.keep(answer_from(@rows))
   }
 
-  // A field that has a slip in it reads as none, which would drop its bed or free it too soon.
-  action keep_if_valid() {
-    restart if running
-
-    await next_draw()
-    if Window.find(".open-question input:invalid", "aria-label").is_empty() {
-      await on.keep(answer_from(@rows))
-    }
-  }
-
-  <form on.change={keep_if_valid()} on.submit={on.finish(answer_from(@rows))}>
+  <form on.change={on.keep(answer_from(@rows))} on.submit={on.finish(answer_from(@rows))}>
     for at, row in @rows {
       number = at + 1
       <fieldset aria-label="Bed {number}">
@@ -54,12 +52,18 @@ pub view BedsField(first: [FreeBed], on.keep: Answer, on.finish: Answer) {
             inputmode="numeric"
             aria-label="Feet long, bed {number}"
             required
-            value={edit @rows[at].feet}
+            value={edit @rows[at].typed_feet}
+            on.change={if @rows[at].typed_feet is some(feet) { @rows[at].feet = feet }}
           />
         </label>
         <label class="free-from">
           "Free from (optional)"
-          <input type="date" aria-label="Free from, bed {number}" value={edit @rows[at].free_from}/>
+          <input
+            type="date"
+            aria-label="Free from, bed {number}"
+            value={row.free_from}
+            on.change={@rows[at].free_from = value}
+          />
         </label>
       </fieldset>
     }
@@ -75,6 +79,7 @@ fn rows_for(beds: [FreeBed]) -> List<Row> {
   List.filled_by(beds.size, id => Row {
     id,
     name: beds[id].name,
+    typed_feet: beds[id].feet,
     feet: beds[id].feet,
     free_from: beds[id].free_from,
   })

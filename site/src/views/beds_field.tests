@@ -129,3 +129,19 @@ test "every whole entry is saved at once, whatever slips the other fields hold" 
     expect saved_wedding(tab).counted(Question { topic: :beds }) == Answer.beds(beds)
   }
 }
+
+test "a date can be typed a key at a time, and one that's half erased doesn't free its bed" {
+  tab = open_sample("Free beds")
+  reopen(tab, "Free beds")
+  _ = tab.bounding_box("Free from, bed 3")  // Only Chromium has a date field's parts.
+  tab.focus("Free from, bed 3")
+  for key in "06152027".chars { tab.press("{key}") }
+  tab.focus("Name of bed 1")
+  expect tab.texts(css(".bed small"))[2].ends_with("free from Jun 15")
+
+  tab.press_in("Free from, bed 3", "backspace")
+  tab.click("Next")
+  expect tab.is_visible("Which beds can you give to this wedding?")
+  tab.reload()
+  expect tab.texts(css(".bed small"))[2].ends_with("free from Jun 15")
+}
