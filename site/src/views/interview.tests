@@ -1,5 +1,6 @@
 import test_tabs { css, open_tab }
-import ./steps { answers, fill_in, open_sample, reopen, turn_to }
+import ../rules/sample
+import ./steps { answers, fill_in, open_sample, open_wedding, reopen, turn_to }
 
 with test_tabs
 
@@ -76,6 +77,18 @@ test "two tabs add to the same notebook" {
   fill_in(first, "Ana and Bo")
   second.click("Next")
   expect answers(first) == ["Ana and Bo", "to come", "Iris"]
+}
+
+test "a bed that's added in one tab isn't lost to a list that's open in another" {
+  (first, second) = (open_wedding(sample.wedding(2027), "Free beds"), open_tab("/?page=beds"))
+  reopen(first, "Free beds")
+  reopen(second, "Free beds")
+  second.click("Add a bed")
+  second.type("Feet long, bed 4", "25")
+  second.click("Next")
+  first.type("Feet long, bed 1", "70")
+  first.click("Next")
+  expect answers(second)[0] == "4 beds, 185 feet"
 }
 
 test "starting over asks first, and resetting the sample spares her own wedding" {
