@@ -1,6 +1,10 @@
+import json
 import test_tabs { css, open_tab }
+import ../rules/catalog
+import ../rules/chapters { chapters_of }
+import ../rules/days { date_of }
 import ../rules/sample
-import ./steps { answers, fill_in, open_sample, open_wedding, reopen, turn_to }
+import ./steps { answers, fill_in, open_sample, open_wedding, reopen, saved_wedding, turn_to }
 
 with test_tabs
 
@@ -89,6 +93,38 @@ test "a bed that's added in one tab isn't lost to a list that's open in another"
   first.type("Feet long, bed 1", "70")
   first.click("Next")
   expect answers(second)[0] == "4 beds, 185 feet"
+}
+
+fn other_than(answer: Answer) -> Answer {
+  match answer {
+    :yes | :flower(_) => :no
+    :no => :yes
+    :number(number) => :number(number + 1)
+    :words(words) => :words("{words} again")
+    :date(date) => :date(date_of(date.day_number() + 1))
+    :yearly(date) => :yearly(Yearly { month: date.month + 1, day: date.day + 1 })
+    :beds(beds) => :beds(beds + [FreeBed { name: "New bed", feet: 5 }])
+    :flowers(ids) => :flowers(ids[1..])
+    :picking(picking) => :picking(if picking == :often { :weekly } else { :often })
+  }
+}
+
+test "every open question takes in an answer from another tab, so moving on doesn't undo it" {
+  set_time_limit(2m)
+  wedding = sample.wedding(2027).given(Question { topic: :order }, :flowers(["zinnia", "mint"]))
+  tab = open_wedding(wedding, "The wedding")
+  for chapter in chapters_of(wedding, catalog.original, none) {
+    turn_to(tab, chapter.title)
+    for question in chapter.questions {
+      reopen(tab, wording_of(question).label)
+      changed =
+        wedding.given(question, other_than(wedding.counted(question) else panic("no answer")))
+      tab.store(:local, "wedding", json.encode(changed))
+      tab.press_in(css(`.open-question .primary, .choice[aria-pressed="true"]`), "enter")
+      expect saved_wedding(tab).counted(question) == changed.counted(question)
+      tab.store(:local, "wedding", json.encode(wedding))
+    }
+  }
 }
 
 test "starting over asks first, and resetting the sample spares her own wedding" {
