@@ -80,13 +80,6 @@ pub view NumberField(
   live number = in_range(@typed, low, high)
   live slid_to = @number else first
 
-  // A remedy, or another tab, may answer the question while it's open.
-  task follow_the_notebook {
-    restart on first
-
-    @typed = "{first}"
-  }
-
   <form on.submit={if @number is some(number) { on.finish(:number(number)) }}>
     // The slider covers the likely answers, and a larger one can be typed.
     <input

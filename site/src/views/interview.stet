@@ -71,14 +71,32 @@ view ClosedQuestion(question: Question, on.open) {
 
 view OpenQuestion(question: Question, on.keep: Answer, on.finish: Answer) {
   live words = wording_of(question)
+  live given = book.answers.counted(question)
+  var in_field = @given
+  var fresh_starts = 0
+
+  // A remedy, or another tab, may answer the question while it's open. Its field then starts
+  // afresh, or it would write the old answer back.
+  task follow_the_notebook {
+    restart on @given
+
+    if @given != @in_field {
+      @in_field = @given
+      @fresh_starts += 1
+    }
+  }
 
   <section class="open-question">
     <h2 id="prompt">{@words.prompt}</h2>
     <p>{@words.hint}</p>
     <Field
       question={question}
-      given={book.answers.counted(question)}
-      on.keep={on.keep(value)}
+      given={@given}
+      key={@fresh_starts}
+      on.keep={
+        @in_field = value
+        on.keep(value)
+      }
       on.finish={on.finish(value)}
     />
   </section>
