@@ -51,6 +51,16 @@ test "an answer is kept if she leaves without pressing Next" {
   expect answers(tab)[2..] == ["12 days", "35 percent"]
 }
 
+test "the browser's Back asks before it drops an answer that she's typing" {
+  tab = open_sample("Frosts and losses")
+  reopen(tab, "Losses")
+  tab.type(css("#answer"), "35")
+  tab.back()
+  expect tab.browser_messages() == ["Leave without the answer that you’re typing?"]
+  tab.click("Next")
+  expect answers(tab)[3] == "35 percent"
+}
+
 test "a frost on the 31st moves to the end of a shorter month" {
   tab = open_tab("/?page=frosts")
   tab.type("Day", "31")
