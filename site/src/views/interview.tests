@@ -61,6 +61,27 @@ test "the browser's Back asks before it drops an answer that she's typing" {
   expect answers(tab)[3] == "35 percent"
 }
 
+test "each kind of field asks before its typing is lost, and only then" {
+  (page, topic, field, text) = each(
+    ("The wedding", "The couple", css("#answer"), "Ana and Bo"),
+    ("The wedding", "Wedding day", css("#answer"), "2027-09-25"),
+    ("Frosts and losses", "Losses", css("#answer"), "35"),
+    ("Frosts and losses", "Losses", css("[type=range]"), "35"),
+    ("Free beds", "Free beds", css("#bed-0"), "Top bed"),
+  )
+  tab = open_wedding(sample.wedding(2027), page)
+  reopen(tab, topic)
+  tab.type(field, text)
+  match each("link", "back", "reload") {
+    "link" => turn_to(tab, "Cooler and tunnel")
+    "back" => tab.back()
+    else => tab.reload()
+  }
+
+  was_kept = saved_wedding(tab) != sample.wedding(2027)
+  expect tab.browser_messages().is_empty() == was_kept
+}
+
 test "a frost on the 31st moves to the end of a shorter month" {
   tab = open_tab("/?page=frosts")
   tab.type("Day", "31")
