@@ -1,5 +1,5 @@
 // The fields that take an answer. Each sends `on.keep` when it holds a whole answer, so that the
-// figures follow it and leaving the page loses nothing, and `on.finish` when she moves on.
+// figures follow it and turning the page loses nothing, and `on.finish` when she moves on.
 import ../rules/days { Yearly, days_in_month, month_names }
 import ../rules/questions { Answer, FarmDate, Question, Unit }
 import ./wording { in_words }

@@ -1,4 +1,5 @@
 // A chapter's questions. One is open at a time, and the rest are lines that open at a click.
+import router
 import ../book
 import ../rules/chapters { Chapter }
 import ../rules/days { Yearly }
@@ -74,6 +75,7 @@ view OpenQuestion(question: Question, on.keep: Answer, on.finish: Answer) {
   live given = book.answers.counted(question)
   var in_field = @given
   var fresh_starts = 0
+  var is_typing = false
 
   // A remedy, or another tab, may answer the question while it's open. Its field then starts
   // afresh, or it would write the old answer back.
@@ -86,7 +88,19 @@ view OpenQuestion(question: Question, on.keep: Answer, on.finish: Answer) {
     }
   }
 
-  <section class="open-question">
+  // What she types is kept when she leaves its field, which Back and a reload don't do.
+  task guard_her_typing {
+    run while @is_typing
+
+    await router.ask_before_leaving("Leave without the answer that you’re typing?")
+  }
+
+  <section
+    class="open-question"
+    on.input={@is_typing = true}
+    on.change={@is_typing = false}
+    on.focusout={@is_typing = false}
+  >
     <h2 id="prompt">{@words.prompt}</h2>
     <p>{@words.hint}</p>
     <Field
@@ -94,7 +108,7 @@ view OpenQuestion(question: Question, on.keep: Answer, on.finish: Answer) {
       given={@given}
       key={@fresh_starts}
       on.keep={
-        @in_field = value
+        (@in_field, @is_typing) = (value, false)
         on.keep(value)
       }
       on.finish={on.finish(value)}
