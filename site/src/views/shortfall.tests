@@ -35,6 +35,38 @@ test "a substitute opens a chapter, which keeps its answers if it's withdrawn an
   expect answers(tab) == ["Yes", "Once a week", "No", "Yes"]
 }
 
+test "a substitute that she withdrew with a gap of its own is still offered" {
+  tab = open_sample("Ivory sunflower")
+  offers = tab.texts(css(".offer strong"))
+  tab.click(css(".offer strong", text: "Sunflower"))
+  tab.click("Next: Sunflower")
+  for _ in 0..3 { tab.click("No") }
+  turn_to(tab, "Ivory sunflower")
+  tab.click("Withdraw it")
+  expect tab.texts(css(".offer strong")) == offers
+
+  tab.click(css(".offer strong", text: "Sunflower"))
+  tab.click("Next: Sunflower")
+  expect answers(tab) == ["No", "No", "No"]
+}
+
+// The bed's 112 zinnias give 32 of the 60 stems.
+test "when the beds are full, a substitute is offered for the tunnel if she has one" {
+  wedding = wedding_with_only(
+    "scarlet_zinnia",
+    [21],
+    [(:stems, :number(60)), (:pinches, :no), (:picking, :picking(:often)), (:in_tunnel, :no)],
+  )
+  tab = open_wedding(wedding, "Scarlet zinnia")
+  expect tab.is_visible("No flower of a like color could be promised in its place.")
+
+  turn_to(tab, "Cooler and tunnel")
+  reopen(tab, "A tunnel")
+  tab.click("Yes")
+  turn_to(tab, "Scarlet zinnia")
+  expect tab.texts(css(".offer small")).has("About 28 stems if you grow them in the tunnel")
+}
+
 test "too few perennials are a shortfall and not a gap" {
   tab = open_sample("Mountain mint")
   reopen(tab, "Plants")
