@@ -1,7 +1,10 @@
+import random
 import ./catalog { original, original_flower }
 import ./chores { chores_in }
 import ./days { Yearly, date_of, day_of }
+import ./generated { any_answer, any_wedding }
 import ./helpers { plan_of, sample_with }
+import ./questions { flower_topics }
 
 fn advice_on(id: Str, changes: [(Text, Topic, Answer)]) -> (Trouble?, List<Remedy>) {
   notebook = sample_with(changes)
@@ -48,6 +51,24 @@ test "substitutes are of a like color, in bloom, and not already grown" {
   ids = offers.map(offer => offer.flower.id)
   expect ids[..2] == ["dahlia", "phlox"] and offers[0].promised == 30
   expect not ids.has("astilbe") and not ids.has("lisianthus") and not ids.has("cornflower")
+}
+
+test "a flower is offered if any answers about it would give stems" (seed: u32) {
+  notebook = any_wedding(seed)
+  plan = plan_of(notebook)
+  short = plan.requests.first_where(it => it.shortfall() > 0 and it.substitute is none) else return
+  wanted = short.crop.flower
+  offered = substitutes(notebook, original, plan, wanted).map(offer => offer.flower.id)
+  var rng = random.new(seed)
+  for flower in original {
+    if not plan.can_stand_in(flower, wanted) { continue }
+    var chosen = notebook.given(about(wanted, :substitute), :flower(flower.id))
+    for topic in flower_topics {
+      chosen.write(about(flower, topic), any_answer(edit rng, topic))
+    }
+
+    expect offered.has(flower.id) or plan_of(chosen).crop_of(flower.id)?.promised() == 0
+  }
 }
 
 test "any flower that the catalog accepts can be planned, for any day of the year" (

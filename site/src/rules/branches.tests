@@ -1,9 +1,10 @@
 // These go by the questions that the interview shows, which the proofs don't look at.
 import random { Rng }
+import ./advice { substitutes }
 import ./catalog { original }
 import ./chapters { Chapter, chapters_of }
 import ./generated { Setting, any_answer, any_catalog }
-import ./helpers { sample_with }
+import ./helpers { plan_of, sample_with }
 
 fn almanac(notebook: Notebook, flowers: [Flower]) -> (Plan, List<Chapter>, Text) {
   plan = Plan.of(notebook, flowers) else panic("there's no farm")
@@ -26,15 +27,30 @@ fn another_answer(edit rng: Rng, topic: Topic) -> Answer {
   }
 }
 
-test "a fresh notebook with only the answers on show gives the same almanac" (seed: u32) {
-  notebook = each(Setting.likely, :crowded).wedding(seed)
-  flowers = if each(false, true) { any_catalog(seed) } else { original }
+fn only_those_shown(notebook: Notebook, flowers: [Flower]) -> Notebook {
   var fresh = Notebook()
   for question in questions_shown(notebook, flowers) {
     if notebook.counted(question) is some(answer) { fresh.write(question, answer) }
   }
 
-  expect almanac(fresh, flowers) == almanac(notebook, flowers)
+  fresh
+}
+
+test "a fresh notebook with only the answers on show gives the same almanac" (seed: u32) {
+  notebook = each(Setting.likely, :crowded).wedding(seed)
+  flowers = if each(false, true) { any_catalog(seed) } else { original }
+  expect almanac(only_those_shown(notebook, flowers), flowers) == almanac(notebook, flowers)
+}
+
+test "a fresh notebook with only the answers on show is offered the same flowers" (seed: u32) {
+  notebook = Setting.likely.wedding(seed)
+  (plan, fresh) = (plan_of(notebook), only_those_shown(notebook, original))
+  short = plan.requests.first_where(it => it.shortfall() > 0 and it.substitute is none) else return
+  offers = [notebook, fresh].map(
+    answers => substitutes(answers, original, plan, short.crop.flower)
+      .map(it => (it.flower.id, it.promised, it.cost))
+  )
+  expect offers[0] == offers[1]
 }
 
 test "the almanac returns after she answers every question on another branch" (seed: u32) {
