@@ -1,11 +1,14 @@
 // Why a crop falls short, and what she might do about it. Each suggestion is tried by planning the
-// whole wedding again, so its figures are those that she gets by taking it.
-import ./crops { Crop }
+// whole wedding again. So a remedy's figures are those that she gets by taking it, while a
+// substitute's still depend on how she answers its chapter.
+import ./beds { Layout }
+import ./crops { Crop, grow }
+import ./farm { Farm, Method }
 import ./flowers { Flower }
 import ./harvest { Bloom, Season }
 import ./notebook { Notebook }
 import ./plans { Plan }
-import ./questions { Answer, Topic, about, most_sowings }
+import ./questions { Amount, Answer, Topic, about, most_sowings }
 
 pub type Trouble =
   | short_run
@@ -81,6 +84,16 @@ pub fn Change.answers(self) -> List<(Topic, Answer)> {
   }
 }
 
+// Writes its answers, and returns false if the change isn't open to her.
+fn Change.make(self, edit notebook: Notebook, flower: Flower) -> Bool {
+  for (topic, answer) in @answers() {
+    if not notebook.asks(about(flower, topic)) { return false }
+    notebook.write(about(flower, topic), answer)
+  }
+
+  true
+}
+
 // `cost` is how many stems the other flowers would lose by giving up their ground.
 pub data Remedy { change: Change, promised: Int, feet: Int, cost: Int }
 
@@ -97,14 +110,18 @@ pub fn remedies(notebook: Notebook, catalog: [Flower], plan: Plan, crop: Crop) -
 // Fewer sowings come first. Each follows on as the last one ends, or else overlaps it by half.
 fn sowing_changes(flower: Flower) -> List<Change> {
   var changes: List<Change> = [:sow_once]
-  :number(closest, furthest, _, _) = Topic.sowing_gap.kind else panic("a gap is a number")
   for sowings in 2..=most_sowings {
     for gap in [Int(flower.days_in_bloom), flower.days_in_bloom / 2] {
-      changes.push(:stagger(sowings, gap.clamp(closest, furthest)))
+      changes.push(staggering(sowings, gap))
     }
   }
 
   changes
+}
+
+fn staggering(sowings: Int, gap: Int) -> Change {
+  :number(closest, furthest, _, _) = Topic.sowing_gap.kind else panic("a gap is a number")
+  :stagger(sowings, gap.clamp(closest, furthest))
 }
 
 // This is none if the change isn't open to her, or wouldn't help.
@@ -116,10 +133,7 @@ fn attempt(
   crop: Crop,
 ) -> Remedy? {
   var trial = copy notebook
-  for (topic, answer) in change.answers() {
-    if not trial.asks(about(crop.flower, topic)) { return none }
-    trial.write(about(crop.flower, topic), answer)
-  }
+  if not change.make(edit trial, crop.flower) { return none }
 
   after = try Plan.of(trial, catalog)
   improved = try after.crop_of(crop.flower.id)
@@ -140,7 +154,8 @@ fn stems_lost(before: Plan, after: Plan, flower: Flower) -> Int {
   lost
 }
 
-pub data Offer { flower: Flower, promised: Int, cost: Int }
+// `changes` are what it would take, if the plain way of growing it gives nothing.
+pub data Offer { flower: Flower, changes: List<Change>, promised: Int, cost: Int }
 
 // The flowers of a like color that could be promised in this one's place, the best first.
 pub fn substitutes(
@@ -149,14 +164,16 @@ pub fn substitutes(
   plan: Plan,
   wanted: Flower,
 ) -> List<Offer> {
+  missing = plan.crop_of(wanted.id)?.shortfall() else panic("it isn't in the plan")
+  ground = ground_left(notebook, catalog, plan, wanted)
   var offers = List<Offer>()
   for flower in catalog {
     if not plan.can_stand_in(flower, wanted) { continue }
-    after = Plan.of(substituting(notebook, wanted, flower), catalog) else continue
-    promised = after.crop_of(flower.id)?.promised() else 0
-    if promised > 0 {
-      offers.push(Offer { flower, promised, cost: stems_lost(plan, after, wanted) })
-    }
+    var trial = notebook.given(about(wanted, :substitute), :flower(flower.id))
+    changes = first_way(edit trial, flower, plan.farm, ground, missing) else continue
+    after = Plan.of(trial, catalog) else panic("a substitute doesn't change the farm")
+    promised = after.crop_of(flower.id)?.promised() else panic("it can stand in")
+    offers.push(Offer { flower, changes, promised, cost: stems_lost(plan, after, wanted) })
   }
 
   offers.sorted_by(
@@ -164,12 +181,53 @@ pub fn substitutes(
   )
 }
 
-// Until she says otherwise, a substitute is taken to be staggered, or already growing.
-fn substituting(notebook: Notebook, wanted: Flower, flower: Flower) -> Notebook {
-  var trial = notebook.given(about(wanted, :substitute), :flower(flower.id))
-  for topic in [Topic.staggers, :is_established] {
-    if trial.counted(about(flower, topic)) is none { trial.write(about(flower, topic), :yes) }
+// The ground that's left at this flower's turn for a substitute, before those further down the
+// list.
+fn ground_left(notebook: Notebook, catalog: [Flower], plan: Plan, wanted: Flower) -> Layout {
+  var trial = copy notebook
+  for request in reverse plan.requests {
+    trial.write(about(request.crop.flower, :substitute), :no)
+    if request.crop.flower.id == wanted.id { break }
   }
 
-  trial
+  Plan.of(trial, catalog)?.layout else panic("a substitute doesn't change the farm")
+}
+
+// An offer starts from these, since any answers that she has given about its flower are abandoned.
+// A perennial is offered if any number of them would help.
+const plain_answers: List<(Topic, Answer)> = [
+  (:staggers, :yes), (:sowings, :number(3)), (:sowing_gap, :number(7)), (:pinches, :no),
+  (:picking, :picking(:often)), (:is_established, :yes), (:plant_age, :number(30)),
+  (:plant_count, :number(5000)), (:in_tunnel, :no), (:in_cooler, :no),
+]
+
+// The first way of growing a substitute that gives any stems. It's left written in the notebook.
+fn first_way(
+  edit trial: Notebook,
+  flower: Flower,
+  farm: Farm,
+  ground: Layout,
+  stems: Amount,
+) -> List<Change>? {
+  for changes in ways_to_grow(flower, farm.swing) {
+    for (topic, answer) in plain_answers { trial.write(about(flower, topic), answer) }
+    if not changes.all(change => change.make(edit trial, flower)) { continue }
+    var layout = copy ground
+    if grow(edit layout, farm, flower, Method.of(trial, flower), stems).promised() > 0 {
+      return changes
+    }
+  }
+
+  none
+}
+
+// Those that ask least of her come first.
+fn ways_to_grow(flower: Flower, swing: Int) -> List<List<Change>> {
+  var tendings: List<List<Change>> = [[], [:pinch]]
+  for change in sowing_changes(flower) { tendings.push([change]) }
+
+  // Sowings that are a swing apart may leave lulls, but can be all that there's room for.
+  for sowings in [2, 3] { tendings.push([staggering(sowings, swing)]) }
+  shelters: List<List<Change>> = [[], [:use_cooler], [:use_tunnel], [:use_tunnel, :use_cooler]]
+  shelters.flat_map(shelter => tendings.map(tending => tending + shelter))
 }

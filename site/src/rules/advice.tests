@@ -2,7 +2,7 @@ import random
 import ./catalog { original, original_flower }
 import ./chores { chores_in }
 import ./days { Yearly, date_of, day_of }
-import ./generated { any_answer, any_wedding }
+import ./generated { any_answer, any_catalog, any_wedding }
 import ./helpers { plan_of, sample_with }
 import ./questions { flower_topics }
 
@@ -49,26 +49,35 @@ test "substitutes are of a like color, in bloom, and not already grown" {
   notebook = sample_with([("peony", :substitute, :no)])
   offers = substitutes(notebook, original, plan_of(notebook), original_flower("peony"))
   ids = offers.map(offer => offer.flower.id)
-  expect ids[..2] == ["dahlia", "phlox"] and offers[0].promised == 30
+  expect ids[..2] == ["phlox", "apricot_stock"] and offers[0].promised == 30 and ids.has("dahlia")
   expect not ids.has("astilbe") and not ids.has("lisianthus") and not ids.has("cornflower")
 }
 
-test "a flower is offered if any answers about it would give stems" (seed: u32) {
+fn check_none_is_left_out(seed: Int, flowers: [Flower]) {
   notebook = any_wedding(seed)
-  plan = plan_of(notebook)
+  plan = Plan.of(notebook, flowers) else panic("there's no farm")
   short = plan.requests.first_where(it => it.shortfall() > 0 and it.substitute is none) else return
   wanted = short.crop.flower
-  offered = substitutes(notebook, original, plan, wanted).map(offer => offer.flower.id)
+  offered = substitutes(notebook, flowers, plan, wanted).map(offer => offer.flower.id)
   var rng = random.new(seed)
-  for flower in original {
+  for flower in flowers {
     if not plan.can_stand_in(flower, wanted) { continue }
     var chosen = notebook.given(about(wanted, :substitute), :flower(flower.id))
     for topic in flower_topics {
       chosen.write(about(flower, topic), any_answer(edit rng, topic))
     }
 
-    expect offered.has(flower.id) or plan_of(chosen).crop_of(flower.id)?.promised() == 0
+    expect offered.has(flower.id) or Plan.of(chosen, flowers)?.crop_of(flower.id)?.promised() == 0
   }
+}
+
+test "a flower is offered if any answers about it would give stems" (seed: u32) {
+  check_none_is_left_out(seed, original)
+}
+
+test "that includes one that only has room for sowings that are a swing apart" {
+  for seed in [1012, 1952, 3357, 10_644] { check_none_is_left_out(seed, original) }
+  for seed in [916, 8069] { check_none_is_left_out(seed, any_catalog(seed)) }
 }
 
 test "any flower that the catalog accepts can be planned, for any day of the year" (

@@ -77,9 +77,9 @@ view Substitutes(plan: Plan, wanted: Flower) {
             <strong>{offer.flower.name}</strong>
             <small>
               if offer.flower.habit == :perennial {
-                "If you grow it"
+                "If you grow them{conditions(" and", offer.changes)}"
               } else {
-                "About {in_stems(offer.promised)}"
+                "About {in_stems(offer.promised)}{conditions(" if you", offer.changes)}"
               }
               {cost_in_words(offer.cost)}
             </small>
@@ -103,6 +103,11 @@ view ChosenSubstitute(wanted: Flower, chosen: Crop) {
     </p>
     <button class="small" on.click={choose_substitute(wanted, :no)}>"Withdraw it"</button>
   </div>
+}
+
+fn conditions(lead: Str, changes: [Change]) -> Text {
+  if changes.is_empty() { return "" }
+  "{lead} {changes.map(change => describe(change).lower_ascii()).join(" and ")}"
 }
 
 fn cost_in_words(cost: Int) -> Text {
