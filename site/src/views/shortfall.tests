@@ -107,6 +107,21 @@ test "an offer says what it would take from other flowers" {
     == "About 40 stems, but lose 17 stems of other flowers"
 }
 
+// The sunflowers would leave one foot, for 2 of the 21 calendulas that would still be needed.
+test "a remedy says what it would take from the flower's own substitute" {
+  wedding = wedding_with_only(
+    "sunflower",
+    [21],
+    [(:stems, :number(40)), (:staggers, :no), (:substitute, :flower("calendula"))],
+  )
+  tab = open_wedding(wedding, "Calendula")
+  for answer in ["Yes", "Twice a week"] { tab.click(answer) }
+  turn_to(tab, "Sunflower")
+  expect tab.texts(css(".chosen-substitute p")) == ["Calendula stands in for 40 stems."]
+  expect tab.texts(css(".remedy small"))
+    == ["Promise 19 stems from 20 feet of bed, but lose 19 stems of other flowers"]
+}
+
 test "a gap is explained with its dates" {
   (wedding, flower, reason) = each(
     ("2027-10-09", "Zinnia", "In an early season, frost takes them on Oct 3."),
