@@ -45,6 +45,27 @@ test "a remedy says what it would take from other flowers" {
   expect advice_on("zinnia", [wedding_on(10, 9), order]).1.map(it => it.cost) == [60]
 }
 
+test "after a remedy, the letter has the stems that it offered, less the cost that it gave" (
+  seed: u32,
+) {
+  notebook = any_wedding(seed)
+  plan = plan_of(notebook)
+  for request in plan.requests {
+    for crop in request.crops().filter(it => it.shortfall() > 0) {
+      for remedy in remedies(notebook, original, plan, crop) {
+        var taken = copy notebook
+        for (topic, answer) in remedy.change.answers() {
+          taken.write(about(crop.flower, topic), answer)
+        }
+
+        // Any more than were missing only replace the substitute's.
+        gained = min(remedy.promised - crop.promised(), request.shortfall())
+        expect plan_of(taken).promised() >= plan.promised() + gained - remedy.cost
+      }
+    }
+  }
+}
+
 test "substitutes are of a like color, in bloom, and not already grown" {
   notebook = sample_with([("peony", :substitute, :no)])
   offers = substitutes(notebook, original, plan_of(notebook), original_flower("peony"))
