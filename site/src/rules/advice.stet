@@ -139,16 +139,18 @@ fn attempt(
   improved = try after.crop_of(crop.flower.id)
   if improved.promised() <= crop.promised() { return none }
 
-  cost = stems_lost(plan, after, crop.flower)
+  cost = stems_lost(plan, after, crop.flower, improved.promised() - crop.promised())
   Remedy { change, promised: improved.promised(), feet: improved.total_feet, cost }
 }
 
-// What's lost by every request but the one that this flower is grown for.
-fn stems_lost(before: Plan, after: Plan, flower: Flower) -> Int {
+// What the other flowers lose when this one gains. Its substitute counts, for the stems that would
+// still be needed of it.
+fn stems_lost(before: Plan, after: Plan, flower: Flower, gained: Int) -> Int {
   var lost = 0
   for at, request in before.requests {
-    if request.crops().any(crop => crop.flower.id == flower.id) { continue }
-    lost += max(0, request.promised() - after.requests[at].promised())
+    var due = request.promised()
+    if request.crops().any(crop => crop.flower.id == flower.id) { due += min(gained, request.shortfall()) }
+    lost += max(0, due - after.requests[at].promised())
   }
 
   lost
@@ -173,7 +175,7 @@ pub fn substitutes(
     changes = first_way(edit trial, flower, plan.farm, ground, missing) else continue
     after = Plan.of(trial, catalog) else panic("a substitute doesn't change the farm")
     promised = after.crop_of(flower.id)?.promised() else panic("it can stand in")
-    offers.push(Offer { flower, changes, promised, cost: stems_lost(plan, after, wanted) })
+    offers.push(Offer { flower, changes, promised, cost: stems_lost(plan, after, wanted, promised) })
   }
 
   offers.sorted_by(
