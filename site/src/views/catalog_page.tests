@@ -1,5 +1,6 @@
 import test_tabs { BrowserTab, css, open_tab }
-import ./steps { answers, open_sample, turn_to }
+import ../rules/helpers { sample_with }
+import ./steps { answers, open_sample, open_wedding, turn_to }
 
 with test_tabs
 
@@ -65,4 +66,17 @@ test "an open editor takes in another tab's change" {
   first.click("Edit China aster")
   change(second, "Inches apart", "9")
   expect first.value("Inches apart") == "9"
+}
+
+test "the sample doesn't invite her to play with the catalog, which her own wedding shares" {
+  tab = open_wedding(sample_with([("", :order, :flowers(["amaranth"]))]), "The wedding")
+  tab.visit("/")
+  tab.click("See a sample wedding")
+  expect tab.has_text(css(".sample-notice"), "Change whatever you like.")
+  turn_to(tab, "The catalog")
+  expect tab.texts(css(".sample-notice")) == [
+    "The sample shares this catalog, so a change here changes your own wedding too. Go to my own wedding",
+  ]
+  tab.click("Remove Amaranth")
+  expect tab.has_text(css("dialog"), "It will drop out of your own wedding too.")
 }
