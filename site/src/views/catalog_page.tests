@@ -1,5 +1,7 @@
 import test_tabs { BrowserTab, css, open_tab }
 import ../rules/helpers { sample_with }
+import ../rules/notebook { Notebook }
+import ../rules/questions { Question }
 import ./steps { answers, open_sample, open_wedding, turn_to }
 
 with test_tabs
@@ -79,4 +81,23 @@ test "the sample doesn't invite her to play with the catalog, which her own wedd
   ]
   tab.click("Remove Amaranth")
   expect tab.has_text(css("dialog"), "It will drop out of your own wedding too.")
+}
+
+test "she's warned just when a removal would close a chapter of her own, whichever wedding is open" {
+  order = Question { topic: :order }
+  with_substitute = sample_with([("peony", :substitute, :flower("phlox"))])
+  wedding = each(Notebook(), with_substitute).given(order, :flowers(["amaranth", "peony"]))
+  tab = open_wedding(wedding, "The wedding")
+  her_chapters = tab.texts(css("nav .name"))
+  if each(false, true) {
+    tab.visit("/")
+    tab.click("See a sample wedding")
+  }
+
+  turn_to(tab, "The catalog")
+  for name in ["Amaranth", "Annual phlox", "Astilbe", "China aster"] {
+    tab.click("Remove {name}")
+    expect tab.has_text(css("dialog"), "It will drop out") == her_chapters.has(name)
+    tab.click("Cancel")
+  }
 }
