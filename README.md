@@ -10,9 +10,9 @@ bed lengths and a letter to the couple.
     stet release    # writes site/dist, which any file host can serve
 
 Choose **Begin the interview**, or **See a sample wedding** and try closing the gap in its
-sunflowers. The sample is kept apart from your own wedding. Everything is saved in the browser, and
-nothing is sent anywhere. **The catalog's growing times are made up,** so edit them before you send
-a real letter.
+sunflowers. The sample's answers are kept apart from your own, but they share one catalog.
+Everything is saved in the browser, and nothing is sent anywhere. **The catalog's growing times are
+made up,** so edit them before you send a real letter.
 
 The page is written in Stet, whose pages are experimental. It has been tried only in Chromium.
 

@@ -21,7 +21,11 @@ view Page() {
     <main>
       if book.shows_sample {
         <p class="sample-notice screen-only">
-          "This is the sample wedding. Change whatever you like. "
+          if pages.current == "catalog" {
+            "The sample shares this catalog, so a change here changes your own wedding too. "
+          } else {
+            "This is the sample wedding. Change whatever you like. "
+          }
           <button class="link" on.click={open_own_wedding()}>"Go to my own wedding"</button>
         </p>
       }

@@ -3,7 +3,7 @@ import locale
 import storage
 import time
 import ./rules/catalog
-import ./rules/chapters { chapters_of }
+import ./rules/chapters { chapter_id, chapters_of }
 import ./rules/notebook { Notebook }
 import ./rules/plans { Plan }
 import ./rules/questions { Answer, Question }
@@ -12,7 +12,7 @@ import ./rules/flowers { Flower }
 
 pub var today = locale.local_date(Clock.now()) else time.date(Clock.now())
 
-// The sample has a notebook of its own, so that trying things there can't spoil her wedding.
+// The sample has a notebook of its own, so that trying answers there can't spoil her wedding.
 live own_slot = storage.slot("wedding", Notebook())
 live sample_slot = storage.slot("sample", sample.wedding(sample_year(@today)))
 live showing_slot = storage.slot("shows-sample", false, area: :session)
@@ -48,6 +48,12 @@ pub fn start_over() {
   } else {
     @own_slot.set(Notebook())
   }
+}
+
+// Whether her own wedding has a chapter for this flower, even while the sample is open.
+pub fn is_in_own_wedding(flower: Flower) -> Bool {
+  own = @own_slot.value
+  chapters_of(own, @flowers, Plan.of(own, @flowers)).any(it => it.id == chapter_id(flower))
 }
 
 pub fn save_flower(flower: Flower) { @catalog_slot.change(it => catalog.put(edit it, flower)) }

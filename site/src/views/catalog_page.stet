@@ -74,10 +74,10 @@ fn new_flower() -> Flower {
 action remove(flower: Flower) {
   skip if running
 
-  detail = if book.plan?.request_with(flower.id) is none {
-    ""
+  detail = if book.is_in_own_wedding(flower) {
+    "It will drop out of your own wedding too."
   } else {
-    "It will drop out of this wedding too."
+    ""
   }
 
   if not await dialog.confirm(
