@@ -1,4 +1,4 @@
-import test_tabs { css, open_tab }
+import test_tabs { css, open_tab, wait }
 import ./steps { attributes, fill_in, open_sample, reopen, turn_to }
 
 with test_tabs
@@ -58,4 +58,12 @@ test "a flower's chapter says what's missing if the farm isn't known yet" {
 test "only the days after the frost are hatched" {
   hatching = css(`.track:nth-child(2) .frosted[style*="left: 70.51%"][style*="width: 6.41%"]`)
   expect open_sample("Zinnia").count(hatching) == 1
+}
+
+test "a band's dates can be had from the keyboard" {
+  tab = open_sample("China aster")
+  tab.focus(css("li:last-child .closed-question"))
+  tab.press("tab")
+  wait(1s)
+  expect tab.texts(css("[role=tooltip]")) == ["Aug 29 to Sep 12"]
 }
