@@ -48,6 +48,19 @@ test "a page opens at its top, with the focus on its heading" {
   expect tab.is_focused(css("h1"))
 }
 
+test "the keyboard can reach every tooltip" {
+  set_time_limit(2m)
+  tab = open_sample("The wedding")
+  var tips = 0
+  for page in tab.texts(css("nav .name")) {
+    turn_to(tab, page)
+    tips += tab.count(css("[data-tip]"))
+    expect tab.count(css(`[data-tip]:not(button, a, [tabindex="0"])`)) == 0
+  }
+
+  expect tips > 0
+}
+
 test "every page fits a phone" {
   set_time_limit(2m)
   tab = open_sample("The wedding")
