@@ -37,6 +37,7 @@ pub view BedMap(layout: Layout, day: Day? = none) {
 view Planting(stretch: Stretch, bed_feet: Int, day: Day?) {
   crop = book.plan?.crop_of(stretch.tenant.flower) else return
   flower = crop.flower
+  words = "{flower.name}: {Unit.feet.counting(stretch.feet())}, {stretch.tenant.days.in_words()}"
 
   <div
     class="planting"
@@ -47,7 +48,10 @@ view Planting(stretch: Stretch, bed_feet: Int, day: Day?) {
     style.left="{percent(stretch.start, bed_feet)}%"
     style.width="{percent(stretch.feet(), bed_feet)}%"
     style.color={flower.color.paint}
-    data-tip="{flower.name}: {Unit.feet.counting(stretch.feet())}, {stretch.tenant.days.in_words()}"
+    role="img"
+    aria-label={words}
+    tabindex="0"
+    data-tip={words}
   >
     <span>{flower.name}</span>
   </div>

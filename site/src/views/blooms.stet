@@ -55,6 +55,7 @@ pub view Seasons(crop: Crop, range: Span) {
             style.color={crop.flower.color.paint}
             role="img"
             aria-label={alive.in_words()}
+            tabindex="0"
             data-tip={alive.in_words()}
           />
         }
