@@ -63,6 +63,14 @@ test "a flower that's removed leaves the wedding, and Undo brings it back with i
   expect answers(tab) == ["50 stems", "Yes", "2 sowings", "7 days", "No", "Yes"]
 }
 
+test "a flower that's removed is no longer counted among their wishes" {
+  tab = open_sample("The catalog")
+  tab.click("Remove China aster")
+  tab.click("Remove")
+  turn_to(tab, "The couple’s wishes")
+  expect answers(tab) == ["5 flowers"]
+}
+
 test "an open editor takes in another tab's change" {
   (first, second) = (open_tab("/?page=catalog"), open_tab("/"))
   first.click("Edit China aster")
