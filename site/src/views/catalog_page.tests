@@ -1,4 +1,5 @@
 import test_tabs { BrowserTab, css, open_tab }
+import ../rules/catalog { original }
 import ../rules/helpers { sample_with }
 import ../rules/notebook { Notebook }
 import ../rules/questions { Question }
@@ -69,6 +70,25 @@ test "a flower that's removed is no longer counted among their wishes" {
   tab.click("Remove")
   turn_to(tab, "The couple’s wishes")
   expect answers(tab) == ["5 flowers"]
+}
+
+fn pages_without_asters(order: List<Text>) -> List<Text> {
+  flowers = original.filter(flower => flower.id != "china_aster")
+  tab = open_wedding(sample_with([("", :order, :flowers(order))]), "The wedding", flowers: flowers)
+  var texts = List<Text>()
+  for title in tab.texts(css("nav .name")) {
+    turn_to(tab, title)
+    texts.append(tab.texts(css("main")))
+  }
+
+  tab.close()
+  texts
+}
+
+test "every page reads as if a removed flower had never been asked for" {
+  set_time_limit(2m)
+  never_asked = pages_without_asters(["zinnia"])
+  for at, text in pages_without_asters(["china_aster", "zinnia"]) { expect text == never_asked[at] }
 }
 
 test "an open editor takes in another tab's change" {
