@@ -1,4 +1,5 @@
 // The words of each question, and of each answer once it's given.
+import ../book
 import ../rules/days
 import ../rules/flowers { days_in_a_bucket }
 import ../rules/growing { pinching_delay }
@@ -156,7 +157,7 @@ pub fn in_words(question: Question, answer: Answer) -> Text {
     :yearly(date) => date.in_words()
     :beds(beds) =>
       "{beds.size.with_noun("bed", "beds")}, {Unit.feet.counting(beds.sum(bed => bed.feet))}"
-    :flowers(ids) => ids.size.with_noun("flower", "flowers")
+    :flowers(ids) => book.flowers.count(flower => ids.has(flower.id)).with_noun("flower", "flowers")
     :picking(picking) => picking.label
   }
 }
