@@ -40,6 +40,13 @@ test "a number that doesn't fit is explained, and the old answer stands" {
   expect answers(tab) == ["May 5", "October 10", "7 days", "20 percent"]
 }
 
+test "a number can be typed with a comma, as the page writes it" {
+  tab = open_sample("Zinnia")
+  reopen(tab, "They would like")
+  fill_in(tab, "1,200")
+  expect answers(tab)[0] == "1,200 stems"
+}
+
 test "an answer is kept if she leaves without pressing Next" {
   tab = open_sample("Frosts and losses")
   reopen(tab, "Seasons swing by")
