@@ -76,7 +76,7 @@ pub view NumberField(
   on.keep: Answer,
   on.finish: Answer,
 ) {
-  var typed = "{first}"
+  var typed: Int? = first
   live number = in_range(@typed, low, high)
   live slid_to = @number else first
 
@@ -89,7 +89,7 @@ pub view NumberField(
       max={min(high, usual * 5)}
       value={@slid_to}
       on.input={
-        @typed = "{value}"
+        @typed = value
         on.keep(:number(value))
       }
     />
@@ -112,7 +112,7 @@ pub view NumberField(
   </form>
 }
 
-fn in_range(typed: Str, low: Int, high: Int) -> Int? {
-  number = try typed.trim().to_int()
+fn in_range(typed: Int?, low: Int, high: Int) -> Int? {
+  number = try typed
   if low <= number <= high { number } else { none }
 }
