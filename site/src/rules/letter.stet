@@ -26,6 +26,13 @@ pub fn promises(crops: [Crop]) -> List<Promise> {
     }
   }
 
+  // One that falls short is still listed, for all that it's sure of.
+  claim every crop in crops {
+    if crop.promised() > 0 {
+      result.has(Promise { flower: crop.flower, stems: crop.promised() })
+    }
+  }
+
   claim every id: FlowerId {
     result.count(promise => promise.flower.id == id) <= crops.count(crop => crop.flower.id == id)
   }
