@@ -149,7 +149,10 @@ fn stems_lost(before: Plan, after: Plan, flower: Flower, gained: Int) -> Int {
   var lost = 0
   for at, request in before.requests {
     var due = request.promised()
-    if request.crops().any(crop => crop.flower.id == flower.id) { due += min(gained, request.shortfall()) }
+    if request.crops().any(crop => crop.flower.id == flower.id) {
+      due += min(gained, request.shortfall())
+    }
+
     lost += max(0, due - after.requests[at].promised())
   }
 
@@ -175,7 +178,12 @@ pub fn substitutes(
     changes = first_way(edit trial, flower, plan.farm, ground, missing) else continue
     after = Plan.of(trial, catalog) else panic("a substitute doesn't change the farm")
     promised = after.crop_of(flower.id)?.promised() else panic("it can stand in")
-    offers.push(Offer { flower, changes, promised, cost: stems_lost(plan, after, wanted, promised) })
+    offers.push(Offer {
+      flower,
+      changes,
+      promised,
+      cost: stems_lost(plan, after, wanted, promised),
+    })
   }
 
   offers.sorted_by(

@@ -1,6 +1,6 @@
-import test_tabs { BrowserTab, css }
+import test_tabs { BrowserTab, css, open_tab }
 import ../rules/days { date_of, day_of }
-import ../rules/helpers { wedding_with_only }
+import ../rules/helpers { sample_with, wedding_with_only }
 import ../rules/questions { Question }
 import ./steps { answers, fill_in, open_sample, open_wedding, reopen, turn_to }
 
@@ -65,6 +65,14 @@ test "when the beds are full, a substitute is offered for the tunnel if she has 
   tab.click("Yes")
   turn_to(tab, "Scarlet zinnia")
   expect tab.texts(css(".offer small")).has("About 28 stems if you grow them in the tunnel")
+}
+
+test "the offers go quietly when another tab starts over" {
+  (first, second) = (open_wedding(sample_with([]), "Ivory sunflower"), open_tab("/"))
+  expect first.count(css(".offer")) > 0
+  second.click("Start over")
+  second.click("Yes, start over")
+  expect first.is_visible("Begin the interview")
 }
 
 test "too few perennials are a shortfall and not a gap" {
