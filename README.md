@@ -16,13 +16,29 @@ made up,** so edit them before you send a real letter.
 
 The page is written in Stet, whose pages are experimental. It has been tried only in Chromium.
 
+## Open questions
+
+The brief doesn't settle these. Each says what the page does today.
+
+1. **Should the letter allow for a year between the three seasons?** With a swing of 14 days, three
+   sowings of sunflowers 14 days apart are promised in full, though a season that's 8 days early
+   gives none. Only that flower's chapter warns of it.
+2. **Should the letter warn of a sowing day that has passed?** It takes her to have kept to the
+   calendar, even for a flower that she adds after its day.
+3. **Should she be asked how much the cooler holds?** It never runs out of room.
+4. **Who gets a substitute that two flowers have chosen?** That can happen when a gap reopens. The
+   one higher on the list has it, and the other is shown as short again.
+5. **Should the plan try harder to promise more?** It doesn't reuse cleared ground nearer a bed's
+   head, reorder the flowers, suggest two changes at once, or try the summers on both sides of a
+   midwinter wedding.
+
 ## The rules that it keeps
 
 **The letter promises only stems that are there in all three seasons, after losses.**
 - Proved: each line of the letter's list is no more than its crop gives in each of the three
-  seasons after losses, and no more than was wanted. A crop that can fill its order is listed in
-  full. A crop has no sure stems if it has no plants, is killed before cutting in an early season,
-  or is still in bud in a late one.
+  seasons after losses, and no more than was wanted. Every crop is listed for all that it's sure of,
+  up to its order. A crop has no sure stems if it has no plants, is killed before cutting in an
+  early season, or is still in bud in a late one.
 - Proved: no flower is listed twice, and each line's plants are either perennials that she has, or
   sowings that are in the calendar and have ground booked for them. No sowing is made before she can
   start, or goes out before it's safe in a late spring. An annual's bloom follows from its sowing
@@ -39,8 +55,9 @@ The page is written in Stet, whose pages are experimental. It has been tried onl
   might have waited for. A sowing is turned away only when every bed that's open to it is full, past
   the crops in its way.
 - Only tested: that no longer length would fit, that a length is refused only when one of its
-  sowings is turned away, that no more plants are sown than are needed, and the choice of sowing
-  days. A slow model sizes each crop of generated weddings again, by trying every length.
+  sowings is turned away, that no more plants are sown than are needed, the choice of sowing days,
+  and that the plan keeps each crop as it was sized. A slow model sizes each crop of generated
+  weddings again, by trying every length.
 
 **No stretch of bed holds two crops at once.**
 - Proved: no foot of a bed is booked for two sowings on the same day. No booking runs off its bed's
@@ -48,7 +65,7 @@ The page is written in Stet, whose pages are experimental. It has been tried onl
 - Proved: every booking is a sowing's, and runs from its planting out until its bloom is over in a
   late season, or for good if it's a perennial. So in none of the three seasons do two sowings stand
   in the same stretch on the same day.
-- Only tested: that ground is kept no longer than that.
+- Only tested: that ground is kept no longer than that, and that no two beds are shown by one name.
 
 **Whatever goes into a bed fits there, and the letter counts on nothing else.**
 - Proved: in every plan, each sowing's stretches have a place for each of its plants, with none
@@ -73,8 +90,8 @@ The page is written in Stet, whose pages are experimental. It has been tried onl
   whose gap has closed, and the choice of a substitute for a flower that isn't short. If she changes
   an answer and changes it back, both return as they were, even if she answered such a question on
   the way. These proofs start from answers that have a plan, so her dates, frosts and beds are given.
-- Only tested: which answers open which questions, and that the interview shows every question that
-  the plan depends on.
+- Only tested: which answers open which questions, that the interview shows every question that the
+  plan depends on, and that the offers of substitutes ignore abandoned answers.
 
 **Planning never stops the page.**
 - Proved: for any answers and any catalog, working out the plan ends and doesn't panic, unless
@@ -84,10 +101,10 @@ The page is written in Stet, whose pages are experimental. It has been tried onl
 
 It's also proved that a substitute is asked only for the stems that are missing, and is of a like
 color by the table in flowers.stet, and that Start over and Restore run only after a yes. All that
-the page draws is only tested, as are the calendar's other chores, the seed order's totals and the
-suggestions. That every page opens, for any wedding that the interview accepts, is tested on
-generated weddings. The limits on her answers and on the catalog are checked at run time, as those
-are typed or read, and the proofs rely on them.
+the page draws is only tested, as are the calendar's other chores, the seed order's totals, the
+suggestions, and that a substitute that she chooses gets a crop. That every page opens, for any
+wedding that the interview accepts, is tested on generated weddings. The limits on her answers and
+on the catalog are checked at run time, as those are typed or read, and the proofs rely on them.
 
 ## How it reckons
 
@@ -101,7 +118,7 @@ The brief leaves these open, so they're this page's own choices.
 - Nothing is cut until the day after it's planted out. A tunnel brings an opening no further forward
   than that, and the days of bloom that an early season would put before it are lost.
 - A planting's stems are spread evenly over its days in bloom. The wedding gets those that are cut
-  on the two days before it, or on more days with a cooler. The cooler never runs out of room.
+  on the two days before it, or on more days with a cooler.
 - Sowings are timed to put those days in the middle of the bloom, but nothing goes out before it's
   safe in a late spring. They're of equal size, and large enough for the leanest year from early
   to late, if the beds allow. She's warned if a year between the three would fall short.
