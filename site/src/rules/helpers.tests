@@ -32,3 +32,13 @@ pub fn wedding_with_only(id: Str, bed_feet: [Int], answers: [(Topic, Answer)]) -
 pub fn plan_of(notebook: Notebook) -> Plan {
   Plan.of(notebook, original) else panic("there's no farm")
 }
+
+// Forty sunflowers, from three sowings that are a swing apart. Each blooms for ten days, so a wider
+// swing than that leaves lulls between the three seasons.
+pub fn sunflowers_a_swing_apart(swing: Int, bed_feet: Int) -> Notebook {
+  wedding_with_only(
+    "sunflower",
+    [bed_feet],
+    [(:stems, :number(40)), (:staggers, :yes), (:sowings, :number(3)), (:sowing_gap, :number(swing))],
+  ).given(Question { topic: :swing }, :number(swing))
+}
