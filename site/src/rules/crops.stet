@@ -7,7 +7,7 @@ import ./growing {
   Sowing, can_yield, has_settled, is_bloom_of, is_safe, leads_to, schedule,
   stems_per_hundred_plants,
 }
-import ./harvest { Count, Harvest, Plants, Season, has_in_all_seasons, more_plants_give_no_less }
+import ./harvest { Count, Harvest, Plants, Season, has_in_every_year, more_plants_give_no_less }
 import ./questions { Amount }
 
 part proofs/crops
@@ -25,9 +25,9 @@ pub data Crop {
 } where sowings.size <= harvest.bloom.openings.size
 
 pub fn Crop.promised(self) -> Int {
-  claim has_in_all_seasons(@harvest, result)
+  claim has_in_every_year(@harvest, result)
   claim result <= @wanted
-  claim result == @wanted or not has_in_all_seasons(@harvest, result + 1)
+  claim result == @wanted or not has_in_every_year(@harvest, result + 1)
 
   min(@wanted, @harvest.sure_stems())
 }

@@ -41,8 +41,10 @@ pub fn Field.says(self, flower: Flower, topic: Topic) -> Bool {
   @answers.says_yes(about(flower, topic))
 }
 
-// How many days late an early, an ordinary and a late season run.
-pub fn Field.seasons(self) -> List<Int> { [-@number(:swing), 0, @number(:swing)] }
+// How many days late each year runs, from the earliest to the latest.
+pub fn Field.years(self) -> List<Int> {
+  List.filled_by(2 * @number(:swing) + 1, at => at - @number(:swing))
+}
 
 pub fn Field.rows(self, flower: Flower) -> Int { max(1, @number(:bed_width) / flower.spacing) }
 

@@ -58,7 +58,7 @@ fn check_the_letter(wedding: Notebook, flowers: [Flower]) {
       sown = [field.last_frost]  // Any day would do.
     }
 
-    for shift in field.seasons() {
+    for shift in field.years() {
       expect F64(plants) * field.stems_cut(flower, sown, shift) + 1e-9 >= F64(promise.stems)
     }
   }

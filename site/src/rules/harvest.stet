@@ -124,23 +124,22 @@ spec fn has_stems(harvest: Harvest, shift: Int, stems: Int) -> Bool {
     <= harvest.plants * harvest.stems_per_hundred_plants * days_cut * (100 - harvest.loss_percent)
 }
 
-pub spec fn has_in_all_seasons(harvest: Harvest, stems: Int) -> Bool {
+// The years run from the full swing early to the full swing late, by whole days.
+pub spec fn has_in_every_year(harvest: Harvest, stems: Int) -> Bool {
   swing = harvest.bloom.swing
-  has_stems(harvest, -swing, stems)
-    and has_stems(harvest, 0, stems)
-    and has_stems(harvest, swing, stems)
+  every shift in -swing..=swing { has_stems(harvest, shift, stems) }
 }
 
 // The most stems that she can count on, whichever of the three seasons comes.
 pub fn Harvest.sure_stems(self) -> Int {
   claim result >= 0
-  claim every stems: Int { has_in_all_seasons(self, stems) == (stems <= result) }
+  claim every stems: Int { has_in_every_year(self, stems) == (stems <= result) }
 
   min(@stems_in(:early), min(@stems_in(:ordinary), @stems_in(:late)))
 }
 
 pub spec fn Harvest.could_give(self, plants: Plants, stems: Int) -> Bool {
-  has_in_all_seasons(Harvest { ..self, plants }, stems)
+  has_in_every_year(Harvest { ..self, plants }, stems)
 }
 
 // How many plants each sowing needs for `wanted` stems. It's 0 if no number of plants would do.
@@ -172,14 +171,15 @@ pub fn Harvest.plants_for(self, wanted: Amount) -> Plants {
 }
 
 // What would hurt the couple most: being promised flowers that are dead, unopened or never planted.
-pub proof fn nothing_comes_of_nothing(harvest: Harvest) {
+pub proof fn nothing_comes_of_nothing(harvest: Harvest, shift: Shift) {
   spec bloom = harvest.bloom
-  spec may_be_frozen = bloom.frost - bloom.swing <= bloom.cutting.from
-  spec may_be_in_bud = every opening in bloom.openings {
-    opening + bloom.swing >= bloom.cutting.until
+  spec is_frozen = bloom.frost + shift <= bloom.cutting.from
+  spec is_in_bud_or_over = every opening in bloom.openings {
+    opening + shift >= bloom.cutting.until or opening + shift + bloom.days <= bloom.cutting.from
   }
 
-  require may_be_frozen or may_be_in_bud or harvest.plants == 0
+  require -bloom.swing <= shift <= bloom.swing
+  require is_frozen or is_in_bud_or_over or harvest.plants == 0
 
-  claim not has_in_all_seasons(harvest, 1)
+  claim not has_in_every_year(harvest, 1)
 }

@@ -39,6 +39,11 @@ pub fn sunflowers_a_swing_apart(swing: Int, bed_feet: Int) -> Notebook {
   wedding_with_only(
     "sunflower",
     [bed_feet],
-    [(:stems, :number(40)), (:staggers, :yes), (:sowings, :number(3)), (:sowing_gap, :number(swing))],
+    [
+      (:stems, :number(40)),
+      (:staggers, :yes),
+      (:sowings, :number(3)),
+      (:sowing_gap, :number(swing)),
+    ],
   ).given(Question { topic: :swing }, :number(swing))
 }

@@ -3,7 +3,7 @@ import ./crops { Crop }
 import ./days
 import ./farm { words_for }
 import ./flowers { Flower, FlowerId }
-import ./harvest { has_in_all_seasons }
+import ./harvest { has_in_every_year }
 import ./notebook { Notebook }
 import ./plans { Plan, Request }
 import ./questions { Unit }
@@ -16,12 +16,12 @@ pub fn promises(crops: [Crop]) -> List<Promise> {
     any crop in crops {
       crop.flower == promise.flower
         and 0 < promise.stems <= crop.wanted
-        and has_in_all_seasons(crop.harvest, promise.stems)
+        and has_in_every_year(crop.harvest, promise.stems)
     }
   }
 
   claim every crop in crops {
-    if crop.wanted > 0 and has_in_all_seasons(crop.harvest, crop.wanted) {
+    if crop.wanted > 0 and has_in_every_year(crop.harvest, crop.wanted) {
       result.has(Promise { flower: crop.flower, stems: crop.wanted })
     }
   }
@@ -58,12 +58,12 @@ pub data Letter {
 pub fn Letter.of(plan: Plan, couple: Str, grower: Str) -> Letter {
   claim result.promises == promises(plan.crops())
 
-  // Each line's stems are there in all three seasons, on plants that are sown in time and have
-  // ground.
+  // Each line's stems are there in every year from early to late, on plants that are sown in time
+  // and have ground.
   claim every promise in result.promises {
     any crop in plan.crops() {
       crop.flower == promise.flower
-        and has_in_all_seasons(crop.harvest, promise.stems)
+        and has_in_every_year(crop.harvest, promise.stems)
         and crop.is_grown_on(plan.farm, plan.layout)
     }
   }

@@ -87,9 +87,10 @@ fn Trial.plants_with_room(self, sowing_days: [Day]) -> Int {
 
 // The stems to promise, and the plants in each sowing.
 fn Trial.outcome(self, bed_free_from: Day) -> (Int, Int) {
-  (sown, swing) = (@sowing_days(bed_free_from), @field.number(:swing))
-  years = List.filled_by(2 * swing + 1, at => @field.stems_cut(@flower, sown, at - swing))
-  sure = min(years[0], min(years[swing], years[2 * swing]))
+  sown = @sowing_days(bed_free_from)
+  years = @field.years().map(shift => @field.stems_cut(@flower, sown, shift))
+  var sure = years[0]
+  for stems in years { sure = min(sure, stems) }
   if @field.says(@flower, :is_established) {
     growing = @field.answers.number(about(@flower, :plant_count))
     return (min(@wanted, rounded_down(F64(growing) * sure)), growing)
@@ -97,12 +98,7 @@ fn Trial.outcome(self, bed_free_from: Day) -> (Int, Int) {
 
   if sure == 0.0 { return (0, 0) }
 
-  var leanest = sure
-  if not years.has(0.0) {
-    for stems in years { leanest = min(leanest, stems) }
-  }
-
-  needed = -rounded_down(-F64(@wanted) / leanest)
+  needed = -rounded_down(-F64(@wanted) / sure)
   plants = min(needed, @plants_with_room(sown))
   promised = min(@wanted, rounded_down(F64(plants) * sure))
   (promised, if promised == 0 { 0 } else { plants })

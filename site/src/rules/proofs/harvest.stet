@@ -33,7 +33,7 @@ proof fn more_days_give_no_less(harvest: Harvest, shift: Shift, days_cut: Int, s
 
 proof fn a_gap_gives_nothing(harvest: Harvest) {
   require not harvest.bloom.gaps().is_empty() or harvest.stems_per_hundred_plants == 0
-  claim not has_in_all_seasons(harvest, 1)
+  claim not has_in_every_year(harvest, 1)
 
   prove every season in harvest.bloom.gaps() { harvest.stems_in(season) == 0 }
   prove harvest.sure_stems() == 0
