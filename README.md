@@ -2,9 +2,9 @@
 
 An interview that tells a flower grower how many stems she can promise for a wedding, and when to
 sow them. It asks about her dates, frosts and beds, and then opens a chapter for each flower. Each
-one is played through an early, an ordinary and a late season. Where there's a gap, it offers
-another sowing or a flower of a like color. It ends in an almanac: a sowing calendar, a seed order,
-bed lengths and a letter to the couple.
+one is played through an early, an ordinary and a late season, and every year between. Where there's
+a gap, it offers another sowing or a flower of a like color. It ends in an almanac: a sowing
+calendar, a seed order, bed lengths and a letter to the couple.
 
     stet run        # serves it at http://127.0.0.1:8080
     stet release    # writes site/dist, which any file host can serve
@@ -20,25 +20,23 @@ The page is written in Stet, whose pages are experimental. It has been tried onl
 
 The brief doesn't settle these. Each says what the page does today.
 
-1. **Should the letter allow for a year between the three seasons?** With a swing of 14 days, three
-   sowings of sunflowers 14 days apart are promised in full, though a season that's 8 days early
-   gives none. Only that flower's chapter warns of it.
-2. **Should the letter warn of a sowing day that has passed?** It takes her to have kept to the
+1. **Should the letter warn of a sowing day that has passed?** It takes her to have kept to the
    calendar, even for a flower that she adds after its day.
-3. **Should she be asked how much the cooler holds?** It never runs out of room.
-4. **Who gets a substitute that two flowers have chosen?** That can happen when a gap reopens. The
+2. **Should she be asked how much the cooler holds?** It never runs out of room.
+3. **Who gets a substitute that two flowers have chosen?** That can happen when a gap reopens. The
    one higher on the list has it, and the other is shown as short again.
-5. **Should the plan try harder to promise more?** It doesn't reuse cleared ground nearer a bed's
+4. **Should the plan try harder to promise more?** It doesn't reuse cleared ground nearer a bed's
    head, reorder the flowers, suggest two changes at once, or try the summers on both sides of a
    midwinter wedding.
 
 ## The rules that it keeps
 
-**The letter promises only stems that are there in all three seasons, after losses.**
-- Proved: each line of the letter's list is no more than its crop gives in each of the three
-  seasons after losses, and no more than was wanted. Every crop is listed for all that it's sure of,
-  up to its order. A crop has no sure stems if it has no plants, is killed before cutting in an
-  early season, or is still in bud in a late one.
+**The letter promises only stems that are there, after losses, in every year from early to late.**
+- Proved: each line of the letter's list is no more than its crop gives after losses in any year
+  from the full swing early to the full swing late, by whole days, and no more than was wanted.
+  Every crop is listed for all that it's sure of, up to its order. A crop has no sure stems if it
+  has no plants, or if in any of those years it's killed before cutting, or each sowing is still in
+  bud or already over.
 - Proved: no flower is listed twice, and each line's plants are either perennials that she has, or
   sowings that are in the calendar and have ground booked for them. No sowing is made before she can
   start, or goes out before it's safe in a late spring. An annual's bloom follows from its sowing
@@ -63,8 +61,8 @@ The brief doesn't settle these. Each says what the page does today.
 - Proved: no foot of a bed is booked for two sowings on the same day. No booking runs off its bed's
   end, starts before the bed is free, or is in the tunnel without being meant for it.
 - Proved: every booking is a sowing's, and runs from its planting out until its bloom is over in a
-  late season, or for good if it's a perennial. So in none of the three seasons do two sowings stand
-  in the same stretch on the same day.
+  late season, or for good if it's a perennial. So in no year from early to late do two sowings
+  stand in the same stretch on the same day.
 - Only tested: that ground is kept no longer than that, and that no two beds are shown by one name.
 
 **Whatever goes into a bed fits there, and the letter counts on nothing else.**
@@ -77,9 +75,13 @@ The brief doesn't settle these. Each says what the page does today.
 **The reason given for a gap agrees with the bands.**
 - Proved: a late start is blamed only if every sowing opens after the last cutting day in a late
   season, and frost only if all are over before the first in an early one. Those, a perennial's
-  season and no sowing being in bloom are given only where there's a gap, and the rest only where
-  there's none. Every shortfall gets a reason.
-- Only tested: finding the gaps, which reason is chosen where several would agree, and its sentence.
+  season and no sowing being in bloom are given only where there's a gap, and a lull only where the
+  gap lies between the three seasons. Want of room, of plants or of age is blamed only if every year
+  has something in bloom. Every shortfall gets a reason.
+- Proved: a year that's named for a lull lies between the three seasons, and gives just what's
+  promised, which is less than was wanted. One is always named if the only gap is there.
+- Only tested: finding the three seasons' gaps, which reason is chosen where several would agree,
+  when else a year is named, and the sentences.
 
 **Answers on an abandoned branch stop counting, and return intact.**
 - Proved: an answer to a question that isn't being asked doesn't count, and has no effect on what
@@ -121,13 +123,16 @@ The brief leaves these open, so they're this page's own choices.
   on the two days before it, or on more days with a cooler.
 - Sowings are timed to put those days in the middle of the bloom, but nothing goes out before it's
   safe in a late spring. They're of equal size, and large enough for the leanest year from early
-  to late, if the beds allow. She's warned if a year between the three would fall short.
+  to late, if the beds allow.
+- If a flower falls short, and a year between gives fewer stems than all three seasons, its chapter
+  names that year and what it gives. Of several that are as lean, it names the earliest.
 - A tuber, corm or plant that goes straight into a bed takes its place there, whether or not it
   comes up. Where ground runs short, the catalog's percentage of those that fit, rounded down, count
   as plants, and she orders enough for those.
 - Seed sown in place is thinned, and what's started indoors goes out as living plants. Both take
   ground only for their plants.
-- A flower with a gap in any season is promised no stems, and takes no seed or bed.
+- A flower has a gap if any year from early to late has none of it in bloom on the cutting days.
+  It's promised no stems, and takes no seed or bed.
 - A gap is blamed on a late start only if the sowings can't be made as early as the wedding calls
   for, and the first opens after the last cutting day in a late season.
 - Flowers take their beds in the order of the couple's list, and substitutes come last. That isn't

@@ -5,13 +5,14 @@ import ./beds { Layout }
 import ./crops { Crop, grow }
 import ./farm { Farm, Method }
 import ./flowers { Flower }
-import ./harvest { Bloom, Season }
+import ./harvest { Bloom, Season, Shift }
 import ./notebook { Notebook }
 import ./plans { Plan }
 import ./questions { Amount, Answer, Topic, about, most_sowings }
 
 pub type Trouble =
   | short_run
+  | lull
   | too_soon
   | frost
   | out_of_season
@@ -21,7 +22,7 @@ pub type Trouble =
 
 // What the bands have to show for each trouble to be true.
 spec fn bands_agree(trouble: Trouble, bloom: Bloom) -> Bool {
-  has_gap = not bloom.gaps().is_empty()
+  has_gap = any shift in -bloom.swing..=bloom.swing { bloom.days_cut(shift) == 0 }
   match trouble {
     :too_soon => has_gap and every opening in bloom.openings {
       bloom.band(opening, bloom.swing).from >= bloom.cutting.until
@@ -29,7 +30,8 @@ spec fn bands_agree(trouble: Trouble, bloom: Bloom) -> Bool {
     :frost => has_gap and every opening in bloom.openings {
       bloom.band(opening, Season.early.shift(bloom.swing)).until <= bloom.cutting.from
     }
-    :short_run | :out_of_season => has_gap
+    :short_run | :out_of_season => not bloom.gaps().is_empty()
+    :lull => has_gap and bloom.gaps().is_empty()
     :too_young | :too_few_plants | :no_room => not has_gap
   }
 }
@@ -42,6 +44,7 @@ pub fn trouble_with(crop: Crop) -> Trouble? {
 
   bloom = crop.harvest.bloom
   if bloom.gaps().is_empty() {
+    if bloom.has_gap() { return :lull }
     if crop.harvest.stems_per_hundred_plants == 0 { return :too_young }
     return if crop.method.patch is none { :no_room } else { :too_few_plants }
   }
@@ -55,6 +58,30 @@ pub fn trouble_with(crop: Crop) -> Trouble? {
   if crop.flower.habit == :perennial { return :out_of_season }
   may_be_in_bud = bloom.openings.all(opening => opening + bloom.swing >= bloom.cutting.until)
   if crop.is_behind and may_be_in_bud { :too_soon } else { :short_run }
+}
+
+// If a crop falls short, and a year between is leaner than all three seasons, this is its shift.
+pub fn lull_in(crop: Crop) -> Shift? {
+  claim if result is some(shift) {
+    0 < shift.abs() < crop.harvest.bloom.swing
+      and crop.harvest.stems_at(shift) == crop.promised() < crop.wanted
+  }
+
+  claim if trouble_with(crop) == :lull { result is not none }
+
+  if crop.shortfall() == 0 { return none }
+
+  harvest = crop.harvest
+  shift = harvest.bloom.leanest_shift()
+
+  // A crop with a gap has no plants, so it goes by its bloom.
+  is_leaner = if harvest.bloom.has_gap() {
+    harvest.bloom.gaps().is_empty()
+  } else {
+    Season.all.all(season => harvest.stems_at(shift) < harvest.stems_in(season))
+  }
+
+  if is_leaner { shift } else { none }
 }
 
 pub type Change =

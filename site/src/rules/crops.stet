@@ -7,7 +7,7 @@ import ./growing {
   Sowing, can_yield, has_settled, is_bloom_of, is_safe, leads_to, schedule,
   stems_per_hundred_plants,
 }
-import ./harvest { Count, Harvest, Plants, Season, has_in_every_year, more_plants_give_no_less }
+import ./harvest { Count, Harvest, Plants, Shift, has_in_every_year, more_plants_give_no_less }
 import ./questions { Amount }
 
 part proofs/crops
@@ -68,20 +68,20 @@ pub proof fn only_living_plants_are_cut(
   crop: Crop,
   farm: Farm,
   number: Size,
-  season: Season,
+  shift: Shift,
   day: Day,
 ) {
   require crop.follows_from_sowings(farm) and crop.harvest.stems_per_hundred_plants > 0
-  require number < crop.sowings.size
+  require number < crop.sowings.size and -farm.swing <= shift <= farm.swing
 
   spec bloom = crop.harvest.bloom
 
-  require bloom.band(bloom.openings[number], season.shift(farm.swing)).has(day)
+  require bloom.band(bloom.openings[number], shift).has(day)
 
   claim farm.start <= crop.sowings[number].planted_out < day
   claim if crop.flower.hardiness == :tender and not crop.method.is_in_tunnel {
-    farm.frost_free.moved(season.shift(farm.swing)).has(crop.sowings[number].planted_out)
-      and farm.frost_free.moved(season.shift(farm.swing)).has(day)
+    farm.frost_free.moved(shift).has(crop.sowings[number].planted_out)
+      and farm.frost_free.moved(shift).has(day)
   }
 }
 
@@ -141,8 +141,10 @@ pub fn grow(
 
   // Waiting for a bed to come free gives more room but a later bloom, so each such day is tried.
   var best = size_crop(layout, farm, flower, method, wanted, always)
+  var most = best.promised()
   waits = layout.beds.map(bed => bed.free_from).filter(day => day != always).sorted()
   for at, day in waits {
+    invariant most == best.promised()
     invariant every tried: FarmDay {
       if best.promised() < wanted
           and method.patch is none
@@ -152,12 +154,13 @@ pub fn grow(
       }
     }
 
-    if best.shortfall() == 0 { break }
+    if most == wanted { break }
     later = size_crop(layout, farm, flower, method, wanted, day)
-    spec (earlier_stems, later_stems) = (best.promised(), later.promised())
-    if later.promised() > best.promised() { best = later }
-    proof is_held_to_more(earlier_stems, best.promised(), layout, farm.bed_width)
-    proof is_held_to_more(later_stems, best.promised(), layout, farm.bed_width)
+    spec earlier_stems = most
+    later_stems = later.promised()
+    if later_stems > most { (best, most) = (later, later_stems) }
+    proof is_held_to_more(earlier_stems, most, layout, farm.bed_width)
+    proof is_held_to_more(later_stems, most, layout, farm.bed_width)
   }
 
   // The claims of `size_crop` prove that there's room.

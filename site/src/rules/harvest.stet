@@ -16,7 +16,7 @@ pub table Season | label: Str | direction: Int {
 pub fn Season.shift(self, swing: Int) -> Int { @direction * swing }
 
 pub type Count = Int where it >= 0
-type Shift = Int where -21 <= it <= 21
+pub type Shift = Int where -21 <= it <= 21
 
 // These two follow from the limits of the interview and the catalog, and keep a harvest's
 // arithmetic from overflowing.
@@ -70,14 +70,24 @@ pub fn Bloom.gaps(self) -> List<Season> { Season.all.filter(season => @days_cut_
 // lie between the three seasons, if those each happen to catch two sowings at once.
 pub fn Bloom.leanest_shift(self) -> Shift {
   claim never panics
+  claim -@swing <= result <= @swing
   claim every shift in -@swing..=@swing { @days_cut(result) <= @days_cut(shift) }
 
-  var leanest: Shift = 0
+  var leanest: Shift = 0, fewest = @days_cut(0)
   for shift in -@swing..=@swing {
-    if @days_cut(shift) < @days_cut(leanest) { leanest = shift }
+    if fewest == 0 { break }
+    days = @days_cut(shift)
+    if days < fewest { (leanest, fewest) = (shift, days) }
   }
 
   leanest
+}
+
+// Whether any year from early to late has nothing to cut, be it one of the three seasons or not.
+pub fn Bloom.has_gap(self) -> Bool {
+  claim result == any shift in -@swing..=@swing { @days_cut(shift) == 0 }
+
+  @days_cut(@leanest_shift()) == 0
 }
 
 // How many sowings are over before the cutting even in a late season, or open after it even in an
@@ -130,12 +140,14 @@ pub spec fn has_in_every_year(harvest: Harvest, stems: Int) -> Bool {
   every shift in -swing..=swing { has_stems(harvest, shift, stems) }
 }
 
-// The most stems that she can count on, whichever of the three seasons comes.
+// The most stems that she can count on, whichever year comes.
 pub fn Harvest.sure_stems(self) -> Int {
   claim result >= 0
   claim every stems: Int { has_in_every_year(self, stems) == (stems <= result) }
 
-  min(@stems_in(:early), min(@stems_in(:ordinary), @stems_in(:late)))
+  leanest = @bloom.leanest_shift()
+  proof the_leanest_year_decides(self, leanest)
+  @stems_at(leanest)
 }
 
 pub spec fn Harvest.could_give(self, plants: Plants, stems: Int) -> Bool {
@@ -147,26 +159,19 @@ pub fn Harvest.plants_for(self, wanted: Amount) -> Plants {
   claim never panics
   claim @could_give(result, wanted) or every plants: Plants { not @could_give(plants, 1) }
 
-  if not @bloom.gaps().is_empty() or @stems_per_hundred_plants == 0 {
+  leanest = @bloom.leanest_shift()
+  days_cut = @bloom.days_cut(leanest)
+  if days_cut == 0 or @stems_per_hundred_plants == 0 {
     prove every plants: Plants { not @could_give(plants, 1) } by {
-      a_gap_gives_nothing(Harvest { ..self, plants })
+      a_gap_gives_nothing(Harvest { ..self, plants }, leanest)
     }
 
     return 0
   }
 
-  // The years between the three seasons are provided for too, unless one has nothing at all.
-  var days_cut = @bloom.days_cut(@bloom.leanest_shift())
-  if days_cut == 0 {
-    days_cut = Season.all.map(season => @bloom.days_cut_in(season)).min() else panic("no seasons")
-  }
-
   needed = wanted * 100 * 100 * @bloom.days
   enough = needed.ceil_div(@stems_per_hundred_plants * days_cut * (100 - @loss_percent))
-  spec grown = Harvest { ..self, plants: enough }
-  proof more_days_give_no_less(grown, -@bloom.swing, days_cut, wanted)
-  proof more_days_give_no_less(grown, 0, days_cut, wanted)
-  proof more_days_give_no_less(grown, @bloom.swing, days_cut, wanted)
+  proof the_leanest_year_decides(Harvest { ..self, plants: enough }, leanest)
   enough
 }
 
@@ -182,4 +187,6 @@ pub proof fn nothing_comes_of_nothing(harvest: Harvest, shift: Shift) {
   require is_frozen or is_in_bud_or_over or harvest.plants == 0
 
   claim not has_in_every_year(harvest, 1)
+
+  a_gap_gives_nothing(harvest, shift)
 }

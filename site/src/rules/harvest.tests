@@ -39,11 +39,12 @@ test "an early season brings an early frost" {
 test "sowings are sized for a lean year that lies between the three seasons" {
   harvest = sunflowers([85, 92, 99, 106])
   expect by_season(harvest) == [32, 32, 32]
-  expect harvest.plants_for(32) == 200
+  expect harvest.sure_stems() == 16 and harvest.plants_for(32) == 200
 }
 
-test "a lull between the three seasons doesn't stop a crop" {
+test "a year between the three seasons with nothing in bloom is a gap" {
   harvest = sunflowers([93, 100, 107], days: 2)
-  expect harvest.stems_at(harvest.bloom.leanest_shift()) == 0
-  expect harvest.plants_for(80) == 100
+  expect by_season(harvest) == [80, 80, 80] and harvest.bloom.gaps() == []
+  expect harvest.stems_at(harvest.bloom.leanest_shift()) == 0 and harvest.bloom.has_gap()
+  expect harvest.sure_stems() == 0 and harvest.plants_for(80) == 0
 }

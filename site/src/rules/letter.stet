@@ -122,9 +122,9 @@ fn regret(request: Request) -> Text? {
 
 fn assurance(plan: Plan) -> Text {
   swing = Unit.days.counting(plan.farm.swing)
-  "I have counted only what will be ready whether the season runs {swing} early, on time or "
-    + "{swing} late, and have set aside {plan.farm.loss_percent} in every hundred for the weather "
-    + "and the beetles."
+  "I have counted only what will be ready whether the season runs {swing} early, {swing} late "
+    + "or anywhere between, and have set aside {plan.farm.loss_percent} in every hundred for the "
+    + "weather and the beetles."
 }
 
 // The letter as plain text, for an email.

@@ -14,7 +14,7 @@ test "the letter lists what's sure, and owns up to the rest" {
     "You asked for 30 stems of Peony, and I cannot be sure of any. Café dahlia, in blush, will stand in for 30 of them.",
     "You asked for 45 stems of Mountain mint, and I can only be sure of 12.",
     "You asked for 40 stems of Ivory sunflower, and I cannot be sure of any.",
-    "I have counted only what will be ready whether the season runs 7 days early, on time or 7 days late, and have set aside 20 in every hundred for the weather and the beetles.",
+    "I have counted only what will be ready whether the season runs 7 days early, 7 days late or anywhere between, and have set aside 20 in every hundred for the weather and the beetles.",
     "With every good wish,\nHazel",
   ]
 }

@@ -6,7 +6,6 @@ import ./crops { Crop, grow, keeps_its_ground }
 import ./days { Day }
 import ./farm { Farm, Method }
 import ./flowers { Flower, FlowerId }
-import ./harvest { Season }
 import ./notebook { Notebook }
 import ./questions { Amount, Answer, Question, Topic, about }
 
@@ -223,10 +222,9 @@ pub fn Plan.wanted(self) -> Int { @requests.sum(request => request.crop.wanted) 
 pub fn Plan.promised(self) -> Int { @requests.sum(request => request.promised()) }
 
 // Whether the calendar has put this crop in a stretch by this day, and its bloom isn't yet over in
-// this season. It doesn't look at the days that are booked.
-spec fn is_standing(crop: Crop, stretch: Stretch, season: Season, day: Day) -> Bool {
+// a year that runs `shift` days late. It doesn't look at the days that are booked.
+spec fn is_standing(crop: Crop, stretch: Stretch, shift: Int, day: Day) -> Bool {
   (bloom, number) = (crop.harvest.bloom, stretch.tenant.sowing)
-  shift = season.direction * bloom.swing
   stretch.tenant.flower == crop.flower.id
     and 0 <= number < crop.sowings.size
     and crop.sowings[number].planted_out <= day
@@ -241,14 +239,15 @@ pub proof fn nothing_is_dug_up_for_another(
   second: Size,
   one: Crop,
   other: Crop,
-  season: Season,
+  shift: Int,
   day: Day,
 ) {
   spec stretches = plan.layout.stretches
 
   require first < second < stretches.size and plan.crops().has(one) and plan.crops().has(other)
-  require is_standing(one, stretches[first], season, day)
-  require is_standing(other, stretches[second], season, day)
+  require -plan.farm.swing <= shift <= plan.farm.swing
+  require is_standing(one, stretches[first], shift, day)
+  require is_standing(other, stretches[second], shift, day)
 
   claim stretches[first].bed != stretches[second].bed
     or stretches[first].end <= stretches[second].start

@@ -1,8 +1,10 @@
 // A crop's three seasons, drawn as overlapping bands of bloom.
+import ../rules/advice { lull_in }
 import ../rules/crops { Crop }
 import ../rules/days { Span }
 import ../rules/harvest { Season }
 import ../rules/letter { in_stems }
+import ../rules/questions { Unit }
 import ./timeline { Band, Timeline, Track, range_around }
 
 pub view BloomFigure(crop: Crop) {
@@ -69,6 +71,18 @@ pub view Seasons(crop: Crop, range: Span) {
       }
     </Track>
   }
+}
+
+// Says why the promise is less than any of the three seasons' figures.
+pub view Lull(crop: Crop) {
+  shift = lull_in(crop) else return
+  stems = crop.harvest.stems_at(shift)
+
+  <p class="caution lull">
+    "There’s a lull between your sowings. A season that ran {Unit.days.counting(shift.abs())} "
+    if shift < 0 { "early" } else { "late" }
+    " would give {if stems == 0 { "nothing" } else { in_stems(stems) }}, so it’s safer to sow closer together."
+  </p>
 }
 
 fn outcome(crop: Crop, season: Season) -> Text {

@@ -5,9 +5,8 @@ import ../rules/chapters { chapter_id }
 import ../rules/crops { Crop }
 import ../rules/days { short }
 import ../rules/flowers { Flower }
-import ../rules/letter { in_stems }
 import ../rules/questions { Unit }
-import ./blooms { BloomFigure }
+import ./blooms { BloomFigure, Lull }
 import ./drawings { Sprig }
 
 pub view CropReport(flower: Flower, is_answered: Bool) {
@@ -36,15 +35,7 @@ view Needs(crop: Crop, first_day: Str) {
 
 // What the three seasons' figures don't show.
 view Cautions(crop: Crop) {
-  shift = crop.harvest.bloom.leanest_shift()
-
-  if crop.harvest.stems_at(shift) < crop.promised() {
-    <p class="caution">
-      "There’s a lull between your sowings. A season that ran {Unit.days.counting(shift.abs())} "
-      if shift < 0 { "early" } else { "late" }
-      " would give {in_stems(crop.harvest.stems_at(shift))}, so it’s safer to sow closer together."
-    </p>
-  }
+  <Lull crop={crop}/>
 
   idle = crop.harvest.bloom.idle_sowings()
 

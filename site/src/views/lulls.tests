@@ -1,7 +1,9 @@
 // What the pages say when a year between the three seasons falls in a lull between sowings.
 import test_tabs { css }
+import ../rules/catalog { original_flower }
 import ../rules/helpers { sunflowers_a_swing_apart }
-import ./steps { open_wedding, turn_to }
+import ../rules/questions { Question, about }
+import ./steps { fill_in, open_wedding, turn_to }
 
 with test_tabs
 
@@ -20,4 +22,65 @@ test "a flower that a slightly early year wouldn't give is promised nothing, and
 test "a flower that a slightly early year would halve is promised that half" {
   tab = open_wedding(sunflowers_a_swing_apart(11, 63), "The letter")
   expect tab.texts(css(".letter li")) == ["Sunflower, yellow 20 stems"]
+}
+
+test "a lull is a gap, which isn't blamed on room, and closer sowings close it" {
+  tab = open_wedding(sunflowers_a_swing_apart(14, 200), "Sunflower")
+  expect tab.texts(css(".verdict")) == ["You can promise 0 of 40 stems"]
+  expect tab.texts(css(".track-note")) == ["in time", "in time", "in time"]
+  expect tab.texts(css(".shortfall h2, .reason")) == [
+    "A gap over the wedding day",
+    "If the season is only somewhat early or late, the days when you need to cut can fall between two sowings.",
+  ]
+  expect tab.has_text(css(".lull"), "A season that ran 8 days early would give nothing,")
+  expect tab.texts(css(".offer strong")).has("Goldenrod")
+  expect tab.texts(css(".remedy strong, .remedy small"))
+    == ["Make 3 sowings, 10 days apart", "Promise 40 stems from 63 feet of bed"]
+
+  tab.click(css(".remedy"))
+  expect tab.count(css(".lull, .shortfall")) == 0
+  turn_to(tab, "Sowing calendar")
+  expect tab.texts(css(".month h2")) == ["July 2027", "September 2027"]
+  expect tab.texts(css(".month:first-child .day")) == ["Sun 4", "Wed 14", "Sat 24"]
+  expect tab.texts(css(".month:first-child .detail")).all(it => it.starts_with("278 seeds in "))
+  turn_to(tab, "The letter")
+  expect tab.texts(css(".letter li")) == ["Sunflower, yellow 40 stems"]
+  expect tab.has_text(
+    css(".letter"),
+    "whether the season runs 14 days early, 14 days late or anywhere between,",
+  )
+}
+
+test "a flower with a gap between the seasons leaves its bed to the next" {
+  wedding = sunflowers_a_swing_apart(14, 80)
+    .given(Question { topic: :order }, :flowers(["sunflower", "zinnia"]))
+    .given(about(original_flower("zinnia"), :pinches), :no)
+  tab = open_wedding(wedding, "The letter")
+  expect tab.texts(css(".letter li")) == ["Zinnia, apricot 80 stems"]
+  turn_to(tab, "Sowing calendar")
+  expect tab.texts(css(".detail")).has("280 plants in Bed, 0–53 ft")
+}
+
+test "a substitute makes up what the leanest year lacks" {
+  tab = open_wedding(sunflowers_a_swing_apart(11, 63), "Sunflower")
+  tab.click(css(".offer strong", text: "Goldenrod"))
+  tab.click("Next: Goldenrod")
+  tab.click("Yes")
+  for answer in ["3", "100"] { fill_in(tab, answer) }
+  turn_to(tab, "The letter")
+  expect tab.texts(css(".letter li"))
+    == ["Sunflower, yellow 20 stems", "Goldenrod, yellow 20 stems"]
+}
+
+test "sowings are sized for the leanest year, which is mentioned only if the bed is too short" {
+  (bed_feet, sowing, in_each_season, promised, lulls) = each(
+    (63, "280 seeds in Bed, 0–21 ft (sowing 1 of 3)", "40 stems", "20", 1),
+    (200, "556 seeds in Bed, 0–42 ft (sowing 1 of 3)", "80 stems", "40", 0),
+  )
+  tab = open_wedding(sunflowers_a_swing_apart(11, bed_feet), "Sowing calendar")
+  expect tab.texts(css(".detail"))[0] == sowing
+  turn_to(tab, "Sunflower")
+  expect tab.texts(css(".track-note")) == [in_each_season, in_each_season, in_each_season]
+  expect tab.texts(css(".verdict strong")) == [promised] and tab.count(css(".lull")) == lulls
+  expect lulls == 0 or tab.has_text(css(".lull"), "ran 6 days early would give 20 stems,")
 }

@@ -32,7 +32,8 @@ pub view SeasonsPage(plan: Plan) {
       }
     </Timeline>
     <figcaption>
-      "Each promise goes by that flower’s leanest season, after losses. Hatching is lost to frost."
+      "Each promise goes by that flower’s leanest year from early to late, after losses. "
+      "Hatching is lost to frost."
     </figcaption>
   </figure>
 }

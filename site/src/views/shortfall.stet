@@ -24,10 +24,10 @@ view Prompt(plan: Plan, crop: Crop, trouble: Trouble) {
 
   <section class="shortfall" tabindex="-1">
     <h2>
-      if crop.harvest.bloom.gaps().is_empty() {
-        "{in_stems(crop.shortfall())} short"
-      } else {
+      if crop.harvest.bloom.has_gap() {
         "A gap over the wedding day"
+      } else {
+        "{in_stems(crop.shortfall())} short"
       }
     </h2>
     <p class="reason">{explain(trouble, crop)}</p>
@@ -119,6 +119,7 @@ fn explain(trouble: Trouble, crop: Crop) -> Text {
   seasons = bloom.gaps().map(season => season.name).join(" or ")
   match trouble {
     :short_run => "If the season is {seasons}, no sowing is in bloom when you need to cut."
+    :lull => "If the season is only somewhat early or late, the days when you need to cut can fall between two sowings."
     :too_soon => "They can’t be started soon enough. In a late season, they open on {short(bloom.openings[0] + bloom.swing)}."
     :frost => "In an early season, frost takes them on {short(bloom.frost - bloom.swing)}."
     :out_of_season => "They ordinarily bloom from {bloom.full_band(bloom.openings[0], 0).in_words()}, and no sowing can move a perennial."

@@ -84,7 +84,7 @@ test "too few perennials are a shortfall and not a gap" {
 }
 
 // The sowings open on August 15 and every 14 days after, and each blooms for 10.
-test "she's told of a lull between sowings, and of sowings that are no use" {
+test "she's told of a lull between sowings" {
   tab = open_sample("Frosts and losses")
   reopen(tab, "Seasons swing by")
   fill_in(tab, "14")
@@ -94,9 +94,19 @@ test "she's told of a lull between sowings, and of sowings that are no use" {
   fill_in(tab, "5")
   fill_in(tab, "14")
   expect tab.texts(css(".caution")) == [
-    "There’s a lull between your sowings. A season that ran 8 days early would give 0 stems, so it’s safer to sow closer together.",
-    "2 sowings would miss the wedding in any season.",
+    "There’s a lull between your sowings. A season that ran 8 days early would give nothing, so it’s safer to sow closer together.",
   ]
+}
+
+// They open on August 23 and every 10 days after, so the first and the last are too far off.
+test "she's told of sowings that are no use" {
+  wedding = wedding_with_only(
+    "sunflower",
+    [200],
+    [(:stems, :number(40)), (:staggers, :yes), (:sowings, :number(5)), (:sowing_gap, :number(10))],
+  )
+  expect open_wedding(wedding, "Sunflower").texts(css(".caution"))
+    == ["2 sowings would miss the wedding in any season."]
 }
 
 test "a question that's open follows a remedy that answers it" {

@@ -19,22 +19,41 @@ pub proof fn more_plants_give_no_less(
   claim if harvest.could_give(plants, stems) { harvest.could_give(more, fewer) }
 }
 
-proof fn more_days_give_no_less(harvest: Harvest, shift: Shift, days_cut: Int, stems: Int) {
+proof fn more_days_give_no_less(harvest: Harvest, lean: Shift, shift: Shift, stems: Int) {
+  spec bloom = harvest.bloom
   spec kept = harvest.plants * harvest.stems_per_hundred_plants * (100 - harvest.loss_percent)
 
-  require days_cut <= harvest.bloom.days_cut(shift)
-  require stems * 100 * 100 * harvest.bloom.days <= kept * days_cut
+  require bloom.days_cut(lean) <= bloom.days_cut(shift)
 
-  claim stems <= harvest.stems_at(shift)
+  claim if has_stems(harvest, lean, stems) { has_stems(harvest, shift, stems) }
 
-  prove kept * days_cut <= kept * harvest.bloom.days_cut(shift)
-  rounds_down(kept * harvest.bloom.days_cut(shift), harvest.bloom.days)
+  prove kept * bloom.days_cut(lean) <= kept * bloom.days_cut(shift)
 }
 
-proof fn a_gap_gives_nothing(harvest: Harvest) {
-  require not harvest.bloom.gaps().is_empty() or harvest.stems_per_hundred_plants == 0
+proof fn the_leanest_year_decides(harvest: Harvest, leanest: Shift) {
+  spec (bloom, swing) = (harvest.bloom, harvest.bloom.swing)
+
+  require -swing <= leanest <= swing
+  require every shift in -swing..=swing { bloom.days_cut(leanest) <= bloom.days_cut(shift) }
+
+  claim every stems: Int {
+    has_in_every_year(harvest, stems) == has_stems(harvest, leanest, stems)
+  } by {
+    prove every shift in -swing..=swing {
+      if has_stems(harvest, leanest, stems) { has_stems(harvest, shift, stems) }
+    } by {
+      more_days_give_no_less(harvest, leanest, shift, stems)
+    }
+  }
+}
+
+proof fn a_gap_gives_nothing(harvest: Harvest, shift: Shift) {
+  require -harvest.bloom.swing <= shift <= harvest.bloom.swing
+  require harvest.bloom.days_cut(shift) == 0
+    or harvest.stems_per_hundred_plants == 0
+    or harvest.plants == 0
   claim not has_in_every_year(harvest, 1)
 
-  prove every season in harvest.bloom.gaps() { harvest.stems_in(season) == 0 }
-  prove harvest.sure_stems() == 0
+  prove harvest.stems_at(shift) == 0
+  prove not has_stems(harvest, shift, 1)
 }
