@@ -81,7 +81,7 @@ The brief doesn't settle these. Each says what the page does today.
 - Proved: a year that's named for a lull lies between the three seasons, and gives just what's
   promised, which is less than was wanted. One is always named if the only gap is there.
 - Only tested: finding the three seasons' gaps, which reason is chosen where several would agree,
-  when else a year is named, and the sentences.
+  when else a year is named and that it's the earliest, and the sentences.
 
 **Answers on an abandoned branch stop counting, and return intact.**
 - Proved: an answer to a question that isn't being asked doesn't count, and has no effect on what
@@ -125,7 +125,8 @@ The brief leaves these open, so they're this page's own choices.
   safe in a late spring. They're of equal size, and large enough for the leanest year from early
   to late, if the beds allow.
 - If a flower falls short, and a year between gives fewer stems than all three seasons, its chapter
-  names that year and what it gives. Of several that are as lean, it names the earliest.
+  and Three seasons name the leanest year and what it gives. Of several as lean, it's the earliest.
+  A crop with too little room for one sure stem is judged by the plants that would have fitted.
 - A tuber, corm or plant that goes straight into a bed takes its place there, whether or not it
   comes up. Where ground runs short, the catalog's percentage of those that fit, rounded down, count
   as plants, and she orders enough for those.

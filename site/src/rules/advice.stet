@@ -5,7 +5,7 @@ import ./beds { Layout }
 import ./crops { Crop, grow }
 import ./farm { Farm, Method }
 import ./flowers { Flower }
-import ./harvest { Bloom, Season, Shift }
+import ./harvest { Bloom, Harvest, Season, Shift }
 import ./notebook { Notebook }
 import ./plans { Plan }
 import ./questions { Amount, Answer, Topic, about, most_sowings }
@@ -71,7 +71,7 @@ pub fn lull_in(crop: Crop) -> Shift? {
 
   if crop.shortfall() == 0 { return none }
 
-  harvest = crop.harvest
+  harvest = Harvest { ..crop.harvest, plants: crop.plants_tried }
   shift = harvest.bloom.leanest_shift()
 
   // A crop with a gap has no plants, so it goes by its bloom.

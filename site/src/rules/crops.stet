@@ -22,6 +22,8 @@ pub data Crop {
   steps: Count,
   total_feet: Int,
   is_behind: Bool,
+  // The plants that each sowing was sized for, even if it was then given up for want of a stem.
+  plants_tried: Plants,
 } where sowings.size <= harvest.bloom.openings.size
 
 pub fn Crop.promised(self) -> Int {
@@ -234,6 +236,7 @@ fn unsized_crop(
     steps: 0,
     total_feet: 0,
     is_behind: timing.is_behind,
+    plants_tried: harvest.plants,
   }
 }
 
@@ -262,6 +265,7 @@ fn Crop.fit_into(edit self, layout: Layout, bed_width: Amount) {
   room = layout.room_for(@tenants(), full_length)
   usable = min(room, full_length)
   @harvest.plants = min(needed, @flower.plants_in(usable, bed_width))
+  @plants_tried = @harvest.plants
   promised = @promised()
   proof its_room_is_used(old self, layout, bed_width, needed, usable, @harvest.plants, promised)
 

@@ -1,5 +1,6 @@
 // Sizes each crop of a generated wedding again by trying everything, to see that none is given
 // fewer plants than it needs and has room for. That includes the crops that are promised nothing.
+import ./advice { lull_in }
 import ./beds { Bed, Stretch }
 import ./catalog { original }
 import ./crops { Crop }
@@ -85,23 +86,27 @@ fn Trial.plants_with_room(self, sowing_days: [Day]) -> Int {
   if @is_planted_direct() { places * @flower.germination / 100 } else { places }
 }
 
-// The stems to promise, and the plants in each sowing.
-fn Trial.outcome(self, bed_free_from: Day) -> (Int, Int) {
+// The stems to promise, the plants in each sowing, and the year between that she's to be told of.
+fn Trial.outcome(self, bed_free_from: Day) -> (Int, Int, Int?) {
   sown = @sowing_days(bed_free_from)
   years = @field.years().map(shift => @field.stems_cut(@flower, sown, shift))
   var sure = years[0]
   for stems in years { sure = min(sure, stems) }
   if @field.says(@flower, :is_established) {
     growing = @field.answers.number(about(@flower, :plant_count))
-    return (min(@wanted, rounded_down(F64(growing) * sure)), growing)
+    return (min(@wanted, rounded_down(F64(growing) * sure)), growing, none)
   }
 
-  if sure == 0.0 { return (0, 0) }
+  swing = @field.number(:swing)
+  seasons = [years[0], years[swing], years[2 * swing]]
+  leanest = (years.find_where(stems => stems < sure + 1e-12) else panic("there's no year")) - swing
+  if sure == 0.0 { return (0, 0, if seasons.has(0.0) { none } else { leanest }) }
 
   needed = -rounded_down(-F64(@wanted) / sure)
   plants = min(needed, @plants_with_room(sown))
   promised = min(@wanted, rounded_down(F64(plants) * sure))
-  (promised, if promised == 0 { 0 } else { plants })
+  is_told = promised < @wanted and seasons.all(it => rounded_down(F64(plants) * it) > promised)
+  (promised, if promised == 0 { 0 } else { plants }, if is_told { leanest } else { none })
 }
 
 fn rounded_down(amount: F64) -> Int {
@@ -116,13 +121,13 @@ fn check_its_size(field: Field, beds: List<Bed>, earlier: [Stretch], crop: Crop,
 
   trial = Trial { field, flower: crop.flower, wanted, beds, taken }
   waits = Set.of([0] + beds.map(bed => bed.free_from).sorted())
-  var best = (-1, 0)
+  var best: (Int, Int, Int?) = (-1, 0, none)
   for day in waits {
     outcome = trial.outcome(day)
     if outcome.0 > best.0 { best = outcome }
   }
 
-  expect (crop.promised(), crop.harvest.plants) == best
+  expect (crop.promised(), crop.harvest.plants, lull_in(crop)) == best
 }
 
 test "every crop has the plants that it needs, or else all that it has room for" (seed: u32) {

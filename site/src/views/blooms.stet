@@ -73,7 +73,7 @@ pub view Seasons(crop: Crop, range: Span) {
   }
 }
 
-// Says why the promise is less than any of the three seasons' figures.
+// Names the year that holds a promise down, where the three seasons don't show it.
 pub view Lull(crop: Crop) {
   shift = lull_in(crop) else return
   stems = crop.harvest.stems_at(shift)

@@ -82,5 +82,31 @@ test "sowings are sized for the leanest year, which is mentioned only if the bed
   turn_to(tab, "Sunflower")
   expect tab.texts(css(".track-note")) == [in_each_season, in_each_season, in_each_season]
   expect tab.texts(css(".verdict strong")) == [promised] and tab.count(css(".lull")) == lulls
-  expect lulls == 0 or tab.has_text(css(".lull"), "ran 6 days early would give 20 stems,")
+  told = tab.texts(css(".lull"))
+  expect told.all(it => it.contains("A season that ran 6 days early would give 20 stems,"))
+  turn_to(tab, "Three seasons")
+  expect tab.texts(css(".lull")) == told
+}
+
+// A foot for each sowing gives a stem in each of the three seasons, and none 6 days early. With two
+// feet in all, no year would give any.
+test "a crop that's given up for want of room has a lull only if the seasons would give more" {
+  (bed_feet, lulls) = each((3, 1), (2, 0))
+  tab = open_wedding(sunflowers_a_swing_apart(11, bed_feet), "Sunflower")
+  expect tab.texts(css(".shortfall h2")) == ["40 stems short"]
+  expect tab.has_text(css(".reason"), "too little bed is free")
+  told = tab.texts(css(".lull"))
+  expect told.size == lulls and told.all(it => it.contains("6 days early would give nothing,"))
+}
+
+test "Three seasons names a lull under its own flower" {
+  wedding = sunflowers_a_swing_apart(14, 200)
+    .given(Question { topic: :order }, :flowers(["zinnia", "sunflower", "peony"]))
+    .given(about(original_flower("peony"), :substitute), :no)
+  expect open_wedding(wedding, "Three seasons").texts(css(".year h2 a, .lull")) == [
+    "Zinnia",
+    "Sunflower",
+    "There’s a lull between your sowings. A season that ran 8 days early would give nothing, so it’s safer to sow closer together.",
+    "Peony",
+  ]
 }

@@ -3,7 +3,7 @@ import ../pages
 import ../rules/chapters { chapter_id }
 import ../rules/letter { in_stems }
 import ../rules/plans { Plan }
-import ./blooms { Seasons, all_bands }
+import ./blooms { Lull, Seasons, all_bands }
 import ./drawings { Sprig }
 import ./timeline { Timeline, range_around }
 
@@ -28,6 +28,7 @@ pub view SeasonsPage(plan: Plan) {
             </small>
           </h2>
           <Seasons crop={crop} range={range}/>
+          <Lull crop={crop}/>
         }
       }
     </Timeline>
