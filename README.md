@@ -115,8 +115,9 @@ The brief leaves these open, so they're this page's own choices.
 - An early or a late season moves every bloom and both frosts by the number of days that she gives.
   Sowing dates don't move. Heat, day length and overwintering aren't modeled.
 - Pinching puts a bloom back 14 days, and adds half to its stems. Picking less often gives fewer
-  stems over fewer days. A perennial comes into its full yield over three years, and a new one gives
-  nothing unless it has 60 days to settle. Hardiness and a tunnel each hold off both frosts.
+  stems over fewer days. A perennial comes into its full yield over three years, rounded down to
+  whole stems for each hundred plants, and a new one gives nothing unless it has 60 days to settle.
+  Hardiness and a tunnel each hold off both frosts.
 - Nothing is cut until the day after it's planted out. A tunnel brings an opening no further forward
   than that, and the days of bloom that an early season would put before it are lost.
 - A planting's stems are spread evenly over its days in bloom. The wedding gets those that are cut

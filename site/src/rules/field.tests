@@ -115,7 +115,8 @@ fn Field.stems_in_a_life(self, flower: Flower, sown: Day) -> F64 {
   if not is_established and sown + 60 > @opening(flower, sown) - @number(:swing) { return 0.0 }
 
   age = if is_established { @answers.number(about(flower, :plant_age)) } else { 1 }
-  stems * F64([0, 1, 2].count(years => age >= flower.first_cutting_year + years)) / 3.0
+  thirds = [0, 1, 2].count(years => age >= flower.first_cutting_year + years)
+  (100.0 * stems * F64(thirds) / 3.0).floor() / 100.0
 }
 
 // What one plant in each of these sowings puts in the wedding's buckets, after losses.

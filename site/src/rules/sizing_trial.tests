@@ -8,6 +8,7 @@ import ./days { Day }
 import ./field { Field }
 import ./flowers { Flower }
 import ./generated { Setting, any_catalog }
+import ./notebook { Notebook }
 import ./plans { Plan }
 import ./questions { about }
 
@@ -100,7 +101,9 @@ fn Trial.outcome(self, bed_free_from: Day) -> (Int, Int, Int?) {
   swing = @field.number(:swing)
   seasons = [years[0], years[swing], years[2 * swing]]
   leanest = (years.find_where(stems => stems < sure + 1e-12) else panic("there's no year")) - swing
-  if sure == 0.0 { return (0, 0, if seasons.has(0.0) { none } else { leanest }) }
+  if sure == 0.0 {
+    return (0, 0, if seasons.has(0.0) { none } else { leanest })
+  }
 
   needed = -rounded_down(-F64(@wanted) / sure)
   plants = min(needed, @plants_with_room(sown))
@@ -130,9 +133,7 @@ fn check_its_size(field: Field, beds: List<Bed>, earlier: [Stretch], crop: Crop,
   expect (crop.promised(), crop.harvest.plants, lull_in(crop)) == best
 }
 
-test "every crop has the plants that it needs, or else all that it has room for" (seed: u32) {
-  wedding = each(Setting.likely, :faraway, :odd, :crowded).wedding(seed)
-  flowers = if each(false, true) { any_catalog(seed) } else { original }
+fn check_every_size(wedding: Notebook, flowers: [Flower]) {
   plan = Plan.of(wedding, flowers) else panic("there's no farm")
   field = Field.of(wedding)
 
@@ -146,4 +147,14 @@ test "every crop has the plants that it needs, or else all that it has room for"
     check_its_size(field, plan.layout.beds, earlier, crop, wanted)
     earlier.append(plan.layout.stretches.filter(it => it.tenant.flower == crop.flower.id))
   }
+}
+
+test "every crop has the plants that it needs, or else all that it has room for" (seed: u32) {
+  wedding = each(Setting.likely, :faraway, :odd, :crowded).wedding(seed)
+  check_every_size(wedding, if each(false, true) { any_catalog(seed) } else { original })
+}
+
+// Its strawflowers are new perennials, a hundred of which count for 33 stems.
+test "that includes a crop whose yield is rounded down" {
+  check_every_size(Setting.likely.wedding(823_489_595), any_catalog(823_489_595))
 }
