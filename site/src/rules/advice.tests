@@ -101,6 +101,10 @@ test "that includes one that only has room for sowings that are a swing apart" {
   for seed in [916, 8069] { check_none_is_left_out(seed, any_catalog(seed)) }
 }
 
+test "that includes one whose bloom is so brief that its sowings have to be further apart" {
+  for seed in [1836, 4475] { check_none_is_left_out(seed, any_catalog(seed)) }
+}
+
 test "any flower that the catalog accepts can be planned, for any day of the year" (
   any_flower: Flower,
   date: Yearly,
