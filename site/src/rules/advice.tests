@@ -4,7 +4,7 @@ import ./chores { chores_in }
 import ./days { Yearly, date_of, day_of }
 import ./generated { any_answer, any_catalog, any_wedding }
 import ./helpers { plan_of, sample_with }
-import ./questions { flower_topics }
+import ./questions { FreeBed, flower_topics }
 
 fn advice_on(id: Str, changes: [(Text, Topic, Answer)]) -> (Trouble?, List<Remedy>) {
   notebook = sample_with(changes)
@@ -103,6 +103,39 @@ test "that includes one that only has room for sowings that are a swing apart" {
 
 test "that includes one whose bloom is so brief that its sowings have to be further apart" {
   for seed in [1836, 4475] { check_none_is_left_out(seed, any_catalog(seed)) }
+}
+
+test "with room to spare, a flower is offered just if some pattern of sowing covers every year" {
+  set_time_limit(2m)
+  brief = Flower {
+    ..original_flower("sunflower"),
+    days_in_bloom: each(1, 2, 3, 5, 7),
+    days_in_cooler: each(2, 4, 10, 30),
+  }
+
+  wanted = original_flower("white_sunflower")
+  for swing in 5..=21 {
+    notebook = sample_with([
+      wedding_on(9, 1),
+      ("", :order, :flowers([wanted.id])),
+      ("", :swing, :number(swing)),
+      ("", :cooler_days, :number(30)),
+      ("", :has_tunnel, :no),
+      ("", :beds, :beds([FreeBed { name: "Bed", feet: 1000 }])),
+    ])
+    plan = Plan.of(notebook, [wanted, brief]) else panic("there's no farm")
+
+    var can_stand_in = false
+    for sowings in 1..=most_sowings {
+      for sowing_gap in 3..=21 {
+        var layout = copy plan.layout
+        method = Method { sowings, sowing_gap, is_in_cooler: true }
+        if grow(edit layout, plan.farm, brief, method, 40).promised() > 0 { can_stand_in = true }
+      }
+    }
+
+    expect substitutes(notebook, [wanted, brief], plan, wanted).is_empty() == not can_stand_in
+  }
 }
 
 test "any flower that the catalog accepts can be planned, for any day of the year" (
