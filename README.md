@@ -147,7 +147,7 @@ The brief leaves these open, so they're this page's own choices.
   the almanac puts its number after every bed's.
 - A request can have one substitute, which can't be a flower that's already in the wedding.
 - A substitute is offered if it gives stems in any of the ways that are tried, which mix the cooler,
-  the tunnel, pinching and a dozen patterns of sowing. Its figure is for the plainest of those. Any
+  the tunnel, pinching and some 15 patterns of sowing. Its figure is for the plainest of those. Any
   answers that she once gave about it don't count until she takes it again.
 - The almanac waits until every question is answered. Lengths are in feet and inches.
 

@@ -4,7 +4,7 @@
 import ./beds { Layout }
 import ./crops { Crop, grow }
 import ./farm { Farm, Method }
-import ./flowers { Flower }
+import ./flowers { Flower, days_in_a_bucket }
 import ./harvest { Bloom, Harvest, Season, Shift }
 import ./notebook { Notebook }
 import ./plans { Plan }
@@ -139,16 +139,16 @@ fn sowing_changes(flower: Flower) -> List<Change> {
   var changes: List<Change> = [:sow_once]
   for sowings in 2..=most_sowings {
     for gap in [Int(flower.days_in_bloom), flower.days_in_bloom / 2] {
-      changes.push(staggering(sowings, gap))
+      changes.push(:stagger(sowings, allowed_gap(gap)))
     }
   }
 
   changes
 }
 
-fn staggering(sowings: Int, gap: Int) -> Change {
+fn allowed_gap(gap: Int) -> Int {
   :number(closest, furthest, _, _) = Topic.sowing_gap.kind else panic("a gap is a number")
-  :stagger(sowings, gap.clamp(closest, furthest))
+  gap.clamp(closest, furthest)
 }
 
 // This is none if the change isn't open to her, or wouldn't help.
@@ -246,7 +246,7 @@ fn first_way(
   ground: Layout,
   stems: Amount,
 ) -> List<Change>? {
-  for changes in ways_to_grow(flower, farm.swing) {
+  for changes in ways_to_grow(flower, farm) {
     for (topic, answer) in plain_answers { trial.write(about(flower, topic), answer) }
     if not changes.all(change => change.make(edit trial, flower)) { continue }
     var layout = copy ground
@@ -259,12 +259,23 @@ fn first_way(
 }
 
 // Those that ask least of her come first.
-fn ways_to_grow(flower: Flower, swing: Int) -> List<List<Change>> {
+fn ways_to_grow(flower: Flower, farm: Farm) -> List<List<Change>> {
   var tendings: List<List<Change>> = [[], [:pinch]]
   for change in sowing_changes(flower) { tendings.push([change]) }
 
-  // Sowings that are a swing apart may leave lulls, but can be all that there's room for.
-  for sowings in [2, 3] { tendings.push([staggering(sowings, swing)]) }
+  // Sowings that are a swing apart can be all that there's room for.
+  for sowings in [2, 3] { tendings.push([:stagger(sowings, allowed_gap(farm.swing))]) }
+  for days_kept in [days_in_a_bucket, min(farm.cooler_days, flower.days_in_cooler)] {
+    tendings.push([sparsest_sowings(flower, days_kept, farm.swing)])
+  }
+
   shelters: List<List<Change>> = [[], [:use_cooler], [:use_tunnel], [:use_tunnel, :use_cooler]]
   shelters.flat_map(shelter => tendings.map(tending => tending + shelter))
+}
+
+// The fewest sowings that leave every year a day to cut on. They give little, but may be the only
+// way for a brief bloom to span the swing.
+fn sparsest_sowings(flower: Flower, days_kept: Int, swing: Int) -> Change {
+  gap = allowed_gap(flower.days_in_bloom + days_kept - 1)
+  :stagger((2 * swing + 1).ceil_div(gap).clamp(2, most_sowings), gap)
 }

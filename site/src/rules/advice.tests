@@ -107,13 +107,14 @@ test "that includes one whose bloom is so brief that its sowings have to be furt
 
 test "with room to spare, a flower is offered just if some pattern of sowing covers every year" {
   set_time_limit(2m)
+  wanted = original_flower("peony")
   brief = Flower {
     ..original_flower("sunflower"),
+    color: wanted.color,
     days_in_bloom: each(1, 2, 3, 5, 7),
     days_in_cooler: each(2, 4, 10, 30),
   }
 
-  wanted = original_flower("white_sunflower")
   for swing in 5..=21 {
     notebook = sample_with([
       wedding_on(9, 1),
