@@ -3,7 +3,7 @@ import test_tabs { css }
 import ../rules/catalog { original_flower }
 import ../rules/helpers { sunflowers_a_swing_apart }
 import ../rules/questions { Question, about }
-import ./steps { fill_in, open_wedding, turn_to }
+import ./steps { fill_in, open_wedding, reopen, turn_to }
 
 with test_tabs
 
@@ -109,4 +109,15 @@ test "Three seasons names a lull under its own flower" {
     "There’s a lull between your sowings. A season that ran 8 days early would give nothing, so it’s safer to sow closer together.",
     "Peony",
   ]
+}
+
+// The prompt goes as she presses Next, so the page gets shorter and scrolls under the pointer.
+test "Next takes a typed answer that closes a gap" {
+  tab = open_wedding(sunflowers_a_swing_apart(14, 200), "Sunflower")
+  tab.resize(1280, 720)
+  tab.scroll_by(css("html"), 0.0, 200.0)
+  reopen(tab, "Between sowings")
+  fill_in(tab, "10")
+  expect tab.count(css(".open-question, .shortfall")) == 0
+  expect tab.texts(css(".verdict strong")) == ["40"]
 }
