@@ -4,7 +4,11 @@ import ../rules/days { Yearly, days_in_month, month_names }
 import ../rules/questions { Answer, FarmDate, Question, Unit }
 import ./wording { in_words }
 
-pub view NextButton() { <button class="primary">"Next"</button> }
+// Pressing it keeps what she typed, which can move the page. With these two handlers it holds on to
+// the pointer, so the click still lands.
+pub view NextButton() {
+  <button class="primary" on.pointerdown={} on.pointermove={}>"Next"</button>
+}
 
 pub view Choices(question: Question, choices: [Answer], given: Answer?, on.finish: Answer) {
   <div class="row" role="group" aria-labelledby="prompt">
