@@ -16,18 +16,13 @@ made up,** so edit them before you send a real letter.
 
 The page is written in Stet, whose pages are experimental. It has been tried only in Chromium.
 
-## Open questions
+## Its limits
 
-The brief doesn't settle these. Each says what the page does today.
-
-1. **Should the letter warn of a sowing day that has passed?** It takes her to have kept to the
-   calendar, even for a flower that she adds after its day.
-2. **Should she be asked how much the cooler holds?** It never runs out of room.
-3. **Who gets a substitute that two flowers have chosen?** That can happen when a gap reopens. The
-   one higher on the list has it, and the other is shown as short again.
-4. **Should the plan try harder to promise more?** It doesn't reuse cleared ground nearer a bed's
-   head, reorder the flowers, suggest two changes at once, or try the summers on both sides of a
-   midwinter wedding.
+- The cooler never runs out of room. Heat, day length and overwintering aren't modeled.
+- A substitute that two flowers chose goes to the one higher on the list, and the other is shown as
+  short.
+- The plan doesn't reuse cleared ground nearer a bed's head, reorder the flowers, suggest two changes
+  at once, or try both summers around a midwinter wedding.
 
 ## The rules that it keeps
 
@@ -108,12 +103,25 @@ suggestions, and that a substitute that she chooses gets a crop. That every page
 wedding that the interview accepts, is tested on generated weddings. The limits on her answers and
 on the catalog are checked at run time, as those are typed or read, and the proofs rely on them.
 
+## Days gone by
+
+She may well have sown on time, so a day that has passed brings a caution and changes no figure.
+
+- If a promised flower's first sowing or planting is before today, a caution above the letter, above
+  the calendar and in its chapter names the flower and that day. They're listed by that day, with
+  ties in the letter's order.
+- Today is the browser's local date when the page opens. A sowing due today hasn't passed.
+- If the wedding day is before today, those cautions say that instead. The letter's page, the
+  calendar and The wedding's chapter then say it whatever is promised.
+- The chapters of perennials that she has, and of flowers promised nothing, get neither caution.
+- These cautions are never printed, or copied with the letter.
+
 ## How it reckons
 
 The brief leaves these open, so they're this page's own choices.
 
 - An early or a late season moves every bloom and both frosts by the number of days that she gives.
-  Sowing dates don't move. Heat, day length and overwintering aren't modeled.
+  Sowing dates don't move.
 - Pinching puts a bloom back 14 days, and adds half to its stems. Picking less often gives fewer
   stems over fewer days. A perennial comes into its full yield over three years, rounded down to
   whole stems for each hundred plants, and a new one gives nothing unless it has 60 days to settle.
@@ -132,7 +140,7 @@ The brief leaves these open, so they're this page's own choices.
   comes up. Where ground runs short, the catalog's percentage of those that fit, rounded down, count
   as plants, and she orders enough for those.
 - Seed sown in place is thinned, and what's started indoors goes out as living plants. Both take
-  ground only for their plants.
+  ground only for their plants, and each of those has a whole place in one bed.
 - A flower has a gap if any year from early to late has none of it in bloom on the cutting days.
   It's promised no stems, and takes no seed or bed.
 - A gap is blamed on a late start only if the sowings can't be made as early as the wedding calls
