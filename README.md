@@ -21,8 +21,8 @@ The page is written in Stet, whose pages are experimental. It has been tried onl
 - The cooler never runs out of room. Heat, day length and overwintering aren't modeled.
 - A substitute that two flowers chose goes to the one higher on the list, and the other is shown as
   short.
-- The plan doesn't reuse cleared ground nearer a bed's head, reorder the flowers, suggest two changes
-  at once, or try both summers around a midwinter wedding.
+- The plan doesn't reuse cleared ground nearer a bed's head, reorder the flowers, suggest two
+  changes at once, or try both summers around a midwinter wedding.
 
 ## The rules that it keeps
 
@@ -90,6 +90,14 @@ The page is written in Stet, whose pages are experimental. It has been tried onl
 - Only tested: which answers open which questions, that the interview shows every question that the
   plan depends on, and that the offers of substitutes ignore abandoned answers.
 
+**Today's date never changes a promise, a sowing day, a seed quantity or a bed length.**
+- The plan is worked out from her answers and the catalog alone. That the almanac reads the same on
+  different days is tested.
+- Proved: the list of flowers to warn of has every promised flower with a sowing before today, and
+  no others. Each has its first sowing's day, and the earliest comes first.
+- Only tested: the order of ties, the caution that the wedding has passed, which pages show the
+  cautions, and that they aren't printed or copied.
+
 **Planning never stops the page.**
 - Proved: for any answers and any catalog, working out the plan ends and doesn't panic, unless
   memory runs out.
@@ -115,6 +123,7 @@ She may well have sown on time, so a day that has passed brings a caution and ch
   calendar and The wedding's chapter then say it whatever is promised.
 - The chapters of perennials that she has, and of flowers promised nothing, get neither caution.
 - These cautions are never printed, or copied with the letter.
+- Until she changes it, the sample is a wedding this September, or from July on the next.
 
 ## How it reckons
 

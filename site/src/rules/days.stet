@@ -67,8 +67,8 @@ pub fn weekday_name(day: Day) -> Text { weekday_names[date_of(day).weekday() - 1
 // As in "Sep 18".
 pub fn short(day: Day) -> Text { "{month_name(day).first_bytes(3)} {date_of(day).day}" }
 
+// As in "September 18".
+pub fn month_and_day(day: Day) -> Text { "{month_name(day)} {date_of(day).day}" }
+
 // As in "Saturday, September 18, 2027".
-pub fn long(day: Day) -> Text {
-  date = date_of(day)
-  "{weekday_name(day)}, {month_name(day)} {date.day}, {date.year}"
-}
+pub fn long(day: Day) -> Text { "{weekday_name(day)}, {month_and_day(day)}, {date_of(day).year}" }

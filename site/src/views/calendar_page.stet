@@ -1,6 +1,7 @@
 import ../rules/chores { Chore, chores_in }
 import ../rules/days { Day, date_of, long, month_name, weekday_name }
 import ../rules/plans { Plan }
+import ./days_gone_by { DaysGoneBy }
 import ./drawings { Sprig }
 
 // These are for a northern year, from January on.
@@ -22,6 +23,7 @@ const sayings: List<Text> = [
 pub view CalendarPage(plan: Plan) {
   live months = by_month(chores_in(plan))
 
+  <DaysGoneBy wedding={plan.farm.wedding} crops={plan.crops()}/>
   if @months.is_empty() {
     <p class="aside">"There’s nothing to sow until some stems can be promised."</p>
   }

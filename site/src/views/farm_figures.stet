@@ -9,6 +9,7 @@ import ../rules/harvest { Season }
 import ../rules/plans { requested_flowers }
 import ../rules/questions { Question, Unit }
 import ./bed_map { BedMap }
+import ./days_gone_by { DaysGoneBy }
 import ./drawings { Bouquet }
 import ./timeline { Band, Timeline, Track, range_around }
 
@@ -25,13 +26,14 @@ pub view Invitation() {
     <p class="couple">{words_for(book.answers, :couple) else "two people in love"}</p>
     if day_for(book.answers, :wedding_date) is some(wedding) {
       <p>{long(wedding)}</p>
+      <DaysGoneBy wedding={wedding} crops={[]}/>
       if day_for(book.answers, :start_date) is some(start) {
-        if start < wedding {
-          <figcaption>"You have {Unit.days.counting(wedding - start)} to grow them."</figcaption>
-        } else {
+        if start >= wedding {
           <p class="caution">
             "Your sowing would start too late for this wedding. Check both dates."
           </p>
+        } else if book.today.day_number() <= wedding {
+          <figcaption>"You have {Unit.days.counting(wedding - start)} to grow them."</figcaption>
         }
       }
     }

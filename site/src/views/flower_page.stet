@@ -5,8 +5,10 @@ import ../rules/chapters { chapter_id }
 import ../rules/crops { Crop }
 import ../rules/days { short }
 import ../rules/flowers { Flower }
+import ../rules/overdue { overdue_starts }
 import ../rules/questions { Unit }
 import ./blooms { BloomFigure, Lull }
+import ./days_gone_by { DaysGoneBy }
 import ./drawings { Sprig }
 
 pub view CropReport(flower: Flower, is_answered: Bool) {
@@ -35,6 +37,9 @@ view Needs(crop: Crop, first_day: Str) {
 
 // What the three seasons' figures don't show.
 view Cautions(crop: Crop) {
+  if not overdue_starts([crop], book.today.day_number()).is_empty() {
+    <DaysGoneBy wedding={crop.harvest.bloom.cutting.until} crops={[crop]}/>
+  }
   <Lull crop={crop}/>
 
   idle = crop.harvest.bloom.idle_sowings()

@@ -5,6 +5,7 @@ import ../pages
 import ../rules/chapters { chapter_id }
 import ../rules/letter { in_stems, signed_letter }
 import ../rules/plans { Plan }
+import ./days_gone_by { DaysGoneBy }
 import ./drawings { Bouquet, Sprig }
 
 pub view LetterPage(plan: Plan) {
@@ -12,6 +13,7 @@ pub view LetterPage(plan: Plan) {
   live lacking =
     plan.requests.filter(request => request.shortfall() > 0).map(request => request.crop.flower)
 
+  <DaysGoneBy wedding={plan.farm.wedding} crops={plan.crops()}/>
   if not @lacking.is_empty() {
     <p class="caution screen-only">
       "Before you send it, you might find more stems for "

@@ -1,0 +1,166 @@
+import clock { FakeClock }
+import json
+import test_tabs { BrowserTab, css, open_blank_tab, open_tab, wait }
+import ../rules/days { date_of, day_of }
+import ../rules/helpers { sample_with, wedding_with_only }
+import ../rules/notebook { Notebook }
+import ../rules/questions { Answer, Question }
+import ./steps { fill_in, open_wedding, saved_wedding, turn_to }
+
+with test_tabs
+
+const kept_to_it = "The promise holds only if you kept to the calendar."
+
+fn at_noon_on(year: Int, month: Int, day: Int) -> FakeClock {
+  FakeClock { ms: (day_of(year, month, day) * 24 + 12) * 60 * 60 * 1000 }
+}
+
+fn on_day(year: Int, month: Int, day: Int) -> Answer { :date(date_of(day_of(year, month, day))) }
+
+// The lisianthus are started on February 10, and the zinnias on April 23.
+fn july_wedding() -> Notebook {
+  wedding_with_only("zinnia", [200], [(:pinches, :no)])
+    .given(Question { topic: :order }, :flowers(["zinnia", "lisianthus"]))
+    .given(Question { topic: :wedding_date }, on_day(2027, 7, 31))
+}
+
+// The zinnias are started on June 12.
+fn last_years_wedding() -> Notebook {
+  wedding_with_only("zinnia", [200], [(:pinches, :no)])
+    .given(Question { topic: :wedding_date }, on_day(2026, 9, 19))
+    .given(Question { topic: :start_date }, on_day(2026, 2, 1))
+}
+
+fn caution_on(tab: BrowserTab, page: Str) -> Text {
+  turn_to(tab, page)
+  tab.texts(css(".gone-by")).join(" | ")
+}
+
+test "a sowing day that has passed is named above the letter and the calendar, and in its chapter" {
+  tab = open_wedding(july_wedding(), "The letter")
+  expect tab.count(css(".gone-by ~ .letter")) == 1
+  for page in ["The letter", "Lisianthus", "Sowing calendar"] {
+    expect caution_on(tab, page) == "Lisianthus was due to be started on February 10. {kept_to_it}"
+  }
+
+  expect tab.count(css(".gone-by ~ .months")) == 1
+  expect caution_on(tab, "Zinnia") == "" and caution_on(tab, "The wedding") == ""
+}
+
+test "a sowing that's due today hasn't passed" with Clock = at_noon_on(2027, 2, 10) {
+  tab = open_wedding(july_wedding(), "The letter")
+  for page in ["The letter", "Lisianthus", "Sowing calendar"] { expect caution_on(tab, page) == "" }
+}
+
+test "several are listed by their days, and each chapter has its own"
+    with Clock = at_noon_on(2027, 4, 24) {
+  tab = open_wedding(july_wedding(), "The letter")
+  for page in ["The letter", "Sowing calendar"] {
+    expect caution_on(tab, page)
+      == "Lisianthus was due to be started on February 10 and Zinnia on April 23. {kept_to_it}"
+  }
+
+  expect caution_on(tab, "Zinnia") == "Zinnia was due to be started on April 23. {kept_to_it}"
+}
+
+test "a substitute is warned of, but not perennials that she has or a flower that has a gap"
+    with Clock = at_noon_on(2027, 8, 1) {
+  tab = open_wedding(sample_with([]), "The letter")
+  expect caution_on(tab, "The letter")
+    == "Lisianthus was due to be started on April 6, Café dahlia on May 12, China aster on May 18 and Zinnia on May 28. {kept_to_it}"
+  expect caution_on(tab, "Café dahlia").starts_with("Café dahlia was due")
+  for page in ["Mountain mint", "Ivory sunflower", "Peony"] { expect caution_on(tab, page) == "" }
+}
+
+// All that the almanac says apart from its cautions, and then the letter as it's copied.
+fn almanac_despite(caution: Str) -> List<Text> {
+  tab = open_wedding(july_wedding(), "The wedding")
+  var said = List<Text>()
+  for page in ["Three seasons", "Sowing calendar", "Seed order", "Bed lengths", "The letter"] {
+    turn_to(tab, page)
+    said.append(tab.texts(css(".book-leaf > :not(.gone-by)")))
+  }
+
+  expect caution_on(tab, "The letter").contains(caution)
+  tab.click("Copy the letter")
+  said.push(tab.copied() else "")
+  expect saved_wedding(tab) == july_wedding()
+  tab.close()
+  said
+}
+
+test "today's date changes nothing else in the almanac, or in the letter that's copied"
+    with Clock = at_noon_on(2027, 2, 10) {
+  set_time_limit(2m)
+  before_any = almanac_despite("")
+  expect before_any[before_any.size - 1].contains("I can promise you 140 stems")
+
+  // These lead to March 1, April 24 and the day after the wedding.
+  for (days, caution) in [(19, "February 10."), (54, "April 23."), (99, "has passed")] {
+    wait(24h * days)
+    expect almanac_despite(caution) == before_any
+  }
+}
+
+test "a wedding day that has passed is told instead, and in its own chapter too" {
+  tab = open_wedding(last_years_wedding(), "The letter")
+  expect tab.texts(css(".letter li")) == ["Zinnia, apricot 80 stems"]
+  for page in ["The letter", "Sowing calendar", "Zinnia", "The wedding"] {
+    expect caution_on(tab, page)
+      == "The wedding day, Saturday, September 19, 2026, has passed. Check its date."
+  }
+
+  expect not tab.is_visible("You have 230 days to grow them.")
+}
+
+test "on the wedding day itself, it's the sowing that has passed"
+    with Clock = at_noon_on(2026, 9, 19) {
+  tab = open_wedding(last_years_wedding(), "The letter")
+  for page in ["The letter", "Sowing calendar", "Zinnia"] {
+    expect caution_on(tab, page) == "Zinnia was due to be started on June 12. {kept_to_it}"
+  }
+
+  expect caution_on(tab, "The wedding") == "" and tab.is_visible("You have 230 days to grow them.")
+}
+
+test "a past wedding with nothing to sow is still told of, but not in its flowers' chapters" {
+  wedding =
+    last_years_wedding().given(Question { topic: :order }, :flowers(["mint", "white_sunflower"]))
+  tab = open_wedding(wedding, "The letter")
+  for page in ["The letter", "Sowing calendar"] {
+    expect caution_on(tab, page).contains("has passed")
+  }
+
+  for page in ["Mountain mint", "Ivory sunflower"] { expect caution_on(tab, page) == "" }
+}
+
+test "a mistyped year is noticed as soon as it's given" {
+  tab = open_tab("/?page=wedding")
+  for answer in ["Ana and Bo", "2026-09-19"] { fill_in(tab, answer) }
+  expect tab.has_text(css(".gone-by"), "September 19, 2026, has passed")
+}
+
+test "the cautions aren't printed" {
+  tab = open_wedding(each(july_wedding(), last_years_wedding()), "The letter")
+  for page in ["The letter", "Sowing calendar"] {
+    turn_to(tab, page)
+    expect tab.is_visible(css(".gone-by"))
+    tab.set_printing(true)
+    expect not tab.is_visible(css(".gone-by")) and tab.is_visible(css(".letter, .months"))
+    tab.set_printing(false)
+  }
+}
+
+// At noon in Greenwich, Auckland is an hour into the next day.
+test "today is her own date, as it was when the page opened" with Clock = at_noon_on(2027, 2, 10) {
+  (zone, cautions) = each(("Pacific/Auckland", 1), ("America/Chicago", 0))
+  tab = open_blank_tab()
+  tab.set_time_zone(zone)
+  tab.store(:local, "wedding", json.encode(july_wedding()))
+  tab.visit("/")
+  wait(24h)
+  turn_to(tab, "The letter")
+  expect tab.count(css(".gone-by")) == cautions
+  tab.reload()
+  expect tab.count(css(".gone-by")) == 1
+}
