@@ -279,8 +279,12 @@ fn Crop.fit_into(edit self, layout: Layout, bed_width: Amount) {
 
   // A shorter length may not fit where `room` does, if it leaves a sowing in a later one's way.
   enough = @flower.steps_for(@harvest.plants, bed_width)
-  proof plants_agree(@flower, @harvest.plants, usable, bed_width)
   @steps = if enough < room and layout.has_room(@tenants(), enough) { enough } else { room }
+
+  // The plants have places in the usable length.
+  proof plants_agree(@flower, @harvest.plants, usable, bed_width)
+
+  // So they do in whichever length was chosen.
   proof lengths_agree(@flower, @harvest.plants, @steps, bed_width)
 }
 

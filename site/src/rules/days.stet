@@ -71,4 +71,6 @@ pub fn short(day: Day) -> Text { "{month_name(day).first_bytes(3)} {date_of(day)
 pub fn month_and_day(day: Day) -> Text { "{month_name(day)} {date_of(day).day}" }
 
 // As in "Saturday, September 18, 2027".
-pub fn long(day: Day) -> Text { "{weekday_name(day)}, {month_and_day(day)}, {date_of(day).year}" }
+pub fn long(day: Day) -> Text {
+  "{weekday_name(day)}, {month_and_day(day)}, {date_of(day).year}"
+}

@@ -50,6 +50,7 @@ proof fn its_room_is_used(
 
   if promised == crop.wanted { return }
 
+  // Plants fit in a length just when it's at least the one that they need.
   prove every plants: Plants {
     (plants <= flower.plants_in(usable, bed_width))
       == (flower.steps_for(plants, bed_width) <= usable)

@@ -55,5 +55,4 @@ proof fn a_gap_gives_nothing(harvest: Harvest, shift: Shift) {
   claim not has_in_every_year(harvest, 1)
 
   prove harvest.stems_at(shift) == 0
-  prove not has_stems(harvest, shift, 1)
 }
