@@ -19,6 +19,8 @@ The page is written in Stet, whose pages are experimental. It has been tried onl
 ## Its limits
 
 - The cooler never runs out of room. Heat, day length and overwintering aren't modeled.
+- Perennials don't age between years. Those that she has are the one age that she gave, whatever a
+  wedding's year, and a new one has its first year's yield in every later summer.
 - A substitute that two flowers chose goes to the one higher on the list, and the other is shown as
   short.
 - The plan doesn't reuse cleared ground nearer a bed's head, reorder the flowers, suggest two
@@ -111,6 +113,28 @@ suggestions, and that a substitute that she chooses gets a crop. That every page
 wedding that the interview accepts, is tested on generated weddings. The limits on her answers and
 on the catalog are checked at run time, as those are typed or read, and the proofs rely on them.
 
+## A season of weddings
+
+- **The season** lists her weddings in booking order, which is the order that she added them. The
+  chapters, Three seasons and the letter are the open wedding's. Start over erases them all.
+- Her signature, frosts, swing, losses, beds, cooler and tunnel are the farm's, and so are whether
+  she has a perennial, its age and its count. Every other answer is one wedding's own. A wedding
+  that was saved before there were seasons opens as a season of one.
+- Weddings are planned in booking order, whatever their dates, each with its substitutes before the
+  next. A later one gets the ground that's left, and never changes an earlier one's plan.
+- Before it sows a repeat bloomer or a perennial, a wedding cuts from earlier weddings' plantings of
+  it, in booking order. Perennials that she has are one planting, open to all. Single-cut annuals
+  are never shared.
+- A planting blooms and yields as it was grown, and each wedding has its own cutting days. Each
+  promise holds the fewest plants that are sure to give it. A wedding's free plants are the
+  planting's, less every earlier hold whose cutting days overlap its own. They give what they yield
+  in their leanest year, up to what's missing, and only the rest is sown.
+- No stem is promised to two couples, and no stretch holds two crops at once, in any year from early
+  to late.
+- The calendar, the seed order and the bed lengths cover the season, but stop before the first
+  wedding with unanswered questions. Its letter and Three seasons wait, as do those booked later. A
+  wedding with no date takes nothing.
+
 ## Days gone by
 
 She may well have sown on time, so a day that has passed brings a caution and changes no figure.
@@ -118,6 +142,7 @@ She may well have sown on time, so a day that has passed brings a caution and ch
 - If a promised flower's first sowing or planting is before today, a caution above the letter, above
   the calendar and in its chapter names the flower and that day. They're listed by that day, with
   ties in the letter's order.
+- The cautions are the open wedding's, and include the plantings that it cuts from.
 - Today is the browser's local date when the page opens. A sowing due today hasn't passed.
 - If the wedding day is before today, those cautions say that instead. The letter's page, the
   calendar and The wedding's chapter then say it whatever is promised.
