@@ -1,4 +1,4 @@
-// The notebook has every answer that the grower has given, and decides which of them count.
+// The notebook has every answer that one wedding goes by, and decides which of them count.
 import json { Json }
 import ./flowers { Flower, FlowerId }
 import ./questions { Answer, Question, Topic, about }
@@ -31,6 +31,22 @@ pub fn Notebook.given(self, question: Question, answer: Answer) -> Notebook {
   var changed = self
   changed.write(question, answer)
   changed
+}
+
+// This notebook's answers about its wedding, with the other's about the farm.
+pub fn Notebook.on_farm(self, farm: Notebook) -> Notebook {
+  claim every entry: Entry {
+    result.answers.get(entry)
+      == if entry.topic.is_the_farms() { farm.answers.get(entry) } else { @answers.get(entry) }
+  }
+
+  var answers = copy @answers
+  answers.retain((entry, _) => not entry.topic.is_the_farms())
+  for entry, answer in farm.answers {
+    if entry.topic.is_the_farms() { answers[entry] = answer }
+  }
+
+  Notebook { answers }
 }
 
 // This is none if the question is unanswered, or is on a branch that she has left.

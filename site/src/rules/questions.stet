@@ -65,6 +65,17 @@ pub table Topic  | kind: Kind {
 
 pub Topic is Json
 
+// The farm's questions are answered once, for all its weddings. The rest are one wedding's own.
+pub fn Topic.is_the_farms(self) -> Bool {
+  match self {
+    :grower | :last_frost | :first_frost | :swing | :losses | :beds | :bed_width => true
+    :has_cooler | :cooler_days | :has_tunnel | :tunnel_feet | :tunnel_shelter | :tunnel_lead => true
+    :is_established | :plant_age | :plant_count => true
+    :couple | :wedding_date | :start_date | :order | :stems | :substitute => false
+    :staggers | :sowings | :sowing_gap | :pinches | :picking | :in_tunnel | :in_cooler => false
+  }
+}
+
 pub const most_sowings = 6
 
 // The planner's types for these answers. `Plan.of` is proved not to panic, so they can't be

@@ -2,6 +2,7 @@
 import json
 import test_tabs { BrowserTab, css, open_blank_tab, open_tab }
 import ../rules/catalog
+import ../rules/diary { Diary }
 import ../rules/flowers { Flower }
 import ../rules/notebook { Notebook }
 
@@ -26,7 +27,8 @@ pub fn open_wedding(
 }
 
 pub fn saved_wedding(tab: BrowserTab) -> Notebook {
-  json.try_decode<Notebook>(tab.stored(:local, "wedding") else "") else panic("none is saved")
+  saved = tab.stored(:local, "wedding") else panic("none is saved")
+  (json.decode_saved<Diary>(saved) catch _ { panic("it can't be read") }).notebook(0)
 }
 
 pub fn turn_to(tab: BrowserTab, page: Str) { tab.click(css("nav .name", text: page)) }

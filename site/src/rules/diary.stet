@@ -1,0 +1,58 @@
+// The diary has a season's answers: the farm's, which are given once, and each wedding's own.
+import json { Json }
+import ./notebook { Notebook }
+import ./questions { Answer, Question }
+
+// A season's first wedding has the empty id.
+pub type WeddingId = Text
+
+data Wedding is Json { id: WeddingId, answers: Notebook }
+
+// The weddings are in booking order, and a wedding's place is its position in that order.
+pub type Diary { farm: Notebook, weddings: List<Wedding> } where not weddings.is_empty()
+
+pub Diary is Json {
+  is_saved = true
+  version = 2
+
+  // The page used to save the notebook of just one wedding.
+  fn upgrade(take old: Notebook) -> Diary { Diary.of(old) }
+}
+
+pub fn Diary.new() -> Diary { Diary.of(Notebook()) }
+
+// A season of one wedding.
+pub fn Diary.of(notebook: Notebook) -> Diary {
+  claim never panics
+  claim result.size() == 1 and result.notebook(0) == notebook
+
+  only = Wedding { id: "", answers: notebook.on_farm(Notebook()) }
+  Diary { farm: Notebook().on_farm(notebook), weddings: [only] }
+}
+
+pub fn Diary.size(self) -> Size { @weddings.size }
+
+pub fn Diary.place_of(self, id: Str) -> Size? { @weddings.find_where(wedding => wedding.id == id) }
+
+// The answers that one wedding goes by, which are its own and the farm's.
+pub fn Diary.notebook(self, place: Size) -> Notebook {
+  require place < @size()
+
+  @weddings[place].answers.on_farm(@farm)
+}
+
+// Another tab may have removed the wedding, and then its own answers have nowhere to go.
+pub fn Diary.write(edit self, id: Str, question: Question, answer: Answer) {
+  if question.topic.is_the_farms() {
+    @farm.write(question, answer)
+  } else if @place_of(id) is some(place) {
+    @weddings[place].answers.write(question, answer)
+  }
+}
+
+pub fn Diary.add(edit self, id: Str) { @weddings.push(Wedding { id, answers: Notebook() }) }
+
+// The only wedding can't be removed.
+pub fn Diary.remove(edit self, id: Str) {
+  if @size() > 1 and @place_of(id) is some(place) { _ = @weddings.remove(place) }
+}
