@@ -1,6 +1,6 @@
 // Why a crop falls short, and what she might do about it. Each suggestion is tried by planning the
-// whole wedding again. So a remedy's figures are those that she gets by taking it, while a
-// substitute's still depend on how she answers its chapter.
+// whole wedding again, after the `earlier` ones. So a remedy's figures are those that she gets by
+// taking it, while a substitute's still depend on how she answers its chapter.
 import ./beds { Layout }
 import ./crops { Crop, grow }
 import ./farm { Farm, Method }
@@ -125,11 +125,17 @@ fn Change.make(self, edit notebook: Notebook, flower: Flower) -> Bool {
 pub data Remedy { change: Change, promised: Int, feet: Int, cost: Int }
 
 // The best way to sow a crop, and each other change that would let her promise more of it.
-pub fn remedies(notebook: Notebook, catalog: [Flower], plan: Plan, crop: Crop) -> List<Remedy> {
-  ways_to_sow =
-    sowing_changes(crop.flower).filter_map(change => attempt(change, notebook, catalog, plan, crop))
+pub fn remedies(
+  notebook: Notebook,
+  catalog: [Flower],
+  plan: Plan,
+  crop: Crop,
+  earlier: [Plan?] = [],
+) -> List<Remedy> {
+  ways_to_sow = sowing_changes(crop.flower)
+    .filter_map(change => attempt(change, notebook, catalog, earlier, plan, crop))
   others = [Change.use_cooler, :use_tunnel, :leave_tunnel, :pinch, :skip_pinching, :pick_often]
-  var found = others.filter_map(change => attempt(change, notebook, catalog, plan, crop))
+  var found = others.filter_map(change => attempt(change, notebook, catalog, earlier, plan, crop))
   if ways_to_sow.min_by(way => (-way.promised, way.cost)) is some(best) { found.insert(0, best) }
   found
 }
@@ -156,13 +162,14 @@ fn attempt(
   change: Change,
   notebook: Notebook,
   catalog: [Flower],
+  earlier: [Plan?],
   plan: Plan,
   crop: Crop,
 ) -> Remedy? {
   var trial = copy notebook
   if not change.make(edit trial, crop.flower) { return none }
 
-  after = try Plan.of(trial, catalog)
+  after = try Plan.of(trial, catalog, earlier: earlier)
   improved = try after.crop_of(crop.flower.id)
   if improved.promised() <= crop.promised() { return none }
 
@@ -195,15 +202,17 @@ pub fn substitutes(
   catalog: [Flower],
   plan: Plan,
   wanted: Flower,
+  earlier: [Plan?] = [],
 ) -> List<Offer> {
   missing = plan.crop_of(wanted.id)?.shortfall() else panic("it isn't in the plan")
-  ground = ground_left(notebook, catalog, plan, wanted)
+  ground = ground_left(notebook, catalog, earlier, plan, wanted)
   var offers = List<Offer>()
   for flower in catalog {
     if not plan.can_stand_in(flower, wanted) { continue }
     var trial = notebook.given(about(wanted, :substitute), :flower(flower.id))
     changes = first_way(edit trial, flower, plan.farm, ground, missing) else continue
-    after = Plan.of(trial, catalog) else panic("a substitute doesn't change the farm")
+    after =
+      Plan.of(trial, catalog, earlier: earlier) else panic("a substitute doesn't change the farm")
     promised = after.crop_of(flower.id)?.promised() else panic("it can stand in")
     offers.push(Offer {
       flower,
@@ -220,14 +229,21 @@ pub fn substitutes(
 
 // The ground that's left at this flower's turn for a substitute, before those further down the
 // list.
-fn ground_left(notebook: Notebook, catalog: [Flower], plan: Plan, wanted: Flower) -> Layout {
+fn ground_left(
+  notebook: Notebook,
+  catalog: [Flower],
+  earlier: [Plan?],
+  plan: Plan,
+  wanted: Flower,
+) -> Layout {
   var trial = copy notebook
   for request in reverse plan.requests {
     trial.write(about(request.crop.flower, :substitute), :no)
     if request.crop.flower.id == wanted.id { break }
   }
 
-  Plan.of(trial, catalog)?.layout else panic("a substitute doesn't change the farm")
+  Plan.of(trial, catalog, earlier: earlier)?.layout
+    else panic("a substitute doesn't change the farm")
 }
 
 // An offer starts from these, since any answers that she has given about its flower are abandoned.

@@ -45,7 +45,18 @@ spec fn fits(stretch: Stretch, bed: Bed) -> Bool {
     and bed.is_tunnel == stretch.tenant.is_in_tunnel
 }
 
-pub type Layout { pub readonly beds: List<Bed>, pub readonly stretches: List<Stretch> }
+spec fn is_within_a_bed(stretch: Stretch) -> Bool { 0 <= stretch.start < stretch.end <= 1000 }
+
+// `stretches` are one wedding's, and `taken` are those of the weddings that were booked before it.
+pub type Layout {
+  pub readonly beds: List<Bed>,
+  pub readonly taken: List<Stretch>,
+  pub readonly stretches: List<Stretch>,
+}
+  claim every stretch in @stretches {
+    every earlier in @taken { are_apart(earlier, stretch) }
+  }
+  claim every stretch in @taken { is_within_a_bed(stretch) }
   claim every later in 0..@stretches.size {
     every earlier in 0..later { are_apart(@stretches[earlier], @stretches[later]) }
   }
@@ -67,20 +78,27 @@ pub proof fn no_foot_holds_two_crops(
     and holds(layout.stretches[second], bed, foot, day))
 }
 
-pub fn Layout.new(take beds: List<Bed>) -> Layout { Layout { beds, stretches: [] } }
+pub fn Layout.new(take beds: List<Bed>) -> Layout { Layout { beds, taken: [], stretches: [] } }
+
+// Sets aside an earlier wedding's ground, before this one has any.
+pub fn Layout.keep_clear_of(edit self, earlier: Layout) {
+  proved require @stretches.is_empty()
+
+  @taken.extend(earlier.stretches)
+}
 
 // The first foot of a bed past everything that's in it on any of these days.
-fn Layout.first_free_foot(self, bed: Size, days: Stay) -> Int {
+fn first_free_foot(stretches: [Stretch], bed: Size, days: Stay) -> Int {
   claim result >= 0
-  claim every stretch in @stretches {
+  claim every stretch in stretches {
     if is_in_the_way(stretch, bed, days) { stretch.end <= result }
   }
 
   claim result == 0
-    or any stretch in @stretches { is_in_the_way(stretch, bed, days) and stretch.end == result }
+    or any stretch in stretches { is_in_the_way(stretch, bed, days) and stretch.end == result }
 
   var foot = 0
-  for stretch in @stretches {
+  for stretch in stretches {
     if is_in_the_way(stretch, bed, days) { foot = max(foot, stretch.end) }
   }
 
@@ -94,10 +112,19 @@ fn is_in_the_way(stretch: Stretch, bed: Size, days: Stay) -> Bool {
 }
 
 // Whether a bed is closed to a sowing, or hasn't one more step past the crops that are in its way.
-spec fn is_full(stretches: [Stretch], at: Size, bed: Bed, tenant: Tenant) -> Bool {
+spec fn is_full(
+  taken: [Stretch],
+  stretches: [Stretch],
+  at: Size,
+  bed: Bed,
+  tenant: Tenant,
+) -> Bool {
   bed.is_tunnel != tenant.is_in_tunnel
     or tenant.days.from < bed.free_from
     or bed.feet * 12 < tenant.step
+    or (any stretch in taken {
+      is_in_the_way(stretch, at, tenant.days) and (bed.feet - stretch.end) * 12 < tenant.step
+    })
     or any stretch in stretches {
       stretch.bed == at
         and (stretch.tenant == tenant or is_in_the_way(stretch, at, tenant.days))
@@ -123,7 +150,8 @@ pub fn Layout.place(edit self, tenant: Tenant, steps: Int) -> Int {
   claim @adds_to(old self, [tenant])
 
   // It gets less than it asks for only if every bed that's open to it is then full.
-  claim result == steps or every at in 0..@beds.size { is_full(@stretches, at, @beds[at], tenant) }
+  claim result == steps
+    or every at in 0..@beds.size { is_full(@taken, @stretches, at, @beds[at], tenant) }
 
   // A stretch is whole feet, so it may have a short step to spare.
   claim @steps_of(tenant) >= old @steps_of(tenant) + result
@@ -133,18 +161,19 @@ pub fn Layout.place(edit self, tenant: Tenant, steps: Int) -> Int {
   var placed = 0
   for turn, at in in_turn {
     invariant placed == steps
-      or every bed in in_turn[..turn] { is_full(@stretches, bed, @beds[bed], tenant) }
+      or every bed in in_turn[..turn] { is_full(@taken, @stretches, bed, @beds[bed], tenant) }
 
     if @beds[at].is_tunnel != tenant.is_in_tunnel or tenant.days.from < @beds[at].free_from {
       continue
     }
 
-    start = @first_free_foot(at, tenant.days)
-    taken = min(steps - placed, (@beds[at].feet - start) * 12 / tenant.step)
-    if taken <= 0 { continue }
-    end = start + (taken * tenant.step).ceil_div(12)
+    start =
+      max(first_free_foot(@taken, at, tenant.days), first_free_foot(@stretches, at, tenant.days))
+    given = min(steps - placed, (@beds[at].feet - start) * 12 / tenant.step)
+    if given <= 0 { continue }
+    end = start + (given * tenant.step).ceil_div(12)
     @stretches.push(Stretch { bed: at, start, end, tenant })
-    placed += taken
+    placed += given
   }
 
   placed
@@ -153,6 +182,7 @@ pub fn Layout.place(edit self, tenant: Tenant, steps: Int) -> Int {
 // Whether this is the earlier layout, with more stretches only for these sowings.
 pub spec fn Layout.adds_to(self, earlier: Layout, tenants: [Tenant]) -> Bool {
   @beds == earlier.beds
+    and @taken == earlier.taken
     and earlier.stretches.is_prefix_of(@stretches)
     and every at in earlier.stretches.size..@stretches.size { tenants.has(@stretches[at].tenant) }
 }

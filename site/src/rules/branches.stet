@@ -25,8 +25,15 @@ spec fn has_no_use_for(request: Request, question: Question, notebook: Notebook)
   flower.id != other.id or (flower == other and not notebook.asks(question))
 }
 
-spec fn gives_the_same(other: Notebook, notebook: Notebook, flowers: [Flower], plan: Plan) -> Bool {
-  Plan.of(other, flowers) == plan and signed_letter(plan, other) == signed_letter(plan, notebook)
+spec fn gives_the_same(
+  other: Notebook,
+  notebook: Notebook,
+  flowers: [Flower],
+  earlier: [Plan?],
+  plan: Plan,
+) -> Bool {
+  Plan.of(other, flowers, earlier: earlier) == plan
+    and signed_letter(plan, other) == signed_letter(plan, notebook)
 }
 
 // `other` may have any answer to the abandoned question, or none.
@@ -34,12 +41,14 @@ pub proof fn abandoned_answers_change_nothing(
   notebook: Notebook,
   other: Notebook,
   flowers: [Flower],
+  earlier: [Plan?],
   plan: Plan,
   abandoned: Question,
 ) {
-  require Plan.of(notebook, flowers) == plan and is_abandoned(abandoned, notebook, plan)
+  require Plan.of(notebook, flowers, earlier: earlier) == plan
+    and is_abandoned(abandoned, notebook, plan)
   require notebook.differs_only_at(other, abandoned)
-  claim gives_the_same(other, notebook, flowers, plan)
+  claim gives_the_same(other, notebook, flowers, earlier, plan)
 
   prove every topic: Topic {
     other.counted(Question { topic }) == notebook.counted(Question { topic })
@@ -49,7 +58,7 @@ pub proof fn abandoned_answers_change_nothing(
     a_request_is_left_alone(notebook, other, abandoned, request)
   }
 
-  only_these_answers_matter(notebook, other, flowers, plan)
+  only_these_answers_matter(notebook, other, flowers, earlier, plan)
 }
 
 proof fn a_request_is_left_alone(
@@ -84,17 +93,20 @@ pub proof fn the_plan_returns_intact(
   notebook: Notebook,
   away: Notebook,
   flowers: [Flower],
+  earlier: [Plan?],
   plan: Plan,
   fork: Question,
   first: Answer,
 ) {
-  require Plan.of(notebook, flowers) == plan and notebook.counted(fork) == first
+  require Plan.of(notebook, flowers, earlier: earlier) == plan and notebook.counted(fork) == first
   require notebook.differs_only_at(away, fork)
-  claim if away.given(fork, first) returns back { gives_the_same(back, notebook, flowers, plan) }
+  claim if away.given(fork, first) returns back {
+    gives_the_same(back, notebook, flowers, earlier, plan)
+  }
 
   if away.given(fork, first) returns back {
     prove every question: Question { back.counted(question) == notebook.counted(question) }
-    only_these_answers_matter(notebook, back, flowers, plan)
+    only_these_answers_matter(notebook, back, flowers, earlier, plan)
   }
 }
 
@@ -104,17 +116,20 @@ pub proof fn a_detour_leaves_no_trace(
   away: Notebook,
   further: Notebook,
   flowers: [Flower],
+  earlier: [Plan?],
   plan: Plan,
   fork: Question,
   first: Answer,
   on_the_way: Question,
 ) {
-  require Plan.of(notebook, flowers) == plan and notebook.counted(fork) == first
+  require Plan.of(notebook, flowers, earlier: earlier) == plan and notebook.counted(fork) == first
   require notebook.differs_only_at(away, fork) and away.differs_only_at(further, on_the_way)
   require is_abandoned(on_the_way, notebook, plan)
-  claim if further.given(fork, first) returns back { gives_the_same(back, notebook, flowers, plan) }
+  claim if further.given(fork, first) returns back {
+    gives_the_same(back, notebook, flowers, earlier, plan)
+  }
 
   if further.given(fork, first) returns back {
-    abandoned_answers_change_nothing(notebook, back, flowers, plan, on_the_way)
+    abandoned_answers_change_nothing(notebook, back, flowers, earlier, plan, on_the_way)
   }
 }

@@ -55,15 +55,16 @@ spec fn Request.crops_of(self, id: Str) -> Int {
   (if @crop.flower.id == id { 1 } else { 0 }) + (if @substitute?.flower.id == id { 1 } else { 0 })
 }
 
-// Every page waits on the plan, so no answers and no catalog may stop it.
-pub fn Plan.of(notebook: Notebook, flowers: [Flower]) -> Plan? {
+// Every page waits on the plan, so no answers and no catalog may stop it. `earlier` has the plans
+// of the weddings that were booked before this one.
+pub fn Plan.of(notebook: Notebook, flowers: [Flower], earlier: [Plan?] = []) -> Plan? {
   claim never panics
   claim terminates
   claim result?.farm == Farm.of(notebook)
   claim if result is some(plan) { plan.follows(notebook, requested_flowers(notebook, flowers)) }
-  claim result == replayed(notebook, flowers)
+  claim result == replayed(notebook, flowers, earlier)
 
-  var plan = Plan(try Farm.of(notebook))
+  var plan = Plan(try Farm.of(notebook), earlier)
   requested = requested_flowers(notebook, flowers)
   spec bare = plan
   for at, flower in requested {
@@ -106,7 +107,14 @@ pub spec fn Request.follows(self, notebook: Notebook) -> Bool {
     }
 }
 
-fn Plan.new(farm: Farm) -> Plan { Plan { farm, requests: [], layout: Layout(farm.beds) } }
+fn Plan.new(farm: Farm, earlier: [Plan?]) -> Plan {
+  var layout = Layout(farm.beds)
+  for other in earlier {
+    if other is some(plan) { layout.keep_clear_of(plan.layout) }
+  }
+
+  Plan { farm, requests: [], layout }
+}
 
 fn Plan.add_request(edit self, flower: Flower, method: Method, wanted: Amount) {
   proved require method.patch is none or flower.habit == :perennial
@@ -277,20 +285,22 @@ pub proof fn only_these_answers_matter(
   notebook: Notebook,
   other: Notebook,
   flowers: [Flower],
+  earlier: [Plan?],
   plan: Plan,
 ) {
-  require Plan.of(notebook, flowers) == plan
+  require Plan.of(notebook, flowers, earlier: earlier) == plan
   require every topic: Topic {
     other.counted(Question { topic }) == notebook.counted(Question { topic })
   }
 
   require every request in plan.requests { request.is_answered_alike(notebook, other) }
-  claim Plan.of(other, flowers) == plan
+  claim Plan.of(other, flowers, earlier: earlier) == plan
 
   farms_agree(notebook, other)
   requested = requested_flowers(notebook, flowers)
-  requests_agree(Plan(plan.farm), notebook, other, requested, requested.size)
-  if with_requests(Plan(plan.farm), notebook, requested, requested.size) is some(as_requested) {
+  requests_agree(Plan(plan.farm, earlier), notebook, other, requested, requested.size)
+  if with_requests(Plan(plan.farm, earlier), notebook, requested, requested.size)
+      is some(as_requested) {
     substitutes_agree(as_requested, notebook, other, flowers, requested.size, plan)
   }
 }

@@ -27,8 +27,8 @@ proof fn methods_agree(flower: Flower, notebook: Notebook, other: Notebook) {
 
 // `Plan.of`, with its two loops written as recursions so that two runs can be compared step by
 // step.
-spec fn replayed(notebook: Notebook, flowers: [Flower]) -> Plan? {
-  bare = Plan(try Farm.of(notebook))
+spec fn replayed(notebook: Notebook, flowers: [Flower], earlier: [Plan?]) -> Plan? {
+  bare = Plan(try Farm.of(notebook), earlier)
   requested = requested_flowers(notebook, flowers)
   as_requested = try with_requests(bare, notebook, requested, requested.size)
   with_substitutes(as_requested, notebook, flowers, requested.size)
