@@ -64,7 +64,7 @@ pub fn trouble_with(crop: Crop) -> Trouble? {
 pub fn lull_in(crop: Crop) -> Shift? {
   claim if result is some(shift) {
     0 < shift.abs() < crop.harvest.bloom.swing
-      and crop.harvest.stems_at(shift) == crop.promised() < crop.wanted
+      and crop.shared_stems() + crop.harvest.stems_at(shift) == crop.promised() < crop.wanted
   }
 
   claim if trouble_with(crop) == :lull { result is not none }

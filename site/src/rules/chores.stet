@@ -52,7 +52,10 @@ fn crop_chores(plan: Plan, crop: Crop) -> List<Chore> {
 
   var chores = List<Chore>()
   for number in 0..crop.sowings.size { chores.append(sowing_chores(plan, crop, number)) }
-  if crop.flower.habit == :repeat { chores.append(tending_chores(crop)) }
+  if crop.flower.habit == :repeat and not crop.sowings.is_empty() {
+    chores.append(tending_chores(crop))
+  }
+
   chores.push(cutting_chore(crop))
   chores
 }

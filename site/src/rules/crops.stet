@@ -9,14 +9,17 @@ import ./growing {
 }
 import ./harvest { Count, Harvest, Plants, Shift, has_in_every_year, more_plants_give_no_less }
 import ./questions { Amount }
+import ./sharing { Share }
 
 part proofs/crops
 
 // Each sowing has `steps` of bed, by its flower's spacing, and together they take `total_feet`.
+// Those and the `harvest` are its own plants, which make up what its `shares` of others' don't.
 pub data Crop {
   flower: Flower,
   method: Method,
   wanted: Amount,
+  shares: List<Share>,
   harvest: Harvest,
   sowings: List<Sowing>,
   steps: Count,
@@ -24,14 +27,20 @@ pub data Crop {
   is_behind: Bool,
   // The plants that each sowing was sized for, even if it was then given up for want of a stem.
   plants_tried: Plants,
-} where sowings.size <= harvest.bloom.openings.size
+} where sowings.size <= harvest.bloom.openings.size and shares.sum(share => share.stems) <= wanted
+
+pub fn Crop.shared_stems(self) -> Int { @shares.sum(share => share.stems) }
+
+pub fn Crop.own_stems(self) -> Int { min(@wanted - @shared_stems(), @harvest.sure_stems()) }
+
+pub fn Crop.own_plants_held(self) -> Plants { @harvest.plants_for(@own_stems()) }
 
 pub fn Crop.promised(self) -> Int {
-  claim has_in_every_year(@harvest, result)
-  claim result <= @wanted
-  claim result == @wanted or not has_in_every_year(@harvest, result + 1)
+  claim has_in_every_year(@harvest, result - @shared_stems())
+  claim @shared_stems() <= result <= @wanted
+  claim result == @wanted or not has_in_every_year(@harvest, result - @shared_stems() + 1)
 
-  min(@wanted, @harvest.sure_stems())
+  @shared_stems() + @own_stems()
 }
 
 pub fn Crop.shortfall(self) -> Int { @wanted - @promised() }
@@ -47,7 +56,7 @@ pub fn Crop.stock_per_sowing(self) -> Int {
 spec fn Crop.follows_from_sowings(self, farm: Farm) -> Bool {
   bloom = @harvest.bloom
   has_its_plants = if @method.patch is some(patch) {
-    @flower.habit == :perennial and @sowings.is_empty() and @harvest.plants == patch.plants
+    @flower.habit == :perennial and @sowings.is_empty() and @harvest.plants <= patch.plants
   } else {
     @sowings.size == bloom.openings.size or @harvest.plants == 0
   }
@@ -231,6 +240,7 @@ fn unsized_crop(
     flower,
     method,
     wanted,
+    shares: [],
     harvest,
     sowings: timing.sowings,
     steps: 0,

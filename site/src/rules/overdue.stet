@@ -4,7 +4,8 @@ import ./crops { Crop }
 import ./days { Day }
 import ./flowers { Flower }
 
-// The day of a flower's first sowing or planting.
+// The day of a flower's first sowing or planting, counting those of other weddings that it's cut
+// from.
 pub data Start { flower: Flower, day: Day }
 
 // The earliest come first, and those of one day keep the order of their crops.
@@ -24,11 +25,20 @@ pub fn overdue_starts(crops: [Crop], today: Day) -> List<Start> {
     }
   }
 
+  claim every crop in crops {
+    every share in crop.shares {
+      if share.stems > 0 and share.sown < today {
+        any start in result { start.flower == crop.flower and start.day <= share.sown }
+      }
+    }
+  }
+
   claim every at in 1..result.size { result[at - 1].day <= result[at].day }
 
   var starts = List<Start>()
   for crop in crops {
-    day = crop.sowings.map(sowing => sowing.sown).min() else continue
+    days = crop.shares.map(share => share.sown) + crop.sowings.map(sowing => Day(sowing.sown))
+    day = days.min() else continue
     if day < today and crop.promised() > 0 { starts.push(Start { flower: crop.flower, day }) }
   }
 
@@ -36,6 +46,9 @@ pub fn overdue_starts(crops: [Crop], today: Day) -> List<Start> {
 }
 
 spec fn is_started_on(crop: Crop, day: Day) -> Bool {
-  (any sowing in crop.sowings { sowing.sown == day })
-    and every sowing in crop.sowings { day <= sowing.sown }
+  is_own = any sowing in crop.sowings { sowing.sown == day }
+  is_shared = any share in crop.shares { share.sown == day }
+  (is_own or is_shared)
+    and (every sowing in crop.sowings { day <= sowing.sown })
+    and every share in crop.shares { day <= share.sown }
 }

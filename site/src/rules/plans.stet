@@ -2,12 +2,13 @@
 // falls short.
 import ./beds { Layout, Stretch, Tenant }
 import ./catalog
-import ./crops { Crop, grow, keeps_its_ground }
+import ./crops { Crop, keeps_its_ground }
 import ./days { Day }
 import ./farm { Farm, Method }
 import ./flowers { Flower, FlowerId }
 import ./notebook { Notebook }
 import ./questions { Amount, Answer, Question, Topic, about }
+import ./sharing { supply }
 
 part proofs/plans
 
@@ -70,9 +71,10 @@ pub fn Plan.of(notebook: Notebook, flowers: [Flower], earlier: [Plan?] = []) -> 
   for at, flower in requested {
     invariant plan.farm == bare.farm and plan.follows(notebook, requested[..at])
     invariant every request in plan.requests { request.substitute is none }
-    invariant with_requests(bare, notebook, requested, at) == plan
+    invariant with_requests(bare, earlier, notebook, requested, at) == plan
 
-    plan.add_request(flower, Method.of(notebook, flower), notebook.number(about(flower, :stems)))
+    wanted = notebook.number(about(flower, :stems))
+    plan.add_request(flower, Method.of(notebook, flower), wanted, earlier)
   }
 
   // Substitutes come last, so that none takes ground from a flower that the couple asked for.
@@ -80,10 +82,10 @@ pub fn Plan.of(notebook: Notebook, flowers: [Flower], earlier: [Plan?] = []) -> 
   for at in 0..requested.size {
     invariant plan.farm == bare.farm and plan.follows(notebook, requested)
     invariant every left in at..requested.size { plan.requests[left].substitute is none }
-    invariant with_substitutes(as_requested, notebook, flowers, at) == plan
+    invariant with_substitutes(as_requested, earlier, notebook, flowers, at) == plan
 
     if plan.substitute_for(at, notebook, flowers) is some(flower) {
-      plan.add_substitute(at, flower, Method.of(notebook, flower))
+      plan.add_substitute(at, flower, Method.of(notebook, flower), earlier)
     }
   }
 
@@ -116,7 +118,7 @@ fn Plan.new(farm: Farm, earlier: [Plan?]) -> Plan {
   Plan { farm, requests: [], layout }
 }
 
-fn Plan.add_request(edit self, flower: Flower, method: Method, wanted: Amount) {
+fn Plan.add_request(edit self, flower: Flower, method: Method, wanted: Amount, earlier: [Plan?]) {
   proved require method.patch is none or flower.habit == :perennial
   proved require every request in @requests { request.crops_of(flower.id) == 0 }
   claim never panics
@@ -129,7 +131,7 @@ fn Plan.add_request(edit self, flower: Flower, method: Method, wanted: Amount) {
       and added.substitute is none
   }
 
-  crop = grow(edit @layout, @farm, flower, method, wanted)
+  crop = supply(edit @layout, @farm, flower, method, wanted, crops_in(earlier, flower.id))
   proof keeps_its_ground(@farm, old @layout, @layout)
   @requests.push(Request { crop, substitute: none })
 }
@@ -145,7 +147,7 @@ fn Plan.substitute_for(self, at: Size, notebook: Notebook, flowers: [Flower]) ->
   if crop.shortfall() > 0 and @can_stand_in(flower, crop.flower) { flower } else { none }
 }
 
-fn Plan.add_substitute(edit self, at: Size, flower: Flower, method: Method) {
+fn Plan.add_substitute(edit self, at: Size, flower: Flower, method: Method, earlier: [Plan?]) {
   proved require at < @requests.size and @requests[at].substitute is none
   proved require @can_stand_in(flower, @requests[at].crop.flower)
   proved require @requests[at].crop.shortfall() > 0
@@ -161,7 +163,8 @@ fn Plan.add_substitute(edit self, at: Size, flower: Flower, method: Method) {
     and added.method == method
 
   crop = copy @requests[at].crop
-  substitute = grow(edit @layout, @farm, flower, method, crop.shortfall())
+  substitute =
+    supply(edit @layout, @farm, flower, method, crop.shortfall(), crops_in(earlier, flower.id))
   proof keeps_its_ground(@farm, old @layout, @layout)
   @requests[at] = Request { crop, substitute }
 }
@@ -223,7 +226,13 @@ pub fn Plan.crops(self) -> List<Crop> {
   @requests.flat_map(request => request.crops())
 }
 
-pub fn Plan.crop_of(self, id: Str) -> Crop? { @crops().first_where(crop => crop.flower.id == id) }
+pub fn Plan.crop_of(self, id: Str) -> Crop? {
+  request = try @request_with(id)
+  if request.crop.flower.id == id { request.crop } else { request.substitute }
+}
+
+// A flower's crop in each of these weddings.
+pub fn crops_in(plans: [Plan?], id: Str) -> List<Crop?> { plans.map(plan => plan?.crop_of(id)) }
 
 pub fn Plan.wanted(self) -> Int { @requests.sum(request => request.crop.wanted) }
 
@@ -298,9 +307,9 @@ pub proof fn only_these_answers_matter(
 
   farms_agree(notebook, other)
   requested = requested_flowers(notebook, flowers)
-  requests_agree(Plan(plan.farm, earlier), notebook, other, requested, requested.size)
-  if with_requests(Plan(plan.farm, earlier), notebook, requested, requested.size)
+  requests_agree(Plan(plan.farm, earlier), earlier, notebook, other, requested, requested.size)
+  if with_requests(Plan(plan.farm, earlier), earlier, notebook, requested, requested.size)
       is some(as_requested) {
-    substitutes_agree(as_requested, notebook, other, flowers, requested.size, plan)
+    substitutes_agree(as_requested, earlier, notebook, other, flowers, requested.size, plan)
   }
 }

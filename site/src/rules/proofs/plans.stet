@@ -30,31 +30,50 @@ proof fn methods_agree(flower: Flower, notebook: Notebook, other: Notebook) {
 spec fn replayed(notebook: Notebook, flowers: [Flower], earlier: [Plan?]) -> Plan? {
   bare = Plan(try Farm.of(notebook), earlier)
   requested = requested_flowers(notebook, flowers)
-  as_requested = try with_requests(bare, notebook, requested, requested.size)
-  with_substitutes(as_requested, notebook, flowers, requested.size)
+  as_requested = try with_requests(bare, earlier, notebook, requested, requested.size)
+  with_substitutes(as_requested, earlier, notebook, flowers, requested.size)
 }
 
-spec fn with_requests(bare: Plan, notebook: Notebook, requested: [Flower], count: Int) -> Plan? {
+spec fn with_requests(
+  bare: Plan,
+  earlier: [Plan?],
+  notebook: Notebook,
+  requested: [Flower],
+  count: Int,
+) -> Plan? {
   decreases max(count, 0)
 
   if count <= 0 { return bare }
 
-  plan = try with_requests(bare, notebook, requested, count - 1)
+  plan = try with_requests(bare, earlier, notebook, requested, count - 1)
   flower = try requested.get(count - 1)
-  with_request(plan, flower, Method.of(notebook, flower), notebook.number(about(flower, :stems)))
+  with_request(
+    plan,
+    earlier,
+    flower,
+    Method.of(notebook, flower),
+    notebook.number(about(flower, :stems)),
+  )
 }
 
-fn with_request(plan: Plan, flower: Flower, method: Method, wanted: Amount) -> Plan? {
+fn with_request(
+  plan: Plan,
+  earlier: [Plan?],
+  flower: Flower,
+  method: Method,
+  wanted: Amount,
+) -> Plan? {
   if method.patch is not none and flower.habit != :perennial { return none }
   if plan.request_with(flower.id) is not none { return none }
 
   var after = copy plan
-  after.add_request(flower, method, wanted)
+  after.add_request(flower, method, wanted, earlier)
   after
 }
 
 spec fn with_substitutes(
   as_requested: Plan,
+  earlier: [Plan?],
   notebook: Notebook,
   flowers: [Flower],
   count: Int,
@@ -63,25 +82,32 @@ spec fn with_substitutes(
 
   if count <= 0 { return as_requested }
 
-  plan = try with_substitutes(as_requested, notebook, flowers, count - 1)
+  plan = try with_substitutes(as_requested, earlier, notebook, flowers, count - 1)
   if count > plan.requests.size { return none }
   flower = plan.substitute_for(count - 1, notebook, flowers) else return plan
-  with_substitute(plan, count - 1, flower, Method.of(notebook, flower))
+  with_substitute(plan, earlier, count - 1, flower, Method.of(notebook, flower))
 }
 
-fn with_substitute(plan: Plan, at: Size, flower: Flower, method: Method) -> Plan? {
+fn with_substitute(
+  plan: Plan,
+  earlier: [Plan?],
+  at: Size,
+  flower: Flower,
+  method: Method,
+) -> Plan? {
   request = try plan.requests.get(at)
   if method.patch is not none and flower.habit != :perennial { return none }
   if request.substitute is not none or request.crop.shortfall() == 0 { return none }
   if not plan.can_stand_in(flower, request.crop.flower) { return none }
 
   var after = copy plan
-  after.add_substitute(at, flower, method)
+  after.add_substitute(at, flower, method, earlier)
   after
 }
 
 proof fn requests_agree(
   bare: Plan,
+  earlier: [Plan?],
   notebook: Notebook,
   other: Notebook,
   requested: [Flower],
@@ -89,29 +115,31 @@ proof fn requests_agree(
 ) {
   require count <= requested.size
   require every flower in requested { agree_about(flower, notebook, other) }
-  claim with_requests(bare, other, requested, count)
-    == with_requests(bare, notebook, requested, count)
+  claim with_requests(bare, earlier, other, requested, count)
+    == with_requests(bare, earlier, notebook, requested, count)
 
   if count > 0 {
-    requests_agree(bare, notebook, other, requested, count - 1)
+    requests_agree(bare, earlier, notebook, other, requested, count - 1)
     methods_agree(requested[count - 1], notebook, other)
   }
 }
 
 proof fn substitutes_agree(
   as_requested: Plan,
+  earlier: [Plan?],
   notebook: Notebook,
   other: Notebook,
   flowers: [Flower],
   count: Size,
   plan: Plan,
 ) {
-  require with_substitutes(as_requested, notebook, flowers, count) == plan
+  require with_substitutes(as_requested, earlier, notebook, flowers, count) == plan
   require every request in plan.requests { request.is_answered_alike(notebook, other) }
-  claim with_substitutes(as_requested, other, flowers, count) == plan
+  claim with_substitutes(as_requested, earlier, other, flowers, count) == plan
 
-  if count > 0 and with_substitutes(as_requested, notebook, flowers, count - 1) is some(before) {
-    substitutes_agree(as_requested, notebook, other, flowers, count - 1, before)
+  if count > 0
+      and with_substitutes(as_requested, earlier, notebook, flowers, count - 1) is some(before) {
+    substitutes_agree(as_requested, earlier, notebook, other, flowers, count - 1, before)
     if before.substitute_for(count - 1, notebook, flowers) is some(flower) {
       methods_agree(flower, notebook, other)
     }

@@ -1,0 +1,121 @@
+import ./catalog { original }
+import ./chores { chores_in }
+import ./days { day_of, short }
+import ./diary { Diary }
+import ./helpers { Given, ann, bed_of, couple, dated, growing, season_of, wanting }
+import ./overdue { overdue_starts }
+import ./plans { Plan, crops_in }
+import ./questions { Answer }
+import ./season { plans_for }
+
+const ann_s_zinnias = ann + wanting("zinnia", 80)
+
+// For each wedding: its stems, its shares, its own plants, and who holds what it lacks.
+fn outline(diary: Diary, id: Str) -> List<Text> {
+  crops = crops_in(plans_for(diary, original), id)
+  List.filled_by(crops.size, place => {
+    crop = crops[place] else panic("it isn't grown")
+    var parts: List<Text> = ["{crop.promised()} stems"]
+    for it in crop.shares {
+      parts.push("{it.stems} from {it.held} of {it.harvest.plants} at {it.planter}")
+    }
+
+    if crop.harvest.plants > 0 {
+      parts.push("{crop.own_stems()} from {crop.own_plants_held()} of {crop.harvest.plants}")
+    }
+
+    for holder in holders(crop, crops[..place]) { parts.push("held at {holder}") }
+    parts.join(", ")
+  })
+}
+
+fn last_plan(diary: Diary) -> Plan {
+  plans_for(diary, original)[diary.size() - 1] else panic("it has no plan")
+}
+
+test "a wedding cuts from an earlier planting, and sows only the rest" {
+  diary = season_of([], [ann_s_zinnias, couple("Bea", 9, 11) + wanting("zinnia", 120)])
+  expect outline(diary, "zinnia")
+    == ["80 stems, 80 from 280 of 280", "120 stems, 80 from 280 of 280 at 0, 40 from 140 of 140"]
+}
+
+test "plants are held from a wedding whose cutting days overlap by even a day" {
+  (month, day, expected) = each(
+    (9, 16, "80 stems, 80 from 280 of 280 at 0"),
+    (9, 17, "41 stems, 41 from 144 of 144, held at 0"),
+    (9, 19, "41 stems, 41 from 144 of 144, held at 0"),
+    (9, 20, "80 stems, 80 from 280 of 280 at 0"),
+    (7, 31, "41 stems, 41 from 144 of 144"),
+    (10, 9, "0 stems"),
+  )
+  bea = couple("Bea", month, day) + wanting("zinnia", 80)
+  expect outline(season_of([bed_of(80)], [ann_s_zinnias, bea]), "zinnia")
+    == ["80 stems, 80 from 280 of 280", expected]
+}
+
+test "a planting yields as it was grown, and is sown and tended only for its own wedding" {
+  tending: List<Given> = [
+    ("zinnia", :pinches, each(:yes, :no)),
+    ("zinnia", :picking, :picking(each(:often, :weekly, :seldom))),
+  ]
+  diary = season_of([], [ann_s_zinnias, couple("Bea", 9, 20) + wanting("zinnia", 80) + tending])
+  expect outline(diary, "zinnia")[1] == "80 stems, 80 from 280 of 280 at 0"
+  expect chores_in(last_plan(diary)).map(it => "{short(it.day)} {it.job.verb} {it.detail}")
+    == ["Sep 18 Cut daily through Sep 19, into water, for 80 stems"]
+}
+
+test "a promise holds only the plants that it needs, and plantings are cut in booking order" {
+  weddings = [("Bea", 11, 50), ("Cy", 12, 50), ("Di", 25, 90)].map(
+    ((name, day, stems)) => couple(name, 9, day) + wanting("zinnia", stems)
+  )
+  expect outline(season_of([], [ann_s_zinnias] + weddings), "zinnia")[1..] == [
+    "50 stems, 50 from 175 of 280 at 0",
+    "50 stems, 30 from 105 of 105 at 0, 20 from 70 of 70",
+    "90 stems, 80 from 280 of 280 at 0, 10 from 35 of 70 at 2",
+  ]
+}
+
+test "perennials that she has are one planting, less every hold that overlaps" {
+  weddings = [("Ann", 18, 10), ("Bea", 20, 20), ("Cy", 19, 30)].map(
+    ((name, day, stems)) => couple(name, 9, day) + wanting("mint", stems)
+  )
+  expect outline(season_of(growing("mint", 100), weddings), "mint") == [
+    "10 stems, 10 from 21 of 100",
+    "20 stems, 20 from 41 of 100",
+    "18 stems, 18 from 37 of 38, held at 0, held at 1",
+  ]
+
+  // Ann and Bea then hold the same 20 plants on different days, which leaves Cy none.
+  expect outline(season_of(growing("mint", 20), weddings), "mint")[2]
+    == "0 stems, held at 0, held at 1"
+}
+
+test "each wedding's cooler answer sets its own cutting days" {
+  (answer, expected) =
+    each((Answer.yes, "0 stems, held at 0"), (:no, "15 stems, 15 from 43 of 43 at 0"))
+  farm: List<Given> = [bed_of(35), ("", :has_cooler, :yes), ("", :cooler_days, :number(5))]
+  weddings = [
+    ann + wanting("dahlia", 30) + [("dahlia", :in_cooler, :yes)],
+    couple("Bea", 9, 21) + wanting("dahlia", 30) + [("dahlia", :in_cooler, answer)],
+  ]
+  expect outline(season_of(farm, weddings), "dahlia") == ["30 stems, 30 from 43 of 43", expected]
+}
+
+test "a new perennial is cut in later summers at its first year's yield, but never in earlier ones" {
+  (year, expected) = each(
+    (2026, "3 stems, 3 from 20 of 20"),
+    (2027, "3 stems, 3 from 20 of 20 at 0"),
+    (2028, "3 stems, 3 from 20 of 20 at 0"),
+  )
+  dates = [dated(:wedding_date, 9, 25, year: year), dated(:start_date, 2, 1, year: year)]
+  diary = season_of([], [ann + wanting("sedum", 3), dates + wanting("sedum", 3)])
+  expect outline(diary, "sedum")[1] == expected
+}
+
+test "a planting that a wedding cuts from is overdue when its own wedding's is" {
+  bea = couple("Bea", 9, 11) + wanting("zinnia", 120)
+  (start, first_day) = each((dated(:start_date, 8, 1), 11), (dated(:start_date, 2, 1), 4))
+  crops = last_plan(season_of([], [ann_s_zinnias, bea + [start]])).crops()
+  expect overdue_starts(crops, day_of(2027, 6, first_day)) == []
+  expect overdue_starts(crops, day_of(2027, 6, 12)).map(it => short(it.day)) == ["Jun {first_day}"]
+}
