@@ -9,10 +9,12 @@ import ./views/catalog_page { CatalogPage }
 import ./views/chapter { ChapterPage }
 import ./views/contents { Contents }
 import ./views/cover { Cover, open_own_wedding }
+import ./views/season_page { SeasonPage }
 
 const config = site.Config { base: "./" }
 
 claim before book.start_over() { dialog.confirm returned true }
+claim before book.remove_wedding(_) { dialog.confirm returned true }
 claim before book.restore_catalog() { dialog.confirm returned true }
 
 view Page() {
@@ -34,7 +36,7 @@ view Page() {
           "Your saved answers or catalog couldn’t be read, and have been set aside."
         </p>
       }
-      <OpenPage id={pages.current} key={(pages.current, book.shows_sample)}/>
+      <OpenPage id={pages.current} key={(pages.current, book.shows_sample, book.wedding.id)}/>
     </main>
     <dialog.ConfirmDialog/>
     <toasts.ToastList/>
@@ -47,6 +49,8 @@ view OpenPage(id: Str) {
     <ChapterPage chapter={found}/>
   } else if Section.from_name(id) is some(section) {
     <AlmanacPage section={section}/>
+  } else if id == "season" {
+    <SeasonPage/>
   } else if id == "catalog" {
     <CatalogPage/>
   } else {

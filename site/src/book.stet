@@ -1,13 +1,14 @@
 // What the page knows. Only the answers and the catalog are saved, and the rest follows from them.
 import locale
+import router
 import storage
 import time
 import ./rules/catalog
 import ./rules/chapters { chapter_id, chapters_of }
-import ./rules/diary { Diary }
-import ./rules/plans { Plan }
+import ./rules/diary { Diary, WeddingId }
 import ./rules/questions { Answer, Question }
 import ./rules/sample
+import ./rules/season { plans_for, settled_plans, weddings_in }
 import ./rules/flowers { Flower }
 
 pub var today = locale.local_date(Clock.now()) else time.date(Clock.now())
@@ -20,13 +21,21 @@ live catalog_slot = storage.slot("catalog", catalog.original)
 
 pub live shows_sample = @showing_slot.value
 live diary = if @shows_sample { @sample_slot.value } else { @own_slot.value }
-pub live answers = @diary.notebook(0)
 pub live has_begun = @own_slot.value != Diary()
 pub live flowers = @catalog_slot.value
 pub live is_unreadable = @own_slot.is_unreadable or @catalog_slot.is_unreadable
-pub live plan = Plan.of(@answers, @flowers)
+pub live plans = plans_for(@diary, @flowers)
+pub live weddings = weddings_in(@diary, @flowers, @plans)
+pub live settled = settled_plans(@weddings, @plans)
+
+// The rest are the open wedding's. The address says which that is, or else it's the first.
+pub live place = @diary.place_of(router.query("wedding") else "") else 0
+pub live wedding = @weddings[@place]
+pub live answers = @diary.notebook(@place)
+pub live plan = @plans[@place]
+pub live earlier = List.filled_by(@place, place => @plans[place])
 pub live contents = chapters_of(@answers, @flowers, @plan)
-pub live unfinished = @contents.filter(chapter => not chapter.unanswered.is_empty())
+pub live unfinished = @wedding.unfinished
 
 fn sample_season(date: time.Date) -> Diary {
   Diary.of(sample.wedding(if date.month <= 6 { date.year } else { date.year + 1 }))
@@ -34,23 +43,33 @@ fn sample_season(date: time.Date) -> Diary {
 
 pub fn show_sample(is_shown: Bool) { @showing_slot.set(is_shown) }
 
-pub fn answer(question: Question, given: Answer) {
-  if @shows_sample {
-    @sample_slot.change(it => it.write("", question, given))
-  } else {
-    @own_slot.change(it => it.write("", question, given))
-  }
+fn change_diary(change: pure fn(edit Diary)) {
+  if @shows_sample { @sample_slot.change(change) } else { @own_slot.change(change) }
 }
 
-// Erases the wedding that's open, or puts the sample back as it came.
+pub fn answer(question: Question, given: Answer) {
+  id = @wedding.id
+  change_diary(it => it.write(id, question, given))
+}
+
+pub fn add_wedding(id: WeddingId) { change_diary(it => it.add(id)) }
+
+pub fn remove_wedding(id: WeddingId) { change_diary(it => it.remove(id)) }
+
+// Erases her whole season, or puts the sample back as it came.
 pub fn start_over() {
   if @shows_sample { @sample_slot.set(sample_season(@today)) } else { @own_slot.set(Diary()) }
 }
 
-// Whether her own wedding has a chapter for this flower, even while the sample is open.
+// Whether any wedding of her own has a chapter for this flower, even while the sample is open.
 pub fn is_in_own_wedding(flower: Flower) -> Bool {
-  own = @own_slot.value.notebook(0)
-  chapters_of(own, @flowers, Plan.of(own, @flowers)).any(it => it.id == chapter_id(flower))
+  own = @own_slot.value
+  for place, plan in plans_for(own, @flowers) {
+    chapters = chapters_of(own.notebook(place), @flowers, plan)
+    if chapters.any(it => it.id == chapter_id(flower)) { return true }
+  }
+
+  false
 }
 
 pub fn save_flower(flower: Flower) { @catalog_slot.change(it => catalog.put(edit it, flower)) }

@@ -20,9 +20,16 @@ pub live current = router.query("page") else ""
 pub live in_order = book.contents.map(chapter => Stop { id: chapter.id, title: chapter.title })
   + Section.all.map(section => Stop { id: section.name, title: section.title })
 
-pub fn address(id: Str) -> Href { "?page={id}" }
+// A page, with this wedding open.
+pub fn address_in(wedding: Str, id: Str) -> Href {
+  if wedding == "" { "?page={id}" } else { "?page={id}&wedding={wedding}" }
+}
 
-pub fn turn_to(id: Str) { router.push(address(id)) }
+pub fn address(id: Str) -> Href { address_in(book.wedding.id, id) }
+
+pub fn turn_to_in(wedding: Str, id: Str) { router.push(address_in(wedding, id)) }
+
+pub fn turn_to(id: Str) { turn_to_in(book.wedding.id, id) }
 
 // The page that's this many further on, or back.
 pub fn neighbor(id: Str, step: Int) -> Stop? {

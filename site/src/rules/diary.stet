@@ -6,10 +6,10 @@ import ./questions { Answer, Question }
 // A season's first wedding has the empty id.
 pub type WeddingId = Text
 
-data Wedding is Json { id: WeddingId, answers: Notebook }
+data Booking is Json { id: WeddingId, answers: Notebook }
 
 // The weddings are in booking order, and a wedding's place is its position in that order.
-pub type Diary { farm: Notebook, weddings: List<Wedding> } where not weddings.is_empty()
+pub type Diary { farm: Notebook, weddings: List<Booking> } where not weddings.is_empty()
 
 pub Diary is Json {
   is_saved = true
@@ -26,11 +26,13 @@ pub fn Diary.of(notebook: Notebook) -> Diary {
   claim never panics
   claim result.size() == 1 and result.notebook(0) == notebook
 
-  only = Wedding { id: "", answers: notebook.on_farm(Notebook()) }
+  only = Booking { id: "", answers: notebook.on_farm(Notebook()) }
   Diary { farm: Notebook().on_farm(notebook), weddings: [only] }
 }
 
 pub fn Diary.size(self) -> Size { @weddings.size }
+
+pub fn Diary.id_at(self, place: Size) -> WeddingId { @weddings[place].id }
 
 pub fn Diary.place_of(self, id: Str) -> Size? { @weddings.find_where(wedding => wedding.id == id) }
 
@@ -50,7 +52,7 @@ pub fn Diary.write(edit self, id: Str, question: Question, answer: Answer) {
   }
 }
 
-pub fn Diary.add(edit self, id: Str) { @weddings.push(Wedding { id, answers: Notebook() }) }
+pub fn Diary.add(edit self, id: Str) { @weddings.push(Booking { id, answers: Notebook() }) }
 
 // The only wedding can't be removed.
 pub fn Diary.remove(edit self, id: Str) {

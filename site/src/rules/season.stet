@@ -1,5 +1,9 @@
 // The plans for a season's weddings. The first booked is the first served.
-import ./diary { Diary }
+import unicode
+import ./chapters { Chapter, chapters_of }
+import ./days { Day }
+import ./diary { Diary, WeddingId }
+import ./farm { day_for, words_for }
 import ./flowers { Flower }
 import ./plans { Plan }
 
@@ -15,4 +19,39 @@ pub fn plans_for(diary: Diary, flowers: [Flower]) -> List<Plan?> {
   }
 
   plans
+}
+
+// `couple` is what her own pages call the wedding, and `unfinished` has the chapters that it has
+// still to answer.
+pub data Wedding { key id: WeddingId, couple: Text, day: Day?, unfinished: List<Chapter> }
+
+pub fn weddings_in(diary: Diary, flowers: [Flower], plans: [Plan?]) -> List<Wedding> {
+  weddings = List.filled_by(diary.size(), place => {
+    notebook = diary.notebook(place)
+    Wedding {
+      id: diary.id_at(place),
+      couple: words_for(notebook, :couple) else "Couple {place + 1}",
+      day: day_for(notebook, :wedding_date),
+      unfinished: chapters_of(notebook, flowers, plans[place])
+        .filter(it => not it.unanswered.is_empty()),
+    }
+  })
+
+  // The almanac knows a wedding only by its couple, so those who share a name are numbered.
+  names = weddings.map(wedding => unicode.name_key(wedding.couple))
+  List.filled_by(weddings.size, place => {
+    wedding = weddings[place]
+    is_shared = names.count(name => name == names[place]) > 1
+    if is_shared {
+      Wedding { ..wedding, couple: "{wedding.couple} ({place + 1})" }
+    } else {
+      wedding
+    }
+  })
+}
+
+// The plans that no unanswered question can change, which stop before the first unfinished wedding.
+pub fn settled_plans(weddings: [Wedding], plans: [Plan?]) -> List<Plan> {
+  count = weddings.find_where(wedding => not wedding.unfinished.is_empty()) else weddings.size
+  plans[..count].map(plan => plan else panic("a finished wedding has its dates, frosts and beds"))
 }

@@ -13,7 +13,7 @@ test "a bed with no length stops Next, but the others are kept" {
   tab.click("Add a bed")
   expect tab.is_focused("Name of bed 2")
   tab.click("Next")
-  expect tab.is_visible("Which beds can you give to this wedding?")
+  expect tab.is_visible("Which beds can you give to your weddings?")
   tab.reload()
   expect answers(tab) == ["1 bed, 30 feet"]
 }
@@ -141,7 +141,7 @@ test "a date can be typed a key at a time, and one that's half erased doesn't fr
 
   tab.press_in("Free from, bed 3", "backspace")
   tab.click("Next")
-  expect tab.is_visible("Which beds can you give to this wedding?")
+  expect tab.is_visible("Which beds can you give to your weddings?")
   tab.reload()
   expect tab.texts(css(".bed small"))[2].ends_with("free from Jun 15")
 }

@@ -27,6 +27,9 @@ h2 {
   text-transform: uppercase;
 }
 
+nav > a:first-child { margin-top: 0.8rem }
+.open-wedding { font-size: 1.1rem; font-style: italic; letter-spacing: 0; line-height: 1.15; text-transform: none; overflow-wrap: anywhere }
+
 nav a, nav button {
   display: flex;
   align-items: center;

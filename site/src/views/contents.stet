@@ -21,12 +21,17 @@ pub view Contents() {
       "Contents"
     </button>
     <nav aria-label="Contents">
-      <h2>"The farm"</h2>
-      for chapter in book.contents if chapter.subject is :part(_) {
+      <Entry id="season"><span class="name">"The season"</span></Entry>
+      <h2 class="open-wedding">{book.wedding.couple}</h2>
+      for chapter in book.contents if chapter.subject is :part(:wedding) {
         <ChapterEntry chapter={chapter}/>
       }
-      <h2>"The flowers"</h2>
-      for chapter in book.contents if chapter.subject is :flower(_) {
+      <h2>"The farm"</h2>
+      for chapter in book.contents if chapter.subject is :part(:frosts | :beds | :shelter) {
+        <ChapterEntry chapter={chapter}/>
+      }
+      <h2>"Their flowers"</h2>
+      for chapter in book.contents if chapter.subject is :part(:order) | :flower(_) {
         <ChapterEntry chapter={chapter}/>
       }
       if book.contents.all(chapter => chapter.subject is :part(_)) {
@@ -80,7 +85,11 @@ action ask_to_start_over() {
     "Erase all your answers?"
   }
 
-  detail = "The catalog stays as it is."
+  var detail = "The catalog stays as it is."
+  if book.weddings.size > 1 and not book.shows_sample {
+    detail = "That includes the farm’s, and all {book.weddings.size} weddings. {detail}"
+  }
+
   if await dialog.confirm(title, detail: detail, accept: "Yes, start over", is_destructive: true) {
     book.start_over()
     pages.turn_to("")

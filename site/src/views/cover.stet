@@ -35,7 +35,11 @@ pub view Cover() {
 // Opens the book at her first unanswered question, or else at its last page.
 pub fn open_own_wedding() {
   book.show_sample(false)
-  pages.turn_to(book.unfinished.first()?.id else pages.in_order[pages.in_order.size - 1].id)
+  if book.weddings.get(book.settled.size) is some(unfinished) {
+    pages.turn_to_in(unfinished.id, unfinished.unfinished[0].id)
+  } else {
+    pages.turn_to(pages.in_order[pages.in_order.size - 1].id)
+  }
 }
 
 fn open_sample() {

@@ -13,6 +13,8 @@
 
 .closed-question:hover { background: var(--paper-dark) }
 .topic { flex: none }
+.whose { color: var(--faded-ink); font-size: 0.62rem; font-style: normal; letter-spacing: 0.12em; text-transform: uppercase }
+.rubric { display: block; margin-bottom: 0.25rem; font-size: 0.66rem }
 .answer { color: var(--green); font-weight: 700; text-align: end; overflow-wrap: anywhere }
 .unanswered, .unanswered .answer { color: var(--faded-ink); font-style: italic; font-weight: 400 }
 

@@ -63,6 +63,7 @@ view ClosedQuestion(question: Question, on.open) {
 
   <button class="plain closed-question" class.unanswered={@given is none} on.click={on.open()}>
     <span class="topic">{@label}</span>
+    if question.topic.is_the_farms() { <small class="whose">"farm"</small> }
     <span class="leader">" "</span>
     <span class="answer">
       if @given is some(given) { {in_words(question, given)} } else { "to come" }
@@ -101,6 +102,13 @@ view OpenQuestion(question: Question, on.keep: Answer, on.finish: Answer) {
     on.change={@is_typing = false}
     on.focusout={@is_typing = false}
   >
+    <small class="rubric">
+      if question.topic.is_the_farms() {
+        "For the farm, and all your weddings"
+      } else {
+        "For this wedding only"
+      }
+    </small>
     <h2 id="prompt">{@words.prompt}</h2>
     <p>{@words.hint}</p>
     <Field

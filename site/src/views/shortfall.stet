@@ -20,7 +20,7 @@ pub view Shortfall(flower: Flower) {
 }
 
 view Prompt(plan: Plan, crop: Crop, trouble: Trouble) {
-  live ways = remedies(book.answers, book.flowers, plan, crop)
+  live ways = remedies(book.answers, book.flowers, plan, crop, earlier: book.earlier)
 
   <section class="shortfall" tabindex="-1">
     <h2>
@@ -62,7 +62,7 @@ fn choose_substitute(wanted: Flower, answer: Answer) {
 }
 
 view Substitutes(plan: Plan, wanted: Flower) {
-  live offers = substitutes(book.answers, book.flowers, plan, wanted)
+  live offers = substitutes(book.answers, book.flowers, plan, wanted, earlier: book.earlier)
   live words = wording_of(about(wanted, :substitute))
 
   if @offers.is_empty() {

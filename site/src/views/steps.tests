@@ -26,6 +26,20 @@ pub fn open_wedding(
   tab
 }
 
+pub fn open_season(diary: Diary, couple: Str, page: Str) -> BrowserTab {
+  tab = open_blank_tab()
+  tab.store(:local, "wedding", json.encode(diary))
+  tab.visit("/")
+  turn_to_wedding(tab, couple, page)
+  tab
+}
+
+pub fn turn_to_wedding(tab: BrowserTab, couple: Str, page: Str) {
+  turn_to(tab, "The season")
+  tab.click("Open {couple}")
+  turn_to(tab, page)
+}
+
 pub fn saved_wedding(tab: BrowserTab) -> Notebook {
   saved = tab.stored(:local, "wedding") else panic("none is saved")
   (json.decode_saved<Diary>(saved) catch _ { panic("it can't be read") }).notebook(0)

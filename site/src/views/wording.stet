@@ -18,7 +18,7 @@ pub fn wording_of(question: Question) -> Wording {
       ask("Wedding day", "When is the wedding?", "Every sowing is counted back from this day.")
     :start_date => ask(
       "Sowing can start",
-      "How soon could you start sowing?",
+      "How soon could you start sowing for them?",
       "Allow time for your seeds to arrive.",
     )
     :grower => ask("Signed", "How do you sign your letters?", "Your name, your farm’s, or both.")
@@ -44,7 +44,7 @@ pub fn wording_of(question: Question) -> Wording {
     )
     :beds => ask(
       "Free beds",
-      "Which beds can you give to this wedding?",
+      "Which beds can you give to your weddings?",
       "Leave out your tunnel and your perennials. If a bed has another crop first, say when that comes out.",
     )
     :bed_width =>
@@ -118,12 +118,12 @@ pub fn wording_of(question: Question) -> Wording {
     :plant_age => ask(
       "Age of the plants",
       "How old will the plants be?",
-      "Count the wedding’s own summer. Cutting begins in year {question.flower?.first_cutting_year else 1}, and is at its best two years later.",
+      "Count the summer of your weddings. Cutting begins in year {question.flower?.first_cutting_year else 1}, and is at its best two years later.",
     )
     :plant_count => ask(
       "Plants",
       "How many plants can you cut from?",
-      "They stay where they are, and take none of your free beds.",
+      "All your weddings share them. They stay where they are, and take none of your free beds.",
     )
     :in_tunnel => ask(
       "In the tunnel",

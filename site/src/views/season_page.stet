@@ -1,0 +1,93 @@
+// Her weddings in booking order, to add, open or remove.
+import fields
+import icons { Icon }
+import page
+import extra/data_table { column }
+import widgets/dialog
+import ../book
+import ../pages
+import ../rules/days { long }
+import ../rules/diary { WeddingId }
+import ../rules/letter { in_stems }
+import ../rules/season { Wedding }
+import ./leaf { Leaf }
+
+data WeddingLine { id: WeddingId, couple: Text, date: Text, stems: Text, is_guess: Bool }
+WeddingLine is fields.Fields
+
+fn line_for(wedding: Wedding, place: Size) -> WeddingLine {
+  plan = book.plans[place]
+  WeddingLine {
+    id: wedding.id,
+    couple: wedding.couple,
+    date: wedding.day.map(day => long(day)) else "No date yet",
+    stems: plan.map(it => "{it.promised().with_commas()} of {in_stems(it.wanted())}")
+      else "None yet",
+    is_guess: plan is not none and place >= book.settled.size,
+  }
+}
+
+pub view SeasonPage() {
+  live lines = List.filled_by(book.weddings.size, place => line_for(book.weddings[place], place))
+  live columns = [
+    column("couple", "Couple", sortable: false),
+    column("date", "Wedding day", sortable: false),
+    column("stems", "Promised", sortable: false),
+    data_table.actions_column("Actions"),
+  ]
+  live table = data_table.table(@lines, line => line.id, @columns, is_paged: false)
+
+  <Leaf id="season" rubric="In booking order" title="The season">
+    <p class="aside">
+      "The first booked is the first served. A later wedding cuts what it can from earlier plantings, "
+      "and gets the ground that’s left."
+    </p>
+    <data_table.Table table={@table} label="Weddings">
+      view cell(line, field) {
+        match field {
+          "couple" => {
+            <a href={pages.address_in(line.id, "wedding")} aria-label="Open {line.couple}">
+              {line.couple}
+            </a>
+            if line.id == book.wedding.id { <small>" open"</small> }
+          }
+          "stems" => {
+            {line.stems}
+            if line.is_guess { <small>" so far"</small> }
+          }
+          "actions" => <button
+            class="ghost icon small"
+            aria-label="Remove {line.couple}"
+            disabled={book.weddings.size == 1}
+            on.click={ask_to_remove(line.id, line.couple)}
+          >
+            <Icon name={icons.trash}/>
+          </button>
+          else => "{@table.cell_text(line, field)}"
+        }
+      }
+    </data_table.Table>
+    <div class="row centered screen-only">
+      <button class="primary" on.click={add()}><Icon name={icons.plus}/>"Add a wedding"</button>
+    </div>
+  </Leaf>
+}
+
+fn add() {
+  id = page.uuid()
+  book.add_wedding(id)
+  pages.turn_to_in(id, "wedding")
+}
+
+action ask_to_remove(id: WeddingId, couple: Text) {
+  skip if running
+
+  if await dialog.confirm(
+    "Remove {couple}’s wedding?",
+    detail: "Any weddings booked later will be planned again, so their promises and sowings may change. Your answers about the farm will stay.",
+    accept: "Remove",
+    is_destructive: true,
+  ) {
+    book.remove_wedding(id)
+  }
+}
