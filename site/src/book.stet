@@ -41,6 +41,11 @@ fn sample_season(date: time.Date) -> Diary {
   Diary.of(sample.wedding(if date.month <= 6 { date.year } else { date.year + 1 }))
 }
 
+// A chore or a stretch names its couple only if there are several weddings.
+pub fn couple_at(place: Size) -> Text? {
+  if @weddings.size > 1 { @weddings.get(place)?.couple } else { none }
+}
+
 pub fn show_sample(is_shown: Bool) { @showing_slot.set(is_shown) }
 
 fn change_diary(change: pure fn(edit Diary)) {

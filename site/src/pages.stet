@@ -4,12 +4,12 @@ import router
 import ./book
 
 // The almanac's pages, which follow the chapters.
-pub table Section | title: Str {
-  seasons         | "Three seasons"
-  calendar        | "Sowing calendar"
-  seeds           | "Seed order"
-  lengths         | "Bed lengths"
-  letter          | "The letter"
+pub table Section | title: Str        | covers_the_season: Bool {
+  seasons         | "Three seasons"   | false
+  calendar        | "Sowing calendar" | true
+  seeds           | "Seed order"      | true
+  lengths         | "Bed lengths"     | true
+  letter          | "The letter"      | false
 }
 
 pub data Stop { key id: Text, title: Text }

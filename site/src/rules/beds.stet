@@ -285,7 +285,8 @@ pub fn Layout.feet_given_to(self, flower: Str) -> Int {
   feet
 }
 
-// How far along a bed the wedding's crops reach.
+// How far along a bed the crops of this wedding and the earlier ones reach.
 pub fn Layout.feet_used(self, bed: Size) -> Int {
-  @stretches.filter(stretch => stretch.bed == bed).map(stretch => stretch.end).max() else 0
+  (@taken + @stretches).filter(stretch => stretch.bed == bed).map(stretch => stretch.end).max()
+    else 0
 }

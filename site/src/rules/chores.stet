@@ -47,6 +47,17 @@ pub fn chores_in(plan: Plan) -> List<Chore> {
   chores.sorted_by(chore => chore.day)
 }
 
+// Every wedding's chores, each with that wedding's place. A planting is sown and tended only for
+// the wedding that it belongs to.
+pub fn season_chores(plans: [Plan]) -> List<(Size, Chore)> {
+  var chores = List<(Size, Chore)>()
+  for place, plan in plans {
+    for found in chores_in(plan) { chores.push((place, found)) }
+  }
+
+  chores.sorted_by(it => it.1.day)
+}
+
 fn crop_chores(plan: Plan, crop: Crop) -> List<Chore> {
   claim every sowing in crop.sowings { lists(result, crop.flower, sowing) }
 

@@ -1,5 +1,6 @@
 // The plans for a season's weddings. The first booked is the first served.
 import unicode
+import ./beds { Stretch }
 import ./chapters { Chapter, chapters_of }
 import ./days { Day }
 import ./diary { Diary, WeddingId }
@@ -54,4 +55,21 @@ pub fn weddings_in(diary: Diary, flowers: [Flower], plans: [Plan?]) -> List<Wedd
 pub fn settled_plans(weddings: [Wedding], plans: [Plan?]) -> List<Plan> {
   count = weddings.find_where(wedding => not wedding.unfinished.is_empty()) else weddings.size
   plans[..count].map(plan => plan else panic("a finished wedding has its dates, frosts and beds"))
+}
+
+// A stretch, with the place of the wedding that has it, and the day that its sowing first flowers.
+pub data Plot { place: Size, stretch: Stretch, flower: Flower, opening: Day }
+
+pub fn plots_in(plans: [Plan?]) -> List<Plot> {
+  var plots = List<Plot>()
+  for place, found in plans {
+    plan = found else continue
+    for stretch in plan.layout.stretches {
+      crop = plan.crop_of(stretch.tenant.flower) else panic("a stretch has no crop")
+      opening = crop.harvest.bloom.openings[stretch.tenant.sowing]
+      plots.push(Plot { place, stretch, flower: crop.flower, opening })
+    }
+  }
+
+  plots
 }

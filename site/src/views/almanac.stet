@@ -2,8 +2,9 @@
 import icons { Icon }
 import ../book
 import ../pages { Section }
-import ../rules/chapters { Chapter }
 import ../rules/days { date_of }
+import ../rules/plans { Plan }
+import ../rules/season { Wedding }
 import ./beds_page { BedsPage }
 import ./calendar_page { CalendarPage }
 import ./leaf { Leaf }
@@ -12,43 +13,77 @@ import ./seasons_page { SeasonsPage }
 import ./seeds_page { SeedsPage }
 
 pub view AlmanacPage(section: Section) {
-  live rubric = if book.plan is some(plan) {
-    "The almanac for {date_of(plan.farm.wedding).year}"
-  } else {
-    "The almanac"
-  }
+  live plans = plans_on(section)
+  live unfinished = book.weddings.get(book.settled.size)
 
-  <Leaf id={section.name} rubric={@rubric} title={section.title}>
-    if book.unfinished.first() is some(chapter) {
-      <NotYet first={chapter}/>
-    } else if book.plan is some(plan) and not plan.requests.is_empty() {
-      match section {
-        :seasons => <SeasonsPage plan={plan}/>
-        :calendar => <CalendarPage plan={plan}/>
-        :seeds => <SeedsPage plan={plan}/>
-        :lengths => <BedsPage plan={plan}/>
-        :letter => <LetterPage plan={plan}/>
-      }
-      <div class="row centered screen-only">
-        if section == :letter { <CopyButton plan={plan}/> }
-        <button on.click={Window.print()}><Icon name={icons.printer}/>"Print this page"</button>
-      </div>
+  <Leaf id={section.name} rubric={rubric_for(@plans)} title={section.title}>
+    if @plans.is_empty() {
+      if @unfinished is some(wedding) { <NotYet wedding={wedding}/> }
     } else {
-      <div class="plate not-yet">
-        <p>"There are no flowers on the couple’s list."</p>
-        <a class="button" href={pages.address("order")}>"Choose their flowers"</a>
-      </div>
+      if section.covers_the_season and @unfinished is some(wedding) {
+        <p class="caution stops-short">
+          "{wedding.couple}’s wedding is unfinished, so this page leaves it out, and any booked later. "
+          <GoTo class="screen-only" wedding={wedding}/>
+        </p>
+      }
+      <Written section={section} plans={@plans}/>
     }
   </Leaf>
 }
 
-view NotYet(first: Chapter) {
-  left = book.unfinished.sum(chapter => chapter.unanswered.size)
+// The plans that a page is written from. It has none while it waits.
+fn plans_on(section: Section) -> List<Plan> {
+  if section.covers_the_season { return book.settled }
+  if book.settled.get(book.place) is some(plan) { [plan] } else { [] }
+}
+
+fn rubric_for(plans: [Plan]) -> Text {
+  days = if plans.is_empty() {
+    [book.plan?.farm.wedding else return "The almanac"]
+  } else {
+    plans.map(plan => plan.farm.wedding).sorted()
+  }
+
+  (first, last) = (date_of(days[0]).year, date_of(days[days.size - 1]).year)
+  if first == last { "The almanac for {first}" } else { "The almanac for {first}–{last}" }
+}
+
+view Written(section: Section, plans: List<Plan>) {
+  if plans.any(plan => not plan.requests.is_empty()) {
+    match section {
+      :seasons => <SeasonsPage plan={plans[0]}/>
+      :calendar => <CalendarPage plans={plans}/>
+      :seeds => <SeedsPage plans={plans}/>
+      :lengths => <BedsPage plans={plans}/>
+      :letter => <LetterPage plan={plans[0]}/>
+    }
+    <div class="row centered screen-only">
+      if section == :letter { <CopyButton plan={plans[0]}/> }
+      <button on.click={Window.print()}><Icon name={icons.printer}/>"Print this page"</button>
+    </div>
+  } else {
+    <div class="plate not-yet">
+      <p>"There are no flowers on the couple’s list."</p>
+      <a class="button" href={pages.address("order")}>"Choose their flowers"</a>
+    </div>
+  }
+}
+
+view NotYet(wedding: Wedding) {
+  left = wedding.unfinished.sum(chapter => chapter.unanswered.size)
 
   <div class="plate not-yet">
     <p>
+      if book.weddings.size > 1 { "{wedding.couple}’s wedding is unfinished. " }
       "This page is written once the interview is over. You have {left.with_noun("question", "questions")} to go."
     </p>
-    <a class="button" href={pages.address(first.id)}>"Go to “{first.title}”"</a>
+    <GoTo class="button" wedding={wedding}/>
   </div>
+}
+
+// A link to a wedding's first unanswered question.
+view GoTo(wedding: Wedding, ...a) {
+  chapter = wedding.unfinished.first() else return
+
+  <a href={pages.address_in(wedding.id, chapter.id)} ...>"Go to “{chapter.title}”"</a>
 }

@@ -1,12 +1,13 @@
 // The beds from above, to scale, with each crop's stretch in its color.
 import ../book
-import ../rules/beds { Layout, Stretch }
+import ../rules/beds { Layout }
 import ../rules/days { Day, short }
 import ../rules/farm { always }
 import ../rules/questions { Unit }
+import ../rules/season { Plot }
 
 // With a `day`, only what's in the ground then is filled in, and it's green until it flowers.
-pub view BedMap(layout: Layout, day: Day? = none) {
+pub view BedMap(layout: Layout, plots: [Plot], day: Day? = none) {
   longest = layout.beds.map(bed => bed.feet).max() else return
 
   for at, bed in layout.beds key at {
@@ -24,9 +25,9 @@ pub view BedMap(layout: Layout, day: Day? = none) {
         class.taken={day is some(shown) and shown < bed.free_from}
         style.width="{percent(bed.feet, longest)}%"
       >
-        for position, stretch in layout.stretches key position {
-          if stretch.bed == at {
-            <Planting stretch={stretch} bed_feet={bed.feet} day={day}/>
+        for position, plot in plots key position {
+          if plot.stretch.bed == at {
+            <Planting plot={plot} bed_feet={bed.feet} day={day}/>
           }
         }
       </div>
@@ -34,16 +35,14 @@ pub view BedMap(layout: Layout, day: Day? = none) {
   }
 }
 
-view Planting(stretch: Stretch, bed_feet: Int, day: Day?) {
-  crop = book.plan?.crop_of(stretch.tenant.flower) else return
-  flower = crop.flower
-  words = "{flower.name}: {Unit.feet.counting(stretch.feet())}, {stretch.tenant.days.in_words()}"
+view Planting(plot: Plot, bed_feet: Int, day: Day?) {
+  (stretch, flower) = (plot.stretch, plot.flower)
+  name = book.couple_at(plot.place).map(couple => "{flower.name} for {couple}") else flower.name
+  words = "{name}: {Unit.feet.counting(stretch.feet())}, {stretch.tenant.days.in_words()}"
 
   <div
     class="planting"
-    class.in-leaf={
-      day is some(shown) and shown < crop.harvest.bloom.openings[stretch.tenant.sowing]
-    }
+    class.in-leaf={day is some(shown) and shown < plot.opening}
     class.absent={day is some(shown) and not stretch.tenant.days.has(shown)}
     style.left="{percent(stretch.start, bed_feet)}%"
     style.width="{percent(stretch.feet(), bed_feet)}%"
@@ -53,7 +52,7 @@ view Planting(stretch: Stretch, bed_feet: Int, day: Day?) {
     tabindex="0"
     data-tip={words}
   >
-    <span>{flower.name}</span>
+    <span>{name}</span>
   </div>
 }
 

@@ -1,9 +1,10 @@
 import fields
 import extra/data_table { column }
-import ../rules/beds { Stretch }
+import ../book
 import ../rules/days { Day, short }
 import ../rules/flowers { Flower }
 import ../rules/plans { Plan }
+import ../rules/season { Plot, plots_in }
 import ./bed_map { BedMap }
 import ./drawings { NamedSprig }
 
@@ -13,39 +14,44 @@ data BedLine {
   start: Int,
   feet: Int,
   flower: Flower,
+  couple: Text,
   planted: Day,
   cleared: Day?,
 }
 
 BedLine is fields.Fields
 
-fn line_for(stretch: Stretch, plan: Plan) -> BedLine {
-  tenant = stretch.tenant
+fn line_for(plot: Plot, plan: Plan) -> BedLine {
+  (stretch, tenant) = (plot.stretch, plot.stretch.tenant)
   BedLine {
-    id: "{stretch.bed} {tenant.flower} {tenant.sowing}",
+    id: "{plot.place} {stretch.bed} {tenant.flower} {tenant.sowing}",
     bed: plan.layout.beds[stretch.bed].name,
     start: stretch.start,
     feet: stretch.feet(),
-    flower: plan.crop_of(tenant.flower)?.flower else panic("a stretch has no crop"),
+    flower: plot.flower,
+    couple: book.couple_at(plot.place) else "",
     planted: tenant.days.from,
     cleared: tenant.days.until,
   }
 }
 
-pub view BedsPage(plan: Plan) {
-  live lines =
-    plan.layout.stretches.sorted_by(it => (it.bed, it.start)).map(it => line_for(it, plan))
+pub view BedsPage(plans: List<Plan>) {
+  live plots = plots_in(plans.map(plan => some(plan)))
+  live lines = @plots
+    .sorted_by(it => (it.stretch.bed, it.stretch.start))
+    .map(it => line_for(it, plans[it.place]))
   live columns = [
     column("flower.name", "Flower"),
+    column("couple", "Couple"),
     column("bed", "Bed"),
     column("start", "Stretch"),
     column("feet", "Feet"),
     column("planted", "Goes in"),
     column("cleared", "Clear by"),
-  ]
+  ].filter(it => it.field != "couple" or book.weddings.size > 1)
   live table = data_table.table(@lines, line => line.id, @columns, is_paged: false)
 
-  <Walk plan={plan}/>
+  <Walk plans={plans} plots={@plots}/>
   <data_table.Table table={@table} label="Bed lengths" empty="Nothing goes in your free beds.">
     view cell(line, field) {
       match field {
@@ -59,15 +65,15 @@ pub view BedsPage(plan: Plan) {
   </data_table.Table>
 }
 
-// The beds as they'll be on any day up to the wedding.
-view Walk(plan: Plan) {
+// The beds as they'll be on any day up to the last wedding.
+view Walk(plans: List<Plan>, plots: List<Plot>) {
   var days_from_wedding = 0
-  live first_planting =
-    plan.layout.stretches.map(it => it.tenant.days.from).min() else plan.farm.wedding
-  live day = plan.farm.wedding + @days_from_wedding
+  live last_wedding = plans.map(plan => plan.farm.wedding).max() else panic("there's no wedding")
+  live first_planting = plots.map(it => it.stretch.tenant.days.from).min() else @last_wedding
+  live day = @last_wedding + @days_from_wedding
 
   <figure class="plate">
-    <BedMap layout={plan.layout} day={@day}/>
+    <BedMap layout={plans[plans.size - 1].layout} plots={plots} day={@day}/>
     <label class="walk">
       <span>"The beds on " <strong>{short(@day)}</strong></span>
       <input
@@ -75,7 +81,7 @@ view Walk(plan: Plan) {
         type="range"
         aria-label="Day to show"
         aria-valuetext={short(@day)}
-        min={@first_planting - plan.farm.wedding - 7}
+        min={@first_planting - @last_wedding - 7}
         max="0"
         value={edit @days_from_wedding}
       />

@@ -1,4 +1,5 @@
-import ../rules/chores { Chore, chores_in }
+import ../book
+import ../rules/chores { Chore, season_chores }
 import ../rules/days { Day, date_of, long, month_name, weekday_name }
 import ../rules/plans { Plan }
 import ./days_gone_by { DaysGoneBy }
@@ -20,10 +21,18 @@ const sayings: List<Text> = [
   "A resting bed is not an idle one.",
 ]
 
-pub view CalendarPage(plan: Plan) {
-  live months = by_month(chores_in(plan))
+pub view CalendarPage(plans: List<Plan>) {
+  live months = by_month(season_chores(plans))
+  live wedding_days =
+    List.filled_by(plans.size, place => (plans[place].farm.wedding, place)).sorted()
 
-  <DaysGoneBy wedding={plan.farm.wedding} crops={plan.crops()}/>
+  if plans.get(book.place) is some(open) {
+    <DaysGoneBy
+      wedding={open.farm.wedding}
+      crops={open.crops()}
+      couple={book.couple_at(book.place)}
+    />
+  }
   if @months.is_empty() {
     <p class="aside">"There’s nothing to sow until some stems can be promised."</p>
   }
@@ -31,12 +40,21 @@ pub view CalendarPage(plan: Plan) {
     for first_day, chores in @months key first_day {
       <section class="month">
         <h2>{month_name(first_day)} <small>" {date_of(first_day).year}"</small></h2>
-        <p class="saying">{saying_for(first_day, plan)}</p>
-        for at, chore in chores key at { <ChoreLine chore={chore}/> }
+        <p class="saying">{saying_for(first_day, plans[0])}</p>
+        for at, (place, chore) in chores key at {
+          <ChoreLine chore={chore} couple={book.couple_at(place)}/>
+        }
       </section>
     }
   </div>
-  <p class="red-letter">"The wedding is on {long(plan.farm.wedding)}"</p>
+  <div>
+    for (day, place) in @wedding_days key place {
+      <p class="red-letter">
+        if book.couple_at(place) is some(couple) { "{couple}’s" } else { "The" }
+        " wedding is on {long(day)}"
+      </p>
+    }
+  </div>
 }
 
 fn saying_for(day: Day, plan: Plan) -> Text {
@@ -45,16 +63,16 @@ fn saying_for(day: Day, plan: Plan) -> Text {
 }
 
 // Each month is known by its first day.
-fn by_month(chores: [Chore]) -> Map<Day, List<Chore>> {
-  var months = Map<Day, List<Chore>>()
-  for chore in chores {
-    months.get_or_insert(chore.day - date_of(chore.day).day + 1, []).push(chore)
+fn by_month(chores: [(Size, Chore)]) -> Map<Day, List<(Size, Chore)>> {
+  var months = Map<Day, List<(Size, Chore)>>()
+  for (place, chore) in chores {
+    months.get_or_insert(chore.day - date_of(chore.day).day + 1, []).push((place, chore))
   }
 
   months
 }
 
-view ChoreLine(chore: Chore) {
+view ChoreLine(chore: Chore, couple: Text?) {
   <div class="chore">
     <span class="day">
       <small>"{weekday_name(chore.day).first_bytes(3)} "</small>"{date_of(chore.day).day}"
@@ -63,6 +81,7 @@ view ChoreLine(chore: Chore) {
     <p>
       <span class="rubric">"{chore.job.verb} "</span>
       <strong>"{chore.flower.name} "</strong>
+      if couple is some(name) { <i class="couple">"for {name} "</i> }
       <span class="detail">{chore.detail}</span>
     </p>
   </div>

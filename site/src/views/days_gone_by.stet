@@ -4,16 +4,19 @@ import ../rules/crops { Crop }
 import ../rules/days { Day, long, month_and_day }
 import ../rules/overdue { overdue_starts }
 
-pub view DaysGoneBy(wedding: Day, crops: [Crop]) {
+// On a page that has several weddings, it names its `couple`.
+pub view DaysGoneBy(wedding: Day, crops: [Crop], couple: Text? = none) {
+  lead = couple.map(name => "For {name}: ") else ""
   today = book.today.day_number()
   starts = overdue_starts(crops, today)
 
   if wedding < today {
     <p class="caution gone-by screen-only">
-      "The wedding day, {long(wedding)}, has passed. Check its date."
+      "{lead}The wedding day, {long(wedding)}, has passed. Check its date."
     </p>
   } else if not starts.is_empty() {
     <p class="caution gone-by screen-only">
+      {lead}
       for at, start in starts key at {
         if at > 0 {
           if at + 1 < starts.size { ", " } else { " and " }

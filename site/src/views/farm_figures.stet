@@ -8,6 +8,7 @@ import ../rules/flowers { Flower }
 import ../rules/harvest { Season }
 import ../rules/plans { requested_flowers }
 import ../rules/questions { Question, Unit }
+import ../rules/season { plots_in }
 import ./bed_map { BedMap }
 import ./days_gone_by { DaysGoneBy }
 import ./drawings { Bouquet }
@@ -69,10 +70,10 @@ pub view FrostFigure() {
 }
 
 pub view BedsFigure() {
-  layout = book.plan?.layout else Layout(beds_in(book.answers))
+  layout = book.plans.filter_map(plan => plan?.layout).last() else Layout(beds_in(book.answers))
 
   <figure class="plate">
-    <BedMap layout={layout}/>
+    <BedMap layout={layout} plots={plots_in(book.plans)}/>
     <figcaption>
       "Your beds are drawn here to scale, and fill up as flowers are planned."
     </figcaption>

@@ -8,19 +8,24 @@ import ./drawings { NamedSprig }
 data SeedLine { flower: Flower, sowings: Int, plants: Int, stock: Int, feet: Int }
 SeedLine is fields.Fields
 
-fn line_for(crop: Crop) -> SeedLine {
-  sowings = crop.sowings.size
-  SeedLine {
-    flower: crop.flower,
-    sowings,
-    plants: crop.harvest.plants * sowings,
-    stock: crop.stock_per_sowing() * sowings,
-    feet: crop.total_feet,
+// Each flower has one line, for all the weddings that sow it.
+fn lines_for(plans: [Plan]) -> List<SeedLine> {
+  var sown = Map<Text, List<Crop>>()
+  for crop in plans.flat_map(plan => plan.crops()) {
+    if not crop.sowings.is_empty() { sown.get_or_insert(crop.flower.id, []).push(crop) }
   }
+
+  sown.map((_, crops) => SeedLine {
+    flower: crops[0].flower,
+    sowings: crops.sum(crop => crop.sowings.size),
+    plants: crops.sum(crop => crop.harvest.plants * crop.sowings.size),
+    stock: crops.sum(crop => crop.stock_per_sowing() * crop.sowings.size),
+    feet: crops.sum(crop => crop.total_feet),
+  })
 }
 
-pub view SeedsPage(plan: Plan) {
-  live lines = plan.crops().filter(crop => not crop.sowings.is_empty()).map(crop => line_for(crop))
+pub view SeedsPage(plans: List<Plan>) {
+  live lines = lines_for(plans)
   live columns = [
     column("flower.name", "Flower"),
     column("sowings", "Sowings"),
@@ -38,6 +43,9 @@ pub view SeedsPage(plan: Plan) {
     view cell(line, field) {
       match field {
         "flower.name" => <NamedSprig flower={line.flower}/>
+        "sowings" => "{line.sowings.with_commas()}"
+        "feet" => "{line.feet.with_commas()}"
+        "plants" => "{line.plants.with_commas()}"
         "flower.germination" => "{line.flower.germination}%"
         "stock" => <strong>{line.flower.stock.counting(line.stock)}</strong>
         else => "{@table.cell_text(line, field)}"

@@ -1,0 +1,118 @@
+// What the almanac says of several weddings.
+import clock { FakeClock }
+import test_tabs { BrowserTab, css }
+import ../rules/days { day_of }
+import ../rules/helpers { ann, couple, dated, season_of, wanting }
+import ../rules/questions { Answer, FreeBed }
+import ./steps { fill_in, open_season, turn_to, turn_to_wedding }
+
+with test_tabs
+
+const for_ann = ann + wanting("zinnia", 80)
+const for_bea = couple("Bea", 9, 11) + wanting("zinnia", 120)
+
+fn cells(tab: BrowserTab) -> Text { tab.texts(css("tbody td")).join(" | ") }
+
+test "the calendar has every wedding's chores, each with its couple" {
+  tab = open_season(season_of([], [for_ann, for_bea]), each("Ann", "Bea"), "Sowing calendar")
+  expect tab.texts(css(".chore")) == [
+    "Fri 4 Start indoors Zinnia for Bea 165 seeds",
+    "Fri 11 Start indoors Zinnia for Ann 330 seeds",
+    "Fri 25 Plant out Zinnia for Bea 140 plants in Bed, 53–80 ft",
+    "Fri 2 Plant out Zinnia for Ann 280 plants in Bed, 0–53 ft",
+    "Fri 13 Start picking Zinnia for Bea twice a week, from when the first ones open",
+    "Fri 20 Start picking Zinnia for Ann twice a week, from when the first ones open",
+    "Thu 9 Cut Zinnia for Bea daily through Sep 10, into water, for 120 stems",
+    "Thu 16 Cut Zinnia for Ann daily through Sep 17, into water, for 80 stems",
+  ]
+  expect tab.texts(css(".red-letter")) == [
+    "Bea’s wedding is on Saturday, September 11, 2027",
+    "Ann’s wedding is on Saturday, September 18, 2027",
+  ]
+}
+
+// All but 80 of Bea's stems are sown, at three and a half plants each.
+test "the seed order has one line for each flower, with commas" {
+  (stems, line) = each(
+    (120, "Zinnia | 2 | 80 | 420 | 85% | 495 seeds"),
+    (1600, "Zinnia | 2 | 1,051 | 5,600 | 85% | 6,589 seeds"),
+  )
+  beds: Answer = :beds(List.filled(2, FreeBed { name: "", feet: 653 }))
+  diary = season_of([("", :beds, beds)], [for_ann, for_bea + wanting("zinnia", stems)])
+  expect cells(open_season(diary, "Ann", "Seed order")) == line
+}
+
+test "each stretch names its couple, and the map runs to the last wedding day" {
+  diary = season_of([], [for_ann, couple("Cy", 9, 25) + wanting("zinnia", 20), for_bea])
+  tab = open_season(diary, "Bea", "Bed lengths")
+  expect cells(tab)
+    == "Zinnia | Ann | Bed | 0–53 ft | 53 | Jul 2 | Oct 17 | "
+      + "Zinnia | Bea | Bed | 53–80 ft | 27 | Jun 25 | Oct 15"
+  expect tab.texts(css(".walk strong, .bed small")) == ["80 of 200 feet used", "Sep 25"]
+  expect tab.attribute("Day to show", "max") == "0"
+  tab.type("Day to show", "-90")
+  expect tab.texts(css(".planting:not(.absent), .walk strong")) == ["Zinnia for Bea", "Jun 27"]
+
+  turn_to_wedding(tab, "Ann", "Free beds")
+  expect tab.texts(css(".planting")) == ["Zinnia for Ann", "Zinnia for Bea"]
+}
+
+test "the season's pages stop before an unfinished wedding, and later letters wait for it" {
+  set_time_limit(2m)
+  no_stems = for_bea.filter(((_, topic, _)) => topic != :stems)
+  diary = season_of([], [for_ann, no_stems, couple("Cy", 9, 12) + wanting("zinnia", 50)])
+  tab = open_season(diary, "Ann", "The letter")
+  expect tab.texts(css(".letter li, .stops-short")) == ["Zinnia, apricot 80 stems"]
+  for page in ["Seed order", "Bed lengths", "Sowing calendar"] {
+    turn_to(tab, page)
+    expect tab.has_text(css(".stops-short"), "Bea’s wedding is unfinished")
+    if page == "Seed order" {
+      expect cells(tab) == "Zinnia | 1 | 53 | 280 | 85% | 330 seeds"
+    }
+
+    if page == "Bed lengths" { expect tab.texts(css(".planting")) == ["Zinnia for Ann"] }
+  }
+
+  expect tab.texts(css(".chore .couple")) == ["for Ann", "for Ann", "for Ann", "for Ann"]
+  for name in ["Bea", "Cy"] {
+    for page in ["Three seasons", "The letter"] {
+      turn_to_wedding(tab, name, page)
+      expect tab.has_text(css(".not-yet"), "Bea’s wedding is unfinished.")
+      tab.click("Go to “Zinnia”")
+      expect tab.texts(css(".open-wedding, #prompt")) == ["Bea", "How many stems would they like?"]
+    }
+  }
+
+  fill_in(tab, "50")
+  turn_to_wedding(tab, "Cy", "The letter")
+  expect tab.texts(css(".letter li")) == ["Zinnia, apricot 50 stems"]
+  turn_to(tab, "Bed lengths")
+  expect cells(tab).contains("Zinnia | Cy | Bed | 53–67 ft") and tab.count(css(".stops-short")) == 0
+}
+
+test "if the first wedding is unfinished, every page waits for it" {
+  tab = open_season(season_of([], [[], for_bea]), "Bea", "The wedding")
+  for page in ["Three seasons", "Sowing calendar", "Seed order", "Bed lengths", "The letter"] {
+    turn_to(tab, page)
+    expect tab.has_text(css(".not-yet"), "Couple 1’s wedding is unfinished.")
+  }
+}
+
+test "the cautions are the open wedding's, and include the plantings that it cuts from"
+    with Clock = FakeClock { ms: (day_of(2027, 6, 12) * 24 + 12) * 60 * 60 * 1000 } {
+  for_cy = couple("Cy", 9, 30) + wanting("calendula", 10)
+  diary = season_of([], [for_ann, for_bea + [dated(:start_date, 8, 1)], for_cy])
+  tab = open_season(diary, "Bea", "The letter")
+  expect tab.texts(css(".letter li")) == ["Zinnia, apricot 80 stems"]
+  caution =
+    "Zinnia was due to be started on June 11. The promise holds only if you kept to the calendar."
+  for page in ["The letter", "Zinnia"] {
+    turn_to(tab, page)
+    expect tab.texts(css(".gone-by")) == [caution]
+  }
+
+  turn_to(tab, "Sowing calendar")
+  expect tab.texts(css(".gone-by")) == ["For Bea: {caution}"]
+  turn_to_wedding(tab, "Cy", "Sowing calendar")
+  expect tab.count(css(".gone-by")) == 0
+}
