@@ -36,6 +36,7 @@ spec fn bands_agree(trouble: Trouble, bloom: Bloom) -> Bool {
   }
 }
 
+// This is the trouble with its own plants, which have to make up what it can't share.
 pub fn trouble_with(crop: Crop) -> Trouble? {
   claim (result is none) == (crop.shortfall() == 0)
   claim if result is some(trouble) { bands_agree(trouble, crop.harvest.bloom) }

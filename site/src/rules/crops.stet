@@ -31,6 +31,8 @@ pub data Crop {
 
 pub fn Crop.shared_stems(self) -> Int { @shares.sum(share => share.stems) }
 
+pub fn Crop.needs_its_own(self) -> Bool { @shared_stems() < @wanted }
+
 pub fn Crop.own_stems(self) -> Int { min(@wanted - @shared_stems(), @harvest.sure_stems()) }
 
 pub fn Crop.own_plants_held(self) -> Plants { @harvest.plants_for(@own_stems()) }

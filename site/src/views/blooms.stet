@@ -1,8 +1,10 @@
 // A crop's three seasons, drawn as overlapping bands of bloom.
+import ../book
 import ../rules/advice { lull_in }
 import ../rules/crops { Crop }
 import ../rules/days { Span }
-import ../rules/harvest { Season }
+import ../rules/flowers { Flower }
+import ../rules/harvest { Bloom, Harvest, Season }
 import ../rules/letter { in_stems }
 import ../rules/questions { Unit }
 import ./timeline { Band, Timeline, Track, range_around }
@@ -18,32 +20,65 @@ pub view BloomFigure(crop: Crop) {
       " of {in_stems(crop.wanted)}"
     </p>
     <Timeline range={range} wedding={bloom.cutting.until} cutting={bloom.cutting}>
-      <Seasons crop={crop} range={range}/>
+      <Plantings crop={crop} range={range}/>
     </Timeline>
     <figcaption>
       "Each band is one planting in bloom. The figures count what’s cut on the shaded days, "
       "{bloom.cutting.in_words()}, less your losses."
-      if bloom.openings.any(opening => opening + bloom.days > bloom.frost) {
+      if blooms_of(crop).any(it => it.openings.any(opening => opening + it.days > it.frost)) {
         " Hatching is lost to frost."
       }
     </figcaption>
   </figure>
 }
 
+fn blooms_of(crop: Crop) -> List<Bloom> {
+  var blooms = crop.shares.map(share => share.harvest.bloom)
+  if crop.needs_its_own() { blooms.push(crop.harvest.bloom) }
+  blooms
+}
+
 pub fn all_bands(crop: Crop) -> List<Span> {
-  bloom = crop.harvest.bloom
-  Season.all.flat_map(
-    season => bloom.openings.map(opening => bloom.full_band(opening, season.shift(bloom.swing)))
+  blooms_of(crop).flat_map(
+    bloom => Season.all.flat_map(
+      season => bloom.openings.map(opening => bloom.full_band(opening, season.shift(bloom.swing)))
+    )
   )
 }
 
-pub view Seasons(crop: Crop, range: Span) {
-  bloom = crop.harvest.bloom
+// The three seasons of each planting that a crop is cut from.
+pub view Plantings(crop: Crop, range: Span) {
+  for share in crop.shares key share.planter {
+    planter = book.couple_at(share.planter) else continue
+    <p class="source">
+      "{in_stems(share.stems)} from {planter}’s planting, {holding(share.held, share.harvest)}"
+    </p>
+    <Seasons flower={crop.flower} harvest={share.harvest} range={range}/>
+  }
+  if crop.needs_its_own() {
+    stems = in_stems(crop.own_stems())
+    if crop.method.patch is not none and book.weddings.size > 1 {
+      <p class="source">
+        "{stems} from the plants that you have, {holding(crop.own_plants_held(), crop.harvest)}"
+      </p>
+    } else if not crop.shares.is_empty() {
+      <p class="source">"{stems} from this wedding’s own planting"</p>
+    }
+    <Seasons flower={crop.flower} harvest={crop.harvest} range={range}/>
+  }
+}
+
+fn holding(held: Int, free: Harvest) -> Text {
+  "holding {held.with_commas()} of {free.plants.with_commas()} free {if free.plants == 1 { "plant" } else { "plants" }}"
+}
+
+view Seasons(flower: Flower, harvest: Harvest, range: Span) {
+  bloom = harvest.bloom
 
   for season in Season.all {
     <Track
       label={season.label}
-      note={outcome(crop, season)}
+      note={outcome(harvest, season)}
       is_gap={bloom.days_cut_in(season) == 0}
     >
       for sowing, opening in bloom.openings key sowing {
@@ -54,7 +89,7 @@ pub view Seasons(crop: Crop, range: Span) {
             class="bloom"
             range={range}
             span={alive}
-            style.color={crop.flower.color.paint}
+            style.color={flower.color.paint}
             role="img"
             aria-label={alive.in_words()}
             tabindex="0"
@@ -85,7 +120,7 @@ pub view Lull(crop: Crop) {
   </p>
 }
 
-fn outcome(crop: Crop, season: Season) -> Text {
-  if crop.harvest.bloom.days_cut_in(season) == 0 { return "a gap" }
-  if crop.harvest.plants == 0 { "in time" } else { in_stems(crop.harvest.stems_in(season)) }
+fn outcome(harvest: Harvest, season: Season) -> Text {
+  if harvest.bloom.days_cut_in(season) == 0 { return "a gap" }
+  if harvest.plants == 0 { "in time" } else { in_stems(harvest.stems_in(season)) }
 }

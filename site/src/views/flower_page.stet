@@ -6,7 +6,9 @@ import ../rules/crops { Crop }
 import ../rules/days { short }
 import ../rules/flowers { Flower }
 import ../rules/overdue { overdue_starts }
+import ../rules/plans { crops_in }
 import ../rules/questions { Unit }
+import ../rules/sharing { holders }
 import ./blooms { BloomFigure, Lull }
 import ./days_gone_by { DaysGoneBy }
 import ./drawings { Sprig }
@@ -15,9 +17,14 @@ pub view CropReport(flower: Flower, is_answered: Bool) {
   if book.plan?.crop_of(flower.id) is some(crop) {
     <BloomFigure crop={crop}/>
     if crop.sowings.first() is some(first) { <Needs crop={crop} first_day={short(first.sown)}/> }
+    if not crop.needs_its_own() {
+      <p class="aside">"Nothing is sown for this wedding. The plants stay as they’re grown."</p>
+    }
     <Cautions crop={crop}/>
     if not is_answered {
       <p class="aside">"This is a first guess. It follows each answer that you give."</p>
+    } else if book.settled.size < book.place {
+      <p class="aside">"An earlier wedding is unfinished, so this may still change."</p>
     }
   } else {
     <p class="plate aside">
@@ -41,12 +48,32 @@ view Cautions(crop: Crop) {
     <DaysGoneBy wedding={crop.harvest.bloom.cutting.until} crops={[crop]}/>
   }
   <Lull crop={crop}/>
+  <Held crop={crop}/>
 
   idle = crop.harvest.bloom.idle_sowings()
 
-  if idle > 0 and crop.promised() > 0 {
+  if idle > 0 and crop.own_stems() > 0 {
     <p class="caution">"{Unit.sowings.counting(idle)} would miss the wedding in any season."</p>
   }
+}
+
+// Names the earlier weddings that hold plants which this one is short of.
+view Held(crop: Crop) {
+  couples =
+    holders(crop, crops_in(book.earlier, crop.flower.id)).filter_map(place => book.couple_at(place))
+
+  if couples.is_empty() { return }
+
+  <p class="caution held">
+    for at, couple in couples key at {
+      if at > 0 {
+        if at + 1 < couples.size { ", " } else { " and " }
+      }
+      "{couple}’s"
+    }
+    if couples.size == 1 { " wedding holds" } else { " weddings hold" }
+    " plants that would have given more."
+  </p>
 }
 
 pub view Portrait(flower: Flower) {

@@ -24,13 +24,18 @@ view Prompt(plan: Plan, crop: Crop, trouble: Trouble) {
 
   <section class="shortfall" tabindex="-1">
     <h2>
-      if crop.harvest.bloom.has_gap() {
+      if crop.shares.is_empty() and crop.harvest.bloom.has_gap() {
         "A gap over the wedding day"
       } else {
         "{in_stems(crop.shortfall())} short"
       }
     </h2>
-    <p class="reason">{explain(trouble, crop)}</p>
+    <p class="reason">
+      if not crop.shares.is_empty() {
+        "Earlier plantings give {in_stems(crop.shared_stems())}, and the rest would need their own. "
+      }
+      {explain(trouble, crop)}
+    </p>
     for way in @ways key describe(way.change) {
       <button class="remedy" on.click={make_change(crop.flower, way.change)}>
         <strong>{describe(way.change)}</strong>
