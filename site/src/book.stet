@@ -8,7 +8,7 @@ import ./rules/chapters { chapter_id, chapters_of }
 import ./rules/diary { Diary, WeddingId }
 import ./rules/questions { Answer, Question }
 import ./rules/sample
-import ./rules/season { plans_for, settled_plans, weddings_in }
+import ./rules/season { known_perennials, plans_for, settled_plans, weddings_in }
 import ./rules/flowers { Flower }
 
 pub var today = locale.local_date(Clock.now()) else time.date(Clock.now())
@@ -27,6 +27,7 @@ pub live is_unreadable = @own_slot.is_unreadable or @catalog_slot.is_unreadable
 pub live plans = plans_for(@diary, @flowers)
 pub live weddings = weddings_in(@diary, @flowers, @plans)
 pub live settled = settled_plans(@weddings, @plans)
+pub live perennials = known_perennials(@diary, @plans)
 
 // The rest are the open wedding's. The address says which that is, or else it's the first.
 pub live place = @diary.place_of(router.query("wedding") else "") else 0

@@ -2,13 +2,14 @@
 // whole wedding again, after the `earlier` ones. So a remedy's figures are those that she gets by
 // taking it, while a substitute's still depend on how she answers its chapter.
 import ./beds { Layout }
-import ./crops { Crop, grow }
+import ./crops { Crop }
 import ./farm { Farm, Method }
-import ./flowers { Flower, days_in_a_bucket }
+import ./flowers { Flower, FlowerId, days_in_a_bucket }
 import ./harvest { Bloom, Harvest, Season, Shift }
 import ./notebook { Notebook }
-import ./plans { Plan }
+import ./plans { Plan, crops_in }
 import ./questions { Amount, Answer, Topic, about, most_sowings }
+import ./sharing { holders, supply }
 
 pub type Trouble =
   | short_run
@@ -89,6 +90,7 @@ pub type Change =
   | sow_once
   | stagger(sowings: Int, gap: Int)
   | use_cooler
+  | skip_cooler
   | use_tunnel
   | leave_tunnel
   | pinch
@@ -104,6 +106,7 @@ pub fn Change.answers(self) -> List<(Topic, Answer)> {
       (:sowing_gap, :number(gap)),
     ]
     :use_cooler => [(:in_cooler, :yes)]
+    :skip_cooler => [(:in_cooler, :no)]
     :use_tunnel => [(:in_tunnel, :yes)]
     :leave_tunnel => [(:in_tunnel, :no)]
     :pinch => [(:pinches, :yes)]
@@ -135,7 +138,13 @@ pub fn remedies(
 ) -> List<Remedy> {
   ways_to_sow = sowing_changes(crop.flower)
     .filter_map(change => attempt(change, notebook, catalog, earlier, plan, crop))
-  others = [Change.use_cooler, :use_tunnel, :leave_tunnel, :pinch, :skip_pinching, :pick_often]
+  var others: List<Change> = [
+    :use_cooler, :use_tunnel, :leave_tunnel, :pinch, :skip_pinching, :pick_often,
+  ]
+
+  // Fewer cutting days may no longer overlap another wedding's.
+  if not holders(crop, crops_in(earlier, crop.flower.id)).is_empty() { others.push(:skip_cooler) }
+
   var found = others.filter_map(change => attempt(change, notebook, catalog, earlier, plan, crop))
   if ways_to_sow.min_by(way => (-way.promised, way.cost)) is some(best) { found.insert(0, best) }
   found
@@ -194,16 +203,25 @@ fn stems_lost(before: Plan, after: Plan, flower: Flower, gained: Int) -> Int {
   lost
 }
 
-// `changes` are what it would take, if the plain way of growing it gives nothing.
-pub data Offer { flower: Flower, changes: List<Change>, promised: Int, cost: Int }
+// `changes` are what it would take, if the plain way of growing it gives nothing. A perennial
+// `is_supposed` to be growing in plenty, unless she has said for another wedding what she has.
+pub data Offer {
+  flower: Flower,
+  changes: List<Change>,
+  promised: Int,
+  cost: Int,
+  is_supposed: Bool,
+}
 
-// The flowers of a like color that could be promised in this one's place, the best first.
+// The flowers of a like color that could be promised in this one's place, the best first. Her
+// answers about the `known` perennials count for other weddings, so they stand.
 pub fn substitutes(
   notebook: Notebook,
   catalog: [Flower],
   plan: Plan,
   wanted: Flower,
   earlier: [Plan?] = [],
+  known: [FlowerId] = [],
 ) -> List<Offer> {
   missing = plan.crop_of(wanted.id)?.shortfall() else panic("it isn't in the plan")
   ground = ground_left(notebook, catalog, earlier, plan, wanted)
@@ -211,7 +229,13 @@ pub fn substitutes(
   for flower in catalog {
     if not plan.can_stand_in(flower, wanted) { continue }
     var trial = notebook.given(about(wanted, :substitute), :flower(flower.id))
-    changes = first_way(edit trial, flower, plan.farm, ground, missing) else continue
+    is_supposed = flower.habit == :perennial and not known.has(flower.id)
+    if is_supposed {
+      for (topic, answer) in plenty_growing { trial.write(about(flower, topic), answer) }
+    }
+
+    grown = crops_in(earlier, flower.id)
+    changes = first_way(edit trial, flower, plan.farm, ground, grown, missing) else continue
     after =
       Plan.of(trial, catalog, earlier: earlier) else panic("a substitute doesn't change the farm")
     promised = after.crop_of(flower.id)?.promised() else panic("it can stand in")
@@ -220,12 +244,11 @@ pub fn substitutes(
       changes,
       promised,
       cost: stems_lost(plan, after, wanted, promised),
+      is_supposed,
     })
   }
 
-  offers.sorted_by(
-    it => (it.flower.habit == :perennial, it.cost - it.promised, it.flower.color != wanted.color)
-  )
+  offers.sorted_by(it => (it.is_supposed, it.cost - it.promised, it.flower.color != wanted.color))
 }
 
 // The ground that's left at this flower's turn for a substitute, before those further down the
@@ -248,11 +271,14 @@ fn ground_left(
 }
 
 // An offer starts from these, since any answers that she has given about its flower are abandoned.
-// A perennial is offered if any number of them would help.
 const plain_answers: List<(Topic, Answer)> = [
   (:staggers, :yes), (:sowings, :number(3)), (:sowing_gap, :number(7)), (:pinches, :no),
-  (:picking, :picking(:often)), (:is_established, :yes), (:plant_age, :number(30)),
-  (:plant_count, :number(5000)), (:in_tunnel, :no), (:in_cooler, :no),
+  (:picking, :picking(:often)), (:in_tunnel, :no), (:in_cooler, :no),
+]
+
+// A perennial is offered if any number of them would help.
+const plenty_growing: List<(Topic, Answer)> = [
+  (:is_established, :yes), (:plant_age, :number(30)), (:plant_count, :number(5000)),
 ]
 
 // The first way of growing a substitute that gives any stems. It's left written in the notebook.
@@ -261,13 +287,14 @@ fn first_way(
   flower: Flower,
   farm: Farm,
   ground: Layout,
+  earlier: [Crop?],
   stems: Amount,
 ) -> List<Change>? {
   for changes in ways_to_grow(flower, farm) {
     for (topic, answer) in plain_answers { trial.write(about(flower, topic), answer) }
     if not changes.all(change => change.make(edit trial, flower)) { continue }
     var layout = copy ground
-    if grow(edit layout, farm, flower, Method.of(trial, flower), stems).promised() > 0 {
+    if supply(edit layout, farm, flower, Method.of(trial, flower), stems, earlier).promised() > 0 {
       return changes
     }
   }

@@ -1,6 +1,7 @@
 import random
 import ./catalog { original, original_flower }
 import ./chores { chores_in }
+import ./crops { grow }
 import ./days { Yearly, date_of, day_of }
 import ./generated { any_answer, any_catalog, any_wedding }
 import ./helpers { plan_of, sample_with }

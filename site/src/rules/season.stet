@@ -5,8 +5,9 @@ import ./chapters { Chapter, chapters_of }
 import ./days { Day }
 import ./diary { Diary, WeddingId }
 import ./farm { day_for, words_for }
-import ./flowers { Flower }
+import ./flowers { Flower, FlowerId }
 import ./plans { Plan }
+import ./questions { about }
 
 // There's one for each wedding, in booking order. A wedding that has no plan yet takes nothing.
 pub fn plans_for(diary: Diary, flowers: [Flower]) -> List<Plan?> {
@@ -55,6 +56,22 @@ pub fn weddings_in(diary: Diary, flowers: [Flower], plans: [Plan?]) -> List<Wedd
 pub fn settled_plans(weddings: [Wedding], plans: [Plan?]) -> List<Plan> {
   count = weddings.find_where(wedding => not wedding.unfinished.is_empty()) else weddings.size
   plans[..count].map(plan => plan else panic("a finished wedding has its dates, frosts and beds"))
+}
+
+// The perennials that are in some wedding, and that she has said she has or hasn't got.
+pub fn known_perennials(diary: Diary, plans: [Plan?]) -> List<FlowerId> {
+  var known = List<FlowerId>()
+  for place, found in plans {
+    plan = found else continue
+    notebook = diary.notebook(place)
+    for crop in plan.crops() {
+      if notebook.counted(about(crop.flower, :is_established)) is not none {
+        known.push(crop.flower.id)
+      }
+    }
+  }
+
+  known
 }
 
 // A stretch, with the place of the wedding that has it, and the day that its sowing first flowers.

@@ -1,6 +1,6 @@
 // What the chapters and Three seasons say of plants that several weddings cut from.
-import test_tabs { css }
-import ../rules/helpers { ann, bed_of, couple, dated, growing, season_of, wanting }
+import test_tabs { BrowserTab, css }
+import ../rules/helpers { Given, ann, bed_of, couple, dated, growing, season_of, wanting }
 import ./steps { fill_in, open_season, reopen, turn_to, turn_to_wedding }
 
 with test_tabs
@@ -82,4 +82,61 @@ test "a chapter says when its figures rest on an unfinished wedding" {
   (earlier, is_told) = each((ann, true), (for_ann, false))
   tab = open_season(season_of([], [earlier, for_bea]), "Bea", "Zinnia")
   expect tab.is_visible("An earlier wedding is unfinished, so this may still change.") == is_told
+}
+
+test "a remedy counts shared stems, and may be to leave them out of the cooler" {
+  farm: List<Given> = [bed_of(35), ("", :has_cooler, :yes), ("", :cooler_days, :number(5))]
+  dahlias = wanting("dahlia", 30) + [("dahlia", :in_cooler, :yes)]
+  diary = season_of(farm, [ann + dahlias, couple("Bea", 9, 21) + dahlias])
+  tab = open_season(diary, "Bea", "Café dahlia")
+  expect tab.texts(css(".verdict strong, .remedy strong, .remedy small"))
+    == ["0", "Don’t hold them in the cooler", "Promise 15 stems"]
+
+  tab.click(css(".remedy"))
+  expect tab.texts(css(".source"))[0]
+    == "15 stems from Ann’s planting, holding 43 of 43 free plants"
+  turn_to(tab, "Sowing calendar")
+  expect tab.texts(css(".detail"))[0] == "46 tubers in Bed, 0–35 ft"
+}
+
+fn offer_of(tab: BrowserTab, name: Str) -> Text? {
+  tab.texts(css(".offer small")).get(try tab.texts(css(".offer strong")).find(name))
+}
+
+test "an earlier wedding's substitute is offered, though no bed is free" {
+  set_time_limit(2m)
+  peonies = wanting("dahlia", 1) + wanting("peony", 30)
+  weddings = [
+    ann + peonies + [("peony", :substitute, :flower("dahlia"))],
+    couple("Bea", 9, 11)
+      + wanting("zinnia", 80)
+      + wanting("peony", 30)
+      + [("", :order, :flowers(["zinnia", "peony"]))],
+  ]
+  tab = open_season(season_of([bed_of(80)] + growing("peony", 20), weddings), "Bea", "Peony")
+  expect offer_of(tab, "Café dahlia") == "About 30 stems"
+
+  tab.click(css(".offer strong", text: "Café dahlia"))
+  tab.click("Next: Café dahlia")
+  for answer in ["No", "Twice a week"] { tab.click(answer) }
+  turn_to(tab, "The letter")
+  expect tab.has_text(css(".opening"), "I can promise you 48 stems:")
+  expect tab.texts(css(".letter li")) == ["Zinnia, apricot 18 stems", "Café dahlia, blush 30 stems"]
+  turn_to(tab, "Seed order")
+  expect tab.texts(css("tbody strong"))[0] == "90 tubers"
+  turn_to(tab, "Sowing calendar")
+  expect tab.texts(css(".detail")).filter(it => it.ends_with(" ft"))
+    == ["90 tubers in Bed, 0–68 ft", "64 plants in Bed, 68–80 ft"]
+}
+
+// Fifty sedum give 22 stems, and Ann's 15 hold 33 of them.
+test "a perennial that's in another wedding is offered for what its free plants give" {
+  (flower, day, offer) = each(
+    ("sedum", 19, "About 7 stems"),
+    ("sedum", 25, "About 22 stems"),
+    ("mint", 19, "If you grow them"),
+  )
+  weddings = [ann + wanting(flower, 15), couple("Bea", 9, day) + wanting("peony", 30)]
+  farm = growing("sedum", 50) + growing("peony", 20)
+  expect offer_of(open_season(season_of(farm, weddings), "Bea", "Peony"), "Autumn sedum") == offer
 }

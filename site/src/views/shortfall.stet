@@ -67,7 +67,14 @@ fn choose_substitute(wanted: Flower, answer: Answer) {
 }
 
 view Substitutes(plan: Plan, wanted: Flower) {
-  live offers = substitutes(book.answers, book.flowers, plan, wanted, earlier: book.earlier)
+  live offers = substitutes(
+    book.answers,
+    book.flowers,
+    plan,
+    wanted,
+    earlier: book.earlier,
+    known: book.perennials,
+  )
   live words = wording_of(about(wanted, :substitute))
 
   if @offers.is_empty() {
@@ -81,7 +88,7 @@ view Substitutes(plan: Plan, wanted: Flower) {
           <span>
             <strong>{offer.flower.name}</strong>
             <small>
-              if offer.flower.habit == :perennial {
+              if offer.is_supposed {
                 "If you grow them{conditions(" and", offer.changes)}"
               } else {
                 "About {in_stems(offer.promised)}{conditions(" if you", offer.changes)}"
@@ -139,6 +146,7 @@ fn describe(change: Change) -> Text {
     :sow_once => "Sow them all at once"
     :stagger(sowings, gap) => "Make {sowings} sowings, {gap} days apart"
     :use_cooler => "Hold them in the cooler"
+    :skip_cooler => "Don’t hold them in the cooler"
     :use_tunnel => "Grow them in the tunnel"
     :leave_tunnel => "Grow them outdoors"
     :pinch => "Pinch them"
