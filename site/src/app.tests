@@ -2,10 +2,11 @@ import test_tabs { css, open_tab }
 import ./rules/advice { Trouble, trouble_with }
 import ./rules/catalog
 import ./rules/flowers { Flower, Habit }
-import ./rules/generated { any_catalog, any_wedding, odd_wedding }
+import ./rules/generated { Setting, any_catalog, any_wedding, odd_wedding }
 import ./rules/notebook { Notebook }
 import ./rules/plans { Plan }
-import ./views/steps { fill_in, open_sample, open_wedding, turn_to }
+import ./rules/season { plans_for }
+import ./views/steps { fill_in, open_sample, open_season, open_wedding, turn_to }
 
 with test_tabs
 
@@ -139,7 +140,26 @@ test "every page opens, for any kind of crop in a likely wedding or an odd one" 
   }
 }
 
+test "every page opens and fits a phone, for a late wedding that shares several plantings" {
+  set_time_limit(3m)
+  diary = Setting.roomy.season(14)
+  last = plans_for(diary, catalog.original)[4] else panic("there's no farm")
+  expect last.crops().any(crop => crop.shares.size > 1)
+
+  tab = open_season(diary, "Couple 4", "The season")
+  tab.resize(360, 740)
+  expect not tab.overflows_horizontally(css("html"))
+  tab.click("Open Couple 4")
+  while tab.count(css("#next-page")) == 1 {
+    tab.click(css("#next-page"))
+    expect not tab.overflows_horizontally(css("html"))
+  }
+
+  expect tab.count(css(".letter")) == 1
+}
+
 test "random clicks and keys don't break the page" {
   set_time_limit(3m)
-  open_sample(each("Free beds", "Ivory sunflower", "The catalog")).run_random_steps(60)
+  open_sample(each("The season", "Free beds", "Ivory sunflower", "The catalog"))
+    .run_random_steps(60)
 }

@@ -132,3 +132,15 @@ pub fn Field.stems_cut(self, flower: Flower, sowing_days: [Day], shift: Int) -> 
 
   stems * (1.0 - F64(@number(:losses)) / 100.0)
 }
+
+pub fn Field.cutting_days(self, flower: Flower) -> List<Day> {
+  days = @days_kept(flower)
+  List.filled_by(days, at => @day(:wedding_date) - days + at)
+}
+
+// What one plant of a sowing gives on one day, after losses.
+pub fn Field.stems_on(self, flower: Flower, sown: Day, day: Day, shift: Int) -> F64 {
+  if not @flowering(flower, sown, shift).has(day) { return 0.0 }
+  daily = @stems_in_a_life(flower, sown) / F64(@days_in_bloom(flower))
+  daily * (1.0 - F64(@number(:losses)) / 100.0)
+}

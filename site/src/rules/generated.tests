@@ -2,11 +2,13 @@
 import random { Rng }
 import ./catalog { original }
 import ./days { Day, Yearly, date_of, day_of }
+import ./diary { Diary }
+import ./farm { day_for }
 import ./flowers { Flower, Habit, Stock }
 import ./helpers { sample_with }
 import ./notebook { Notebook }
 import ./plans { requested_flowers }
-import ./questions { Answer, FreeBed, Picking, Question, Topic, about, flower_topics }
+import ./questions { Answer, FarmDate, FreeBed, Picking, Question, Topic, about, flower_topics }
 
 const new_year = day_of(2027, 1, 1)
 
@@ -106,6 +108,22 @@ fn crowded_wedding(seed: Int) -> Notebook {
   notebook
 }
 
+// A late summer's orders of flowers that can be shared, with time and room to plant new perennials.
+fn roomy_wedding(seed: Int) -> Notebook {
+  var rng = random.stream(seed, 6), notebook = any_wedding(seed)
+  shared = original.filter(it => it.habit != :single_cut and it.first_cutting_year == 1)
+  order = List.filled_by(4, _ => shared[rng.below(shared.size)].id)
+  answers: List<(Topic, Answer)> = [
+    (:order, :flowers(order)),
+    (:wedding_date, :date(date_of(new_year + 235 + rng.below(30)))),
+    (:start_date, :date(date_of(new_year + 30))),
+    (:beds, :beds([FreeBed { name: "Bed", feet: 100 + rng.below(900) }])),
+  ]
+
+  for (topic, answer) in answers { notebook.write(Question { topic }, answer) }
+  notebook
+}
+
 fn odd_answer(edit rng: Rng, topic: Topic) -> Answer? {
   far_off =
     date_of(one_of(edit rng, [day_of(2000, 1, 1), day_of(2028, 2, 29), day_of(2200, 12, 31)]))
@@ -158,7 +176,7 @@ pub fn any_catalog(seed: Int) -> List<Flower> {
   })
 }
 
-pub type Setting = likely | faraway | odd | crowded
+pub type Setting = likely | faraway | odd | crowded | roomy
 
 pub fn Setting.wedding(self, seed: Int) -> Notebook {
   match self {
@@ -166,5 +184,41 @@ pub fn Setting.wedding(self, seed: Int) -> Notebook {
     :faraway => faraway_wedding(seed)
     :odd => odd_wedding(seed)
     :crowded => crowded_wedding(seed)
+    :roomy => roomy_wedding(seed)
   }
+}
+
+// Five weddings that ask for much the same flowers, and grow them in their own ways. Most are
+// within days of the first, and a few are in another year.
+pub fn Setting.season(self, seed: Int) -> Diary {
+  var rng = random.stream(seed, 5)
+  first = @wedding(seed)
+  var diary = Diary.of(first)
+  for place in 1..5 {
+    id = "{place}"
+    diary.add(id)
+    years = one_of(edit rng, [0, 0, 0, 0, 0, 0, -365, 365])
+    days = one_of(edit rng, [rng.below(7) - 3, rng.below(41) - 20])
+    for topic in [Topic.wedding_date, :start_date] {
+      day = (day_for(first, topic) else panic("she gave no date")) + years + days
+      date = FarmDate.of(date_of(day)) else date_of(day - years - days)
+      diary.write(id, Question { topic }, :date(date))
+    }
+
+    var order = first.requested().filter(_ => rng.below(4) > 0)
+    order.push(original[rng.below(original.size)].id)
+    rng.shuffle(edit order)
+    diary.write(id, Question { topic: :couple }, :words("Couple {id}"))
+    diary.write(id, Question { topic: :order }, :flowers(order))
+    for flower in original {
+      for topic in flower_topics.filter(it => not it.is_the_farms()) {
+        diary.write(id, about(flower, topic), any_answer(edit rng, topic))
+      }
+
+      other = first.requested()[rng.below(first.requested().size)]
+      diary.write(id, about(flower, :substitute), :flower(other))
+    }
+  }
+
+  diary
 }

@@ -11,6 +11,7 @@ import ./generated { Setting, any_catalog }
 import ./notebook { Notebook }
 import ./plans { Plan }
 import ./questions { about }
+import ./season { plans_for }
 
 // A bed is taken as far as its foot `end`, on these days.
 data Taken { bed: Int, end: Int, from: Day, until: Day }
@@ -130,11 +131,11 @@ fn check_its_size(field: Field, beds: List<Bed>, earlier: [Stretch], crop: Crop,
     if outcome.0 > best.0 { best = outcome }
   }
 
-  expect (crop.promised(), crop.harvest.plants, lull_in(crop)) == best
+  expect (crop.own_stems(), crop.harvest.plants, lull_in(crop)) == best
 }
 
-fn check_every_size(wedding: Notebook, flowers: [Flower]) {
-  plan = Plan.of(wedding, flowers) else panic("there's no farm")
+fn check_every_size(wedding: Notebook, flowers: [Flower], booked: [Plan?] = []) {
+  plan = Plan.of(wedding, flowers, earlier: booked) else panic("there's no farm")
   field = Field.of(wedding)
 
   var in_turn = plan.requests.map(it => (it.crop, wedding.number(about(it.crop.flower, :stems))))
@@ -142,9 +143,11 @@ fn check_every_size(wedding: Notebook, flowers: [Flower]) {
     if request.substitute is some(other) { in_turn.push((other, request.crop.shortfall())) }
   }
 
-  var earlier = List<Stretch>()
+  var earlier = booked.filter_map(it => it?.layout.stretches).flat_map(it => it)
   for (crop, wanted) in in_turn {
-    check_its_size(field, plan.layout.beds, earlier, crop, wanted)
+    // What's shared, and what's left of the perennials that she has, is for season_trial.tests.
+    if not booked.is_empty() and crop.method.patch is not none { continue }
+    check_its_size(field, plan.layout.beds, earlier, crop, wanted - crop.shared_stems())
     earlier.append(plan.layout.stretches.filter(it => it.tenant.flower == crop.flower.id))
   }
 }
@@ -157,4 +160,14 @@ test "every crop has the plants that it needs, or else all that it has room for"
 // Its strawflowers are new perennials, a hundred of which count for 33 stems.
 test "that includes a crop whose yield is rounded down" {
   check_every_size(Setting.likely.wedding(823_489_595), any_catalog(823_489_595))
+}
+
+test "that includes what a later wedding can't share, on the ground that's left" (seed: u32) {
+  set_time_limit(2m)
+  diary = each(Setting.likely, :crowded, :roomy).season(seed)
+  flowers = if each(false, true) { any_catalog(seed) } else { original }
+  plans = plans_for(diary, flowers)
+  for place in 1..diary.size() {
+    check_every_size(diary.notebook(place), flowers, booked: plans[..place])
+  }
 }
