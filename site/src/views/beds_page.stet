@@ -45,9 +45,9 @@ pub view BedsPage(plans: List<Plan>) {
     column("couple", "Couple"),
     column("bed", "Bed"),
     column("start", "Stretch"),
-    column("feet", "Feet"),
-    column("planted", "Goes in"),
-    column("cleared", "Clear by"),
+    column("feet", "Feet", width: 80),
+    column("planted", "Goes in", width: 110),
+    column("cleared", "Clear by", width: 110),
   ].filter(it => it.field != "couple" or book.weddings.size > 1)
   live table = data_table.table(@lines, line => line.id, @columns, is_paged: false)
 
