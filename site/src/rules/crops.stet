@@ -15,27 +15,35 @@ part proofs/crops
 
 // Each sowing has `steps` of bed, by its flower's spacing, and together they take `total_feet`.
 // Those and the `harvest` are its own plants, which make up what its `shares` of others' don't.
-pub data Crop {
-  flower: Flower,
-  method: Method,
-  wanted: Amount,
-  shares: List<Share>,
-  harvest: Harvest,
-  sowings: List<Sowing>,
-  steps: Count,
-  total_feet: Int,
-  is_behind: Bool,
+pub type Crop {
+  pub flower: Flower,
+  pub method: Method,
+  pub readonly wanted: Amount,
+  pub readonly shares: List<Share>,
+  pub harvest: Harvest,
+  pub sowings: List<Sowing>,
+  pub steps: Count,
+  pub total_feet: Int,
+  pub is_behind: Bool,
   // The plants that each sowing was sized for, even if it was then given up for want of a stem.
-  plants_tried: Plants,
-} where sowings.size <= harvest.bloom.openings.size and shares.sum(share => share.stems) <= wanted
+  pub plants_tried: Plants,
+  // The fewest of its own plants that are sure to give its own stems.
+  pub plants_held: Plants = 0,
+} where sowings.size <= harvest.bloom.openings.size
+  claim @shares.size <= @shares.sum(share => share.stems) <= @wanted
+
+// Makes this crop part of a larger order, of which these shares give the rest.
+pub fn Crop.add_shares(edit self, take shares: List<Share>, wanted: Amount) {
+  proved require shares.size <= shares.sum(share => share.stems) <= wanted
+
+  (@shares, @wanted) = (shares, wanted)
+}
 
 pub fn Crop.shared_stems(self) -> Int { @shares.sum(share => share.stems) }
 
 pub fn Crop.needs_its_own(self) -> Bool { @shared_stems() < @wanted }
 
 pub fn Crop.own_stems(self) -> Int { min(@wanted - @shared_stems(), @harvest.sure_stems()) }
-
-pub fn Crop.own_plants_held(self) -> Plants { @harvest.plants_for(@own_stems()) }
 
 pub fn Crop.promised(self) -> Int {
   claim has_in_every_year(@harvest, result - @shared_stems())

@@ -45,6 +45,10 @@ pub fn Diary.notebook(self, place: Size) -> Notebook {
 
 // Another tab may have removed the wedding, and then its own answers have nowhere to go.
 pub fn Diary.write(edit self, id: Str, question: Question, answer: Answer) {
+  claim if not question.topic.is_the_farms() {
+    @agrees_with(old self, old @place_of(id) else @size())
+  }
+
   if question.topic.is_the_farms() {
     @farm.write(question, answer)
   } else if @place_of(id) is some(place) {
@@ -52,9 +56,30 @@ pub fn Diary.write(edit self, id: Str, question: Question, answer: Answer) {
   }
 }
 
-pub fn Diary.add(edit self, id: Str) { @weddings.push(Booking { id, answers: Notebook() }) }
+pub fn Diary.add(edit self, id: Str) {
+  claim @size() == old @size() + 1 and @agrees_with(old self, old @size())
+
+  @weddings.push(Booking { id, answers: Notebook() })
+}
 
 // The only wedding can't be removed.
 pub fn Diary.remove(edit self, id: Str) {
+  claim @agrees_with(old self, old @place_of(id) else @size())
+
   if @size() > 1 and @place_of(id) is some(place) { _ = @weddings.remove(place) }
+}
+
+// Whether two diaries have the same answers about the farm, and about their first `count` weddings.
+pub spec fn Diary.agrees_with(self, other: Diary, count: Int) -> Bool {
+  count <= @size()
+    and count <= other.size()
+    and identical(@farm, other.farm)
+    and every place in 0..count { identical(@weddings[place], other.weddings[place]) }
+}
+
+// No two weddings go by different answers about the farm, such as how many perennials she has.
+pub proof fn there_is_one_farm(diary: Diary, first: Size, second: Size, question: Question) {
+  require first < diary.size() and second < diary.size() and question.topic.is_the_farms()
+  require diary.notebook(first).asks(question) and diary.notebook(second).asks(question)
+  claim diary.notebook(first).counted(question) == diary.notebook(second).counted(question)
 }

@@ -156,7 +156,9 @@ pub spec fn is_bloom_of(bloom: Bloom, farm: Farm, flower: Flower, method: Method
     and bloom.cutting.until == farm.wedding
     and bloom.cutting.from == farm.wedding - days_kept
     and if flower.habit == :perennial {
-      bloom.openings.size == 1 and bloom.openings[0] == farm.frost_free.from + flower.days_to_bloom
+      bloom.openings.size == 1
+        and bloom.openings[0] == farm.frost_free.from + flower.days_to_bloom
+        and bloom.days_rooted == farm.swing
     }
 }
 

@@ -175,6 +175,21 @@ pub fn Harvest.plants_for(self, wanted: Amount) -> Plants {
   enough
 }
 
+pub proof fn no_fewer_plants_would_do(harvest: Harvest, wanted: Amount, plants: Plants) {
+  require harvest.could_give(plants, wanted)
+  claim harvest.plants_for(wanted) <= plants
+  claim harvest.could_give(harvest.plants_for(wanted), wanted)
+
+  leanest = harvest.bloom.leanest_shift()
+  prove has_stems(Harvest { ..harvest, plants }, leanest, wanted)
+  each_gives = harvest.stems_per_hundred_plants * harvest.bloom.days_cut(leanest)
+    * (100 - harvest.loss_percent)
+  prove wanted * 100 * 100 * harvest.bloom.days <= plants * each_gives
+  if each_gives > 0 {
+    rounds_up(wanted * 100 * 100 * harvest.bloom.days, each_gives, plants)
+  }
+}
+
 // What would hurt the couple most: being promised flowers that are dead, unopened or never planted.
 pub proof fn nothing_comes_of_nothing(harvest: Harvest, shift: Shift) {
   spec bloom = harvest.bloom

@@ -8,7 +8,7 @@ import ./farm { Farm, Method }
 import ./flowers { Flower, FlowerId }
 import ./notebook { Notebook }
 import ./questions { Amount, Answer, Question, Topic, about }
-import ./sharing { supply }
+import ./sharing { is_fair_to, supply }
 
 part proofs/plans
 
@@ -61,8 +61,9 @@ spec fn Request.crops_of(self, id: Str) -> Int {
 pub fn Plan.of(notebook: Notebook, flowers: [Flower], earlier: [Plan?] = []) -> Plan? {
   claim never panics
   claim terminates
-  claim result?.farm == Farm.of(notebook)
+  claim Farm.of(notebook) returns _ and result?.farm == Farm.of(notebook)
   claim if result is some(plan) { plan.follows(notebook, requested_flowers(notebook, flowers)) }
+  claim if result is some(plan) { plan.comes_after(earlier) }
   claim result == replayed(notebook, flowers, earlier)
 
   var plan = Plan(try Farm.of(notebook), earlier)
@@ -71,6 +72,7 @@ pub fn Plan.of(notebook: Notebook, flowers: [Flower], earlier: [Plan?] = []) -> 
   for at, flower in requested {
     invariant plan.farm == bare.farm and plan.follows(notebook, requested[..at])
     invariant every request in plan.requests { request.substitute is none }
+    invariant plan.comes_after(earlier)
     invariant with_requests(bare, earlier, notebook, requested, at) == plan
 
     wanted = notebook.number(about(flower, :stems))
@@ -82,6 +84,7 @@ pub fn Plan.of(notebook: Notebook, flowers: [Flower], earlier: [Plan?] = []) -> 
   for at in 0..requested.size {
     invariant plan.farm == bare.farm and plan.follows(notebook, requested)
     invariant every left in at..requested.size { plan.requests[left].substitute is none }
+    invariant plan.comes_after(earlier)
     invariant with_substitutes(as_requested, earlier, notebook, flowers, at) == plan
 
     if plan.substitute_for(at, notebook, flowers) is some(flower) {
@@ -109,7 +112,33 @@ pub spec fn Request.follows(self, notebook: Notebook) -> Bool {
     }
 }
 
+// Whether it keeps clear of the earlier weddings' ground, and of the plants that they hold.
+pub spec fn Plan.comes_after(self, earlier: [Plan?]) -> Bool {
+  has_the_ground_of(earlier, @layout.taken) and every request in @requests {
+    takes_its_turn(request.crop, earlier)
+      and if request.substitute is some(other) { takes_its_turn(other, earlier) }
+  }
+}
+
+spec fn has_the_ground_of(earlier: [Plan?], taken: [Stretch]) -> Bool {
+  every other in earlier {
+    if other is some(plan) {
+      every stretch in plan.layout.stretches { taken.has(stretch) }
+    }
+  }
+}
+
+spec fn takes_its_turn(crop: Crop, earlier: [Plan?]) -> Bool {
+  opaque
+
+  is_fair_to(crop, crops_in(earlier, crop.flower.id))
+}
+
 fn Plan.new(farm: Farm, earlier: [Plan?]) -> Plan {
+  claim never panics
+  claim result.farm == farm and result.requests.is_empty()
+  claim has_the_ground_of(earlier, result.layout.taken)
+
   var layout = Layout(farm.beds)
   for other in earlier {
     if other is some(plan) { layout.keep_clear_of(plan.layout) }
@@ -123,12 +152,14 @@ fn Plan.add_request(edit self, flower: Flower, method: Method, wanted: Amount, e
   proved require every request in @requests { request.crops_of(flower.id) == 0 }
   claim never panics
   claim @farm == old @farm and @requests.size == old @requests.size + 1
+  claim @layout.taken == old @layout.taken
   claim every at, request in old @requests { @requests[at] == request }
   claim if @requests.last() is some(added) {
     added.crop.flower == flower
       and added.crop.method == method
       and added.crop.wanted == wanted
       and added.substitute is none
+      and takes_its_turn(added.crop, earlier)
   }
 
   crop = supply(edit @layout, @farm, flower, method, wanted, crops_in(earlier, flower.id))
@@ -154,6 +185,7 @@ fn Plan.add_substitute(edit self, at: Size, flower: Flower, method: Method, earl
   proved require method.patch is none or flower.habit == :perennial
   claim never panics
   claim @farm == old @farm and @requests.size == old @requests.size
+  claim @layout.taken == old @layout.taken
   claim every other, request in old @requests {
     @requests[other].crop == request.crop and (other == at or @requests[other] == request)
   }
@@ -161,6 +193,7 @@ fn Plan.add_substitute(edit self, at: Size, flower: Flower, method: Method, earl
   claim @requests[at].substitute is some(added)
     and added.flower == flower
     and added.method == method
+    and takes_its_turn(added, earlier)
 
   crop = copy @requests[at].crop
   substitute =
@@ -227,12 +260,35 @@ pub fn Plan.crops(self) -> List<Crop> {
 }
 
 pub fn Plan.crop_of(self, id: Str) -> Crop? {
+  claim never panics
+  claim if result is some(crop) { crop.flower.id == id }
+
   request = try @request_with(id)
   if request.crop.flower.id == id { request.crop } else { request.substitute }
 }
 
+pub proof fn every_crop_is_found(plan: Plan, crop: Crop) {
+  require plan.crops().has(crop)
+  claim plan.crop_of(crop.flower.id) == crop
+
+  id = crop.flower.id
+  prove any request in plan.requests { request.crops().has(crop) }
+  prove plan.crop_of(id) is not none
+  if plan.crop_of(id) is some(found) {
+    prove any request in plan.requests { request.crops().has(found) }
+    prove plan.crops().has(found)
+    is_the_only_one(plan.crops(), crop, found)
+  }
+}
+
 // A flower's crop in each of these weddings.
-pub fn crops_in(plans: [Plan?], id: Str) -> List<Crop?> { plans.map(plan => plan?.crop_of(id)) }
+pub fn crops_in(plans: [Plan?], id: Str) -> List<Crop?> {
+  claim never panics
+  claim result.size == plans.size
+  claim every place, plan in plans { result[place] == plan?.crop_of(id) }
+
+  plans.map(plan => plan?.crop_of(id))
+}
 
 pub fn Plan.wanted(self) -> Int { @requests.sum(request => request.crop.wanted) }
 
@@ -274,6 +330,32 @@ pub proof fn nothing_is_dug_up_for_another(
   is_its_booking(plan.crops(), other, stretches[second].tenant)
 }
 
+// Nor is anything dug up for a later wedding.
+pub proof fn nothing_is_dug_up_for_a_later_wedding(
+  earlier: [Plan?],
+  first: Plan,
+  second: Plan,
+  hers: Stretch,
+  theirs: Stretch,
+  one: Crop,
+  other: Crop,
+  shift: Int,
+  day: Day,
+) {
+  require earlier.has(first) and second.comes_after(earlier)
+  require first.layout.stretches.has(hers) and first.crops().has(one)
+  require second.layout.stretches.has(theirs) and second.crops().has(other)
+  require shift <= first.farm.swing and shift <= second.farm.swing
+  require is_standing(one, hers, shift, day) and is_standing(other, theirs, shift, day)
+
+  claim hers.bed != theirs.bed or hers.end <= theirs.start or theirs.end <= hers.start
+
+  prove second.layout.taken.has(hers)
+
+  is_its_booking(first.crops(), one, hers.tenant)
+  is_its_booking(second.crops(), other, theirs.tenant)
+}
+
 spec fn agree_about(flower: Flower, notebook: Notebook, other: Notebook) -> Bool {
   every topic: Topic {
     topic == :substitute
@@ -307,9 +389,15 @@ pub proof fn only_these_answers_matter(
 
   farms_agree(notebook, other)
   requested = requested_flowers(notebook, flowers)
-  requests_agree(Plan(plan.farm, earlier), earlier, notebook, other, requested, requested.size)
-  if with_requests(Plan(plan.farm, earlier), earlier, notebook, requested, requested.size)
-      is some(as_requested) {
-    substitutes_agree(as_requested, earlier, notebook, other, flowers, requested.size, plan)
+  prove requested_flowers(other, flowers) == requested and Farm.of(other) == plan.farm
+  prove replayed(notebook, flowers, earlier) == plan
+  if bare_plan(plan.farm, earlier) is some(bare) {
+    requests_agree(bare, earlier, notebook, other, requested, requested.size)
+    if with_requests(bare, earlier, notebook, requested, requested.size) is some(as_requested) {
+      substitutes_agree(as_requested, earlier, notebook, other, flowers, requested.size, plan)
+      prove with_requests(bare, earlier, other, requested, requested.size) == as_requested
+    }
   }
+
+  if Farm.of(other) returns _ { prove replayed(other, flowers, earlier) == plan }
 }

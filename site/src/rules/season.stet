@@ -2,25 +2,100 @@
 import unicode
 import ./beds { Stretch }
 import ./chapters { Chapter, chapters_of }
+import ./crops { Crop }
 import ./days { Day }
 import ./diary { Diary, WeddingId }
 import ./farm { day_for, words_for }
 import ./flowers { Flower, FlowerId }
-import ./plans { Plan }
+import ./plans { Plan, crops_in }
 import ./questions { about }
+import ./sharing {
+  a_planting_is_never_overdrawn, all_cut, are_shared_fairly, her_perennials_are_never_overdrawn,
+  is_fair_to,
+}
+
+part proofs/season
 
 // There's one for each wedding, in booking order. A wedding that has no plan yet takes nothing.
 pub fn plans_for(diary: Diary, flowers: [Flower]) -> List<Plan?> {
   claim never panics
   claim terminates
-  claim result.size == diary.size()
+  claim result.size == diary.size() and are_planned_from(result, diary, flowers)
+  claim are_in_turn(result)
 
   var plans = List<Plan?>()
   for place in 0..diary.size() {
+    invariant plans.size == place and are_planned_from(plans, diary, flowers) and are_in_turn(plans)
+
     plans.push(Plan.of(diary.notebook(place), flowers, earlier: plans))
   }
 
   plans
+}
+
+spec fn are_planned_from(plans: [Plan?], diary: Diary, flowers: [Flower]) -> Bool {
+  plans.size <= diary.size() and every place in 0..plans.size {
+    diary.notebook(place) returns _
+      and Plan.of(diary.notebook(place), flowers, earlier: plans[..place]) returns _
+      and plans[place] == Plan.of(diary.notebook(place), flowers, earlier: plans[..place])
+  }
+}
+
+spec fn are_in_turn(plans: [Plan?]) -> Bool {
+  every place in 0..plans.size {
+    if plans[place] is some(plan) { plan.comes_after(plans[..place]) }
+  }
+}
+
+// Adding a wedding, removing it or changing its own answers leaves a diary agreeing with what it
+// was, up to that wedding.
+pub proof fn later_weddings_change_nothing(
+  diary: Diary,
+  changed: Diary,
+  flowers: [Flower],
+  plans: [Plan?],
+  after: [Plan?],
+  count: Size,
+) {
+  require are_planned_from(plans, diary, flowers) and are_planned_from(after, changed, flowers)
+  require count <= plans.size and count <= after.size and changed.agrees_with(diary, count)
+  claim after[..count] == plans[..count]
+
+  if count > 0 {
+    later_weddings_change_nothing(diary, changed, flowers, plans, after, count - 1)
+  }
+}
+
+// What would hurt two couples most: being promised the same plant's stems of the same day.
+pub proof fn no_sown_plant_is_promised_twice(
+  plans: [Plan?],
+  id: Str,
+  planter: Size,
+  planting: Crop,
+  day: Day,
+) {
+  require are_in_turn(plans) and planter < plans.size and plans[planter]?.crop_of(id) == planting
+  claim all_cut(crops_in(plans, id), planter, day) <= planting.harvest.plants
+
+  its_crops_are_fair(plans, id)
+  a_planting_is_never_overdrawn(crops_in(plans, id), planter, planting, day)
+}
+
+pub proof fn no_perennial_of_hers_is_promised_twice(
+  plans: [Plan?],
+  id: Str,
+  plants: Size,
+  day: Day,
+) {
+  require are_in_turn(plans)
+  require every crop in crops_in(plans, id) {
+    if crop?.method.patch is some(patch) { patch.plants == plants }
+  }
+
+  claim all_cut(crops_in(plans, id), none, day) <= plants
+
+  its_crops_are_fair(plans, id)
+  her_perennials_are_never_overdrawn(crops_in(plans, id), plants, day)
 }
 
 // `couple` is what her own pages call the wedding, and `unfinished` has the chapters that it has

@@ -21,7 +21,7 @@ fn outline(diary: Diary, id: Str) -> List<Text> {
     }
 
     if crop.harvest.plants > 0 {
-      parts.push("{crop.own_stems()} from {crop.own_plants_held()} of {crop.harvest.plants}")
+      parts.push("{crop.own_stems()} from {crop.plants_held} of {crop.harvest.plants}")
     }
 
     for holder in holders(crop, crops[..place]) { parts.push("held at {holder}") }

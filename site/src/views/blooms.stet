@@ -59,7 +59,7 @@ pub view Plantings(crop: Crop, range: Span) {
     stems = in_stems(crop.own_stems())
     if crop.method.patch is not none and book.weddings.size > 1 {
       <p class="source">
-        "{stems} from the plants that you have, {holding(crop.own_plants_held(), crop.harvest)}"
+        "{stems} from the plants that you have, {holding(crop.plants_held, crop.harvest)}"
       </p>
     } else if not crop.shares.is_empty() {
       <p class="source">"{stems} from this wedding’s own planting"</p>

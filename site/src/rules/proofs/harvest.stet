@@ -8,6 +8,11 @@ proof fn rounds_down(kept: Int, days: Int) {
   }
 }
 
+proof fn rounds_up(needed: Int, each_gives: Int, plants: Int) {
+  require needed >= 0 and each_gives >= 1 and needed <= plants * each_gives
+  claim needed.ceil_div(each_gives) <= plants
+}
+
 pub proof fn more_plants_give_no_less(
   harvest: Harvest,
   plants: Plants,

@@ -8,6 +8,12 @@ proof fn is_its_booking(crops: [Crop], crop: Crop, tenant: Tenant) {
   claim crop.is_booked_as(tenant)
 }
 
+proof fn is_the_only_one(crops: [Crop], crop: Crop, other: Crop) {
+  require crops.has(crop) and crops.has(other) and crop.flower.id == other.flower.id
+  require crops.count(it => it.flower.id == crop.flower.id) <= 1
+  claim crop == other
+}
+
 proof fn farms_agree(notebook: Notebook, other: Notebook) {
   require every topic: Topic {
     other.counted(Question { topic }) == notebook.counted(Question { topic })
@@ -28,11 +34,14 @@ proof fn methods_agree(flower: Flower, notebook: Notebook, other: Notebook) {
 // `Plan.of`, with its two loops written as recursions so that two runs can be compared step by
 // step.
 spec fn replayed(notebook: Notebook, flowers: [Flower], earlier: [Plan?]) -> Plan? {
-  bare = Plan(try Farm.of(notebook), earlier)
+  bare = try bare_plan(try Farm.of(notebook), earlier)
   requested = requested_flowers(notebook, flowers)
   as_requested = try with_requests(bare, earlier, notebook, requested, requested.size)
   with_substitutes(as_requested, earlier, notebook, flowers, requested.size)
 }
+
+// To a proof, this is none if memory runs out.
+fn bare_plan(farm: Farm, earlier: [Plan?]) -> Plan? { Plan(farm, earlier) }
 
 spec fn with_requests(
   bare: Plan,
