@@ -271,12 +271,8 @@ pub proof fn every_crop_is_found(plan: Plan, crop: Crop) {
   require plan.crops().has(crop)
   claim plan.crop_of(crop.flower.id) == crop
 
-  id = crop.flower.id
-  prove any request in plan.requests { request.crops().has(crop) }
-  prove plan.crop_of(id) is not none
-  if plan.crop_of(id) is some(found) {
+  if plan.crop_of(crop.flower.id) is some(found) {
     prove any request in plan.requests { request.crops().has(found) }
-    prove plan.crops().has(found)
     is_the_only_one(plan.crops(), crop, found)
   }
 }
@@ -389,15 +385,10 @@ pub proof fn only_these_answers_matter(
 
   farms_agree(notebook, other)
   requested = requested_flowers(notebook, flowers)
-  prove requested_flowers(other, flowers) == requested and Farm.of(other) == plan.farm
-  prove replayed(notebook, flowers, earlier) == plan
   if bare_plan(plan.farm, earlier) is some(bare) {
     requests_agree(bare, earlier, notebook, other, requested, requested.size)
     if with_requests(bare, earlier, notebook, requested, requested.size) is some(as_requested) {
       substitutes_agree(as_requested, earlier, notebook, other, flowers, requested.size, plan)
-      prove with_requests(bare, earlier, other, requested, requested.size) == as_requested
     }
   }
-
-  if Farm.of(other) returns _ { prove replayed(other, flowers, earlier) == plan }
 }

@@ -36,9 +36,10 @@ pub fn supply(
   own = schedule(farm, flower, method, always).bloom
   shares = shares_in(earlier, flower.habit, own, wanted)
   var crop = grow(edit layout, farm, flower, method, wanted - shares.sum(share => share.stems))
+
+  // Whichever bed it waited for, it has the cutting days that the shares were worked out for.
   prove crop.harvest.bloom.cutting == own.cutting
-  prove flower.habit != :perennial or crop.harvest.bloom == own
-  prove every share in shares { share.is_cut_from(earlier, flower.habit, crop.harvest.bloom) }
+
   if method.patch is not none {
     crop.harvest = left_of(crop.harvest, none, earlier)
     crop.plants_tried = crop.harvest.plants
@@ -48,7 +49,6 @@ pub fn supply(
   stems = crop.own_stems()
   proof its_hold_is_just_enough(crop.harvest, stems)
   crop.plants_held = crop.harvest.plants_for(stems)
-  prove are_just_enough(crop.plants_held, crop.harvest, crop.own_stems())
   crop
 }
 
@@ -109,12 +109,6 @@ fn left_of(take whole: Harvest, planter: Size?, earlier: [Crop?]) -> Harvest {
 
   var plants = whole.plants
   for place, crop in earlier {
-    invariant every day: Day {
-      if whole.bloom.cutting.has(day) and plants > 0 {
-        plants + all_cut(earlier[..place], planter, day) <= whole.plants
-      }
-    }
-
     plants -= min(plants, held_during(whole.bloom.cutting, crop, place, planter))
   }
 

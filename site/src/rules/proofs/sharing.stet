@@ -15,7 +15,6 @@ proof fn its_hold_is_just_enough(harvest: Harvest, stems: Amount) {
   claim are_just_enough(harvest.plants_for(stems), harvest, stems)
 
   prove has_in_every_year(harvest, stems)
-  prove harvest == Harvest { ..harvest, plants: harvest.plants }
 
   no_fewer_plants_would_do(harvest, stems, harvest.plants)
   prove every plants: Plants {
