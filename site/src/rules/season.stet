@@ -7,7 +7,7 @@ import ./days { Day }
 import ./diary { Diary, WeddingId }
 import ./farm { day_for, words_for }
 import ./flowers { Flower, FlowerId }
-import ./plans { Plan, crops_in }
+import ./plans { Plan, crops_in, requested_flowers }
 import ./questions { about }
 import ./sharing {
   a_planting_is_never_overdrawn, all_cut, are_shared_fairly, her_perennials_are_never_overdrawn,
@@ -100,7 +100,7 @@ pub proof fn no_perennial_of_hers_is_promised_twice(
 
 // `couple` is what her own pages call the wedding, and `unfinished` has the chapters that it has
 // still to answer.
-pub data Wedding { key id: WeddingId, couple: Text, day: Day?, unfinished: List<Chapter> }
+pub data Wedding { key id: WeddingId, couple: Text, day: Day?, wanted: Int, unfinished: List<Chapter> }
 
 pub fn weddings_in(diary: Diary, flowers: [Flower], plans: [Plan?]) -> List<Wedding> {
   weddings = List.filled_by(diary.size(), place => {
@@ -109,6 +109,7 @@ pub fn weddings_in(diary: Diary, flowers: [Flower], plans: [Plan?]) -> List<Wedd
       id: diary.id_at(place),
       couple: words_for(notebook, :couple) else "Couple {place + 1}",
       day: day_for(notebook, :wedding_date),
+      wanted: requested_flowers(notebook, flowers).sum(it => notebook.number(about(it, :stems))),
       unfinished: chapters_of(notebook, flowers, plans[place])
         .filter(it => not it.unanswered.is_empty()),
     }

@@ -16,14 +16,13 @@ data WeddingLine { id: WeddingId, couple: Text, date: Text, stems: Text, is_gues
 WeddingLine is fields.Fields
 
 fn line_for(wedding: Wedding, place: Size) -> WeddingLine {
-  plan = book.plans[place]
+  promised = book.plans[place]?.promised() else 0
   WeddingLine {
     id: wedding.id,
     couple: wedding.couple,
     date: wedding.day.map(day => long(day)) else "No date yet",
-    stems: plan.map(it => "{it.promised().with_commas()} of {in_stems(it.wanted())}")
-      else "None yet",
-    is_guess: plan is not none and place >= book.settled.size,
+    stems: "{promised.with_commas()} of {in_stems(wedding.wanted)}",
+    is_guess: place >= book.settled.size,
   }
 }
 
@@ -68,7 +67,9 @@ pub view SeasonPage() {
       }
     </data_table.Table>
     <div class="row centered screen-only">
-      <button class="primary" on.click={add()}><Icon name={icons.plus}/>"Add a wedding"</button>
+      <button id="add-wedding" class="primary" on.click={add()}>
+        <Icon name={icons.plus}/>"Add a wedding"
+      </button>
     </div>
   </Leaf>
 }
@@ -89,5 +90,6 @@ action ask_to_remove(id: WeddingId, couple: Text) {
     is_destructive: true,
   ) {
     book.remove_wedding(id)
+    Window.focus("add-wedding")
   }
 }

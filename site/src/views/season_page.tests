@@ -52,6 +52,7 @@ test "removing a wedding asks first, keeps the farm, and plans the later ones ag
 
   tab.click("Remove Ann")
   tab.click("Remove")
+  expect tab.is_focused("Add a wedding")
   expect rows(tab) == ["Bea open | Saturday, September 11, 2027 | 120 of 120 stems"]
   expect tab.is_disabled("Remove Bea")
   turn_to(tab, "Sowing calendar")
@@ -60,10 +61,13 @@ test "removing a wedding asks first, keeps the farm, and plans the later ones ag
 }
 
 test "a wedding is listed before it has a name or a date, and two of one name are told apart" {
-  diary = season_of([], [ann + wanting("zinnia", 80), [], ann + wanting("cosmos", 1200)])
+  diary = season_of(
+    [],
+    [ann + wanting("zinnia", 80), wanting("zinnia", 30), ann + wanting("cosmos", 1200)],
+  )
   expect rows(open_season(diary, "Ann (1)", "The season")) == [
     "Ann (1) open | Saturday, September 18, 2027 | 80 of 80 stems",
-    "Couple 2 | No date yet | None yet",
+    "Couple 2 | No date yet | 0 of 30 stems so far",
     "Ann (3) | Saturday, September 18, 2027 | 201 of 1,200 stems so far",
   ]
 }
@@ -116,7 +120,7 @@ test "the sample is a season apart, and Start over erases every wedding of her o
   expect tab.has_text(css("dialog"), "all 2 weddings")
   tab.click("Yes, start over")
   expect tab.is_visible("Begin the interview")
-  expect rows(tab) == ["Couple 1 open | No date yet | None yet"]
+  expect rows(tab) == ["Couple 1 open | No date yet | 0 of 0 stems so far"]
 }
 
 test "she's warned if a flower that she removes is in any of her weddings" {
