@@ -4,13 +4,15 @@ An interview that tells a flower grower how many stems she can promise for a wed
 sow them. It asks about her dates, frosts and beds, and then opens a chapter for each flower. Each
 one is played through an early, an ordinary and a late season, and every year between. Where there's
 a gap, it offers another sowing or a flower of a like color. It ends in an almanac: a sowing
-calendar, a seed order, bed lengths and a letter to the couple.
+calendar, a seed order, bed lengths and a letter to the couple. A season can have several weddings,
+which share the farm's beds and plants.
 
     stet run        # serves it at http://127.0.0.1:8080
     stet release    # writes site/dist, which any file host can serve
 
 Choose **Begin the interview**, or **See a sample wedding** and try closing the gap in its
-sunflowers. The sample's answers are kept apart from your own, but they share one catalog.
+sunflowers. Add more weddings on **The season**. The sample is a season apart from your own, but
+they share one catalog.
 Everything is saved in the browser, and nothing is sent anywhere. **The catalog's growing times are
 made up,** so edit them before you send a real letter.
 
@@ -23,44 +25,68 @@ The page is written in Stet, whose pages are experimental. It has been tried onl
   wedding's year, and a new one has its first year's yield in every later summer.
 - A substitute that two flowers chose goes to the one higher on the list, and the other is shown as
   short.
+- What a suggestion would cost counts only that wedding's flowers. It may also take ground or plants
+  from a wedding that was booked later.
 - The plan doesn't reuse cleared ground nearer a bed's head, reorder the flowers, suggest two
   changes at once, or try both summers around a midwinter wedding.
 
 ## The rules that it keeps
 
 **The letter promises only stems that are there, after losses, in every year from early to late.**
-- Proved: each line of the letter's list is no more than its crop gives after losses in any year
-  from the full swing early to the full swing late, by whole days, and no more than was wanted.
-  Every crop is listed for all that it's sure of, up to its order. A crop has no sure stems if it
-  has no plants, or if in any of those years it's killed before cutting, or each sowing is still in
-  bud or already over.
+- Proved: each line of the letter's list is no more than was wanted, and no more than its own plants
+  and its shares of earlier plantings give after losses in any year from the full swing early to the
+  full swing late, by whole days. Every crop is listed for its shares and all that its own plants
+  are sure of, up to its order. A planting has no sure stems if it has no plants, or if in any of
+  those years it's killed before cutting, or each sowing is still in bud or already over.
 - Proved: no flower is listed twice, and each line's plants are either perennials that she has, or
-  sowings that are in the calendar and have ground booked for them. No sowing is made before she can
-  start, or goes out before it's safe in a late spring. An annual's bloom follows from its sowing
-  day, a perennial's from the last frost, and their yield from the catalog, as "How it reckons"
-  says. No stem is counted from a plant that hasn't gone out.
+  sowings that are among their own wedding's chores and have ground booked for them. No sowing is
+  made before she can start for that wedding, or goes out before it's safe in a late spring. An
+  annual's bloom follows from its sowing day, a perennial's from the last frost, and their yield
+  from the catalog, as "How it reckons" says. No stem is counted from a plant that hasn't gone out.
 - Only tested: turning her answers into the farm's dates, frosts and beds and each flower's way of
-  growing, that the calendar has no other sowings, and the letter's sentences and total. A separate
-  day-by-day count follows the calendars of generated weddings, with edited catalogs, summers that
-  begin in any month, leap years and answers at their limits.
+  growing, that the calendar has every wedding's chores and no other sowings, that a new perennial
+  comes up again only in a later summer, and the letter's sentences and total. A separate day-by-day
+  count follows the calendars of generated weddings, with edited catalogs, summers that begin in any
+  month, leap years and answers at their limits.
+
+**No stem is promised to two couples.**
+- Proved: each promise from a planting holds the fewest plants that give it in every year from early
+  to late. On no day do the weddings that cut from a planting hold more plants than it has, whether
+  it was sown or is the perennials that she has.
+- Proved: a share is of an earlier wedding's sowing, and never of a single-cut annual. It has that
+  planting's yield and the later wedding's cutting days. It has that planting's bloom too, or for a
+  perennial a later summer's.
+- Only tested: that a wedding takes all that's free, in booking order, and sows only the rest, that
+  her one count of a perennial reaches every wedding's plan, and which weddings a chapter names as
+  holding plants. A slow model shares out generated seasons again, and fills each couple's buckets
+  day by day without looking at the holds.
+
+**A wedding never changes one that was booked before it.**
+- Proved: adding a wedding, removing it or changing its own answers leaves the whole plan of each
+  earlier one as it was. Any two weddings that are asked a question about the farm have one answer.
+- Proved: a season that's made from one wedding's answers has just those answers.
+- Only tested: which questions are the farm's, that the page writes to the open wedding, and that
+  what the old page saved is read, and gives the same figures.
 
 **A crop gets the plants that it needs, or else all that it has room for.**
-- Proved: a crop that she plants falls short only if no number of plants would give another stem,
-  or if that would take at least a length that was found not to fit. That holds whichever bed it
-  might have waited for. A sowing is turned away only when every bed that's open to it is full, past
-  the crops in its way.
+- Proved: the part of a crop that she plants falls short only if no number of plants would give
+  another stem, or if that would take at least a length that was found not to fit. That holds
+  whichever bed it might have waited for. A sowing is turned away only when every bed that's open to
+  it is full, past the crops in its way.
 - Only tested: that no longer length would fit, that a length is refused only when one of its
   sowings is turned away, that no more plants are sown than are needed, the choice of sowing days,
   and that the plan keeps each crop as it was sized. A slow model sizes each crop of generated
-  weddings again, by trying every length.
+  weddings and seasons again, by trying every length.
 
 **No stretch of bed holds two crops at once.**
-- Proved: no foot of a bed is booked for two sowings on the same day. No booking runs off its bed's
-  end, starts before the bed is free, or is in the tunnel without being meant for it.
+- Proved: no foot of a bed is booked for two sowings on the same day, of one wedding or of two. No
+  booking runs off its bed's end, starts before the bed is free, or is in the tunnel without being
+  meant for it.
 - Proved: every booking is a sowing's, and runs from its planting out until its bloom is over in a
   late season, or for good if it's a perennial. So in no year from early to late do two sowings
   stand in the same stretch on the same day.
-- Only tested: that ground is kept no longer than that, and that no two beds are shown by one name.
+- Only tested: that ground is kept no longer than that, that every wedding makes the same beds and
+  swing of her answers, and that no two beds are shown by one name.
 
 **Whatever goes into a bed fits there, and the letter counts on nothing else.**
 - Proved: in every plan, each sowing's stretches have a place for each of its plants, with none
@@ -69,14 +95,14 @@ The page is written in Stet, whose pages are experimental. It has been tried onl
   plants are the catalog's percentage of the order, rounded down.
 - Only tested: the calendar's words.
 
-**The reason given for a gap agrees with the bands.**
+**The reason given for a gap agrees with the bands** of the wedding's own plants.
 - Proved: a late start is blamed only if every sowing opens after the last cutting day in a late
   season, and frost only if all are over before the first in an early one. Those, a perennial's
   season and no sowing being in bloom are given only where there's a gap, and a lull only where the
   gap lies between the three seasons. Want of room, of plants or of age is blamed only if every year
   has something in bloom. Every shortfall gets a reason.
-- Proved: a year that's named for a lull lies between the three seasons, and gives just what's
-  promised, which is less than was wanted. One is always named if the only gap is there.
+- Proved: a year that's named for a lull lies between the three seasons, and with any shares gives
+  just what's promised, which is less than was wanted. One is always named if the only gap is there.
 - Only tested: finding the three seasons' gaps, which reason is chosen where several would agree,
   when else a year is named and that it's the earliest, and the sentences.
 
@@ -89,29 +115,33 @@ The page is written in Stet, whose pages are experimental. It has been tried onl
   whose gap has closed, and the choice of a substitute for a flower that isn't short. If she changes
   an answer and changes it back, both return as they were, even if she answered such a question on
   the way. These proofs start from answers that have a plan, so her dates, frosts and beds are given.
+  They're about one wedding, after any earlier plans. An answer about a perennial still counts for
+  another wedding that has it.
 - Only tested: which answers open which questions, that the interview shows every question that the
   plan depends on, and that the offers of substitutes ignore abandoned answers.
 
 **Today's date never changes a promise, a sowing day, a seed quantity or a bed length.**
 - The plan is worked out from her answers and the catalog alone. That the almanac reads the same on
   different days is tested.
-- Proved: the list of flowers to warn of has every promised flower with a sowing before today, and
-  no others. Each has its first sowing's day, and the earliest comes first.
+- Proved: the list of flowers to warn of has every promised flower with a sowing before today, be it
+  its own or one that it's cut from, and no others. Each has the first of those days, and the
+  earliest comes first.
 - Only tested: the order of ties, the caution that the wedding has passed, which pages show the
   cautions, and that they aren't printed or copied.
 
 **Planning never stops the page.**
-- Proved: for any answers and any catalog, working out the plan ends and doesn't panic, unless
-  memory runs out.
+- Proved: for any answers and any catalog, working out every wedding's plan ends and doesn't panic,
+  unless memory runs out.
 - Only tested: that the chapters, the suggestions, the calendar and the letter don't panic as
   they're made from it.
 
 It's also proved that a substitute is asked only for the stems that are missing, and is of a like
-color by the table in flowers.stet, and that Start over and Restore run only after a yes. All that
-the page draws is only tested, as are the calendar's other chores, the seed order's totals, the
-suggestions, and that a substitute that she chooses gets a crop. That every page opens, for any
-wedding that the interview accepts, is tested on generated weddings. The limits on her answers and
-on the catalog are checked at run time, as those are typed or read, and the proofs rely on them.
+color by the table in flowers.stet, and that Start over, Restore and removing a wedding run only
+after a yes. All that the page draws is only tested, as are which pages wait for an unfinished
+wedding, the calendar's other chores, the seed order's totals, the suggestions, and that a
+substitute that she chooses gets a crop. That every page opens, for any wedding that the interview
+accepts, is tested on generated weddings and one generated season. The limits on her answers and on
+the catalog are checked at run time, as those are typed or read, and the proofs rely on them.
 
 ## A season of weddings
 
@@ -135,6 +165,20 @@ on the catalog are checked at run time, as those are typed or read, and the proo
   wedding with unanswered questions. Its letter and Three seasons wait, as do those booked later. A
   wedding with no date takes nothing.
 
+The ticket for seasons left these open, so they're this page's own choices:
+- A wedding also takes nothing until it has a day that sowing can start. Once it has both dates, it
+  takes ground and plants for its first guesses, and later weddings' chapters say that they may
+  change.
+- A new perennial comes up again for a wedding in a later summer, and gives nothing to an earlier
+  one.
+- A wedding with no name goes by its place, as "Couple 2". Those that share a name are numbered.
+- The page's address says which wedding is open, so two tabs can have different ones. If it names
+  none, or one that has been removed, the first is open.
+- The maps beside the farm's chapters have every wedding's stretches, even an unfinished one's.
+- A perennial that's in another wedding is offered by what she has said of it, with a figure. Any
+  other is offered "if you grow them".
+- If held plants would have helped, leaving the stems out of the cooler is tried as a remedy.
+
 ## Days gone by
 
 She may well have sown on time, so a day that has passed brings a caution and changes no figure.
@@ -142,7 +186,8 @@ She may well have sown on time, so a day that has passed brings a caution and ch
 - If a promised flower's first sowing or planting is before today, a caution above the letter, above
   the calendar and in its chapter names the flower and that day. They're listed by that day, with
   ties in the letter's order.
-- The cautions are the open wedding's, and include the plantings that it cuts from.
+- The cautions are the open wedding's, and include the plantings that it cuts from. The calendar has
+  none while it stops before that wedding.
 - Today is the browser's local date when the page opens. A sowing due today hasn't passed.
 - If the wedding day is before today, those cautions say that instead. The letter's page, the
   calendar and The wedding's chapter then say it whatever is promised.
@@ -191,18 +236,20 @@ The brief leaves these open, so they're this page's own choices.
 - A substitute is offered if it gives stems in any of the ways that are tried, which mix the cooler,
   the tunnel, pinching and some 15 patterns of sowing. Its figure is for the plainest of those. Any
   answers that she once gave about it don't count until she takes it again.
-- The almanac waits until every question is answered. Lengths are in feet and inches.
+- Lengths are in feet and inches.
 
 ## The code
 
 site/src/rules has the rules, with no vars or views. Start at notebook.stet, harvest.stet and
-beds.stet, which crops.stet and plans.stet put together. branches.stet has the claims about abandoned
-answers, proofs/ beside it has lemmas, and field.tests is the day-by-day model. site/src/book.stet
-has what's saved, and site/src/views draws it. Check it with `stet prove --thorough` and
-`stet test --thorough --scripts`.
+beds.stet, which crops.stet and plans.stet put together for one wedding. diary.stet has a season's
+answers, season.stet plans its weddings in turn, and sharing.stet shares their plants. branches.stet
+has the claims about abandoned answers, proofs/ beside it has lemmas, and field.tests is the
+day-by-day model. site/src/book.stet has what's saved, and site/src/views draws it. Check it with
+`stet prove --thorough` and `stet test --thorough --scripts`.
 
 It uses Stet's look, data_table, sortable, combobox, dialog, toasts, tooltips and icons. These parts
 were left:
 - tabs and tree_view, since the contents are a flat list of links to pages with their own addresses;
+- sortable on The season, since booking order is the order that she added them;
 - MultiSelect, whose chips would repeat the sortable list of the couple's flowers;
 - data_table's grid, since a flower's fields depend on its habit, which a form shows better.
