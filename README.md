@@ -39,15 +39,16 @@ The page is written in Stet, whose pages are experimental. It has been tried onl
   are sure of, up to its order. A planting has no sure stems if it has no plants, or if in any of
   those years it's killed before cutting, or each sowing is still in bud or already over.
 - Proved: no flower is listed twice, and each line's plants are either perennials that she has, or
-  sowings that are among their own wedding's chores and have ground booked for them. No sowing is
-  made before she can start for that wedding, or goes out before it's safe in a late spring. An
-  annual's bloom follows from its sowing day, a perennial's from the last frost, and their yield
-  from the catalog, as "How it reckons" says. No stem is counted from a plant that hasn't gone out.
+  sowings that have ground booked for them. A wedding's chores have its own sowings of every flower
+  that it's promised. No sowing is made before she can start for its wedding, or goes out before
+  it's safe in a late spring. An annual's bloom follows from its sowing day, a perennial's from the
+  last frost, and their yield from the catalog, as "How it reckons" says. No stem is counted from a
+  plant that hasn't gone out.
 - Only tested: turning her answers into the farm's dates, frosts and beds and each flower's way of
-  growing, that the calendar has every wedding's chores and no other sowings, that a new perennial
-  comes up again only in a later summer, and the letter's sentences and total. A separate day-by-day
-  count follows the calendars of generated weddings, with edited catalogs, summers that begin in any
-  month, leap years and answers at their limits.
+  growing, that the calendar has the sowings that are shared and none that aren't counted on, and
+  the letter's sentences and total. A separate day-by-day count follows the calendars of generated
+  weddings, with edited catalogs, summers that begin in any month, leap years and answers at their
+  limits.
 
 **No stem is promised to two couples.**
 - Proved: each promise from a planting holds the fewest plants that give it in every year from early
