@@ -115,9 +115,9 @@ The page is written in Stet, whose pages are experimental. It has been tried onl
   covers a question that isn't asked, any about a flower that has no crop, such as a substitute
   whose gap has closed, and the choice of a substitute for a flower that isn't short. If she changes
   an answer and changes it back, both return as they were, even if she answered such a question on
-  the way. These proofs start from answers that have a plan, so her dates, frosts and beds are given.
-  They're about one wedding, after any earlier plans. An answer about a perennial still counts for
-  another wedding that has it.
+  the way. These proofs start from answers that have a plan, so her dates, frosts and beds are
+  given. They're about one wedding, after any earlier plans. An answer about a perennial still
+  counts for another wedding that has it.
 - Only tested: which answers open which questions, that the interview shows every question that the
   plan depends on, and that the offers of substitutes ignore abandoned answers.
 

@@ -147,6 +147,7 @@ pub fn grow(
   proved require method.patch is none or flower.habit == :perennial
   claim never panics
   claim result.flower == flower and result.method == method and result.wanted == wanted
+  claim if method.patch is some(patch) { result.harvest.plants == patch.plants }
   claim result.is_grown_on(farm, layout)
   claim layout.adds_to(old layout, result.tenants())
 

@@ -100,7 +100,13 @@ pub proof fn no_perennial_of_hers_is_promised_twice(
 
 // `couple` is what her own pages call the wedding, and `unfinished` has the chapters that it has
 // still to answer.
-pub data Wedding { key id: WeddingId, couple: Text, day: Day?, wanted: Int, unfinished: List<Chapter> }
+pub data Wedding {
+  key id: WeddingId,
+  couple: Text,
+  day: Day?,
+  wanted: Int,
+  unfinished: List<Chapter>,
+}
 
 pub fn weddings_in(diary: Diary, flowers: [Flower], plans: [Plan?]) -> List<Wedding> {
   weddings = List.filled_by(diary.size(), place => {

@@ -101,6 +101,7 @@ fn open_to(planting: Crop, habit: Habit, own: Bloom) -> Harvest? {
 fn left_of(take whole: Harvest, planter: Size?, earlier: [Crop?]) -> Harvest {
   claim never panics
   claim result == Harvest { ..whole, plants: result.plants } and result.plants <= whole.plants
+  claim if earlier.all(crop => crop is none) { result.plants == whole.plants }
   claim every day: Day {
     if whole.bloom.cutting.has(day) and result.plants > 0 {
       result.plants + all_cut(earlier, planter, day) <= whole.plants
@@ -118,7 +119,7 @@ fn left_of(take whole: Harvest, planter: Size?, earlier: [Crop?]) -> Harvest {
 // The plants of a planting that the crop at this place holds, if it's cut on any of these days.
 fn held_during(days: Span, found: Crop?, place: Size, planter: Size?) -> Int {
   claim never panics
-  claim result >= 0
+  claim result >= 0 and (found is not none or result == 0)
   claim every day: Day {
     if days.has(day) { plants_cut(found, place, planter, day) <= result }
   }
@@ -229,12 +230,15 @@ spec fn Share.is_cut_from(self, earlier: [Crop?], habit: Habit, own: Bloom) -> B
 }
 
 // Whether each of a crop's promises holds plants that are sure to give it, and those are left over
-// from the earlier weddings on each of its cutting days.
+// from the earlier weddings on each of its cutting days. The first to want her perennials has them
+// all.
 pub spec fn is_fair_to(crop: Crop, earlier: [Crop?]) -> Bool {
   opaque
 
   cutting = crop.harvest.bloom.cutting
+  is_first = every other in earlier { other is none }
   are_just_enough(crop.plants_held, crop.harvest, crop.own_stems())
+    and (if is_first and crop.method.patch is some(patch) { crop.harvest.plants == patch.plants })
     and (every share in crop.shares {
       share.is_cut_from(earlier, crop.flower.habit, crop.harvest.bloom)
     })
