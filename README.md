@@ -180,6 +180,26 @@ The ticket for seasons left these open, so they're this page's own choices:
   other is offered "if you grow them".
 - If held plants would have helped, leaving the stems out of the cooler is tried as a remedy.
 
+## Pulling a crop
+
+- The chapter of each single-cut annual and repeat bloomer, requested or substitute, has a switch,
+  **Pull them after the wedding**. It's that wedding's own, for that flower, and it's saved. It
+  starts off, is never an unanswered question, and is never suggested as a remedy.
+- With it on, that wedding's sowings of the flower are pulled on the day after the wedding. That's
+  each stretch's "Clear by", and another crop may go in that same day. A stretch that's clear sooner
+  keeps its date, and so does a sowing that only goes out after the wedding day.
+- The calendar has one Pull chore for the flower, which names the stretches whose "Clear by" is that
+  day. If there are none, there's no chore. The letter says nothing of pulling.
+
+The ticket for pulling left these open, so they're this page's own choices:
+- A pulled planting gives a later-booked wedding nothing from the day that it's pulled, in any year.
+  That wedding cuts what it can on the days before, and sows the rest, so it may be promised less
+  than it was. Its chapter draws the shared bloom only up to that day, and says why.
+- A wedding's own bands still show the whole bloom, since all its cutting comes before the pull.
+- A wedding's switch never pulls another wedding's planting that it cuts from.
+- Pulling comes first among a day's chores, since another may need the ground.
+- A substitute is offered as if its switch were off.
+
 ## Days gone by
 
 She may well have sown on time, so a day that has passed brings a caution and changes no figure.
