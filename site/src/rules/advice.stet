@@ -273,7 +273,7 @@ fn ground_left(
 // An offer starts from these, since any answers that she has given about its flower are abandoned.
 const plain_answers: List<(Topic, Answer)> = [
   (:staggers, :yes), (:sowings, :number(3)), (:sowing_gap, :number(7)), (:pinches, :no),
-  (:picking, :picking(:often)), (:in_tunnel, :no), (:in_cooler, :no),
+  (:picking, :picking(:often)), (:in_tunnel, :no), (:in_cooler, :no), (:pulls, :no),
 ]
 
 // A perennial is offered if any number of them would help.

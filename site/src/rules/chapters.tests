@@ -13,7 +13,7 @@ test "a substitute's chapter follows the flower that it stands in for" {
     == ["shelter 0/6", "order 0/1", "flower-peony 0/5", "flower-dahlia 0/4", "flower-cosmos 5/5"]
 }
 
-test "every topic but the substitute is in a chapter" {
+test "every topic but the substitute and the switch for pulling is among a chapter's questions" {
   placed = Part.all.flat_map(part => topics_in(part)) + flower_topics
-  expect Topic.all.filter(topic => not placed.has(topic)) == [:substitute]
+  expect Topic.all.filter(topic => not placed.has(topic)) == [:substitute, :pulls]
 }

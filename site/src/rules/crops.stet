@@ -55,6 +55,11 @@ pub fn Crop.promised(self) -> Int {
 
 pub fn Crop.shortfall(self) -> Int { @wanted - @promised() }
 
+// The day after the wedding, if she pulls this crop then.
+pub fn Crop.pull_day(self) -> Day? {
+  if @method.is_pulled { @harvest.bloom.cutting.until + 1 } else { none }
+}
+
 pub fn Crop.stock_per_sowing(self) -> Int {
   claim result == (@harvest.plants * 100).ceil_div(@flower.germination)
 
@@ -106,8 +111,13 @@ pub proof fn only_living_plants_are_cut(
   }
 }
 
+// Whether she has pulled a sowing by this day. One that goes out after the wedding is left alone.
+pub spec fn Crop.is_pulled_by(self, sowing: Sowing, day: Int) -> Bool {
+  @method.is_pulled and sowing.planted_out <= @harvest.bloom.cutting.until < day
+}
+
 // Whether a booking is for one of this crop's sowings, and runs from its planting out through the
-// last day that it could be cut in a late season. A perennial's never ends.
+// last day that it could be cut in a late season, or until it's pulled. A perennial's never ends.
 pub spec fn Crop.is_booked_as(self, tenant: Tenant) -> Bool {
   bloom = @harvest.bloom
   tenant.flower == @flower.id
@@ -117,7 +127,9 @@ pub spec fn Crop.is_booked_as(self, tenant: Tenant) -> Bool {
     and if tenant.days.until is some(cleared) {
       @flower.habit != :perennial
         and cleared > tenant.days.from
-        and cleared >= min(bloom.openings[tenant.sowing] + bloom.days, bloom.frost) + bloom.swing
+        and (cleared >= min(bloom.openings[tenant.sowing] + bloom.days, bloom.frost) + bloom.swing
+          or @is_pulled_by(@sowings[tenant.sowing], cleared))
+        and not @is_pulled_by(@sowings[tenant.sowing], cleared - 1)
     }
 }
 
@@ -309,7 +321,8 @@ fn Crop.fit_into(edit self, layout: Layout, bed_width: Amount) {
   proof lengths_agree(@flower, @harvest.plants, @steps, bed_width)
 }
 
-// Each sowing keeps its ground until it would finish in a late season. A perennial stays.
+// Each sowing keeps its ground until it would finish in a late season, unless it's pulled first. A
+// perennial stays.
 pub fn Crop.tenants(self) -> List<Tenant> {
   claim never panics
   claim result.size == @sowings.size
@@ -320,7 +333,8 @@ pub fn Crop.tenants(self) -> List<Tenant> {
   bloom = @harvest.bloom
   List.filled_by(@sowings.size, sowing => {
     from = @sowings[sowing].planted_out
-    finished = max(from + 1, bloom.band(bloom.openings[sowing], bloom.swing).until)
+    var finished = max(from + 1, bloom.band(bloom.openings[sowing], bloom.swing).until)
+    if @pull_day() is some(pulled) and from < pulled { finished = min(finished, pulled) }
     until: Day? = if @flower.habit == :perennial { none } else { finished }
     Tenant {
       flower: @flower.id,

@@ -24,7 +24,7 @@ test "a saved wedding is read as a season of one, with every answer intact" (see
 
 test "a new wedding is asked only its own questions" {
   notebook = sample_and_another().notebook(1)
-  questions = Topic.all.map(topic => if flower_topics.has(topic) {
+  questions = Topic.all.map(topic => if flower_topics.has(topic) or topic == :pulls {
     about(mint, topic)
   } else {
     Question { topic }

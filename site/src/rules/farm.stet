@@ -115,16 +115,19 @@ pub data Method {
   patch: Patch? = none,
   is_in_tunnel: Bool = false,
   is_in_cooler: Bool = false,
+  is_pulled: Bool = false,
 }
 
 pub fn Method.of(notebook: Notebook, flower: Flower) -> Method {
   claim never panics
   claim result.patch is none or flower.habit == :perennial
+  claim if flower.habit == :perennial { not result.is_pulled }
 
   var method = Method {
     is_pinched: notebook.says_yes(about(flower, :pinches)),
     is_in_tunnel: notebook.says_yes(about(flower, :in_tunnel)),
     is_in_cooler: notebook.says_yes(about(flower, :in_cooler)),
+    is_pulled: notebook.says_yes(about(flower, :pulls)),
   }
 
   if notebook.says_yes(about(flower, :staggers)) {

@@ -44,7 +44,7 @@ pub fn any_wedding(seed: Int) -> Notebook {
       for flower in original {
         answers.push((flower.id, topic, any_answer(edit rng, topic)))
       }
-    } else if topic.kind is :yes_or_no | :number(_, _, _, _) {
+    } else if topic != :pulls and topic.kind is :yes_or_no | :number(_, _, _, _) {
       answers.push(("", topic, any_answer(edit rng, topic)))
     }
   }
@@ -145,7 +145,7 @@ fn odd_answer(edit rng: Rng, topic: Topic) -> Answer? {
 // A wedding with about a quarter of its answers at the edge of what the interview accepts.
 pub fn odd_wedding(seed: Int) -> Notebook {
   var rng = random.stream(seed, 1), notebook = any_wedding(seed)
-  questions = Topic.all.map(topic => Question { topic })
+  questions = Topic.all.filter(topic => topic != :pulls).map(topic => Question { topic })
     + requested_flowers(notebook, original)
       .flat_map(flower => flower_topics.map(topic => about(flower, topic)))
   for question in questions {

@@ -89,6 +89,12 @@ pub fn wanting(id: Str, stems: Int) -> List<Given> {
   ]
 }
 
+pub fn staggered(id: Str, sowings: Int, gap: Int) -> List<Given> {
+  [(id, :staggers, :yes), (id, :sowings, :number(sowings)), (id, :sowing_gap, :number(gap))]
+}
+
+pub fn pulling(id: Str) -> List<Given> { [(id, :pulls, :yes)] }
+
 // These weddings in booking order, on a plain farm with some of its answers changed.
 pub fn season_of(farm: [Given], weddings: [List<Given>]) -> Diary {
   var diary = Diary()

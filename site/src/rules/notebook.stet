@@ -92,6 +92,7 @@ fn Notebook.asks_about(self, flower: Flower, topic: Topic) -> Bool {
     :is_established => habit == :perennial
     :plant_age | :plant_count =>
       habit == :perennial and @wrote_yes(:is_established, flower: flower.id)
+    :pulls => habit != :perennial
     :in_tunnel => habit != :perennial and @wrote_yes(:has_tunnel)
     :in_cooler => flower.gains_from_cooler() and @wrote_yes(:has_cooler)
     else => false

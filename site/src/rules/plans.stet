@@ -290,15 +290,16 @@ pub fn Plan.wanted(self) -> Int { @requests.sum(request => request.crop.wanted) 
 
 pub fn Plan.promised(self) -> Int { @requests.sum(request => request.promised()) }
 
-// Whether the calendar has put this crop in a stretch by this day, and its bloom isn't yet over in
-// a year that runs `shift` days late. It doesn't look at the days that are booked.
+// Whether the calendar has put this crop in a stretch by this day, and it's neither pulled nor over
+// in a year that runs `shift` days late. It doesn't look at the days that are booked.
 spec fn is_standing(crop: Crop, stretch: Stretch, shift: Int, day: Day) -> Bool {
   (bloom, number) = (crop.harvest.bloom, stretch.tenant.sowing)
   stretch.tenant.flower == crop.flower.id
     and 0 <= number < crop.sowings.size
     and crop.sowings[number].planted_out <= day
     and (crop.flower.habit == :perennial
-      or day < min(bloom.openings[number] + bloom.days, bloom.frost) + shift)
+      or (day < min(bloom.openings[number] + bloom.days, bloom.frost) + shift
+        and not crop.is_pulled_by(crop.sowings[number], day)))
 }
 
 // What would hurt the grower most: coming to plant a stretch, and finding a crop still in it.

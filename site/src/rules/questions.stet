@@ -61,6 +61,7 @@ pub table Topic  | kind: Kind {
   in_tunnel      | :yes_or_no
   in_cooler      | :yes_or_no
   substitute     | :flower
+  pulls          | :yes_or_no
 }
 
 pub Topic is Json
@@ -71,7 +72,7 @@ pub fn Topic.is_the_farms(self) -> Bool {
     :grower | :last_frost | :first_frost | :swing | :losses | :beds | :bed_width => true
     :has_cooler | :cooler_days | :has_tunnel | :tunnel_feet | :tunnel_shelter | :tunnel_lead => true
     :is_established | :plant_age | :plant_count => true
-    :couple | :wedding_date | :start_date | :order | :stems | :substitute => false
+    :couple | :wedding_date | :start_date | :order | :stems | :substitute | :pulls => false
     :staggers | :sowings | :sowing_gap | :pinches | :picking | :in_tunnel | :in_cooler => false
   }
 }
@@ -134,6 +135,7 @@ pub data Question { topic: Topic, flower: Flower? = none }
 pub fn about(flower: Flower, topic: Topic) -> Question { Question { topic, flower } }
 
 // These are in the order that a flower's chapter asks them. A substitute is offered after them.
+// Pulling has a switch instead, so that it's never an unanswered question.
 pub const flower_topics: List<Topic> = [
   :stems, :staggers, :sowings, :sowing_gap, :pinches, :picking, :is_established, :plant_age,
   :plant_count, :in_tunnel, :in_cooler,

@@ -135,6 +135,11 @@ pub fn wording_of(question: Question) -> Wording {
       "Will you hold these in the cooler?",
       "They keep for up to {question.flower?.days_in_cooler else 0} days. More days of cutting give more stems from each plant.",
     )
+    :pulls => ask(
+      "Pulled",
+      "Pull them after the wedding",
+      "This wedding’s own sowings come out the next day, and free their ground. No other wedding can cut from them after that.",
+    )
     :substitute => ask(
       "Substitute",
       "Offer a flower of a like color",

@@ -1,0 +1,114 @@
+// Pulling a crop on the day after its wedding.
+import ./advice { remedies, substitutes }
+import ./catalog { original, original_flower }
+import ./days { short }
+import ./diary { Diary }
+import ./helpers { Given, ann, bed_of, couple, pulling, season_of, staggered, wanting }
+import ./plans { Plan }
+import ./season { plans_for }
+
+const cornflowers = wanting("cornflower", 60)
+const sunflowers = wanting("sunflower", 15) + staggered("sunflower", 3, 7)
+
+fn planned(diary: Diary) -> List<Plan> {
+  plans_for(diary, original).map(plan => plan else panic("it has no plan"))
+}
+
+fn promised(diary: Diary) -> List<Int> { planned(diary).map(plan => plan.promised()) }
+
+// One wedding's stretches, each with the day that it goes in and the day that it's clear by.
+fn ground(diary: Diary, place: Size = 0) -> List<Text> {
+  planned(diary)[place].layout.stretches.map(it => {
+    days = it.tenant.days
+    "{it.start}-{it.end} {short(days.from)} to {days.until.map(day => short(day)) else "never"}"
+  })
+}
+
+test "sowings are cleared on the day after the wedding, unless they're clear sooner" {
+  order = ann + wanting("sunflower", 40) + staggered("sunflower", 5, 7)
+  expect ground(season_of([], [order])) == [
+    "0-21 Jun 30 to Sep 15", "21-42 Jul 7 to Sep 22", "42-63 Jul 14 to Sep 29",
+    "63-84 Jul 21 to Oct 6", "84-105 Jul 28 to Oct 13",
+  ]
+  expect ground(season_of([], [order + pulling("sunflower")])) == [
+    "0-21 Jun 30 to Sep 15", "21-42 Jul 7 to Sep 19", "42-63 Jul 14 to Sep 19",
+    "63-84 Jul 21 to Sep 19", "84-105 Jul 28 to Sep 19",
+  ]
+}
+
+fn july_then_september(day: Int, switch: [Given]) -> Diary {
+  weddings = [couple("Ann", 7, day) + cornflowers + switch, couple("Bea", 9, 25) + sunflowers]
+  season_of([bed_of(30)], weddings)
+}
+
+test "a later wedding has the ground that's pulled" {
+  standing = july_then_september(10, [])
+  expect promised(standing) == [60, 5] and ground(standing) == ["0-21 Apr 14 to Aug 4"]
+
+  pulled = july_then_september(10, pulling("cornflower"))
+  expect promised(pulled) == [60, 15] and ground(pulled) == ["0-21 Apr 14 to Jul 11"]
+  expect ground(pulled, place: 1)
+    == ["0-8 Jul 14 to Sep 29", "8-16 Jul 21 to Oct 6", "16-24 Jul 28 to Oct 13"]
+}
+
+test "another crop may go in on the day of the pull, and no sooner" {
+  in_time = july_then_september(13, pulling("cornflower"))
+  expect promised(in_time) == [60, 15] and ground(in_time) == ["0-21 Apr 16 to Jul 14"]
+  expect ground(in_time, place: 1)[0] == "0-8 Jul 14 to Sep 29"
+
+  too_late = july_then_september(14, pulling("cornflower"))
+  expect promised(too_late) == [60, 5] and ground(too_late) == ["0-21 Apr 17 to Jul 15"]
+  expect ground(too_late, place: 1)
+    == ["21-24 Jul 14 to Sep 29", "24-27 Jul 21 to Oct 6", "27-30 Jul 28 to Oct 13"]
+}
+
+test "a crop that's pulled fits in ahead of an earlier booking's" {
+  (first, second) = (couple("Ann", 9, 25) + sunflowers, couple("Bea", 7, 10) + cornflowers)
+  standing = season_of([bed_of(30)], [first, second])
+  expect promised(standing) == [15, 17] and ground(standing, place: 1) == ["24-30 Apr 14 to Aug 4"]
+
+  pulled = season_of([bed_of(30)], [first, second + pulling("cornflower")])
+  expect promised(pulled) == [15, 60] and ground(pulled, place: 1) == ["0-21 Apr 14 to Jul 11"]
+  expect planned(pulled)[0] == planned(standing)[0]
+}
+
+test "a sowing that goes out after the wedding keeps its date, and may have the pulled ground" {
+  order = couple("Ann", 8, 7) + wanting("amaranth", 10) + staggered("amaranth", 6, 21)
+  expect ground(season_of([], [order]))[5] == "55-66 Aug 25 to Oct 17"
+  expect ground(season_of([], [order + pulling("amaranth")])) == [
+    "0-11 May 12 to Aug 1", "11-22 Jun 2 to Aug 8", "22-33 Jun 23 to Aug 8",
+    "33-44 Jul 14 to Aug 8", "44-55 Aug 4 to Aug 8", "0-11 Aug 25 to Oct 17",
+  ]
+}
+
+test "a sowing that goes out on the wedding day is pulled, and one on the next day isn't" {
+  (day, fifth) = each((4, "Aug 4 to Aug 5"), (3, "Aug 4 to Oct 17"))
+  order = couple("Ann", 8, day) + wanting("amaranth", 10) + staggered("amaranth", 6, 21)
+  expect ground(season_of([], [order + pulling("amaranth")]))[4].ends_with(fifth)
+}
+
+test "a flower that the catalog has made a perennial stays, whatever its switch was" {
+  expect ground(season_of([], [ann + wanting("mint", 10) + pulling("mint")]))
+    == ["0-47 Apr 14 to never"]
+}
+
+test "pulling is never a remedy, though it would help" {
+  weddings = [couple("Ann", 9, 25) + sunflowers, couple("Bea", 7, 10) + cornflowers]
+  diary = season_of([bed_of(30)], weddings)
+  plans = planned(diary)
+  ways = remedies(diary.notebook(1), original, plans[1], plans[1].crops()[0], earlier: [plans[0]])
+  expect ways.all(way => way.promised < 60)
+  expect ways.all(way => way.change.answers().all(((topic, _)) => topic != :pulls))
+}
+
+// Cornflowers would have room for all 60 stems, if they were pulled.
+test "a substitute's offer ignores a switch that she once turned on" {
+  for_bea = couple("Bea", 7, 10) + wanting("aster", 60)
+  switch = each([], pulling("cornflower"))
+  diary = season_of([bed_of(30)], [couple("Ann", 9, 25) + sunflowers, for_bea + switch])
+  plans = planned(diary)
+  offers = substitutes(diary.notebook(1), original, plans[1], original_flower("aster"), earlier: [
+    plans[0],
+  ])
+  expect offers.first_where(it => it.flower.id == "cornflower")?.promised == 17
+}
