@@ -153,6 +153,7 @@ pub spec fn is_bloom_of(bloom: Bloom, farm: Farm, flower: Flower, method: Method
   bloom.swing == farm.swing
     and bloom.frost == farm.frost_free.until + days_of_shelter(farm, flower, method)
     and hundredths_of_days <= bloom.days * 100 < hundredths_of_days + 100
+    and bloom.pulled is none
     and bloom.cutting.until == farm.wedding
     and bloom.cutting.from == farm.wedding - days_kept
     and if flower.habit == :perennial {

@@ -34,23 +34,31 @@ pub data Bloom {
   // A sowing has been in the ground for this many whole days when it opens. However early a season
   // is, there's nothing to cut before those.
   days_rooted: Count,
+  // The day that an earlier wedding's planting is pulled, which no season moves. A wedding's own
+  // bloom needs none, since its cutting is over by then.
+  pulled: Day? = none,
 }
   where openings.size <= most_sowings,
     DayNumber.of(cutting.from) is not none and cutting.from <= cutting.until <= cutting.from + 30
 
+fn Bloom.or_when_pulled(self, over: Day) -> Day { min(over, @pulled else over) }
+
 // The days that a sowing would flower if there were no frost.
 pub fn Bloom.full_band(self, opening: Day, shift: Int) -> Span {
-  Span { from: opening + max(shift, -@days_rooted), until: opening + shift + @days }
+  until = @or_when_pulled(opening + shift + @days)
+  Span { from: opening + max(shift, -@days_rooted), until }
 }
 
 pub fn Bloom.band(self, opening: Day, shift: Int) -> Span {
   claim every day: Day {
     result.has(day)
       == (opening + shift <= day < opening + shift + @days
-        and opening - @days_rooted <= day < @frost + shift)
+        and opening - @days_rooted <= day < @frost + shift
+        and if @pulled is some(pulled) { day < pulled })
   }
 
-  Span { from: opening + max(shift, -@days_rooted), until: min(opening + @days, @frost) + shift }
+  until = @or_when_pulled(min(opening + @days, @frost) + shift)
+  Span { from: opening + max(shift, -@days_rooted), until }
 }
 
 // Adds up, over the sowings, the cutting days on which each is in flower.
@@ -124,9 +132,10 @@ pub fn Harvest.stems_in(self, season: Season) -> Int { @stems_at(season.shift(@b
 // above on purpose, so that a slip there can't change it too.
 spec fn has_stems(harvest: Harvest, shift: Int, stems: Int) -> Bool {
   bloom = harvest.bloom
+  last_chance = min(bloom.cutting.until, bloom.pulled else bloom.cutting.until)
   days_cut = bloom.openings.sum(opening => {
     first = max(max(opening + shift, opening - bloom.days_rooted), bloom.cutting.from)
-    end = min(min(opening + bloom.days + shift, bloom.frost + shift), bloom.cutting.until)
+    end = min(min(opening + bloom.days + shift, bloom.frost + shift), last_chance)
     max(0, end - first)
   })
 
@@ -190,16 +199,18 @@ pub proof fn no_fewer_plants_would_do(harvest: Harvest, wanted: Amount, plants: 
   }
 }
 
-// What would hurt the couple most: being promised flowers that are dead, unopened or never planted.
+// What would hurt the couple most: being promised flowers that are dead, pulled, unopened or never
+// planted.
 pub proof fn nothing_comes_of_nothing(harvest: Harvest, shift: Shift) {
   spec bloom = harvest.bloom
   spec is_frozen = bloom.frost + shift <= bloom.cutting.from
+  spec is_pulled = bloom.pulled is some(day) and day <= bloom.cutting.from
   spec is_in_bud_or_over = every opening in bloom.openings {
     opening + shift >= bloom.cutting.until or opening + shift + bloom.days <= bloom.cutting.from
   }
 
   require -bloom.swing <= shift <= bloom.swing
-  require is_frozen or is_in_bud_or_over or harvest.plants == 0
+  require is_frozen or is_pulled or is_in_bud_or_over or harvest.plants == 0
 
   claim not has_in_every_year(harvest, 1)
 

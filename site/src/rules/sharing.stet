@@ -93,7 +93,12 @@ fn open_to(planting: Crop, habit: Habit, own: Bloom) -> Harvest? {
   // A perennial comes up again in a later summer, at the time that any of its kind would.
   grown = planting.harvest.bloom
   comes_again = habit == :perennial and own.frost > grown.frost
-  bloom = if comes_again { own } else { Bloom { ..grown, cutting: own.cutting } }
+  bloom = if comes_again {
+    own
+  } else {
+    Bloom { ..grown, cutting: own.cutting, pulled: planting.pull_day() }
+  }
+
   Harvest { ..planting.harvest, bloom }
 }
 
@@ -215,11 +220,19 @@ spec fn are_just_enough(plants: Plants, harvest: Harvest, stems: Int) -> Bool {
 }
 
 // Whether a share is of a sown planting that can be shared, which blooms and yields as it was
-// grown, and is cut on this wedding's days. A perennial's bloom may be that of a later summer.
+// grown until it's pulled, and is cut on this wedding's days. A perennial's bloom may be that of a
+// later summer.
 spec fn Share.is_cut_from(self, earlier: [Crop?], habit: Habit, own: Bloom) -> Bool {
   some(some(planting)) = earlier.get(@planter) else return false
   grown = planting.harvest
-  blooms_as_grown = @harvest.bloom == Bloom { ..grown.bloom, cutting: own.cutting }
+  ends_when_pulled = match @harvest.bloom.pulled {
+    some(day) => planting.method.is_pulled and day == grown.bloom.cutting.until + 1
+    none => not planting.method.is_pulled
+  }
+
+  blooms_as_grown = ends_when_pulled
+    and @harvest.bloom
+      == Bloom { ..grown.bloom, cutting: own.cutting, pulled: @harvest.bloom.pulled }
   blooms_again = habit == :perennial and @harvest.bloom == own and own.frost > grown.bloom.frost
   habit != :single_cut
     and planting.sowings.first()?.sown == @sown

@@ -2,7 +2,7 @@ import ./catalog { original }
 import ./chores { chores_in }
 import ./days { day_of, short }
 import ./diary { Diary }
-import ./helpers { Given, ann, bed_of, couple, dated, growing, season_of, wanting }
+import ./helpers { Given, ann, bed_of, couple, dated, growing, pulling, season_of, wanting }
 import ./overdue { overdue_starts }
 import ./plans { Plan, crops_in }
 import ./questions { Answer }
@@ -118,4 +118,33 @@ test "a planting that a wedding cuts from is overdue when its own wedding's is" 
   crops = last_plan(season_of([], [ann_s_zinnias, bea + [start]])).crops()
   expect overdue_starts(crops, day_of(2027, 6, first_day)) == []
   expect overdue_starts(crops, day_of(2027, 6, 12)).map(it => short(it.day)) == ["Jun {first_day}"]
+}
+
+// Ann's zinnias are pulled on September 19. Stems are cut on the two days before a wedding.
+test "a planting gives a later wedding only the days before it's pulled" {
+  (day, expected) = each(
+    (11, "80 stems, 80 from 280 of 280 at 0"),
+    (19, "80 stems, 80 from 280 of 280"),
+    (20, "80 stems, 40 from 280 of 280 at 0, 40 from 140 of 140"),
+    (21, "80 stems, 80 from 280 of 280"),
+  )
+  weddings = [ann_s_zinnias + pulling("zinnia"), couple("Bea", 9, day) + wanting("zinnia", 80)]
+  expect outline(season_of([], weddings), "zinnia") == ["80 stems, 80 from 280 of 280", expected]
+}
+
+test "with no ground to sow, a later wedding is promised nothing from plants that are pulled" {
+  (switch, expected) =
+    each((List<Given>(), "80 stems, 80 from 280 of 280 at 0"), (pulling("zinnia"), "0 stems"))
+  weddings = [ann_s_zinnias + switch, couple("Bea", 9, 25) + wanting("zinnia", 80)]
+  expect outline(season_of([bed_of(53)], weddings), "zinnia")[1] == expected
+}
+
+test "a wedding's switch pulls its own sowing, and not the planting that it shares" {
+  weddings = [
+    ann_s_zinnias,
+    couple("Bea", 9, 11) + wanting("zinnia", 120) + pulling("zinnia"),
+    couple("Cy", 9, 25) + wanting("zinnia", 100),
+  ]
+  expect outline(season_of([], weddings), "zinnia")[2]
+    == "100 stems, 80 from 280 of 280 at 0, 20 from 70 of 70"
 }
