@@ -1,4 +1,5 @@
 // The sowing calendar: everything that has to be done for a plan, by the day.
+import ./beds { Stretch }
 import ./crops { Crop }
 import ./days { Day, short }
 import ./flowers { Flower }
@@ -14,6 +15,7 @@ pub table Job   | verb: Str {
   pinch         | "Pinch"
   pick          | "Start picking"
   cut           | "Cut"
+  pull          | "Pull"
 }
 
 pub data Chore { day: Day, job: Job, flower: Flower, detail: Text }
@@ -42,20 +44,22 @@ pub fn chores_in(plan: Plan) -> List<Chore> {
   var chores = List<Chore>()
   for crop in plan.crops() {
     if crop.promised() > 0 { chores.append(crop_chores(plan, crop)) }
+    if pulling_chore(plan, crop) is some(pull) { chores.push(pull) }
   }
 
   chores.sorted_by(chore => chore.day)
 }
 
 // Every wedding's chores, each with that wedding's place. A planting is sown and tended only for
-// the wedding that it belongs to.
+// the wedding that it belongs to. Pulling comes first in its day, since a sowing may need the
+// ground.
 pub fn season_chores(plans: [Plan]) -> List<(Size, Chore)> {
   var chores = List<(Size, Chore)>()
   for place, plan in plans {
     for found in chores_in(plan) { chores.push((place, found)) }
   }
 
-  chores.sorted_by(it => it.1.day)
+  chores.sorted_by(it => (it.1.day, it.1.job != :pull))
 }
 
 fn crop_chores(plan: Plan, crop: Crop) -> List<Chore> {
@@ -81,7 +85,8 @@ fn sowing_chores(plan: Plan, crop: Crop, number: Size) -> List<Chore> {
 
   sowing = crop.sowings[number]
   stock = crop.flower.stock.counting(crop.stock_per_sowing())
-  ground = ground_in_words(plan, crop.flower, number)
+  ground =
+    ground_in_words(plan, stretches_of(plan, crop.flower).filter(it => it.tenant.sowing == number))
   which = if crop.sowings.size > 1 { " (sowing {number + 1} of {crop.sowings.size})" } else { "" }
 
   if sowing.sown == sowing.planted_out {
@@ -96,9 +101,11 @@ fn sowing_chores(plan: Plan, crop: Crop, number: Size) -> List<Chore> {
   ]
 }
 
-fn ground_in_words(plan: Plan, flower: Flower, sowing: Int) -> Text {
-  stretches =
-    plan.layout.stretches.filter(it => it.tenant.flower == flower.id and it.tenant.sowing == sowing)
+fn stretches_of(plan: Plan, flower: Flower) -> List<Stretch> {
+  plan.layout.stretches.filter(it => it.tenant.flower == flower.id)
+}
+
+fn ground_in_words(plan: Plan, stretches: [Stretch]) -> Text {
   stretches.map(it => "{plan.layout.beds[it.bed].name}, {it.start}–{it.end} ft").join(" and ")
 }
 
@@ -121,6 +128,23 @@ fn tending_chores(crop: Crop) -> List<Chore> {
 fn cutting_chore(crop: Crop) -> Chore {
   cutting = crop.harvest.bloom.cutting
   store = if crop.method.is_in_cooler { "the cooler" } else { "water" }
-  detail = "daily through {short(cutting.until - 1)}, into {store}, for {in_stems(crop.promised())}"
+  detail =
+    "daily through {short(last_cutting_day(crop))}, into {store}, for {in_stems(crop.promised())}"
   chore(crop, cutting.from, :cut, detail)
+}
+
+// The cutting stops early if every planting that it's from has been pulled.
+fn last_cutting_day(crop: Crop) -> Day {
+  wedding = crop.harvest.bloom.cutting.until
+  if crop.own_stems() > 0 { return wedding - 1 }
+
+  all_gone = crop.shares.map(share => share.harvest.bloom.pulled else wedding).max()
+    else panic("its stems come from nowhere")
+  min(all_gone, wedding) - 1
+}
+
+fn pulling_chore(plan: Plan, crop: Crop) -> Chore? {
+  day = try crop.pull_day()
+  cleared = stretches_of(plan, crop.flower).filter(it => it.tenant.days.until == day)
+  if cleared.is_empty() { none } else { chore(crop, day, :pull, ground_in_words(plan, cleared)) }
 }

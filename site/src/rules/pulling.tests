@@ -1,6 +1,7 @@
 // Pulling a crop on the day after its wedding.
 import ./advice { remedies, substitutes }
 import ./catalog { original, original_flower }
+import ./chores { season_chores }
 import ./days { short }
 import ./diary { Diary }
 import ./helpers { Given, ann, bed_of, couple, pulling, season_of, staggered, wanting }
@@ -23,6 +24,13 @@ fn ground(diary: Diary, place: Size = 0) -> List<Text> {
     "{it.start}-{it.end} {short(days.from)} to {days.until.map(day => short(day)) else "never"}"
   })
 }
+
+fn calendar(diary: Diary) -> List<Text> {
+  season_chores(planned(diary))
+    .map(((place, it)) => "{short(it.day)} {it.job.verb} {it.flower.name} for {place}: {it.detail}")
+}
+
+fn pulls(diary: Diary) -> List<Text> { calendar(diary).filter(it => it.contains(" Pull ")) }
 
 test "sowings are cleared on the day after the wedding, unless they're clear sooner" {
   order = ann + wanting("sunflower", 40) + staggered("sunflower", 5, 7)
@@ -111,4 +119,55 @@ test "a substitute's offer ignores a switch that she once turned on" {
     plans[0],
   ])
   expect offers.first_where(it => it.flower.id == "cornflower")?.promised == 17
+}
+
+test "one chore names the stretches that are pulled, and the other chores stay as they were" {
+  order = ann + wanting("sunflower", 40) + staggered("sunflower", 5, 7)
+  expect calendar(season_of([], [order + pulling("sunflower")]))
+    == calendar(season_of([], [order])) + [
+      "Sep 19 Pull Sunflower for 0: Bed, 21–42 ft and Bed, 42–63 ft and Bed, 63–84 ft and Bed, 84–105 ft",
+    ]
+}
+
+test "the chore leaves out a sowing that's already clear, and one that has yet to go out" {
+  order = couple("Ann", 8, 7) + wanting("amaranth", 10) + staggered("amaranth", 6, 21)
+  expect pulls(season_of([], [order + pulling("amaranth")])) == [
+    "Aug 8 Pull Amaranth for 0: Bed, 11–22 ft and Bed, 22–33 ft and Bed, 33–44 ft and Bed, 44–55 ft",
+  ]
+}
+
+// The first amaranth goes out on May 12 whatever the wedding day, and is clear by August 1.
+test "a stretch that's clear on that day anyway is named, but only with the switch on" {
+  order = couple("Ann", 7, 31) + wanting("amaranth", 10) + staggered("amaranth", 6, 21)
+  standing = season_of([], [order])
+  expect ground(standing)[0] == "0-21 May 12 to Aug 1" and pulls(standing) == []
+  expect pulls(season_of([], [order + pulling("amaranth")]))[0].contains(": Bed, 0–21 ft and")
+}
+
+test "a wedding with no stretch of the flower has nothing to pull" {
+  (month, day, stems) = each((9, 11, 80), (11, 20, 0))
+  for_bea = couple("Bea", month, day) + wanting("zinnia", 80) + pulling("zinnia")
+  diary = season_of([], [ann + wanting("zinnia", 80), for_bea])
+  expect promised(diary) == [80, stems] and pulls(diary) == []
+}
+
+test "a pull comes before that day's sowing in its ground, whichever was booked first" {
+  weddings = [
+    couple("Ann", 9, 25) + sunflowers,
+    couple("Bea", 7, 13) + cornflowers + pulling("cornflower"),
+  ]
+  expect calendar(season_of([bed_of(30)], weddings)).filter(it => it.starts_with("Jul 14")) == [
+    "Jul 14 Pull Cornflower for 1: Bed, 0–21 ft",
+    "Jul 14 Sow in place Sunflower for 0: 105 seeds in Bed, 0–8 ft (sowing 1 of 3)",
+  ]
+}
+
+test "the calendar has no cutting once all of a wedding's plants are pulled" {
+  (stems, last) = each((40, 18), (41, 19))
+  weddings = [
+    ann + wanting("zinnia", 80) + pulling("zinnia"),
+    couple("Bea", 9, 20) + wanting("zinnia", stems),
+  ]
+  expect calendar(season_of([], weddings))
+    .has("Sep 18 Cut Zinnia for 1: daily through Sep {last}, into water, for {stems} stems")
 }
