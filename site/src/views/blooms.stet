@@ -2,7 +2,7 @@
 import ../book
 import ../rules/advice { lull_in }
 import ../rules/crops { Crop }
-import ../rules/days { Span }
+import ../rules/days { Span, short }
 import ../rules/flowers { Flower }
 import ../rules/harvest { Bloom, Harvest, Season }
 import ../rules/letter { in_stems }
@@ -25,11 +25,14 @@ pub view BloomFigure(crop: Crop) {
     <figcaption>
       "Each band is one planting in bloom. The figures count what’s cut on the shaded days, "
       "{bloom.cutting.in_words()}, less your losses."
-      if blooms_of(crop).any(it => it.openings.any(opening => opening + it.days > it.frost)) {
-        " Hatching is lost to frost."
-      }
+      if blooms_of(crop).any(it => meets_frost(it)) { " Hatching is lost to frost." }
     </figcaption>
   </figure>
+}
+
+// Frost comes soonest in an early season, so that's where it may come before a pull.
+fn meets_frost(bloom: Bloom) -> Bool {
+  bloom.openings.any(it => bloom.band(it, -bloom.swing) != bloom.full_band(it, -bloom.swing))
 }
 
 fn blooms_of(crop: Crop) -> List<Bloom> {
@@ -52,6 +55,7 @@ pub view Plantings(crop: Crop, range: Span) {
     planter = book.couple_at(share.planter) else continue
     <p class="source">
       "{in_stems(share.stems)} from {planter}’s planting, {holding(share.held, share.harvest)}"
+      if share.harvest.bloom.pulled is some(day) { ". It’s pulled on {short(day)}." }
     </p>
     <Seasons flower={crop.flower} harvest={share.harvest} range={range}/>
   }

@@ -64,6 +64,8 @@ test "a band's dates can be had from the keyboard" {
   tab = open_sample("China aster")
   tab.focus(css("li:last-child .closed-question"))
   tab.press("tab")
+  expect tab.is_focused("Pull them after the wedding")
+  tab.press("tab")
   wait(1s)
   expect tab.texts(css("[role=tooltip]")) == ["Aug 29 to Sep 12"]
 }

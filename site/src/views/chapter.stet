@@ -2,7 +2,7 @@ import ../book
 import ../rules/chapters { Chapter }
 import ../rules/questions { Answer, Question, Topic }
 import ./farm_figures { BedsFigure, FrostFigure, Invitation }
-import ./flower_page { CropReport, Portrait }
+import ./flower_page { CropReport, Portrait, PullSwitch }
 import ./interview { Interview }
 import ./leaf { Leaf }
 import ./order_field { Gallery }
@@ -27,6 +27,7 @@ pub view ChapterPage(chapter: Chapter) {
       <div>
         if chapter.subject is :flower(flower) { <Portrait flower={flower}/> }
         <Interview chapter={chapter} chosen={edit @chosen}/>
+        if chapter.subject is :flower(flower) { <PullSwitch flower={flower}/> }
       </div>
       <div class="facing">
         match chapter.subject {

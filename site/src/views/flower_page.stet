@@ -1,4 +1,4 @@
-// What faces a flower's questions: how its crop comes out, given the answers so far.
+// What stands around a flower's questions, and how its crop comes out, given the answers so far.
 import ../book
 import ../pages
 import ../rules/chapters { chapter_id }
@@ -7,11 +7,12 @@ import ../rules/days { short }
 import ../rules/flowers { Flower }
 import ../rules/overdue { overdue_starts }
 import ../rules/plans { crops_in }
-import ../rules/questions { Unit }
+import ../rules/questions { Unit, about }
 import ../rules/sharing { holders }
 import ./blooms { BloomFigure, Lull }
 import ./days_gone_by { DaysGoneBy }
 import ./drawings { Sprig }
+import ./wording { wording_of }
 
 pub view CropReport(flower: Flower, is_answered: Bool) {
   if book.plan?.crop_of(flower.id) is some(crop) {
@@ -87,4 +88,25 @@ pub view Portrait(flower: Flower) {
       }
     </p>
   </div>
+}
+
+pub view PullSwitch(flower: Flower) {
+  live question = about(flower, :pulls)
+  live words = wording_of(@question)
+
+  if book.answers.asks(@question) {
+    <div class="pull">
+      <label>
+        <input
+          type="checkbox"
+          role="switch"
+          aria-describedby="pull-hint"
+          checked={book.answers.says_yes(@question)}
+          on.change={book.answer(@question, if checked { :yes } else { :no })}
+        />
+        {@words.prompt}
+      </label>
+      <p id="pull-hint">{@words.hint}</p>
+    </div>
+  }
 }
