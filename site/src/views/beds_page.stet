@@ -42,9 +42,9 @@ pub view BedsPage(plans: List<Plan>) {
     .map(it => line_for(it, plans[it.place]))
   live columns = [
     column("flower.name", "Flower"),
-    column("couple", "Couple"),
+    column("couple", "Couple", cell_class: "wrap"),
     column("bed", "Bed"),
-    column("start", "Stretch"),
+    column("start", "Stretch", width: 120),
     column("feet", "Feet", width: 80),
     column("planted", "Goes in", width: 110),
     column("cleared", "Clear by", width: 110),
@@ -56,6 +56,7 @@ pub view BedsPage(plans: List<Plan>) {
     view cell(line, field) {
       match field {
         "flower.name" => <NamedSprig flower={line.flower}/>
+        "couple" => <span class="couple">{line.couple}</span>
         "start" => "{line.start}–{line.start + line.feet} ft"
         "planted" => "{short(line.planted)}"
         "cleared" => if line.cleared is some(day) { "{short(day)}" } else { "It stays" }

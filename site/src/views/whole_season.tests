@@ -57,6 +57,19 @@ test "each stretch names its couple, and the map runs to the last wedding day" {
   expect tab.texts(css(".planting")) == ["Zinnia for Ann", "Zinnia for Bea"]
 }
 
+test "the bed lengths show a couple's whole name, on any screen and on paper" {
+  set_time_limit(2m)
+  name = each("Beatrice and Oluwaseun", "Bea Featherstonehaugh and Oluwaseunfunmilayoadebayo")
+  diary = season_of([], [couple(name, 9, 18) + wanting("zinnia", 80), for_bea])
+  tab = open_season(diary, "Bea", "Bed lengths")
+  cell = css("tbody td:nth-child(2)", text: name)
+  for (width, is_printing) in [(1280, false), (820, false), (360, false), (720, true)] {
+    tab.resize(width, 1000)
+    tab.set_printing(is_printing)
+    expect tab.is_visible(cell) and not tab.overflows_horizontally(cell)
+  }
+}
+
 test "the season's pages stop before an unfinished wedding, and later letters wait for it" {
   set_time_limit(2m)
   no_stems = for_bea.filter(((_, topic, _)) => topic != :stems)
