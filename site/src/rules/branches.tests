@@ -14,7 +14,9 @@ fn almanac(notebook: Notebook, flowers: [Flower]) -> (Plan, List<Chapter>, Text)
 fn questions_shown(notebook: Notebook, flowers: [Flower]) -> List<Question> {
   (plan, chapters, _) = almanac(notebook, flowers)
   short = plan.requests.filter(request => request.crop.shortfall() > 0)
+  annuals = plan.crops().filter(crop => crop.flower.habit != :perennial)
   chapters.flat_map(chapter => chapter.questions)
+    + annuals.map(crop => about(crop.flower, :pulls))
     + short.map(request => about(request.crop.flower, :substitute))
 }
 
@@ -58,7 +60,8 @@ test "the almanac returns after she answers every question on another branch" (s
   notebook = Setting.likely.wedding(seed)
   (before, shown) = (almanac(notebook, original), questions_shown(notebook, original))
   for fork in shown.filter(it => it.topic.kind is :yes_or_no | :flowers | :flower) {
-    first = notebook.counted(fork) else panic("every question is answered")
+    expect notebook.counted(fork) is not none or fork.topic == :pulls
+    first = notebook.counted(fork) else Answer.no
     var away = notebook.given(fork, another_answer(edit rng, fork.topic))
     for opened in questions_shown(away, original).filter(it => not shown.has(it)) {
       away.write(opened, another_answer(edit rng, opened.topic))

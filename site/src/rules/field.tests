@@ -94,14 +94,21 @@ pub fn Field.flowering(self, flower: Flower, sown: Day, shift: Int) -> List<Day>
     )
 }
 
-// An annual stands until a late season's bloom is over, or frost kills it, perhaps still in bud.
+// With its switch on, an annual that's in the ground on the wedding day is gone on every day after.
+fn Field.is_gone(self, flower: Flower, sown: Day, day: Day) -> Bool {
+  wedding = @day(:wedding_date)
+  day > wedding and sown + flower.days_indoors <= wedding and @says(flower, :pulls)
+}
+
+// An annual stands until a late season's bloom is over, or she pulls it, or frost kills it, perhaps
+// still in bud.
 pub fn Field.day_cleared(self, flower: Flower, sown: Day) -> Day? {
   if flower.habit == :perennial { return none }
 
   finished = @opening(flower, sown) + @number(:swing) + @days_in_bloom(flower)
   killed = @first_frost + @grace_days(flower) + @number(:swing)
   var day = sown + flower.days_indoors + 1
-  while day < finished and day < killed { day += 1 }
+  while day < finished and day < killed and not @is_gone(flower, sown, day) { day += 1 }
   day
 }
 
@@ -140,7 +147,7 @@ pub fn Field.cutting_days(self, flower: Flower) -> List<Day> {
 
 // What one plant of a sowing gives on one day, after losses.
 pub fn Field.stems_on(self, flower: Flower, sown: Day, day: Day, shift: Int) -> F64 {
-  if not @flowering(flower, sown, shift).has(day) { return 0.0 }
+  if not @flowering(flower, sown, shift).has(day) or @is_gone(flower, sown, day) { return 0.0 }
   daily = @stems_in_a_life(flower, sown) / F64(@days_in_bloom(flower))
   daily * (1.0 - F64(@number(:losses)) / 100.0)
 }

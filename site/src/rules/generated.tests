@@ -178,20 +178,28 @@ pub fn any_catalog(seed: Int) -> List<Flower> {
 
 pub type Setting = likely | faraway | odd | crowded | roomy
 
+// About a third of its flowers are pulled.
 pub fn Setting.wedding(self, seed: Int) -> Notebook {
-  match self {
+  var rng = random.stream(seed, 7)
+  var notebook = match self {
     :likely => any_wedding(seed)
     :faraway => faraway_wedding(seed)
     :odd => odd_wedding(seed)
     :crowded => crowded_wedding(seed)
     :roomy => roomy_wedding(seed)
   }
+
+  for flower in original {
+    if rng.below(3) == 0 { notebook.write(about(flower, :pulls), :yes) }
+  }
+
+  notebook
 }
 
 // Five weddings that ask for much the same flowers, and grow them in their own ways. Most are
 // within days of the first, and a few are in another year.
 pub fn Setting.season(self, seed: Int) -> Diary {
-  var rng = random.stream(seed, 5)
+  var rng = random.stream(seed, 5), switches = random.stream(seed, 8)
   first = @wedding(seed)
   var diary = Diary.of(first)
   for place in 1..5 {
@@ -215,6 +223,7 @@ pub fn Setting.season(self, seed: Int) -> Diary {
         diary.write(id, about(flower, topic), any_answer(edit rng, topic))
       }
 
+      if switches.below(3) == 0 { diary.write(id, about(flower, :pulls), :yes) }
       other = first.requested()[rng.below(first.requested().size)]
       diary.write(id, about(flower, :substitute), :flower(other))
     }

@@ -173,6 +173,37 @@ test "no wedding plants where another's crop may still be standing" (seed: u32) 
   }
 }
 
+test "the calendar pulls just the stretches that are clear on the day after their wedding" (
+  seed: u32,
+) {
+  set_time_limit(2m)
+  flowers = if each(false, true) { any_catalog(seed) } else { original }
+  diary = each(Setting.likely, :odd, :crowded).season(seed)
+  plans = planned(diary, flowers)
+  chores = season_chores(plans)
+
+  var due = Map<(Size, Text, Day), List<Text>>()
+  for place, plan in plans {
+    field = Field.of(diary.notebook(place))
+    day = field.day(:wedding_date) + 1
+    for stretch in plan.layout.stretches {
+      flower = plan.crop_of(stretch.tenant.flower)?.flower else panic("a stretch has no crop")
+      sown = sowing_days(plans, place, flower)[stretch.tenant.sowing]
+      expect stretch.tenant.days.until == field.day_cleared(flower, sown)
+      if field.says(flower, :pulls) and stretch.tenant.days.until == day {
+        words = "{plan.farm.beds[stretch.bed].name}, {stretch.start}–{stretch.end} ft"
+        due.get_or_insert((place, flower.id, day), []).push(words)
+      }
+    }
+  }
+
+  pulls = chores.filter(it => it.1.job == :pull)
+  expect pulls.size == due.size
+  for (place, chore) in pulls {
+    expect due.swap_remove((place, chore.flower.id, chore.day))?.join(" and ") == chore.detail
+  }
+}
+
 test "removing a wedding leaves those booked before it as they were" (seed: u32, choice: u8) {
   var diary = Setting.roomy.season(seed)
   (before, place) = (plans_for(diary, original), choice % diary.size())

@@ -7,7 +7,7 @@ import ./crops { Crop }
 import ./days { Day }
 import ./field { Field }
 import ./flowers { Flower }
-import ./generated { Setting, any_catalog }
+import ./generated { Setting, any_catalog, any_wedding }
 import ./notebook { Notebook }
 import ./plans { Plan }
 import ./questions { about }
@@ -159,7 +159,7 @@ test "every crop has the plants that it needs, or else all that it has room for"
 
 // Its strawflowers are new perennials, a hundred of which count for 33 stems.
 test "that includes a crop whose yield is rounded down" {
-  check_every_size(Setting.likely.wedding(823_489_595), any_catalog(823_489_595))
+  check_every_size(any_wedding(823_489_595), any_catalog(823_489_595))
 }
 
 test "that includes what a later wedding can't share, on the ground that's left" (seed: u32) {
