@@ -32,6 +32,35 @@ spec fn lists(chores: [Chore], flower: Flower, sowing: Sowing) -> Bool {
   goes_out and (is_started or sowing.sown == sowing.planted_out)
 }
 
+// Whether a crop's switch is on, and it has a stretch that's clear by the day after the wedding.
+spec fn is_due_out(crop: Crop, plan: Plan) -> Bool {
+  crop.method.is_pulled and any stretch in plan.layout.stretches {
+    stretch.tenant.flower == crop.flower.id
+      and stretch.tenant.days.until is some(cleared)
+      and cleared == plan.farm.wedding + 1
+  }
+}
+
+spec fn is_its_pull(chore: Chore, crop: Crop, plan: Plan) -> Bool {
+  chore.job == :pull and chore.flower == crop.flower and chore.day == plan.farm.wedding + 1
+}
+
+spec fn pulls_what_is_due(chores: [Chore], plan: Plan) -> Bool {
+  every crop in plan.crops() {
+    if is_due_out(crop, plan) {
+      any it in chores { is_its_pull(it, crop, plan) }
+    }
+  }
+}
+
+spec fn pulls_nothing_else(chores: [Chore], plan: Plan) -> Bool {
+  every it in chores {
+    if it.job == :pull {
+      any crop in plan.crops() { is_due_out(crop, plan) and is_its_pull(it, crop, plan) }
+    }
+  }
+}
+
 pub fn chores_in(plan: Plan) -> List<Chore> {
   // The calendar has every sowing that the letter counts on, on the days that its bloom follows
   // from.
@@ -41,12 +70,18 @@ pub fn chores_in(plan: Plan) -> List<Chore> {
     }
   }
 
+  // The calendar and the bed lengths agree on what's pulled, and when.
+  claim pulls_what_is_due(result, plan)
+  claim pulls_nothing_else(result, plan)
+
   var chores = List<Chore>()
   for crop in plan.crops() {
+    invariant every it in chores { it.job != :pull }
+
     if crop.promised() > 0 { chores.append(crop_chores(plan, crop)) }
-    if pulling_chore(plan, crop) is some(pull) { chores.push(pull) }
   }
 
+  chores.append(pulling_chores(plan))
   chores.sorted_by(chore => chore.day)
 }
 
@@ -64,6 +99,7 @@ pub fn season_chores(plans: [Plan]) -> List<(Size, Chore)> {
 
 fn crop_chores(plan: Plan, crop: Crop) -> List<Chore> {
   claim every sowing in crop.sowings { lists(result, crop.flower, sowing) }
+  claim every it in result { it.job != :pull }
 
   var chores = List<Chore>()
   for number in 0..crop.sowings.size { chores.append(sowing_chores(plan, crop, number)) }
@@ -143,7 +179,17 @@ fn last_cutting_day(crop: Crop) -> Day {
   min(all_gone, wedding) - 1
 }
 
+fn pulling_chores(plan: Plan) -> List<Chore> {
+  claim pulls_what_is_due(result, plan) and pulls_nothing_else(result, plan)
+
+  plan.crops().filter_map(crop => pulling_chore(plan, crop))
+}
+
 fn pulling_chore(plan: Plan, crop: Crop) -> Chore? {
+  proved require crop.harvest.bloom.cutting.until == plan.farm.wedding
+  claim (result is not none) == is_due_out(crop, plan)
+  claim if result is some(it) { is_its_pull(it, crop, plan) }
+
   day = try crop.pull_day()
   cleared = stretches_of(plan, crop.flower).filter(it => it.tenant.days.until == day)
   if cleared.is_empty() { none } else { chore(crop, day, :pull, ground_in_words(plan, cleared)) }

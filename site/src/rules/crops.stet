@@ -7,7 +7,9 @@ import ./growing {
   Sowing, can_yield, has_settled, is_bloom_of, is_safe, leads_to, schedule,
   stems_per_hundred_plants,
 }
-import ./harvest { Count, Harvest, Plants, Shift, has_in_every_year, more_plants_give_no_less }
+import ./harvest {
+  Count, Harvest, Plants, PullDay, Shift, has_in_every_year, more_plants_give_no_less,
+}
 import ./questions { Amount }
 import ./sharing { Share }
 
@@ -29,7 +31,7 @@ pub type Crop {
   pub plants_tried: Plants,
   // The fewest of its own plants that are sure to give its own stems.
   pub plants_held: Plants = 0,
-} where sowings.size <= harvest.bloom.openings.size
+} where sowings.size <= harvest.bloom.openings.size and harvest.bloom.pulled is none
   claim @shares.size <= @shares.sum(share => share.stems) <= @wanted
 
 // Makes this crop part of a larger order, of which these shares give the rest.
@@ -56,7 +58,7 @@ pub fn Crop.promised(self) -> Int {
 pub fn Crop.shortfall(self) -> Int { @wanted - @promised() }
 
 // The day after the wedding, if she pulls this crop then.
-pub fn Crop.pull_day(self) -> Day? {
+pub fn Crop.pull_day(self) -> PullDay? {
   if @method.is_pulled { @harvest.bloom.cutting.until + 1 } else { none }
 }
 
@@ -131,6 +133,22 @@ pub spec fn Crop.is_booked_as(self, tenant: Tenant) -> Bool {
           or @is_pulled_by(@sowings[tenant.sowing], cleared))
         and not @is_pulled_by(@sowings[tenant.sowing], cleared - 1)
     }
+}
+
+// What would hurt most about pulling: a stem that's counted on from ground that has been cleared.
+pub proof fn nothing_is_cut_from_cleared_ground(
+  crop: Crop,
+  farm: Farm,
+  tenant: Tenant,
+  shift: Shift,
+  day: Day,
+) {
+  spec bloom = crop.harvest.bloom
+
+  require crop.follows_from_sowings(farm) and crop.is_booked_as(tenant) and shift <= farm.swing
+  require bloom.cutting.has(day) and bloom.band(bloom.openings[tenant.sowing], shift).has(day)
+
+  claim if tenant.days.until is some(cleared) { day < cleared }
 }
 
 // Each sowing has a booking, whose stretches hold all that's planted for it.

@@ -23,6 +23,9 @@ pub type Shift = Int where -21 <= it <= 21
 pub type Plants = Int where 0 <= it <= 2_000_000_000
 pub type Yield = Int where 0 <= it <= 15_000
 
+// The day after any `cutting` that a bloom can have, which keeps its arithmetic from overflowing.
+pub type PullDay = Int where -1_000_000 <= it <= 3_000_000
+
 // `openings` has the day that each sowing first flowers, and `frost` is the day that they're all
 // killed. Those are for an ordinary season. Stems for the wedding are cut on the `cutting` days.
 pub data Bloom {
@@ -36,7 +39,7 @@ pub data Bloom {
   days_rooted: Count,
   // The day that an earlier wedding's planting is pulled, which no season moves. A wedding's own
   // bloom needs none, since its cutting is over by then.
-  pulled: Day? = none,
+  pulled: PullDay? = none,
 }
   where openings.size <= most_sowings,
     DayNumber.of(cutting.from) is not none and cutting.from <= cutting.until <= cutting.from + 30

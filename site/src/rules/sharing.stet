@@ -2,13 +2,13 @@
 // flower, and `earlier` has its crop in each of those weddings, by the wedding's place. A planting
 // is known by its `planter`, who is at the place of the wedding that it was sown for. Perennials
 // that she has are a planting with no planter.
-import ./beds { Layout }
+import ./beds { Layout, Tenant }
 import ./crops { Crop, grow }
 import ./days { Day, Span }
 import ./farm { Farm, Method, always }
 import ./flowers { Flower, Habit }
 import ./growing { schedule }
-import ./harvest { Bloom, Harvest, Plants, has_in_every_year, no_fewer_plants_would_do }
+import ./harvest { Bloom, Harvest, Plants, Shift, has_in_every_year, no_fewer_plants_would_do }
 import ./questions { Amount }
 
 part proofs/sharing
@@ -267,6 +267,27 @@ pub spec fn is_fair_to(crop: Crop, earlier: [Crop?]) -> Bool {
         crop.plants_held + all_cut(earlier, none, day) <= patch.plants
       }
     }
+}
+
+// What would hurt a later couple most: being promised stems from ground that has been cleared.
+pub proof fn nothing_is_shared_from_cleared_ground(
+  crop: Crop,
+  earlier: [Crop?],
+  share: Share,
+  planting: Crop,
+  tenant: Tenant,
+  shift: Shift,
+  day: Day,
+) {
+  spec bloom = share.harvest.bloom
+
+  require is_fair_to(crop, earlier) and crop.shares.has(share)
+  require share.planter < earlier.size and earlier[share.planter] == planting
+  require planting.flower == crop.flower and planting.is_booked_as(tenant)
+  require shift <= bloom.swing and tenant.sowing < bloom.openings.size
+  require bloom.band(bloom.openings[tenant.sowing], shift).has(day)
+
+  claim if tenant.days.until is some(cleared) { day < cleared }
 }
 
 pub spec fn are_shared_fairly(crops: [Crop?]) -> Bool {

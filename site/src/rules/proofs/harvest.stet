@@ -24,6 +24,16 @@ pub proof fn more_plants_give_no_less(
   claim if harvest.could_give(plants, stems) { harvest.could_give(more, fewer) }
 }
 
+// `has_stems` counts the same days as `days_cut` does.
+proof fn the_days_agree(harvest: Harvest, shift: Shift, stems: Int) {
+  spec bloom = harvest.bloom
+
+  claim has_stems(harvest, shift, stems)
+    == (stems * 100 * 100 * bloom.days
+      <= harvest.plants * harvest.stems_per_hundred_plants * bloom.days_cut(shift)
+        * (100 - harvest.loss_percent))
+}
+
 proof fn more_days_give_no_less(harvest: Harvest, lean: Shift, shift: Shift, stems: Int) {
   spec bloom = harvest.bloom
   spec kept = harvest.plants * harvest.stems_per_hundred_plants * (100 - harvest.loss_percent)
@@ -32,6 +42,8 @@ proof fn more_days_give_no_less(harvest: Harvest, lean: Shift, shift: Shift, ste
 
   claim if has_stems(harvest, lean, stems) { has_stems(harvest, shift, stems) }
 
+  the_days_agree(harvest, lean, stems)
+  the_days_agree(harvest, shift, stems)
   prove kept * bloom.days_cut(lean) <= kept * bloom.days_cut(shift)
 }
 
