@@ -197,9 +197,6 @@ pub proof fn no_fewer_plants_would_do(harvest: Harvest, wanted: Amount, plants: 
   each_gives = harvest.stems_per_hundred_plants * harvest.bloom.days_cut(leanest)
     * (100 - harvest.loss_percent)
   prove wanted * 100 * 100 * harvest.bloom.days <= plants * each_gives
-  if each_gives > 0 {
-    rounds_up(wanted * 100 * 100 * harvest.bloom.days, each_gives, plants)
-  }
 }
 
 // What would hurt the couple most: being promised flowers that are dead, pulled, unopened or never

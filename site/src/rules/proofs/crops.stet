@@ -54,8 +54,6 @@ proof fn its_room_is_used(
   prove every plants: Plants {
     (plants <= flower.plants_in(usable, bed_width))
       == (flower.steps_for(plants, bed_width) <= usable)
-  } by {
-    lengths_agree(flower, plants, usable, bed_width)
   }
 
   prove every plants: Plants {

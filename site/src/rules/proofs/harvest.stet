@@ -8,11 +8,6 @@ proof fn rounds_down(kept: Int, days: Int) {
   }
 }
 
-proof fn rounds_up(needed: Int, each_gives: Int, plants: Int) {
-  require needed >= 0 and each_gives >= 1 and needed <= plants * each_gives
-  claim needed.ceil_div(each_gives) <= plants
-}
-
 pub proof fn more_plants_give_no_less(
   harvest: Harvest,
   plants: Plants,
@@ -36,15 +31,14 @@ proof fn the_days_agree(harvest: Harvest, shift: Shift, stems: Int) {
 
 proof fn more_days_give_no_less(harvest: Harvest, lean: Shift, shift: Shift, stems: Int) {
   spec bloom = harvest.bloom
-  spec kept = harvest.plants * harvest.stems_per_hundred_plants * (100 - harvest.loss_percent)
 
   require bloom.days_cut(lean) <= bloom.days_cut(shift)
 
   claim if has_stems(harvest, lean, stems) { has_stems(harvest, shift, stems) }
 
+  // In both years, the stems go by the days that are cut.
   the_days_agree(harvest, lean, stems)
   the_days_agree(harvest, shift, stems)
-  prove kept * bloom.days_cut(lean) <= kept * bloom.days_cut(shift)
 }
 
 proof fn the_leanest_year_decides(harvest: Harvest, leanest: Shift) {

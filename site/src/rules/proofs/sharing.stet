@@ -16,7 +16,6 @@ proof fn its_hold_is_just_enough(harvest: Harvest, stems: Amount) {
 
   prove has_in_every_year(harvest, stems)
 
-  no_fewer_plants_would_do(harvest, stems, harvest.plants)
   prove every plants: Plants {
     if harvest.could_give(plants, stems) { harvest.plants_for(stems) <= plants }
   } by {
