@@ -5,7 +5,8 @@ sow them. It asks about her dates, frosts and beds, and then opens a chapter for
 one is played through an early, an ordinary and a late season, and every year between. Where there's
 a gap, it offers another sowing or a flower of a like color. It ends in an almanac: a sowing
 calendar, a seed order, bed lengths and a letter to the couple. A season can have several weddings,
-which share the farm's beds and plants.
+which share the farm's beds and plants, and a crop can be pulled after its wedding to free its
+ground.
 
     stet run        # serves it at http://127.0.0.1:8080
     stet release    # writes site/dist, which any file host can serve
@@ -37,7 +38,7 @@ The page is written in Stet, whose pages are experimental. It has been tried onl
   and its shares of earlier plantings give after losses in any year from the full swing early to the
   full swing late, by whole days. Every crop is listed for its shares and all that its own plants
   are sure of, up to its order. A planting has no sure stems if it has no plants, or if in any of
-  those years it's killed before cutting, or each sowing is still in bud or already over.
+  those years it's killed or pulled before cutting, or each sowing is still in bud or already over.
 - Proved: no flower is listed twice, and each line's plants are either perennials that she has, or
   sowings that have ground booked for them. A wedding's chores have its own sowings of every flower
   that it's promised. No sowing is made before she can start for its wedding, or goes out before
@@ -55,8 +56,8 @@ The page is written in Stet, whose pages are experimental. It has been tried onl
   to late. On no day do the weddings that cut from a planting hold more plants than it has, whether
   it was sown or is the perennials that she has.
 - Proved: a share is of an earlier wedding's sowing, and never of a single-cut annual. It has that
-  planting's yield and the later wedding's cutting days. It has that planting's bloom too, or for a
-  perennial a later summer's.
+  planting's yield and the later wedding's cutting days. It has that planting's bloom too, up to the
+  day that it's pulled, or for a perennial a later summer's.
 - Only tested: that a wedding takes all that's free, in booking order, and sows only the rest, that
   her one count of a perennial reaches every wedding's plan, and which weddings a chapter names as
   holding plants. A slow model shares out generated seasons again, and fills each couple's buckets
@@ -84,10 +85,21 @@ The page is written in Stet, whose pages are experimental. It has been tried onl
   booking runs off its bed's end, starts before the bed is free, or is in the tunnel without being
   meant for it.
 - Proved: every booking is a sowing's, and runs from its planting out until its bloom is over in a
-  late season, or for good if it's a perennial. So in no year from early to late do two sowings
-  stand in the same stretch on the same day.
+  late season or it's pulled, or for good if it's a perennial. So in no year from early to late do
+  two sowings stand in the same stretch on the same day.
 - Only tested: that ground is kept no longer than that, that every wedding makes the same beds and
   swing of her answers, and that no two beds are shown by one name.
+
+**A pulled crop frees its ground, and nothing is cut from it afterward.**
+- Proved: with its switch on, a sowing that's out by the wedding day is clear by the next day, and
+  no sooner than that unless its bloom is over. No other sowing's ground is given up early.
+- Proved: in no year from early to late is a stem counted from a sowing on or after the day that its
+  stretch is clear by, for its own wedding or for one that shares it.
+- Proved: a wedding's chores have a Pull for a flower just when its switch is on and one of its
+  stretches is clear by the day after the wedding, and the Pull is on that day.
+- Only tested: that there's just one such chore, which stretches it names, its place in the season's
+  calendar, that the switch reaches the plan, and that it's never a remedy or an unanswered
+  question. The slow models pull about a third of the annuals in their generated seasons.
 
 **Whatever goes into a bed fits there, and the letter counts on nothing else.**
 - Proved: in every plan, each sowing's stretches have a place for each of its plants, with none
@@ -194,7 +206,8 @@ The ticket for seasons left these open, so they're this page's own choices:
 The ticket for pulling left these open, so they're this page's own choices:
 - A pulled planting gives a later-booked wedding nothing from the day that it's pulled, in any year.
   That wedding cuts what it can on the days before, and sows the rest, so it may be promised less
-  than it was. Its chapter draws the shared bloom only up to that day, and says why.
+  than it was. If it still has a share, that bloom is drawn up to the pull, and the day is given.
+  If all that it cuts from is pulled before its last cutting day, its Cut chore ends sooner.
 - A wedding's own bands still show the whole bloom, since all its cutting comes before the pull.
 - A wedding's switch never pulls another wedding's planting that it cuts from.
 - Pulling comes first among a day's chores, since another may need the ground.
