@@ -94,9 +94,10 @@ The page is written in Stet, whose pages are experimental. It has been tried onl
 - Proved: with its switch on, a sowing that's out by the wedding day is clear by the next day, and
   no sooner than that unless its bloom is over. No other sowing's ground is given up early.
 - Proved: in no year from early to late is a stem counted from a sowing on or after the day that its
-  stretch is clear by, for its own wedding or for one that shares it.
+  stretch is clear by, for its own wedding or for one that shares it. The proof for a share takes it
+  that both weddings have the same catalog entry for the flower.
 - Proved: a wedding's chores have a Pull for a flower just when its switch is on and one of its
-  stretches is clear by the day after the wedding, and the Pull is on that day.
+  stretches has the day after the wedding as its "Clear by", and the Pull is on that day.
 - Only tested: that there's just one such chore, which stretches it names, its place in the season's
   calendar, that the switch reaches the plan, and that it's never a remedy or an unanswered
   question. The slow models pull about a third of the annuals in their generated seasons.
