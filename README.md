@@ -33,129 +33,133 @@ The page is written in Stet, whose pages are experimental. It has been tried onl
 
 ## The rules that it keeps
 
+The proofs are about the plan. For every rule below, these steps around it are only tested:
+- saving each answer in the season, for the right wedding and without disturbing the others;
+- turning her answers into dates, frosts, beds and each flower's way of growing, such as its pull
+  switch, and giving every wedding the same farm, perennials and catalog;
+- all that the page draws and words, including the figures in the calendar and the seed order.
+
+The limits on her answers and on the catalog are checked at run time, as those are typed or read,
+and the proofs rely on them.
+
 **The letter promises only stems that are there, after losses, in every year from early to late.**
-- Proved: each line of the letter's list is no more than was wanted, and no more than its own plants
-  and its shares of earlier plantings give after losses in any year from the full swing early to the
-  full swing late, by whole days. Every crop is listed for its shares and all that its own plants
-  are sure of, up to its order. A planting has no sure stems if it has no plants, or if in any of
-  those years it's killed or pulled before cutting, or each sowing is still in bud or already over.
-- Proved: no flower is listed twice, and each line's plants are either perennials that she has, or
-  sowings that have ground booked for them. A wedding's chores have its own sowings of every flower
-  that it's promised. No sowing is made before she can start for its wedding, or goes out before
-  it's safe in a late spring. An annual's bloom follows from its sowing day, a perennial's from the
-  last frost, and their yield from the catalog, as "How it reckons" says. No stem is counted from a
-  plant that hasn't gone out.
-- Only tested: turning her answers into the farm's dates, frosts and beds and each flower's way of
-  growing, that the calendar has the sowings that are shared and none that aren't counted on, and
-  the letter's sentences and total. A separate day-by-day count follows the calendars of generated
-  weddings, with edited catalogs, summers that begin in any month, leap years and answers at their
-  limits.
+Those years run from the full swing early to the full swing late, by whole days.
+- Proved: in each of those years, a flower's own plants and its shares of earlier plantings give
+  what's listed, after losses. It's listed once, for its shares and all that its own plants are sure
+  of, and never for more than was wanted.
+- Proved: a planting has no sure stems if it has no plants, or if in any of those years it's killed
+  or pulled before cutting, or all its sowings are in bud or over. No stem is counted from a plant
+  that hasn't gone out.
+- Proved: the plants are either perennials that she has, or sowings with ground booked for them. A
+  wedding's chores have each of its own sowings that the letter counts on. None is made before she
+  can start, or goes out before it's safe in a late spring.
+- Proved: an annual's bloom follows from its sowing day, a perennial's from the last frost, and
+  their yield from the catalog, as "How it reckons" says.
+- Only tested: the letter's total, and that the calendar has the sowings that are shared and none
+  that aren't counted on. A separate day-by-day count follows the calendars of generated weddings,
+  with edited catalogs, summers that begin in any month, leap years and answers at their limits.
 
 **No stem is promised to two couples.**
 - Proved: each promise from a planting holds the fewest plants that give it in every year from early
-  to late. On no day do the weddings that cut from a planting hold more plants than it has, whether
-  it was sown or is the perennials that she has.
-- Proved: a share is of an earlier wedding's sowing, and never of a single-cut annual. It has that
-  planting's yield and the later wedding's cutting days. It has that planting's bloom too, up to the
-  day that it's pulled, or for a perennial a later summer's.
-- Only tested: that a wedding takes all that's free, in booking order, and sows only the rest, that
-  her one count of a perennial reaches every wedding's plan, and which weddings a chapter names as
-  holding plants. A slow model shares out generated seasons again, and fills each couple's buckets
-  day by day without looking at the holds.
+  to late. On no day do the weddings hold more plants than the planting has, whether it was sown or
+  is the perennials that she has.
+- Proved: a share is of an earlier wedding's sowing, and never of a single-cut annual. It's cut on
+  the later wedding's days, with that planting's yield and its bloom up to any pull. A perennial may
+  bloom again in a later summer.
+- Only tested: that a wedding takes all that's free, in booking order, and sows only the rest, and
+  which weddings a chapter names as holding plants. A slow model shares out generated seasons again,
+  and fills each couple's buckets day by day.
 
-**A wedding never changes one that was booked before it.**
+**A wedding's own answers never change one that was booked before it.** They can change a later
+one. An answer about the farm, which includes her perennials, can change them all.
 - Proved: adding a wedding, removing it or changing its own answers leaves the whole plan of each
   earlier one as it was. Any two weddings that are asked a question about the farm have one answer.
-- Proved: a season that's made from one wedding's answers has just those answers.
-- Only tested: which questions are the farm's, that the page writes to the open wedding, and that
-  what the old page saved is read, and gives the same figures.
+- Proved: turning one wedding's answers into a season of one keeps just those answers.
+- Only tested: which questions are the farm's, and that what the old page saved is read, and gives
+  the same figures.
 
-**A crop gets the plants that it needs, or else all that it has room for.**
-- Proved: the part of a crop that she plants falls short only if no number of plants would give
-  another stem, or if that would take at least a length that was found not to fit. That holds
-  whichever bed it might have waited for. A sowing is turned away only when every bed that's open to
-  it is full, past the crops in its way.
-- Only tested: that no longer length would fit, that a length is refused only when one of its
-  sowings is turned away, that no more plants are sown than are needed, the choice of sowing days,
-  and that the plan keeps each crop as it was sized. A slow model sizes each crop of generated
+**A crop gets the plants that it needs, or else all the room that the plan finds.** It looks only
+past the last crop that's in the way in each bed, so a crop can be short while ground stands empty.
+- Proved: what she plants falls short only if more plants would give no more stems, or would need at
+  least as much bed as a length that didn't fit. Waiting for a bed's "Free from" day would do no
+  better.
+- Proved: a sowing is turned away only when no bed that's open to it has room past those crops.
+- Only tested: that a longer length wouldn't fit either, that a length is refused only when one of
+  its sowings is turned away, that no more plants are sown than are needed, the choice of sowing
+  days, and that the plan keeps each crop as it was sized. A slow model sizes each crop of generated
   weddings and seasons again, by trying every length.
 
 **No stretch of bed holds two crops at once.**
 - Proved: no foot of a bed is booked for two sowings on the same day, of one wedding or of two. No
   booking runs off its bed's end, starts before the bed is free, or is in the tunnel without being
   meant for it.
-- Proved: every booking is a sowing's, and runs from its planting out until its bloom is over in a
-  late season or it's pulled, or for good if it's a perennial. So in no year from early to late do
-  two sowings stand in the same stretch on the same day.
-- Only tested: that ground is kept no longer than that, that every wedding makes the same beds and
-  swing of her answers, and that no two beds are shown by one name.
+- Proved: a sowing keeps its ground from its planting out until its bloom is over in a late season,
+  or until it's pulled. A perennial keeps it for good. So in no year from early to late do two
+  sowings stand in the same stretch on the same day.
+- Only tested: that ground is kept no longer than that, and that every bed has a name of its own.
 
 **A pulled crop frees its ground, and nothing is cut from it afterward.**
-- Proved: with its switch on, a sowing that's out by the wedding day is clear by the next day, and
-  no sooner than that unless its bloom is over. No other sowing's ground is given up early.
-- Proved: in no year from early to late is a stem counted from a sowing on or after the day that its
-  stretch is clear by, for its own wedding or for one that shares it. The proof for a share takes it
-  that both weddings have the same catalog entry for the flower.
-- Proved: a wedding's chores have a Pull for a flower just when its switch is on and one of its
-  stretches has the day after the wedding as its "Clear by", and the Pull is on that day.
-- Only tested: that there's just one such chore, which stretches it names, its place in the season's
-  calendar, that the switch reaches the plan, and that it's never a remedy or an unanswered
-  question. The slow models pull about a third of the annuals in their generated seasons.
+- Proved: with its switch on, a sowing that's out by the wedding day never has a "Clear by" later
+  than the next day. It has an earlier one only if its bloom is over. No other sowing's ground is
+  given up early.
+- Proved: in no year from early to late is a stem counted from a sowing on or after its "Clear by",
+  for its own wedding or for one that shares it.
+- Proved: a flower has a Pull chore just when its switch is on and one of its stretches has the day
+  after the wedding as its "Clear by". The chore is on that day.
+- Only tested: that the ground is freed at all, since no proof says that an annual has a "Clear by".
+  Also that there's just one Pull chore, which stretches it names, its place in the season's
+  calendar, and that the switch is never a remedy or an unanswered question. The slow models pull
+  about a third of the annuals in their generated seasons.
 
-**Whatever goes into a bed fits there, and the letter counts on nothing else.**
-- Proved: in every plan, each sowing's stretches have a place for each of its plants, with none
-  split between two beds.
+**Whatever goes into a bed fits there, and the letter counts on nothing else.** A bed that's
+narrower than a flower's spacing still counts as one row.
+- Proved: each sowing's stretches have a place for each of its plants, with none split between two
+  beds.
 - Proved: tubers, corms and plants that go straight in have a place for all that's ordered. Their
   plants are the catalog's percentage of the order, rounded down.
-- Only tested: the calendar's words.
 
 **The reason given for a gap agrees with the bands** of the wedding's own plants.
-- Proved: a late start is blamed only if every sowing opens after the last cutting day in a late
-  season, and frost only if all are over before the first in an early one. Those, a perennial's
-  season and no sowing being in bloom are given only where there's a gap, and a lull only where the
-  gap lies between the three seasons. Want of room, of plants or of age is blamed only if every year
-  has something in bloom. Every shortfall gets a reason.
-- Proved: a year that's named for a lull lies between the three seasons, and with any shares gives
-  just what's promised, which is less than was wanted. One is always named if the only gap is there.
+- Proved: every shortfall gets a reason. Want of room, of plants or of age is blamed only if every
+  year has something in bloom, and any other reason only if some year has a gap.
+- Proved: a late start is blamed only if, in a late season, every sowing opens after the last
+  cutting day. Frost is blamed only if, in an early season, all are over before the first. A lull is
+  blamed only if the three seasons themselves have no gap, and then a year is always named.
+- Proved: a year that's named for a lull lies between the three seasons. With any shares, it gives
+  just what's promised, which is less than was wanted.
 - Only tested: finding the three seasons' gaps, which reason is chosen where several would agree,
-  when else a year is named and that it's the earliest, and the sentences.
+  when else a year is named, and that it's the earliest.
 
-**Answers on an abandoned branch stop counting, and return intact.**
-- Proved: an answer to a question that isn't being asked doesn't count, and has no effect on what
-  else is asked or counted. A fitting answer to one that is asked does count. Giving an answer
-  erases no other. If she changes an answer and changes it back, all of them count as they did.
-- Proved: the plan and the letter are the same whatever the answer to an abandoned question is. That
-  covers a question that isn't asked, any about a flower that has no crop, such as a substitute
-  whose gap has closed, and the choice of a substitute for a flower that isn't short. If she changes
-  an answer and changes it back, both return as they were, even if she answered such a question on
-  the way. These proofs start from answers that have a plan, so her dates, frosts and beds are
-  given. They're about one wedding, after any earlier plans. An answer about a perennial still
-  counts for another wedding that has it.
+**Answers on an abandoned branch stop counting, and return intact.** These proofs are about one
+wedding's answers. An answer about a perennial still counts for another wedding that has it.
+- Proved: a valid answer counts just while its question is asked. Otherwise it has no effect on what
+  else is asked or counted. A new answer replaces only the old one to that question.
+- Proved: once she has given her dates, frosts and beds, the plan and the letter ignore every
+  abandoned answer. That includes those about a flower with no crop, such as a substitute whose gap
+  has closed, and the choice of a substitute for a flower that isn't short.
+- Proved: if she changes an answer and changes it back, her answers, the plan and the letter are as
+  they were. The plan and the letter return even if she answered a question on the other branch.
 - Only tested: which answers open which questions, that the interview shows every question that the
   plan depends on, and that the offers of substitutes ignore abandoned answers.
 
 **Today's date never changes a promise, a sowing day, a seed quantity or a bed length.**
 - The plan is worked out from her answers and the catalog alone. That the almanac reads the same on
   different days is tested.
-- Proved: the list of flowers to warn of has every promised flower with a sowing before today, be it
-  its own or one that it's cut from, and no others. Each has the first of those days, and the
-  earliest comes first.
+- Proved: the flowers to warn of are just the promised ones with a sowing before today, be it their
+  own or one that they're cut from. Each has the first of those days, and the earliest comes first.
 - Only tested: the order of ties, the caution that the wedding has passed, which pages show the
   cautions, and that they aren't printed or copied.
 
 **Planning never stops the page.**
-- Proved: for any answers and any catalog, working out every wedding's plan ends and doesn't panic,
+- Proved: for any answers and any catalog, working out every wedding's plan ends without a crash,
   unless memory runs out.
-- Only tested: that the chapters, the suggestions, the calendar and the letter don't panic as
-  they're made from it.
+- Only tested: that the chapters, the suggestions, the calendar and the letter can then be made from
+  it. Every page is opened for generated weddings, and for one generated season.
 
-It's also proved that a substitute is asked only for the stems that are missing, and is of a like
-color by the table in flowers.stet, and that Start over, Restore and removing a wedding run only
-after a yes. All that the page draws is only tested, as are which pages wait for an unfinished
-wedding, the calendar's other chores, the seed order's totals, the suggestions, and that a
-substitute that she chooses gets a crop. That every page opens, for any wedding that the interview
-accepts, is tested on generated weddings and one generated season. The limits on her answers and on
-the catalog are checked at run time, as those are typed or read, and the proofs rely on them.
+**The rest.**
+- Proved: a substitute is asked only for the stems that are missing, and is of a like color by the
+  table in flowers.stet. Start over, Restore and removing a wedding run only after a yes.
+- Only tested: which pages wait for an unfinished wedding, the calendar's other chores, the
+  suggestions, and that a substitute that she chooses gets a crop.
 
 ## A season of weddings
 
