@@ -96,7 +96,8 @@ past the last crop that's in the way in each bed, so a crop can be short while g
 - Proved: a sowing keeps its ground from its planting out until its bloom is over in a late season,
   or until it's pulled. A perennial keeps it for good. So in no year from early to late do two
   sowings stand in the same stretch on the same day.
-- Only tested: that ground is kept no longer than that, and that every bed has a name of its own.
+- Only tested: that ground is kept no longer than that, and that no two beds are shown by one
+  name.
 
 **A pulled crop frees its ground, and nothing is cut from it afterward.**
 - Proved: with its switch on, a sowing that's out by the wedding day never has a "Clear by" later
