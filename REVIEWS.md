@@ -70,3 +70,75 @@ All of it was in Chromium, on the built page.
 Two slips, planted in a copy, left all 227 claims proved. README.md now calls both things only tested.
 - A pulled annual was given no Clear by day, so that it kept its ground for good.
 - Answering one question erased the rest of that wedding's answers in the saved season.
+
+## 2027-01-08, of 3369e92
+
+A second look at the same code, where the review above didn't go. Two small bugs, both in the page,
+and none in the plan's figures. The two above are still open. Cases have the same defaults as above.
+
+### Bugs
+
+**1. Going Back to a page of the sample opens her own wedding, and she overwrites it.**
+- Input: Ann, on September 18, wants Zinnia, 200 stems. From the cover, choose "See a sample wedding"
+  and then Zinnia, which says "Change whatever you like". Choose "Go to my own wedding", and press
+  the browser's Back. Change "They would like" to 10.
+- Right answer: Back returns to the sample's zinnias, and Ann keeps her 200. README.md says that the
+  sample is a season apart from her own.
+- It did: opened Ann's zinnias, and saved the 10 over her 200, with no undo. Her letter now promises
+  10 stems. The sample's notice does go, and a wide window has "Ann" in the contents, but at 390 px
+  nothing on the screen says whose wedding it is.
+- Opening the sample's Zinnia link in a new tab also gives Ann's.
+
+**2. The seed order shows different flowers by one name, even in a wide window.**
+- Input: in the catalog, rename Zinnia to "Zinnia Benary’s Giant Salmon", and Scarlet zinnia to
+  "Zinnia Benary’s Giant Scarlet". Ann, on September 18, wants 80 and 20 stems of them. Open Seed
+  order at 1,280 px.
+- Right answer: each line names the variety to buy. There's room, since the Sowings column beside it
+  is mostly empty.
+- It did: cut both to "Zinnia Benary’s Gi", one for 330 seeds and one for 83, with no ellipsis or
+  tooltip. Only the drawings' colors tell them apart. They're still cut at 1,920 px, and Bed lengths
+  cuts them too. The seed order has them whole on a phone and in print.
+- This is like the bed names above, but in other columns. The season also loses its years at 1,024 px:
+  "Saturday, September 18, 2…".
+
+### For the owner to decide
+
+Each of these was seen. README.md or the page allows for the first four.
+
+1. **Removing a wedding that's over moves crops that are already in the ground.** It's July 12. Ann,
+   on July 10, had 60 cornflowers. Bea, on September 18, wants 80 zinnias, which went into 21–74 ft
+   on July 2. Cat, on September 25, wants 15 sunflowers in 3 sowings 7 days apart. Once Ann is
+   removed, the zinnias are shown at 0–53 ft, and Cat's sunflowers go into 53–61 ft on July 14, where
+   the zinnias really stand. The dialog says only that sowings "may change", and there's no undo.
+   Should it say which past plantings would move?
+2. **The season's calendar warns only of the open wedding's missed days.** It's May 1. Ann, on
+   September 18, wants 80 zinnias, and Bea, on July 10, wants 60 cornflowers. With Ann open, the
+   calendar lists Bea's April 14 sowing and has no caution. With Bea open, the same calendar has one.
+3. **An even number of sowings can be timed to miss the wedding.** Ann, on September 18, wants China
+   aster, 20 stems. With 1 sowing, or 3 that are 21 days apart, she's promised 20. With 2 or 4 she's
+   promised none, since the middle of the run falls between two blooms. The same 2 sowings give all 20
+   if she says that she can't start until May 23. The chapter does offer to sow them all at once.
+4. **A midwinter wedding is refused for a reason that isn't so.** Frosts on March 15 and November 20,
+   and a 100-foot tunnel that keeps frost off for 45 days and is 7 days ahead. Ann wants Calendula, 30
+   stems, grown in it. For January 15, 2028, she's promised 30, sown on November 1. For January 22
+   she's promised none, as "They can’t be started soon enough", though she can start a year ahead and
+   the earliest frost in there is January 25.
+5. **Typing "Lavender" and Enter in the couple's wishes adds China aster,** which is the first of that
+   color. Each of the other 51 names adds its own flower. Should a whole name come before a color?
+6. **One seed order covers two years.** Ann, on September 18, and Bea, on September 16, 2028, each
+   want 30 Café dahlias. The order is one line of 180 tubers, half of which aren't planted until 2028.
+
+### Also tried, with nothing found
+
+All of it was in Chromium, on the built page.
+- 489 offers of substitutes, in 153 generated seasons of 1 to 3 weddings. Each was taken, and the
+  letter then had just the stems and the cost that it had said.
+- One answer changed at a time in those seasons. Asking for more of a flower never gave fewer, and a
+  pull never lowered its own wedding's total. More bed or an earlier start never cost the first
+  flower a stem. Freeing a bed sooner can, by the timing in case 3.
+- Back while typing in another wedding, two-digit years, half-typed dates, and numbers such as
+  "1,000", "12,5" and "1e3".
+- The catalog's paging and search, one flower edited in two tabs, a bad field hidden by a change of
+  habit, and reordering the wishes around a removed flower before its Undo.
+- Time zones on both sides of midnight, Thai and Persian locales, widths from 320 px, printing with a
+  toast showing, and the page served over plain HTTP from a subfolder.
