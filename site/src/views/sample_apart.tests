@@ -1,4 +1,5 @@
 // A page of the sample stays the sample's, and one of hers stays hers.
+import random
 import test_tabs { BrowserTab, css, open_tab }
 import ../rules/helpers { ann, couple, season_of, wanting }
 import ./steps { answers, fill_in, open_season, reopen, turn_to }
@@ -46,4 +47,58 @@ test "an old bookmark opens her own season, even in a tab that has the sample" {
   go_to_the_sample(tab)
   tab.visit(address)
   expect not is_the_samples(tab) and answers(tab)[0] == stems
+}
+
+// `history` says of each page that the tab has been to whether it was the sample's.
+test "however she comes to a page, it's the season's that it was, and changes no other" {
+  set_time_limit(3m)
+  var rng = random.new(each(0..4)), tab = open_season(hers, "Ann", "Zinnia")
+  var history: List<Bool> = [false], at = 0, own_stems = 200, sample_stems = 80
+  for step in 1..=24 {
+    is_sample = history[at]
+    untouched = if is_sample { "wedding" } else { "sample" }
+    saved = tab.stored(:local, untouched)
+    var turned_to = List<Bool>()
+    match rng.below(8) {
+      0 | 1 if at > 0 => {
+        tab.back()
+        at -= 1
+      }
+      2 | 3 if at + 1 < history.size => {
+        tab.forward()
+        at += 1
+      }
+      4 if rng.below(2) == 0 => tab.reload()
+      4 => {
+        link = tab.attribute(css("nav a", showing: "Zinnia"), "href") else panic("it has none")
+        tab.close()
+        (tab, history, at) = (open_tab("/{link}"), [is_sample], 0)
+      }
+      5 | 6 if tab.texts(css("h1")) == ["Zinnia"] => {
+        if tab.count(css("#answer")) == 0 { reopen(tab, "They would like") }
+        fill_in(tab, "{step}")
+        if is_sample { sample_stems = step } else { own_stems = step }
+      }
+      else => if is_sample {
+        tab.click("Go to my own wedding")
+        turn_to(tab, "Zinnia")
+        turned_to = [false, false]
+      } else {
+        turn_to(tab, "The season")
+        go_to_the_sample(tab)
+        turn_to(tab, "Zinnia")
+        turned_to = [false, false, true, true]
+      }
+    }
+
+    if not turned_to.is_empty() {
+      history = history[..at + 1] + turned_to
+      at = history.size - 1
+    }
+
+    expect tab.stored(:local, untouched) == saved and is_the_samples(tab) == history[at]
+    if tab.texts(css("h1")) == ["Zinnia"] {
+      expect answers(tab)[0] == "{if history[at] { sample_stems } else { own_stems }} stems"
+    }
+  }
 }
