@@ -150,6 +150,11 @@ wedding's answers. An answer about a perennial still counts for another wedding 
 - Only tested: the order of ties, the caution that the wedding has passed, which pages show the
   cautions, and that they aren't printed or copied.
 
+**Nothing that she does on a page of the sample changes her own season's answers.** The sample's
+pages say so in their addresses, and any other address is her own season's. So a page keeps its
+season by Back, Forward, a reload or a link in a new tab.
+- Only tested: all of this, by random walks through both seasons.
+
 **Planning never stops the page.**
 - Proved: for any answers and any catalog, working out every wedding's plan ends without a crash,
   unless memory runs out.

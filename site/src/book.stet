@@ -8,7 +8,7 @@ import ./rules/chapters { chapter_id, chapters_of }
 import ./rules/diary { Diary, WeddingId }
 import ./rules/questions { Answer, Question }
 import ./rules/sample
-import ./rules/season { known_perennials, plans_for, settled_plans, weddings_in }
+import ./rules/season { Wedding, known_perennials, plans_for, settled_plans, weddings_in }
 import ./rules/flowers { Flower }
 
 pub var today = locale.local_date(Clock.now()) else time.date(Clock.now())
@@ -16,10 +16,10 @@ pub var today = locale.local_date(Clock.now()) else time.date(Clock.now())
 // The sample has a diary of its own, so that trying answers there can't spoil her season.
 live own_slot = storage.slot("wedding", Diary())
 live sample_slot = storage.slot("sample", sample_season(@today))
-live showing_slot = storage.slot("shows-sample", false, area: :session)
 live catalog_slot = storage.slot("catalog", catalog.original)
 
-pub live shows_sample = @showing_slot.value
+// Only the address says whose season is open, so that Back, a reload and a new tab all keep to it.
+pub live shows_sample = router.query("season") == "sample"
 live diary = if @shows_sample { @sample_slot.value } else { @own_slot.value }
 pub live has_begun = @own_slot.value != Diary()
 pub live flowers = @catalog_slot.value
@@ -47,8 +47,6 @@ pub fn couple_at(place: Size) -> Text? {
   if @weddings.size > 1 { @weddings.get(place)?.couple } else { none }
 }
 
-pub fn show_sample(is_shown: Bool) { @showing_slot.set(is_shown) }
-
 fn change_diary(change: pure fn(edit Diary)) {
   if @shows_sample { @sample_slot.change(change) } else { @own_slot.change(change) }
 }
@@ -65,6 +63,13 @@ pub fn remove_wedding(id: WeddingId) { change_diary(it => it.remove(id)) }
 // Erases her whole season, or puts the sample back as it came.
 pub fn start_over() {
   if @shows_sample { @sample_slot.set(sample_season(@today)) } else { @own_slot.set(Diary()) }
+}
+
+// The first wedding of her own that has a question unanswered, even while the sample is open.
+pub fn own_unfinished_wedding() -> Wedding? {
+  own = @own_slot.value
+  weddings_in(own, @flowers, plans_for(own, @flowers))
+    .first_where(it => not it.unfinished.is_empty())
 }
 
 // Whether any wedding of her own has a chapter for this flower, even while the sample is open.

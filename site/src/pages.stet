@@ -20,16 +20,30 @@ pub live current = router.query("page") else ""
 pub live in_order = book.contents.map(chapter => Stop { id: chapter.id, title: chapter.title })
   + Section.all.map(section => Stop { id: section.name, title: section.title })
 
-// A page, with this wedding open.
-pub fn address_in(wedding: Str, id: Str) -> Href {
-  if wedding == "" { "?page={id}" } else { "?page={id}&wedding={wedding}" }
+// A page of the sample or of her own season, with this wedding open.
+fn full_address(is_sample: Bool, wedding: Str, id: Str) -> Href {
+  match (is_sample, wedding) {
+    (false, "") => "?page={id}"
+    (false, _) => "?page={id}&wedding={wedding}"
+    (true, "") => "?season=sample&page={id}"
+    (true, _) => "?season=sample&page={id}&wedding={wedding}"
+  }
 }
+
+pub fn address_in(wedding: Str, id: Str) -> Href { full_address(book.shows_sample, wedding, id) }
 
 pub fn address(id: Str) -> Href { address_in(book.wedding.id, id) }
 
 pub fn turn_to_in(wedding: Str, id: Str) { router.push(address_in(wedding, id)) }
 
 pub fn turn_to(id: Str) { turn_to_in(book.wedding.id, id) }
+
+// Turns to a page of the sample or of her own season. Unless a wedding is given, that's the open
+// one's if she's already in that season, and otherwise the first's.
+pub fn turn_to_season(is_sample: Bool, id: Str, wedding: Text? = none) {
+  open: Text = if is_sample == book.shows_sample { book.wedding.id } else { "" }
+  router.push(full_address(is_sample, wedding else open, id))
+}
 
 // The page that's this many further on, or back.
 pub fn neighbor(id: Str, step: Int) -> Stop? {

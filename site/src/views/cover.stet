@@ -34,15 +34,11 @@ pub view Cover() {
 
 // Opens the book at her first unanswered question, or else at its last page.
 pub fn open_own_wedding() {
-  book.show_sample(false)
-  if book.weddings.get(book.settled.size) is some(unfinished) {
-    pages.turn_to_in(unfinished.id, unfinished.unfinished[0].id)
+  if book.own_unfinished_wedding() is some(found) {
+    pages.turn_to_season(is_sample: false, found.unfinished[0].id, wedding: found.id)
   } else {
-    pages.turn_to(pages.in_order[pages.in_order.size - 1].id)
+    pages.turn_to_season(is_sample: false, Section.letter.name)
   }
 }
 
-fn open_sample() {
-  book.show_sample(true)
-  pages.turn_to(Section.seasons.name)
-}
+fn open_sample() { pages.turn_to_season(is_sample: true, Section.seasons.name) }

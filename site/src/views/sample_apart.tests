@@ -2,7 +2,7 @@
 import random
 import test_tabs { BrowserTab, css, open_tab }
 import ../rules/helpers { ann, couple, season_of, wanting }
-import ./steps { answers, fill_in, open_season, reopen, turn_to }
+import ./steps { answers, fill_in, open_sample, open_season, reopen, turn_to }
 
 with test_tabs
 
@@ -54,7 +54,7 @@ test "however she comes to a page, it's the season's that it was, and changes no
   set_time_limit(3m)
   var rng = random.new(each(0..4)), tab = open_season(hers, "Ann", "Zinnia")
   var history: List<Bool> = [false], at = 0, own_stems = 200, sample_stems = 80
-  for step in 1..=24 {
+  for stems in 101..=124 {
     is_sample = history[at]
     untouched = if is_sample { "wedding" } else { "sample" }
     saved = tab.stored(:local, untouched)
@@ -76,8 +76,8 @@ test "however she comes to a page, it's the season's that it was, and changes no
       }
       5 | 6 if tab.texts(css("h1")) == ["Zinnia"] => {
         if tab.count(css("#answer")) == 0 { reopen(tab, "They would like") }
-        fill_in(tab, "{step}")
-        if is_sample { sample_stems = step } else { own_stems = step }
+        fill_in(tab, "{stems}")
+        if is_sample { sample_stems = stems } else { own_stems = stems }
       }
       else => if is_sample {
         tab.click("Go to my own wedding")
@@ -100,5 +100,27 @@ test "however she comes to a page, it's the season's that it was, and changes no
     if tab.texts(css("h1")) == ["Zinnia"] {
       expect answers(tab)[0] == "{if history[at] { sample_stems } else { own_stems }} stems"
     }
+  }
+}
+
+test "what she leaves half typed isn't saved in the season that Back returns to" {
+  tab = open_season(hers, "Ann", "Zinnia")
+  saved = tab.stored(:local, "wedding")
+  go_to_the_sample(tab)
+  turn_to(tab, "Zinnia")
+  reopen(tab, "They would like")
+  tab.type(css("#answer"), "10")
+  tab.set_allowed(:dialogs, true)
+  for _ in 0..3 { tab.back() }
+  expect answers(tab)[0] == "200 stems" and tab.stored(:local, "wedding") == saved
+}
+
+test "no link on a page of the sample leads out of it, whichever of its weddings is open" {
+  set_time_limit(2m)
+  tab = open_sample("The season")
+  if each(false, true) { tab.click("Add a wedding") }
+  for page in tab.texts(css("nav .name")) {
+    turn_to(tab, page)
+    expect tab.count(css(`a[href*="season=sample"]`)) == tab.count(css("a"))
   }
 }
