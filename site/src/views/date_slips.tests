@@ -1,21 +1,25 @@
 // Dates that are typed a key at a time, and so pass through others on the way.
+import random
 import test_tabs { BrowserTab, css }
+import time
 import ../rules/days { date_of, day_of }
 import ../rules/helpers { ann, couple, season_of, wanting }
-import ../rules/questions { FreeBed }
-import ./steps { answers, open_season, reopen, turn_to }
+import ../rules/questions { FarmDate, FreeBed, Question, Topic }
+import ./steps { answers, open_season, reopen, saved_wedding, turn_to }
+import ./wording { wording_of }
 
 with test_tabs
 
 const free_from = "Free from, bed 1"
 
-// The keys begin at the month. Each "<" is a Backspace, and each ">" moves on to the next part.
+// The keys begin at the month. "x" is a Backspace, and "<" and ">" move between the date's parts.
 fn type_over(tab: BrowserTab, field: Str, keys: Str) {
   _ = tab.bounding_box(field)  // Only Chromium has a date field's parts.
   tab.focus(field)
   for key in keys.chars {
     tab.press(match key {
-      '<' => "backspace"
+      'x' => "backspace"
+      '<' => "left"
       '>' => "right"
       else => "{key}"
     })
@@ -35,7 +39,7 @@ test "a bed is free from the date that she types, or stays as it was if there's 
   (keys, bed, promised, goes_in) = each(
     ("06312027", "0 of 100 feet used, free from Jul 15", 0, ""),
     ("06302027", "53 of 100 feet used, free from Jun 30", 80, "Jun 30"),
-    ("<><><", "53 of 100 feet used", 80, "Jun 18"),
+    ("x>x>x", "53 of 100 feet used", 80, "Jun 18"),
   )
   tab = open_a_late_bed()
   type_over(tab, free_from, keys)
@@ -60,4 +64,63 @@ test "a mistyped wedding day or start stays as it was, and a real one is kept wi
   turn_to(tab, "Free beds")
   turn_to(tab, "The wedding")
   expect answers(tab)[1..3] == [wedding, "Monday, February 1, 2027"]
+}
+
+fn saved_date(tab: BrowserTab, topic: Topic) -> FarmDate? {
+  match try saved_wedding(tab).counted(Question { topic }) {
+    :date(date) => date
+    :beds([bed]) => bed.free_from
+    else => panic("it has no date")
+  }
+}
+
+// These pass through real dates, and many then leave a day, a year or a part that won't do.
+const key_runs: List<Text> = [
+  "06302027", "06312027", "02292028", "02292027", "12012200", "12012201", "01011999", "070420277",
+  "070427", "04", "x", ">x", "x>x>x", "1130",
+]
+
+test "whatever she types, she's left with the date that the field takes, or else the one before" {
+  set_time_limit(3m)
+  topic = each(Topic.wedding_date, :start_date, :beds)
+  has_a_date = each(false, true)
+  bed = FreeBed {
+    name: "Bed",
+    feet: 9,
+    free_from: if has_a_date { FarmDate.of(date_of(21_000)) } else { none },
+  }
+
+  wedding = ann.filter(((_, given, _)) => has_a_date or given != topic)
+  diary = season_of([("", :beds, :beds([bed]))], [wedding])
+  (page, field) = if topic == :beds {
+    ("Free beds", free_from)
+  } else {
+    ("The wedding", css("#answer"))
+  }
+
+  tab = open_season(diary, "Ann", page)
+
+  var rng = random.stream(Int(topic), if has_a_date { 1 } else { 0 })
+  for round in 0..6 {
+    if tab.count(css("[type=date]")) == 0 { reopen(tab, wording_of(Question { topic }).label) }
+    before = saved_date(tab, topic)
+    var keys = List.filled_by(2, _ => key_runs[rng.below(key_runs.size)])
+
+    // The first round ends in a slip, so that one is tried where there was no date before.
+    if round == 0 { keys.push("07042027x") }
+    type_over(tab, field, keys.map(run => "<<{run}").join(""))
+
+    held = time.Date.parse(tab.value(field)).map(date => FarmDate.of(date)) else none
+    is_emptied = tab.value(field) == "" and tab.count(css("[type=date]:invalid")) == 0
+    match rng.below(3) {
+      0 => tab.focus("Next")
+      1 => tab.reload()
+      else => {
+        turn_to(tab, "Frosts and losses")
+        tab.back()
+      }
+    }
+
+    expect saved_date(tab, topic) == if held is not none or is_emptied { held } else { before }
+  }
 }
