@@ -155,6 +155,11 @@ pages say so in their addresses, and any other address is her own season's. So a
 season by Back, Forward, a reload or a link in a new tab.
 - Only tested: all of this, by random walks through both seasons.
 
+**A mistyped date is never saved as another.** While a date field holds something that it doesn't
+accept, its answer is the one from before she began typing, or none if there was none. Emptying
+"Free from" altogether frees the bed all year.
+- Only tested: all of this, by typing runs of keys into each date field in Chromium.
+
 **Planning never stops the page.**
 - Proved: for any answers and any catalog, working out every wedding's plan ends without a crash,
   unless memory runs out.

@@ -2,6 +2,7 @@
 // figures follow it and turning the page loses nothing, and `on.finish` when she moves on.
 import ../rules/days { Yearly, days_in_month, month_names }
 import ../rules/questions { Answer, FarmDate, Question, Unit }
+import ./date_input { DateInput }
 import ./wording { in_words }
 
 // Pressing it keeps what she typed, which can move the page. With these two handlers it holds on to
@@ -36,17 +37,18 @@ pub view WordsField(first: Str, on.keep: Answer, on.finish: Answer) {
   </form>
 }
 
-pub view DateField(first: FarmDate?, on.keep: Answer, on.finish: Answer) {
-  var date: FarmDate? = first
+// If a slip takes back the only date that she has given, it sends `:no`, which doesn't count.
+pub view DateField(given: FarmDate?, suggested: FarmDate?, on.keep: Answer, on.finish: Answer) {
+  live shown: FarmDate? = if given is none { suggested } else { given }
 
-  <form on.submit={if @date is some(date) { on.finish(:date(date)) }}>
-    <input
+  <form on.submit={if @shown is some(date) { on.finish(:date(date)) }}>
+    <DateInput
       id="answer"
-      type="date"
       aria-labelledby="prompt"
       required
-      value={edit @date}
-      on.change={if @date is some(date) { on.keep(:date(date)) }}
+      first={given}
+      suggested={suggested}
+      on.keep={on.keep(if value is some(date) { :date(date) } else { :no })}
     />
     <NextButton/>
   </form>

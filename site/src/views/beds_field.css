@@ -11,6 +11,6 @@ fieldset {
 }
 
 input { width: 100%; min-width: 0; font-size: 1rem }
-label { gap: 0.1rem; color: var(--faded-ink); font-size: 0.85rem; font-weight: 400 }
+label { grid-template-columns: minmax(0, 1fr); gap: 0.1rem; color: var(--faded-ink); font-size: 0.85rem; font-weight: 400 }
 .bed-name, .free-from { grid-column: span 2 }
 .row { justify-content: space-between }

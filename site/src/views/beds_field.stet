@@ -1,9 +1,9 @@
 import icons { Icon }
 import ../rules/questions { Answer, FarmDate, Feet, FreeBed }
 import ./answer_fields { NextButton }
+import ./date_input { DateInput }
 
-// `feet` and `free_from` are the last that made sense, since a slip mustn't drop a bed or free it
-// too soon.
+// `feet` is the last length that made sense, since a slip mustn't drop a bed.
 data Row {
   key id: Int,
   name: Text = "",
@@ -24,6 +24,11 @@ pub view BedsField(first: [FreeBed], on.keep: Answer, on.finish: Answer) {
 
   fn remove_row(id: Int) {
     @rows.retain(row => row.id != id)
+    on.keep(answer_from(@rows))
+  }
+
+  fn set_free_from(at: Size, date: FarmDate?) {
+    @rows[at].free_from = date
     on.keep(answer_from(@rows))
   }
 
@@ -58,11 +63,10 @@ pub view BedsField(first: [FreeBed], on.keep: Answer, on.finish: Answer) {
         </label>
         <label class="free-from">
           "Free from (optional)"
-          <input
-            type="date"
+          <DateInput
             aria-label="Free from, bed {number}"
-            value={row.free_from}
-            on.change={@rows[at].free_from = value}
+            first={row.free_from}
+            on.keep={set_free_from(at, value)}
           />
         </label>
       </fieldset>

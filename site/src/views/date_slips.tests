@@ -39,6 +39,7 @@ test "a bed is free from the date that she types, or stays as it was if there's 
   (keys, bed, promised, goes_in) = each(
     ("06312027", "0 of 100 feet used, free from Jul 15", 0, ""),
     ("06302027", "53 of 100 feet used, free from Jun 30", 80, "Jun 30"),
+    ("x>x>x<<04<x", "53 of 100 feet used", 80, "Jun 18"),
     ("x>x>x", "53 of 100 feet used", 80, "Jun 18"),
   )
   tab = open_a_late_bed()
@@ -123,4 +124,28 @@ test "whatever she types, she's left with the date that the field takes, or else
 
     expect saved_date(tab, topic) == if held is not none or is_emptied { held } else { before }
   }
+}
+
+test "Next refuses a slip" {
+  tab = open_a_late_bed()
+  type_over(tab, free_from, each("06312027", "063020277"))
+  tab.click("Next")
+  expect tab.is_visible("Which beds can you give to your weddings?")
+}
+
+test "a field that loses a slip goes back to the date from before" {
+  tab = open_a_late_bed()
+  type_over(tab, free_from, "06312027")
+  tab.click("Add a bed")
+  tab.type("Feet long, bed 2", "10")
+  expect tab.value(free_from) == "2027-07-15"
+  tab.click("Next")
+  expect tab.texts(css(".bed small"))[0].ends_with("free from Jul 15")
+}
+
+test "a slip after emptying the field doesn't free the bed" {
+  tab = open_a_late_bed()
+  type_over(tab, free_from, "x>x>x<<" + each("06312027", "04"))
+  if each(false, true) { tab.reload() } else { turn_to(tab, "Bed lengths") }
+  expect tab.texts(css(".bed small")) == ["0 of 100 feet used, free from Jul 15"]
 }

@@ -116,7 +116,8 @@ view OpenQuestion(question: Question, on.keep: Answer, on.finish: Answer) {
       given={@given}
       key={@fresh_starts}
       on.keep={
-        (@in_field, @is_typing) = (value, false)
+        @in_field = if question.topic.takes(value) { value } else { none }
+        @is_typing = false
         on.keep(value)
       }
       on.finish={on.finish(value)}
@@ -150,7 +151,8 @@ view Field(question: Question, given: Answer?, on.keep: Answer, on.finish: Answe
       <WordsField first={first} on.keep={on.keep(value)} on.finish={on.finish(value)}/>
     }
     :date => <DateField
-      first={first_date(question.topic, given)}
+      given={if given is some(:date(date)) { date } else { none }}
+      suggested={if question.topic == :start_date { FarmDate.of(book.today) } else { none }}
       on.keep={on.keep(value)}
       on.finish={on.finish(value)}
     />
@@ -167,11 +169,6 @@ view Field(question: Question, given: Answer?, on.keep: Answer, on.finish: Answe
     // A substitute is chosen beside the gap that it fills, and not in the list of questions.
     :flower => {}
   }
-}
-
-fn first_date(topic: Topic, given: Answer?) -> FarmDate? {
-  if given is some(:date(date)) { return date }
-  if topic == :start_date { FarmDate.of(book.today) } else { none }
 }
 
 fn first_frost_date(topic: Topic, given: Answer?) -> Yearly {
