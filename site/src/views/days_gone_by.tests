@@ -1,19 +1,14 @@
-import clock { FakeClock }
 import json
 import test_tabs { BrowserTab, css, open_blank_tab, open_tab, wait }
 import ../rules/days { date_of, day_of }
 import ../rules/helpers { sample_with, wedding_with_only }
 import ../rules/notebook { Notebook }
 import ../rules/questions { Answer, Question }
-import ./steps { fill_in, open_wedding, saved_wedding, turn_to }
+import ./steps { at_noon_on, fill_in, open_wedding, saved_wedding, turn_to }
 
 with test_tabs
 
 const kept_to_it = "The promise holds only if you kept to the calendar."
-
-fn at_noon_on(year: Int, month: Int, day: Int) -> FakeClock {
-  FakeClock { ms: (day_of(year, month, day) * 24 + 12) * 60 * 60 * 1000 }
-}
 
 fn on_day(year: Int, month: Int, day: Int) -> Answer { :date(date_of(day_of(year, month, day))) }
 

@@ -1,10 +1,16 @@
 // Steps that the page tests share. The tests' clock starts on March 1, 2027.
+import clock { FakeClock }
 import json
 import test_tabs { BrowserTab, css, open_blank_tab, open_tab }
 import ../rules/catalog
+import ../rules/days { day_of }
 import ../rules/diary { Diary }
 import ../rules/flowers { Flower }
 import ../rules/notebook { Notebook }
+
+pub fn at_noon_on(year: Int, month: Int, day: Int) -> FakeClock {
+  FakeClock { ms: (day_of(year, month, day) * 24 + 12) * 60 * 60 * 1000 }
+}
 
 pub fn open_sample(page: Str) -> BrowserTab {
   tab = open_tab("/")
