@@ -1,6 +1,12 @@
 // What she's told before she removes a wedding.
 import test_tabs { BrowserTab, css, wait }
+import ../rules/catalog { original }
+import ../rules/days { Day, day_of }
+import ../rules/flowers { Flower }
+import ../rules/generated { Setting }
 import ../rules/helpers { ann, couple, season_of, staggered, wanting }
+import ../rules/plans { Plan }
+import ../rules/season { plans_for, weddings_in }
 import ./steps { at_noon_on, open_season, turn_to }
 
 with test_tabs
@@ -63,4 +69,64 @@ test "it names a wedding that would have needed a sowing of its own"
   weddings = [ann + wanting("zinnia", 80), couple("Bea", 9, 25) + wanting("zinnia", 60)]
   tab = open_season(season_of([], weddings), "Ann", "The season")
   expect asked_of(tab, "Ann") == warning_of("Bea’s Zinnia")
+}
+
+// What she has done for a flower, if she kept to the plan. This never looks at the calendar.
+fn done_for(found: Plan?, flower: Flower, today: Day) -> List<Text> {
+  plan = found else return []
+  crop = plan.crop_of(flower.id) else return []
+  var done = List<Text>()
+  for number, sowing in crop.sowings {
+    if sowing.sown < today {
+      done.push("{sowing.sown}: {crop.stock_per_sowing()} started")
+    }
+
+    for it in plan.layout.stretches {
+      if it.tenant.flower == flower.id
+          and it.tenant.sowing == number
+          and sowing.planted_out < today {
+        done.push("{sowing.planted_out}: {crop.harvest.plants} in {it.bed}, {it.start}-{it.end}")
+      }
+    }
+  }
+
+  done.sorted()
+}
+
+test "whichever wedding is removed from any season, just the work that would change is named"
+    with Clock = at_noon_on(2027, 5, 1) {
+  set_time_limit(3m)
+  seed = each(0..3)
+  diary = each(Setting.crowded, :roomy).season(seed)
+  before = plans_for(diary, original)
+  couples = weddings_in(diary, original, before).map(it => it.couple)
+  wait(24h * 35 * seed)
+  today = day_of(2027, 5, 1) + 35 * seed
+  tab = open_season(diary, couples[0], "The season")
+  for removed, name in couples {
+    var without = copy diary
+    without.remove(diary.id_at(removed))
+    after = plans_for(without, original)
+
+    var due = Set<Text>()
+    for place, plan in after {
+      was_at = if place < removed { place } else { place + 1 }
+      for flower in original {
+        if done_for(plan, flower, today) != done_for(before[was_at], flower, today) {
+          due.add("{couples[was_at]}’s {flower.name}")
+        }
+      }
+    }
+
+    said = asked_of(tab, name)
+    named = said.cut_text("before today, for ").1?.cut_text(". ").0 else ""
+    expect Set.of(
+      named.replace(" and ", ", ")
+        .split_text(", ")
+        .list()
+        .filter(it => it != "")
+        .map(it => Text(it))
+    ) == due
+    expect said == if due.is_empty() { as_ever } else { warning_of(named) }
+  }
 }
