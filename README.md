@@ -21,6 +21,9 @@ The page is written in Stet, whose pages are experimental. It has been tried onl
 
 ## Its limits
 
+- The plan doesn't know what she really planted. It's worked out afresh from her answers, so removing
+  a wedding or changing an answer can move a crop that's already in the ground. Only a removal
+  warns of that, and it takes it that she kept to the calendar.
 - The cooler never runs out of room. Heat, day length and overwintering aren't modeled.
 - Perennials don't age between years. Those that she has are the one age that she gave, whatever a
   wedding's year, and a new one has its first year's yield in every later summer.
@@ -149,6 +152,14 @@ wedding's answers. An answer about a perennial still counts for another wedding 
   own or one that they're cut from. Each has the first of those days, and the earliest comes first.
 - Only tested: the order of ties, the caution that the wedding has passed, which pages show the
   cautions, and that they aren't printed or copied.
+
+**Before a wedding is removed, she's told what that would change of her work so far.** The question
+names each other couple and flower with a sowing or planting out, before today, that would be added,
+dropped, or changed in day, quantity or stretch. That includes an unfinished wedding's first guesses.
+- Proved: of a wedding's chores with the removal and without it, a flower is named just when one of
+  its sowings or plantings before today is in one list and not in the other.
+- Only tested: that those are the right two lists, for each later wedding, and that a chore's words
+  change just when its quantity or its stretches do.
 
 **Nothing that she does on a page of the sample changes her own season's answers.** The sample's
 pages say so in their addresses, and any other address is her own season's. So a page keeps its

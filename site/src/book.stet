@@ -7,6 +7,7 @@ import ./rules/catalog
 import ./rules/chapters { chapter_id, chapters_of }
 import ./rules/diary { Diary, WeddingId }
 import ./rules/questions { Answer, Question }
+import ./rules/removal { Upset, upsets_without }
 import ./rules/sample
 import ./rules/season { Wedding, known_perennials, plans_for, settled_plans, weddings_in }
 import ./rules/flowers { Flower }
@@ -57,6 +58,11 @@ pub fn answer(question: Question, given: Answer) {
 }
 
 pub fn add_wedding(id: WeddingId) { change_diary(it => it.add(id)) }
+
+// What removing a wedding would change of the other weddings' sowings and plantings so far.
+pub fn upsets_if_removed(id: WeddingId) -> List<Upset> {
+  upsets_without(@diary, @flowers, @diary.place_of(id) else return [], @today.day_number())
+}
 
 pub fn remove_wedding(id: WeddingId) { change_diary(it => it.remove(id)) }
 

@@ -1,7 +1,9 @@
 // What she's told before she removes a wedding.
-import test_tabs { BrowserTab, css, wait }
+import json
+import test_tabs { BrowserTab, css, open_blank_tab, wait }
 import ../rules/catalog { original }
 import ../rules/days { Day, day_of }
+import ../rules/diary { Diary }
 import ../rules/flowers { Flower }
 import ../rules/generated { Setting }
 import ../rules/helpers { ann, couple, season_of, staggered, wanting }
@@ -23,6 +25,15 @@ const three_weddings = season_of(
     couple("Cat", 9, 25) + wanting("sunflower", 15) + staggered("sunflower", 3, 7),
   ],
 )
+
+// Opens The season this many days after the test's clock starts.
+fn open_season_after(diary: Diary, days: Int) -> BrowserTab {
+  tab = open_blank_tab()
+  tab.store(:local, "wedding", json.encode(diary))
+  wait(24h * days)
+  tab.visit("/?page=season")
+  tab
+}
 
 // What the question about removing a wedding says. She then cancels.
 fn asked_of(tab: BrowserTab, name: Str) -> Text {
@@ -47,8 +58,7 @@ test "a removal names the sowings and plantings before today that it would chang
     (14, warning_of("Bea’s Zinnia")),
     (15, warning_of("Bea’s Zinnia and Cat’s Sunflower")),
   )
-  wait(24h * (day - 1))
-  tab = open_season(three_weddings, "Ann", "The season")
+  tab = open_season_after(three_weddings, day - 1)
   expect asked_of(tab, "Ann") == of_ann
   expect asked_of(tab, "Bea") == if day == 15 { warning_of("Cat’s Sunflower") } else { as_ever }
   expect asked_of(tab, "Cat") == as_ever
@@ -100,9 +110,8 @@ test "whichever wedding is removed from any season, just the work that would cha
   diary = each(Setting.crowded, :roomy).season(seed)
   before = plans_for(diary, original)
   couples = weddings_in(diary, original, before).map(it => it.couple)
-  wait(24h * 35 * seed)
   today = day_of(2027, 5, 1) + 35 * seed
-  tab = open_season(diary, couples[0], "The season")
+  tab = open_season_after(diary, 35 * seed)
   for removed, name in couples {
     var without = copy diary
     without.remove(diary.id_at(removed))
@@ -120,13 +129,8 @@ test "whichever wedding is removed from any season, just the work that would cha
 
     said = asked_of(tab, name)
     named = said.cut_text("before today, for ").1?.cut_text(". ").0 else ""
-    expect Set.of(
-      named.replace(" and ", ", ")
-        .split_text(", ")
-        .list()
-        .filter(it => it != "")
-        .map(it => Text(it))
-    ) == due
+    names = named.replace(" and ", ", ").split_text(", ").list().map(it => Text(it))
+    expect Set.of(names.filter(it => it != "")) == due
     expect said == if due.is_empty() { as_ever } else { warning_of(named) }
   }
 }

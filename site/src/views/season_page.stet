@@ -80,12 +80,22 @@ fn add() {
   pages.turn_to_in(id, "wedding")
 }
 
+fn warning_for(id: WeddingId) -> Text {
+  var names =
+    book.upsets_if_removed(id).map(it => "{book.weddings[it.place].couple}’s {it.flower.name}")
+  last = names.pop() else return ""
+  named = if names.is_empty() { last } else { "{names.join(", ")} and {last}" }
+  "That would change what was to be sown or planted out before today, for {named}. "
+    + "These would no longer match what you’ve done. Keeping the wedding leaves them as they are. "
+}
+
 action ask_to_remove(id: WeddingId, couple: Text) {
   skip if running
 
   if await dialog.confirm(
     "Remove {couple}’s wedding?",
-    detail: "Any weddings booked later will be planned again, so their promises and sowings may change. Your answers about the farm will stay.",
+    detail: warning_for(id)
+      + "Any weddings booked later will be planned again, so their promises and sowings may change. Your answers about the farm will stay.",
     accept: "Remove",
     is_destructive: true,
   ) {
