@@ -70,6 +70,36 @@ test "another crop may go in on the day of the pull, and no sooner" {
     == ["21-24 Jul 14 to Sep 29", "24-27 Jul 21 to Oct 6", "27-30 Jul 28 to Oct 13"]
 }
 
+// Ann's cornflowers have the head of the bed, and Bea's zinnias stand past them all summer.
+fn behind_the_zinnias(feet: Int, day: Int, switch: [Given]) -> Diary {
+  season_of(
+    [bed_of(feet)],
+    [
+      couple("Ann", 7, day) + cornflowers + switch,
+      couple("Bea", 9, 4) + wanting("zinnia", 13),
+      couple("Cat", 9, 25) + sunflowers,
+    ],
+  )
+}
+
+test "what doesn't fit past the last crop has the ground that's pulled nearer the head" {
+  (feet, stems, stretches) = each(
+    (30, 13, "0-7 Jul 14, 7-14 Jul 21, 14-21 Jul 28"),
+    (40, 15, "30-38 Jul 14, 38-40 Jul 21, 0-6 Jul 21, 6-14 Jul 28"),
+    (60, 15, "30-38 Jul 14, 38-46 Jul 21, 46-54 Jul 28"),
+  )
+  diary = behind_the_zinnias(feet, 10, pulling("cornflower"))
+  expect promised(diary) == [60, 13, stems]
+  expect ground(diary, place: 2).map(it => Text(it.cut_text(" to ").0)).join(", ") == stretches
+  expect ground(diary) + ground(diary, place: 1)
+    == ["0-21 Apr 14 to Jul 11", "21-30 Jun 18 to Oct 8"]
+}
+
+test "it has none of that ground unless it's empty for the whole stay" {
+  diary = each(behind_the_zinnias(30, 10, []), behind_the_zinnias(30, 14, pulling("cornflower")))
+  expect promised(diary) == [60, 13, 0]
+}
+
 test "a crop that's pulled fits in ahead of an earlier booking's" {
   (first, second) = (couple("Ann", 9, 25) + sunflowers, couple("Bea", 7, 10) + cornflowers)
   standing = season_of([bed_of(30)], [first, second])

@@ -2,7 +2,7 @@
 import clock { FakeClock }
 import test_tabs { BrowserTab, css }
 import ../rules/days { day_of }
-import ../rules/helpers { ann, couple, dated, season_of, wanting }
+import ../rules/helpers { ann, bed_of, couple, dated, pulling, season_of, staggered, wanting }
 import ../rules/questions { Answer, FreeBed }
 import ./steps { fill_in, open_season, turn_to, turn_to_wedding }
 
@@ -55,6 +55,35 @@ test "each stretch names its couple, and the map runs to the last wedding day" {
 
   turn_to_wedding(tab, "Ann", "Free beds")
   expect tab.texts(css(".planting")) == ["Zinnia for Ann", "Zinnia for Bea"]
+}
+
+test "a sowing that has two stretches of one bed shows both, on every page" {
+  set_time_limit(2m)
+  diary = season_of(
+    [bed_of(40)],
+    [
+      couple("Ann", 7, 10)
+        + wanting("cornflower", 60)
+        + [("cornflower", :staggers, :no)]
+        + pulling("cornflower"),
+      couple("Bea", 9, 4) + wanting("zinnia", 13),
+      couple("Cat", 9, 25) + wanting("sunflower", 15) + staggered("sunflower", 3, 7),
+    ],
+  )
+  tab = open_season(diary, "Cat", "Sunflower")
+  expect tab.texts(css(".figures dd, .shortfall")) == ["Jul 14", "282", "24 feet"]
+  turn_to(tab, "Sowing calendar")
+  expect tab.texts(css(".detail", showing: "sowing 2"))
+    == ["105 seeds in Bed, 38–40 ft and Bed, 0–6 ft (sowing 2 of 3)"]
+
+  turn_to(tab, "Bed lengths")
+  expect tab.texts(css("tbody tr", showing: "Cat")) == [
+    "Sunflower Cat Bed 0–6 ft 6 Jul 21 Oct 6",
+    "Sunflower Cat Bed 6–14 ft 8 Jul 28 Oct 13",
+    "Sunflower Cat Bed 30–38 ft 8 Jul 14 Sep 29",
+    "Sunflower Cat Bed 38–40 ft 2 Jul 21 Oct 6",
+  ]
+  expect tab.count(css(".planting:not(.absent)"), showing: "Sunflower for Cat") == 4
 }
 
 test "the bed lengths show a couple's whole name, on any screen and on paper" {
