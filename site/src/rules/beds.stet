@@ -6,7 +6,7 @@ import ./questions { Feet }
 pub data Bed { name: Text, feet: Feet, free_from: FarmDay, is_tunnel: Bool = false }
 
 // The days from planting until the ground is cleared. A perennial's never is.
-pub data Stay { from: Day, until: Day? }
+pub data Stay { from: Day, until: Day? } where until is not some(cleared) or from < cleared
 
 fn Stay.is_over_by(self, day: Day) -> Bool { @until is some(cleared) and cleared <= day }
 
@@ -111,7 +111,16 @@ fn is_in_the_way(stretch: Stretch, bed: Size, days: Stay) -> Bool {
     and not stretch.tenant.days.is_over_by(days.from)
 }
 
-// Whether a bed is closed to a sowing, or hasn't one more step past the crops that are in its way.
+// Whether a crop stands in any of the feet that a step from `foot` would take, during its stay.
+spec fn is_blocked(stretches: [Stretch], bed: Size, foot: Int, tenant: Tenant) -> Bool {
+  any stretch in stretches {
+    is_in_the_way(stretch, bed, tenant.days)
+      and foot < stretch.end
+      and (stretch.start - foot) * 12 < tenant.step
+  }
+}
+
+// Whether a bed is closed to a sowing, or hasn't one step anywhere that's empty for its whole stay.
 spec fn is_full(
   taken: [Stretch],
   stretches: [Stretch],
@@ -121,14 +130,10 @@ spec fn is_full(
 ) -> Bool {
   bed.is_tunnel != tenant.is_in_tunnel
     or tenant.days.from < bed.free_from
-    or bed.feet * 12 < tenant.step
-    or (any stretch in taken {
-      is_in_the_way(stretch, at, tenant.days) and (bed.feet - stretch.end) * 12 < tenant.step
-    })
-    or any stretch in stretches {
-      stretch.bed == at
-        and (stretch.tenant == tenant or is_in_the_way(stretch, at, tenant.days))
-        and (bed.feet - stretch.end) * 12 < tenant.step
+    or every foot in 0..bed.feet {
+      (bed.feet - foot) * 12 < tenant.step
+        or is_blocked(taken, at, foot, tenant)
+        or is_blocked(stretches, at, foot, tenant)
     }
 }
 

@@ -1,3 +1,5 @@
+import random { Rng }
+
 fn small_farm() -> Layout {
   Layout([
     Bed { name: "Near", feet: 10, free_from: 0 },
@@ -39,4 +41,73 @@ test "sowings share what room there is equally" {
   sowings = [staying(60, 90), staying(65, 95), staying(70, 99), staying(75, 99)]
   expect small_farm().room_for(sowings, 99) == 7
   expect small_farm().room_for(sowings, 6) == 6
+}
+
+fn any_tenant(edit rng: Rng, step: Spacing) -> Tenant {
+  from = rng.below(100)
+  Tenant { ..staying(from, from + 1 + rng.below(50)), step }
+}
+
+// Three short beds, whose crops come and go. Half of those are an earlier wedding's.
+fn patchy_farm(edit rng: Rng) -> Layout {
+  beds = List.filled_by(3, _ => Bed {
+    name: "Bed",
+    feet: 1 + rng.below(30),
+    free_from: rng.below(3) * 20,
+  })
+
+  var earlier = Layout(beds), layout = Layout(beds)
+  for _ in 0..8 { _ = earlier.place(any_tenant(edit rng, 12), rng.below(12)) }
+  layout.keep_clear_of(earlier)
+  for _ in 0..rng.below(8) { _ = layout.place(any_tenant(edit rng, 12), rng.below(12)) }
+  layout
+}
+
+// Walks each open bed foot by foot, and day by day.
+fn places_for(layout: Layout, tenant: Tenant) -> Int {
+  stay = List.filled_by(200, day => day).filter(day => tenant.days.has(day))
+  var count = 0
+  for at, bed in layout.beds {
+    if tenant.days.from < bed.free_from { continue }
+    var run = 0
+    for foot in 0..=bed.feet {
+      is_empty = foot < bed.feet and not (layout.taken + layout.stretches).any(it => {
+        it.bed == at and it.start <= foot < it.end and stay.any(day => it.tenant.days.has(day))
+      })
+
+      if is_empty { run += 1 } else { (count, run) = (count + run * 12 / tenant.step, 0) }
+    }
+  }
+
+  count
+}
+
+test "a sowing gets all that it asks for, or else every place that's empty for its whole stay" (
+  seed: u32,
+  step: Spacing,
+  steps: u8,
+) {
+  var rng = random.new(seed), layout = patchy_farm(edit rng)
+  tenant = any_tenant(edit rng, step)
+  due = min(Int(steps), places_for(layout, tenant))
+  expect layout.place(tenant, steps) == due
+}
+
+test "sowings get the first length that fits from the one that's wanted, or else the longest" (
+  seed: u32,
+) {
+  var rng = random.new(seed)
+  for _ in 0..20 {
+    layout = patchy_farm(edit rng)
+    (from, gap, days) = (rng.below(60), 1 + rng.below(20), 1 + rng.below(50))
+    step: Spacing = [6, 12, 18, 30][rng.below(4)]
+    sowings = List.filled_by(1 + rng.below(6), sowing => {
+      Tenant { ..staying(from + sowing * gap, from + sowing * gap + days), sowing, step }
+    })
+
+    fitting = List.filled_by(181, steps => steps).filter(steps => layout.has_room(sowings, steps))
+    wanted = rng.below(40)
+    expect layout.room_for(sowings, wanted)
+      == (fitting.first_where(steps => steps >= wanted) else fitting[fitting.size - 1])
+  }
 }

@@ -13,8 +13,8 @@ import ./plans { Plan }
 import ./questions { about }
 import ./season { plans_for }
 
-// A bed is taken as far as its foot `end`, on these days.
-data Taken { bed: Int, end: Int, from: Day, until: Day }
+// A bed is taken from its foot `start` to `end`, on these days.
+data Taken { bed: Int, start: Int, end: Int, from: Day, until: Day }
 
 // A flower, with the ground as the crops before it left it.
 data Trial { field: Field, flower: Flower, wanted: Int, beds: List<Bed>, taken: List<Taken> }
@@ -50,24 +50,31 @@ fn Trial.sowing_days(self, bed_free_from: Day) -> List<Day> {
   List.filled_by(sowings, number => first + number * gap)
 }
 
-// Paces out `steps` for each sowing, past whatever is in its way.
+// Paces out `steps` for each sowing: first past whatever is in its way in each bed, and then from
+// each bed's head, wherever an empty run begins.
 fn Trial.has_room(self, sowing_days: [Day], steps: Int) -> Bool {
   (inches, is_in_tunnel) = (@flower.spacing, @field.says(@flower, :in_tunnel))
   var taken = copy @taken
   for sown in sowing_days {
     (from, until) = (sown + @days_indoors(), @field.day_cleared(@flower, sown) else for_good)
     var left = steps
-    for bed in List.filled_by(@beds.size, at => at).sorted_by(at => -@beds[at].free_from) {
-      if @beds[bed].is_tunnel != is_in_tunnel or from < @beds[bed].free_from { continue }
-      in_the_way = taken.filter(it => it.bed == bed and max(from, it.from) < min(until, it.until))
-      start = 12 * (in_the_way.map(it => it.end).max() else 0)
-      var reached = start
-      while left > 0 and reached + inches <= 12 * @beds[bed].feet {
-        (left, reached) = (left - 1, reached + inches)
-      }
+    for is_from_the_head in [false, true] {
+      for bed in List.filled_by(@beds.size, at => at).sorted_by(at => -@beds[at].free_from) {
+        if @beds[bed].is_tunnel != is_in_tunnel or from < @beds[bed].free_from { continue }
+        in_the_way = taken.filter(it => it.bed == bed and max(from, it.from) < min(until, it.until))
+        ends = Set.of([0] + in_the_way.map(it => it.end)).keys().sorted()
+        for start in if is_from_the_head { ends[..] } else { ends[ends.size - 1..] } {
+          limit =
+            in_the_way.filter(it => it.end > start).map(it => it.start).min() else @beds[bed].feet
+          var reached = 12 * start
+          while left > 0 and reached + inches <= 12 * limit {
+            (left, reached) = (left - 1, reached + inches)
+          }
 
-      if reached > start {
-        taken.push(Taken { bed, end: (reached + 11) / 12, from, until })
+          if reached > 12 * start {
+            taken.push(Taken { bed, start, end: (reached + 11) / 12, from, until })
+          }
+        }
       }
     }
 
@@ -120,7 +127,13 @@ fn rounded_down(amount: F64) -> Int {
 fn check_its_size(field: Field, beds: List<Bed>, earlier: [Stretch], crop: Crop, wanted: Int) {
   taken = earlier.map(it => {
     days = it.tenant.days
-    Taken { bed: it.bed, end: it.end, from: days.from, until: days.until else for_good }
+    Taken {
+      bed: it.bed,
+      start: it.start,
+      end: it.end,
+      from: days.from,
+      until: days.until else for_good,
+    }
   })
 
   trial = Trial { field, flower: crop.flower, wanted, beds, taken }
