@@ -31,7 +31,7 @@ The page is written in Stet, whose pages are experimental. It has been tried onl
   short.
 - What a suggestion would cost counts only that wedding's flowers. It may also take ground or plants
   from a wedding that was booked later.
-- The plan doesn't reuse cleared ground nearer a bed's head, reorder the flowers, suggest two
+- The plan doesn't move one sowing to make room for another, reorder the flowers, suggest two
   changes at once, or try both summers around a midwinter wedding.
 
 ## The rules that it keeps
@@ -81,12 +81,15 @@ one. An answer about the farm, which includes her perennials, can change them al
 - Only tested: which questions are the farm's, and that what the old page saved is read, and gives
   the same figures.
 
-**A crop gets the plants that it needs, or else all the room that the plan finds.** It looks only
-past the last crop that's in the way in each bed, so a crop can be short while ground stands empty.
+**A crop gets the plants that it needs, or else all the room that the plan finds.** A sowing is
+turned away only when the ground that's open to it, and empty for its whole stay, has too few places.
 - Proved: what she plants falls short only if more plants would give no more stems, or would need at
   least as much bed as a length that didn't fit. Waiting for a bed's "Free from" day would do no
   better.
-- Proved: a sowing is turned away only when no bed that's open to it has room past those crops.
+- Proved: a sowing gets less than it asks for only if, once it has what it gets, no bed that's open
+  to it has one more place that's empty for its whole stay.
+- Only tested: which runs it takes and in what order, and that it wastes none of their places. A
+  slow model counts those foot by foot.
 - Only tested: that a longer length wouldn't fit either, that a length is refused only when one of
   its sowings is turned away, that no more plants are sown than are needed, the choice of sowing
   days, and that the plan keeps each crop as it was sized. A slow model sizes each crop of generated
@@ -118,7 +121,7 @@ past the last crop that's in the way in each bed, so a crop can be short while g
 **Whatever goes into a bed fits there, and the letter counts on nothing else.** A bed that's
 narrower than a flower's spacing still counts as one row.
 - Proved: each sowing's stretches have a place for each of its plants, with none split between two
-  beds.
+  stretches.
 - Proved: tubers, corms and plants that go straight in have a place for all that's ordered. Their
   plants are the catalog's percentage of the order, rounded down.
 
@@ -280,7 +283,7 @@ The brief leaves these open, so they're this page's own choices.
   comes up. Where ground runs short, the catalog's percentage of those that fit, rounded down, count
   as plants, and she orders enough for those.
 - Seed sown in place is thinned, and what's started indoors goes out as living plants. Both take
-  ground only for their plants, and each of those has a whole place in one bed.
+  ground only for their plants, and each of those has a whole place in one stretch.
 - A flower has a gap if any year from early to late has none of it in bloom on the cutting days.
   It's promised no stems, and takes no seed or bed.
 - A gap is blamed on a late start only if the sowings can't be made as early as the wedding calls
@@ -288,9 +291,12 @@ The brief leaves these open, so they're this page's own choices.
 - Flowers take their beds in the order of the couple's list, and substitutes come last. That isn't
   always the best possible layout. Established perennials have ground of their own. A new one keeps
   its stretch for good, so the maps give the day that it goes in and no closing date.
-- In each bed, a sowing goes in past the last crop that's in its way, even if ground nearer the head
-  has been cleared. So where sowings take turns, a longer length may fit though a shorter one
-  doesn't, and then they're given the longer.
+- A sowing first goes in past the last crop that's in its way, in every bed that's open to it. Beds
+  that come free latest are filled first, and the rest in her order. Whatever doesn't fit there takes
+  the runs that are empty for its whole stay, in the same order of beds, from each bed's head. Each
+  run that it uses is a stretch of its own.
+- A flower's sowings take their ground in turn, so one can be in a later one's way. Now and then a
+  longer length fits though a shorter one doesn't, and then they're given the longer.
 - A bed with no name goes by its place in her list. If two beds share a name, counting the tunnel,
   the almanac puts its number after every bed's.
 - A request can have one substitute, which can't be a flower that's already in the wedding.

@@ -87,24 +87,6 @@ pub fn Layout.keep_clear_of(edit self, earlier: Layout) {
   @taken.extend(earlier.stretches)
 }
 
-// The first foot of a bed past everything that's in it on any of these days.
-fn first_free_foot(stretches: [Stretch], bed: Size, days: Stay) -> Int {
-  claim result >= 0
-  claim every stretch in stretches {
-    if is_in_the_way(stretch, bed, days) { stretch.end <= result }
-  }
-
-  claim result == 0
-    or any stretch in stretches { is_in_the_way(stretch, bed, days) and stretch.end == result }
-
-  var foot = 0
-  for stretch in stretches {
-    if is_in_the_way(stretch, bed, days) { foot = max(foot, stretch.end) }
-  }
-
-  foot
-}
-
 fn is_in_the_way(stretch: Stretch, bed: Size, days: Stay) -> Bool {
   stretch.bed == bed
     and not days.is_over_by(stretch.tenant.days.from)
@@ -121,67 +103,173 @@ spec fn is_blocked(stretches: [Stretch], bed: Size, foot: Int, tenant: Tenant) -
 }
 
 // Whether a bed is closed to a sowing, or hasn't one step anywhere that's empty for its whole stay.
-spec fn is_full(
-  taken: [Stretch],
-  stretches: [Stretch],
-  at: Size,
-  bed: Bed,
-  tenant: Tenant,
-) -> Bool {
+spec fn is_full(crops: [Stretch], at: Size, bed: Bed, tenant: Tenant) -> Bool {
   bed.is_tunnel != tenant.is_in_tunnel
     or tenant.days.from < bed.free_from
     or every foot in 0..bed.feet {
-      (bed.feet - foot) * 12 < tenant.step
-        or is_blocked(taken, at, foot, tenant)
-        or is_blocked(stretches, at, foot, tenant)
+      (bed.feet - foot) * 12 < tenant.step or is_blocked(crops, at, foot, tenant)
     }
 }
 
-// Beds that come free late are filled first, to save the others for crops that need them sooner.
-fn filling_order(beds: [Bed]) -> List<Int> {
-  claim never panics
-  claim every at in result { 0 <= at < beds.size }
-  claim every at in 0..beds.size { result.has(at) }
+// Some feet of one bed, counted from its head.
+data Run { start: Int, end: Int } where 0 <= start < end <= 1000
 
-  List.filled_by(beds.size, at => at).sorted_by(at => -beds[at].free_from)
+fn Run.steps(self, step: Spacing) -> Int { (@end - @start) * 12 / step }
+
+// Whether these are a bed's empty runs, given the crops that are in it. None has a crop that's in
+// the sowing's way, and every step that has none is in one of them.
+spec fn are_its_runs(runs: [Run], crops: [Stretch], at: Size, bed: Bed, tenant: Tenant) -> Bool {
+  are_empty = every run in runs {
+    run.end <= bed.feet and every crop in crops {
+      if is_in_the_way(crop, at, tenant.days) { crop.end <= run.start or run.end <= crop.start }
+    }
+  }
+
+  are_empty and every foot in 0..bed.feet {
+    (bed.feet - foot) * 12 < tenant.step
+      or is_blocked(crops, at, foot, tenant)
+      or any run in runs { run.start <= foot and (run.end - foot) * 12 >= tenant.step }
+  }
 }
 
-// Gives a sowing up to `steps`, running on from one bed into the next, and returns how many it got.
+spec fn is_within(runs: [Run], start: Int, end: Int) -> Bool {
+  any run in runs { run.start <= start and end <= run.end }
+}
+
+// What's left of a bed's runs once a crop has this stretch of it.
+fn runs_around(runs: [Run], crop: Stretch) -> List<Run> {
+  claim never panics
+  claim every piece in result {
+    (piece.end <= crop.start or crop.end <= piece.start) and is_within(runs, piece.start, piece.end)
+  }
+
+  claim every run in runs {
+    (if run.start < crop.start { is_within(result, run.start, min(run.end, crop.start)) })
+      and if crop.end < run.end { is_within(result, max(run.start, crop.end), run.end) }
+  }
+
+  var left = List<Run>()
+  for run in runs {
+    if run.start < crop.start {
+      left.push(Run { start: run.start, end: min(run.end, crop.start) })
+    }
+
+    if crop.end < run.end {
+      left.push(Run { start: max(run.start, crop.end), end: run.end })
+    }
+  }
+
+  left
+}
+
+// Each bed's runs that are empty for a sowing's whole stay, from its head.
+fn Layout.empty_runs(self, tenant: Tenant) -> List<List<Run>> {
+  claim never panics
+  claim @has_runs(result, tenant)
+
+  var runs = @beds.map(bed => List.filled(1, Run { start: 0, end: bed.feet }))
+  crops = @taken + @stretches
+  for done, crop in crops {
+    invariant runs.size == @beds.size
+    invariant every at, bed in @beds { are_its_runs(runs[at], crops[..done], at, bed, tenant) }
+
+    if crop.bed < runs.size and is_in_the_way(crop, crop.bed, tenant.days) {
+      runs[crop.bed] = runs_around(runs[crop.bed], crop)
+    }
+  }
+
+  runs
+}
+
+// Beds that come free late are filled first, to save the others for crops that need them sooner.
+fn Layout.open_beds(self, tenant: Tenant) -> List<Int> {
+  claim never panics
+  claim every at in result { 0 <= at < @beds.size and @beds[at].is_open_to(tenant) }
+  claim every at, bed in @beds { result.has(at) or not bed.is_open_to(tenant) }
+
+  List
+    .filled_by(@beds.size, at => at)
+    .filter(at => @beds[at].is_open_to(tenant))
+    .sorted_by(at => -@beds[at].free_from)
+}
+
+// Gives a sowing up to `steps`, and returns how many it got. It runs on from one bed into the next,
+// past the last crop that's in its way. What's left over takes the empty runs nearer their heads.
 pub fn Layout.place(edit self, tenant: Tenant, steps: Int) -> Int {
   require steps >= 0
   claim never panics
   claim 0 <= result <= steps
-
-  claim @adds_to(old self, [tenant])
+  claim @gives(old self, tenant, result)
 
   // It gets less than it asks for only if every bed that's open to it is then full.
   claim result == steps
-    or every at in 0..@beds.size { is_full(@taken, @stretches, at, @beds[at], tenant) }
+    or every at in 0..@beds.size { is_full(@taken + @stretches, at, @beds[at], tenant) }
 
-  // A stretch is whole feet, so it may have a short step to spare.
-  claim @steps_of(tenant) >= old @steps_of(tenant) + result
-  claim if tenant.step >= 12 { @steps_of(tenant) == old @steps_of(tenant) + result }
+  in_turn = @open_beds(tenant)
+  var runs = @empty_runs(tenant), placed = 0
 
-  in_turn = filling_order(@beds)
-  var placed = 0
+  // The run that's past a bed's last crop is the one that reaches its end.
+  for at in in_turn {
+    if runs[at].last() is some(run) and run.end == @beds[at].feet {
+      placed += @fill(edit runs, at, copy run, tenant, steps - placed)
+    }
+  }
+
   for turn, at in in_turn {
     invariant placed == steps
-      or every bed in in_turn[..turn] { is_full(@taken, @stretches, bed, @beds[bed], tenant) }
+      or every bed in in_turn[..turn] { runs[bed].all(it => it.steps(tenant.step) == 0) }
 
-    if @beds[at].is_tunnel != tenant.is_in_tunnel or tenant.days.from < @beds[at].free_from {
-      continue
+    while placed < steps and runs[at].first_where(it => it.steps(tenant.step) > 0) is some(run) {
+      invariant placed == steps
+        or every bed in in_turn[..turn] { runs[bed].all(it => it.steps(tenant.step) == 0) }
+
+      placed += @fill(edit runs, at, copy run, tenant, steps - placed)
     }
-
-    start =
-      max(first_free_foot(@taken, at, tenant.days), first_free_foot(@stretches, at, tenant.days))
-    given = min(steps - placed, (@beds[at].feet - start) * 12 / tenant.step)
-    if given <= 0 { continue }
-    end = start + (given * tenant.step).ceil_div(12)
-    @stretches.push(Stretch { bed: at, start, end, tenant })
-    placed += given
   }
 
   placed
+}
+
+fn Bed.is_open_to(self, tenant: Tenant) -> Bool {
+  @is_tunnel == tenant.is_in_tunnel and @free_from <= tenant.days.from
+}
+
+// Gives a sowing up to `steps` from the head of one of its empty runs, as one stretch.
+fn Layout.fill(
+  edit self,
+  edit runs: List<List<Run>>,
+  at: Size,
+  run: Run,
+  tenant: Tenant,
+  steps: Int,
+) -> Int {
+  proved require steps >= 0 and at < @beds.size and @beds[at].is_open_to(tenant)
+  proved require @has_runs(runs, tenant) and runs[at].has(run)
+  claim never panics
+  claim result == min(steps, run.steps(tenant.step)) and @gives(old self, tenant, result)
+  claim @has_runs(runs, tenant)
+  claim every other in 0..runs.size { other == at or runs[other] == (old runs)[other] }
+
+  given = min(steps, run.steps(tenant.step))
+  if given == 0 { return 0 }
+  end = run.start + (given * tenant.step).ceil_div(12)
+  stretch = Stretch { bed: at, start: run.start, end, tenant }
+  runs[at] = runs_around(runs[at], stretch)
+  @stretches.push(stretch)
+  given
+}
+
+spec fn Layout.has_runs(self, runs: [List<Run>], tenant: Tenant) -> Bool {
+  runs.size == @beds.size
+    and every at, bed in @beds { are_its_runs(runs[at], @taken + @stretches, at, bed, tenant) }
+}
+
+// Whether this is the earlier layout, with this many more steps for one sowing. A stretch is whole
+// feet, so it may have a short step to spare.
+spec fn Layout.gives(self, earlier: Layout, tenant: Tenant, steps: Int) -> Bool {
+  @adds_to(earlier, [tenant])
+    and @steps_of(tenant) >= earlier.steps_of(tenant) + steps
+    and if tenant.step >= 12 { @steps_of(tenant) == earlier.steps_of(tenant) + steps }
 }
 
 // Whether this is the earlier layout, with more stretches only for these sowings.
@@ -222,24 +310,47 @@ pub fn Layout.room_for(self, tenants: [Tenant], wanted: Size) -> Int {
     if @has_room(tenants, middle) { enough = middle } else { too_much = middle }
   }
 
-  // Where sowings take turns in the beds, a longer length may fit though a shorter one doesn't. So
-  // each is tried, for as long as the sowings that stand beside the first still have room.
-  first_turn = tenants.filter(tenant => tenants[0].days.has(tenant.days.from))
-  if first_turn.size == tenants.size { return enough }
-
-  whole_farm = @beds.sum(bed => Int(bed.feet)) * 12 / tenants[0].step
-  for longer in too_much + 1..max(wanted, whole_farm) + 1 {
+  // A longer length may fit though a shorter one doesn't, since it can send a sowing to other
+  // ground, and out of a later one's way. So each that the ground could hold is tried.
+  most = @most_steps_for(tenants)
+  for longer in too_much + 1..=max(wanted, most) {
     invariant enough + 1 == longer or not @has_room(tenants, enough + 1)
 
     if @has_room(tenants, longer) {
       enough = longer
       if enough >= wanted { break }
-    } else if not @has_room(first_turn, longer) {
+    } else if longer > most {
       break
     }
   }
 
   enough
+}
+
+// No more than this could be given to each of these sowings, which go in and come out in
+// turn. Any that stand together have to share the ground that's empty on the days that they do.
+fn Layout.most_steps_for(self, tenants: [Tenant]) -> Int {
+  claim never panics
+  claim terminates
+
+  var shares = List<Int>()
+  for first, tenant in tenants {
+    for last in first..tenants.size {
+      from = tenants[last].days.from
+      if not tenant.days.has(from) { break }
+      together = Tenant { ..tenant, days: Stay { from, until: tenant.days.until } }
+      shares.push(@empty_steps(together) / (last - first + 1))
+    }
+  }
+
+  shares.min() else 0
+}
+
+fn Layout.empty_steps(self, tenant: Tenant) -> Int {
+  claim never panics
+
+  runs = @empty_runs(tenant)
+  @open_beds(tenant).flat_map(at => runs[at]).sum(run => run.steps(tenant.step))
 }
 
 pub spec fn Layout.lacks_room(self, tenants: [Tenant], steps: Int) -> Bool {

@@ -43,6 +43,31 @@ test "sowings share what room there is equally" {
   expect small_farm().room_for(sowings, 6) == 6
 }
 
+test "what's left over takes each empty run from the beds' heads, and no place is split" {
+  var layout = small_farm()
+  for (until, feet) in [(60, 4), (99, 2), (60, 5), (99, 7), (99, 2), (60, 3), (99, 5)] {
+    _ = layout.place(staying(50, until), feet)
+  }
+
+  expect layout.place(Tenant { ..staying(60, 90), step: 18 }, 9) == 8
+  expect places(layout)[7..] == ["Near 8-10", "Garlic 0-3", "Garlic 6-11", "Near 0-3"]
+}
+
+// At four feet, the second sowing has the only ground that the third could. At five, the first runs
+// on into Near, and the second goes in past it.
+test "a longer length may fit though the sowings all stand together" {
+  var layout = Layout([
+    Bed { name: "Near", feet: 11, free_from: 0 },
+    Bed { name: "Garlic", feet: 4, free_from: 5 },
+  ])
+  for (from, until, feet) in [(0, 15, 5), (75, 99, 4), (80, 99, 5), (75, 99, 6)] {
+    _ = layout.place(staying(from, until), feet)
+  }
+
+  sowings = [staying(10, 60), staying(20, 70), staying(30, 80)]
+  expect [3, 4, 9].map(wanted => layout.room_for(sowings, wanted)) == [3, 5, 5]
+}
+
 fn any_tenant(edit rng: Rng, step: Spacing) -> Tenant {
   from = rng.below(100)
   Tenant { ..staying(from, from + 1 + rng.below(50)), step }

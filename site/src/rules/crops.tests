@@ -64,28 +64,68 @@ const quick_flower = Flower {
   stems_per_plant: 10,
 }
 
-// Nine feet give as many plants as ten. But where a place fits in the last foot, the second sowing
-// would then stand in both beds, and leave the third no room.
-test "sowings keep a length that fits, if a shorter one wouldn't" {
-  (flower, expected, feet) = each(
-    (Flower { ..quick_flower, stock: :corms, spacing: 12, germination: 15 }, (4, 2), 10),
-    (Flower { ..quick_flower, spacing: 18 }, (12, 6), 9),
-  )
-  var layout = Layout(List.filled(2, Bed { name: "Bed", feet: 10, free_from: always }))
-  thrice = Method { sowings: 3, sowing_gap: 21 }
-  crop = grow(edit layout, larkfield, flower, thrice, 30)
-  expect (crop.harvest.plants, crop.promised()) == expected
-  expect layout.stretches.map(it => (it.bed, it.start, it.end))
-    == [(0, 0, feet), (1, 0, feet), (0, 0, feet)]
+const thrice = Method { sowings: 3, sowing_gap: 21 }
+
+fn two_short_beds() -> Layout {
+  Layout(List.filled(2, Bed { name: "Bed", feet: 10, free_from: always }))
 }
 
-// Six feet fit, and so do ten, but nothing between. A foot holds 12 plants, and a plant is sure of
-// four sevenths of a stem.
-test "sowings that take turns get a longer length, if that fits where a shorter one doesn't" {
-  (wanted, expected) = each((55, (97, 55)), (75, (120, 68)))
-  var layout = Layout(List.filled(2, Bed { name: "Bed", feet: 10, free_from: always }))
-  crop = grow(edit layout, larkfield, quick_flower, Method { sowings: 3, sowing_gap: 21 }, wanted)
-  expect (crop.harvest.plants, crop.promised()) == expected and crop.total_feet == 30
+// Other crops keep the first of three sowings out of the second bed's first ten feet, and keep the
+// third out of all the rest. If the first runs on into that bed, the second follows it, and leaves
+// those feet to the third. So six feet fit, and so do ten, but nothing between.
+fn awkward_beds() -> Layout {
+  stays = unsized_crop(larkfield, quick_flower, thrice, 1, always).tenants().map(it => it.days)
+  cleared = stays.map(stay => stay.until else panic("it's an annual"))
+  var layout = Layout([
+    Bed { name: "First", feet: 9, free_from: day_of(2027, 2, 1) },
+    Bed { name: "Second", feet: 21, free_from: always },
+  ])
+  others = [
+    (Stay { from: always, until: stays[1].from }, 10),
+    (Stay { from: cleared[1], until: none }, 9),
+    (Stay { from: cleared[2], until: none }, 10),
+    (Stay { from: cleared[1], until: none }, 11),
+  ]
+
+  for (days, feet) in others {
+    _ = layout.place(
+      Tenant { flower: "other", sowing: 0, days, is_in_tunnel: false, step: 12 },
+      feet,
+    )
+  }
+
+  layout
+}
+
+fn ground_of(layout: Layout) -> Text {
+  own = layout.stretches.filter(it => it.tenant.flower == quick_flower.id)
+  own.map(it => "{it.bed}: {it.start}-{it.end}").join(", ")
+}
+
+// Nine feet give as many corms that come up as ten do.
+test "sowings keep a length that fits, if a shorter one wouldn't" {
+  corms = Flower { ..quick_flower, stock: :corms, spacing: 12, germination: 15 }
+  (beds, flower, expected, ground) = each(
+    (awkward_beds(), corms, (4, 2), "0: 0-9, 1: 10-11, 1: 11-21, 1: 0-10"),
+    (two_short_beds(), corms, (4, 2), "0: 0-9, 0: 9-10, 1: 0-8, 1: 8-10, 0: 0-7"),
+    (two_short_beds(), Flower { ..quick_flower, spacing: 18 }, (12, 6), "0: 0-9, 1: 0-9, 0: 0-9"),
+  )
+  var layout = beds
+  crop = grow(edit layout, larkfield, flower, thrice, 30)
+  expect (crop.harvest.plants, crop.promised()) == expected and ground_of(layout) == ground
+}
+
+// A foot holds 12 plants, and a plant is sure of four sevenths of a stem.
+test "sowings get a longer length, if that fits where a shorter one doesn't" {
+  (beds, wanted, expected) = each(
+    (awkward_beds(), 55, (97, 55, 30)),
+    (awkward_beds(), 75, (120, 68, 30)),
+    (two_short_beds(), 55, (97, 55, 27)),
+    (two_short_beds(), 75, (120, 68, 30)),
+  )
+  var layout = beds
+  crop = grow(edit layout, larkfield, quick_flower, thrice, wanted)
+  expect (crop.harvest.plants, crop.promised(), crop.total_feet) == expected
 }
 
 test "every sowing gets ground for its plants, however two short beds are shared" {

@@ -65,9 +65,13 @@ test "another crop may go in on the day of the pull, and no sooner" {
   expect ground(in_time, place: 1)[0] == "0-8 Jul 14 to Sep 29"
 
   too_late = july_then_september(14, pulling("cornflower"))
-  expect promised(too_late) == [60, 5] and ground(too_late) == ["0-21 Apr 17 to Jul 15"]
-  expect ground(too_late, place: 1)
-    == ["21-24 Jul 14 to Sep 29", "24-27 Jul 21 to Oct 6", "27-30 Jul 28 to Oct 13"]
+  expect promised(too_late) == [60, 15] and ground(too_late) == ["0-21 Apr 17 to Jul 15"]
+  expect ground(too_late, place: 1) == [
+    "21-29 Jul 14 to Sep 29",
+    "29-30 Jul 21 to Oct 6",
+    "0-7 Jul 21 to Oct 6",
+    "7-15 Jul 28 to Oct 13",
+  ]
 }
 
 // Ann's cornflowers have the head of the bed, and Bea's zinnias stand past them all summer.

@@ -24,7 +24,7 @@ BedLine is fields.Fields
 fn line_for(plot: Plot, plan: Plan) -> BedLine {
   (stretch, tenant) = (plot.stretch, plot.stretch.tenant)
   BedLine {
-    id: "{plot.place} {stretch.bed} {tenant.flower} {tenant.sowing}",
+    id: "{plot.place} {stretch.bed} {stretch.start} {tenant.flower} {tenant.sowing}",
     bed: plan.layout.beds[stretch.bed].name,
     start: stretch.start,
     feet: stretch.feet(),
