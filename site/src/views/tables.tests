@@ -1,6 +1,8 @@
 // Every table shows all that's in it, without scrolling sideways.
 import json
+import random { Rng }
 import test_tabs { BrowserTab, css, open_blank_tab }
+import ../pages { Section }
 import ../rules/catalog { original }
 import ../rules/diary { Diary }
 import ../rules/flowers { Flower }
@@ -69,4 +71,47 @@ test "two varieties, three beds and a wedding day can each be read whole" {
     expect cut_off(tab, width) == []
     expect shown.all(text => tab.texts(css("td")).has(text))
   }
+}
+
+// From one word to eight, some of which are too long for a phone.
+fn any_name(edit rng: Rng) -> Text {
+  words = ["of", "Giant", "Benary’s", "Featherstonehaugh", "W".repeat(45)]
+  List.filled_by(1 + rng.below(8), _ => words[rng.below(words.size)]).join(" ")
+}
+
+// The widths include those on either side of where the contents fold away.
+test "any table on any page is whole, whatever its names, in any window and on paper" {
+  set_time_limit(4m)
+  var rng = random.new(each(0..2))
+  beds = List.filled_by(6, _ => FreeBed { name: any_name(edit rng), feet: 1000 })
+  diary = season_of(
+    [("", :beds, :beds(beds))],
+    [
+      couple(any_name(edit rng), 9, 22) + two_zinnias(1500, 6000),
+      couple(any_name(edit rng), 9, 25)
+        + wanting("sunflower", 10_000)
+        + staggered("sunflower", 6, 7),
+    ],
+  )
+  varieties = List.filled_by(2, _ => Text("Zinnia {any_name(edit rng)}"))
+  var tables = 0
+  for page in Section.all.map(it => Text(it.name)) + ["season", "catalog"] {
+    tab = open_table(diary, varieties, page)
+    tables += tab.count(css("table"))
+    if tab.count(css("table")) > 0 {
+      for width in [320, 760, 761, 1920]
+          + List.filled_by(6, at => 400 + 150 * at + rng.below(150)) {
+        tab.resize(width, 3000)
+        expect cut_off(tab, width) == []
+      }
+
+      tab.resize(720, 3000)
+      tab.set_printing(true)
+      expect cut_off(tab, 720) == []
+    }
+
+    tab.close()
+  }
+
+  expect tables == 4
 }
