@@ -174,6 +174,10 @@ accept, its answer is the one from before she began typing, or none if there was
 "Free from" altogether frees the bed all year.
 - Only tested: all of this, by typing runs of keys into each date field in Chromium.
 
+**Every table shows its names, dates and figures whole,** without scrolling sideways, in any window
+from 320 to 1,920 px, and on paper. Names wrap, and in a window under 1,020 px each row is a card.
+- Only tested: all of this, in Chromium, with long names at eleven widths.
+
 **Planning never stops the page.**
 - Proved: for any answers and any catalog, working out every wedding's plan ends without a crash,
   unless memory runs out.

@@ -53,6 +53,20 @@ figcaption { margin-top: 0.5rem }
 .figures dt { color: var(--faded-ink); font-size: 0.72rem; letter-spacing: 0.15em; text-transform: uppercase }
 .figures dd { margin: 0; font-size: 1.35rem }
 
+/* A table cuts nothing off. Its figures have the width that they need, and its names wrap in the rest. */
+.data-table table { table-layout: auto; min-width: 0 }
+.data-table th.numeric, .data-table th.numeric :is(button, span) { height: auto; text-align: right; white-space: normal }
+.data-table td.wrap { min-width: 5.5rem; overflow-wrap: anywhere }
+.data-table td.wrap:has(.sprig) { min-width: 8rem }
+.data-table th:last-child button { margin-inline-end: 0; padding-inline-end: 0 }
+.data-table .table-actions button { margin-inline: 0 }
+
+/* A narrow table's rows become cards. From this width on, rows fit beside the contents. */
+@media screen and (min-width: 1020px) {
+  .data-table.in-pane { container-type: normal }
+  .data-table th + th, .data-table td + td { padding-inline-start: 0.4rem }
+}
+
 .book { display: grid; grid-template-columns: 15rem minmax(0, 1fr); align-items: start }
 .book > main { padding: 1.6rem clamp(1rem, 3.2vw, 3rem) 3rem }
 
@@ -73,5 +87,6 @@ figcaption { margin-top: 0.5rem }
   :root { print-color-adjust: exact; --background: white }
   .book { display: block }
   .book > main { padding: 0 }
+  .book .data-table { margin-inline: 0; padding-inline: 0 }
   .screen-only, .book-leaf:has(.letter) > header { display: none !important }
 }

@@ -1,5 +1,5 @@
 .bed { margin-bottom: 0.8rem }
-.bed p { display: flex; flex-wrap: wrap; align-items: baseline; gap: 0 0.6rem; margin-bottom: 0.15rem }
+.bed p { display: flex; flex-wrap: wrap; align-items: baseline; gap: 0 0.6rem; margin-bottom: 0.15rem; overflow-wrap: anywhere }
 small { color: var(--faded-ink); font-style: italic }
 
 .soil {

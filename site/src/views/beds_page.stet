@@ -41,22 +41,26 @@ pub view BedsPage(plans: List<Plan>) {
     .sorted_by(it => (it.stretch.bed, it.stretch.start))
     .map(it => line_for(it, plans[it.place]))
   live columns = [
-    column("flower.name", "Flower"),
+    column("flower.name", "Flower", cell_class: "wrap"),
     column("couple", "Couple", cell_class: "wrap"),
-    column("bed", "Bed"),
-    column("start", "Stretch", width: 120),
-    column("feet", "Feet", width: 80),
-    column("planted", "Goes in", width: 110),
-    column("cleared", "Clear by", width: 110),
+    column("bed", "Bed", cell_class: "wrap"),
+    column("start", "Stretch"),
+    column("feet", "Feet"),
+    column("planted", "Goes in"),
+    column("cleared", "Clear by"),
   ].filter(it => it.field != "couple" or book.weddings.size > 1)
   live table = data_table.table(@lines, line => line.id, @columns, is_paged: false)
 
   <Walk plans={plans} plots={@plots}/>
-  <data_table.Table table={@table} label="Bed lengths" empty="Nothing goes in your free beds.">
+  <data_table.Table
+    table={@table}
+    class="in-pane"
+    label="Bed lengths"
+    empty="Nothing goes in your free beds."
+  >
     view cell(line, field) {
       match field {
         "flower.name" => <NamedSprig flower={line.flower}/>
-        "couple" => <span class="couple">{line.couple}</span>
         "start" => "{line.start}–{line.start + line.feet} ft"
         "planted" => "{short(line.planted)}"
         "cleared" => if line.cleared is some(day) { "{short(day)}" } else { "It stays" }

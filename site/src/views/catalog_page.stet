@@ -16,13 +16,13 @@ const habits: List<FilterOption> =
 pub view CatalogPage() {
   var edited: Flower? = none
   live columns = [
-    column("name", "Flower"),
-    column("habit", "Habit", options: habits),
+    column("name", "Flower", cell_class: "wrap"),
+    column("habit", "Habit", options: habits, cell_class: "wrap"),
     column("color", "Color", filter: true),
     column("days_to_bloom", "Days to grow"),
     column("days_in_bloom", "In bloom"),
     column("stems_per_plant", "Stems"),
-    data_table.actions_column("Actions", width: 96),
+    data_table.actions_column("Actions", width: 72),
   ]
   live table = data_table.table(book.flowers, flower => flower.id, @columns, default_sort: "name")
 
@@ -31,7 +31,7 @@ pub view CatalogPage() {
       "These growing times are made up. Put in your own before you send a letter."
     </p>
     <div>
-      <DataTable table={@table} label="Catalog" empty="The catalog is empty.">
+      <DataTable table={@table} class="in-pane" label="Catalog" empty="The catalog is empty.">
         view cell(flower, field) {
           match field {
             "name" => <NamedSprig flower={flower}/>

@@ -29,9 +29,9 @@ fn line_for(wedding: Wedding, place: Size) -> WeddingLine {
 pub view SeasonPage() {
   live lines = List.filled_by(book.weddings.size, place => line_for(book.weddings[place], place))
   live columns = [
-    column("couple", "Couple", sortable: false),
-    column("date", "Wedding day", sortable: false),
-    column("stems", "Promised", sortable: false),
+    column("couple", "Couple", sortable: false, cell_class: "wrap"),
+    column("date", "Wedding day", sortable: false, cell_class: "wrap"),
+    column("stems", "Promised", sortable: false, cell_class: "wrap"),
     data_table.actions_column("Actions"),
   ]
   live table = data_table.table(@lines, line => line.id, @columns, is_paged: false)
@@ -41,7 +41,7 @@ pub view SeasonPage() {
       "The first booked is the first served. A later wedding cuts what it can from earlier plantings, "
       "and gets the ground that’s left."
     </p>
-    <data_table.Table table={@table} label="Weddings">
+    <data_table.Table table={@table} class="in-pane" label="Weddings">
       view cell(line, field) {
         match field {
           "couple" => {

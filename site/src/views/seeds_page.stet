@@ -27,7 +27,7 @@ fn lines_for(plans: [Plan]) -> List<SeedLine> {
 pub view SeedsPage(plans: List<Plan>) {
   live lines = lines_for(plans)
   live columns = [
-    column("flower.name", "Flower"),
+    column("flower.name", "Flower", cell_class: "wrap"),
     column("sowings", "Sowings"),
     column("feet", "Feet of bed"),
     column("plants", "Plants"),
@@ -39,7 +39,12 @@ pub view SeedsPage(plans: List<Plan>) {
   <p class="aside">
     "Each order covers all of a flower’s sowings, and allows for what won’t come up."
   </p>
-  <data_table.Table table={@table} label="Seed order" empty="There’s nothing to order.">
+  <data_table.Table
+    table={@table}
+    class="in-pane"
+    label="Seed order"
+    empty="There’s nothing to order."
+  >
     view cell(line, field) {
       match field {
         "flower.name" => <NamedSprig flower={line.flower}/>

@@ -79,7 +79,8 @@ fn any_name(edit rng: Rng) -> Text {
   List.filled_by(1 + rng.below(8), _ => words[rng.below(words.size)]).join(" ")
 }
 
-// The widths include those on either side of where the contents fold away.
+// The widths include those on either side of where the contents fold away, and the narrowest that
+// has rows in place of cards.
 test "any table on any page is whole, whatever its names, in any window and on paper" {
   set_time_limit(4m)
   var rng = random.new(each(0..2))
@@ -99,7 +100,7 @@ test "any table on any page is whole, whatever its names, in any window and on p
     tab = open_table(diary, varieties, page)
     tables += tab.count(css("table"))
     if tab.count(css("table")) > 0 {
-      for width in [320, 760, 761, 1920]
+      for width in [320, 760, 761, 1020, 1920]
           + List.filled_by(6, at => 400 + 150 * at + rng.below(150)) {
         tab.resize(width, 3000)
         expect cut_off(tab, width) == []
@@ -108,6 +109,7 @@ test "any table on any page is whole, whatever its names, in any window and on p
       tab.resize(720, 3000)
       tab.set_printing(true)
       expect cut_off(tab, 720) == []
+      tab.set_printing(false)
     }
 
     tab.close()
