@@ -30,9 +30,18 @@ The page is written in Stet, whose pages are experimental. It has been tried onl
 - A substitute that two flowers chose goes to the one higher on the list, and the other is shown as
   short.
 - What a suggestion would cost counts only that wedding's flowers. It may also take ground or plants
-  from a wedding that was booked later.
+  from a wedding that was booked later. Pulling a crop can lower a later wedding's promise too, and
+  no figure says so.
 - The plan doesn't move one sowing to make room for another, reorder the flowers, suggest two
-  changes at once, or try both summers around a midwinter wedding.
+  changes at once, or try both summers around a midwinter wedding. So it may say that such a
+  wedding's flowers can't be started soon enough, when they could be in the summer before.
+- Sowings are centered on the cutting days, so 2 or 4 that are far apart can miss a wedding that 1
+  or 3 would fill.
+- The season's calendar warns only of the open wedding's missed days.
+- Bed lengths gives no years, and the seed order has one line for a flower, even if its sowings are
+  in different years.
+- Enter in the couple's wishes adds the first flower that matches by name or color, so "Lavender"
+  adds China aster.
 
 ## The rules that it keeps
 
