@@ -93,10 +93,14 @@ fn is_in_the_way(stretch: Stretch, bed: Size, days: Stay) -> Bool {
     and not stretch.tenant.days.is_over_by(days.from)
 }
 
-// Whether a crop stands in any of the feet that a step from `foot` would take, during its stay.
+// Whether a crop stands in any of the feet that a step from `foot` would take, during its stay. It
+// doesn't call `is_in_the_way`, so that a slip there can't change it too.
 spec fn is_blocked(stretches: [Stretch], bed: Size, foot: Int, tenant: Tenant) -> Bool {
   any stretch in stretches {
-    is_in_the_way(stretch, bed, tenant.days)
+    day = max(tenant.days.from, stretch.tenant.days.from)
+    stretch.bed == bed
+      and (if tenant.days.until is some(cleared) { day < cleared })
+      and (if stretch.tenant.days.until is some(cleared) { day < cleared })
       and foot < stretch.end
       and (stretch.start - foot) * 12 < tenant.step
   }
