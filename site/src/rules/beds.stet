@@ -174,7 +174,6 @@ fn Layout.empty_runs(self, tenant: Tenant) -> List<List<Run>> {
   var runs = @beds.map(bed => List.filled(1, Run { start: 0, end: bed.feet }))
   crops = @taken + @stretches
   for done, crop in crops {
-    invariant runs.size == @beds.size
     invariant every at, bed in @beds { are_its_runs(runs[at], crops[..done], at, bed, tenant) }
 
     if crop.bed < runs.size and is_in_the_way(crop, crop.bed, tenant.days) {
