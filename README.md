@@ -21,9 +21,9 @@ The page is written in Stet, whose pages are experimental. It has been tried onl
 
 ## Its limits
 
-- The plan doesn't know what she really planted. It's worked out afresh from her answers, so removing
-  a wedding or changing an answer can move a crop that's already in the ground. Only a removal
-  warns of that, and it takes it that she kept to the calendar.
+- The plan doesn't know what she really planted. It's worked out afresh from her answers, so
+  removing a wedding or changing an answer can move a crop that's already in the ground. Only a
+  removal warns of that, and it takes it that she kept to the calendar.
 - The cooler never runs out of room. Heat, day length and overwintering aren't modeled.
 - Perennials don't age between years. Those that she has are the one age that she gave, whatever a
   wedding's year, and a new one has its first year's yield in every later summer.
@@ -91,7 +91,8 @@ one. An answer about the farm, which includes her perennials, can change them al
   the same figures.
 
 **A crop gets the plants that it needs, or else all the room that the plan finds.** A sowing is
-turned away only when the ground that's open to it, and empty for its whole stay, has too few places.
+turned away only when the ground that's open to it, and empty for its whole stay, has too few
+places.
 - Proved: what she plants falls short only if more plants would give no more stems, or would need at
   least as much bed as a length that didn't fit. Waiting for a bed's "Free from" day would do no
   better.
@@ -167,7 +168,8 @@ wedding's answers. An answer about a perennial still counts for another wedding 
 
 **Before a wedding is removed, she's told what that would change of her work so far.** The question
 names each other couple and flower with a sowing or planting out, before today, that would be added,
-dropped, or changed in day, quantity or stretch. That includes an unfinished wedding's first guesses.
+dropped, or changed in day, quantity or stretch. That includes an unfinished wedding's first
+guesses.
 - Proved: of a wedding's chores with the removal and without it, a flower is named just when one of
   its sowings or plantings before today is in one list and not in the other.
 - Only tested: that those are the right two lists, for each later wedding, and that a chore's words
@@ -305,9 +307,9 @@ The brief leaves these open, so they're this page's own choices.
   always the best possible layout. Established perennials have ground of their own. A new one keeps
   its stretch for good, so the maps give the day that it goes in and no closing date.
 - A sowing first goes in past the last crop that's in its way, in every bed that's open to it. Beds
-  that come free latest are filled first, and the rest in her order. Whatever doesn't fit there takes
-  the runs that are empty for its whole stay, in the same order of beds, from each bed's head. Each
-  run that it uses is a stretch of its own.
+  that come free latest are filled first, and the rest in her order. Whatever doesn't fit there
+  takes the runs that are empty for its whole stay, in the same order of beds, from each bed's head.
+  Each run that it uses is a stretch of its own.
 - A flower's sowings take their ground in turn, so one can be in a later one's way. Now and then a
   longer length fits though a shorter one doesn't, and then they're given the longer.
 - A bed with no name goes by its place in her list. If two beds share a name, counting the tunnel,
