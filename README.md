@@ -42,6 +42,8 @@ The page is written in Stet, whose pages are experimental. It has been tried onl
   in different years.
 - Enter in the couple's wishes adds the first flower that matches by name or color, so "Lavender"
   adds China aster.
+- Chromium takes a lone "0" in an emptied "Free from" for an empty field, so a reload at that moment
+  leaves the bed free all year.
 
 ## The rules that it keeps
 
