@@ -1,7 +1,8 @@
 import test_tabs { css, open_tab }
-import ../rules/helpers { wedding_with_only }
+import ../rules/days { Yearly }
+import ../rules/helpers { Given, ann, dated, season_of, wanting, wedding_with_only }
 import ../rules/notebook { Notebook }
-import ./steps { open_sample, open_wedding, turn_to }
+import ./steps { open_sample, open_season, open_wedding, turn_to }
 
 with test_tabs
 
@@ -164,5 +165,29 @@ test "seed that's sown in place takes ground only for the plants left after thin
     "Mon 19 July 2027: 417 seeds in Bed, 32–64 ft (sowing 2 of 2)",
     "Sunflower | 2 | 64 | 750 | 90% | 834 seeds",
     "Sunflower, yellow 60 stems",
+  ]
+}
+
+test "one stem from one foot of bed is written in the singular" {
+  tab = open_season(season_of([], [ann + wanting("zinnia", 1)]), "Ann", "Zinnia")
+  expect tab.texts(css(".figures dd")) == ["Jun 11", "4", "1 foot"]
+  turn_to(tab, "The letter")
+  expect tab.has_text(css(".opening"), "I can promise you 1 stem:")
+}
+
+test "a southern calendar runs over the new year, with the sayings for its own summer" {
+  frosts: List<Given> = [
+    ("", :last_frost, :yearly(Yearly { month: 10, day: 1 })),
+    ("", :first_frost, :yearly(Yearly { month: 4, day: 20 })),
+  ]
+  wedding = ann + [dated(:wedding_date, 3, 2, year: 2028)] + wanting("cosmos", 60)
+  tab = open_season(season_of(frosts, [wedding]), "Ann", "Sowing calendar")
+  expect tab.texts(css(".month h2, .saying")) == [
+    "November 2027",
+    "Sow one for the slug and one for the vase.",
+    "December 2027",
+    "A stem pinched is two stems earned.",
+    "February 2028",
+    "The more you cut, the more will come.",
   ]
 }

@@ -134,3 +134,18 @@ test "whichever wedding is removed from any season, just the work that would cha
     expect said == if due.is_empty() { as_ever } else { warning_of(named) }
   }
 }
+
+test "a wedding's flowers are named in the order that they went out"
+    with Clock = at_noon_on(2027, 7, 15) {
+  for_bea = couple("Bea", 9, 18)
+    + wanting("zinnia", 80)
+    + wanting("cosmos", 20)
+    + [("", :order, :flowers(["zinnia", "cosmos"]))]
+  weddings = [
+    couple("Ann", 7, 10) + wanting("cornflower", 60),
+    for_bea,
+    couple("Cat", 9, 25) + wanting("sunflower", 15) + staggered("sunflower", 3, 7),
+  ]
+  tab = open_season(season_of([], weddings), "Ann", "The season")
+  expect asked_of(tab, "Ann") == warning_of("Bea’s Cosmos, Bea’s Zinnia and Cat’s Sunflower")
+}

@@ -2,7 +2,7 @@
 import random
 import test_tabs { BrowserTab, css, open_tab }
 import ../rules/helpers { ann, couple, season_of, wanting }
-import ./steps { answers, fill_in, open_sample, open_season, reopen, turn_to }
+import ./steps { answers, fill_in, open_sample, open_season, reopen, turn_to, turn_to_wedding }
 
 with test_tabs
 
@@ -122,5 +122,47 @@ test "no link on a page of the sample leads out of it, whichever of its weddings
   for page in tab.texts(css("nav .name")) {
     turn_to(tab, page)
     expect tab.count(css(`a[href*="season=sample"]`)) == tab.count(css("a"))
+  }
+}
+
+const ann_and_bea =
+  season_of([], [ann + wanting("zinnia", 80), couple("Bea", 9, 11) + wanting("zinnia", 120)])
+
+test "the cover keeps her open wedding, and the way back from the sample opens her first" {
+  tab = open_season(ann_and_bea, "Bea", "The letter")
+  tab.click("Flowers for a Fixed Date")
+  tab.click("Go on with my wedding")
+  expect tab.texts(css(".greeting")) == ["Dear Bea,"]
+
+  go_to_the_sample(tab)
+  tab.click("Go to my own wedding")
+  expect tab.texts(css(".greeting")) == ["Dear Ann,"]
+}
+
+test "an unknown wedding opens the first, and an unknown season is her own" {
+  (address, greeting, is_sample) = each(
+    ("/?page=letter&wedding=gone", "Dear Ann,", false),
+    ("/?season=other&page=letter", "Dear Ann,", false),
+    ("/?season=sample&page=letter&wedding=gone", "Dear Nora and Theo,", true),
+  )
+  tab = open_season(ann_and_bea, "Bea", "The letter")
+  tab.visit(address)
+  expect tab.texts(css(".greeting")) == [greeting] and is_the_samples(tab) == is_sample
+  expect tab.count(css(".caution:not(:has(a))")) == 0
+}
+
+test "links have the addresses that bookmarks have always had" {
+  set_time_limit(2m)
+  tab = open_season(ann_and_bea, "Ann", "Three seasons")
+  expect tab.address() == "/?page=seasons"
+  turn_to_wedding(tab, "Bea", "Zinnia")
+  expect tab.address() == "/?page=flower-zinnia&wedding=1"
+  tab.click("Flowers for a Fixed Date")
+  expect tab.address() == "/?page=&wedding=1"
+  tab.click("See a sample wedding")
+  expect tab.address() == "/?season=sample&page=seasons"
+  for (page, id) in [("The season", "season"), ("The catalog", "catalog"), ("Free beds", "beds")] {
+    turn_to(tab, page)
+    expect tab.address() == "/?season=sample&page={id}"
   }
 }

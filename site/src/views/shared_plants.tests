@@ -59,11 +59,13 @@ test "a chapter names the weddings that hold plants, only if those would have he
   expect tab.has_text(css(".reason"), "frost") == (month == 10)
 }
 
+fn mint_for(name: Str, day: Int, stems: Int) -> List<Given> {
+  couple(name, 9, day) + wanting("mint", stems)
+}
+
 test "perennials that she has are counted once, for every wedding" {
   set_time_limit(2m)
-  weddings = [("Ann", 18, 10), ("Bea", 20, 20), ("Cy", 19, 30)].map(
-    ((name, day, stems)) => couple(name, 9, day) + wanting("mint", stems)
-  )
+  weddings = [mint_for("Ann", 18, 10), mint_for("Bea", 20, 20), mint_for("Cy", 19, 30)]
   tab = open_season(season_of(growing("mint", 100), weddings), "Cy", "Mountain mint")
   expect tab.texts(css(".source, .held")) == [
     "18 stems from the plants that you have, holding 37 of 38 free plants",
@@ -139,4 +141,25 @@ test "a perennial that's in another wedding is offered for what its free plants 
   weddings = [ann + wanting(flower, 15), couple("Bea", 9, day) + wanting("peony", 30)]
   farm = growing("sedum", 50) + growing("peony", 20)
   expect offer_of(open_season(season_of(farm, weddings), "Bea", "Peony"), "Autumn sedum") == offer
+}
+
+test "three weddings that hold her perennials are named in one list" {
+  weddings = [("Ann", 18, 10), ("Bea", 18, 10), ("Cat", 19, 10), ("Dee", 18, 30)].map(
+    ((name, day, stems)) => mint_for(name, day, stems)
+  )
+  tab = open_season(season_of(growing("mint", 100), weddings), "Dee", "Mountain mint")
+  expect tab.texts(css(".source, .held")) == [
+    "18 stems from the plants that you have, holding 37 of 37 free plants",
+    "Ann’s, Bea’s and Cat’s weddings hold plants that would have given more.",
+  ]
+}
+
+test "one stem and one free plant are written in the singular" {
+  diary = season_of(growing("mint", 22), [mint_for("Ann", 18, 10), mint_for("Bea", 18, 1)])
+  expect open_season(diary, "Bea", "Mountain mint").texts(css(".verdict, .source, .shortfall h2"))
+    == [
+      "You can promise 0 of 1 stem",
+      "0 stems from the plants that you have, holding 0 of 1 free plant",
+      "1 stem short",
+    ]
 }

@@ -1,8 +1,8 @@
 import test_tabs { BrowserTab, css, open_tab }
 import ../rules/days { date_of, day_of }
-import ../rules/helpers { sample_with, wedding_with_only }
+import ../rules/helpers { ann, sample_with, season_of, staggered, wanting, wedding_with_only }
 import ../rules/questions { Question }
-import ./steps { answers, fill_in, open_sample, open_wedding, reopen, turn_to }
+import ./steps { answers, fill_in, open_sample, open_season, open_wedding, reopen, turn_to }
 
 with test_tabs
 
@@ -176,4 +176,42 @@ test "a wedding that falls between sowings isn't blamed on a late start" {
 test "a first sowing that opens after the last cutting day can't be started soon enough" {
   expect four_sowings_for_july(each(17, 18)).texts(css(".reason"))
     == ["They can’t be started soon enough. In a late season, they open on Jul 18."]
+}
+
+fn asters_three_weeks_apart(sowings: Int) -> BrowserTab {
+  wedding = ann + wanting("china_aster", 20) + staggered("china_aster", sowings, 21)
+  open_season(season_of([], [wedding]), "Ann", "China aster")
+}
+
+test "an even number of sowings can miss the wedding, and the remedy is to sow once" {
+  tab = asters_three_weeks_apart(each(2, 4))
+  expect tab.texts(css(".verdict strong, .reason, .remedy strong, .remedy small")) == [
+    "0",
+    "If the season is ordinary, no sowing is in bloom when you need to cut.",
+    "Sow them all at once",
+    "Promise 20 stems from 32 feet of bed",
+  ]
+}
+
+test "an odd number fills the order from its middle sowing alone" {
+  tab = asters_three_weeks_apart(3)
+  expect tab.texts(css(".verdict strong, .figures dd, .caution"))
+    == ["20", "May 2", "1,125", "96 feet", "2 sowings would miss the wedding in any season."]
+}
+
+test "closing the sample's gap adds its sunflowers to the letter, and changes no other line" {
+  tab = open_sample("The letter")
+  expect tab.has_text(css(".opening"), "I can promise you 265 stems:")
+  turn_to(tab, "Ivory sunflower")
+  tab.click(css(".remedy strong", text: "Make 2 sowings, 10 days apart"))
+  turn_to(tab, "The letter")
+  expect tab.has_text(css(".opening"), "I can promise you 305 stems:")
+  expect tab.texts(css(".letter li")) == [
+    "Lisianthus, blush 60 stems",
+    "Ivory sunflower, cream 40 stems",
+    "Zinnia, apricot 80 stems",
+    "China aster, lavender 50 stems",
+    "Café dahlia, blush 30 stems",
+    "Mountain mint, green 45 stems",
+  ]
 }

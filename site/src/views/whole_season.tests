@@ -2,7 +2,9 @@
 import clock { FakeClock }
 import test_tabs { BrowserTab, css }
 import ../rules/days { day_of }
-import ../rules/helpers { ann, bed_of, couple, dated, pulling, season_of, staggered, wanting }
+import ../rules/helpers {
+  Given, ann, bed_of, couple, dated, growing, pulling, season_of, staggered, wanting,
+}
 import ../rules/questions { Answer, FreeBed }
 import ./steps { fill_in, open_season, turn_to, turn_to_wedding }
 
@@ -157,4 +159,24 @@ test "the cautions are the open wedding's, and include the plantings that it cut
   expect tab.texts(css(".gone-by")) == ["For Bea: {caution}"]
   turn_to_wedding(tab, "Cy", "Sowing calendar")
   expect tab.count(css(".gone-by")) == 0
+}
+
+test "a season of two years has one seed order, and each letter has its own year" {
+  set_time_limit(2m)
+  farm = growing("hydrangea", 100) + [("hydrangea", :plant_age, :number(2))]
+  order: List<Given> = wanting("dahlia", 30)
+    + wanting("hydrangea", 60)
+    + [("", :order, :flowers(["dahlia", "hydrangea"]))]
+  next_year = couple("Bea", 9, 16) + [dated(:wedding_date, 9, 16, year: 2028)]
+  tab = open_season(season_of(farm, [ann + order, next_year + order]), "Ann", "Seed order")
+  heading = css(".book-leaf > header .rubric")
+  expect tab.texts(heading) == ["The almanac for 2027–2028"]
+  expect cells(tab) == "Café dahlia | 2 | 136 | 170 | 95% | 180 tubers"
+
+  for (name, year) in [("Ann", 2027), ("Bea", 2028)] {
+    turn_to_wedding(tab, name, "The letter")
+    expect tab.texts(heading) == ["The almanac for {year}"]
+    expect tab.texts(css(".letter li"))
+      == ["Café dahlia, blush 30 stems", "Hydrangea, cream 20 stems"]
+  }
 }
