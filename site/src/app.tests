@@ -132,7 +132,7 @@ test "every page opens, for any kind of crop in a likely wedding or an odd one" 
     known = seen.size
     for crop in plan.crops() {
       seen.add(
-        (crop.flower.habit, crop.promised() > 0, crop.sowings.is_empty(), trouble_with(crop))
+        (crop.flower.habit, crop.promised() > 0, crop.sowings().is_empty(), trouble_with(crop))
       )
     }
 

@@ -2,14 +2,14 @@
 // whole wedding again, after the `earlier` ones. So a remedy's figures are those that she gets by
 // taking it, while a substitute's still depend on how she answers its chapter.
 import ./beds { Layout }
-import ./crops { Crop }
+import ./crops { Crop, supply }
 import ./farm { Farm, Method }
 import ./flowers { Flower, FlowerId, days_in_a_bucket }
 import ./harvest { Bloom, Harvest, Season, Shift }
 import ./notebook { Notebook }
 import ./plans { Plan, crops_in }
 import ./questions { Amount, Answer, Topic, about, most_sowings }
-import ./sharing { holders, supply }
+import ./sharing { holders }
 
 pub type Trouble =
   | short_run
@@ -40,14 +40,14 @@ spec fn bands_agree(trouble: Trouble, bloom: Bloom) -> Bool {
 // This is the trouble with its own plants, which have to make up what it can't share.
 pub fn trouble_with(crop: Crop) -> Trouble? {
   claim (result is none) == (crop.shortfall() == 0)
-  claim if result is some(trouble) { bands_agree(trouble, crop.harvest.bloom) }
+  claim if result is some(trouble) { bands_agree(trouble, crop.bloom()) }
 
   if crop.shortfall() == 0 { return none }
 
-  bloom = crop.harvest.bloom
+  bloom = crop.bloom()
   if bloom.gaps().is_empty() {
     if bloom.has_gap() { return :lull }
-    if crop.harvest.stems_per_hundred_plants == 0 { return :too_young }
+    if crop.own.free.stems_per_hundred_plants == 0 { return :too_young }
     return if crop.method.patch is none { :no_room } else { :too_few_plants }
   }
 
@@ -59,21 +59,26 @@ pub fn trouble_with(crop: Crop) -> Trouble? {
 
   if crop.flower.habit == :perennial { return :out_of_season }
   may_be_in_bud = bloom.openings.all(opening => opening + bloom.swing >= bloom.cutting.until)
-  if crop.is_behind and may_be_in_bud { :too_soon } else { :short_run }
+  is_behind = crop.planting is some(planting) and planting.is_behind
+  if is_behind and may_be_in_bud { :too_soon } else { :short_run }
 }
 
 // If a crop falls short, and a year between is leaner than all three seasons, this is its shift.
 pub fn lull_in(crop: Crop) -> Shift? {
   claim if result is some(shift) {
-    0 < shift.abs() < crop.harvest.bloom.swing
-      and crop.shared_stems() + crop.harvest.stems_at(shift) == crop.promised() < crop.wanted
+    0 < shift.abs() < crop.bloom().swing
+      and crop.shared_stems() + crop.own.free.stems_at(shift) == crop.promised() < crop.wanted
   }
 
   claim if trouble_with(crop) == :lull { result is not none }
 
   if crop.shortfall() == 0 { return none }
 
-  harvest = Harvest { ..crop.harvest, plants: crop.plants_tried }
+  harvest = Harvest {
+    ..crop.own.free,
+    plants: crop.planting?.plants_tried else crop.own.free.plants,
+  }
+
   shift = harvest.bloom.leanest_shift()
 
   // A crop with a gap has no plants, so it goes by its bloom.
@@ -184,7 +189,8 @@ fn attempt(
   if improved.promised() <= crop.promised() { return none }
 
   cost = stems_lost(plan, after, crop.flower, improved.promised() - crop.promised())
-  Remedy { change, promised: improved.promised(), feet: improved.total_feet, cost }
+  feet = after.layout.feet_given_to(crop.flower.id)
+  Remedy { change, promised: improved.promised(), feet, cost }
 }
 
 // What the other flowers lose when this one gains. Its substitute counts, for the stems that would

@@ -1,7 +1,6 @@
 import random
 import ./catalog { original, original_flower }
 import ./chores { chores_in }
-import ./crops { grow }
 import ./days { Yearly, date_of, day_of }
 import ./generated { any_answer, any_catalog, any_wedding }
 import ./helpers { plan_of, sample_with }
@@ -132,7 +131,9 @@ test "with room to spare, a flower is offered just if some pattern of sowing cov
       for sowing_gap in 3..=21 {
         var layout = copy plan.layout
         method = Method { sowings, sowing_gap, is_in_cooler: true }
-        if grow(edit layout, plan.farm, brief, method, 40).promised() > 0 { can_stand_in = true }
+        if supply(edit layout, plan.farm, brief, method, 40, []).promised() > 0 {
+          can_stand_in = true
+        }
       }
     }
 

@@ -6,6 +6,7 @@ import ./flowers { Flower }
 import ./growing { Sowing }
 import ./letter { in_stems }
 import ./plans { Plan }
+import ./plantings { Planting }
 import ./questions { Unit }
 
 pub table Job   | verb: Str {
@@ -66,7 +67,7 @@ pub fn chores_in(plan: Plan) -> List<Chore> {
   // from.
   claim every crop in plan.crops() {
     if crop.promised() > 0 {
-      every sowing in crop.sowings { lists(result, crop.flower, sowing) }
+      every sowing in crop.sowings() { lists(result, crop.flower, sowing) }
     }
   }
 
@@ -98,42 +99,50 @@ pub fn season_chores(plans: [Plan]) -> List<(Size, Chore)> {
 }
 
 fn crop_chores(plan: Plan, crop: Crop) -> List<Chore> {
-  claim every sowing in crop.sowings { lists(result, crop.flower, sowing) }
+  claim every sowing in crop.sowings() { lists(result, crop.flower, sowing) }
   claim every it in result { it.job != :pull }
 
   var chores = List<Chore>()
-  for number in 0..crop.sowings.size { chores.append(sowing_chores(plan, crop, number)) }
-  if crop.flower.habit == :repeat and not crop.sowings.is_empty() {
-    chores.append(tending_chores(crop))
+  if crop.planting is some(planting) {
+    for number in 0..planting.sowings.size { chores.append(sowing_chores(plan, planting, number)) }
+    if crop.flower.habit == :repeat and not planting.sowings.is_empty() {
+      chores.append(tending_chores(planting))
+    }
   }
 
   chores.push(cutting_chore(crop))
   chores
 }
 
-fn chore(crop: Crop, day: Day, job: Job, detail: Str) -> Chore {
-  Chore { day, job, flower: crop.flower, detail }
+fn chore(flower: Flower, day: Day, job: Job, detail: Str) -> Chore {
+  Chore { day, job, flower, detail }
 }
 
-fn sowing_chores(plan: Plan, crop: Crop, number: Size) -> List<Chore> {
-  require number < crop.sowings.size
-  claim lists(result, crop.flower, crop.sowings[number])
+fn sowing_chores(plan: Plan, planting: Planting, number: Size) -> List<Chore> {
+  require number < planting.sowings.size
+  claim lists(result, planting.flower, planting.sowings[number])
 
-  sowing = crop.sowings[number]
-  stock = crop.flower.stock.counting(crop.stock_per_sowing())
-  ground =
-    ground_in_words(plan, stretches_of(plan, crop.flower).filter(it => it.tenant.sowing == number))
-  which = if crop.sowings.size > 1 { " (sowing {number + 1} of {crop.sowings.size})" } else { "" }
-
-  if sowing.sown == sowing.planted_out {
-    job = if crop.flower.stock == :seeds { Job.sow } else { :plant_out }
-    return [chore(crop, sowing.sown, job, "{stock} in {ground}{which}")]
+  sowing = planting.sowings[number]
+  stock = planting.flower.stock.counting(planting.stock_per_sowing())
+  ground = ground_in_words(
+    plan,
+    stretches_of(plan, planting.flower).filter(it => it.tenant.sowing == number),
+  )
+  which = if planting.sowings.size > 1 {
+    " (sowing {number + 1} of {planting.sowings.size})"
+  } else {
+    ""
   }
 
-  plants = Unit.plants.counting(crop.harvest.plants)
+  if sowing.sown == sowing.planted_out {
+    job = if planting.flower.stock == :seeds { Job.sow } else { :plant_out }
+    return [chore(planting.flower, sowing.sown, job, "{stock} in {ground}{which}")]
+  }
+
+  plants = Unit.plants.counting(planting.harvest.plants)
   [
-    chore(crop, sowing.sown, :start_indoors, "{stock}{which}"),
-    chore(crop, sowing.planted_out, :plant_out, "{plants} in {ground}{which}"),
+    chore(planting.flower, sowing.sown, :start_indoors, "{stock}{which}"),
+    chore(planting.flower, sowing.planted_out, :plant_out, "{plants} in {ground}{which}"),
   ]
 }
 
@@ -146,37 +155,40 @@ fn ground_in_words(plan: Plan, stretches: [Stretch]) -> Text {
 }
 
 // A repeat bloomer has just one sowing. It's pinched a third of the way from planting to flowering.
-fn tending_chores(crop: Crop) -> List<Chore> {
-  (out, opening) = (crop.sowings[0].planted_out, crop.harvest.bloom.openings[0])
+fn tending_chores(planting: Planting) -> List<Chore> {
+  (out, opening) = (planting.sowings[0].planted_out, planting.harvest.bloom.openings[0])
   var chores = List<Chore>()
-  if crop.method.is_pinched {
-    chores.push(chore(crop, out + (opening - out) / 3, :pinch, "about now, before any buds form"))
+  if planting.method.is_pinched {
+    chores.push(
+      chore(planting.flower, out + (opening - out) / 3, :pinch, "about now, before any buds form")
+    )
   }
 
-  if crop.method.picking != :seldom {
-    how_often = crop.method.picking.label.lower_ascii()
-    chores.push(chore(crop, opening, :pick, "{how_often}, from when the first ones open"))
+  if planting.method.picking != :seldom {
+    how_often = planting.method.picking.label.lower_ascii()
+    chores.push(
+      chore(planting.flower, opening, :pick, "{how_often}, from when the first ones open")
+    )
   }
 
   chores
 }
 
 fn cutting_chore(crop: Crop) -> Chore {
-  cutting = crop.harvest.bloom.cutting
+  cutting = crop.bloom().cutting
   store = if crop.method.is_in_cooler { "the cooler" } else { "water" }
   detail =
     "daily through {short(last_cutting_day(crop))}, into {store}, for {in_stems(crop.promised())}"
-  chore(crop, cutting.from, :cut, detail)
+  chore(crop.flower, cutting.from, :cut, detail)
 }
 
 // The cutting stops early if every planting that it's from has been pulled.
 fn last_cutting_day(crop: Crop) -> Day {
-  wedding = crop.harvest.bloom.cutting.until
-  if crop.own_stems() > 0 { return wedding - 1 }
+  if crop.own.stems > 0 { return crop.wedding - 1 }
 
-  all_gone = crop.shares.map(share => share.harvest.bloom.pulled else wedding).max()
+  all_gone = crop.shares.map(share => share.hold.free.bloom.pulled else crop.wedding).max()
     else panic("its stems come from nowhere")
-  min(all_gone, wedding) - 1
+  min(all_gone, crop.wedding) - 1
 }
 
 fn pulling_chores(plan: Plan) -> List<Chore> {
@@ -186,11 +198,15 @@ fn pulling_chores(plan: Plan) -> List<Chore> {
 }
 
 fn pulling_chore(plan: Plan, crop: Crop) -> Chore? {
-  proved require crop.harvest.bloom.cutting.until == plan.farm.wedding
+  proved require crop.wedding == plan.farm.wedding
   claim (result is not none) == is_due_out(crop, plan)
   claim if result is some(it) { is_its_pull(it, crop, plan) }
 
-  day = try crop.pull_day()
+  day = try crop.method.pull_day(crop.wedding)
   cleared = stretches_of(plan, crop.flower).filter(it => it.tenant.days.until == day)
-  if cleared.is_empty() { none } else { chore(crop, day, :pull, ground_in_words(plan, cleared)) }
+  if cleared.is_empty() {
+    none
+  } else {
+    chore(crop.flower, day, :pull, ground_in_words(plan, cleared))
+  }
 }

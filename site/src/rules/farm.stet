@@ -3,6 +3,7 @@ import unicode
 import ./beds { Bed }
 import ./days { Day, FarmDay, Span, Yearly, date_of }
 import ./flowers { Flower }
+import ./harvest { PullDay }
 import ./notebook { Notebook }
 import ./questions { Amount, LossPercent, Picking, Question, Sowings, Swing, Topic, about }
 
@@ -147,4 +148,9 @@ pub fn Method.of(notebook: Notebook, flower: Flower) -> Method {
   }
 
   method
+}
+
+// The day after the wedding, if she pulls the flower then.
+pub fn Method.pull_day(self, wedding: FarmDay) -> PullDay? {
+  if @is_pulled { wedding + 1 } else { none }
 }

@@ -34,7 +34,7 @@ fn check_the_ground(field: Field, plan: Plan, chores: [Chore], crop: Crop) {
       it => it.tenant.flower == flower.id and it.tenant.sowing == number
     )
     places = ground.sum(it => it.feet() * 12 / flower.spacing) * field.rows(flower)
-    expect places >= crop.harvest.plants
+    expect places >= crop.own.plants
     expect ground.all(it => it.tenant.days.from == planted_out)
     expect ground.all(it => it.tenant.days.until == field.day_cleared(flower, sown))
   }
@@ -51,7 +51,7 @@ fn check_the_letter(wedding: Notebook, flowers: [Flower]) {
     crop = plan.crop_of(flower.id) else panic("a promise has no crop")
     check_the_ground(field, plan, chores, crop)
 
-    var plants: Int = crop.harvest.plants, sown = sowing_days(chores, flower)
+    var plants: Int = crop.own.plants, sown = sowing_days(chores, flower)
     expect sown.is_empty() == field.says(flower, :is_established)
     if sown.is_empty() {
       plants = wedding.number(about(flower, :plant_count))
@@ -151,7 +151,7 @@ test "whatever the calendar puts straight into a bed fits there, and no others a
     rows = max(1, plan.farm.bed_width / flower.spacing)
     places = lengths.sum(feet => feet * 12 / flower.spacing * rows)
     expect planted <= places
-    expect plan.crop_of(flower.id)?.harvest.plants == planted * flower.germination / 100
+    expect plan.crop_of(flower.id)?.own.plants == planted * flower.germination / 100
 
     // Only sowings that take turns in the beds may have as much as a foot left over.
     stays =

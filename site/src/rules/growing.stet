@@ -3,7 +3,7 @@ import time { DayNumber }
 import ./days { Day, FarmDay, Span }
 import ./farm { Farm, Method }
 import ./flowers { Flower, days_in_a_bucket }
-import ./harvest { Bloom, Yield }
+import ./harvest { Bloom, Harvest, Plants, Yield }
 
 pub const pinching_delay = 14
 const pinched_percent = 150
@@ -107,7 +107,23 @@ fn days_to_bloom(farm: Farm, flower: Flower, method: Method) -> Int {
   max(total, flower.days_indoors + 1)
 }
 
-pub fn stems_per_hundred_plants(flower: Flower, method: Method, timing: Schedule) -> Yield {
+// What this many plants in each sowing would give.
+pub fn Schedule.harvest(
+  self,
+  farm: Farm,
+  flower: Flower,
+  method: Method,
+  plants: Plants,
+) -> Harvest {
+  Harvest {
+    bloom: @bloom,
+    plants,
+    stems_per_hundred_plants: stems_per_hundred_plants(flower, method, self),
+    loss_percent: farm.loss_percent,
+  }
+}
+
+fn stems_per_hundred_plants(flower: Flower, method: Method, timing: Schedule) -> Yield {
   claim never panics
   claim can_yield(flower, method, result)
   claim if flower.habit == :perennial and timing.is_behind {
@@ -145,9 +161,16 @@ spec fn days_of_shelter(farm: Farm, flower: Flower, method: Method) -> Int {
   }
 }
 
+// A harvest blooms and yields as her answers and the catalog say, and has her losses.
+pub spec fn is_harvest_of(harvest: Harvest, farm: Farm, flower: Flower, method: Method) -> Bool {
+  is_bloom_of(harvest.bloom, farm, flower, method)
+    and can_yield(flower, method, harvest.stems_per_hundred_plants)
+    and harvest.loss_percent == farm.loss_percent
+}
+
 // A bloom has her seasons and her frost, lasts as the catalog says, and is cut no sooner than its
 // stems will keep.
-pub spec fn is_bloom_of(bloom: Bloom, farm: Farm, flower: Flower, method: Method) -> Bool {
+spec fn is_bloom_of(bloom: Bloom, farm: Farm, flower: Flower, method: Method) -> Bool {
   days_kept = if method.is_in_cooler { min(farm.cooler_days, flower.days_in_cooler) } else { 2 }
   hundredths_of_days = flower.days_in_bloom * method.picking.percent_of_days
   bloom.swing == farm.swing
@@ -195,7 +218,7 @@ pub spec fn has_settled(sowing: Sowing, farm: Farm, flower: Flower) -> Bool {
 }
 
 // Whether a hundred plants give this many stems, by the catalog, her picking and their age.
-pub spec fn can_yield(flower: Flower, method: Method, stems: Int) -> Bool {
+spec fn can_yield(flower: Flower, method: Method, stems: Int) -> Bool {
   match flower.habit {
     :single_cut => stems <= flower.stems_per_plant * 100
     :repeat => stems * 100

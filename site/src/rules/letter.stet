@@ -16,12 +16,12 @@ pub fn promises(crops: [Crop]) -> List<Promise> {
     any crop in crops {
       crop.flower == promise.flower
         and 0 < promise.stems <= crop.wanted
-        and has_in_every_year(crop.harvest, promise.stems - crop.shared_stems())
+        and has_in_every_year(crop.own.free, promise.stems - crop.shared_stems())
     }
   }
 
   claim every crop in crops {
-    if crop.wanted > 0 and has_in_every_year(crop.harvest, crop.wanted - crop.shared_stems()) {
+    if crop.wanted > 0 and has_in_every_year(crop.own.free, crop.wanted - crop.shared_stems()) {
       result.has(Promise { flower: crop.flower, stems: crop.wanted })
     }
   }
@@ -63,7 +63,7 @@ pub fn Letter.of(plan: Plan, couple: Str, grower: Str) -> Letter {
   claim every promise in result.promises {
     any crop in plan.crops() {
       crop.flower == promise.flower
-        and has_in_every_year(crop.harvest, promise.stems - crop.shared_stems())
+        and has_in_every_year(crop.own.free, promise.stems - crop.shared_stems())
         and crop.is_grown_on(plan.farm, plan.layout)
     }
   }

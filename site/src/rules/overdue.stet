@@ -18,7 +18,7 @@ pub fn overdue_starts(crops: [Crop], today: Day) -> List<Start> {
 
   // What would hurt most: stems that rest on a day gone by, with no word of it.
   claim every crop in crops {
-    every sowing in crop.sowings {
+    every sowing in crop.sowings() {
       if crop.promised() > 0 and sowing.sown < today {
         any start in result { start.flower == crop.flower and start.day <= sowing.sown }
       }
@@ -27,7 +27,7 @@ pub fn overdue_starts(crops: [Crop], today: Day) -> List<Start> {
 
   claim every crop in crops {
     every share in crop.shares {
-      if share.stems > 0 and share.sown < today {
+      if share.hold.stems > 0 and share.sown < today {
         any start in result { start.flower == crop.flower and start.day <= share.sown }
       }
     }
@@ -37,7 +37,7 @@ pub fn overdue_starts(crops: [Crop], today: Day) -> List<Start> {
 
   var starts = List<Start>()
   for crop in crops {
-    days = crop.shares.map(share => share.sown) + crop.sowings.map(sowing => Day(sowing.sown))
+    days = crop.shares.map(share => share.sown) + crop.sowings().map(sowing => Day(sowing.sown))
     day = days.min() else continue
     if day < today and crop.promised() > 0 { starts.push(Start { flower: crop.flower, day }) }
   }
@@ -46,9 +46,9 @@ pub fn overdue_starts(crops: [Crop], today: Day) -> List<Start> {
 }
 
 spec fn is_started_on(crop: Crop, day: Day) -> Bool {
-  is_own = any sowing in crop.sowings { sowing.sown == day }
+  is_own = any sowing in crop.sowings() { sowing.sown == day }
   is_shared = any share in crop.shares { share.sown == day }
   (is_own or is_shared)
-    and (every sowing in crop.sowings { day <= sowing.sown })
+    and (every sowing in crop.sowings() { day <= sowing.sown })
     and every share in crop.shares { day <= share.sown }
 }

@@ -2,13 +2,14 @@
 // falls short.
 import ./beds { Layout, Stretch, Tenant }
 import ./catalog
-import ./crops { Crop, keeps_its_ground }
+import ./crops { Crop, keeps_its_ground, supply }
 import ./days { Day }
 import ./farm { Farm, Method }
 import ./flowers { Flower, FlowerId }
 import ./notebook { Notebook }
+import ./plantings { Planting }
 import ./questions { Amount, Answer, Question, Topic, about }
-import ./sharing { is_fair_to, supply }
+import ./sharing { is_fair_to }
 
 part proofs/plans
 
@@ -286,6 +287,8 @@ pub fn crops_in(plans: [Plan?], id: Str) -> List<Crop?> {
   plans.map(plan => plan?.crop_of(id))
 }
 
+pub fn Plan.plantings(self) -> List<Planting> { @crops().filter_map(crop => crop.planting) }
+
 pub fn Plan.wanted(self) -> Int { @requests.sum(request => request.crop.wanted) }
 
 pub fn Plan.promised(self) -> Int { @requests.sum(request => request.promised()) }
@@ -293,13 +296,14 @@ pub fn Plan.promised(self) -> Int { @requests.sum(request => request.promised())
 // Whether the calendar has put this crop in a stretch by this day, and it's neither pulled nor over
 // in a year that runs `shift` days late. It doesn't look at the days that are booked.
 spec fn is_standing(crop: Crop, stretch: Stretch, shift: Int, day: Day) -> Bool {
-  (bloom, number) = (crop.harvest.bloom, stretch.tenant.sowing)
+  planting = crop.planting else return false
+  (bloom, number) = (planting.harvest.bloom, stretch.tenant.sowing)
   stretch.tenant.flower == crop.flower.id
-    and 0 <= number < crop.sowings.size
-    and crop.sowings[number].planted_out <= day
+    and 0 <= number < planting.sowings.size
+    and planting.sowings[number].planted_out <= day
     and (crop.flower.habit == :perennial
       or (day < min(bloom.openings[number] + bloom.days, bloom.frost) + shift
-        and not crop.is_pulled_by(crop.sowings[number], day)))
+        and not planting.is_pulled_by(planting.sowings[number], day)))
 }
 
 // What would hurt the grower most: coming to plant a stretch, and finding a crop still in it.

@@ -2,12 +2,12 @@
 import unicode
 import ./beds { Stretch }
 import ./chapters { Chapter, chapters_of }
-import ./crops { Crop }
 import ./days { Day }
 import ./diary { Diary, WeddingId }
 import ./farm { day_for, words_for }
 import ./flowers { Flower, FlowerId }
 import ./plans { Plan, crops_in, requested_flowers }
+import ./plantings { Planting }
 import ./questions { about }
 import ./sharing {
   a_planting_is_never_overdrawn, all_cut, are_shared_fairly, her_perennials_are_never_overdrawn,
@@ -71,11 +71,13 @@ pub proof fn no_sown_plant_is_promised_twice(
   plans: [Plan?],
   id: Str,
   planter: Size,
-  planting: Crop,
+  planting: Planting,
   day: Day,
 ) {
-  require are_in_turn(plans) and planter < plans.size and plans[planter]?.crop_of(id) == planting
-  claim all_cut(crops_in(plans, id), planter, day) <= planting.harvest.plants
+  require are_in_turn(plans)
+    and planter < plans.size
+    and plans[planter]?.crop_of(id)?.planting == planting
+  claim all_cut(crops_in(plans, id), :sown_for(planter), day) <= planting.harvest.plants
 
   its_crops_are_fair(plans, id)
   a_planting_is_never_overdrawn(crops_in(plans, id), planter, planting, day)
@@ -92,7 +94,7 @@ pub proof fn no_perennial_of_hers_is_promised_twice(
     if crop?.method.patch is some(patch) { patch.plants == plants }
   }
 
-  claim all_cut(crops_in(plans, id), none, day) <= plants
+  claim all_cut(crops_in(plans, id), :her_perennials, day) <= plants
 
   its_crops_are_fair(plans, id)
   her_perennials_are_never_overdrawn(crops_in(plans, id), plants, day)
@@ -165,7 +167,7 @@ pub fn plots_in(plans: [Plan?]) -> List<Plot> {
     plan = found else continue
     for stretch in plan.layout.stretches {
       crop = plan.crop_of(stretch.tenant.flower) else panic("a stretch has no crop")
-      opening = crop.harvest.bloom.openings[stretch.tenant.sowing]
+      opening = crop.bloom().openings[stretch.tenant.sowing]
       plots.push(Plot { place, stretch, flower: crop.flower, opening })
     }
   }

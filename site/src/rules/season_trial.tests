@@ -11,7 +11,7 @@ import ./letter { Letter }
 import ./plans { Plan, crops_in }
 import ./questions { about }
 import ./season { plans_for }
-import ./sharing { holders }
+import ./sharing { Source, holders }
 
 // A wedding's promise from one planting.
 data Cut { place: Size, field: Field, stems: Int, plants: Int }
@@ -112,24 +112,27 @@ fn check_its_sharing(diary: Diary, plans: [Plan], flower: Flower) {
       plantings.push(Planting { planter: none, field, sown: 0, plants })
     }
 
-    var missing: Int = crop.wanted, shares = List<(Size, Int)>(), in_the_way = Set<Size>()
+    var missing: Int = crop.wanted, shares = List<(Source, Int)>(), in_the_way = Set<Size>()
     for edit planting in plantings {
       (stems, others) = planting.cut(flower, place, field, missing)
-      if stems > 0 and planting.planter is some(planter) { shares.push((planter, stems)) }
+      if stems > 0 and planting.planter is some(planter) {
+        shares.push((:sown_for(planter), stems))
+      }
+
       for other in others { in_the_way.add(other) }
       missing -= stems
     }
 
     if sowing_days(plans, place, flower) is [sown] {
       expect missing > 0
-      var own = Planting { planter: place, field, sown, plants: crop.harvest.plants }
+      var own = Planting { planter: place, field, sown, plants: crop.own.plants }
       missing -= own.cut(flower, place, field, missing).0
       plantings.push(own)
     }
 
     listed = Letter.of(plans[place], "", "").promises.filter(it => it.flower == flower)
     expect listed.size <= 1 and listed.sum(it => it.stems) == crop.wanted - missing
-    expect crop.shares.map(it => (it.planter, Int(it.stems))) == shares
+    expect crop.shares.map(it => (it.hold.source, Int(it.hold.stems))) == shares
     expect Set.of(holders(crop, crops[..place])) == if missing > 0 { in_the_way } else { Set() }
   }
 

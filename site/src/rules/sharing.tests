@@ -10,20 +10,20 @@ import ./season { plans_for }
 
 const ann_s_zinnias = ann + wanting("zinnia", 80)
 
+fn in_words(hold: Hold) -> Text { "{hold.stems} from {hold.held} of {hold.free.plants}" }
+
 // For each wedding: its stems, its shares, its own plants, and who holds what it lacks.
 fn outline(diary: Diary, id: Str) -> List<Text> {
   crops = crops_in(plans_for(diary, original), id)
   List.filled_by(crops.size, place => {
     crop = crops[place] else panic("it isn't grown")
     var parts: List<Text> = ["{crop.promised()} stems"]
-    for it in crop.shares {
-      parts.push("{it.stems} from {it.held} of {it.harvest.plants} at {it.planter}")
+    for share in crop.shares {
+      :sown_for(planter) = share.hold.source else panic("a share is of a planting")
+      parts.push("{in_words(share.hold)} at {planter}")
     }
 
-    if crop.harvest.plants > 0 {
-      parts.push("{crop.own_stems()} from {crop.plants_held} of {crop.harvest.plants}")
-    }
-
+    if crop.own.free.plants > 0 { parts.push(in_words(crop.own)) }
     for holder in holders(crop, crops[..place]) { parts.push("held at {holder}") }
     parts.join(", ")
   })

@@ -144,7 +144,7 @@ fn check_its_size(field: Field, beds: List<Bed>, earlier: [Stretch], crop: Crop,
     if outcome.0 > best.0 { best = outcome }
   }
 
-  expect (crop.own_stems(), crop.harvest.plants, lull_in(crop)) == best
+  expect (Int(crop.own.stems), crop.own.free.plants, lull_in(crop)) == best
 }
 
 fn check_every_size(wedding: Notebook, flowers: [Flower], booked: [Plan?] = []) {

@@ -27,7 +27,7 @@ pub view BedMap(layout: Layout, plots: [Plot], day: Day? = none) {
       >
         for position, plot in plots key position {
           if plot.stretch.bed == at {
-            <Planting plot={plot} bed_feet={bed.feet} day={day}/>
+            <PlotOnMap plot={plot} bed_feet={bed.feet} day={day}/>
           }
         }
       </div>
@@ -35,7 +35,7 @@ pub view BedMap(layout: Layout, plots: [Plot], day: Day? = none) {
   }
 }
 
-view Planting(plot: Plot, bed_feet: Int, day: Day?) {
+view PlotOnMap(plot: Plot, bed_feet: Int, day: Day?) {
   (stretch, flower) = (plot.stretch, plot.flower)
   name = book.couple_at(plot.place).map(couple => "{flower.name} for {couple}") else flower.name
   words = "{name}: {Unit.feet.counting(stretch.feet())}, {stretch.tenant.days.in_words()}"

@@ -7,11 +7,12 @@ import ../rules/flowers { Flower }
 import ../rules/harvest { Bloom, Harvest, Season }
 import ../rules/letter { in_stems }
 import ../rules/questions { Unit }
+import ../rules/sharing { Hold }
 import ./timeline { Band, Timeline, Track, range_around }
 
 pub view BloomFigure(crop: Crop) {
-  bloom = crop.harvest.bloom
-  range = range_around(bloom.cutting.until, all_bands(crop))
+  bloom = crop.bloom()
+  range = range_around(crop.wedding, all_bands(crop))
 
   <figure class="plate">
     <p class="verdict">
@@ -19,8 +20,8 @@ pub view BloomFigure(crop: Crop) {
       <strong>{crop.promised().with_commas()}</strong>
       " of {in_stems(crop.wanted)}"
     </p>
-    <Timeline range={range} wedding={bloom.cutting.until} cutting={bloom.cutting}>
-      <Plantings crop={crop} range={range}/>
+    <Timeline range={range} wedding={crop.wedding} cutting={bloom.cutting}>
+      <Sources crop={crop} range={range}/>
     </Timeline>
     <figcaption>
       "Each band is one planting in bloom. The figures count what’s cut on the shaded days, "
@@ -36,8 +37,8 @@ fn meets_frost(bloom: Bloom) -> Bool {
 }
 
 fn blooms_of(crop: Crop) -> List<Bloom> {
-  var blooms = crop.shares.map(share => share.harvest.bloom)
-  if crop.needs_its_own() { blooms.push(crop.harvest.bloom) }
+  var blooms = crop.shares.map(share => share.hold.free.bloom)
+  if crop.needs_its_own() { blooms.push(crop.bloom()) }
   blooms
 }
 
@@ -49,30 +50,30 @@ pub fn all_bands(crop: Crop) -> List<Span> {
   )
 }
 
-// The three seasons of each planting that a crop is cut from.
-pub view Plantings(crop: Crop, range: Span) {
-  for share in crop.shares key share.planter {
-    planter = book.couple_at(share.planter) else continue
+// The three seasons of each source that a crop is cut from.
+pub view Sources(crop: Crop, range: Span) {
+  for share in crop.shares key share.hold.source {
+    :sown_for(place) = share.hold.source else continue
+    planter = book.couple_at(place) else continue
     <p class="source">
-      "{in_stems(share.stems)} from {planter}’s planting, {holding(share.held, share.harvest)}"
-      if share.harvest.bloom.pulled is some(day) { ". It’s pulled on {short(day)}." }
+      "{in_stems(share.hold.stems)} from {planter}’s planting, {holding(share.hold)}"
+      if share.hold.free.bloom.pulled is some(day) { ". It’s pulled on {short(day)}." }
     </p>
-    <Seasons flower={crop.flower} harvest={share.harvest} range={range}/>
+    <Seasons flower={crop.flower} harvest={share.hold.free} range={range}/>
   }
   if crop.needs_its_own() {
-    stems = in_stems(crop.own_stems())
-    if crop.method.patch is not none and book.weddings.size > 1 {
-      <p class="source">
-        "{stems} from the plants that you have, {holding(crop.plants_held, crop.harvest)}"
-      </p>
+    stems = in_stems(crop.own.stems)
+    if crop.own.source == :her_perennials and book.weddings.size > 1 {
+      <p class="source">"{stems} from the plants that you have, {holding(crop.own)}"</p>
     } else if not crop.shares.is_empty() {
       <p class="source">"{stems} from this wedding’s own planting"</p>
     }
-    <Seasons flower={crop.flower} harvest={crop.harvest} range={range}/>
+    <Seasons flower={crop.flower} harvest={crop.own.free} range={range}/>
   }
 }
 
-fn holding(held: Int, free: Harvest) -> Text {
+fn holding(hold: Hold) -> Text {
+  (held, free) = (hold.held, hold.free)
   "holding {held.with_commas()} of {free.plants.with_commas()} free {if free.plants == 1 { "plant" } else { "plants" }}"
 }
 
@@ -115,7 +116,7 @@ view Seasons(flower: Flower, harvest: Harvest, range: Span) {
 // Names the year that holds a promise down, where the three seasons don't show it.
 pub view Lull(crop: Crop) {
   shift = lull_in(crop) else return
-  stems = crop.harvest.stems_at(shift)
+  stems = crop.own.free.stems_at(shift)
 
   <p class="caution lull">
     "There’s a lull between your sowings. A season that ran {Unit.days.counting(shift.abs())} "

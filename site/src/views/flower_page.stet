@@ -7,6 +7,7 @@ import ../rules/days { short }
 import ../rules/flowers { Flower }
 import ../rules/overdue { overdue_starts }
 import ../rules/plans { crops_in }
+import ../rules/plantings { Planting }
 import ../rules/questions { Unit, about }
 import ../rules/sharing { holders }
 import ./blooms { BloomFigure, Lull }
@@ -15,9 +16,11 @@ import ./drawings { Sprig }
 import ./wording { wording_of }
 
 pub view CropReport(flower: Flower, is_answered: Bool) {
-  if book.plan?.crop_of(flower.id) is some(crop) {
+  if book.plan is some(plan) and plan.crop_of(flower.id) is some(crop) {
     <BloomFigure crop={crop}/>
-    if crop.sowings.first() is some(first) { <Needs crop={crop} first_day={short(first.sown)}/> }
+    if crop.planting is some(planting) {
+      <Needs planting={planting} feet={plan.layout.feet_given_to(flower.id)}/>
+    }
     if not crop.needs_its_own() {
       <p class="aside">"Nothing is sown for this wedding. The plants stay as they’re grown."</p>
     }
@@ -35,25 +38,27 @@ pub view CropReport(flower: Flower, is_answered: Bool) {
   }
 }
 
-view Needs(crop: Crop, first_day: Str) {
+view Needs(planting: Planting, feet: Int) {
+  first = planting.sowings.first() else return
+
   <dl class="figures">
-    <div><dt>"Start on"</dt><dd>{first_day}</dd></div>
-    <div><dt>"Plants"</dt><dd>{(crop.harvest.plants * crop.sowings.size).with_commas()}</dd></div>
-    <div><dt>"Bed"</dt><dd>{Unit.feet.counting(crop.total_feet)}</dd></div>
+    <div><dt>"Start on"</dt><dd>{short(first.sown)}</dd></div>
+    <div><dt>"Plants"</dt><dd>{planting.total_plants().with_commas()}</dd></div>
+    <div><dt>"Bed"</dt><dd>{Unit.feet.counting(feet)}</dd></div>
   </dl>
 }
 
 // What the three seasons' figures don't show.
 view Cautions(crop: Crop) {
   if not overdue_starts([crop], book.today.day_number()).is_empty() {
-    <DaysGoneBy wedding={crop.harvest.bloom.cutting.until} crops={[crop]}/>
+    <DaysGoneBy wedding={crop.wedding} crops={[crop]}/>
   }
   <Lull crop={crop}/>
   <Held crop={crop}/>
 
-  idle = crop.harvest.bloom.idle_sowings()
+  idle = crop.bloom().idle_sowings()
 
-  if idle > 0 and crop.own_stems() > 0 {
+  if idle > 0 and crop.own.stems > 0 {
     <p class="caution">"{Unit.sowings.counting(idle)} would miss the wedding in any season."</p>
   }
 }

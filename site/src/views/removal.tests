@@ -84,18 +84,20 @@ test "it names a wedding that would have needed a sowing of its own"
 // What she has done for a flower, if she kept to the plan. This never looks at the calendar.
 fn done_for(found: Plan?, flower: Flower, today: Day) -> List<Text> {
   plan = found else return []
-  crop = plan.crop_of(flower.id) else return []
+  planting = plan.crop_of(flower.id)?.planting else return []
   var done = List<Text>()
-  for number, sowing in crop.sowings {
+  for number, sowing in planting.sowings {
     if sowing.sown < today {
-      done.push("{sowing.sown}: {crop.stock_per_sowing()} started")
+      done.push("{sowing.sown}: {planting.stock_per_sowing()} started")
     }
 
     for it in plan.layout.stretches {
       if it.tenant.flower == flower.id
           and it.tenant.sowing == number
           and sowing.planted_out < today {
-        done.push("{sowing.planted_out}: {crop.harvest.plants} in {it.bed}, {it.start}-{it.end}")
+        done.push(
+          "{sowing.planted_out}: {planting.harvest.plants} in {it.bed}, {it.start}-{it.end}"
+        )
       }
     }
   }

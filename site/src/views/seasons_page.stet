@@ -3,7 +3,7 @@ import ../pages
 import ../rules/chapters { chapter_id }
 import ../rules/letter { in_stems }
 import ../rules/plans { Plan }
-import ./blooms { Lull, Plantings, all_bands }
+import ./blooms { Lull, Sources, all_bands }
 import ./drawings { Sprig }
 import ./timeline { Timeline, range_around }
 
@@ -27,7 +27,7 @@ pub view SeasonsPage(plan: Plan) {
               if at > 0 { ", for {request.crop.flower.name}" }
             </small>
           </h2>
-          <Plantings crop={crop} range={range}/>
+          <Sources crop={crop} range={range}/>
           <Lull crop={crop}/>
         }
       }

@@ -1,8 +1,8 @@
 import fields
 import extra/data_table { column }
-import ../rules/crops { Crop }
 import ../rules/flowers { Flower }
 import ../rules/plans { Plan }
+import ../rules/plantings { Planting }
 import ./drawings { NamedSprig }
 
 data SeedLine { flower: Flower, sowings: Int, plants: Int, stock: Int, feet: Int }
@@ -10,17 +10,17 @@ SeedLine is fields.Fields
 
 // Each flower has one line, for all the weddings that sow it.
 fn lines_for(plans: [Plan]) -> List<SeedLine> {
-  var sown = Map<Text, List<Crop>>()
-  for crop in plans.flat_map(plan => plan.crops()) {
-    if not crop.sowings.is_empty() { sown.get_or_insert(crop.flower.id, []).push(crop) }
+  var sown = Map<Text, List<Planting>>()
+  for planting in plans.flat_map(plan => plan.plantings()) {
+    if not planting.sowings.is_empty() { sown.get_or_insert(planting.flower.id, []).push(planting) }
   }
 
-  sown.map((_, crops) => SeedLine {
-    flower: crops[0].flower,
-    sowings: crops.sum(crop => crop.sowings.size),
-    plants: crops.sum(crop => crop.harvest.plants * crop.sowings.size),
-    stock: crops.sum(crop => crop.stock_per_sowing() * crop.sowings.size),
-    feet: crops.sum(crop => crop.total_feet),
+  sown.map((id, plantings) => SeedLine {
+    flower: plantings[0].flower,
+    sowings: plantings.sum(it => it.sowings.size),
+    plants: plantings.sum(it => it.total_plants()),
+    stock: plantings.sum(it => it.stock_per_sowing() * it.sowings.size),
+    feet: plans.sum(plan => plan.layout.feet_given_to(id)),
   })
 }
 

@@ -24,7 +24,7 @@ view Prompt(plan: Plan, crop: Crop, trouble: Trouble) {
 
   <section class="shortfall" tabindex="-1">
     <h2>
-      if crop.shares.is_empty() and crop.harvest.bloom.has_gap() {
+      if crop.shares.is_empty() and crop.bloom().has_gap() {
         "A gap over the wedding day"
       } else {
         "{in_stems(crop.shortfall())} short"
@@ -127,7 +127,7 @@ fn cost_in_words(cost: Int) -> Text {
 }
 
 fn explain(trouble: Trouble, crop: Crop) -> Text {
-  bloom = crop.harvest.bloom
+  bloom = crop.bloom()
   seasons = bloom.gaps().map(season => season.name).join(" or ")
   match trouble {
     :short_run => "If the season is {seasons}, no sowing is in bloom when you need to cut."

@@ -3,7 +3,7 @@ part of sharing
 
 proof fn nothing_is_cut_before_it_is_planned(crops: [Crop?], planter: Size, day: Day) {
   require are_shared_fairly(crops) and crops.size <= planter
-  claim all_cut(crops, planter, day) == 0
+  claim all_cut(crops, :sown_for(planter), day) == 0
 
   if crops.size > 0 {
     nothing_is_cut_before_it_is_planned(crops[..crops.size - 1], planter, day)
