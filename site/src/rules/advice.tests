@@ -3,30 +3,27 @@ import ./catalog { original, original_flower }
 import ./chores { chores_in }
 import ./days { Yearly, date_of, day_of }
 import ./generated { any_answer, any_catalog, any_wedding }
-import ./helpers { plan_of, sample_with }
+import ./helpers { Given, bed_of, dated, ordering, plan_of, sample_with }
 import ./questions { FreeBed, flower_topics }
 
-fn advice_on(id: Str, changes: [(Text, Topic, Answer)]) -> (Trouble?, List<Remedy>) {
+fn advice_on(id: Str, changes: [Given]) -> (Trouble?, List<Remedy>) {
   notebook = sample_with(changes)
   plan = plan_of(notebook)
   crop = plan.crop_of(id) else panic("it isn't grown")
   (trouble_with(crop), remedies(notebook, original, plan, crop))
 }
 
-fn wedding_on(month: Int, day: Int) -> (Text, Topic, Answer) {
-  ("", :wedding_date, :date(date_of(day_of(2027, month, day))))
-}
-
 test "each trouble is told from the others" {
   expect advice_on("zinnia", []).0 is none
   expect advice_on("white_sunflower", []).0 == :short_run
   expect advice_on("peony", []).0 == :out_of_season
-  expect advice_on("peony", [wedding_on(11, 20)]).0 == :out_of_season
-  expect advice_on("zinnia", [wedding_on(6, 12)]).0 == :too_soon
-  expect advice_on("zinnia", [wedding_on(10, 5)]).0 == :frost
+  expect advice_on("peony", dated(:wedding_date, 11, 20)).0 == :out_of_season
+  expect advice_on("zinnia", dated(:wedding_date, 6, 12)).0 == :too_soon
+  expect advice_on("zinnia", dated(:wedding_date, 10, 5)).0 == :frost
   expect advice_on("zinnia", [("zinnia", :stems, :number(5000))]).0 == :no_room
   expect advice_on("mint", [("mint", :plant_count, :number(3))]).0 == :too_few_plants
-  expect advice_on("peony", [wedding_on(6, 8), ("peony", :plant_age, :number(2))]).0 == :too_young
+  expect advice_on("peony", dated(:wedding_date, 6, 8) + [("peony", :plant_age, :number(2))]).0
+    == :too_young
 }
 
 test "a second sowing closes the sunflowers' gap" {
@@ -35,14 +32,14 @@ test "a second sowing closes the sunflowers' gap" {
 }
 
 test "the tunnel is offered against frost only if she has one" {
-  expect advice_on("zinnia", [wedding_on(10, 9)]).1.map(it => it.change) == [:use_tunnel]
-  expect advice_on("zinnia", [wedding_on(10, 9), ("", :has_tunnel, :no)]).1 == []
+  expect advice_on("zinnia", dated(:wedding_date, 10, 9)).1.map(it => it.change) == [:use_tunnel]
+  expect advice_on("zinnia", dated(:wedding_date, 10, 9) + [("", :has_tunnel, :no)]).1 == []
 }
 
 // The zinnias would fill the tunnel, and leave none of it for the 60 lisianthus.
 test "a remedy says what it would take from other flowers" {
-  order: (Text, Topic, Answer) = ("", :order, :flowers(["zinnia", "lisianthus"]))
-  expect advice_on("zinnia", [wedding_on(10, 9), order]).1.map(it => it.cost) == [60]
+  changes = dated(:wedding_date, 10, 9) + ordering(["zinnia", "lisianthus"])
+  expect advice_on("zinnia", changes).1.map(it => it.cost) == [60]
 }
 
 test "after a remedy, the letter has the stems that it offered, less the cost that it gave" (
@@ -116,14 +113,12 @@ test "with room to spare, a flower is offered just if some pattern of sowing cov
   }
 
   for swing in 5..=21 {
-    notebook = sample_with([
-      wedding_on(9, 1),
-      ("", :order, :flowers([wanted.id])),
-      ("", :swing, :number(swing)),
-      ("", :cooler_days, :number(30)),
-      ("", :has_tunnel, :no),
-      ("", :beds, :beds([FreeBed { name: "Bed", feet: 1000 }])),
-    ])
+    notebook = sample_with(
+      dated(:wedding_date, 9, 1)
+        + ordering([wanted.id])
+        + bed_of(1000)
+        + [("", :swing, :number(swing)), ("", :cooler_days, :number(30)), ("", :has_tunnel, :no)]
+    )
     plan = Plan.of(notebook, [wanted, brief]) else panic("there's no farm")
 
     var can_stand_in = false
@@ -147,10 +142,10 @@ test "any flower that the catalog accepts can be planned, for any day of the yea
   is_staggered: Bool,
 ) {
   flower = Flower { ..any_flower, id: "lisianthus" }
-  notebook = sample_with([
-    wedding_on(date.month, date.day),
-    ("lisianthus", :staggers, if is_staggered { :yes } else { :no }),
-  ])
+  notebook = sample_with(
+    dated(:wedding_date, date.month, date.day)
+      + [("lisianthus", :staggers, if is_staggered { :yes } else { :no })]
+  )
   plan = Plan.of(notebook, [flower]) else panic("there's no farm")
   crop = plan.crops()[0]
   expect remedies(notebook, [flower], plan, crop).all(remedy => remedy.promised <= 60)

@@ -4,7 +4,7 @@ import ./advice { substitutes }
 import ./catalog { original }
 import ./chapters { Chapter, chapters_of }
 import ./generated { Setting, any_answer, any_catalog }
-import ./helpers { plan_of, sample_with }
+import ./helpers { Given, plan_of, sample_with }
 
 fn almanac(notebook: Notebook, flowers: [Flower]) -> (Plan, List<Chapter>, Text) {
   plan = Plan.of(notebook, flowers) else panic("there's no farm")
@@ -72,7 +72,7 @@ test "the almanac returns after she answers every question on another branch" (s
 }
 
 fn with_cosmos(is_gap_closed: Answer, pinches: Answer) -> (Plan, List<Chapter>, Text) {
-  changes: List<(Text, Topic, Answer)> = [
+  changes: List<Given> = [
     ("white_sunflower", :substitute, :flower("cosmos")),
     ("white_sunflower", :staggers, is_gap_closed),
     ("cosmos", :pinches, pinches),

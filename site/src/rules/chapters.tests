@@ -1,5 +1,5 @@
 import ./catalog { original }
-import ./helpers { sample_with }
+import ./helpers { ordering, sample_with }
 
 fn outline(notebook: Notebook) -> List<Text> {
   chapters = chapters_of(notebook, original, Plan.of(notebook, original))
@@ -9,7 +9,7 @@ fn outline(notebook: Notebook) -> List<Text> {
 expect outline(Notebook()) == ["wedding 4/4", "frosts 4/4", "beds 2/2", "shelter 2/2", "order 1/1"]
 
 test "a substitute's chapter follows the flower that it stands in for" {
-  expect outline(sample_with([("", :order, :flowers(["peony", "cosmos"]))]))[3..]
+  expect outline(sample_with(ordering(["peony", "cosmos"])))[3..]
     == ["shelter 0/6", "order 0/1", "flower-peony 0/5", "flower-dahlia 0/4", "flower-cosmos 5/5"]
 }
 

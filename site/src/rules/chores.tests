@@ -1,7 +1,7 @@
-import ./helpers { plan_of, sample_with }
+import ./helpers { ordering, plan_of, sample_with }
 
 fn calendar_for(id: Str) -> List<Text> {
-  plan = plan_of(sample_with([("", :order, :flowers([id])), ("sunflower", :staggers, :yes)]))
+  plan = plan_of(sample_with(ordering([id]) + [("sunflower", :staggers, :yes)]))
   chores_in(plan).map(it => "{short(it.day)} {it.job.verb}: {it.detail}")
 }
 

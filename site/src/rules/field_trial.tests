@@ -7,7 +7,9 @@ import ./days { Day, Yearly, date_of, day_of, short }
 import ./field { Field }
 import ./flowers { Flower }
 import ./generated { Setting, any_catalog }
-import ./helpers { plan_of, sample_with, wedding_with_only }
+import ./helpers {
+  ann, bed_of, dated, plan_of, sample_with, southern_frosts, wanting, wedding_of, with_beds,
+}
 import ./letter { Letter }
 import ./notebook { Notebook }
 import ./plans { Plan }
@@ -72,10 +74,13 @@ test "every promised stem is in the buckets, from plants that have ground" (seed
 // Cosmos bloom for 56 days, so they open 27 days before the cutting. They're sown 75 days before
 // that, and spend 21 indoors.
 test "a southern farm sows in November for a wedding that's cut on a leap day" {
-  wedding = wedding_with_only("cosmos", [100], [])
-    .given(Question { topic: :wedding_date }, :date(date_of(day_of(2028, 3, 2))))
-    .given(Question { topic: :last_frost }, :yearly(Yearly { month: 10, day: 1 }))
-    .given(Question { topic: :first_frost }, :yearly(Yearly { month: 4, day: 20 }))
+  wedding = wedding_of(
+    southern_frosts
+      + bed_of(100)
+      + ann
+      + dated(:wedding_date, 3, 2, year: 2028)
+      + wanting("cosmos", 60)
+  )
   expect chores_in(plan_of(wedding)).map(it => "{short(it.day)} {it.job.verb}")
     == ["Nov 19 Start indoors", "Dec 10 Plant out", "Feb 2 Start picking", "Feb 29 Cut"]
   check_the_letter(wedding, original)
@@ -112,7 +117,7 @@ test "whatever she calls her beds, the almanac has a different name for each" {
   var names = List<Text>()
   for _ in 0..3 { names.push(bed_names[each(0..bed_names.size)]) }
   beds = names.map(name => FreeBed { name, feet: 30 })
-  shown = plan_of(sample_with([("", :beds, :beds(beds))])).layout.beds.map(bed => bed.name)
+  shown = plan_of(sample_with(with_beds(beds))).layout.beds.map(bed => bed.name)
 
   expect Set.of(shown.map(name => name.lower_ascii())).size == 4
   for at, name in names {

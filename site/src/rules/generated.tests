@@ -5,7 +5,7 @@ import ./days { Day, Yearly, date_of, day_of }
 import ./diary { Diary }
 import ./farm { day_for }
 import ./flowers { Flower, Habit, Stock }
-import ./helpers { sample_with }
+import ./helpers { Given, sample_with }
 import ./notebook { Notebook }
 import ./plans { requested_flowers }
 import ./questions { Answer, FarmDate, FreeBed, Picking, Question, Topic, about, flower_topics }
@@ -32,7 +32,7 @@ fn any_bed(edit rng: Rng, earliest: Day) -> FreeBed {
 pub fn any_wedding(seed: Int) -> Notebook {
   var rng = random.stream(seed, 0)
   order: List<Text> = List.filled_by(6, _ => original[rng.below(original.size)].id)
-  var answers: List<(Text, Topic, Answer)> = [
+  var answers: List<Given> = [
     ("", :order, :flowers(order)),
     ("", :wedding_date, :date(date_of(new_year + 140 + rng.below(170)))),
     ("", :start_date, :date(date_of(new_year + rng.below(150)))),

@@ -1,7 +1,7 @@
-import ./helpers { plan_of, sample_with }
+import ./helpers { ordering, plan_of, sample_with }
 
 fn letter_for(order: List<Text>) -> Letter {
-  changed = sample_with([("", :order, :flowers(order)), ("mint", :plant_count, :number(10))])
+  changed = sample_with(ordering(order) + [("mint", :plant_count, :number(10))])
   Letter.of(plan_of(changed), "Nora and Theo", "Hazel")
 }
 

@@ -2,7 +2,7 @@ import ./catalog { original }
 import ./chores { chores_in }
 import ./days { day_of, short }
 import ./generated { Setting, any_catalog }
-import ./helpers { plan_of, sample_with }
+import ./helpers { ordering, pinched, plan_of, sample_with }
 import ./letter { Letter }
 import ./plans { Plan }
 
@@ -20,7 +20,7 @@ test "flowers are listed by their first day, once that has passed" {
 
 test "flowers that start on one day are in the letter's order" {
   order: List<Text> = each(["dahlia", "burgundy_dahlia"], ["burgundy_dahlia", "dahlia"])
-  plan = plan_of(sample_with([("", :order, :flowers(order)), ("burgundy_dahlia", :pinches, :yes)]))
+  plan = plan_of(sample_with(ordering(order) + pinched("burgundy_dahlia")))
   starts = overdue_starts(plan.crops(), plan.farm.wedding)
   expect starts[0].day == starts[1].day and starts.map(start => start.flower.id) == order
 }

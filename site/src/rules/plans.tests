@@ -1,7 +1,6 @@
-import ./helpers { plan_of, sample_with }
-import ./questions { Answer, FreeBed, Topic }
+import ./helpers { Given, bed_of, ordering, plan_of, replacing, sample_with }
 
-fn promises(changes: [(Text, Topic, Answer)]) -> List<Text> {
+fn promises(changes: [Given]) -> List<Text> {
   plan_of(sample_with(changes)).crops().map(crop => "{crop.promised()} {crop.flower.id}")
 }
 
@@ -11,28 +10,20 @@ expect promises([]) == [
 ]
 
 test "the first flower in the order has first pick of the beds" {
-  small: Answer = :beds([FreeBed { name: "Bed", feet: 6 }])
-  expect promises([("", :beds, small), ("", :order, :flowers(["zinnia", "cosmos"]))])
-    == ["13 zinnia", "0 cosmos"]
-  expect promises([("", :beds, small), ("", :order, :flowers(["cosmos", "zinnia"]))])
-    == ["8 cosmos", "0 zinnia"]
-  expect promises([("", :beds, small), ("", :order, :flowers(["peony", "zinnia"]))])
-    == ["0 peony", "0 dahlia", "13 zinnia"]
+  expect promises(bed_of(6) + ordering(["zinnia", "cosmos"])) == ["13 zinnia", "0 cosmos"]
+  expect promises(bed_of(6) + ordering(["cosmos", "zinnia"])) == ["8 cosmos", "0 zinnia"]
+  expect promises(bed_of(6) + ordering(["peony", "zinnia"])) == ["0 peony", "0 dahlia", "13 zinnia"]
 }
 
 test "a substitute drops out once its gap is closed" {
-  var changes: List<(Text, Topic, Answer)> = [
-    ("", :order, :flowers(["white_sunflower"])),
-    ("white_sunflower", :substitute, :flower("cosmos")),
-  ]
+  var changes = ordering(["white_sunflower"]) + replacing("white_sunflower", "cosmos")
   expect promises(changes) == ["0 white_sunflower", "40 cosmos"]
   changes.push(("white_sunflower", :staggers, :yes))
   expect promises(changes) == ["40 white_sunflower"]
 }
 
 test "a flower that's requested can't also stand in for another" {
-  expect promises([("", :order, :flowers(["peony", "dahlia", "peony"]))])
-    == ["0 peony", "60 dahlia"]
+  expect promises(ordering(["peony", "dahlia", "peony"])) == ["0 peony", "60 dahlia"]
 }
 
 test "the sample's stretches" {

@@ -307,7 +307,10 @@ pub fn Planting.tenants(self) -> List<Tenant> {
   List.filled_by(@sowings.size, sowing => {
     from = @sowings[sowing].planted_out
     var finished = max(from + 1, bloom.band(bloom.openings[sowing], bloom.swing).until)
-    if @method.pull_day(@wedding) is some(pulled) and from < pulled { finished = min(finished, pulled) }
+    if @method.pull_day(@wedding) is some(pulled) and from < pulled {
+      finished = min(finished, pulled)
+    }
+
     until: Day? = if @flower.habit == :perennial { none } else { finished }
     Tenant {
       flower: @flower.id,

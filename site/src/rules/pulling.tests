@@ -4,29 +4,27 @@ import ./catalog { original, original_flower }
 import ./chores { season_chores }
 import ./days { short }
 import ./diary { Diary }
-import ./helpers { Given, ann, bed_of, couple, pulling, season_of, staggered, wanting }
+import ./helpers {
+  Given, ann, anns_zinnias, bed_of, couple, plans_of, pulling, season_of, staggered, wanting,
+}
 import ./plans { Plan }
 import ./season { plans_for }
 
 const cornflowers = wanting("cornflower", 60)
 const sunflowers = wanting("sunflower", 15) + staggered("sunflower", 3, 7)
 
-fn planned(diary: Diary) -> List<Plan> {
-  plans_for(diary, original).map(plan => plan else panic("it has no plan"))
-}
-
-fn promised(diary: Diary) -> List<Int> { planned(diary).map(plan => plan.promised()) }
+fn promised(diary: Diary) -> List<Int> { plans_of(diary).map(plan => plan.promised()) }
 
 // One wedding's stretches, each with the day that it goes in and the day that it's clear by.
 fn ground(diary: Diary, place: Size = 0) -> List<Text> {
-  planned(diary)[place].layout.stretches.map(it => {
+  plans_of(diary)[place].layout.stretches.map(it => {
     days = it.tenant.days
     "{it.start}-{it.end} {short(days.from)} to {days.until.map(day => short(day)) else "never"}"
   })
 }
 
 fn calendar(diary: Diary) -> List<Text> {
-  season_chores(planned(diary))
+  season_chores(plans_of(diary))
     .map(((place, it)) => "{short(it.day)} {it.job.verb} {it.flower.name} for {place}: {it.detail}")
 }
 
@@ -46,7 +44,7 @@ test "sowings are cleared on the day after the wedding, unless they're clear soo
 
 fn july_then_september(day: Int, switch: [Given]) -> Diary {
   weddings = [couple("Ann", 7, day) + cornflowers + switch, couple("Bea", 9, 25) + sunflowers]
-  season_of([bed_of(30)], weddings)
+  season_of(bed_of(30), weddings)
 }
 
 test "a later wedding has the ground that's pulled" {
@@ -76,14 +74,11 @@ test "another crop may go in on the day of the pull, and no sooner" {
 
 // Ann's cornflowers have the head of the bed, and Bea's zinnias stand past them all summer.
 fn behind_the_zinnias(feet: Int, day: Int, switch: [Given]) -> Diary {
-  season_of(
-    [bed_of(feet)],
-    [
-      couple("Ann", 7, day) + cornflowers + switch,
-      couple("Bea", 9, 4) + wanting("zinnia", 13),
-      couple("Cat", 9, 25) + sunflowers,
-    ],
-  )
+  season_of(bed_of(feet), [
+    couple("Ann", 7, day) + cornflowers + switch,
+    couple("Bea", 9, 4) + wanting("zinnia", 13),
+    couple("Cat", 9, 25) + sunflowers,
+  ])
 }
 
 test "what doesn't fit past the last crop has the ground that's pulled nearer the head" {
@@ -106,12 +101,12 @@ test "it has none of that ground unless it's empty for the whole stay" {
 
 test "a crop that's pulled fits in ahead of an earlier booking's" {
   (first, second) = (couple("Ann", 9, 25) + sunflowers, couple("Bea", 7, 10) + cornflowers)
-  standing = season_of([bed_of(30)], [first, second])
+  standing = season_of(bed_of(30), [first, second])
   expect promised(standing) == [15, 17] and ground(standing, place: 1) == ["24-30 Apr 14 to Aug 4"]
 
-  pulled = season_of([bed_of(30)], [first, second + pulling("cornflower")])
+  pulled = season_of(bed_of(30), [first, second + pulling("cornflower")])
   expect promised(pulled) == [15, 60] and ground(pulled, place: 1) == ["0-21 Apr 14 to Jul 11"]
-  expect planned(pulled)[0] == planned(standing)[0]
+  expect plans_of(pulled)[0] == plans_of(standing)[0]
 }
 
 test "a sowing that goes out after the wedding keeps its date, and may have the pulled ground" {
@@ -136,8 +131,8 @@ test "a flower that the catalog has made a perennial stays, whatever its switch 
 
 test "pulling is never a remedy, though it would help" {
   weddings = [couple("Ann", 9, 25) + sunflowers, couple("Bea", 7, 10) + cornflowers]
-  diary = season_of([bed_of(30)], weddings)
-  plans = planned(diary)
+  diary = season_of(bed_of(30), weddings)
+  plans = plans_of(diary)
   ways = remedies(diary.notebook(1), original, plans[1], plans[1].crops()[0], earlier: [plans[0]])
   expect ways.all(way => way.promised < 60)
   expect ways.all(way => way.change.answers().all(((topic, _)) => topic != :pulls))
@@ -147,8 +142,8 @@ test "pulling is never a remedy, though it would help" {
 test "a substitute's offer ignores a switch that she once turned on" {
   for_bea = couple("Bea", 7, 10) + wanting("aster", 60)
   switch = each([], pulling("cornflower"))
-  diary = season_of([bed_of(30)], [couple("Ann", 9, 25) + sunflowers, for_bea + switch])
-  plans = planned(diary)
+  diary = season_of(bed_of(30), [couple("Ann", 9, 25) + sunflowers, for_bea + switch])
+  plans = plans_of(diary)
   offers = substitutes(diary.notebook(1), original, plans[1], original_flower("aster"), earlier: [
     plans[0],
   ])
@@ -181,7 +176,7 @@ test "a stretch that's clear on that day anyway is named, but only with the swit
 test "a wedding with no stretch of the flower has nothing to pull" {
   (month, day, stems) = each((9, 11, 80), (11, 20, 0))
   for_bea = couple("Bea", month, day) + wanting("zinnia", 80) + pulling("zinnia")
-  diary = season_of([], [ann + wanting("zinnia", 80), for_bea])
+  diary = season_of([], [anns_zinnias, for_bea])
   expect promised(diary) == [80, stems] and pulls(diary) == []
 }
 
@@ -190,7 +185,7 @@ test "a pull comes before that day's sowing in its ground, whichever was booked 
     couple("Ann", 9, 25) + sunflowers,
     couple("Bea", 7, 13) + cornflowers + pulling("cornflower"),
   ]
-  expect calendar(season_of([bed_of(30)], weddings)).filter(it => it.starts_with("Jul 14")) == [
+  expect calendar(season_of(bed_of(30), weddings)).filter(it => it.starts_with("Jul 14")) == [
     "Jul 14 Pull Cornflower for 1: Bed, 0–21 ft",
     "Jul 14 Sow in place Sunflower for 0: 105 seeds in Bed, 0–8 ft (sowing 1 of 3)",
   ]
@@ -198,10 +193,7 @@ test "a pull comes before that day's sowing in its ground, whichever was booked 
 
 test "the calendar has no cutting once all of a wedding's plants are pulled" {
   (stems, last) = each((40, 18), (41, 19))
-  weddings = [
-    ann + wanting("zinnia", 80) + pulling("zinnia"),
-    couple("Bea", 9, 20) + wanting("zinnia", stems),
-  ]
+  weddings = [anns_zinnias + pulling("zinnia"), couple("Bea", 9, 20) + wanting("zinnia", stems)]
   expect calendar(season_of([], weddings))
     .has("Sep 18 Cut Zinnia for 1: daily through Sep {last}, into water, for {stems} stems")
 }

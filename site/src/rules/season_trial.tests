@@ -7,6 +7,7 @@ import ./diary { Diary }
 import ./field { Field }
 import ./flowers { Flower }
 import ./generated { Setting, any_catalog }
+import ./helpers { plans_of }
 import ./letter { Letter }
 import ./plans { Plan, crops_in }
 import ./questions { about }
@@ -83,10 +84,6 @@ fn Planting.check_the_buckets(self, flower: Flower) {
   }
 }
 
-fn planned(diary: Diary, flowers: [Flower]) -> List<Plan> {
-  plans_for(diary, flowers).map(plan => plan else panic("there's no farm"))
-}
-
 // The days on which the calendar has a wedding start a flower.
 fn sowing_days(plans: [Plan], place: Size, flower: Flower) -> List<Day> {
   chores =
@@ -143,7 +140,7 @@ test "each planting is shared as the rules say, and no stem goes to two couples"
   set_time_limit(2m)
   flowers = if each(false, true) { any_catalog(seed) } else { original }
   diary = each(Setting.likely, :faraway, :odd, :roomy).season(seed)
-  plans = planned(diary, flowers)
+  plans = plans_of(diary, flowers: flowers)
   for flower in flowers {
     if flower.habit != :single_cut {
       check_its_sharing(diary, plans, flower)
@@ -157,7 +154,7 @@ test "no wedding plants where another's crop may still be standing" (seed: u32) 
   set_time_limit(2m)
   flowers = if each(false, true) { any_catalog(seed) } else { original }
   diary = each(Setting.likely, :crowded, :roomy).season(seed)
-  plans = planned(diary, flowers)
+  plans = plans_of(diary, flowers: flowers)
 
   var standing = Map<(Int, Int), List<(Day, Day)>>()
   for place, plan in plans {
@@ -182,7 +179,7 @@ test "the calendar pulls just the stretches that are clear on the day after thei
   set_time_limit(2m)
   flowers = if each(false, true) { any_catalog(seed) } else { original }
   diary = each(Setting.likely, :odd, :crowded).season(seed)
-  plans = planned(diary, flowers)
+  plans = plans_of(diary, flowers: flowers)
   chores = season_chores(plans)
 
   var due = Map<(Size, Text, Day), List<Text>>()

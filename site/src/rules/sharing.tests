@@ -2,13 +2,14 @@ import ./catalog { original }
 import ./chores { chores_in }
 import ./days { day_of, short }
 import ./diary { Diary }
-import ./helpers { Given, ann, bed_of, couple, dated, growing, pulling, season_of, wanting }
+import ./helpers {
+  Given, ann, ann_and_bea, anns_zinnias, beas_zinnias, bed_of, couple, dated, five_day_cooler,
+  growing, plans_of, pulling, season_of, wanting,
+}
 import ./overdue { overdue_starts }
 import ./plans { Plan, crops_in }
 import ./questions { Answer }
 import ./season { plans_for }
-
-const ann_s_zinnias = ann + wanting("zinnia", 80)
 
 fn in_words(hold: Hold) -> Text { "{hold.stems} from {hold.held} of {hold.free.plants}" }
 
@@ -29,13 +30,8 @@ fn outline(diary: Diary, id: Str) -> List<Text> {
   })
 }
 
-fn last_plan(diary: Diary) -> Plan {
-  plans_for(diary, original)[diary.size() - 1] else panic("it has no plan")
-}
-
 test "a wedding cuts from an earlier planting, and sows only the rest" {
-  diary = season_of([], [ann_s_zinnias, couple("Bea", 9, 11) + wanting("zinnia", 120)])
-  expect outline(diary, "zinnia")
+  expect outline(ann_and_bea, "zinnia")
     == ["80 stems, 80 from 280 of 280", "120 stems, 80 from 280 of 280 at 0, 40 from 140 of 140"]
 }
 
@@ -49,7 +45,7 @@ test "plants are held from a wedding whose cutting days overlap by even a day" {
     (10, 9, "0 stems"),
   )
   bea = couple("Bea", month, day) + wanting("zinnia", 80)
-  expect outline(season_of([bed_of(80)], [ann_s_zinnias, bea]), "zinnia")
+  expect outline(season_of(bed_of(80), [anns_zinnias, bea]), "zinnia")
     == ["80 stems, 80 from 280 of 280", expected]
 }
 
@@ -58,9 +54,9 @@ test "a planting yields as it was grown, and is sown and tended only for its own
     ("zinnia", :pinches, each(:yes, :no)),
     ("zinnia", :picking, :picking(each(:often, :weekly, :seldom))),
   ]
-  diary = season_of([], [ann_s_zinnias, couple("Bea", 9, 20) + wanting("zinnia", 80) + tending])
+  diary = season_of([], [anns_zinnias, couple("Bea", 9, 20) + wanting("zinnia", 80) + tending])
   expect outline(diary, "zinnia")[1] == "80 stems, 80 from 280 of 280 at 0"
-  expect chores_in(last_plan(diary)).map(it => "{short(it.day)} {it.job.verb} {it.detail}")
+  expect chores_in(plans_of(diary)[1]).map(it => "{short(it.day)} {it.job.verb} {it.detail}")
     == ["Sep 18 Cut daily through Sep 19, into water, for 80 stems"]
 }
 
@@ -68,7 +64,7 @@ test "a promise holds only the plants that it needs, and plantings are cut in bo
   weddings = [("Bea", 11, 50), ("Cy", 12, 50), ("Di", 25, 90)].map(
     ((name, day, stems)) => couple(name, 9, day) + wanting("zinnia", stems)
   )
-  expect outline(season_of([], [ann_s_zinnias] + weddings), "zinnia")[1..] == [
+  expect outline(season_of([], [anns_zinnias] + weddings), "zinnia")[1..] == [
     "50 stems, 50 from 175 of 280 at 0",
     "50 stems, 30 from 105 of 105 at 0, 20 from 70 of 70",
     "90 stems, 80 from 280 of 280 at 0, 10 from 35 of 70 at 2",
@@ -93,7 +89,7 @@ test "perennials that she has are one planting, less every hold that overlaps" {
 test "each wedding's cooler answer sets its own cutting days" {
   (answer, expected) =
     each((Answer.yes, "0 stems, held at 0"), (:no, "15 stems, 15 from 43 of 43 at 0"))
-  farm: List<Given> = [bed_of(35), ("", :has_cooler, :yes), ("", :cooler_days, :number(5))]
+  farm = bed_of(35) + five_day_cooler
   weddings = [
     ann + wanting("dahlia", 30) + [("dahlia", :in_cooler, :yes)],
     couple("Bea", 9, 21) + wanting("dahlia", 30) + [("dahlia", :in_cooler, answer)],
@@ -107,15 +103,14 @@ test "a new perennial is cut in later summers at its first year's yield, but nev
     (2027, "3 stems, 3 from 20 of 20 at 0"),
     (2028, "3 stems, 3 from 20 of 20 at 0"),
   )
-  dates = [dated(:wedding_date, 9, 25, year: year), dated(:start_date, 2, 1, year: year)]
+  dates = dated(:wedding_date, 9, 25, year: year) + dated(:start_date, 2, 1, year: year)
   diary = season_of([], [ann + wanting("sedum", 3), dates + wanting("sedum", 3)])
   expect outline(diary, "sedum")[1] == expected
 }
 
 test "a planting that a wedding cuts from is overdue when its own wedding's is" {
-  bea = couple("Bea", 9, 11) + wanting("zinnia", 120)
   (start, first_day) = each((dated(:start_date, 8, 1), 11), (dated(:start_date, 2, 1), 4))
-  crops = last_plan(season_of([], [ann_s_zinnias, bea + [start]])).crops()
+  crops = plans_of(season_of([], [anns_zinnias, beas_zinnias + start]))[1].crops()
   expect overdue_starts(crops, day_of(2027, 6, first_day)) == []
   expect overdue_starts(crops, day_of(2027, 6, 12)).map(it => short(it.day)) == ["Jun {first_day}"]
 }
@@ -128,21 +123,21 @@ test "a planting gives a later wedding only the days before it's pulled" {
     (20, "80 stems, 40 from 280 of 280 at 0, 40 from 140 of 140"),
     (21, "80 stems, 80 from 280 of 280"),
   )
-  weddings = [ann_s_zinnias + pulling("zinnia"), couple("Bea", 9, day) + wanting("zinnia", 80)]
+  weddings = [anns_zinnias + pulling("zinnia"), couple("Bea", 9, day) + wanting("zinnia", 80)]
   expect outline(season_of([], weddings), "zinnia") == ["80 stems, 80 from 280 of 280", expected]
 }
 
 test "with no ground to sow, a later wedding is promised nothing from plants that are pulled" {
   (switch, expected) =
     each((List<Given>(), "80 stems, 80 from 280 of 280 at 0"), (pulling("zinnia"), "0 stems"))
-  weddings = [ann_s_zinnias + switch, couple("Bea", 9, 25) + wanting("zinnia", 80)]
-  expect outline(season_of([bed_of(53)], weddings), "zinnia")[1] == expected
+  weddings = [anns_zinnias + switch, couple("Bea", 9, 25) + wanting("zinnia", 80)]
+  expect outline(season_of(bed_of(53), weddings), "zinnia")[1] == expected
 }
 
 test "a wedding's switch pulls its own sowing, and not the planting that it shares" {
   weddings = [
-    ann_s_zinnias,
-    couple("Bea", 9, 11) + wanting("zinnia", 120) + pulling("zinnia"),
+    anns_zinnias,
+    beas_zinnias + pulling("zinnia"),
     couple("Cy", 9, 25) + wanting("zinnia", 100),
   ]
   expect outline(season_of([], weddings), "zinnia")[2]

@@ -1,6 +1,8 @@
 import test_tabs { css, open_tab }
-import ../rules/days { Yearly }
-import ../rules/helpers { Given, ann, dated, season_of, wanting, wedding_with_only }
+import ../rules/helpers {
+  ann, anns_zinnias, bed_of, beds_of, dated, pinched, season_of, southern_frosts, sown_once,
+  staggered, wanting, wedding_of,
+}
 import ../rules/notebook { Notebook }
 import ./steps { open_sample, open_season, open_wedding, turn_to }
 
@@ -96,22 +98,11 @@ fn almanac_for(wedding: Notebook) -> List<Text> {
 }
 
 fn hundred_dahlias(bed_feet: [Int]) -> Notebook {
-  wedding_with_only("dahlia", bed_feet, [
-    (:stems, :number(100)), (:pinches, :yes), (:picking, :picking(:often)),
-  ])
+  wedding_of(beds_of(bed_feet) + ann + wanting("dahlia", 100) + pinched("dahlia"))
 }
 
 fn sixty_in_two_sowings(id: Str, days_apart: Int) -> Notebook {
-  wedding_with_only(
-    id,
-    [100],
-    [
-      (:stems, :number(60)),
-      (:staggers, :yes),
-      (:sowings, :number(2)),
-      (:sowing_gap, :number(days_apart)),
-    ],
-  )
+  wedding_of(bed_of(100) + ann + wanting(id, 60) + staggered(id, 2, days_apart))
 }
 
 test "a short bed gets the tubers that it holds, and the letter counts on those that come up" {
@@ -133,7 +124,7 @@ test "no tuber is planted half in one bed and half in the next" {
 
 // Eleven feet hold 14 rows of four zinnias, with half a foot to spare. Each gives 3/7 of a stem.
 test "no seedling is planted half in one bed and half in the next" {
-  wedding = wedding_with_only("zinnia", [11, 11, 11], [])
+  wedding = wedding_of(beds_of([11, 11, 11]) + anns_zinnias + pinched("zinnia"))
   expect almanac_for(wedding) == [
     "Fri 18 June 2027: 168 plants in Bed (1), 0–11 ft and Bed (2), 0–11 ft and Bed (3), 0–11 ft",
     "Zinnia | 1 | 33 | 168 | 85% | 198 seeds",
@@ -151,7 +142,7 @@ test "each sowing has ground for all of its corms" {
 }
 
 test "tubers that start indoors take ground only for the plants that go out" {
-  wedding = wedding_with_only("tuberose", [100], [(:stems, :number(40)), (:staggers, :no)])
+  wedding = wedding_of(bed_of(100) + ann + wanting("tuberose", 40) + sown_once("tuberose"))
   expect almanac_for(wedding) == [
     "Tue 8 June 2027: 450 plants in Bed, 0–38 ft",
     "Tuberose | 1 | 38 | 450 | 85% | 530 tubers",
@@ -176,12 +167,8 @@ test "one stem from one foot of bed is written in the singular" {
 }
 
 test "a southern calendar runs over the new year, with the sayings for its own summer" {
-  frosts: List<Given> = [
-    ("", :last_frost, :yearly(Yearly { month: 10, day: 1 })),
-    ("", :first_frost, :yearly(Yearly { month: 4, day: 20 })),
-  ]
-  wedding = ann + [dated(:wedding_date, 3, 2, year: 2028)] + wanting("cosmos", 60)
-  tab = open_season(season_of(frosts, [wedding]), "Ann", "Sowing calendar")
+  wedding = ann + dated(:wedding_date, 3, 2, year: 2028) + wanting("cosmos", 60)
+  tab = open_season(season_of(southern_frosts, [wedding]), "Ann", "Sowing calendar")
   expect tab.texts(css(".month h2, .saying")) == [
     "November 2027",
     "Sow one for the slug and one for the vase.",

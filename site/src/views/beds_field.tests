@@ -1,7 +1,7 @@
 import random
 import test_tabs { css, open_tab }
 import ../rules/days { date_of, day_of }
-import ../rules/helpers { sample_with }
+import ../rules/helpers { ordering, sample_with, with_beds }
 import ../rules/questions { Question }
 import ./steps { answers, open_sample, open_wedding, reopen, saved_wedding, turn_to }
 
@@ -84,10 +84,7 @@ test "every whole entry is saved at once, whatever slips the other fields hold" 
   set_time_limit(2m)
   var rng = random.new(each(0..6))
   first = List.filled(3, FreeBed { name: "Bed", feet: 10 })
-  tab = open_wedding(
-    sample_with([("", :beds, :beds(first)), ("", :order, :flowers([]))]),
-    "Free beds",
-  )
+  tab = open_wedding(sample_with(with_beds(first) + ordering([])), "Free beds")
   reopen(tab, "Free beds")
 
   var rows = first.map(bed => Row { id: 0, name: bed.name, feet: bed.feet })

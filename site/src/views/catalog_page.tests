@@ -1,6 +1,6 @@
 import test_tabs { BrowserTab, css, open_tab }
 import ../rules/catalog { original }
-import ../rules/helpers { sample_with }
+import ../rules/helpers { ordering, replacing, sample_with }
 import ../rules/notebook { Notebook }
 import ../rules/questions { Question }
 import ./steps { answers, open_sample, open_wedding, turn_to }
@@ -74,7 +74,7 @@ test "a flower that's removed is no longer counted among their wishes" {
 
 fn pages_without_asters(order: List<Text>) -> List<Text> {
   flowers = original.filter(flower => flower.id != "china_aster")
-  tab = open_wedding(sample_with([("", :order, :flowers(order))]), "The wedding", flowers: flowers)
+  tab = open_wedding(sample_with(ordering(order)), "The wedding", flowers: flowers)
   var texts = List<Text>()
   for title in tab.texts(css("nav .name")) {
     turn_to(tab, title)
@@ -99,7 +99,7 @@ test "an open editor takes in another tab's change" {
 }
 
 test "the sample doesn't invite her to play with the catalog, which her own wedding shares" {
-  tab = open_wedding(sample_with([("", :order, :flowers(["amaranth"]))]), "The wedding")
+  tab = open_wedding(sample_with(ordering(["amaranth"])), "The wedding")
   tab.visit("/")
   tab.click("See a sample wedding")
   expect tab.has_text(css(".sample-notice"), "Change whatever you like.")
@@ -113,7 +113,7 @@ test "the sample doesn't invite her to play with the catalog, which her own wedd
 
 test "she's warned just when a removal would close a chapter of her own, whichever wedding is open" {
   order = Question { topic: :order }
-  with_substitute = sample_with([("peony", :substitute, :flower("phlox"))])
+  with_substitute = sample_with(replacing("peony", "phlox"))
   wedding = each(Notebook(), with_substitute).given(order, :flowers(["amaranth", "peony"]))
   tab = open_wedding(wedding, "The wedding")
   her_chapters = tab.texts(css("nav .name"))

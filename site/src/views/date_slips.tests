@@ -3,7 +3,7 @@ import random
 import test_tabs { BrowserTab, css }
 import time
 import ../rules/days { date_of, day_of }
-import ../rules/helpers { ann, couple, season_of, wanting }
+import ../rules/helpers { ann, anns_zinnias, couple, season_of, wanting, with_beds }
 import ../rules/questions { FarmDate, FreeBed, Question, Topic }
 import ./steps { answers, open_season, reopen, saved_wedding, turn_to }
 import ./wording { wording_of }
@@ -28,7 +28,7 @@ fn type_over(tab: BrowserTab, field: Str, keys: Str) {
 
 fn open_a_late_bed() -> BrowserTab {
   bed = FreeBed { name: "Bed", feet: 100, free_from: date_of(day_of(2027, 7, 15)) }
-  diary = season_of([("", :beds, :beds([bed]))], [couple("Ann", 9, 4) + wanting("zinnia", 80)])
+  diary = season_of(with_beds([bed]), [couple("Ann", 9, 4) + wanting("zinnia", 80)])
   tab = open_season(diary, "Ann", "Free beds")
   reopen(tab, "Free beds")
   tab
@@ -59,7 +59,7 @@ test "a mistyped wedding day or start stays as it was, and a real one is kept wi
     ("Sowing can start", "02302027", "Saturday, September 18, 2027"),
     ("Wedding day", "10022027", "Saturday, October 2, 2027"),
   )
-  tab = open_season(season_of([], [ann + wanting("zinnia", 80)]), "Ann", "The wedding")
+  tab = open_season(season_of([], [anns_zinnias]), "Ann", "The wedding")
   reopen(tab, topic)
   type_over(tab, css("#answer"), keys)
   turn_to(tab, "Free beds")
@@ -92,7 +92,7 @@ test "whatever she types, she's left with the date that the field takes, or else
   }
 
   wedding = ann.filter(((_, given, _)) => has_a_date or given != topic)
-  diary = season_of([("", :beds, :beds([bed]))], [wedding])
+  diary = season_of(with_beds([bed]), [wedding])
   (page, field) = if topic == :beds {
     ("Free beds", free_from)
   } else {

@@ -1,30 +1,28 @@
 import json
 import test_tabs { BrowserTab, css, open_blank_tab, open_tab, wait }
-import ../rules/days { date_of, day_of }
-import ../rules/helpers { sample_with, wedding_with_only }
-import ../rules/notebook { Notebook }
-import ../rules/questions { Answer, Question }
+import ../rules/helpers {
+  ann, couple, dated, growing, ordering, sample_with, sown_once, wanting, wedding_of,
+}
 import ./steps { at_noon_on, fill_in, open_wedding, saved_wedding, turn_to }
 
 with test_tabs
 
 const kept_to_it = "The promise holds only if you kept to the calendar."
 
-fn on_day(year: Int, month: Int, day: Int) -> Answer { :date(date_of(day_of(year, month, day))) }
-
 // The lisianthus are started on February 10, and the zinnias on April 23.
-fn july_wedding() -> Notebook {
-  wedding_with_only("zinnia", [200], [(:pinches, :no)])
-    .given(Question { topic: :order }, :flowers(["zinnia", "lisianthus"]))
-    .given(Question { topic: :wedding_date }, on_day(2027, 7, 31))
-}
+const july_wedding = wedding_of(
+  couple("Ann", 7, 31)
+    + wanting("zinnia", 80)
+    + wanting("lisianthus", 60)
+    + sown_once("lisianthus")
+    + ordering(["zinnia", "lisianthus"])
+)
+
+const last_year =
+  ann + dated(:wedding_date, 9, 19, year: 2026) + dated(:start_date, 2, 1, year: 2026)
 
 // The zinnias are started on June 12.
-fn last_years_wedding() -> Notebook {
-  wedding_with_only("zinnia", [200], [(:pinches, :no)])
-    .given(Question { topic: :wedding_date }, on_day(2026, 9, 19))
-    .given(Question { topic: :start_date }, on_day(2026, 2, 1))
-}
+const last_years_wedding = wedding_of(last_year + wanting("zinnia", 80))
 
 fn caution_on(tab: BrowserTab, page: Str) -> Text {
   turn_to(tab, page)
@@ -32,7 +30,7 @@ fn caution_on(tab: BrowserTab, page: Str) -> Text {
 }
 
 test "a sowing day that has passed is named above the letter and the calendar, and in its chapter" {
-  tab = open_wedding(july_wedding(), "The letter")
+  tab = open_wedding(july_wedding, "The letter")
   expect tab.count(css(".gone-by ~ .letter")) == 1
   for page in ["The letter", "Lisianthus", "Sowing calendar"] {
     expect caution_on(tab, page) == "Lisianthus was due to be started on February 10. {kept_to_it}"
@@ -43,13 +41,13 @@ test "a sowing day that has passed is named above the letter and the calendar, a
 }
 
 test "a sowing that's due today hasn't passed" with Clock = at_noon_on(2027, 2, 10) {
-  tab = open_wedding(july_wedding(), "The letter")
+  tab = open_wedding(july_wedding, "The letter")
   for page in ["The letter", "Lisianthus", "Sowing calendar"] { expect caution_on(tab, page) == "" }
 }
 
 test "several are listed by their days, and each chapter has its own"
     with Clock = at_noon_on(2027, 4, 24) {
-  tab = open_wedding(july_wedding(), "The letter")
+  tab = open_wedding(july_wedding, "The letter")
   for page in ["The letter", "Sowing calendar"] {
     expect caution_on(tab, page)
       == "Lisianthus was due to be started on February 10 and Zinnia on April 23. {kept_to_it}"
@@ -69,7 +67,7 @@ test "a substitute is warned of, but not perennials that she has or a flower tha
 
 // All that the almanac says apart from its cautions, and then the letter as it's copied.
 fn almanac_despite(caution: Str) -> List<Text> {
-  tab = open_wedding(july_wedding(), "The wedding")
+  tab = open_wedding(july_wedding, "The wedding")
   var said = List<Text>()
   for page in ["Three seasons", "Sowing calendar", "Seed order", "Bed lengths", "The letter"] {
     turn_to(tab, page)
@@ -79,7 +77,7 @@ fn almanac_despite(caution: Str) -> List<Text> {
   expect caution_on(tab, "The letter").contains(caution)
   tab.click("Copy the letter")
   said.push(tab.copied() else "")
-  expect saved_wedding(tab) == july_wedding()
+  expect saved_wedding(tab) == july_wedding
   tab.close()
   said
 }
@@ -98,7 +96,7 @@ test "today's date changes nothing else in the almanac, or in the letter that's 
 }
 
 test "a wedding day that has passed is told instead, and in its own chapter too" {
-  tab = open_wedding(last_years_wedding(), "The letter")
+  tab = open_wedding(last_years_wedding, "The letter")
   expect tab.texts(css(".letter li")) == ["Zinnia, apricot 80 stems"]
   for page in ["The letter", "Sowing calendar", "Zinnia", "The wedding"] {
     expect caution_on(tab, page)
@@ -110,7 +108,7 @@ test "a wedding day that has passed is told instead, and in its own chapter too"
 
 test "on the wedding day itself, it's the sowing that has passed"
     with Clock = at_noon_on(2026, 9, 19) {
-  tab = open_wedding(last_years_wedding(), "The letter")
+  tab = open_wedding(last_years_wedding, "The letter")
   for page in ["The letter", "Sowing calendar", "Zinnia"] {
     expect caution_on(tab, page) == "Zinnia was due to be started on June 12. {kept_to_it}"
   }
@@ -119,8 +117,9 @@ test "on the wedding day itself, it's the sowing that has passed"
 }
 
 test "a past wedding with nothing to sow is still told of, but not in its flowers' chapters" {
-  wedding =
-    last_years_wedding().given(Question { topic: :order }, :flowers(["mint", "white_sunflower"]))
+  mint = wanting("mint", 45) + growing("mint", 40)
+  sunflowers = wanting("white_sunflower", 40) + sown_once("white_sunflower")
+  wedding = wedding_of(last_year + mint + sunflowers + ordering(["mint", "white_sunflower"]))
   tab = open_wedding(wedding, "The letter")
   for page in ["The letter", "Sowing calendar"] {
     expect caution_on(tab, page).contains("has passed")
@@ -136,7 +135,7 @@ test "a mistyped year is noticed as soon as it's given" {
 }
 
 test "the cautions aren't printed" {
-  tab = open_wedding(each(july_wedding(), last_years_wedding()), "The letter")
+  tab = open_wedding(each(july_wedding, last_years_wedding), "The letter")
   for page in ["The letter", "Sowing calendar"] {
     turn_to(tab, page)
     expect tab.is_visible(css(".gone-by"))
@@ -151,7 +150,7 @@ test "today is her own date, as it was when the page opened" with Clock = at_noo
   (zone, cautions) = each(("Pacific/Auckland", 1), ("America/Chicago", 0))
   tab = open_blank_tab()
   tab.set_time_zone(zone)
-  tab.store(:local, "wedding", json.encode(july_wedding()))
+  tab.store(:local, "wedding", json.encode(july_wedding))
   tab.visit("/")
   wait(24h)
   turn_to(tab, "The letter")

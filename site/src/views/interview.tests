@@ -3,7 +3,7 @@ import test_tabs { css, open_tab }
 import ../rules/catalog
 import ../rules/chapters { chapters_of }
 import ../rules/days { date_of }
-import ../rules/sample
+import ../rules/helpers { ordering, sample_with }
 import ./steps { answers, fill_in, open_sample, open_wedding, reopen, saved_wedding, turn_to }
 
 with test_tabs
@@ -76,7 +76,7 @@ test "each kind of field asks before its typing is lost, and only then" {
     ("Frosts and losses", "Losses", css("[type=range]"), "35"),
     ("Free beds", "Free beds", css("#bed-0"), "Top bed"),
   )
-  tab = open_wedding(sample.wedding(2027), page)
+  tab = open_wedding(sample_with([]), page)
   reopen(tab, topic)
   tab.type(field, text)
   match each("link", "back", "reload") {
@@ -85,7 +85,7 @@ test "each kind of field asks before its typing is lost, and only then" {
     else => tab.reload()
   }
 
-  was_kept = saved_wedding(tab) != sample.wedding(2027)
+  was_kept = saved_wedding(tab) != sample_with([])
   expect tab.browser_messages().is_empty() == was_kept
 }
 
@@ -122,7 +122,7 @@ test "two tabs add to the same notebook" {
 }
 
 test "a bed that's added in one tab isn't lost to a list that's open in another" {
-  (first, second) = (open_wedding(sample.wedding(2027), "Free beds"), open_tab("/?page=beds"))
+  (first, second) = (open_wedding(sample_with([]), "Free beds"), open_tab("/?page=beds"))
   reopen(first, "Free beds")
   reopen(second, "Free beds")
   second.click("Add a bed")
@@ -149,7 +149,7 @@ fn other_than(answer: Answer) -> Answer {
 
 test "every open question takes in an answer from another tab, so moving on doesn't undo it" {
   set_time_limit(2m)
-  wedding = sample.wedding(2027).given(Question { topic: :order }, :flowers(["zinnia", "mint"]))
+  wedding = sample_with(ordering(["zinnia", "mint"]))
   tab = open_wedding(wedding, "The wedding")
   for chapter in chapters_of(wedding, catalog.original, none) {
     turn_to(tab, chapter.title)

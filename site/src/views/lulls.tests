@@ -1,15 +1,24 @@
 // What the pages say when a year between the three seasons falls in a lull between sowings.
 import test_tabs { css }
 import ../rules/catalog { original_flower }
-import ../rules/helpers { sunflowers_a_swing_apart }
+import ../rules/helpers {
+  Given, ann, bed_of, growing, ordering, pinched, staggered, wanting, wedding_of,
+}
 import ../rules/questions { Question, about }
 import ./steps { fill_in, open_wedding, reopen, turn_to }
 
 with test_tabs
 
+// Forty sunflowers, from three sowings that are a swing apart. Each blooms for ten days, so a wider
+// swing than that leaves lulls between the three seasons.
+fn sunflowers_a_swing_apart(swing: Int, bed_feet: Int) -> List<Given> {
+  farm = bed_of(bed_feet) + [("", :swing, :number(swing))]
+  farm + ann + wanting("sunflower", 40) + staggered("sunflower", 3, swing)
+}
+
 // Eight days early, the second sowing is over on September 13 and the third opens on the 18th.
 test "a flower that a slightly early year wouldn't give is promised nothing, and isn't sown" {
-  tab = open_wedding(sunflowers_a_swing_apart(14, 200), "The letter")
+  tab = open_wedding(wedding_of(sunflowers_a_swing_apart(14, 200)), "The letter")
   expect tab.texts(css(".letter li")) == []
   expect tab.is_visible("You asked for 40 stems of Sunflower, and I cannot be sure of any.")
   for page in ["Sowing calendar", "Seed order", "Bed lengths"] {
@@ -20,12 +29,12 @@ test "a flower that a slightly early year wouldn't give is promised nothing, and
 
 // Six days early, only one of the two cutting days has a sowing in bloom.
 test "a flower that a slightly early year would halve is promised that half" {
-  tab = open_wedding(sunflowers_a_swing_apart(11, 63), "The letter")
+  tab = open_wedding(wedding_of(sunflowers_a_swing_apart(11, 63)), "The letter")
   expect tab.texts(css(".letter li")) == ["Sunflower, yellow 20 stems"]
 }
 
 test "a lull is a gap, which isn't blamed on room, and closer sowings close it" {
-  tab = open_wedding(sunflowers_a_swing_apart(14, 200), "Sunflower")
+  tab = open_wedding(wedding_of(sunflowers_a_swing_apart(14, 200)), "Sunflower")
   expect tab.texts(css(".verdict")) == ["You can promise 0 of 40 stems"]
   expect tab.texts(css(".track-note")) == ["in time", "in time", "in time"]
   expect tab.texts(css(".shortfall h2, .reason")) == [
@@ -52,9 +61,9 @@ test "a lull is a gap, which isn't blamed on room, and closer sowings close it" 
 }
 
 test "a flower with a gap between the seasons leaves its bed to the next" {
-  wedding = sunflowers_a_swing_apart(14, 80)
-    .given(Question { topic: :order }, :flowers(["sunflower", "zinnia"]))
-    .given(about(original_flower("zinnia"), :pinches), :no)
+  wedding = wedding_of(
+    sunflowers_a_swing_apart(14, 80) + wanting("zinnia", 80) + ordering(["sunflower", "zinnia"])
+  )
   tab = open_wedding(wedding, "The letter")
   expect tab.texts(css(".letter li")) == ["Zinnia, apricot 80 stems"]
   turn_to(tab, "Sowing calendar")
@@ -62,7 +71,7 @@ test "a flower with a gap between the seasons leaves its bed to the next" {
 }
 
 test "a substitute makes up what the leanest year lacks" {
-  tab = open_wedding(sunflowers_a_swing_apart(11, 63), "Sunflower")
+  tab = open_wedding(wedding_of(sunflowers_a_swing_apart(11, 63)), "Sunflower")
   tab.click(css(".offer strong", text: "Goldenrod"))
   tab.click("Next: Goldenrod")
   tab.click("Yes")
@@ -77,7 +86,7 @@ test "sowings are sized for the leanest year, which is mentioned only if the bed
     (63, "280 seeds in Bed, 0–21 ft (sowing 1 of 3)", "40 stems", "20", 1),
     (200, "556 seeds in Bed, 0–42 ft (sowing 1 of 3)", "80 stems", "40", 0),
   )
-  tab = open_wedding(sunflowers_a_swing_apart(11, bed_feet), "Sowing calendar")
+  tab = open_wedding(wedding_of(sunflowers_a_swing_apart(11, bed_feet)), "Sowing calendar")
   expect tab.texts(css(".detail"))[0] == sowing
   turn_to(tab, "Sunflower")
   expect tab.texts(css(".track-note")) == [in_each_season, in_each_season, in_each_season]
@@ -92,7 +101,7 @@ test "sowings are sized for the leanest year, which is mentioned only if the bed
 // feet in all, no year would give any.
 test "a crop that's given up for want of room has a lull only if the seasons would give more" {
   (bed_feet, lulls) = each((3, 1), (2, 0))
-  tab = open_wedding(sunflowers_a_swing_apart(11, bed_feet), "Sunflower")
+  tab = open_wedding(wedding_of(sunflowers_a_swing_apart(11, bed_feet)), "Sunflower")
   expect tab.texts(css(".shortfall h2")) == ["40 stems short"]
   expect tab.has_text(css(".reason"), "too little bed is free")
   told = tab.texts(css(".lull"))
@@ -100,9 +109,10 @@ test "a crop that's given up for want of room has a lull only if the seasons wou
 }
 
 test "Three seasons names a lull under its own flower" {
-  wedding = sunflowers_a_swing_apart(14, 200)
-    .given(Question { topic: :order }, :flowers(["zinnia", "sunflower", "peony"]))
-    .given(about(original_flower("peony"), :substitute), :no)
+  others = wanting("zinnia", 80) + pinched("zinnia") + wanting("peony", 30) + growing("peony", 24)
+  wedding = wedding_of(
+    sunflowers_a_swing_apart(14, 200) + others + ordering(["zinnia", "sunflower", "peony"])
+  )
   expect open_wedding(wedding, "Three seasons").texts(css(".year h2 a, .lull")) == [
     "Zinnia",
     "Sunflower",
@@ -113,7 +123,7 @@ test "Three seasons names a lull under its own flower" {
 
 // The prompt goes as she presses Next, so the page gets shorter and scrolls under the pointer.
 test "Next takes a typed answer that closes a gap" {
-  tab = open_wedding(sunflowers_a_swing_apart(14, 200), "Sunflower")
+  tab = open_wedding(wedding_of(sunflowers_a_swing_apart(14, 200)), "Sunflower")
   tab.resize(1280, 720)
   tab.scroll_by(css("html"), 0.0, 200.0)
   reopen(tab, "Between sowings")

@@ -1,6 +1,8 @@
 // The switch for pulling a crop, and what the pages then show.
 import test_tabs { BrowserTab, css, open_blank_tab }
-import ../rules/helpers { ann, bed_of, couple, growing, season_of, staggered, wanting }
+import ../rules/helpers {
+  ann, anns_zinnias, bed_of, couple, growing, replacing, season_of, staggered, wanting,
+}
 import ./steps { open_season, turn_to, turn_to_wedding }
 
 with test_tabs
@@ -77,7 +79,7 @@ test "the next wedding has the pulled ground, and the chore and the maps name th
     couple("Ann", 7, 10) + wanting("cornflower", 60),
     couple("Bea", 9, 25) + wanting("sunflower", 15) + staggered("sunflower", 3, 7),
   ]
-  tab = open_season(season_of([bed_of(30)], weddings), "Bea", "Sunflower")
+  tab = open_season(season_of(bed_of(30), weddings), "Bea", "Sunflower")
   expect tab.texts(css(".verdict strong")) == ["5"] and not tab.is_checked(switch)
 
   turn_to_wedding(tab, "Ann", "Cornflower")
@@ -100,8 +102,7 @@ test "the next wedding has the pulled ground, and the chore and the maps name th
 
 test "a substitute has the switch" {
   set_time_limit(2m)
-  peonies =
-    wanting("dahlia", 1) + wanting("peony", 30) + [("peony", :substitute, :flower("dahlia"))]
+  peonies = wanting("dahlia", 1) + wanting("peony", 30) + replacing("peony", "dahlia")
   tab = open_season(season_of(growing("peony", 20), [ann + peonies]), "Ann", "Peony")
   expect lengths(tab) == "Café dahlia | Bed | 0–68 ft | 68 | May 14 | Oct 17"
 
@@ -113,7 +114,7 @@ test "a substitute has the switch" {
 
 test "each wedding has its own switch, and a shared bloom is drawn only until it's pulled" {
   set_time_limit(2m)
-  weddings = [ann + wanting("zinnia", 80), couple("Bea", 9, 20) + wanting("zinnia", 40)]
+  weddings = [anns_zinnias, couple("Bea", 9, 20) + wanting("zinnia", 40)]
   tab = open_season(season_of([], weddings), "Bea", "Zinnia")
   ordinary = css(".source + .track + .track .bloom")
   expect tab.attribute(ordinary, "aria-label") == "Aug 20 to Oct 9"

@@ -6,7 +6,7 @@ import ../rules/days { Day, day_of }
 import ../rules/diary { Diary }
 import ../rules/flowers { Flower }
 import ../rules/generated { Setting }
-import ../rules/helpers { ann, couple, season_of, staggered, wanting }
+import ../rules/helpers { anns_zinnias, couple, ordering, season_of, staggered, wanting }
 import ../rules/plans { Plan }
 import ../rules/season { plans_for, weddings_in }
 import ./steps { at_noon_on, open_season, turn_to }
@@ -76,7 +76,7 @@ test "Cancel leaves those crops where they are, and Remove still moves them"
 
 test "it names a wedding that would have needed a sowing of its own"
     with Clock = at_noon_on(2027, 7, 12) {
-  weddings = [ann + wanting("zinnia", 80), couple("Bea", 9, 25) + wanting("zinnia", 60)]
+  weddings = [anns_zinnias, couple("Bea", 9, 25) + wanting("zinnia", 60)]
   tab = open_season(season_of([], weddings), "Ann", "The season")
   expect asked_of(tab, "Ann") == warning_of("Bea’s Zinnia")
 }
@@ -142,7 +142,7 @@ test "a wedding's flowers are named in the order that they went out"
   for_bea = couple("Bea", 9, 18)
     + wanting("zinnia", 80)
     + wanting("cosmos", 20)
-    + [("", :order, :flowers(["zinnia", "cosmos"]))]
+    + ordering(["zinnia", "cosmos"])
   weddings = [
     couple("Ann", 7, 10) + wanting("cornflower", 60),
     for_bea,

@@ -1,7 +1,7 @@
 // A page of the sample stays the sample's, and one of hers stays hers.
 import random
 import test_tabs { BrowserTab, css, open_tab }
-import ../rules/helpers { ann, couple, season_of, wanting }
+import ../rules/helpers { ann, ann_and_bea, couple, season_of, wanting }
 import ./steps { answers, fill_in, open_sample, open_season, reopen, turn_to, turn_to_wedding }
 
 with test_tabs
@@ -124,9 +124,6 @@ test "no link on a page of the sample leads out of it, whichever of its weddings
     expect tab.count(css(`a[href*="season=sample"]`)) == tab.count(css("a"))
   }
 }
-
-const ann_and_bea =
-  season_of([], [ann + wanting("zinnia", 80), couple("Bea", 9, 11) + wanting("zinnia", 120)])
 
 test "the cover keeps her open wedding, and the way back from the sample opens her first" {
   tab = open_season(ann_and_bea, "Bea", "The letter")

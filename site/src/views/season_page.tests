@@ -1,11 +1,8 @@
 import test_tabs { BrowserTab, css, open_tab }
-import ../rules/helpers { ann, couple, season_of, wanting }
+import ../rules/helpers { ann, ann_and_bea, anns_zinnias, couple, season_of, wanting }
 import ./steps { answers, fill_in, open_season, open_wedding, reopen, turn_to }
 
 with test_tabs
-
-const ann_and_bea =
-  season_of([], [ann + wanting("zinnia", 80), couple("Bea", 9, 11) + wanting("zinnia", 120)])
 
 fn rows(tab: BrowserTab) -> List<Text> {
   turn_to(tab, "The season")
@@ -61,10 +58,7 @@ test "removing a wedding asks first, keeps the farm, and plans the later ones ag
 }
 
 test "a wedding is listed before it has a name or a date, and two of one name are told apart" {
-  diary = season_of(
-    [],
-    [ann + wanting("zinnia", 80), wanting("zinnia", 30), ann + wanting("cosmos", 1200)],
-  )
+  diary = season_of([], [anns_zinnias, wanting("zinnia", 30), ann + wanting("cosmos", 1200)])
   expect rows(open_season(diary, "Ann (1)", "The season")) == [
     "Ann (1) open | Saturday, September 18, 2027 | 80 of 80 stems",
     "Couple 2 | No date yet | 0 of 30 stems so far",
@@ -124,8 +118,7 @@ test "the sample is a season apart, and Start over erases every wedding of her o
 }
 
 test "she's warned if a flower that she removes is in any of her weddings" {
-  diary =
-    season_of([], [ann + wanting("zinnia", 80), couple("Bea", 9, 11) + wanting("amaranth", 9)])
+  diary = season_of([], [anns_zinnias, couple("Bea", 9, 11) + wanting("amaranth", 9)])
   tab = open_season(diary, "Ann", "The catalog")
   tab.click("Remove Amaranth")
   expect tab.has_text(css("dialog"), "It will drop out of your own wedding too.")

@@ -1,15 +1,15 @@
 // What the chapters and Three seasons say of plants that several weddings cut from.
 import test_tabs { BrowserTab, css }
-import ../rules/helpers { Given, ann, bed_of, couple, dated, growing, season_of, wanting }
+import ../rules/helpers {
+  Given, ann, ann_and_bea, anns_zinnias, beas_zinnias, bed_of, couple, dated, five_day_cooler,
+  growing, ordering, replacing, season_of, wanting,
+}
 import ./steps { fill_in, open_season, reopen, turn_to, turn_to_wedding }
 
 with test_tabs
 
-const for_ann = ann + wanting("zinnia", 80)
-const for_bea = couple("Bea", 9, 11) + wanting("zinnia", 120)
-
 test "the shared bloom is drawn beside a wedding's own, with the stems from each" {
-  tab = open_season(season_of([], [for_ann, for_bea]), "Bea", each("Zinnia", "Three seasons"))
+  tab = open_season(ann_and_bea, "Bea", each("Zinnia", "Three seasons"))
   expect tab.texts(css(".verdict")) == ["You can promise 120 of 120 stems"]
   expect tab.texts(css(".source")) == [
     "80 stems from Ann’s planting, holding 280 of 280 free plants",
@@ -29,7 +29,7 @@ test "the shared bloom is drawn beside a wedding's own, with the stems from each
 
 test "a wedding that needs no sowing is drawn only the planting that it cuts from" {
   for_later = couple("Bea", 9, 20) + wanting("zinnia", 80)
-  tab = open_season(season_of([bed_of(80)], [for_ann, for_later]), "Bea", "Zinnia")
+  tab = open_season(season_of(bed_of(80), [anns_zinnias, for_later]), "Bea", "Zinnia")
   expect tab.texts(css(".source"))
     == ["80 stems from Ann’s planting, holding 280 of 280 free plants"]
   expect tab.count(css(".track")) == 3 and tab.count(css(".figures")) == 0
@@ -37,7 +37,7 @@ test "a wedding that needs no sowing is drawn only the planting that it cuts fro
 }
 
 test "shared stems leave a shortfall and not a gap, though nothing can be sown in time" {
-  diary = season_of([], [for_ann, for_bea + [dated(:start_date, 8, 1)]])
+  diary = season_of([], [anns_zinnias, beas_zinnias + dated(:start_date, 8, 1)])
   tab = open_season(diary, "Bea", "Zinnia")
   expect tab.texts(css(".verdict, .shortfall h2, nav .short"))
     == ["40 short", "You can promise 80 of 120 stems", "40 stems short"]
@@ -53,7 +53,7 @@ test "a chapter names the weddings that hold plants, only if those would have he
     (7, 31, "41", ""),
     (10, 9, "0", ""),
   )
-  diary = season_of([bed_of(80)], [for_ann, couple("Bea", month, day) + wanting("zinnia", 80)])
+  diary = season_of(bed_of(80), [anns_zinnias, couple("Bea", month, day) + wanting("zinnia", 80)])
   tab = open_season(diary, "Bea", "Zinnia")
   expect tab.texts(css(".verdict strong")) == [stems] and tab.texts(css(".held")).join("") == held
   expect tab.has_text(css(".reason"), "frost") == (month == 10)
@@ -81,13 +81,13 @@ test "perennials that she has are counted once, for every wedding" {
 }
 
 test "a chapter says when its figures rest on an unfinished wedding" {
-  (earlier, is_told) = each((ann, true), (for_ann, false))
-  tab = open_season(season_of([], [earlier, for_bea]), "Bea", "Zinnia")
+  (earlier, is_told) = each((ann, true), (anns_zinnias, false))
+  tab = open_season(season_of([], [earlier, beas_zinnias]), "Bea", "Zinnia")
   expect tab.is_visible("An earlier wedding is unfinished, so this may still change.") == is_told
 }
 
 test "a remedy counts shared stems, and may be to leave them out of the cooler" {
-  farm: List<Given> = [bed_of(35), ("", :has_cooler, :yes), ("", :cooler_days, :number(5))]
+  farm = bed_of(35) + five_day_cooler
   dahlias = wanting("dahlia", 30) + [("dahlia", :in_cooler, :yes)]
   diary = season_of(farm, [ann + dahlias, couple("Bea", 9, 21) + dahlias])
   tab = open_season(diary, "Bea", "Café dahlia")
@@ -109,13 +109,13 @@ test "an earlier wedding's substitute is offered, though no bed is free" {
   set_time_limit(2m)
   peonies = wanting("dahlia", 1) + wanting("peony", 30)
   weddings = [
-    ann + peonies + [("peony", :substitute, :flower("dahlia"))],
+    ann + peonies + replacing("peony", "dahlia"),
     couple("Bea", 9, 11)
       + wanting("zinnia", 80)
       + wanting("peony", 30)
-      + [("", :order, :flowers(["zinnia", "peony"]))],
+      + ordering(["zinnia", "peony"]),
   ]
-  tab = open_season(season_of([bed_of(80)] + growing("peony", 20), weddings), "Bea", "Peony")
+  tab = open_season(season_of(bed_of(80) + growing("peony", 20), weddings), "Bea", "Peony")
   expect offer_of(tab, "Café dahlia") == "About 30 stems"
 
   tab.click(css(".offer strong", text: "Café dahlia"))

@@ -1,7 +1,7 @@
 import test_tabs { BrowserTab, css, open_tab }
-import ../rules/days { date_of, day_of }
-import ../rules/helpers { ann, sample_with, season_of, staggered, wanting, wedding_with_only }
-import ../rules/questions { Question }
+import ../rules/helpers {
+  ann, bed_of, couple, replacing, sample_with, season_of, sown_once, staggered, wanting, wedding_of,
+}
 import ./steps { answers, fill_in, open_sample, open_season, open_wedding, reopen, turn_to }
 
 with test_tabs
@@ -52,10 +52,8 @@ test "a substitute that she withdrew with a gap of its own is still offered" {
 
 // The bed's 112 zinnias give 32 of the 60 stems.
 test "when the beds are full, a substitute is offered for the tunnel if she has one" {
-  wedding = wedding_with_only(
-    "scarlet_zinnia",
-    [21],
-    [(:stems, :number(60)), (:pinches, :no), (:picking, :picking(:often)), (:in_tunnel, :no)],
+  wedding = wedding_of(
+    bed_of(21) + ann + wanting("scarlet_zinnia", 60) + [("scarlet_zinnia", :in_tunnel, :no)]
   )
   tab = open_wedding(wedding, "Scarlet zinnia")
   expect tab.is_visible("No flower of a like color could be promised in its place.")
@@ -100,11 +98,7 @@ test "she's told of a lull between sowings" {
 
 // They open on August 23 and every 10 days after, so the first and the last are too far off.
 test "she's told of sowings that are no use" {
-  wedding = wedding_with_only(
-    "sunflower",
-    [200],
-    [(:stems, :number(40)), (:staggers, :yes), (:sowings, :number(5)), (:sowing_gap, :number(10))],
-  )
+  wedding = wedding_of(ann + wanting("sunflower", 40) + staggered("sunflower", 5, 10))
   expect open_wedding(wedding, "Sunflower").texts(css(".caution"))
     == ["2 sowings would miss the wedding in any season."]
 }
@@ -127,11 +121,8 @@ test "an offer says what it would take from other flowers" {
 
 // The sunflowers would leave one foot, for 2 of the 21 calendulas that would still be needed.
 test "a remedy says what it would take from the flower's own substitute" {
-  wedding = wedding_with_only(
-    "sunflower",
-    [21],
-    [(:stems, :number(40)), (:staggers, :no), (:substitute, :flower("calendula"))],
-  )
+  sunflowers = wanting("sunflower", 40) + sown_once("sunflower")
+  wedding = wedding_of(bed_of(21) + ann + sunflowers + replacing("sunflower", "calendula"))
   tab = open_wedding(wedding, "Calendula")
   for answer in ["Yes", "Twice a week"] { tab.click(answer) }
   turn_to(tab, "Sunflower")
@@ -155,13 +146,8 @@ test "a gap is explained with its dates" {
 
 // In a late season, the first sowing blooms from July 18 to 27, and the second from August 1.
 fn four_sowings_for_july(day: Int) -> BrowserTab {
-  wedding = wedding_with_only(
-    "sunflower",
-    [100],
-    [(:stems, :number(60)), (:staggers, :yes), (:sowings, :number(4)), (:sowing_gap, :number(14))],
-  )
-  date: Answer = :date(date_of(day_of(2027, 7, day)))
-  open_wedding(wedding.given(Question { topic: :wedding_date }, date), "Sunflower")
+  sunflowers = wanting("sunflower", 60) + staggered("sunflower", 4, 14)
+  open_wedding(wedding_of(bed_of(100) + couple("Ann", 7, day) + sunflowers), "Sunflower")
 }
 
 test "a wedding that falls between sowings isn't blamed on a late start" {

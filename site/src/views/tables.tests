@@ -6,7 +6,7 @@ import ../pages { Section }
 import ../rules/catalog { original }
 import ../rules/diary { Diary }
 import ../rules/flowers { Flower }
-import ../rules/helpers { Given, ann, couple, season_of, staggered, wanting }
+import ../rules/helpers { Given, ann, couple, ordering, season_of, staggered, wanting, with_beds }
 import ../rules/questions { FreeBed }
 
 with test_tabs
@@ -29,7 +29,7 @@ fn open_table(diary: Diary, names: [Text], page: Str) -> BrowserTab {
 fn two_zinnias(first: Int, second: Int) -> List<Given> {
   wanting("zinnia", first)
     + wanting("scarlet_zinnia", second)
-    + [("", :order, :flowers(["zinnia", "scarlet_zinnia"]))]
+    + ordering(["zinnia", "scarlet_zinnia"])
 }
 
 // What's cut off, spills out of its cell, or has to be scrolled to.
@@ -51,13 +51,10 @@ test "two varieties, three beds and a wedding day can each be read whole" {
   set_time_limit(2m)
   varieties: List<Text> = ["Zinnia Benary's Giant Salmon", "Zinnia Benary's Giant Scarlet"]
   rows = List.filled_by(3, at => Text("Lower field, row {at + 1}"))
-  diary = season_of(
-    [("", :beds, :beds(rows.map(name => FreeBed { name, feet: 30 })))],
-    [
-      ann + two_zinnias(80, 20),
-      couple("Bea", 9, 25) + wanting("sunflower", 15) + staggered("sunflower", 3, 7),
-    ],
-  )
+  diary = season_of(with_beds(rows.map(name => FreeBed { name, feet: 30 })), [
+    ann + two_zinnias(80, 20),
+    couple("Bea", 9, 25) + wanting("sunflower", 15) + staggered("sunflower", 3, 7),
+  ])
   page = each("lengths", "seeds", "season", "catalog")
   shown: List<Text> = match page {
     "lengths" => varieties + rows
@@ -85,15 +82,10 @@ test "any table on any page is whole, whatever its names, in any window and on p
   set_time_limit(4m)
   var rng = random.new(each(0..2))
   beds = List.filled_by(6, _ => FreeBed { name: any_name(edit rng), feet: 1000 })
-  diary = season_of(
-    [("", :beds, :beds(beds))],
-    [
-      couple(any_name(edit rng), 9, 22) + two_zinnias(1500, 6000),
-      couple(any_name(edit rng), 9, 25)
-        + wanting("sunflower", 10_000)
-        + staggered("sunflower", 6, 7),
-    ],
-  )
+  diary = season_of(with_beds(beds), [
+    couple(any_name(edit rng), 9, 22) + two_zinnias(1500, 6000),
+    couple(any_name(edit rng), 9, 25) + wanting("sunflower", 10_000) + staggered("sunflower", 6, 7),
+  ])
   varieties = List.filled_by(2, _ => Text("Zinnia {any_name(edit rng)}"))
   var tables = 0
   for page in Section.all.map(it => Text(it.name)) + ["season", "catalog"] {

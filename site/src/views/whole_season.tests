@@ -3,20 +3,18 @@ import clock { FakeClock }
 import test_tabs { BrowserTab, css }
 import ../rules/days { day_of }
 import ../rules/helpers {
-  Given, ann, bed_of, couple, dated, growing, pulling, season_of, staggered, wanting,
+  ann, ann_and_bea, anns_zinnias, beas_zinnias, bed_of, couple, dated, growing, ordering, pulling,
+  season_of, sown_once, staggered, wanting, with_beds,
 }
 import ../rules/questions { Answer, FreeBed }
-import ./steps { fill_in, open_season, turn_to, turn_to_wedding }
+import ./steps { at_noon_on, fill_in, open_season, turn_to, turn_to_wedding }
 
 with test_tabs
-
-const for_ann = ann + wanting("zinnia", 80)
-const for_bea = couple("Bea", 9, 11) + wanting("zinnia", 120)
 
 fn cells(tab: BrowserTab) -> Text { tab.texts(css("tbody td")).join(" | ") }
 
 test "the calendar has every wedding's chores, each with its couple" {
-  tab = open_season(season_of([], [for_ann, for_bea]), each("Ann", "Bea"), "Sowing calendar")
+  tab = open_season(ann_and_bea, each("Ann", "Bea"), "Sowing calendar")
   expect tab.texts(css(".chore")) == [
     "Fri 4 Start indoors Zinnia for Bea 165 seeds",
     "Fri 11 Start indoors Zinnia for Ann 330 seeds",
@@ -39,13 +37,13 @@ test "the seed order has one line for each flower, with commas" {
     (120, "Zinnia | 2 | 80 | 420 | 85% | 495 seeds"),
     (1600, "Zinnia | 2 | 1,051 | 5,600 | 85% | 6,589 seeds"),
   )
-  beds: Answer = :beds(List.filled(2, FreeBed { name: "", feet: 653 }))
-  diary = season_of([("", :beds, beds)], [for_ann, for_bea + wanting("zinnia", stems)])
+  beds = List.filled(2, FreeBed { name: "", feet: 653 })
+  diary = season_of(with_beds(beds), [anns_zinnias, beas_zinnias + wanting("zinnia", stems)])
   expect cells(open_season(diary, "Ann", "Seed order")) == line
 }
 
 test "each stretch names its couple, and the map runs to the last wedding day" {
-  diary = season_of([], [for_ann, couple("Cy", 9, 25) + wanting("zinnia", 20), for_bea])
+  diary = season_of([], [anns_zinnias, couple("Cy", 9, 25) + wanting("zinnia", 20), beas_zinnias])
   tab = open_season(diary, "Bea", "Bed lengths")
   expect cells(tab)
     == "Zinnia | Ann | Bed | 0–53 ft | 53 | Jul 2 | Oct 17 | "
@@ -61,17 +59,14 @@ test "each stretch names its couple, and the map runs to the last wedding day" {
 
 test "a sowing that has two stretches of one bed shows both, on every page" {
   set_time_limit(2m)
-  diary = season_of(
-    [bed_of(40)],
-    [
-      couple("Ann", 7, 10)
-        + wanting("cornflower", 60)
-        + [("cornflower", :staggers, :no)]
-        + pulling("cornflower"),
-      couple("Bea", 9, 4) + wanting("zinnia", 13),
-      couple("Cat", 9, 25) + wanting("sunflower", 15) + staggered("sunflower", 3, 7),
-    ],
-  )
+  diary = season_of(bed_of(40), [
+    couple("Ann", 7, 10)
+      + wanting("cornflower", 60)
+      + sown_once("cornflower")
+      + pulling("cornflower"),
+    couple("Bea", 9, 4) + wanting("zinnia", 13),
+    couple("Cat", 9, 25) + wanting("sunflower", 15) + staggered("sunflower", 3, 7),
+  ])
   tab = open_season(diary, "Cat", "Sunflower")
   expect tab.texts(css(".figures dd, .shortfall")) == ["Jul 14", "282", "24 feet"]
   turn_to(tab, "Sowing calendar")
@@ -91,7 +86,7 @@ test "a sowing that has two stretches of one bed shows both, on every page" {
 test "the bed lengths show a couple's whole name, on any screen and on paper" {
   set_time_limit(2m)
   name = each("Beatrice and Oluwaseun", "Bea Featherstonehaugh and Oluwaseunfunmilayoadebayo")
-  diary = season_of([], [couple(name, 9, 18) + wanting("zinnia", 80), for_bea])
+  diary = season_of([], [couple(name, 9, 18) + wanting("zinnia", 80), beas_zinnias])
   tab = open_season(diary, "Bea", "Bed lengths")
   cell = css("tbody td:nth-child(2)", text: name)
   for (width, is_printing) in [(1280, false), (820, false), (360, false), (720, true)] {
@@ -103,8 +98,8 @@ test "the bed lengths show a couple's whole name, on any screen and on paper" {
 
 test "the season's pages stop before an unfinished wedding, and later letters wait for it" {
   set_time_limit(2m)
-  no_stems = for_bea.filter(((_, topic, _)) => topic != :stems)
-  diary = season_of([], [for_ann, no_stems, couple("Cy", 9, 12) + wanting("zinnia", 50)])
+  no_stems = beas_zinnias.filter(((_, topic, _)) => topic != :stems)
+  diary = season_of([], [anns_zinnias, no_stems, couple("Cy", 9, 12) + wanting("zinnia", 50)])
   tab = open_season(diary, "Ann", "The letter")
   expect tab.texts(css(".letter li, .stops-short")) == ["Zinnia, apricot 80 stems"]
   for page in ["Seed order", "Bed lengths", "Sowing calendar"] {
@@ -135,7 +130,7 @@ test "the season's pages stop before an unfinished wedding, and later letters wa
 }
 
 test "if the first wedding is unfinished, every page waits for it" {
-  tab = open_season(season_of([], [[], for_bea]), "Bea", "The wedding")
+  tab = open_season(season_of([], [[], beas_zinnias]), "Bea", "The wedding")
   for page in ["Three seasons", "Sowing calendar", "Seed order", "Bed lengths", "The letter"] {
     turn_to(tab, page)
     expect tab.has_text(css(".not-yet"), "Couple 1’s wedding is unfinished.")
@@ -143,9 +138,9 @@ test "if the first wedding is unfinished, every page waits for it" {
 }
 
 test "the cautions are the open wedding's, and include the plantings that it cuts from"
-    with Clock = FakeClock { ms: (day_of(2027, 6, 12) * 24 + 12) * 60 * 60 * 1000 } {
+    with Clock = at_noon_on(2027, 6, 12) {
   for_cy = couple("Cy", 9, 30) + wanting("calendula", 10)
-  diary = season_of([], [for_ann, for_bea + [dated(:start_date, 8, 1)], for_cy])
+  diary = season_of([], [anns_zinnias, beas_zinnias + dated(:start_date, 8, 1), for_cy])
   tab = open_season(diary, "Bea", "The letter")
   expect tab.texts(css(".letter li")) == ["Zinnia, apricot 80 stems"]
   caution =
@@ -164,10 +159,8 @@ test "the cautions are the open wedding's, and include the plantings that it cut
 test "a season of two years has one seed order, and each letter has its own year" {
   set_time_limit(2m)
   farm = growing("hydrangea", 100) + [("hydrangea", :plant_age, :number(2))]
-  order: List<Given> = wanting("dahlia", 30)
-    + wanting("hydrangea", 60)
-    + [("", :order, :flowers(["dahlia", "hydrangea"]))]
-  next_year = couple("Bea", 9, 16) + [dated(:wedding_date, 9, 16, year: 2028)]
+  order = wanting("dahlia", 30) + wanting("hydrangea", 60) + ordering(["dahlia", "hydrangea"])
+  next_year = couple("Bea", 9, 16) + dated(:wedding_date, 9, 16, year: 2028)
   tab = open_season(season_of(farm, [ann + order, next_year + order]), "Ann", "Seed order")
   heading = css(".book-leaf > header .rubric")
   expect tab.texts(heading) == ["The almanac for 2027–2028"]
