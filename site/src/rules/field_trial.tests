@@ -4,26 +4,19 @@ import ./catalog { original }
 import ./chores { Chore, chores_in }
 import ./crops { Crop }
 import ./days { Day, Yearly, date_of, day_of, short }
+import ./diary { Diary }
 import ./field { Field }
+import ./fieldwork { check_no_foot_has_two_crops, planting_days, sowing_days }
 import ./flowers { Flower }
 import ./generated { Setting, any_catalog }
 import ./helpers {
-  ann, bed_of, dated, plan_of, sample_with, southern_frosts, wanting, wedding_of, with_beds,
+  ann, bed_of, dated, plan_of, plans_of, sample_with, southern_frosts, wanting, wedding_of,
+  with_beds,
 }
 import ./letter { Letter }
 import ./notebook { Notebook }
 import ./plans { Plan }
 import ./questions { FreeBed, Question, about }
-
-// The days on which the calendar has a flower go into its bed.
-fn planting_days(chores: [Chore], flower: Flower) -> List<Day> {
-  chores.filter(it => it.flower == flower and it.job is :sow | :plant_out).map(it => it.day)
-}
-
-fn sowing_days(chores: [Chore], flower: Flower) -> List<Day> {
-  indoors = chores.filter(it => it.flower == flower and it.job == :start_indoors).map(it => it.day)
-  if indoors.is_empty() { planting_days(chores, flower) } else { indoors }
-}
 
 fn check_the_ground(field: Field, plan: Plan, chores: [Chore], crop: Crop) {
   flower = crop.flower
@@ -86,29 +79,10 @@ test "a southern farm sows in November for a wedding that's cut on a leap day" {
   check_the_letter(wedding, original)
 }
 
-// This goes by what's growing, and never looks at the days that are booked.
 test "the calendar plants nothing where another crop may still be standing" (seed: u32) {
-  wedding = each(Setting.likely, :faraway, :odd, :crowded).wedding(seed)
+  diary = Diary.of(each(Setting.likely, :faraway, :odd, :crowded).wedding(seed))
   flowers = if each(false, true) { any_catalog(seed) } else { original }
-  plan = Plan.of(wedding, flowers) else panic("there's no farm")
-  (field, chores) = (Field.of(wedding), chores_in(plan))
-  some(:beds(free_beds)) = wedding.counted(Question { topic: :beds }) else panic("she has no beds")
-
-  var standing = Map<(Int, Int), List<(Day, Day)>>()
-  for stretch in plan.layout.stretches {
-    flower = plan.crop_of(stretch.tenant.flower)?.flower else panic("a stretch has no crop")
-    first = planting_days(chores, flower)[stretch.tenant.sowing]
-    sown = sowing_days(chores, flower)[stretch.tenant.sowing]
-    cleared = field.day_cleared(flower, sown) else Int.max_value()
-
-    expect field.says(flower, :in_tunnel) == (stretch.bed == free_beds.size)
-    if free_beds.get(stretch.bed)?.free_from is some(date) { expect date.day_number() <= first }
-    for foot in stretch.start..stretch.end {
-      edit others = standing.get_or_insert((stretch.bed, foot), [])
-      expect others.all(((from, until)) => until <= first or cleared <= from)
-      others.push((first, cleared))
-    }
-  }
+  check_no_foot_has_two_crops(diary, plans_of(diary, flowers: flowers))
 }
 
 const bed_names: List<Text> = ["", "Bed 2", "Top", "top", "Top (2)", "Tunnel"]

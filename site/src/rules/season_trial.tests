@@ -5,6 +5,7 @@ import ./chores { season_chores }
 import ./days { Day }
 import ./diary { Diary }
 import ./field { Field }
+import ./fieldwork { check_no_foot_has_two_crops, chores_at, sowing_days }
 import ./flowers { Flower }
 import ./generated { Setting, any_catalog }
 import ./helpers { plans_of }
@@ -84,20 +85,6 @@ fn Planting.check_the_buckets(self, flower: Flower) {
   }
 }
 
-// The days on which the calendar has a wedding start a flower.
-fn sowing_days(plans: [Plan], place: Size, flower: Flower) -> List<Day> {
-  chores =
-    season_chores(plans).filter(it => it.0 == place and it.1.flower == flower).map(it => it.1)
-  indoors = chores.filter(it => it.job == :start_indoors)
-  started = if indoors.is_empty() {
-    chores.filter(it => it.job is :sow | :plant_out)
-  } else {
-    indoors
-  }
-
-  started.map(it => it.day)
-}
-
 fn check_its_sharing(diary: Diary, plans: [Plan], flower: Flower) {
   crops = crops_in(plans.map(plan => some(plan)), flower.id)
   var plantings = List<Planting>()
@@ -120,7 +107,7 @@ fn check_its_sharing(diary: Diary, plans: [Plan], flower: Flower) {
       missing -= stems
     }
 
-    if sowing_days(plans, place, flower) is [sown] {
+    if sowing_days(chores_at(plans, place), flower) is [sown] {
       expect missing > 0
       var own = Planting { planter: place, field, sown, plants: crop.own.plants }
       missing -= own.cut(flower, place, field, missing).0
@@ -154,23 +141,7 @@ test "no wedding plants where another's crop may still be standing" (seed: u32) 
   set_time_limit(2m)
   flowers = if each(false, true) { any_catalog(seed) } else { original }
   diary = each(Setting.likely, :crowded, :roomy).season(seed)
-  plans = plans_of(diary, flowers: flowers)
-
-  var standing = Map<(Int, Int), List<(Day, Day)>>()
-  for place, plan in plans {
-    field = Field.of(diary.notebook(place))
-    for stretch in plan.layout.stretches {
-      flower = plan.crop_of(stretch.tenant.flower)?.flower else panic("a stretch has no crop")
-      sown = sowing_days(plans, place, flower)[stretch.tenant.sowing]
-      first = if flower.habit == :perennial { sown } else { sown + flower.days_indoors }
-      cleared = field.day_cleared(flower, sown) else Int.max_value()
-      for foot in stretch.start..stretch.end {
-        edit others = standing.get_or_insert((stretch.bed, foot), [])
-        expect others.all(((from, until)) => until <= first or cleared <= from)
-        others.push((first, cleared))
-      }
-    }
-  }
+  check_no_foot_has_two_crops(diary, plans_of(diary, flowers: flowers))
 }
 
 test "the calendar pulls just the stretches that are clear on the day after their wedding" (
@@ -184,11 +155,11 @@ test "the calendar pulls just the stretches that are clear on the day after thei
 
   var due = Map<(Size, Text, Day), List<Text>>()
   for place, plan in plans {
-    field = Field.of(diary.notebook(place))
+    (field, its_chores) = (Field.of(diary.notebook(place)), chores_at(plans, place))
     day = field.day(:wedding_date) + 1
     for stretch in plan.layout.stretches {
       flower = plan.crop_of(stretch.tenant.flower)?.flower else panic("a stretch has no crop")
-      sown = sowing_days(plans, place, flower)[stretch.tenant.sowing]
+      sown = sowing_days(its_chores, flower)[stretch.tenant.sowing]
       expect stretch.tenant.days.until == field.day_cleared(flower, sown)
       if field.says(flower, :pulls) and stretch.tenant.days.until == day {
         words = "{plan.farm.beds[stretch.bed].name}, {stretch.start}–{stretch.end} ft"

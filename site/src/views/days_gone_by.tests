@@ -1,8 +1,6 @@
 import json
 import test_tabs { BrowserTab, css, open_blank_tab, open_tab, wait }
-import ../rules/helpers {
-  ann, couple, dated, growing, ordering, sample_with, sown_once, wanting, wedding_of,
-}
+import ../rules/helpers { ann, couple, dated, growing, ordering, sample_with, sown_once, wanting, wedding_of }
 import ./steps { at_noon_on, fill_in, open_wedding, saved_wedding, turn_to }
 
 with test_tabs

@@ -1,8 +1,6 @@
 // The switch for pulling a crop, and what the pages then show.
 import test_tabs { BrowserTab, css, open_blank_tab }
-import ../rules/helpers {
-  ann, anns_zinnias, bed_of, couple, growing, replacing, season_of, staggered, wanting,
-}
+import ../rules/helpers { ann, anns_zinnias, bed_of, couple, growing, replacing, season_of, staggered, wanting }
 import ./steps { open_season, turn_to, turn_to_wedding }
 
 with test_tabs
