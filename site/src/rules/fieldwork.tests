@@ -28,8 +28,8 @@ pub fn check_no_foot_has_two_crops(diary: Diary, plans: [Plan]) {
   var standing = Map<(Int, Int), List<(Day, Day)>>()
   for place, plan in plans {
     (field, chores) = (Field.of(diary.notebook(place)), chores_at(plans, place))
-    some(:beds(free_beds)) = field.answers.counted(Question { topic: :beds })
-      else panic("she has no beds")
+    some(:beds(free_beds)) =
+      field.answers.counted(Question { topic: :beds }) else panic("she has no beds")
 
     for stretch in plan.layout.stretches {
       flower = plan.crop_of(stretch.tenant.flower)?.flower else panic("a stretch has no crop")

@@ -4,7 +4,9 @@ import ./catalog { original, original_flower }
 import ./chores { season_chores }
 import ./days { short }
 import ./diary { Diary }
-import ./helpers { Given, ann, anns_zinnias, bed_of, couple, plans_of, pulling, season_of, staggered, wanting }
+import ./helpers {
+  Given, ann, anns_zinnias, bed_of, couple, plans_of, pulling, season_of, staggered, wanting,
+}
 import ./plans { Plan }
 import ./season { plans_for }
 

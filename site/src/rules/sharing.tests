@@ -2,7 +2,10 @@ import ./catalog { original }
 import ./chores { chores_in }
 import ./days { day_of, short }
 import ./diary { Diary }
-import ./helpers { Given, ann, ann_and_bea, anns_zinnias, beas_zinnias, bed_of, couple, dated, five_day_cooler, growing, plans_of, pulling, season_of, wanting }
+import ./helpers {
+  Given, ann, ann_and_bea, anns_zinnias, beas_zinnias, bed_of, couple, dated, five_day_cooler,
+  growing, plans_of, pulling, season_of, wanting,
+}
 import ./overdue { overdue_starts }
 import ./plans { Plan, crops_in }
 import ./questions { Answer }

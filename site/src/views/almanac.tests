@@ -1,5 +1,8 @@
 import test_tabs { css, open_tab }
-import ../rules/helpers { ann, anns_zinnias, bed_of, beds_of, dated, pinched, season_of, southern_frosts, sown_once, staggered, wanting, wedding_of }
+import ../rules/helpers {
+  ann, anns_zinnias, bed_of, beds_of, dated, pinched, season_of, southern_frosts, sown_once,
+  staggered, wanting, wedding_of,
+}
 import ../rules/notebook { Notebook }
 import ./steps { open_sample, open_season, open_wedding, turn_to }
 

@@ -1,7 +1,9 @@
-import json
-import test_tabs { BrowserTab, css, open_blank_tab, open_tab, wait }
-import ../rules/helpers { ann, couple, dated, growing, ordering, sample_with, sown_once, wanting, wedding_of }
-import ./steps { at_noon_on, fill_in, open_wedding, saved_wedding, turn_to }
+import test_tabs { BrowserTab, css, open_tab, wait }
+import ../rules/diary { Diary }
+import ../rules/helpers {
+  ann, couple, dated, growing, ordering, sample_with, sown_once, wanting, wedding_of,
+}
+import ./steps { at_noon_on, fill_in, open_wedding, saved_wedding, tab_with, turn_to }
 
 with test_tabs
 
@@ -146,9 +148,8 @@ test "the cautions aren't printed" {
 // At noon in Greenwich, Auckland is an hour into the next day.
 test "today is her own date, as it was when the page opened" with Clock = at_noon_on(2027, 2, 10) {
   (zone, cautions) = each(("Pacific/Auckland", 1), ("America/Chicago", 0))
-  tab = open_blank_tab()
+  tab = tab_with(Diary.of(july_wedding))
   tab.set_time_zone(zone)
-  tab.store(:local, "wedding", json.encode(july_wedding))
   tab.visit("/")
   wait(24h)
   turn_to(tab, "The letter")

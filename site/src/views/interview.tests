@@ -1,10 +1,12 @@
-import json
 import test_tabs { css, open_tab }
 import ../rules/catalog
 import ../rules/chapters { chapters_of }
 import ../rules/days { date_of }
+import ../rules/diary { Diary }
 import ../rules/helpers { ordering, sample_with }
-import ./steps { answers, fill_in, open_sample, open_wedding, reopen, saved_wedding, turn_to }
+import ./steps {
+  answers, fill_in, open_sample, open_wedding, reopen, save_season, saved_wedding, turn_to,
+}
 
 with test_tabs
 
@@ -157,10 +159,10 @@ test "every open question takes in an answer from another tab, so moving on does
       reopen(tab, wording_of(question).label)
       changed =
         wedding.given(question, other_than(wedding.counted(question) else panic("no answer")))
-      tab.store(:local, "wedding", json.encode(changed))
+      save_season(tab, Diary.of(changed))
       tab.press_in(css(`.open-question .primary, .choice[aria-pressed="true"]`), "enter")
       expect saved_wedding(tab).counted(question) == changed.counted(question)
-      tab.store(:local, "wedding", json.encode(wedding))
+      save_season(tab, Diary.of(wedding))
     }
   }
 }

@@ -1,7 +1,9 @@
 // What the pages say when a year between the three seasons falls in a lull between sowings.
 import test_tabs { css }
 import ../rules/catalog { original_flower }
-import ../rules/helpers { Given, ann, bed_of, growing, ordering, pinched, staggered, wanting, wedding_of }
+import ../rules/helpers {
+  Given, ann, bed_of, growing, ordering, pinched, staggered, wanting, wedding_of,
+}
 import ../rules/questions { Question, about }
 import ./steps { fill_in, open_wedding, reopen, turn_to }
 

@@ -1,7 +1,9 @@
 // The switch for pulling a crop, and what the pages then show.
-import test_tabs { BrowserTab, css, open_blank_tab }
-import ../rules/helpers { ann, anns_zinnias, bed_of, couple, growing, replacing, season_of, staggered, wanting }
-import ./steps { open_season, turn_to, turn_to_wedding }
+import test_tabs { BrowserTab, css }
+import ../rules/helpers {
+  ann, anns_zinnias, bed_of, couple, growing, replacing, season_of, staggered, wanting,
+}
+import ./steps { open_saved_text, open_season, turn_to, turn_to_wedding }
 
 with test_tabs
 
@@ -45,9 +47,7 @@ fn flip(tab: BrowserTab, flower: Str) {
 
 test "a wedding that was saved earlier has its switch off, and she can turn it on and off again" {
   set_time_limit(2m)
-  tab = open_blank_tab()
-  tab.store(:local, "wedding", saved_earlier)
-  tab.visit("/")
+  tab = open_saved_text(saved_earlier)
   (letter, order) = (read_page(tab, "The letter", ".letter"), read_page(tab, "Seed order", "td"))
   expect letter.contains("I can promise you 90 stems")
 

@@ -1,6 +1,6 @@
 // What she's told before she removes a wedding.
 import json
-import test_tabs { BrowserTab, css, open_blank_tab, wait }
+import test_tabs { BrowserTab, css, wait }
 import ../rules/catalog { original }
 import ../rules/days { Day, day_of }
 import ../rules/diary { Diary }
@@ -9,7 +9,7 @@ import ../rules/generated { Setting }
 import ../rules/helpers { anns_zinnias, couple, ordering, season_of, staggered, wanting }
 import ../rules/plans { Plan }
 import ../rules/season { plans_for, weddings_in }
-import ./steps { at_noon_on, open_season, turn_to }
+import ./steps { at_noon_on, open_season, tab_with, turn_to }
 
 with test_tabs
 
@@ -28,8 +28,7 @@ const three_weddings = season_of(
 
 // Opens The season this many days after the test's clock starts.
 fn open_season_after(diary: Diary, days: Int) -> BrowserTab {
-  tab = open_blank_tab()
-  tab.store(:local, "wedding", json.encode(diary))
+  tab = tab_with(diary)
   wait(24h * days)
   tab.visit("/?page=season")
   tab

@@ -1,6 +1,7 @@
+import json
 import test_tabs { BrowserTab, css, open_tab }
 import ../rules/helpers { ann, ann_and_bea, anns_zinnias, couple, season_of, wanting }
-import ./steps { answers, fill_in, open_season, open_wedding, reopen, turn_to }
+import ./steps { answers, fill_in, open_saved_text, open_season, reopen, turn_to }
 
 with test_tabs
 
@@ -11,7 +12,10 @@ fn rows(tab: BrowserTab) -> List<Text> {
 
 test "a wedding is added to a saved one, with no question about the farm, and changes nothing of it" {
   set_time_limit(2m)
-  tab = open_wedding(ann_and_bea.notebook(0), "Zinnia")
+
+  // Before there were seasons, the page saved just a notebook.
+  tab = open_saved_text(json.encode(ann_and_bea.notebook(0)))
+  turn_to(tab, "Zinnia")
   expect tab.texts(css(".figures dd")) == ["Jun 11", "280", "53 feet"]
   turn_to(tab, "The letter")
   letter = tab.texts(css(".letter"))

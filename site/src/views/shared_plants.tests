@@ -1,6 +1,9 @@
 // What the chapters and Three seasons say of plants that several weddings cut from.
 import test_tabs { BrowserTab, css }
-import ../rules/helpers { Given, ann, ann_and_bea, anns_zinnias, beas_zinnias, bed_of, couple, dated, five_day_cooler, growing, ordering, replacing, season_of, wanting }
+import ../rules/helpers {
+  Given, ann, ann_and_bea, anns_zinnias, beas_zinnias, bed_of, couple, dated, five_day_cooler,
+  growing, ordering, replacing, season_of, wanting,
+}
 import ./steps { fill_in, open_season, reopen, turn_to, turn_to_wedding }
 
 with test_tabs

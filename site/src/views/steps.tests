@@ -2,11 +2,12 @@
 import clock { FakeClock }
 import json
 import test_tabs { BrowserTab, css, open_blank_tab, open_tab }
-import ../rules/catalog
 import ../rules/days { day_of }
 import ../rules/diary { Diary }
 import ../rules/flowers { Flower }
 import ../rules/notebook { Notebook }
+
+const season_key = "wedding"
 
 pub fn at_noon_on(year: Int, month: Int, day: Int) -> FakeClock {
   FakeClock { ms: (day_of(year, month, day) * 24 + 12) * 60 * 60 * 1000 }
@@ -19,22 +20,37 @@ pub fn open_sample(page: Str) -> BrowserTab {
   tab
 }
 
-pub fn open_wedding(
-  wedding: Notebook,
-  page: Str,
-  flowers: List<Flower> = catalog.original,
-) -> BrowserTab {
+// An open page hears this as another tab's change.
+pub fn save_season(tab: BrowserTab, diary: Diary) {
+  tab.store(:local, season_key, json.encode(diary))
+}
+
+// A blank tab, in a browser that has this season saved, and this catalog if she has edited it.
+pub fn tab_with(diary: Diary, flowers: List<Flower>? = none) -> BrowserTab {
   tab = open_blank_tab()
-  tab.store(:local, "wedding", json.encode(wedding))
-  tab.store(:local, "catalog", json.encode(flowers))
+  save_season(tab, diary)
+  if flowers is some(edited) { tab.store(:local, "catalog", json.encode(edited)) }
+  tab
+}
+
+// Opens the cover with this text where her season is saved, as an older page may have left it.
+pub fn open_saved_text(text: Str) -> BrowserTab {
+  tab = open_blank_tab()
+  tab.store(:local, season_key, text)
+  tab.visit("/")
+  tab
+}
+
+// Opens a season that has just this wedding.
+pub fn open_wedding(wedding: Notebook, page: Str, flowers: List<Flower>? = none) -> BrowserTab {
+  tab = tab_with(Diary.of(wedding), flowers: flowers)
   tab.visit("/")
   turn_to(tab, page)
   tab
 }
 
 pub fn open_season(diary: Diary, couple: Str, page: Str) -> BrowserTab {
-  tab = open_blank_tab()
-  tab.store(:local, "wedding", json.encode(diary))
+  tab = tab_with(diary)
   tab.visit("/")
   turn_to_wedding(tab, couple, page)
   tab
@@ -47,7 +63,7 @@ pub fn turn_to_wedding(tab: BrowserTab, couple: Str, page: Str) {
 }
 
 pub fn saved_wedding(tab: BrowserTab) -> Notebook {
-  saved = tab.stored(:local, "wedding") else panic("none is saved")
+  saved = tab.stored(:local, season_key) else panic("none is saved")
   (json.decode_saved<Diary>(saved) catch _ { panic("it can't be read") }).notebook(0)
 }
 

@@ -1,13 +1,14 @@
 // Every table shows all that's in it, without scrolling sideways.
 import json
 import random { Rng }
-import test_tabs { BrowserTab, css, open_blank_tab }
+import test_tabs { BrowserTab, css }
 import ../pages { Section }
 import ../rules/catalog { original }
 import ../rules/diary { Diary }
 import ../rules/flowers { Flower }
 import ../rules/helpers { Given, ann, couple, ordering, season_of, staggered, wanting, with_beds }
 import ../rules/questions { FreeBed }
+import ./steps { tab_with }
 
 with test_tabs
 
@@ -18,9 +19,7 @@ fn open_table(diary: Diary, names: [Text], page: Str) -> BrowserTab {
     else => flower
   })
 
-  tab = open_blank_tab()
-  tab.store(:local, "wedding", json.encode(diary))
-  tab.store(:local, "catalog", json.encode(flowers))
+  tab = tab_with(diary, flowers: flowers)
   tab.visit("/?page={page}")
   if page == "catalog" { tab.type(css("[type=search]"), "Zinnia") }
   tab

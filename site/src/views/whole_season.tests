@@ -2,7 +2,10 @@
 import clock { FakeClock }
 import test_tabs { BrowserTab, css }
 import ../rules/days { day_of }
-import ../rules/helpers { ann, ann_and_bea, anns_zinnias, beas_zinnias, bed_of, couple, dated, growing, ordering, pulling, season_of, sown_once, staggered, wanting, with_beds }
+import ../rules/helpers {
+  ann, ann_and_bea, anns_zinnias, beas_zinnias, bed_of, couple, dated, growing, ordering, pulling,
+  season_of, sown_once, staggered, wanting, with_beds,
+}
 import ../rules/questions { Answer, FreeBed }
 import ./steps { at_noon_on, fill_in, open_season, turn_to, turn_to_wedding }
 
