@@ -2,7 +2,7 @@ import test_tabs { css, open_tab }
 import ./rules/advice { Trouble, trouble_with }
 import ./rules/catalog
 import ./rules/flowers { Flower, Habit }
-import ./rules/generated { Setting, any_catalog, any_wedding, odd_wedding }
+import ./rules/generated { Setting, any_catalog }
 import ./rules/notebook { Notebook }
 import ./rules/plans { Plan }
 import ./rules/season { plans_for }
@@ -126,7 +126,7 @@ test "every page opens, for any kind of crop in a likely wedding or an odd one" 
   is_odd = each(false, true)
   var seen = Set<(Habit, Bool, Bool, Trouble?)>()
   for seed in 0..200 {
-    wedding = if is_odd { odd_wedding(seed) } else { any_wedding(seed) }
+    wedding = (if is_odd { Setting.odd } else { :likely }).unpulled_wedding(seed)
     flowers = if is_odd { any_catalog(seed) } else { catalog.original }
     plan = Plan.of(wedding, flowers) else panic("there's no farm")
     known = seen.size
@@ -142,7 +142,7 @@ test "every page opens, for any kind of crop in a likely wedding or an odd one" 
 
 test "every page opens and fits a phone, for a late wedding that shares several plantings" {
   set_time_limit(3m)
-  diary = Setting.roomy.season(14)
+  diary = Setting.roomy.season_with_pulls(14)
   last = plans_for(diary, catalog.original)[4] else panic("there's no farm")
   expect last.crops().any(crop => crop.shares.size > 1)
 

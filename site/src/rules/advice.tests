@@ -2,7 +2,7 @@ import random
 import ./catalog { original, original_flower }
 import ./chores { chores_in }
 import ./days { Yearly, date_of, day_of }
-import ./generated { any_answer, any_catalog, any_wedding }
+import ./generated { Setting, any_answer, any_catalog }
 import ./helpers { Given, bed_of, dated, ordering, plan_of, sample_with }
 import ./questions { FreeBed, flower_topics }
 
@@ -45,7 +45,7 @@ test "a remedy says what it would take from other flowers" {
 test "after a remedy, the letter has the stems that it offered, less the cost that it gave" (
   seed: u32,
 ) {
-  notebook = any_wedding(seed)
+  notebook = Setting.likely.unpulled_wedding(seed)
   plan = plan_of(notebook)
   for request in plan.requests {
     for crop in request.crops().filter(it => it.shortfall() > 0) {
@@ -72,7 +72,7 @@ test "substitutes are of a like color, in bloom, and not already grown" {
 }
 
 fn check_none_is_left_out(seed: Int, flowers: [Flower]) {
-  notebook = any_wedding(seed)
+  notebook = Setting.likely.unpulled_wedding(seed)
   plan = Plan.of(notebook, flowers) else panic("there's no farm")
   short = plan.requests.first_where(it => it.shortfall() > 0 and it.substitute is none) else return
   wanted = short.crop.flower

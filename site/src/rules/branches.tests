@@ -39,13 +39,13 @@ fn only_those_shown(notebook: Notebook, flowers: [Flower]) -> Notebook {
 }
 
 test "a fresh notebook with only the answers on show gives the same almanac" (seed: u32) {
-  notebook = each(Setting.likely, :crowded).wedding(seed)
+  notebook = each(Setting.likely, :crowded).wedding_with_pulls(seed)
   flowers = if each(false, true) { any_catalog(seed) } else { original }
   expect almanac(only_those_shown(notebook, flowers), flowers) == almanac(notebook, flowers)
 }
 
 test "a fresh notebook with only the answers on show is offered the same flowers" (seed: u32) {
-  notebook = Setting.likely.wedding(seed)
+  notebook = Setting.likely.wedding_with_pulls(seed)
   (plan, fresh) = (plan_of(notebook), only_those_shown(notebook, original))
   short = plan.requests.first_where(it => it.shortfall() > 0 and it.substitute is none) else return
   offers = [notebook, fresh].map(
@@ -57,7 +57,7 @@ test "a fresh notebook with only the answers on show is offered the same flowers
 
 test "the almanac returns after she answers every question on another branch" (seed: u32) {
   var rng = random.new(seed)
-  notebook = Setting.likely.wedding(seed)
+  notebook = Setting.likely.wedding_with_pulls(seed)
   (before, shown) = (almanac(notebook, original), questions_shown(notebook, original))
   for fork in shown.filter(it => it.topic.kind is :yes_or_no | :flowers | :flower) {
     expect notebook.counted(fork) is not none or fork.topic == :pulls

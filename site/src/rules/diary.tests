@@ -1,6 +1,6 @@
 import json
 import ./catalog { original_flower }
-import ./generated { any_wedding }
+import ./generated { Setting }
 import ./questions { Topic, about, flower_topics }
 import ./sample
 
@@ -17,7 +17,7 @@ fn sample_and_another() -> Diary {
 }
 
 test "a saved wedding is read as a season of one, with every answer intact" (seed: u32) {
-  notebook = any_wedding(seed)
+  notebook = Setting.likely.unpulled_wedding(seed)
   diary = json.decode_saved<Diary>(json.encode(notebook))
   expect diary.size() == 1 and diary.notebook(0) == notebook
 }

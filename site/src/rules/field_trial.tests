@@ -61,7 +61,7 @@ fn check_the_letter(wedding: Notebook, flowers: [Flower]) {
 
 test "every promised stem is in the buckets, from plants that have ground" (seed: u32) {
   flowers = if each(false, true) { any_catalog(seed) } else { original }
-  check_the_letter(each(Setting.likely, :faraway, :odd, :crowded).wedding(seed), flowers)
+  check_the_letter(each(Setting.likely, :faraway, :odd, :crowded).wedding_with_pulls(seed), flowers)
 }
 
 // Cosmos bloom for 56 days, so they open 27 days before the cutting. They're sown 75 days before
@@ -80,7 +80,7 @@ test "a southern farm sows in November for a wedding that's cut on a leap day" {
 }
 
 test "the calendar plants nothing where another crop may still be standing" (seed: u32) {
-  diary = Diary.of(each(Setting.likely, :faraway, :odd, :crowded).wedding(seed))
+  diary = Diary.of(each(Setting.likely, :faraway, :odd, :crowded).wedding_with_pulls(seed))
   flowers = if each(false, true) { any_catalog(seed) } else { original }
   check_no_foot_has_two_crops(diary, plans_of(diary, flowers: flowers))
 }
@@ -118,7 +118,7 @@ test "whatever the calendar puts straight into a bed fits there, and no others a
   seed: u32,
 ) {
   flowers = if each(false, true) { any_catalog(seed) } else { original }
-  plan = Plan.of(each(Setting.likely, :faraway, :odd, :crowded).wedding(seed), flowers)
+  plan = Plan.of(each(Setting.likely, :faraway, :odd, :crowded).wedding_with_pulls(seed), flowers)
     else panic("there's no farm")
   chores = chores_in(plan)
   for chore in chores {

@@ -29,7 +29,7 @@ fn any_bed(edit rng: Rng, earliest: Day) -> FreeBed {
 }
 
 // A likely wedding in 2027, with the sample's frosts and every question answered.
-pub fn any_wedding(seed: Int) -> Notebook {
+fn likely_wedding(seed: Int) -> Notebook {
   var rng = random.stream(seed, 0)
   order: List<Text> = List.filled_by(6, _ => original[rng.below(original.size)].id)
   var answers: List<Given> = [
@@ -59,7 +59,7 @@ pub fn any_wedding(seed: Int) -> Notebook {
 // A likely wedding on a farm whose summer begins in any month, so that many run over the new year.
 // 2028 is a leap year, and 2100 isn't.
 fn faraway_wedding(seed: Int) -> Notebook {
-  var rng = random.stream(seed, 3), notebook = any_wedding(seed)
+  var rng = random.stream(seed, 3), notebook = likely_wedding(seed)
   thaw = rng.below(365)
   last_frost = day_of_the_year(thaw)
   spring = last_frost.in_year(one_of(edit rng, [2027, 2028, 2099]))
@@ -83,7 +83,7 @@ fn day_of_the_year(days: Int) -> Yearly {
 // Small orders of quick flowers in short beds. They're sown so many times, and so far apart, that
 // the first sowings are cleared before the last go in.
 fn crowded_wedding(seed: Int) -> Notebook {
-  var rng = random.stream(seed, 4), notebook = any_wedding(seed)
+  var rng = random.stream(seed, 4), notebook = likely_wedding(seed)
   quick =
     original.filter(it => it.habit == :single_cut and it.days_to_bloom - it.days_indoors <= 60)
   order = List.filled_by(3, _ => quick[rng.below(quick.size)])
@@ -110,7 +110,7 @@ fn crowded_wedding(seed: Int) -> Notebook {
 
 // A late summer's orders of flowers that can be shared, with time and room to plant new perennials.
 fn roomy_wedding(seed: Int) -> Notebook {
-  var rng = random.stream(seed, 6), notebook = any_wedding(seed)
+  var rng = random.stream(seed, 6), notebook = likely_wedding(seed)
   shared = original.filter(it => it.habit != :single_cut and it.first_cutting_year == 1)
   order = List.filled_by(4, _ => shared[rng.below(shared.size)].id)
   answers: List<(Topic, Answer)> = [
@@ -143,8 +143,8 @@ fn odd_answer(edit rng: Rng, topic: Topic) -> Answer? {
 }
 
 // A wedding with about a quarter of its answers at the edge of what the interview accepts.
-pub fn odd_wedding(seed: Int) -> Notebook {
-  var rng = random.stream(seed, 1), notebook = any_wedding(seed)
+fn odd_wedding(seed: Int) -> Notebook {
+  var rng = random.stream(seed, 1), notebook = likely_wedding(seed)
   questions = Topic.all.filter(topic => topic != :pulls).map(topic => Question { topic })
     + requested_flowers(notebook, original)
       .flat_map(flower => flower_topics.map(topic => about(flower, topic)))
@@ -178,17 +178,21 @@ pub fn any_catalog(seed: Int) -> List<Flower> {
 
 pub type Setting = likely | faraway | odd | crowded | roomy
 
-// About a third of its flowers are pulled.
-pub fn Setting.wedding(self, seed: Int) -> Notebook {
-  var rng = random.stream(seed, 7)
-  var notebook = match self {
-    :likely => any_wedding(seed)
+// None of its flowers is pulled. Some tests keep seeds for what they draw, so a new draw needs a
+// stream of its own, as the pulls have.
+pub fn Setting.unpulled_wedding(self, seed: Int) -> Notebook {
+  match self {
+    :likely => likely_wedding(seed)
     :faraway => faraway_wedding(seed)
     :odd => odd_wedding(seed)
     :crowded => crowded_wedding(seed)
     :roomy => roomy_wedding(seed)
   }
+}
 
+// The same wedding, with about a third of its flowers pulled.
+pub fn Setting.wedding_with_pulls(self, seed: Int) -> Notebook {
+  var rng = random.stream(seed, 7), notebook = @unpulled_wedding(seed)
   for flower in original {
     if rng.below(3) == 0 { notebook.write(about(flower, :pulls), :yes) }
   }
@@ -197,10 +201,11 @@ pub fn Setting.wedding(self, seed: Int) -> Notebook {
 }
 
 // Five weddings that ask for much the same flowers, and grow them in their own ways. Most are
-// within days of the first, and a few are in another year.
-pub fn Setting.season(self, seed: Int) -> Diary {
+// within days of the first, and a few are in another year. Each pulls about a third of its
+// flowers.
+pub fn Setting.season_with_pulls(self, seed: Int) -> Diary {
   var rng = random.stream(seed, 5), switches = random.stream(seed, 8)
-  first = @wedding(seed)
+  first = @wedding_with_pulls(seed)
   var diary = Diary.of(first)
   for place in 1..5 {
     id = "{place}"

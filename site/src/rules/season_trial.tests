@@ -126,7 +126,7 @@ fn check_its_sharing(diary: Diary, plans: [Plan], flower: Flower) {
 test "each planting is shared as the rules say, and no stem goes to two couples" (seed: u32) {
   set_time_limit(2m)
   flowers = if each(false, true) { any_catalog(seed) } else { original }
-  diary = each(Setting.likely, :faraway, :odd, :roomy).season(seed)
+  diary = each(Setting.likely, :faraway, :odd, :roomy).season_with_pulls(seed)
   plans = plans_of(diary, flowers: flowers)
   for flower in flowers {
     if flower.habit != :single_cut {
@@ -140,7 +140,7 @@ test "each planting is shared as the rules say, and no stem goes to two couples"
 test "no wedding plants where another's crop may still be standing" (seed: u32) {
   set_time_limit(2m)
   flowers = if each(false, true) { any_catalog(seed) } else { original }
-  diary = each(Setting.likely, :crowded, :roomy).season(seed)
+  diary = each(Setting.likely, :crowded, :roomy).season_with_pulls(seed)
   check_no_foot_has_two_crops(diary, plans_of(diary, flowers: flowers))
 }
 
@@ -149,7 +149,7 @@ test "the calendar pulls just the stretches that are clear on the day after thei
 ) {
   set_time_limit(2m)
   flowers = if each(false, true) { any_catalog(seed) } else { original }
-  diary = each(Setting.likely, :odd, :crowded).season(seed)
+  diary = each(Setting.likely, :odd, :crowded).season_with_pulls(seed)
   plans = plans_of(diary, flowers: flowers)
   chores = season_chores(plans)
 
@@ -176,7 +176,7 @@ test "the calendar pulls just the stretches that are clear on the day after thei
 }
 
 test "removing a wedding leaves those booked before it as they were" (seed: u32, choice: u8) {
-  var diary = Setting.roomy.season(seed)
+  var diary = Setting.roomy.season_with_pulls(seed)
   (before, place) = (plans_for(diary, original), choice % diary.size())
   diary.remove(diary.id_at(place))
   expect plans_for(diary, original)[..place] == before[..place]

@@ -7,7 +7,7 @@ import ./crops { Crop }
 import ./days { Day }
 import ./field { Field }
 import ./flowers { Flower }
-import ./generated { Setting, any_catalog, any_wedding }
+import ./generated { Setting, any_catalog }
 import ./notebook { Notebook }
 import ./plans { Plan }
 import ./questions { about }
@@ -166,18 +166,21 @@ fn check_every_size(wedding: Notebook, flowers: [Flower], booked: [Plan?] = []) 
 }
 
 test "every crop has the plants that it needs, or else all that it has room for" (seed: u32) {
-  wedding = each(Setting.likely, :faraway, :odd, :crowded).wedding(seed)
+  wedding = each(Setting.likely, :faraway, :odd, :crowded).wedding_with_pulls(seed)
   check_every_size(wedding, if each(false, true) { any_catalog(seed) } else { original })
 }
 
 // Its strawflowers are new perennials, a hundred of which count for 33 stems.
 test "that includes a crop whose yield is rounded down" {
-  check_every_size(any_wedding(823_489_595), any_catalog(823_489_595))
+  seed = 823_489_595
+  (wedding, flowers) = (Setting.likely.unpulled_wedding(seed), any_catalog(seed))
+  expect Plan.of(wedding, flowers)?.crop_of("strawflower")?.own.free.stems_per_hundred_plants == 33
+  check_every_size(wedding, flowers)
 }
 
 test "that includes what a later wedding can't share, on the ground that's left" (seed: u32) {
   set_time_limit(2m)
-  diary = each(Setting.likely, :crowded, :roomy).season(seed)
+  diary = each(Setting.likely, :crowded, :roomy).season_with_pulls(seed)
   flowers = if each(false, true) { any_catalog(seed) } else { original }
   plans = plans_for(diary, flowers)
   for place in 1..diary.size() {

@@ -108,7 +108,7 @@ test "whichever wedding is removed from any season, just the work that would cha
     with Clock = at_noon_on(2027, 5, 1) {
   set_time_limit(3m)
   seed = each(0..3)
-  diary = each(Setting.crowded, :roomy).season(seed)
+  diary = each(Setting.crowded, :roomy).season_with_pulls(seed)
   before = plans_for(diary, original)
   couples = weddings_in(diary, original, before).map(it => it.couple)
   today = day_of(2027, 5, 1) + 35 * seed
