@@ -47,7 +47,7 @@ view Page() {
 view OpenPage(id: Str) {
   if book.contents.first_where(it => it.id == id) is some(found) {
     <ChapterPage chapter={found}/>
-  } else if Section.from_name(id) is some(section) {
+  } else if Section.all.first_where(it => it.id == id) is some(section) {
     <AlmanacPage section={section}/>
   } else if id == "season" {
     <SeasonPage/>

@@ -3,13 +3,13 @@
 import router
 import ./book
 
-// The almanac's pages, which follow the chapters.
-pub table Section | title: Str        | covers_the_season: Bool {
-  seasons         | "Three seasons"   | false
-  calendar        | "Sowing calendar" | true
-  seeds           | "Seed order"      | true
-  lengths         | "Bed lengths"     | true
-  letter          | "The letter"      | false
+// The almanac's pages, which follow the chapters. `id` is what their addresses call them.
+pub table Section | id: Str    | title: Str        | covers_the_season: Bool {
+  blooms          | "seasons"  | "Three seasons"   | false
+  calendar        | "calendar" | "Sowing calendar" | true
+  seeds           | "seeds"    | "Seed order"      | true
+  lengths         | "lengths"  | "Bed lengths"     | true
+  letter          | "letter"   | "The letter"      | false
 }
 
 pub data Stop { key id: Text, title: Text }
@@ -18,7 +18,7 @@ pub data Stop { key id: Text, title: Text }
 pub live current = router.query("page") else ""
 
 pub live in_order = book.contents.map(chapter => Stop { id: chapter.id, title: chapter.title })
-  + Section.all.map(section => Stop { id: section.name, title: section.title })
+  + Section.all.map(section => Stop { id: section.id, title: section.title })
 
 // A page of the sample or of her own season, with this wedding open.
 fn full_address(is_sample: Bool, wedding: Str, id: Str) -> Href {

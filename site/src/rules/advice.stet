@@ -5,7 +5,7 @@ import ./beds { Layout }
 import ./crops { Crop, supply }
 import ./farm { Farm, Method }
 import ./flowers { Flower, FlowerId, days_in_a_bucket }
-import ./harvest { Bloom, Harvest, Season, Shift }
+import ./harvest { Bloom, Harvest, Pace, Shift }
 import ./notebook { Notebook }
 import ./plans { Plan, crops_in }
 import ./questions { Amount, Answer, Topic, about, most_sowings }
@@ -16,7 +16,7 @@ pub type Trouble =
   | lull
   | too_soon
   | frost
-  | out_of_season
+  | out_of_bloom
   | too_young
   | too_few_plants
   | no_room
@@ -29,9 +29,9 @@ spec fn bands_agree(trouble: Trouble, bloom: Bloom) -> Bool {
       bloom.band(opening, bloom.swing).from >= bloom.cutting.until
     }
     :frost => has_gap and every opening in bloom.openings {
-      bloom.band(opening, Season.early.shift(bloom.swing)).until <= bloom.cutting.from
+      bloom.band(opening, Pace.early.shift(bloom.swing)).until <= bloom.cutting.from
     }
-    :short_run | :out_of_season => not bloom.gaps().is_empty()
+    :short_run | :out_of_bloom => not bloom.gaps().is_empty()
     :lull => has_gap and bloom.gaps().is_empty()
     :too_young | :too_few_plants | :no_room => not has_gap
   }
@@ -57,13 +57,13 @@ pub fn trouble_with(crop: Crop) -> Trouble? {
     return :frost
   }
 
-  if crop.flower.habit == :perennial { return :out_of_season }
+  if crop.flower.habit == :perennial { return :out_of_bloom }
   may_be_in_bud = bloom.openings.all(opening => opening + bloom.swing >= bloom.cutting.until)
   is_behind = crop.planting is some(planting) and planting.is_behind
   if is_behind and may_be_in_bud { :too_soon } else { :short_run }
 }
 
-// If a crop falls short, and a year between is leaner than all three seasons, this is its shift.
+// If a crop falls short, and a year between is leaner than all three paces, this is its shift.
 pub fn lull_in(crop: Crop) -> Shift? {
   claim if result is some(shift) {
     0 < shift.abs() < crop.bloom().swing
@@ -85,7 +85,7 @@ pub fn lull_in(crop: Crop) -> Shift? {
   is_leaner = if harvest.bloom.has_gap() {
     harvest.bloom.gaps().is_empty()
   } else {
-    Season.all.all(season => harvest.stems_at(shift) < harvest.stems_in(season))
+    Pace.all.all(pace => harvest.stems_at(shift) < harvest.stems_in(pace))
   }
 
   if is_leaner { shift } else { none }

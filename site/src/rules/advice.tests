@@ -16,8 +16,8 @@ fn advice_on(id: Str, changes: [Given]) -> (Trouble?, List<Remedy>) {
 test "each trouble is told from the others" {
   expect advice_on("zinnia", []).0 is none
   expect advice_on("white_sunflower", []).0 == :short_run
-  expect advice_on("peony", []).0 == :out_of_season
-  expect advice_on("peony", dated(:wedding_date, 11, 20)).0 == :out_of_season
+  expect advice_on("peony", []).0 == :out_of_bloom
+  expect advice_on("peony", dated(:wedding_date, 11, 20)).0 == :out_of_bloom
   expect advice_on("zinnia", dated(:wedding_date, 6, 12)).0 == :too_soon
   expect advice_on("zinnia", dated(:wedding_date, 10, 5)).0 == :frost
   expect advice_on("zinnia", [("zinnia", :stems, :number(5000))]).0 == :no_room

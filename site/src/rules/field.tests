@@ -5,7 +5,7 @@ import ./flowers { Flower }
 import ./notebook { Notebook }
 import ./questions { Picking, Question, Topic, about }
 
-// The frosts are those of an ordinary season.
+// The frosts are those of an ordinary year.
 pub data Field { answers: Notebook, last_frost: Day, first_frost: Day }
 
 fn day_in(answers: Notebook, topic: Topic) -> Day {
@@ -70,7 +70,7 @@ pub fn Field.days_kept(self, flower: Flower) -> Int {
   if @says(flower, :in_cooler) { min(@number(:cooler_days), flower.days_in_cooler) } else { 2 }
 }
 
-// The day that a sowing opens in an ordinary season.
+// The day that a sowing opens in an ordinary year.
 pub fn Field.opening(self, flower: Flower, sown: Day) -> Day {
   if flower.habit == :perennial { return @last_frost + flower.days_to_bloom }
 
@@ -100,7 +100,7 @@ fn Field.is_gone(self, flower: Flower, sown: Day, day: Day) -> Bool {
   day > wedding and sown + flower.days_indoors <= wedding and @says(flower, :pulls)
 }
 
-// An annual stands until a late season's bloom is over, or she pulls it, or frost kills it, perhaps
+// An annual stands until a late year's bloom is over, or she pulls it, or frost kills it, perhaps
 // still in bud.
 pub fn Field.day_cleared(self, flower: Flower, sown: Day) -> Day? {
   if flower.habit == :perennial { return none }

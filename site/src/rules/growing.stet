@@ -37,7 +37,7 @@ pub fn schedule(farm: Farm, flower: Flower, method: Method, bed_free_from: FarmD
     result.is_behind == any sowing in result.sowings { not has_settled(sowing, farm, flower) }
   }
 
-  // Nothing goes out until it's safe from the last frost of a late season.
+  // Nothing goes out until it's safe from the last frost of a late year.
   safe_from = farm.frost_free.from + farm.swing - frost_grace(farm, flower, method)
   first_day_out = max(safe_from, bed_free_from)
   if flower.habit == :perennial {
@@ -47,7 +47,7 @@ pub fn schedule(farm: Farm, flower: Flower, method: Method, bed_free_from: FarmD
   }
 }
 
-// The cutting days go in the middle of the run of bloom, which leaves the most room for a season to
+// The cutting days go in the middle of the run of bloom, which leaves the most room for a year to
 // be early or late.
 fn annual_schedule(farm: Farm, flower: Flower, method: Method, first_day_out: Day) -> Schedule {
   var bloom = bloom_of(farm, flower, method)
@@ -168,7 +168,7 @@ pub spec fn is_harvest_of(harvest: Harvest, farm: Farm, flower: Flower, method: 
     and harvest.loss_percent == farm.loss_percent
 }
 
-// A bloom has her seasons and her frost, lasts as the catalog says, and is cut no sooner than its
+// A bloom has her swing and her frost, lasts as the catalog says, and is cut no sooner than its
 // stems will keep.
 spec fn is_bloom_of(bloom: Bloom, farm: Farm, flower: Flower, method: Method) -> Bool {
   days_kept = if method.is_in_cooler { min(farm.cooler_days, flower.days_in_cooler) } else { 2 }

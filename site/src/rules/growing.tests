@@ -3,7 +3,7 @@ import ./days { day_of, short }
 import ./farm { Patch, always }
 import ./sample
 
-// The wedding is on September 18, the frosts are May 5 and October 10, and seasons swing by 7 days.
+// The wedding is on September 18, the frosts are May 5 and October 10, and years swing by 7 days.
 const larkfield = Farm.of(sample.wedding(2027)) else panic("the sample has a farm")
 
 fn dates(timing: Schedule) -> List<Text> {
@@ -72,7 +72,7 @@ test "a perennial comes into its full yield over three years" {
 test "a new perennial gives stems only if it has time to settle" {
   expect yield_of("sedum", Method {}) == 400
 
-  // Yarrow opens on June 22 in an early season, which is 60 days after April 23.
+  // Yarrow opens on June 22 in an early year, which is 60 days after April 23.
   for (day, expected) in [(23, 600), (24, 0)] {
     timing = timed("yarrow", Method {}, on: Farm { ..larkfield, start: day_of(2027, 4, day) })
     expect stems_per_hundred_plants(original_flower("yarrow"), Method {}, timing) == expected

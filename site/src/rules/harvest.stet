@@ -1,4 +1,4 @@
-// When a crop is in bloom in each kind of season, and how many stems that gives for the wedding.
+// When a crop is in bloom in each kind of year, and how many stems that gives for the wedding.
 import time { DayNumber }
 import ./days { Day, Span }
 import ./flowers { GrowingDays }
@@ -6,14 +6,15 @@ import ./questions { Amount, LossPercent, Swing, most_sowings }
 
 part proofs/harvest
 
-pub table Season | label: Str | direction: Int {
-  early          | "Early"    | -1
-  ordinary       | "Ordinary" | 0
-  late           | "Late"     | 1
+// How a year runs. The page calls these the three seasons.
+pub table Pace | label: Str | direction: Int {
+  early        | "Early"    | -1
+  ordinary     | "Ordinary" | 0
+  late         | "Late"     | 1
 }
 
-// A season moves the whole calendar, blooms and frosts alike, by this many days.
-pub fn Season.shift(self, swing: Int) -> Int { @direction * swing }
+// A pace moves the whole calendar, blooms and frosts alike, by this many days.
+pub fn Pace.shift(self, swing: Int) -> Int { @direction * swing }
 
 pub type Count = Int where it >= 0
 pub type Shift = Int where -21 <= it <= 21
@@ -27,17 +28,17 @@ pub type Yield = Int where 0 <= it <= 15_000
 pub type PullDay = Int where -1_000_000 <= it <= 3_000_000
 
 // `openings` has the day that each sowing first flowers, and `frost` is the day that they're all
-// killed. Those are for an ordinary season. Stems for the wedding are cut on the `cutting` days.
+// killed. Those are for an ordinary year. Stems for the wedding are cut on the `cutting` days.
 pub data Bloom {
   openings: List<DayNumber>,
   days: GrowingDays,
   frost: DayNumber,
   swing: Swing,
   cutting: Span,
-  // A sowing has been in the ground for this many whole days when it opens. However early a season
+  // A sowing has been in the ground for this many whole days when it opens. However early a year
   // is, there's nothing to cut before those.
   days_rooted: Count,
-  // The day that an earlier wedding's planting is pulled, which no season moves. A wedding's own
+  // The day that an earlier wedding's planting is pulled, which no pace moves. A wedding's own
   // bloom needs none, since its cutting is over by then.
   pulled: PullDay? = none,
 }
@@ -72,13 +73,13 @@ pub fn Bloom.days_cut(self, shift: Shift) -> Int {
   @openings.sum(opening => @band(opening, shift).shared_with(@cutting).length())
 }
 
-pub fn Bloom.days_cut_in(self, season: Season) -> Int { @days_cut(season.shift(@swing)) }
+pub fn Bloom.days_cut_in(self, pace: Pace) -> Int { @days_cut(pace.shift(@swing)) }
 
-// The seasons in which there's nothing to cut for the wedding.
-pub fn Bloom.gaps(self) -> List<Season> { Season.all.filter(season => @days_cut_in(season) == 0) }
+// The paces at which there's nothing to cut for the wedding.
+pub fn Bloom.gaps(self) -> List<Pace> { Pace.all.filter(pace => @days_cut_in(pace) == 0) }
 
 // Of all the years from early to late, this is the shift of the one with the least to cut. It may
-// lie between the three seasons, if those each happen to catch two sowings at once.
+// lie between the three paces, if those each happen to catch two sowings at once.
 pub fn Bloom.leanest_shift(self) -> Shift {
   claim never panics
   claim -@swing <= result <= @swing
@@ -94,14 +95,14 @@ pub fn Bloom.leanest_shift(self) -> Shift {
   leanest
 }
 
-// Whether any year from early to late has nothing to cut, be it one of the three seasons or not.
+// Whether any year from early to late has nothing to cut, be it one of the three paces or not.
 pub fn Bloom.has_gap(self) -> Bool {
   claim result == any shift in -@swing..=@swing { @days_cut(shift) == 0 }
 
   @days_cut(@leanest_shift()) == 0
 }
 
-// How many sowings are over before the cutting even in a late season, or open after it even in an
+// How many sowings are over before the cutting even in a late year, or open after it even in an
 // early one.
 pub fn Bloom.idle_sowings(self) -> Int {
   @openings.count(
@@ -129,7 +130,7 @@ pub fn Harvest.stems_at(self, shift: Shift) -> Int {
   kept / (100 * 100 * @bloom.days)
 }
 
-pub fn Harvest.stems_in(self, season: Season) -> Int { @stems_at(season.shift(@bloom.swing)) }
+pub fn Harvest.stems_in(self, pace: Pace) -> Int { @stems_at(pace.shift(@bloom.swing)) }
 
 // Whether this many stems are left after losses, with no rounding. It's written apart from the code
 // above on purpose, so that a slip there can't change it too.

@@ -82,7 +82,7 @@ pub spec fn Planting.is_pulled_by(self, sowing: Sowing, day: Int) -> Bool {
 }
 
 // Whether a booking is for one of its sowings, and runs from its planting out through the
-// last day that it could be cut in a late season, or until it's pulled. A perennial's never ends.
+// last day that it could be cut in a late year, or until it's pulled. A perennial's never ends.
 pub spec fn Planting.is_booked_as(self, tenant: Tenant) -> Bool {
   bloom = @harvest.bloom
   tenant.flower == @flower.id
@@ -294,7 +294,7 @@ fn Planting.fit_into(edit self, layout: Layout, bed_width: Amount, wanted: Amoun
   proof lengths_agree(@flower, @harvest.plants, @steps, bed_width)
 }
 
-// Each sowing keeps its ground until it would finish in a late season, unless it's pulled first. A
+// Each sowing keeps its ground until it would finish in a late year, unless it's pulled first. A
 // perennial stays.
 pub fn Planting.tenants(self) -> List<Tenant> {
   claim never panics

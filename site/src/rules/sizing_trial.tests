@@ -107,16 +107,16 @@ fn Trial.outcome(self, bed_free_from: Day) -> (Int, Int, Int?) {
   }
 
   swing = @field.number(:swing)
-  seasons = [years[0], years[swing], years[2 * swing]]
+  paces = [years[0], years[swing], years[2 * swing]]
   leanest = (years.find_where(stems => stems < sure + 1e-12) else panic("there's no year")) - swing
   if sure == 0.0 {
-    return (0, 0, if seasons.has(0.0) { none } else { leanest })
+    return (0, 0, if paces.has(0.0) { none } else { leanest })
   }
 
   needed = -rounded_down(-F64(@wanted) / sure)
   plants = min(needed, @plants_with_room(sown))
   promised = min(@wanted, rounded_down(F64(plants) * sure))
-  is_told = promised < @wanted and seasons.all(it => rounded_down(F64(plants) * it) > promised)
+  is_told = promised < @wanted and paces.all(it => rounded_down(F64(plants) * it) > promised)
   (promised, if promised == 0 { 0 } else { plants }, if is_told { leanest } else { none })
 }
 

@@ -6,17 +6,17 @@ import ../rules/days { date_of }
 import ../rules/plans { Plan }
 import ../rules/season { Wedding }
 import ./beds_page { BedsPage }
+import ./blooms_page { BloomsPage }
 import ./calendar_page { CalendarPage }
 import ./leaf { Leaf }
 import ./letter_page { CopyButton, LetterPage }
-import ./seasons_page { SeasonsPage }
 import ./seeds_page { SeedsPage }
 
 pub view AlmanacPage(section: Section) {
   live plans = plans_on(section)
   live unfinished = book.weddings.get(book.settled.size)
 
-  <Leaf id={section.name} rubric={rubric_for(@plans)} title={section.title}>
+  <Leaf id={section.id} rubric={rubric_for(@plans)} title={section.title}>
     if @plans.is_empty() {
       if @unfinished is some(wedding) { <NotYet wedding={wedding}/> }
     } else {
@@ -51,7 +51,7 @@ fn rubric_for(plans: [Plan]) -> Text {
 view Written(section: Section, plans: List<Plan>) {
   if plans.any(plan => not plan.requests.is_empty()) {
     match section {
-      :seasons => <SeasonsPage plan={plans[0]}/>
+      :blooms => <BloomsPage plan={plans[0]}/>
       :calendar => <CalendarPage plans={plans}/>
       :seeds => <SeedsPage plans={plans}/>
       :lengths => <BedsPage plans={plans}/>

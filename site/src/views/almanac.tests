@@ -42,7 +42,7 @@ test "there's no letter while any question is unanswered" {
 
 test "before the interview, each page of the almanac leads to its start" {
   for section in Section.all {
-    expect open_tab("/?page={section.name}").is_visible("Go to “The wedding”")
+    expect open_tab("/?page={section.id}").is_visible("Go to “The wedding”")
   }
 }
 

@@ -1,10 +1,10 @@
-// A crop's three seasons, drawn as overlapping bands of bloom.
+// A crop's three paces, drawn as overlapping bands of bloom.
 import ../book
 import ../rules/advice { lull_in }
 import ../rules/crops { Crop }
 import ../rules/days { Span, short }
 import ../rules/flowers { Flower }
-import ../rules/harvest { Bloom, Harvest, Season }
+import ../rules/harvest { Bloom, Harvest, Pace }
 import ../rules/letter { in_stems }
 import ../rules/questions { Unit }
 import ../rules/sharing { Hold }
@@ -31,7 +31,7 @@ pub view BloomFigure(crop: Crop) {
   </figure>
 }
 
-// Frost comes soonest in an early season, so that's where it may come before a pull.
+// Frost comes soonest in an early year, so that's where it may come before a pull.
 fn meets_frost(bloom: Bloom) -> Bool {
   bloom.openings.any(it => bloom.band(it, -bloom.swing) != bloom.full_band(it, -bloom.swing))
 }
@@ -44,13 +44,13 @@ fn blooms_of(crop: Crop) -> List<Bloom> {
 
 pub fn all_bands(crop: Crop) -> List<Span> {
   blooms_of(crop).flat_map(
-    bloom => Season.all.flat_map(
-      season => bloom.openings.map(opening => bloom.full_band(opening, season.shift(bloom.swing)))
+    bloom => Pace.all.flat_map(
+      pace => bloom.openings.map(opening => bloom.full_band(opening, pace.shift(bloom.swing)))
     )
   )
 }
 
-// The three seasons of each source that a crop is cut from.
+// The three paces of each source that a crop is cut from.
 pub view Sources(crop: Crop, range: Span) {
   for share in crop.shares key share.hold.source {
     :sown_for(place) = share.hold.source else continue
@@ -59,7 +59,7 @@ pub view Sources(crop: Crop, range: Span) {
       "{in_stems(share.hold.stems)} from {planter}’s planting, {holding(share.hold)}"
       if share.hold.free.bloom.pulled is some(day) { ". It’s pulled on {short(day)}." }
     </p>
-    <Seasons flower={crop.flower} harvest={share.hold.free} range={range}/>
+    <Paces flower={crop.flower} harvest={share.hold.free} range={range}/>
   }
   if crop.needs_its_own() {
     stems = in_stems(crop.own.stems)
@@ -68,7 +68,7 @@ pub view Sources(crop: Crop, range: Span) {
     } else if not crop.shares.is_empty() {
       <p class="source">"{stems} from this wedding’s own planting"</p>
     }
-    <Seasons flower={crop.flower} harvest={crop.own.free} range={range}/>
+    <Paces flower={crop.flower} harvest={crop.own.free} range={range}/>
   }
 }
 
@@ -77,18 +77,14 @@ fn holding(hold: Hold) -> Text {
   "holding {held.with_commas()} of {free.plants.with_commas()} free {if free.plants == 1 { "plant" } else { "plants" }}"
 }
 
-view Seasons(flower: Flower, harvest: Harvest, range: Span) {
+view Paces(flower: Flower, harvest: Harvest, range: Span) {
   bloom = harvest.bloom
 
-  for season in Season.all {
-    <Track
-      label={season.label}
-      note={outcome(harvest, season)}
-      is_gap={bloom.days_cut_in(season) == 0}
-    >
+  for pace in Pace.all {
+    <Track label={pace.label} note={outcome(harvest, pace)} is_gap={bloom.days_cut_in(pace) == 0}>
       for sowing, opening in bloom.openings key sowing {
-        alive = bloom.band(opening, season.shift(bloom.swing))
-        full = bloom.full_band(opening, season.shift(bloom.swing))
+        alive = bloom.band(opening, pace.shift(bloom.swing))
+        full = bloom.full_band(opening, pace.shift(bloom.swing))
         if alive.length() > 0 {
           <Band
             class="bloom"
@@ -113,7 +109,7 @@ view Seasons(flower: Flower, harvest: Harvest, range: Span) {
   }
 }
 
-// Names the year that holds a promise down, where the three seasons don't show it.
+// Names the year that holds a promise down, where the three paces don't show it.
 pub view Lull(crop: Crop) {
   shift = lull_in(crop) else return
   stems = crop.own.free.stems_at(shift)
@@ -125,7 +121,7 @@ pub view Lull(crop: Crop) {
   </p>
 }
 
-fn outcome(harvest: Harvest, season: Season) -> Text {
-  if harvest.bloom.days_cut_in(season) == 0 { return "a gap" }
-  if harvest.plants == 0 { "in time" } else { in_stems(harvest.stems_in(season)) }
+fn outcome(harvest: Harvest, pace: Pace) -> Text {
+  if harvest.bloom.days_cut_in(pace) == 0 { return "a gap" }
+  if harvest.plants == 0 { "in time" } else { in_stems(harvest.stems_in(pace)) }
 }

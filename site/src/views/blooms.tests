@@ -4,7 +4,7 @@ import ./steps { attributes, fill_in, open_sample, reopen, turn_to }
 with test_tabs
 
 // Each sowing has 188 plants, which give 10.03 stems a day after losses. Of the five cutting days,
-// an ordinary season has both sowings on each, and the other seasons have only one.
+// an ordinary year has both sowings on each, and the other years have only one.
 test "two sowings of asters are drawn and counted in each season" {
   tab = open_sample("China aster")
   expect tab.texts(css(".verdict")) == ["You can promise 50 of 50 stems"]

@@ -39,7 +39,7 @@ pub view Contents() {
       }
       <h2>"The almanac"</h2>
       for section in Section.all {
-        <Entry id={section.name}><span class="name">{section.title}</span></Entry>
+        <Entry id={section.id}><span class="name">{section.title}</span></Entry>
       }
       <footer>
         <Entry id="catalog"><span class="name">"The catalog"</span></Entry>

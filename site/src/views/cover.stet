@@ -37,8 +37,8 @@ pub fn open_own_wedding() {
   if book.own_unfinished_wedding() is some(found) {
     pages.turn_to_season(is_sample: false, found.unfinished[0].id, wedding: found.id)
   } else {
-    pages.turn_to_season(is_sample: false, Section.letter.name)
+    pages.turn_to_season(is_sample: false, Section.letter.id)
   }
 }
 
-fn open_sample() { pages.turn_to_season(is_sample: true, Section.seasons.name) }
+fn open_sample() { pages.turn_to_season(is_sample: true, Section.blooms.id) }

@@ -5,7 +5,7 @@ import ../rules/catalog { original_flower }
 import ../rules/days { Span, long }
 import ../rules/farm { beds_in, day_for, frost_free_days, words_for }
 import ../rules/flowers { Flower }
-import ../rules/harvest { Season }
+import ../rules/harvest { Pace }
 import ../rules/plans { requested_flowers }
 import ../rules/questions { Question, Unit }
 import ../rules/season { plots_in }
@@ -49,10 +49,10 @@ pub view FrostFigure() {
       range = range_around(wedding, [summer.moved(-swing), summer.moved(swing)])
       <p class="verdict"><strong>"{summer.length()}"</strong> " days between the frosts"</p>
       <Timeline range={range} wedding={wedding}>
-        for season in Season.all {
-          span = summer.moved(season.shift(swing))
+        for pace in Pace.all {
+          span = summer.moved(pace.shift(swing))
           <Track
-            label={season.label}
+            label={pace.label}
             note={if span.has(wedding) { "no frost" } else { "frost" }}
             is_gap={not span.has(wedding)}
           >

@@ -48,7 +48,7 @@ view Needs(planting: Planting, feet: Int) {
   </dl>
 }
 
-// What the three seasons' figures don't show.
+// What the three paces' figures don't show.
 view Cautions(crop: Crop) {
   if not overdue_starts([crop], book.today.day_number()).is_empty() {
     <DaysGoneBy wedding={crop.wedding} crops={[crop]}/>

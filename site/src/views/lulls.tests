@@ -1,4 +1,4 @@
-// What the pages say when a year between the three seasons falls in a lull between sowings.
+// What the pages say when a year between the three paces falls in a lull between sowings.
 import test_tabs { css }
 import ../rules/catalog { original_flower }
 import ../rules/helpers {
@@ -10,7 +10,7 @@ import ./steps { fill_in, open_wedding, reopen, turn_to }
 with test_tabs
 
 // Forty sunflowers, from three sowings that are a swing apart. Each blooms for ten days, so a wider
-// swing than that leaves lulls between the three seasons.
+// swing than that leaves lulls between the three paces.
 fn sunflowers_a_swing_apart(swing: Int, bed_feet: Int) -> List<Given> {
   farm = bed_of(bed_feet) + [("", :swing, :number(swing))]
   farm + ann + wanting("sunflower", 40) + staggered("sunflower", 3, swing)
@@ -82,14 +82,14 @@ test "a substitute makes up what the leanest year lacks" {
 }
 
 test "sowings are sized for the leanest year, which is mentioned only if the bed is too short" {
-  (bed_feet, sowing, in_each_season, promised, lulls) = each(
+  (bed_feet, sowing, at_each_pace, promised, lulls) = each(
     (63, "280 seeds in Bed, 0–21 ft (sowing 1 of 3)", "40 stems", "20", 1),
     (200, "556 seeds in Bed, 0–42 ft (sowing 1 of 3)", "80 stems", "40", 0),
   )
   tab = open_wedding(wedding_of(sunflowers_a_swing_apart(11, bed_feet)), "Sowing calendar")
   expect tab.texts(css(".detail"))[0] == sowing
   turn_to(tab, "Sunflower")
-  expect tab.texts(css(".track-note")) == [in_each_season, in_each_season, in_each_season]
+  expect tab.texts(css(".track-note")) == [at_each_pace, at_each_pace, at_each_pace]
   expect tab.texts(css(".verdict strong")) == [promised] and tab.count(css(".lull")) == lulls
   told = tab.texts(css(".lull"))
   expect told.all(it => it.contains("A season that ran 6 days early would give 20 stems,"))
@@ -97,7 +97,7 @@ test "sowings are sized for the leanest year, which is mentioned only if the bed
   expect tab.texts(css(".lull")) == told
 }
 
-// A foot for each sowing gives a stem in each of the three seasons, and none 6 days early. With two
+// A foot for each sowing gives a stem at each of the three paces, and none 6 days early. With two
 // feet in all, no year would give any.
 test "a crop that's given up for want of room has a lull only if the seasons would give more" {
   (bed_feet, lulls) = each((3, 1), (2, 0))

@@ -128,13 +128,13 @@ fn cost_in_words(cost: Int) -> Text {
 
 fn explain(trouble: Trouble, crop: Crop) -> Text {
   bloom = crop.bloom()
-  seasons = bloom.gaps().map(season => season.name).join(" or ")
+  paces = bloom.gaps().map(pace => pace.name).join(" or ")
   match trouble {
-    :short_run => "If the season is {seasons}, no sowing is in bloom when you need to cut."
+    :short_run => "If the season is {paces}, no sowing is in bloom when you need to cut."
     :lull => "If the season is only somewhat early or late, the days when you need to cut can fall between two sowings."
     :too_soon => "They can’t be started soon enough. In a late season, they open on {short(bloom.openings[0] + bloom.swing)}."
     :frost => "In an early season, frost takes them on {short(bloom.frost - bloom.swing)}."
-    :out_of_season => "They ordinarily bloom from {bloom.full_band(bloom.openings[0], 0).in_words()}, and no sowing can move a perennial."
+    :out_of_bloom => "They ordinarily bloom from {bloom.full_band(bloom.openings[0], 0).in_words()}, and no sowing can move a perennial."
     :too_young => "They bloom at the right time, but the plants will be too young to cut."
     :too_few_plants => "They bloom at the right time, but there aren’t enough plants."
     :no_room => "They would bloom in time, but too little bed is free when they have to go out. You could give them more, or move them up the couple’s list."

@@ -144,7 +144,7 @@ test "a gap is explained with its dates" {
   expect tab.has_text(css(".reason"), reason)
 }
 
-// In a late season, the first sowing blooms from July 18 to 27, and the second from August 1.
+// In a late year, the first sowing blooms from July 18 to 27, and the second from August 1.
 fn four_sowings_for_july(day: Int) -> BrowserTab {
   sunflowers = wanting("sunflower", 60) + staggered("sunflower", 4, 14)
   open_wedding(wedding_of(bed_of(100) + couple("Ann", 7, day) + sunflowers), "Sunflower")

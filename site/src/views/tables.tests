@@ -87,7 +87,7 @@ test "any table on any page is whole, whatever its names, in any window and on p
   ])
   varieties = List.filled_by(2, _ => Text("Zinnia {any_name(edit rng)}"))
   var tables = 0
-  for page in Section.all.map(it => Text(it.name)) + ["season", "catalog"] {
+  for page in Section.all.map(it => Text(it.id)) + ["season", "catalog"] {
     tab = open_table(diary, varieties, page)
     tables += tab.count(css("table"))
     if tab.count(css("table")) > 0 {

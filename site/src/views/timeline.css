@@ -19,7 +19,7 @@
 .track-note { text-align: right }
 .gap { color: var(--red); font-weight: 700 }
 
-/* A band is taller than its lane, so that each season overlaps the next. */
+/* A band is taller than its lane, so that each pace overlaps the next. */
 .band { position: absolute; inset-block: -9% }
 .cutting { z-index: 1; inset-block: 0; background: #9a342626; pointer-events: none }
 

@@ -1,4 +1,4 @@
-// Every crop's three seasons, on one timeline.
+// Every crop's three paces, on one timeline.
 import ../pages
 import ../rules/chapters { chapter_id }
 import ../rules/letter { in_stems }
@@ -7,7 +7,7 @@ import ./blooms { Lull, Sources, all_bands }
 import ./drawings { Sprig }
 import ./timeline { Timeline, range_around }
 
-pub view SeasonsPage(plan: Plan) {
+pub view BloomsPage(plan: Plan) {
   range = range_around(plan.farm.wedding, plan.crops().flat_map(crop => all_bands(crop)))
 
   <figure class="plate year">
