@@ -6,7 +6,7 @@ import ./rules/generated { Setting, any_catalog }
 import ./rules/notebook { Notebook }
 import ./rules/plans { Plan }
 import ./rules/season { plans_for }
-import ./views/steps { fill_in, open_sample, open_season, open_wedding, turn_to }
+import ./views/steps { fill_in, open_sample, open_season, open_wedding, go_to }
 
 with test_tabs
 
@@ -54,7 +54,7 @@ test "the keyboard can reach every tooltip" {
   tab = open_sample("The wedding")
   var tips = 0
   for page in tab.texts(css("nav .name")) {
-    turn_to(tab, page)
+    go_to(tab, page)
     tips += tab.count(css("[data-tip]"))
     expect tab.count(css(`[data-tip]:not(button, a, [tabindex="0"])`)) == 0
   }
@@ -72,7 +72,7 @@ test "every page fits a phone" {
   }
 
   tab.click("Contents")
-  turn_to(tab, "The catalog")
+  go_to(tab, "The catalog")
   expect not tab.overflows_horizontally(css("html")) and not tab.is_visible("The almanac")
 }
 
@@ -98,7 +98,7 @@ test "a whole interview ends in a letter that her one bed can keep" {
   tab.click("Once a week")
   expect tab.is_focused(css(".shortfall")) and tab.texts(css(".shortfall h2")) == ["18 stems short"]
 
-  turn_to(tab, "The letter")
+  go_to(tab, "The letter")
   expect tab.texts(css(".letter li")) == ["Cosmos, white 32 stems"]
   expect tab.is_visible("You asked for 50 stems of Cosmos, and I can only be sure of 32.")
 }

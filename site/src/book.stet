@@ -5,7 +5,7 @@ import storage
 import time
 import ./rules/catalog
 import ./rules/chapters { chapter_id, chapters_of }
-import ./rules/diary { Diary, WeddingId }
+import ./rules/diary { Diary, Turn, WeddingId }
 import ./rules/questions { Answer, Question }
 import ./rules/removal { Upset, upsets_without }
 import ./rules/sample
@@ -31,11 +31,11 @@ pub live settled = settled_plans(@weddings, @plans)
 pub live perennials = known_perennials(@diary, @plans)
 
 // The rest are the open wedding's. The address says which that is, or else it's the first.
-pub live place = @diary.place_of(router.query("wedding") else "") else 0
-pub live wedding = @weddings[@place]
-pub live answers = @diary.notebook(@place)
-pub live plan = @plans[@place]
-pub live earlier = List.filled_by(@place, place => @plans[place])
+pub live turn = @diary.turn_of(router.query("wedding") else "") else 0
+pub live wedding = @weddings[@turn]
+pub live answers = @diary.notebook(@turn)
+pub live plan = @plans[@turn]
+pub live earlier = List.filled_by(@turn, turn => @plans[turn])
 pub live contents = chapters_of(@answers, @flowers, @plan)
 pub live unfinished = @wedding.unfinished
 
@@ -44,8 +44,8 @@ fn sample_season(date: time.Date) -> Diary {
 }
 
 // A chore or a stretch names its couple only if there are several weddings.
-pub fn couple_at(place: Size) -> Text? {
-  if @weddings.size > 1 { @weddings.get(place)?.couple } else { none }
+pub fn couple_at(turn: Turn) -> Text? {
+  if @weddings.size > 1 { @weddings.get(turn)?.couple } else { none }
 }
 
 fn change_diary(change: pure fn(edit Diary)) {
@@ -61,7 +61,7 @@ pub fn add_wedding(id: WeddingId) { change_diary(it => it.add(id)) }
 
 // What removing a wedding would change of the other weddings' sowings and plantings so far.
 pub fn upsets_if_removed(id: WeddingId) -> List<Upset> {
-  upsets_without(@diary, @flowers, @diary.place_of(id) else return [], @today.day_number())
+  upsets_without(@diary, @flowers, @diary.turn_of(id) else return [], @today.day_number())
 }
 
 pub fn remove_wedding(id: WeddingId) { change_diary(it => it.remove(id)) }
@@ -81,8 +81,8 @@ pub fn own_unfinished_wedding() -> Wedding? {
 // Whether any wedding of her own has a chapter for this flower, even while the sample is open.
 pub fn is_in_own_wedding(flower: Flower) -> Bool {
   own = @own_slot.value
-  for place, plan in plans_for(own, @flowers) {
-    chapters = chapters_of(own.notebook(place), @flowers, plan)
+  for turn, plan in plans_for(own, @flowers) {
+    chapters = chapters_of(own.notebook(turn), @flowers, plan)
     if chapters.any(it => it.id == chapter_id(flower)) { return true }
   }
 

@@ -198,7 +198,7 @@ fn Layout.open_beds(self, tenant: Tenant) -> List<Int> {
 
 // Gives a sowing up to `steps`, and returns how many it got. It runs on from one bed into the next,
 // past the last crop that's in its way. What's left over takes the empty runs nearer their heads.
-pub fn Layout.place(edit self, tenant: Tenant, steps: Int) -> Int {
+pub fn Layout.allot(edit self, tenant: Tenant, steps: Int) -> Int {
   require steps >= 0
   claim never panics
   claim 0 <= result <= steps
@@ -208,29 +208,29 @@ pub fn Layout.place(edit self, tenant: Tenant, steps: Int) -> Int {
   claim result == steps
     or every at in 0..@beds.size { is_full(@taken + @stretches, at, @beds[at], tenant) }
 
-  in_turn = @open_beds(tenant)
-  var runs = @empty_runs(tenant), placed = 0
+  in_order = @open_beds(tenant)
+  var runs = @empty_runs(tenant), allotted = 0
 
   // The run that's past a bed's last crop is the one that reaches its end.
-  for at in in_turn {
+  for at in in_order {
     if runs[at].last() is some(run) and run.end == @beds[at].feet {
-      placed += @fill(edit runs, at, copy run, tenant, steps - placed)
+      allotted += @fill(edit runs, at, copy run, tenant, steps - allotted)
     }
   }
 
-  for turn, at in in_turn {
-    invariant placed == steps
-      or every bed in in_turn[..turn] { runs[bed].all(it => it.steps(tenant.step) == 0) }
+  for done, at in in_order {
+    invariant allotted == steps
+      or every bed in in_order[..done] { runs[bed].all(it => it.steps(tenant.step) == 0) }
 
-    while placed < steps and runs[at].first_where(it => it.steps(tenant.step) > 0) is some(run) {
-      invariant placed == steps
-        or every bed in in_turn[..turn] { runs[bed].all(it => it.steps(tenant.step) == 0) }
+    while allotted < steps and runs[at].first_where(it => it.steps(tenant.step) > 0) is some(run) {
+      invariant allotted == steps
+        or every bed in in_order[..done] { runs[bed].all(it => it.steps(tenant.step) == 0) }
 
-      placed += @fill(edit runs, at, copy run, tenant, steps - placed)
+      allotted += @fill(edit runs, at, copy run, tenant, steps - allotted)
     }
   }
 
-  placed
+  allotted
 }
 
 fn Bed.is_open_to(self, tenant: Tenant) -> Bool {
@@ -382,7 +382,7 @@ pub fn Layout.planted(self, tenants: [Tenant], steps: Int) -> Layout? {
   var after = copy self
   for tenant in tenants {
     spec before = after
-    if after.place(tenant, steps) < steps { return none }
+    if after.allot(tenant, steps) < steps { return none }
     prove every other in tenants { after.steps_of(other) >= before.steps_of(other) >= 0 } by {
       no_ground_is_lost(before, after, other)
     }

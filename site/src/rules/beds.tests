@@ -12,23 +12,23 @@ fn staying(from: Day, until: Day, is_in_tunnel: Bool = false) -> Tenant {
   Tenant { flower: "zinnia", sowing: 0, days: Stay { from, until }, is_in_tunnel, step: 12 }
 }
 
-fn places(layout: Layout) -> List<Text> {
+fn ground_in(layout: Layout) -> List<Text> {
   layout.stretches.map(it => "{layout.beds[it.bed].name} {it.start}-{it.end}")
 }
 
 test "a sowing starts in the last bed to have come free, and runs on into the next" {
   var layout = small_farm()
   expect layout.room_for([staying(49, 90)], 14) == 10
-  expect layout.place(staying(50, 90), 24) == 24
-  expect places(layout) == ["Garlic 0-20", "Near 0-4"]
+  expect layout.allot(staying(50, 90), 24) == 24
+  expect ground_in(layout) == ["Garlic 0-20", "Near 0-4"]
 }
 
 test "ground is used again once it's cleared, and not a day before" {
   var layout = small_farm()
-  _ = layout.place(staying(0, 20), 4)
-  _ = layout.place(staying(20, 40), 3)
-  _ = layout.place(staying(19, 40), 3)
-  expect places(layout) == ["Near 0-4", "Near 0-3", "Near 4-7"]
+  _ = layout.allot(staying(0, 20), 4)
+  _ = layout.allot(staying(20, 40), 3)
+  _ = layout.allot(staying(19, 40), 3)
+  expect ground_in(layout) == ["Near 0-4", "Near 0-3", "Near 4-7"]
   expect layout.feet_used(0) == 7 and layout.feet_used(1) == 0
 }
 
@@ -46,11 +46,11 @@ test "sowings share what room there is equally" {
 test "what's left over takes each empty run from the beds' heads, and no place is split" {
   var layout = small_farm()
   for (until, feet) in [(60, 4), (99, 2), (60, 5), (99, 7), (99, 2), (60, 3), (99, 5)] {
-    _ = layout.place(staying(50, until), feet)
+    _ = layout.allot(staying(50, until), feet)
   }
 
-  expect layout.place(Tenant { ..staying(60, 90), step: 18 }, 9) == 8
-  expect places(layout)[7..] == ["Near 8-10", "Garlic 0-3", "Garlic 6-11", "Near 0-3"]
+  expect layout.allot(Tenant { ..staying(60, 90), step: 18 }, 9) == 8
+  expect ground_in(layout)[7..] == ["Near 8-10", "Garlic 0-3", "Garlic 6-11", "Near 0-3"]
 }
 
 // At four feet, the second sowing has the only ground that the third could. At five, the first runs
@@ -61,7 +61,7 @@ test "a longer length may fit though the sowings all stand together" {
     Bed { name: "Garlic", feet: 4, free_from: 5 },
   ])
   for (from, until, feet) in [(0, 15, 5), (75, 99, 4), (80, 99, 5), (75, 99, 6)] {
-    _ = layout.place(staying(from, until), feet)
+    _ = layout.allot(staying(from, until), feet)
   }
 
   sowings = [staying(10, 60), staying(20, 70), staying(30, 80)]
@@ -82,9 +82,9 @@ fn patchy_farm(edit rng: Rng) -> Layout {
   })
 
   var earlier = Layout(beds), layout = Layout(beds)
-  for _ in 0..8 { _ = earlier.place(any_tenant(edit rng, 12), rng.below(12)) }
+  for _ in 0..8 { _ = earlier.allot(any_tenant(edit rng, 12), rng.below(12)) }
   layout.keep_clear_of(earlier)
-  for _ in 0..rng.below(8) { _ = layout.place(any_tenant(edit rng, 12), rng.below(12)) }
+  for _ in 0..rng.below(8) { _ = layout.allot(any_tenant(edit rng, 12), rng.below(12)) }
   layout
 }
 
@@ -115,7 +115,7 @@ test "a sowing gets all that it asks for, or else every place that's empty for i
   var rng = random.new(seed), layout = patchy_farm(edit rng)
   tenant = any_tenant(edit rng, step)
   due = min(Int(steps), places_for(layout, tenant))
-  expect layout.place(tenant, steps) == due
+  expect layout.allot(tenant, steps) == due
 }
 
 test "sowings get the first length that fits from the one that's wanted, or else the longest" (

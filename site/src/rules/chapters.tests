@@ -14,6 +14,6 @@ test "a substitute's chapter follows the flower that it stands in for" {
 }
 
 test "every topic but the substitute and the switch for pulling is among a chapter's questions" {
-  placed = Part.all.flat_map(part => topics_in(part)) + flower_topics
-  expect Topic.all.filter(topic => not placed.has(topic)) == [:substitute, :pulls]
+  asked = Part.all.flat_map(part => topics_in(part)) + flower_topics
+  expect Topic.all.filter(topic => not asked.has(topic)) == [:substitute, :pulls]
 }

@@ -2,6 +2,7 @@
 import ./beds { Stretch }
 import ./crops { Crop }
 import ./days { Day, short }
+import ./diary { Turn }
 import ./flowers { Flower }
 import ./growing { Sowing }
 import ./letter { in_stems }
@@ -86,13 +87,13 @@ pub fn chores_in(plan: Plan) -> List<Chore> {
   chores.sorted_by(chore => chore.day)
 }
 
-// Every wedding's chores, each with that wedding's place. A planting is sown and tended only for
+// Every wedding's chores, each with that wedding's turn. A planting is sown and tended only for
 // the wedding that it belongs to. Pulling comes first in its day, since a sowing may need the
 // ground.
-pub fn season_chores(plans: [Plan]) -> List<(Size, Chore)> {
-  var chores = List<(Size, Chore)>()
-  for place, plan in plans {
-    for found in chores_in(plan) { chores.push((place, found)) }
+pub fn season_chores(plans: [Plan]) -> List<(Turn, Chore)> {
+  var chores = List<(Turn, Chore)>()
+  for turn, plan in plans {
+    for found in chores_in(plan) { chores.push((turn, found)) }
   }
 
   chores.sorted_by(it => (it.1.day, it.1.job != :pull))

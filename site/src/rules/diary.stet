@@ -6,9 +6,12 @@ import ./questions { Answer, Question }
 // A season's first wedding has the empty id.
 pub type WeddingId = Text
 
+// A wedding's position in booking order.
+pub type Turn = Size
+
 data Booking is Json { id: WeddingId, answers: Notebook }
 
-// The weddings are in booking order, and a wedding's place is its position in that order.
+// The weddings are in booking order.
 pub type Diary { farm: Notebook, weddings: List<Booking> } where not weddings.is_empty()
 
 pub Diary is Json {
@@ -32,27 +35,27 @@ pub fn Diary.of(notebook: Notebook) -> Diary {
 
 pub fn Diary.size(self) -> Size { @weddings.size }
 
-pub fn Diary.id_at(self, place: Size) -> WeddingId { @weddings[place].id }
+pub fn Diary.id_at(self, turn: Turn) -> WeddingId { @weddings[turn].id }
 
-pub fn Diary.place_of(self, id: Str) -> Size? { @weddings.find_where(wedding => wedding.id == id) }
+pub fn Diary.turn_of(self, id: Str) -> Turn? { @weddings.find_where(wedding => wedding.id == id) }
 
 // The answers that one wedding goes by, which are its own and the farm's.
-pub fn Diary.notebook(self, place: Size) -> Notebook {
-  require place < @size()
+pub fn Diary.notebook(self, turn: Turn) -> Notebook {
+  require turn < @size()
 
-  @weddings[place].answers.on_farm(@farm)
+  @weddings[turn].answers.on_farm(@farm)
 }
 
 // Another tab may have removed the wedding, and then its own answers have nowhere to go.
 pub fn Diary.write(edit self, id: Str, question: Question, answer: Answer) {
   claim if not question.topic.is_the_farms() {
-    @agrees_with(old self, old @place_of(id) else @size())
+    @agrees_with(old self, old @turn_of(id) else @size())
   }
 
   if question.topic.is_the_farms() {
     @farm.write(question, answer)
-  } else if @place_of(id) is some(place) {
-    @weddings[place].answers.write(question, answer)
+  } else if @turn_of(id) is some(turn) {
+    @weddings[turn].answers.write(question, answer)
   }
 }
 
@@ -64,9 +67,9 @@ pub fn Diary.add(edit self, id: Str) {
 
 // The only wedding can't be removed.
 pub fn Diary.remove(edit self, id: Str) {
-  claim @agrees_with(old self, old @place_of(id) else @size())
+  claim @agrees_with(old self, old @turn_of(id) else @size())
 
-  if @size() > 1 and @place_of(id) is some(place) { _ = @weddings.remove(place) }
+  if @size() > 1 and @turn_of(id) is some(turn) { _ = @weddings.remove(turn) }
 }
 
 // Whether two diaries have the same answers about the farm, and about their first `count` weddings.
@@ -74,11 +77,11 @@ pub spec fn Diary.agrees_with(self, other: Diary, count: Int) -> Bool {
   count <= @size()
     and count <= other.size()
     and identical(@farm, other.farm)
-    and every place in 0..count { identical(@weddings[place], other.weddings[place]) }
+    and every turn in 0..count { identical(@weddings[turn], other.weddings[turn]) }
 }
 
 // No two weddings go by different answers about the farm, such as how many perennials she has.
-pub proof fn there_is_one_farm(diary: Diary, first: Size, second: Size, question: Question) {
+pub proof fn there_is_one_farm(diary: Diary, first: Turn, second: Turn, question: Question) {
   require first < diary.size() and second < diary.size() and question.topic.is_the_farms()
   require diary.notebook(first).asks(question) and diary.notebook(second).asks(question)
   claim diary.notebook(first).counted(question) == diary.notebook(second).counted(question)

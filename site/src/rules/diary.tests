@@ -39,8 +39,8 @@ test "an answer about the farm is every wedding's, and any other is one wedding'
   var diary = sample_and_another()
   diary.write("second", about(mint, :plant_count), :number(200))
   diary.write("second", about(mint, :stems), :number(5))
-  expect [0, 1].map(place => diary.notebook(place).number(about(mint, :plant_count))) == [200, 200]
-  expect [0, 1].map(place => diary.notebook(place).number(about(mint, :stems))) == [45, 5]
+  expect [0, 1].map(turn => diary.notebook(turn).number(about(mint, :plant_count))) == [200, 200]
+  expect [0, 1].map(turn => diary.notebook(turn).number(about(mint, :stems))) == [45, 5]
 }
 
 test "the farm's answers outlast the wedding that they were given in, and the last one stays" {

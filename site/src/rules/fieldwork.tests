@@ -1,15 +1,15 @@
 // Follows the calendar in the model of the field, for the trials of one wedding and of a season.
 import ./chores { Chore, season_chores }
 import ./days { Day }
-import ./diary { Diary }
+import ./diary { Diary, Turn }
 import ./field { Field }
 import ./flowers { Flower }
 import ./plans { Plan }
 import ./questions { Question }
 
 // One wedding's chores, as the season's calendar has them.
-pub fn chores_at(plans: [Plan], place: Size) -> List<Chore> {
-  season_chores(plans).filter(it => it.0 == place).map(it => it.1)
+pub fn chores_at(plans: [Plan], turn: Turn) -> List<Chore> {
+  season_chores(plans).filter(it => it.0 == turn).map(it => it.1)
 }
 
 // The days on which the calendar has a flower go into its bed.
@@ -26,8 +26,8 @@ pub fn sowing_days(chores: [Chore], flower: Flower) -> List<Day> {
 // This goes by what's growing, and never looks at the days that are booked.
 pub fn check_no_foot_has_two_crops(diary: Diary, plans: [Plan]) {
   var standing = Map<(Int, Int), List<(Day, Day)>>()
-  for place, plan in plans {
-    (field, chores) = (Field.of(diary.notebook(place)), chores_at(plans, place))
+  for turn, plan in plans {
+    (field, chores) = (Field.of(diary.notebook(turn)), chores_at(plans, turn))
     some(:beds(free_beds)) =
       field.answers.counted(Question { topic: :beds }) else panic("she has no beds")
 

@@ -207,8 +207,8 @@ pub fn Setting.season_with_pulls(self, seed: Int) -> Diary {
   var rng = random.stream(seed, 5), switches = random.stream(seed, 8)
   first = @wedding_with_pulls(seed)
   var diary = Diary.of(first)
-  for place in 1..5 {
-    id = "{place}"
+  for turn in 1..5 {
+    id = "{turn}"
     diary.add(id)
     years = one_of(edit rng, [0, 0, 0, 0, 0, 0, -365, 365])
     days = one_of(edit rng, [rng.below(7) - 3, rng.below(41) - 20])

@@ -22,9 +22,9 @@ fn question_on(id: Str, topic: Topic) -> Question {
 pub fn season_of(farm: [Given], weddings: [List<Given>]) -> Diary {
   var diary = Diary()
   for (id, topic, answer) in plain_farm + farm { diary.write("", question_on(id, topic), answer) }
-  for place, answers in weddings {
-    wedding: Text = if place == 0 { "" } else { "{place}" }
-    if place > 0 { diary.add(wedding) }
+  for turn, answers in weddings {
+    wedding: Text = if turn == 0 { "" } else { "{turn}" }
+    if turn > 0 { diary.add(wedding) }
     for (id, topic, answer) in answers { diary.write(wedding, question_on(id, topic), answer) }
   }
 

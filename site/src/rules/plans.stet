@@ -282,7 +282,7 @@ pub proof fn every_crop_is_found(plan: Plan, crop: Crop) {
 pub fn crops_in(plans: [Plan?], id: Str) -> List<Crop?> {
   claim never panics
   claim result.size == plans.size
-  claim every place, plan in plans { result[place] == plan?.crop_of(id) }
+  claim every turn, plan in plans { result[turn] == plan?.crop_of(id) }
 
   plans.map(plan => plan?.crop_of(id))
 }

@@ -88,7 +88,7 @@ fn awkward_beds() -> Layout {
   ]
 
   for (days, feet) in others {
-    _ = layout.place(
+    _ = layout.allot(
       Tenant { flower: "other", sowing: 0, days, is_in_tunnel: false, step: 12 },
       feet,
     )

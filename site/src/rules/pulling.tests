@@ -3,7 +3,7 @@ import ./advice { remedies, substitutes }
 import ./catalog { original, original_flower }
 import ./chores { season_chores }
 import ./days { short }
-import ./diary { Diary }
+import ./diary { Diary, Turn }
 import ./helpers {
   Given, ann, anns_zinnias, bed_of, couple, plans_of, pulling, season_of, staggered, wanting,
 }
@@ -16,8 +16,8 @@ const sunflowers = wanting("sunflower", 15) + staggered("sunflower", 3, 7)
 fn promised(diary: Diary) -> List<Int> { plans_of(diary).map(plan => plan.promised()) }
 
 // One wedding's stretches, each with the day that it goes in and the day that it's clear by.
-fn ground(diary: Diary, place: Size = 0) -> List<Text> {
-  plans_of(diary)[place].layout.stretches.map(it => {
+fn ground(diary: Diary, turn: Turn = 0) -> List<Text> {
+  plans_of(diary)[turn].layout.stretches.map(it => {
     days = it.tenant.days
     "{it.start}-{it.end} {short(days.from)} to {days.until.map(day => short(day)) else "never"}"
   })
@@ -25,7 +25,7 @@ fn ground(diary: Diary, place: Size = 0) -> List<Text> {
 
 fn calendar(diary: Diary) -> List<Text> {
   season_chores(plans_of(diary))
-    .map(((place, it)) => "{short(it.day)} {it.job.verb} {it.flower.name} for {place}: {it.detail}")
+    .map(((turn, it)) => "{short(it.day)} {it.job.verb} {it.flower.name} for {turn}: {it.detail}")
 }
 
 fn pulls(diary: Diary) -> List<Text> { calendar(diary).filter(it => it.contains(" Pull ")) }
@@ -53,18 +53,18 @@ test "a later wedding has the ground that's pulled" {
 
   pulled = july_then_september(10, pulling("cornflower"))
   expect promised(pulled) == [60, 15] and ground(pulled) == ["0-21 Apr 14 to Jul 11"]
-  expect ground(pulled, place: 1)
+  expect ground(pulled, turn: 1)
     == ["0-8 Jul 14 to Sep 29", "8-16 Jul 21 to Oct 6", "16-24 Jul 28 to Oct 13"]
 }
 
 test "another crop may go in on the day of the pull, and no sooner" {
   in_time = july_then_september(13, pulling("cornflower"))
   expect promised(in_time) == [60, 15] and ground(in_time) == ["0-21 Apr 16 to Jul 14"]
-  expect ground(in_time, place: 1)[0] == "0-8 Jul 14 to Sep 29"
+  expect ground(in_time, turn: 1)[0] == "0-8 Jul 14 to Sep 29"
 
   too_late = july_then_september(14, pulling("cornflower"))
   expect promised(too_late) == [60, 15] and ground(too_late) == ["0-21 Apr 17 to Jul 15"]
-  expect ground(too_late, place: 1) == [
+  expect ground(too_late, turn: 1) == [
     "21-29 Jul 14 to Sep 29",
     "29-30 Jul 21 to Oct 6",
     "0-7 Jul 21 to Oct 6",
@@ -89,8 +89,8 @@ test "what doesn't fit past the last crop has the ground that's pulled nearer th
   )
   diary = behind_the_zinnias(feet, 10, pulling("cornflower"))
   expect promised(diary) == [60, 13, stems]
-  expect ground(diary, place: 2).map(it => Text(it.cut_text(" to ").0)).join(", ") == stretches
-  expect ground(diary) + ground(diary, place: 1)
+  expect ground(diary, turn: 2).map(it => Text(it.cut_text(" to ").0)).join(", ") == stretches
+  expect ground(diary) + ground(diary, turn: 1)
     == ["0-21 Apr 14 to Jul 11", "21-30 Jun 18 to Oct 8"]
 }
 
@@ -102,10 +102,10 @@ test "it has none of that ground unless it's empty for the whole stay" {
 test "a crop that's pulled fits in ahead of an earlier booking's" {
   (first, second) = (couple("Ann", 9, 25) + sunflowers, couple("Bea", 7, 10) + cornflowers)
   standing = season_of(bed_of(30), [first, second])
-  expect promised(standing) == [15, 17] and ground(standing, place: 1) == ["24-30 Apr 14 to Aug 4"]
+  expect promised(standing) == [15, 17] and ground(standing, turn: 1) == ["24-30 Apr 14 to Aug 4"]
 
   pulled = season_of(bed_of(30), [first, second + pulling("cornflower")])
-  expect promised(pulled) == [15, 60] and ground(pulled, place: 1) == ["0-21 Apr 14 to Jul 11"]
+  expect promised(pulled) == [15, 60] and ground(pulled, turn: 1) == ["0-21 Apr 14 to Jul 11"]
   expect plans_of(pulled)[0] == plans_of(standing)[0]
 }
 

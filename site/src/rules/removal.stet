@@ -2,24 +2,24 @@
 // she really planted, so this takes it that she kept to the calendar.
 import ./chores { Chore, chores_in }
 import ./days { Day }
-import ./diary { Diary }
+import ./diary { Diary, Turn }
 import ./flowers { Flower }
 import ./plans { Plan }
 import ./season { plans_for }
 
-// A flower, and the place that its wedding has before the removal.
-pub data Upset { place: Size, flower: Flower }
+// A flower, and the turn that its wedding has before the removal.
+pub data Upset { turn: Turn, flower: Flower }
 
 // These are in booking order. The weddings that were booked before the removed one never change.
-pub fn upsets_without(diary: Diary, flowers: [Flower], removed: Size, today: Day) -> List<Upset> {
+pub fn upsets_without(diary: Diary, flowers: [Flower], removed: Turn, today: Day) -> List<Upset> {
   var without = copy diary
   without.remove(diary.id_at(removed))
   (before, after) = (plans_for(diary, flowers), plans_for(without, flowers))
 
   var upsets = List<Upset>()
-  for place in removed + 1..before.size {
-    for flower in upset_flowers(calendar_of(before[place]), calendar_of(after[place - 1]), today) {
-      upsets.push(Upset { place, flower })
+  for turn in removed + 1..before.size {
+    for flower in upset_flowers(calendar_of(before[turn]), calendar_of(after[turn - 1]), today) {
+      upsets.push(Upset { turn, flower })
     }
   }
 

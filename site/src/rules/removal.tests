@@ -4,7 +4,7 @@ import ./helpers { ann, ann_and_bea, bed_of, couple, pulling, replacing, season_
 
 fn upset_on(diary: Diary, month: Int, day: Int) -> List<Text> {
   upsets_without(diary, original, 0, day_of(2027, month, day))
-    .map(it => "{it.place} {it.flower.name}")
+    .map(it => "{it.turn} {it.flower.name}")
 }
 
 // Bea's own zinnias are started on June 4, for the 40 stems that Ann's don't give.

@@ -3,7 +3,7 @@ import unicode
 import ./beds { Stretch }
 import ./chapters { Chapter, chapters_of }
 import ./days { Day }
-import ./diary { Diary, WeddingId }
+import ./diary { Diary, Turn, WeddingId }
 import ./farm { day_for, words_for }
 import ./flowers { Flower, FlowerId }
 import ./plans { Plan, crops_in, requested_flowers }
@@ -24,26 +24,26 @@ pub fn plans_for(diary: Diary, flowers: [Flower]) -> List<Plan?> {
   claim are_in_turn(result)
 
   var plans = List<Plan?>()
-  for place in 0..diary.size() {
-    invariant plans.size == place and are_planned_from(plans, diary, flowers) and are_in_turn(plans)
+  for turn in 0..diary.size() {
+    invariant plans.size == turn and are_planned_from(plans, diary, flowers) and are_in_turn(plans)
 
-    plans.push(Plan.of(diary.notebook(place), flowers, earlier: plans))
+    plans.push(Plan.of(diary.notebook(turn), flowers, earlier: plans))
   }
 
   plans
 }
 
 spec fn are_planned_from(plans: [Plan?], diary: Diary, flowers: [Flower]) -> Bool {
-  plans.size <= diary.size() and every place in 0..plans.size {
-    diary.notebook(place) returns _
-      and Plan.of(diary.notebook(place), flowers, earlier: plans[..place]) returns _
-      and plans[place] == Plan.of(diary.notebook(place), flowers, earlier: plans[..place])
+  plans.size <= diary.size() and every turn in 0..plans.size {
+    diary.notebook(turn) returns _
+      and Plan.of(diary.notebook(turn), flowers, earlier: plans[..turn]) returns _
+      and plans[turn] == Plan.of(diary.notebook(turn), flowers, earlier: plans[..turn])
   }
 }
 
 spec fn are_in_turn(plans: [Plan?]) -> Bool {
-  every place in 0..plans.size {
-    if plans[place] is some(plan) { plan.comes_after(plans[..place]) }
+  every turn in 0..plans.size {
+    if plans[turn] is some(plan) { plan.comes_after(plans[..turn]) }
   }
 }
 
@@ -70,7 +70,7 @@ pub proof fn later_weddings_change_nothing(
 pub proof fn no_sown_plant_is_promised_twice(
   plans: [Plan?],
   id: Str,
-  planter: Size,
+  planter: Turn,
   planting: Planting,
   day: Day,
 ) {
@@ -111,25 +111,25 @@ pub data Wedding {
 }
 
 pub fn weddings_in(diary: Diary, flowers: [Flower], plans: [Plan?]) -> List<Wedding> {
-  weddings = List.filled_by(diary.size(), place => {
-    notebook = diary.notebook(place)
+  weddings = List.filled_by(diary.size(), turn => {
+    notebook = diary.notebook(turn)
     Wedding {
-      id: diary.id_at(place),
-      couple: words_for(notebook, :couple) else "Couple {place + 1}",
+      id: diary.id_at(turn),
+      couple: words_for(notebook, :couple) else "Couple {turn + 1}",
       day: day_for(notebook, :wedding_date),
       wanted: requested_flowers(notebook, flowers).sum(it => notebook.number(about(it, :stems))),
-      unfinished: chapters_of(notebook, flowers, plans[place])
+      unfinished: chapters_of(notebook, flowers, plans[turn])
         .filter(it => not it.unanswered.is_empty()),
     }
   })
 
   // The almanac knows a wedding only by its couple, so those who share a name are numbered.
   names = weddings.map(wedding => unicode.name_key(wedding.couple))
-  List.filled_by(weddings.size, place => {
-    wedding = weddings[place]
-    is_shared = names.count(name => name == names[place]) > 1
+  List.filled_by(weddings.size, turn => {
+    wedding = weddings[turn]
+    is_shared = names.count(name => name == names[turn]) > 1
     if is_shared {
-      Wedding { ..wedding, couple: "{wedding.couple} ({place + 1})" }
+      Wedding { ..wedding, couple: "{wedding.couple} ({turn + 1})" }
     } else {
       wedding
     }
@@ -145,9 +145,9 @@ pub fn settled_plans(weddings: [Wedding], plans: [Plan?]) -> List<Plan> {
 // The perennials that are in some wedding, and that she has said she has or hasn't got.
 pub fn known_perennials(diary: Diary, plans: [Plan?]) -> List<FlowerId> {
   var known = List<FlowerId>()
-  for place, found in plans {
+  for turn, found in plans {
     plan = found else continue
-    notebook = diary.notebook(place)
+    notebook = diary.notebook(turn)
     for crop in plan.crops() {
       if notebook.counted(about(crop.flower, :is_established)) is not none {
         known.push(crop.flower.id)
@@ -158,17 +158,17 @@ pub fn known_perennials(diary: Diary, plans: [Plan?]) -> List<FlowerId> {
   known
 }
 
-// A stretch, with the place of the wedding that has it, and the day that its sowing first flowers.
-pub data Plot { place: Size, stretch: Stretch, flower: Flower, opening: Day }
+// A stretch, with the turn of the wedding that has it, and the day that its sowing first flowers.
+pub data Plot { turn: Turn, stretch: Stretch, flower: Flower, opening: Day }
 
 pub fn plots_in(plans: [Plan?]) -> List<Plot> {
   var plots = List<Plot>()
-  for place, found in plans {
+  for turn, found in plans {
     plan = found else continue
     for stretch in plan.layout.stretches {
       crop = plan.crop_of(stretch.tenant.flower) else panic("a stretch has no crop")
       opening = crop.bloom().openings[stretch.tenant.sowing]
-      plots.push(Plot { place, stretch, flower: crop.flower, opening })
+      plots.push(Plot { turn, stretch, flower: crop.flower, opening })
     }
   }
 

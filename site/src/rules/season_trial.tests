@@ -3,7 +3,7 @@
 import ./catalog { original }
 import ./chores { season_chores }
 import ./days { Day }
-import ./diary { Diary }
+import ./diary { Diary, Turn }
 import ./field { Field }
 import ./fieldwork { check_no_foot_has_two_crops, chores_at, sowing_days }
 import ./flowers { Flower }
@@ -16,10 +16,10 @@ import ./season { plans_for }
 import ./sharing { Source, holders }
 
 // A wedding's promise from one planting.
-data Cut { place: Size, field: Field, stems: Int, plants: Int }
+data Cut { turn: Turn, field: Field, stems: Int, plants: Int }
 
 // `field` is that of the wedding that it was grown for.
-data Planting { planter: Size?, field: Field, sown: Day, plants: Int, cuts: List<Cut> = [] }
+data Planting { planter: Turn?, field: Field, sown: Day, plants: Int, cuts: List<Cut> = [] }
 
 // What one plant gives on a day, as the wedding that's in `field` finds it.
 fn Planting.daily(self, flower: Flower, field: Field, day: Day, shift: Int) -> F64 {
@@ -54,16 +54,16 @@ fn Planting.in_the_way(self, flower: Flower, field: Field) -> List<Cut> {
 fn Planting.cut(
   edit self,
   flower: Flower,
-  place: Size,
+  turn: Turn,
   field: Field,
   missing: Int,
-) -> (Int, List<Size>) {
+) -> (Int, List<Turn>) {
   (sure, others) = (@sure_of_one(flower, field), @in_the_way(flower, field))
   stems = min(missing, whole_stems(max(0, @plants - others.sum(cut => cut.plants)), sure))
   var plants = 0
   while whole_stems(plants, sure) < stems { plants += 1 }
-  if stems > 0 { @cuts.push(Cut { place, field, stems, plants }) }
-  (stems, if whole_stems(@plants, sure) > stems { others.map(cut => cut.place) } else { [] })
+  if stems > 0 { @cuts.push(Cut { turn, field, stems, plants }) }
+  (stems, if whole_stems(@plants, sure) > stems { others.map(cut => cut.turn) } else { [] })
 }
 
 // Each day's stems go to the wedding that's soonest. This never looks at the plants that are held.
@@ -88,17 +88,17 @@ fn Planting.check_the_buckets(self, flower: Flower) {
 fn check_its_sharing(diary: Diary, plans: [Plan], flower: Flower) {
   crops = crops_in(plans.map(plan => some(plan)), flower.id)
   var plantings = List<Planting>()
-  for place, found in crops {
+  for turn, found in crops {
     crop = found else continue
-    field = Field.of(diary.notebook(place))
+    field = Field.of(diary.notebook(turn))
     if field.says(flower, :is_established) and plantings.is_empty() {
       plants = field.answers.number(about(flower, :plant_count))
       plantings.push(Planting { planter: none, field, sown: 0, plants })
     }
 
-    var missing: Int = crop.wanted, shares = List<(Source, Int)>(), in_the_way = Set<Size>()
+    var missing: Int = crop.wanted, shares = List<(Source, Int)>(), in_the_way = Set<Turn>()
     for edit planting in plantings {
-      (stems, others) = planting.cut(flower, place, field, missing)
+      (stems, others) = planting.cut(flower, turn, field, missing)
       if stems > 0 and planting.planter is some(planter) {
         shares.push((:sown_for(planter), stems))
       }
@@ -107,17 +107,17 @@ fn check_its_sharing(diary: Diary, plans: [Plan], flower: Flower) {
       missing -= stems
     }
 
-    if sowing_days(chores_at(plans, place), flower) is [sown] {
+    if sowing_days(chores_at(plans, turn), flower) is [sown] {
       expect missing > 0
-      var own = Planting { planter: place, field, sown, plants: crop.own.plants }
-      missing -= own.cut(flower, place, field, missing).0
+      var own = Planting { planter: turn, field, sown, plants: crop.own.plants }
+      missing -= own.cut(flower, turn, field, missing).0
       plantings.push(own)
     }
 
-    listed = Letter.of(plans[place], "", "").promises.filter(it => it.flower == flower)
+    listed = Letter.of(plans[turn], "", "").promises.filter(it => it.flower == flower)
     expect listed.size <= 1 and listed.sum(it => it.stems) == crop.wanted - missing
     expect crop.shares.map(it => (it.hold.source, Int(it.hold.stems))) == shares
-    expect Set.of(holders(crop, crops[..place])) == if missing > 0 { in_the_way } else { Set() }
+    expect Set.of(holders(crop, crops[..turn])) == if missing > 0 { in_the_way } else { Set() }
   }
 
   for planting in plantings { planting.check_the_buckets(flower) }
@@ -153,9 +153,9 @@ test "the calendar pulls just the stretches that are clear on the day after thei
   plans = plans_of(diary, flowers: flowers)
   chores = season_chores(plans)
 
-  var due = Map<(Size, Text, Day), List<Text>>()
-  for place, plan in plans {
-    (field, its_chores) = (Field.of(diary.notebook(place)), chores_at(plans, place))
+  var due = Map<(Turn, Text, Day), List<Text>>()
+  for turn, plan in plans {
+    (field, its_chores) = (Field.of(diary.notebook(turn)), chores_at(plans, turn))
     day = field.day(:wedding_date) + 1
     for stretch in plan.layout.stretches {
       flower = plan.crop_of(stretch.tenant.flower)?.flower else panic("a stretch has no crop")
@@ -163,21 +163,21 @@ test "the calendar pulls just the stretches that are clear on the day after thei
       expect stretch.tenant.days.until == field.day_cleared(flower, sown)
       if field.says(flower, :pulls) and stretch.tenant.days.until == day {
         words = "{plan.farm.beds[stretch.bed].name}, {stretch.start}–{stretch.end} ft"
-        due.get_or_insert((place, flower.id, day), []).push(words)
+        due.get_or_insert((turn, flower.id, day), []).push(words)
       }
     }
   }
 
   pulls = chores.filter(it => it.1.job == :pull)
   expect pulls.size == due.size
-  for (place, chore) in pulls {
-    expect due.swap_remove((place, chore.flower.id, chore.day))?.join(" and ") == chore.detail
+  for (turn, chore) in pulls {
+    expect due.swap_remove((turn, chore.flower.id, chore.day))?.join(" and ") == chore.detail
   }
 }
 
 test "removing a wedding leaves those booked before it as they were" (seed: u32, choice: u8) {
   var diary = Setting.roomy.season_with_pulls(seed)
-  (before, place) = (plans_for(diary, original), choice % diary.size())
-  diary.remove(diary.id_at(place))
-  expect plans_for(diary, original)[..place] == before[..place]
+  (before, turn) = (plans_for(diary, original), choice % diary.size())
+  diary.remove(diary.id_at(turn))
+  expect plans_for(diary, original)[..turn] == before[..turn]
 }

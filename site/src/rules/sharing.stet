@@ -1,8 +1,9 @@
 // Cutting from plants that several weddings may want. All of this is about one flower, and
-// `earlier` has its crop in each of the weddings that were booked before, by the wedding's place.
+// `earlier` has its crop in each of the weddings that were booked before, by the wedding's turn.
 import ./beds { Tenant }
 import ./crops { Crop }
 import ./days { Day, Span }
+import ./diary { Turn }
 import ./flowers { Habit }
 import ./harvest { Bloom, Harvest, Plants, Shift, has_in_every_year, no_fewer_plants_would_do }
 import ./plantings { Planting }
@@ -10,9 +11,9 @@ import ./questions { Amount }
 
 part proofs/sharing
 
-// The plants that stems are cut from: a planting, which is known by the place of the wedding that
+// The plants that stems are cut from: a planting, which is known by the turn of the wedding that
 // it was sown for, or the perennials that she has.
-pub type Source = sown_for(Size) | her_perennials
+pub type Source = sown_for(Turn) | her_perennials
 
 // What one wedding is promised from one source.
 pub type Hold {
@@ -49,7 +50,7 @@ pub fn shares_in(earlier: [Crop?], habit: Habit, own: Bloom, wanted: Amount) -> 
   claim result.size <= result.sum(share => share.hold.stems) <= wanted
   claim every share in result { share.is_cut_from(earlier, habit, own) }
   claim held_in(result, :her_perennials) == 0
-  claim every planter: Size {
+  claim every planter: Turn {
     every day: Day {
       if own.cutting.has(day) {
         leaves_enough(held_in(result, :sown_for(planter)), earlier, planter, day)
@@ -130,8 +131,8 @@ fn Hold.plants_of(self, source: Source) -> Int {
   if @source == source { @held } else { 0 }
 }
 
-// If a crop is short, these are the places of the weddings whose held plants would have helped.
-pub fn holders(crop: Crop, earlier: [Crop?]) -> List<Size> {
+// If a crop is short, these are the turns of the weddings whose held plants would have helped.
+pub fn holders(crop: Crop, earlier: [Crop?]) -> List<Turn> {
   if crop.shortfall() == 0 { return [] }
 
   var sources = List<(Source, Harvest)>()
@@ -150,8 +151,8 @@ pub fn holders(crop: Crop, earlier: [Crop?]) -> List<Size> {
 
   cutting = crop.bloom().cutting
   List
-    .filled_by(earlier.size, place => Size(place))
-    .filter(place => sources.any(((source, _)) => held_during(cutting, earlier[place], source) > 0))
+    .filled_by(earlier.size, turn => Turn(turn))
+    .filter(turn => sources.any(((source, _)) => held_during(cutting, earlier[turn], source) > 0))
 }
 
 // The rest is what the claims mean. It calls none of the code above, so that a slip there can't
@@ -182,7 +183,7 @@ pub spec fn all_cut(crops: [Crop?], source: Source, day: Day) -> Int {
 }
 
 // Whether these plants of an earlier wedding's planting can be cut on this day too.
-spec fn leaves_enough(plants: Int, earlier: [Crop?], planter: Size, day: Day) -> Bool {
+spec fn leaves_enough(plants: Int, earlier: [Crop?], planter: Turn, day: Day) -> Bool {
   plants == 0
     or (planter < earlier.size
       and earlier[planter]?.planting is some(planting)
@@ -246,7 +247,7 @@ pub spec fn is_fair_to(crop: Crop, earlier: [Crop?]) -> Bool {
     and are_just_enough(own.held, own.free, own.stems)
     and (every share in crop.shares { share.is_cut_from(earlier, crop.flower.habit, bloom) })
     and held_in(crop.shares, :her_perennials) == 0
-    and every planter: Size {
+    and every planter: Turn {
       every day: Day {
         if bloom.cutting.has(day) {
           leaves_enough(held_in(crop.shares, :sown_for(planter)), earlier, planter, day)
@@ -260,7 +261,7 @@ pub proof fn nothing_is_shared_from_cleared_ground(
   crop: Crop,
   earlier: [Crop?],
   share: Share,
-  planter: Size,
+  planter: Turn,
   planting: Planting,
   tenant: Tenant,
   shift: Shift,
@@ -279,14 +280,14 @@ pub proof fn nothing_is_shared_from_cleared_ground(
 }
 
 pub spec fn are_shared_fairly(crops: [Crop?]) -> Bool {
-  every place in 0..crops.size {
-    if crops[place] is some(crop) { is_fair_to(crop, crops[..place]) }
+  every turn in 0..crops.size {
+    if crops[turn] is some(crop) { is_fair_to(crop, crops[..turn]) }
   }
 }
 
 pub proof fn a_planting_is_never_overdrawn(
   crops: [Crop?],
-  planter: Size,
+  planter: Turn,
   planting: Planting,
   day: Day,
 ) {

@@ -16,8 +16,8 @@ fn in_words(hold: Hold) -> Text { "{hold.stems} from {hold.held} of {hold.free.p
 // For each wedding: its stems, its shares, its own plants, and who holds what it lacks.
 fn outline(diary: Diary, id: Str) -> List<Text> {
   crops = crops_in(plans_for(diary, original), id)
-  List.filled_by(crops.size, place => {
-    crop = crops[place] else panic("it isn't grown")
+  List.filled_by(crops.size, turn => {
+    crop = crops[turn] else panic("it isn't grown")
     var parts: List<Text> = ["{crop.promised()} stems"]
     for share in crop.shares {
       :sown_for(planter) = share.hold.source else panic("a share is of a planting")
@@ -25,7 +25,7 @@ fn outline(diary: Diary, id: Str) -> List<Text> {
     }
 
     if crop.own.free.plants > 0 { parts.push(in_words(crop.own)) }
-    for holder in holders(crop, crops[..place]) { parts.push("held at {holder}") }
+    for holder in holders(crop, crops[..turn]) { parts.push("held at {holder}") }
     parts.join(", ")
   })
 }

@@ -151,13 +151,13 @@ fn check_every_size(wedding: Notebook, flowers: [Flower], booked: [Plan?] = []) 
   plan = Plan.of(wedding, flowers, earlier: booked) else panic("there's no farm")
   field = Field.of(wedding)
 
-  var in_turn = plan.requests.map(it => (it.crop, wedding.number(about(it.crop.flower, :stems))))
+  var in_order = plan.requests.map(it => (it.crop, wedding.number(about(it.crop.flower, :stems))))
   for request in plan.requests {
-    if request.substitute is some(other) { in_turn.push((other, request.crop.shortfall())) }
+    if request.substitute is some(other) { in_order.push((other, request.crop.shortfall())) }
   }
 
   var earlier = booked.filter_map(it => it?.layout.stretches).flat_map(it => it)
-  for (crop, wanted) in in_turn {
+  for (crop, wanted) in in_order {
     // What's shared, and what's left of the perennials that she has, is for season_trial.tests.
     if not booked.is_empty() and crop.method.patch is not none { continue }
     check_its_size(field, plan.layout.beds, earlier, crop, wanted - crop.shared_stems())
@@ -183,7 +183,7 @@ test "that includes what a later wedding can't share, on the ground that's left"
   diary = each(Setting.likely, :crowded, :roomy).season_with_pulls(seed)
   flowers = if each(false, true) { any_catalog(seed) } else { original }
   plans = plans_for(diary, flowers)
-  for place in 1..diary.size() {
-    check_every_size(diary.notebook(place), flowers, booked: plans[..place])
+  for turn in 1..diary.size() {
+    check_every_size(diary.notebook(turn), flowers, booked: plans[..turn])
   }
 }

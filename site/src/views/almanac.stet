@@ -34,7 +34,7 @@ pub view AlmanacPage(section: Section) {
 // The plans that a page is written from. It has none while it waits.
 fn plans_on(section: Section) -> List<Plan> {
   if section.covers_the_season { return book.settled }
-  if book.settled.get(book.place) is some(plan) { [plan] } else { [] }
+  if book.settled.get(book.turn) is some(plan) { [plan] } else { [] }
 }
 
 fn rubric_for(plans: [Plan]) -> Text {

@@ -4,7 +4,7 @@ import ../rules/helpers {
   staggered, wanting, wedding_of,
 }
 import ../rules/notebook { Notebook }
-import ./steps { open_sample, open_season, open_wedding, turn_to }
+import ./steps { open_sample, open_season, open_wedding, go_to }
 
 with test_tabs
 
@@ -16,7 +16,7 @@ test "the letter promises what the seasons show, and leaves out the gaps" {
   expect tab.texts(css(".track-note"))[12..18]
     == ["a gap", "a gap", "a gap", "30 stems", "30 stems", "30 stems"]
 
-  turn_to(tab, "The letter")
+  go_to(tab, "The letter")
   expect tab.texts(css(".greeting")) == ["Dear Nora and Theo,"]
   expect tab.texts(css(".letter li")) == [
     "Lisianthus, blush 60 stems", "Zinnia, apricot 80 stems", "China aster, lavender 50 stems",
@@ -33,7 +33,7 @@ test "the letter promises what the seasons show, and leaves out the gaps" {
 test "there's no letter while any question is unanswered" {
   tab = open_sample("The couple’s wishes")
   tab.click(css(".gallery button", text: "Cosmos"))
-  turn_to(tab, "The letter")
+  go_to(tab, "The letter")
   expect tab.count(css(".letter")) == 0
     and tab.has_text(css(".not-yet"), "You have 5 questions to go.")
   tab.click("Go to “Cosmos”")
@@ -91,9 +91,9 @@ fn almanac_for(wedding: Notebook) -> List<Text> {
     }
   }
 
-  turn_to(tab, "Seed order")
+  go_to(tab, "Seed order")
   lines.push(tab.texts(css("tbody td")).join(" | "))
-  turn_to(tab, "The letter")
+  go_to(tab, "The letter")
   lines + tab.texts(css(".letter li"))
 }
 
@@ -162,7 +162,7 @@ test "seed that's sown in place takes ground only for the plants left after thin
 test "one stem from one foot of bed is written in the singular" {
   tab = open_season(season_of([], [ann + wanting("zinnia", 1)]), "Ann", "Zinnia")
   expect tab.texts(css(".figures dd")) == ["Jun 11", "4", "1 foot"]
-  turn_to(tab, "The letter")
+  go_to(tab, "The letter")
   expect tab.has_text(css(".opening"), "I can promise you 1 stem:")
 }
 

@@ -37,7 +37,7 @@ pub view BedMap(layout: Layout, plots: [Plot], day: Day? = none) {
 
 view PlotOnMap(plot: Plot, bed_feet: Int, day: Day?) {
   (stretch, flower) = (plot.stretch, plot.flower)
-  name = book.couple_at(plot.place).map(couple => "{flower.name} for {couple}") else flower.name
+  name = book.couple_at(plot.turn).map(couple => "{flower.name} for {couple}") else flower.name
   words = "{name}: {Unit.feet.counting(stretch.feet())}, {stretch.tenant.days.in_words()}"
 
   <div

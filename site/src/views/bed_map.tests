@@ -1,12 +1,12 @@
 import test_tabs { BrowserTab, css, wait }
-import ./steps { fill_in, open_sample, turn_to }
+import ./steps { fill_in, open_sample, go_to }
 
 with test_tabs
 
 fn sample_with_new_sedum() -> BrowserTab {
   tab = open_sample("The couple’s wishes")
   tab.click(css(".gallery button", text: "Autumn sedum"))
-  turn_to(tab, "Autumn sedum")
+  go_to(tab, "Autumn sedum")
   fill_in(tab, "10")
   for answer in ["No", "Yes"] { tab.click(answer) }
   tab
@@ -14,7 +14,7 @@ fn sample_with_new_sedum() -> BrowserTab {
 
 test "every map draws a new perennial, and says that it stays" {
   tab = sample_with_new_sedum()
-  turn_to(tab, each("Free beds", "Cooler and tunnel", "Bed lengths"))
+  go_to(tab, each("Free beds", "Cooler and tunnel", "Bed lengths"))
   orchard = ".bed:nth-child(2) .planting"
   expect tab.count(css(orchard)) == 3
   expect tab.texts(css(`.planting[style*="left: 20%"][style*="width: 52.5%"]`)) == ["Autumn sedum"]
@@ -26,7 +26,7 @@ test "every map draws a new perennial, and says that it stays" {
 
 test "a new perennial is in its bed from the day that it goes in, and is never cleared" {
   tab = sample_with_new_sedum()
-  turn_to(tab, "Bed lengths")
+  go_to(tab, "Bed lengths")
   tab.click("Clear by")
   expect tab.texts(css("tbody td"))[36..]
     == ["Autumn sedum", "Orchard bed", "8–29 ft", "21", "Apr 14", "It stays"]
@@ -44,11 +44,11 @@ test "a new perennial is in its bed from the day that it goes in, and is never c
 
 test "the dahlias get the tubers that fit in what a new perennial leaves" {
   tab = sample_with_new_sedum()
-  turn_to(tab, "Sowing calendar")
+  go_to(tab, "Sowing calendar")
   expect tab.is_visible("14 tubers in Orchard bed, 29–40 ft")
-  turn_to(tab, "Café dahlia")
+  go_to(tab, "Café dahlia")
   expect tab.texts(css(".figures dd")) == ["May 12", "13", "11 feet"]
-  turn_to(tab, "The letter")
+  go_to(tab, "The letter")
   expect tab.texts(css(".letter li")).has("Café dahlia, blush 13 stems")
   expect tab.has_text(css(".opening"), "I can promise you 258 stems:")
 }

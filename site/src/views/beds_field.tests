@@ -3,7 +3,7 @@ import test_tabs { css, open_tab }
 import ../rules/days { date_of, day_of }
 import ../rules/helpers { ordering, sample_with, with_beds }
 import ../rules/questions { Question }
-import ./steps { answers, open_sample, open_wedding, reopen, saved_wedding, turn_to }
+import ./steps { answers, open_sample, open_wedding, reopen, saved_wedding, go_to }
 
 with test_tabs
 
@@ -42,7 +42,7 @@ test "a new length is kept if she leaves straight from its field" {
   tab = open_sample("Free beds")
   reopen(tab, "Free beds")
   tab.type("Feet long, bed 1", "70")
-  turn_to(tab, "The letter")
+  go_to(tab, "The letter")
   tab.back()
   expect answers(tab)[0] == "3 beds, 160 feet"
 }
@@ -75,7 +75,7 @@ test "a row that's still blank doesn't stop her other changes from being kept" {
   tab.click("Add a bed")
   tab.type("Feet long, bed 1", "20")
   tab.click("Remove bed 2")
-  turn_to(tab, "The letter")
+  go_to(tab, "The letter")
   tab.back()
   expect answers(tab)[0] == "2 beds, 70 feet"
 }

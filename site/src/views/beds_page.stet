@@ -24,12 +24,12 @@ BedLine is fields.Fields
 fn line_for(plot: Plot, plan: Plan) -> BedLine {
   (stretch, tenant) = (plot.stretch, plot.stretch.tenant)
   BedLine {
-    id: "{plot.place} {stretch.bed} {stretch.start} {tenant.flower} {tenant.sowing}",
+    id: "{plot.turn} {stretch.bed} {stretch.start} {tenant.flower} {tenant.sowing}",
     bed: plan.layout.beds[stretch.bed].name,
     start: stretch.start,
     feet: stretch.feet(),
     flower: plot.flower,
-    couple: book.couple_at(plot.place) else "",
+    couple: book.couple_at(plot.turn) else "",
     planted: tenant.days.from,
     cleared: tenant.days.until,
   }
@@ -39,7 +39,7 @@ pub view BedsPage(plans: List<Plan>) {
   live plots = plots_in(plans.map(plan => some(plan)))
   live lines = @plots
     .sorted_by(it => (it.stretch.bed, it.stretch.start))
-    .map(it => line_for(it, plans[it.place]))
+    .map(it => line_for(it, plans[it.turn]))
   live columns = [
     column("flower.name", "Flower", cell_class: "wrap"),
     column("couple", "Couple", cell_class: "wrap"),

@@ -53,8 +53,8 @@ pub fn all_bands(crop: Crop) -> List<Span> {
 // The three paces of each source that a crop is cut from.
 pub view Sources(crop: Crop, range: Span) {
   for share in crop.shares key share.hold.source {
-    :sown_for(place) = share.hold.source else continue
-    planter = book.couple_at(place) else continue
+    :sown_for(turn) = share.hold.source else continue
+    planter = book.couple_at(turn) else continue
     <p class="source">
       "{in_stems(share.hold.stems)} from {planter}’s planting, {holding(share.hold)}"
       if share.hold.free.bloom.pulled is some(day) { ". It’s pulled on {short(day)}." }

@@ -1,5 +1,5 @@
 import test_tabs { css, open_tab, wait }
-import ./steps { attributes, fill_in, open_sample, reopen, turn_to }
+import ./steps { attributes, fill_in, open_sample, reopen, go_to }
 
 with test_tabs
 
@@ -28,10 +28,10 @@ test "two sowings of asters are drawn and counted in each season" {
 test "without the cooler the asters need more plants, and with it they're as they were" {
   tab = open_sample("China aster")
   for (has_cooler, plants, stems) in [("No", "768", "40"), ("Yes", "376", "50")] {
-    turn_to(tab, "Cooler and tunnel")
+    go_to(tab, "Cooler and tunnel")
     reopen(tab, "A cooler")
     tab.click(has_cooler)
-    turn_to(tab, "China aster")
+    go_to(tab, "China aster")
     expect tab.texts(css(".figures dd"))[1] == plants
     expect tab.texts(css(".verdict strong")) == [stems]
   }
@@ -41,7 +41,7 @@ test "an early frost takes the zinnias from an October wedding" {
   tab = open_sample("The wedding")
   reopen(tab, "Wedding day")
   fill_in(tab, "2027-10-09")
-  turn_to(tab, "Zinnia")
+  go_to(tab, "Zinnia")
   expect tab.texts(css(".track-note")) == ["a gap", "in time", "in time"]
   expect tab.texts(css(".verdict strong")) == ["0"] and tab.count(css(".frosted")) == 3
 }
@@ -49,7 +49,7 @@ test "an early frost takes the zinnias from an October wedding" {
 test "a flower's chapter says what's missing if the farm isn't known yet" {
   tab = open_tab("/?page=order")
   tab.click(css(".gallery button", text: "Peony"))
-  turn_to(tab, "Peony")
+  go_to(tab, "Peony")
   tab.click("Go to those questions")
   expect tab.texts(css("h1")) == ["The wedding"]
 }

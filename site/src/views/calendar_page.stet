@@ -1,6 +1,7 @@
 import ../book
 import ../rules/chores { Chore, season_chores }
 import ../rules/days { Day, date_of, long, month_name, weekday_name }
+import ../rules/diary { Turn }
 import ../rules/plans { Plan }
 import ./days_gone_by { DaysGoneBy }
 import ./drawings { Sprig }
@@ -23,14 +24,13 @@ const sayings: List<Text> = [
 
 pub view CalendarPage(plans: List<Plan>) {
   live months = by_month(season_chores(plans))
-  live wedding_days =
-    List.filled_by(plans.size, place => (plans[place].farm.wedding, place)).sorted()
+  live wedding_days = List.filled_by(plans.size, turn => (plans[turn].farm.wedding, turn)).sorted()
 
-  if plans.get(book.place) is some(open) {
+  if plans.get(book.turn) is some(open) {
     <DaysGoneBy
       wedding={open.farm.wedding}
       crops={open.crops()}
-      couple={book.couple_at(book.place)}
+      couple={book.couple_at(book.turn)}
     />
   }
   if @months.is_empty() {
@@ -41,16 +41,16 @@ pub view CalendarPage(plans: List<Plan>) {
       <section class="month">
         <h2>{month_name(first_day)} <small>" {date_of(first_day).year}"</small></h2>
         <p class="saying">{saying_for(first_day, plans[0])}</p>
-        for at, (place, chore) in chores key at {
-          <ChoreLine chore={chore} couple={book.couple_at(place)}/>
+        for at, (turn, chore) in chores key at {
+          <ChoreLine chore={chore} couple={book.couple_at(turn)}/>
         }
       </section>
     }
   </div>
   <div>
-    for (day, place) in @wedding_days key place {
+    for (day, turn) in @wedding_days key turn {
       <p class="red-letter">
-        if book.couple_at(place) is some(couple) { "{couple}’s" } else { "The" }
+        if book.couple_at(turn) is some(couple) { "{couple}’s" } else { "The" }
         " wedding is on {long(day)}"
       </p>
     }
@@ -63,10 +63,10 @@ fn saying_for(day: Day, plan: Plan) -> Text {
 }
 
 // Each month is known by its first day.
-fn by_month(chores: [(Size, Chore)]) -> Map<Day, List<(Size, Chore)>> {
-  var months = Map<Day, List<(Size, Chore)>>()
-  for (place, chore) in chores {
-    months.get_or_insert(chore.day - date_of(chore.day).day + 1, []).push((place, chore))
+fn by_month(chores: [(Turn, Chore)]) -> Map<Day, List<(Turn, Chore)>> {
+  var months = Map<Day, List<(Turn, Chore)>>()
+  for (turn, chore) in chores {
+    months.get_or_insert(chore.day - date_of(chore.day).day + 1, []).push((turn, chore))
   }
 
   months

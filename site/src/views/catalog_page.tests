@@ -3,12 +3,12 @@ import ../rules/catalog { original }
 import ../rules/helpers { ordering, replacing, sample_with }
 import ../rules/notebook { Notebook }
 import ../rules/questions { Question }
-import ./steps { answers, open_sample, open_wedding, turn_to }
+import ./steps { answers, open_sample, open_wedding, go_to }
 
 with test_tabs
 
 fn change(tab: BrowserTab, field: Str, text: Str) {
-  turn_to(tab, "The catalog")
+  go_to(tab, "The catalog")
   tab.click("Edit China aster")
   tab.type(field, text)
   tab.click("Save")
@@ -18,13 +18,13 @@ test "a longer growing time moves the sowing, until the catalog is restored" {
   tab = open_sample("The catalog")
   change(tab, "Days, sowing to bloom", "120")
   tab.reload()
-  turn_to(tab, "China aster")
+  go_to(tab, "China aster")
   expect tab.texts(css(".figures dd"))[0] == "May 8"
 
-  turn_to(tab, "The catalog")
+  go_to(tab, "The catalog")
   tab.click("Restore")
   tab.click("Restore them")
-  turn_to(tab, "China aster")
+  go_to(tab, "China aster")
   expect tab.texts(css(".figures dd"))[0] == "May 18"
 }
 
@@ -48,7 +48,7 @@ test "a flower of her own can be requested, and outlasts a restore" {
   tab.click("Save")
   tab.click("Restore")
   tab.click("Restore them")
-  turn_to(tab, "The couple’s wishes")
+  go_to(tab, "The couple’s wishes")
   tab.click(css(".gallery button", text: "Corncockle"))
   tab.click("Next: Corncockle")
   expect tab.texts(css("h1")) == ["Corncockle"]
@@ -60,7 +60,7 @@ test "a flower that's removed leaves the wedding, and Undo brings it back with i
   tab.click("Remove")
   expect tab.count(css("nav .sprig")) == 6
   tab.click("Undo")
-  turn_to(tab, "China aster")
+  go_to(tab, "China aster")
   expect answers(tab) == ["50 stems", "Yes", "2 sowings", "7 days", "No", "Yes"]
 }
 
@@ -68,7 +68,7 @@ test "a flower that's removed is no longer counted among their wishes" {
   tab = open_sample("The catalog")
   tab.click("Remove China aster")
   tab.click("Remove")
-  turn_to(tab, "The couple’s wishes")
+  go_to(tab, "The couple’s wishes")
   expect answers(tab) == ["5 flowers"]
 }
 
@@ -77,7 +77,7 @@ fn pages_without_asters(order: List<Text>) -> List<Text> {
   tab = open_wedding(sample_with(ordering(order)), "The wedding", flowers: flowers)
   var texts = List<Text>()
   for title in tab.texts(css("nav .name")) {
-    turn_to(tab, title)
+    go_to(tab, title)
     texts.append(tab.texts(css("main")))
   }
 
@@ -103,7 +103,7 @@ test "the sample doesn't invite her to play with the catalog, which her own wedd
   tab.visit("/")
   tab.click("See a sample wedding")
   expect tab.has_text(css(".sample-notice"), "Change whatever you like.")
-  turn_to(tab, "The catalog")
+  go_to(tab, "The catalog")
   expect tab.texts(css(".sample-notice")) == [
     "The sample shares this catalog, so a change here changes your own wedding too. Go to my own wedding",
   ]
@@ -122,7 +122,7 @@ test "she's warned just when a removal would close a chapter of her own, whichev
     tab.click("See a sample wedding")
   }
 
-  turn_to(tab, "The catalog")
+  go_to(tab, "The catalog")
   for name in ["Amaranth", "Annual phlox", "Astilbe", "China aster"] {
     tab.click("Remove {name}")
     expect tab.has_text(css("dialog"), "It will drop out") == her_chapters.has(name)

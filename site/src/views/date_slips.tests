@@ -5,7 +5,7 @@ import time
 import ../rules/days { date_of, day_of }
 import ../rules/helpers { ann, anns_zinnias, couple, season_of, wanting, with_beds }
 import ../rules/questions { FarmDate, FreeBed, Question, Topic }
-import ./steps { answers, open_season, reopen, saved_wedding, turn_to }
+import ./steps { answers, open_season, reopen, saved_wedding, go_to }
 import ./wording { wording_of }
 
 with test_tabs
@@ -44,10 +44,10 @@ test "a bed is free from the date that she types, or stays as it was if there's 
   )
   tab = open_a_late_bed()
   type_over(tab, free_from, keys)
-  turn_to(tab, "Three seasons")
+  go_to(tab, "Three seasons")
   tab.reload()
   expect tab.texts(css(".verdict")) == ["You can promise {promised} of 80 stems"]
-  turn_to(tab, "Bed lengths")
+  go_to(tab, "Bed lengths")
   expect tab.texts(css(".bed small")) == [bed]
   expect tab.texts(css("tbody td:nth-child(5)")).join("") == goes_in
 }
@@ -62,8 +62,8 @@ test "a mistyped wedding day or start stays as it was, and a real one is kept wi
   tab = open_season(season_of([], [anns_zinnias]), "Ann", "The wedding")
   reopen(tab, topic)
   type_over(tab, css("#answer"), keys)
-  turn_to(tab, "Free beds")
-  turn_to(tab, "The wedding")
+  go_to(tab, "Free beds")
+  go_to(tab, "The wedding")
   expect answers(tab)[1..3] == [wedding, "Monday, February 1, 2027"]
 }
 
@@ -117,7 +117,7 @@ test "whatever she types, she's left with the date that the field takes, or else
       0 => tab.focus("Next")
       1 => tab.reload()
       else => {
-        turn_to(tab, "Frosts and losses")
+        go_to(tab, "Frosts and losses")
         tab.back()
       }
     }
@@ -146,6 +146,6 @@ test "a field that loses a slip goes back to the date from before" {
 test "a slip after emptying the field doesn't free the bed" {
   tab = open_a_late_bed()
   type_over(tab, free_from, "x>x>x<<" + each("06312027", "04"))
-  if each(false, true) { tab.reload() } else { turn_to(tab, "Bed lengths") }
+  if each(false, true) { tab.reload() } else { go_to(tab, "Bed lengths") }
   expect tab.texts(css(".bed small")) == ["0 of 100 feet used, free from Jul 15"]
 }

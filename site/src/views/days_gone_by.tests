@@ -3,7 +3,7 @@ import ../rules/diary { Diary }
 import ../rules/helpers {
   ann, couple, dated, growing, ordering, sample_with, sown_once, wanting, wedding_of,
 }
-import ./steps { at_noon_on, fill_in, open_wedding, saved_wedding, tab_with, turn_to }
+import ./steps { at_noon_on, fill_in, open_wedding, saved_wedding, tab_with, go_to }
 
 with test_tabs
 
@@ -25,7 +25,7 @@ const last_year =
 const last_years_wedding = wedding_of(last_year + wanting("zinnia", 80))
 
 fn caution_on(tab: BrowserTab, page: Str) -> Text {
-  turn_to(tab, page)
+  go_to(tab, page)
   tab.texts(css(".gone-by")).join(" | ")
 }
 
@@ -70,7 +70,7 @@ fn almanac_despite(caution: Str) -> List<Text> {
   tab = open_wedding(july_wedding, "The wedding")
   var said = List<Text>()
   for page in ["Three seasons", "Sowing calendar", "Seed order", "Bed lengths", "The letter"] {
-    turn_to(tab, page)
+    go_to(tab, page)
     said.append(tab.texts(css(".book-leaf > :not(.gone-by)")))
   }
 
@@ -137,7 +137,7 @@ test "a mistyped year is noticed as soon as it's given" {
 test "the cautions aren't printed" {
   tab = open_wedding(each(july_wedding, last_years_wedding), "The letter")
   for page in ["The letter", "Sowing calendar"] {
-    turn_to(tab, page)
+    go_to(tab, page)
     expect tab.is_visible(css(".gone-by"))
     tab.set_printing(true)
     expect not tab.is_visible(css(".gone-by")) and tab.is_visible(css(".letter, .months"))
@@ -152,7 +152,7 @@ test "today is her own date, as it was when the page opened" with Clock = at_noo
   tab.set_time_zone(zone)
   tab.visit("/")
   wait(24h)
-  turn_to(tab, "The letter")
+  go_to(tab, "The letter")
   expect tab.count(css(".gone-by")) == cautions
   tab.reload()
   expect tab.count(css(".gone-by")) == 1

@@ -1,5 +1,5 @@
 import test_tabs { css }
-import ./steps { fill_in, open_sample, reopen, turn_to }
+import ./steps { fill_in, open_sample, reopen, go_to }
 
 with test_tabs
 
@@ -15,7 +15,7 @@ test "the frosts move with each season" {
   tab = open_sample("The wedding")
   reopen(tab, "Wedding day")
   fill_in(tab, "2027-10-09")
-  turn_to(tab, "Frosts and losses")
+  go_to(tab, "Frosts and losses")
   expect tab.texts(css(".verdict")) == ["158 days between the frosts"]
   expect tab.attribute(css(".track:nth-child(2) .summer"), "aria-label") == "Apr 28 to Oct 2"
   expect tab.texts(css(".track-note")) == ["frost", "no frost", "no frost"]

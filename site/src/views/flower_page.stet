@@ -27,7 +27,7 @@ pub view CropReport(flower: Flower, is_answered: Bool) {
     <Cautions crop={crop}/>
     if not is_answered {
       <p class="aside">"This is a first guess. It follows each answer that you give."</p>
-    } else if book.settled.size < book.place {
+    } else if book.settled.size < book.turn {
       <p class="aside">"An earlier wedding is unfinished, so this may still change."</p>
     }
   } else {
@@ -66,7 +66,7 @@ view Cautions(crop: Crop) {
 // Names the earlier weddings that hold plants which this one is short of.
 view Held(crop: Crop) {
   couples =
-    holders(crop, crops_in(book.earlier, crop.flower.id)).filter_map(place => book.couple_at(place))
+    holders(crop, crops_in(book.earlier, crop.flower.id)).filter_map(turn => book.couple_at(turn))
 
   if couples.is_empty() { return }
 

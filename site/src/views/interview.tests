@@ -5,7 +5,7 @@ import ../rules/days { date_of }
 import ../rules/diary { Diary }
 import ../rules/helpers { ordering, sample_with }
 import ./steps {
-  answers, fill_in, open_sample, open_wedding, reopen, save_season, saved_wedding, turn_to,
+  answers, fill_in, open_sample, open_wedding, reopen, save_season, saved_wedding, go_to,
 }
 
 with test_tabs
@@ -55,7 +55,7 @@ test "an answer is kept if she leaves without pressing Next" {
   tab.type("Slide to choose", "12")
   reopen(tab, "Losses")
   tab.type(css("#answer"), "35")
-  turn_to(tab, "Free beds")
+  go_to(tab, "Free beds")
   tab.back()
   expect answers(tab)[2..] == ["12 days", "35 percent"]
 }
@@ -82,7 +82,7 @@ test "each kind of field asks before its typing is lost, and only then" {
   reopen(tab, topic)
   tab.type(field, text)
   match each("link", "back", "reload") {
-    "link" => turn_to(tab, "Cooler and tunnel")
+    "link" => go_to(tab, "Cooler and tunnel")
     "back" => tab.back()
     else => tab.reload()
   }
@@ -154,7 +154,7 @@ test "every open question takes in an answer from another tab, so moving on does
   wedding = sample_with(ordering(["zinnia", "mint"]))
   tab = open_wedding(wedding, "The wedding")
   for chapter in chapters_of(wedding, catalog.original, none) {
-    turn_to(tab, chapter.title)
+    go_to(tab, chapter.title)
     for question in chapter.questions {
       reopen(tab, wording_of(question).label)
       changed =

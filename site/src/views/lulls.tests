@@ -5,7 +5,7 @@ import ../rules/helpers {
   Given, ann, bed_of, growing, ordering, pinched, staggered, wanting, wedding_of,
 }
 import ../rules/questions { Question, about }
-import ./steps { fill_in, open_wedding, reopen, turn_to }
+import ./steps { fill_in, open_wedding, reopen, go_to }
 
 with test_tabs
 
@@ -22,7 +22,7 @@ test "a flower that a slightly early year wouldn't give is promised nothing, and
   expect tab.texts(css(".letter li")) == []
   expect tab.is_visible("You asked for 40 stems of Sunflower, and I cannot be sure of any.")
   for page in ["Sowing calendar", "Seed order", "Bed lengths"] {
-    turn_to(tab, page)
+    go_to(tab, page)
     expect not tab.has_text(css("main"), "Sunflower")
   }
 }
@@ -48,11 +48,11 @@ test "a lull is a gap, which isn't blamed on room, and closer sowings close it" 
 
   tab.click(css(".remedy"))
   expect tab.count(css(".lull, .shortfall")) == 0
-  turn_to(tab, "Sowing calendar")
+  go_to(tab, "Sowing calendar")
   expect tab.texts(css(".month h2")) == ["July 2027", "September 2027"]
   expect tab.texts(css(".month:first-child .day")) == ["Sun 4", "Wed 14", "Sat 24"]
   expect tab.texts(css(".month:first-child .detail")).all(it => it.starts_with("278 seeds in "))
-  turn_to(tab, "The letter")
+  go_to(tab, "The letter")
   expect tab.texts(css(".letter li")) == ["Sunflower, yellow 40 stems"]
   expect tab.has_text(
     css(".letter"),
@@ -66,7 +66,7 @@ test "a flower with a gap between the seasons leaves its bed to the next" {
   )
   tab = open_wedding(wedding, "The letter")
   expect tab.texts(css(".letter li")) == ["Zinnia, apricot 80 stems"]
-  turn_to(tab, "Sowing calendar")
+  go_to(tab, "Sowing calendar")
   expect tab.texts(css(".detail")).has("280 plants in Bed, 0–53 ft")
 }
 
@@ -76,7 +76,7 @@ test "a substitute makes up what the leanest year lacks" {
   tab.click("Next: Goldenrod")
   tab.click("Yes")
   for answer in ["3", "100"] { fill_in(tab, answer) }
-  turn_to(tab, "The letter")
+  go_to(tab, "The letter")
   expect tab.texts(css(".letter li"))
     == ["Sunflower, yellow 20 stems", "Goldenrod, yellow 20 stems"]
 }
@@ -88,12 +88,12 @@ test "sowings are sized for the leanest year, which is mentioned only if the bed
   )
   tab = open_wedding(wedding_of(sunflowers_a_swing_apart(11, bed_feet)), "Sowing calendar")
   expect tab.texts(css(".detail"))[0] == sowing
-  turn_to(tab, "Sunflower")
+  go_to(tab, "Sunflower")
   expect tab.texts(css(".track-note")) == [at_each_pace, at_each_pace, at_each_pace]
   expect tab.texts(css(".verdict strong")) == [promised] and tab.count(css(".lull")) == lulls
   told = tab.texts(css(".lull"))
   expect told.all(it => it.contains("A season that ran 6 days early would give 20 stems,"))
-  turn_to(tab, "Three seasons")
+  go_to(tab, "Three seasons")
   expect tab.texts(css(".lull")) == told
 }
 

@@ -1,7 +1,7 @@
 // What earlier versions of the page saved still opens. pull_switch.tests has a season from before
 // there was a switch.
 import test_tabs { css }
-import ./steps { fill_in, open_saved_text, reopen, turn_to }
+import ./steps { fill_in, open_saved_text, reopen, go_to }
 
 with test_tabs
 
@@ -25,7 +25,7 @@ test "a wedding from before there were seasons opens, and takes a new answer" {
   tab.click("Go on with my wedding")
   expect tab.texts(css(".greeting, .letter li")) == ["Dear Ann,", "Zinnia, apricot 80 stems"]
 
-  turn_to(tab, "Zinnia")
+  go_to(tab, "Zinnia")
   reopen(tab, "They would like")
   fill_in(tab, "40")
   tab.reload()

@@ -1,5 +1,5 @@
 import test_tabs { css, open_tab }
-import ./steps { answers, open_sample, reopen, turn_to }
+import ./steps { answers, open_sample, reopen, go_to }
 
 with test_tabs
 
@@ -24,6 +24,6 @@ test "a flower that's dropped and added again has its answers back" {
 
   tab.click(css(".gallery button", text: "Peony"))
   expect tab.count(css("nav .sprig")) == 7
-  turn_to(tab, "Peony")
+  go_to(tab, "Peony")
   expect answers(tab) == ["30 stems", "Yes", "5 years", "24 plants", "Yes"]
 }

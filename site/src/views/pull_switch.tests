@@ -3,7 +3,7 @@ import test_tabs { BrowserTab, css }
 import ../rules/helpers {
   ann, anns_zinnias, bed_of, couple, growing, replacing, season_of, staggered, wanting,
 }
-import ./steps { open_saved_text, open_season, turn_to, turn_to_wedding }
+import ./steps { open_saved_text, open_season, go_to, go_to_wedding }
 
 with test_tabs
 
@@ -29,19 +29,19 @@ const saved_earlier = `{"stet_version":2,"farm":{"answers":[`
   + `[{"topic":"stems","flower":"mint"},{"number":10}]]}}]}`
 
 fn read_page(tab: BrowserTab, page: Str, selector: Str) -> Text {
-  turn_to(tab, page)
+  go_to(tab, page)
   tab.texts(css(selector)).join(" | ")
 }
 
 fn lengths(tab: BrowserTab) -> Text { read_page(tab, "Bed lengths", "tbody td") }
 
 fn pulls(tab: BrowserTab) -> List<Text> {
-  turn_to(tab, "Sowing calendar")
+  go_to(tab, "Sowing calendar")
   tab.texts(css(".chore")).filter(it => it.contains("Pull"))
 }
 
 fn flip(tab: BrowserTab, flower: Str) {
-  turn_to(tab, flower)
+  go_to(tab, flower)
   tab.click(switch)
 }
 
@@ -61,9 +61,9 @@ test "a wedding that was saved earlier has its switch off, and she can turn it o
   expect read_page(tab, "The letter", ".letter") == letter
   expect read_page(tab, "Seed order", "td") == order
 
-  turn_to(tab, "Mountain mint")
+  go_to(tab, "Mountain mint")
   expect not tab.is_visible(switch)
-  turn_to(tab, "Zinnia")
+  go_to(tab, "Zinnia")
   tab.reload()
   expect tab.is_visible(switch) and tab.is_checked(switch)
 
@@ -80,20 +80,20 @@ test "the next wedding has the pulled ground, and the chore and the maps name th
   tab = open_season(season_of(bed_of(30), weddings), "Bea", "Sunflower")
   expect tab.texts(css(".verdict strong")) == ["5"] and not tab.is_checked(switch)
 
-  turn_to_wedding(tab, "Ann", "Cornflower")
+  go_to_wedding(tab, "Ann", "Cornflower")
   tab.click(switch)
   expect tab.texts(css(".verdict strong")) == ["60"]
-  turn_to_wedding(tab, "Bea", "Sunflower")
+  go_to_wedding(tab, "Bea", "Sunflower")
   expect tab.texts(css(".verdict strong")) == ["15"] and not tab.is_checked(switch)
   expect pulls(tab) == ["Sun 11 Pull Cornflower for Ann Bed, 0–21 ft"]
 
-  turn_to(tab, "Bed lengths")
+  go_to(tab, "Bed lengths")
   for (days, shown) in [("-77", "Cornflower for Ann | Jul 10"), ("-76", "Jul 11")] {
     tab.type("Day to show", days)
     expect tab.texts(css(".planting:not(.absent), .walk strong")).join(" | ") == shown
   }
 
-  turn_to(tab, "Free beds")
+  go_to(tab, "Free beds")
   expect tab.attribute(css(".planting:first-child"), "aria-label")
     == "Cornflower for Ann: 21 feet, Apr 14 to Jul 10"
 }
@@ -118,9 +118,9 @@ test "each wedding has its own switch, and a shared bloom is drawn only until it
   expect tab.attribute(ordinary, "aria-label") == "Aug 20 to Oct 9"
   expect tab.count(css(".frosted")) == 3 and tab.has_text(css("figcaption"), "lost to frost")
 
-  turn_to_wedding(tab, "Ann", "Zinnia")
+  go_to_wedding(tab, "Ann", "Zinnia")
   tab.click(switch)
-  turn_to_wedding(tab, "Bea", "Zinnia")
+  go_to_wedding(tab, "Bea", "Zinnia")
   expect not tab.is_checked(switch)
   expect tab.texts(css(".source"))
     == ["40 stems from Ann’s planting, holding 280 of 280 free plants. It’s pulled on Sep 19."]

@@ -9,7 +9,7 @@ import ../rules/generated { Setting }
 import ../rules/helpers { anns_zinnias, couple, ordering, season_of, staggered, wanting }
 import ../rules/plans { Plan }
 import ../rules/season { plans_for, weddings_in }
-import ./steps { at_noon_on, open_season, tab_with, turn_to }
+import ./steps { at_noon_on, open_season, tab_with, go_to }
 
 with test_tabs
 
@@ -69,7 +69,7 @@ test "Cancel leaves those crops where they are, and Remove still moves them"
   tab = open_season(three_weddings, "Ann", "The season")
   tab.click("Remove Ann")
   tab.click(answer)
-  turn_to(tab, "Bed lengths")
+  go_to(tab, "Bed lengths")
   expect tab.has_text(css("tbody tr", showing: "Zinnia"), stretch)
 }
 
@@ -119,8 +119,8 @@ test "whichever wedding is removed from any season, just the work that would cha
     after = plans_for(without, original)
 
     var due = Set<Text>()
-    for place, plan in after {
-      was_at = if place < removed { place } else { place + 1 }
+    for turn, plan in after {
+      was_at = if turn < removed { turn } else { turn + 1 }
       for flower in original {
         if done_for(plan, flower, today) != done_for(before[was_at], flower, today) {
           due.add("{couples[was_at]}’s {flower.name}")

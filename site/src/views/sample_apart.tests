@@ -2,7 +2,7 @@
 import random
 import test_tabs { BrowserTab, css, open_tab }
 import ../rules/helpers { ann, ann_and_bea, couple, season_of, wanting }
-import ./steps { answers, fill_in, open_sample, open_season, reopen, turn_to, turn_to_wedding }
+import ./steps { answers, fill_in, open_sample, open_season, reopen, go_to, go_to_wedding }
 
 with test_tabs
 
@@ -19,7 +19,7 @@ fn go_to_the_sample(tab: BrowserTab) {
 test "Back to a page of the sample changes the sample, and its address opens it in a new tab" {
   tab = open_season(hers, "Ann", "Zinnia")
   go_to_the_sample(tab)
-  turn_to(tab, "Zinnia")
+  go_to(tab, "Zinnia")
   tab.click("Go to my own wedding")
   tab.back()
   expect is_the_samples(tab) and answers(tab)[0] == "80 stems"
@@ -81,12 +81,12 @@ test "however she comes to a page, it's the season's that it was, and changes no
       }
       else => if is_sample {
         tab.click("Go to my own wedding")
-        turn_to(tab, "Zinnia")
+        go_to(tab, "Zinnia")
         turned_to = [false, false]
       } else {
-        turn_to(tab, "The season")
+        go_to(tab, "The season")
         go_to_the_sample(tab)
-        turn_to(tab, "Zinnia")
+        go_to(tab, "Zinnia")
         turned_to = [false, false, true, true]
       }
     }
@@ -107,7 +107,7 @@ test "what she leaves half typed isn't saved in the season that Back returns to"
   tab = open_season(hers, "Ann", "Zinnia")
   saved = tab.stored(:local, "wedding")
   go_to_the_sample(tab)
-  turn_to(tab, "Zinnia")
+  go_to(tab, "Zinnia")
   reopen(tab, "They would like")
   tab.type(css("#answer"), "10")
   tab.set_allowed(:dialogs, true)
@@ -120,7 +120,7 @@ test "no link on a page of the sample leads out of it, whichever of its weddings
   tab = open_sample("The season")
   if each(false, true) { tab.click("Add a wedding") }
   for page in tab.texts(css("nav .name")) {
-    turn_to(tab, page)
+    go_to(tab, page)
     expect tab.count(css(`a[href*="season=sample"]`)) == tab.count(css("a"))
   }
 }
@@ -152,14 +152,14 @@ test "links have the addresses that bookmarks have always had" {
   set_time_limit(2m)
   tab = open_season(ann_and_bea, "Ann", "Three seasons")
   expect tab.address() == "/?page=seasons"
-  turn_to_wedding(tab, "Bea", "Zinnia")
+  go_to_wedding(tab, "Bea", "Zinnia")
   expect tab.address() == "/?page=flower-zinnia&wedding=1"
   tab.click("Flowers for a Fixed Date")
   expect tab.address() == "/?page=&wedding=1"
   tab.click("See a sample wedding")
   expect tab.address() == "/?season=sample&page=seasons"
   for (page, id) in [("The season", "season"), ("The catalog", "catalog"), ("Free beds", "beds")] {
-    turn_to(tab, page)
+    go_to(tab, page)
     expect tab.address() == "/?season=sample&page={id}"
   }
 }

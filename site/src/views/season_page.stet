@@ -7,7 +7,7 @@ import widgets/dialog
 import ../book
 import ../pages
 import ../rules/days { long }
-import ../rules/diary { WeddingId }
+import ../rules/diary { Turn, WeddingId }
 import ../rules/letter { in_stems }
 import ../rules/season { Wedding }
 import ./leaf { Leaf }
@@ -15,19 +15,19 @@ import ./leaf { Leaf }
 data WeddingLine { id: WeddingId, couple: Text, date: Text, stems: Text, is_guess: Bool }
 WeddingLine is fields.Fields
 
-fn line_for(wedding: Wedding, place: Size) -> WeddingLine {
-  promised = book.plans[place]?.promised() else 0
+fn line_for(wedding: Wedding, turn: Turn) -> WeddingLine {
+  promised = book.plans[turn]?.promised() else 0
   WeddingLine {
     id: wedding.id,
     couple: wedding.couple,
     date: wedding.day.map(day => long(day)) else "No date yet",
     stems: "{promised.with_commas()} of {in_stems(wedding.wanted)}",
-    is_guess: place >= book.settled.size,
+    is_guess: turn >= book.settled.size,
   }
 }
 
 pub view SeasonPage() {
-  live lines = List.filled_by(book.weddings.size, place => line_for(book.weddings[place], place))
+  live lines = List.filled_by(book.weddings.size, turn => line_for(book.weddings[turn], turn))
   live columns = [
     column("couple", "Couple", sortable: false, cell_class: "wrap"),
     column("date", "Wedding day", sortable: false, cell_class: "wrap"),
@@ -82,7 +82,7 @@ fn add() {
 
 fn warning_for(id: WeddingId) -> Text {
   var names =
-    book.upsets_if_removed(id).map(it => "{book.weddings[it.place].couple}’s {it.flower.name}")
+    book.upsets_if_removed(id).map(it => "{book.weddings[it.turn].couple}’s {it.flower.name}")
   last = names.pop() else return ""
   named = if names.is_empty() { last } else { "{names.join(", ")} and {last}" }
   "That would change what was to be sown or planted out before today, for {named}. "

@@ -1,12 +1,12 @@
 import json
 import test_tabs { BrowserTab, css, open_tab }
 import ../rules/helpers { ann, ann_and_bea, anns_zinnias, couple, season_of, wanting }
-import ./steps { answers, fill_in, open_saved_text, open_season, reopen, turn_to }
+import ./steps { answers, fill_in, open_saved_text, open_season, reopen, go_to }
 
 with test_tabs
 
 fn rows(tab: BrowserTab) -> List<Text> {
-  turn_to(tab, "The season")
+  go_to(tab, "The season")
   tab.texts(css("tbody td")).chunks(4).map(cells => cells[..3].join(" | "))
 }
 
@@ -15,22 +15,22 @@ test "a wedding is added to a saved one, with no question about the farm, and ch
 
   // Before there were seasons, the page saved just a notebook.
   tab = open_saved_text(json.encode(ann_and_bea.notebook(0)))
-  turn_to(tab, "Zinnia")
+  go_to(tab, "Zinnia")
   expect tab.texts(css(".figures dd")) == ["Jun 11", "280", "53 feet"]
-  turn_to(tab, "The letter")
+  go_to(tab, "The letter")
   letter = tab.texts(css(".letter"))
 
-  turn_to(tab, "The season")
+  go_to(tab, "The season")
   expect tab.is_disabled("Remove Ann")
   tab.click("Add a wedding")
   for answer in ["Bea", "2027-09-11", "2027-02-01"] { fill_in(tab, answer) }
   expect tab.texts(css(".open-wedding")) == ["Bea"] and tab.count(css("nav .mark")) == 4
-  turn_to(tab, "The couple’s wishes")
+  go_to(tab, "The couple’s wishes")
   tab.click(css(".gallery button", text: "Zinnia"))
   tab.click("Next: Zinnia")
   fill_in(tab, "120")
   for answer in ["No", "Twice a week"] { tab.click(answer) }
-  turn_to(tab, "The letter")
+  go_to(tab, "The letter")
   tab.reload()
   expect tab.texts(css(".greeting, .letter li")) == ["Dear Bea,", "Zinnia, apricot 120 stems"]
   expect not tab.has_text(css(".letter"), "Ann")
@@ -40,7 +40,7 @@ test "a wedding is added to a saved one, with no question about the farm, and ch
     "Bea open | Saturday, September 11, 2027 | 120 of 120 stems",
   ]
   tab.click("Open Ann")
-  turn_to(tab, "The letter")
+  go_to(tab, "The letter")
   expect tab.texts(css(".letter")) == letter
 }
 
@@ -56,7 +56,7 @@ test "removing a wedding asks first, keeps the farm, and plans the later ones ag
   expect tab.is_focused("Add a wedding")
   expect rows(tab) == ["Bea open | Saturday, September 11, 2027 | 120 of 120 stems"]
   expect tab.is_disabled("Remove Bea")
-  turn_to(tab, "Sowing calendar")
+  go_to(tab, "Sowing calendar")
   expect tab.texts(css(".day"))[0] == "Fri 4"
   expect tab.texts(css(".detail"))[..2] == ["495 seeds", "420 plants in Bed, 0–79 ft"]
 }
@@ -80,7 +80,7 @@ test "each question says whose it is, and the farm's answers are every wedding's
   expect tab.texts(css(".open-question .rubric")) == ["For the farm, and all your weddings"]
   fill_in(tab, "Iris")
 
-  turn_to(tab, "The season")
+  go_to(tab, "The season")
   tab.click("Open Ann")
   expect answers(tab) == ["Ann", "Saturday, September 18, 2027", "Monday, February 1, 2027", "Iris"]
 }
@@ -95,7 +95,7 @@ test "two tabs each answer for their own wedding, and neither outlives its remov
 
   reopen(first, "They would like")
   first.type(css("#answer"), "5")
-  turn_to(second, "The season")
+  go_to(second, "The season")
   second.click("Remove Bea")
   second.click("Remove")
   expect first.texts(css(".open-wedding")) == ["Ann"] and answers(first)[0] == "70 stems"

@@ -4,7 +4,7 @@ import ../rules/helpers {
   Given, ann, ann_and_bea, anns_zinnias, beas_zinnias, bed_of, couple, dated, five_day_cooler,
   growing, ordering, replacing, season_of, wanting,
 }
-import ./steps { fill_in, open_season, reopen, turn_to, turn_to_wedding }
+import ./steps { fill_in, open_season, reopen, go_to, go_to_wedding }
 
 with test_tabs
 
@@ -22,7 +22,7 @@ test "the shared bloom is drawn beside a wedding's own, with the stems from each
     expect tab.attribute(css("{ordinary} .bloom"), "aria-label") == days
   }
 
-  turn_to(tab, "Zinnia")
+  go_to(tab, "Zinnia")
   expect tab.texts(css(".figures dd")) == ["Jun 4", "140", "27 feet"]
   expect tab.count(css(".caution, .shortfall")) == 0
 }
@@ -75,7 +75,7 @@ test "perennials that she has are counted once, for every wedding" {
   reopen(tab, "Plants")
   fill_in(tab, "200")
   for (name, stems) in [("Ann", "10"), ("Bea", "20"), ("Cy", "30")] {
-    turn_to_wedding(tab, name, "Mountain mint")
+    go_to_wedding(tab, name, "Mountain mint")
     expect tab.texts(css(".answer, .verdict strong, .held"))[3..] == ["200 plants", stems]
   }
 }
@@ -97,7 +97,7 @@ test "a remedy counts shared stems, and may be to leave them out of the cooler" 
   tab.click(css(".remedy"))
   expect tab.texts(css(".source"))[0]
     == "15 stems from Ann’s planting, holding 43 of 43 free plants"
-  turn_to(tab, "Sowing calendar")
+  go_to(tab, "Sowing calendar")
   expect tab.texts(css(".detail"))[0] == "46 tubers in Bed, 0–35 ft"
 }
 
@@ -121,12 +121,12 @@ test "an earlier wedding's substitute is offered, though no bed is free" {
   tab.click(css(".offer strong", text: "Café dahlia"))
   tab.click("Next: Café dahlia")
   for answer in ["No", "Twice a week"] { tab.click(answer) }
-  turn_to(tab, "The letter")
+  go_to(tab, "The letter")
   expect tab.has_text(css(".opening"), "I can promise you 48 stems:")
   expect tab.texts(css(".letter li")) == ["Zinnia, apricot 18 stems", "Café dahlia, blush 30 stems"]
-  turn_to(tab, "Seed order")
+  go_to(tab, "Seed order")
   expect tab.texts(css("tbody strong"))[0] == "90 tubers"
-  turn_to(tab, "Sowing calendar")
+  go_to(tab, "Sowing calendar")
   expect tab.texts(css(".detail")).filter(it => it.ends_with(" ft"))
     == ["90 tubers in Bed, 0–68 ft", "64 plants in Bed, 68–80 ft"]
 }

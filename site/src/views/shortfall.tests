@@ -2,7 +2,7 @@ import test_tabs { BrowserTab, css, open_tab }
 import ../rules/helpers {
   ann, bed_of, couple, replacing, sample_with, season_of, sown_once, staggered, wanting, wedding_of,
 }
-import ./steps { answers, fill_in, open_sample, open_season, open_wedding, reopen, turn_to }
+import ./steps { answers, fill_in, open_sample, open_season, open_wedding, reopen, go_to }
 
 with test_tabs
 
@@ -26,7 +26,7 @@ test "a substitute opens a chapter, which keeps its answers if it's withdrawn an
   for answer in ["Yes", "Once a week", "No", "Yes"] { tab.click(answer) }
   expect tab.has_text(css(".portrait"), "It stands in for Ivory sunflower.")
 
-  turn_to(tab, "Ivory sunflower")
+  go_to(tab, "Ivory sunflower")
   expect tab.texts(css(".chosen-substitute p")) == ["Calendula stands in for 40 stems."]
   tab.click("Withdraw it")
   expect tab.is_visible("Next: Zinnia")
@@ -41,7 +41,7 @@ test "a substitute that she withdrew with a gap of its own is still offered" {
   tab.click(css(".offer strong", text: "Sunflower"))
   tab.click("Next: Sunflower")
   for _ in 0..3 { tab.click("No") }
-  turn_to(tab, "Ivory sunflower")
+  go_to(tab, "Ivory sunflower")
   tab.click("Withdraw it")
   expect tab.texts(css(".offer strong")) == offers
 
@@ -58,10 +58,10 @@ test "when the beds are full, a substitute is offered for the tunnel if she has 
   tab = open_wedding(wedding, "Scarlet zinnia")
   expect tab.is_visible("No flower of a like color could be promised in its place.")
 
-  turn_to(tab, "Cooler and tunnel")
+  go_to(tab, "Cooler and tunnel")
   reopen(tab, "A tunnel")
   tab.click("Yes")
-  turn_to(tab, "Scarlet zinnia")
+  go_to(tab, "Scarlet zinnia")
   expect tab.texts(css(".offer small")).has("About 28 stems if you grow them in the tunnel")
 }
 
@@ -86,7 +86,7 @@ test "she's told of a lull between sowings" {
   tab = open_sample("Frosts and losses")
   reopen(tab, "Seasons swing by")
   fill_in(tab, "14")
-  turn_to(tab, "Ivory sunflower")
+  go_to(tab, "Ivory sunflower")
   reopen(tab, "Staggered sowings")
   tab.click("Yes")
   fill_in(tab, "5")
@@ -125,7 +125,7 @@ test "a remedy says what it would take from the flower's own substitute" {
   wedding = wedding_of(bed_of(21) + ann + sunflowers + replacing("sunflower", "calendula"))
   tab = open_wedding(wedding, "Calendula")
   for answer in ["Yes", "Twice a week"] { tab.click(answer) }
-  turn_to(tab, "Sunflower")
+  go_to(tab, "Sunflower")
   expect tab.texts(css(".chosen-substitute p")) == ["Calendula stands in for 40 stems."]
   expect tab.texts(css(".remedy small"))
     == ["Promise 19 stems from 20 feet of bed, but lose 19 stems of other flowers"]
@@ -140,7 +140,7 @@ test "a gap is explained with its dates" {
   tab = open_sample("The wedding")
   reopen(tab, "Wedding day")
   fill_in(tab, wedding)
-  turn_to(tab, flower)
+  go_to(tab, flower)
   expect tab.has_text(css(".reason"), reason)
 }
 
@@ -188,9 +188,9 @@ test "an odd number fills the order from its middle sowing alone" {
 test "closing the sample's gap adds its sunflowers to the letter, and changes no other line" {
   tab = open_sample("The letter")
   expect tab.has_text(css(".opening"), "I can promise you 265 stems:")
-  turn_to(tab, "Ivory sunflower")
+  go_to(tab, "Ivory sunflower")
   tab.click(css(".remedy strong", text: "Make 2 sowings, 10 days apart"))
-  turn_to(tab, "The letter")
+  go_to(tab, "The letter")
   expect tab.has_text(css(".opening"), "I can promise you 305 stems:")
   expect tab.texts(css(".letter li")) == [
     "Lisianthus, blush 60 stems",

@@ -16,7 +16,7 @@ pub fn at_noon_on(year: Int, month: Int, day: Int) -> FakeClock {
 pub fn open_sample(page: Str) -> BrowserTab {
   tab = open_tab("/")
   tab.click("See a sample wedding")
-  turn_to(tab, page)
+  go_to(tab, page)
   tab
 }
 
@@ -45,21 +45,21 @@ pub fn open_saved_text(text: Str) -> BrowserTab {
 pub fn open_wedding(wedding: Notebook, page: Str, flowers: List<Flower>? = none) -> BrowserTab {
   tab = tab_with(Diary.of(wedding), flowers: flowers)
   tab.visit("/")
-  turn_to(tab, page)
+  go_to(tab, page)
   tab
 }
 
 pub fn open_season(diary: Diary, couple: Str, page: Str) -> BrowserTab {
   tab = tab_with(diary)
   tab.visit("/")
-  turn_to_wedding(tab, couple, page)
+  go_to_wedding(tab, couple, page)
   tab
 }
 
-pub fn turn_to_wedding(tab: BrowserTab, couple: Str, page: Str) {
-  turn_to(tab, "The season")
+pub fn go_to_wedding(tab: BrowserTab, couple: Str, page: Str) {
+  go_to(tab, "The season")
   tab.click("Open {couple}")
-  turn_to(tab, page)
+  go_to(tab, page)
 }
 
 pub fn saved_wedding(tab: BrowserTab) -> Notebook {
@@ -67,7 +67,7 @@ pub fn saved_wedding(tab: BrowserTab) -> Notebook {
   (json.decode_saved<Diary>(saved) catch _ { panic("it can't be read") }).notebook(0)
 }
 
-pub fn turn_to(tab: BrowserTab, page: Str) { tab.click(css("nav .name", text: page)) }
+pub fn go_to(tab: BrowserTab, page: Str) { tab.click(css("nav .name", text: page)) }
 
 pub fn reopen(tab: BrowserTab, topic: Str) { tab.click(css(".topic", text: topic)) }
 

@@ -7,7 +7,7 @@ import ../rules/helpers {
   season_of, sown_once, staggered, wanting, with_beds,
 }
 import ../rules/questions { Answer, FreeBed }
-import ./steps { at_noon_on, fill_in, open_season, turn_to, turn_to_wedding }
+import ./steps { at_noon_on, fill_in, open_season, go_to, go_to_wedding }
 
 with test_tabs
 
@@ -53,7 +53,7 @@ test "each stretch names its couple, and the map runs to the last wedding day" {
   tab.type("Day to show", "-90")
   expect tab.texts(css(".planting:not(.absent), .walk strong")) == ["Zinnia for Bea", "Jun 27"]
 
-  turn_to_wedding(tab, "Ann", "Free beds")
+  go_to_wedding(tab, "Ann", "Free beds")
   expect tab.texts(css(".planting")) == ["Zinnia for Ann", "Zinnia for Bea"]
 }
 
@@ -69,11 +69,11 @@ test "a sowing that has two stretches of one bed shows both, on every page" {
   ])
   tab = open_season(diary, "Cat", "Sunflower")
   expect tab.texts(css(".figures dd, .shortfall")) == ["Jul 14", "282", "24 feet"]
-  turn_to(tab, "Sowing calendar")
+  go_to(tab, "Sowing calendar")
   expect tab.texts(css(".detail", showing: "sowing 2"))
     == ["105 seeds in Bed, 38–40 ft and Bed, 0–6 ft (sowing 2 of 3)"]
 
-  turn_to(tab, "Bed lengths")
+  go_to(tab, "Bed lengths")
   expect tab.texts(css("tbody tr", showing: "Cat")) == [
     "Sunflower Cat Bed 0–6 ft 6 Jul 21 Oct 6",
     "Sunflower Cat Bed 6–14 ft 8 Jul 28 Oct 13",
@@ -103,7 +103,7 @@ test "the season's pages stop before an unfinished wedding, and later letters wa
   tab = open_season(diary, "Ann", "The letter")
   expect tab.texts(css(".letter li, .stops-short")) == ["Zinnia, apricot 80 stems"]
   for page in ["Seed order", "Bed lengths", "Sowing calendar"] {
-    turn_to(tab, page)
+    go_to(tab, page)
     expect tab.has_text(css(".stops-short"), "Bea’s wedding is unfinished")
     if page == "Seed order" {
       expect cells(tab) == "Zinnia | 1 | 53 | 280 | 85% | 330 seeds"
@@ -115,7 +115,7 @@ test "the season's pages stop before an unfinished wedding, and later letters wa
   expect tab.texts(css(".chore .couple")) == ["for Ann", "for Ann", "for Ann", "for Ann"]
   for name in ["Bea", "Cy"] {
     for page in ["Three seasons", "The letter"] {
-      turn_to_wedding(tab, name, page)
+      go_to_wedding(tab, name, page)
       expect tab.has_text(css(".not-yet"), "Bea’s wedding is unfinished.")
       tab.click("Go to “Zinnia”")
       expect tab.texts(css(".open-wedding, #prompt")) == ["Bea", "How many stems would they like?"]
@@ -123,16 +123,16 @@ test "the season's pages stop before an unfinished wedding, and later letters wa
   }
 
   fill_in(tab, "50")
-  turn_to_wedding(tab, "Cy", "The letter")
+  go_to_wedding(tab, "Cy", "The letter")
   expect tab.texts(css(".letter li")) == ["Zinnia, apricot 50 stems"]
-  turn_to(tab, "Bed lengths")
+  go_to(tab, "Bed lengths")
   expect cells(tab).contains("Zinnia | Cy | Bed | 53–67 ft") and tab.count(css(".stops-short")) == 0
 }
 
 test "if the first wedding is unfinished, every page waits for it" {
   tab = open_season(season_of([], [[], beas_zinnias]), "Bea", "The wedding")
   for page in ["Three seasons", "Sowing calendar", "Seed order", "Bed lengths", "The letter"] {
-    turn_to(tab, page)
+    go_to(tab, page)
     expect tab.has_text(css(".not-yet"), "Couple 1’s wedding is unfinished.")
   }
 }
@@ -146,13 +146,13 @@ test "the cautions are the open wedding's, and include the plantings that it cut
   caution =
     "Zinnia was due to be started on June 11. The promise holds only if you kept to the calendar."
   for page in ["The letter", "Zinnia"] {
-    turn_to(tab, page)
+    go_to(tab, page)
     expect tab.texts(css(".gone-by")) == [caution]
   }
 
-  turn_to(tab, "Sowing calendar")
+  go_to(tab, "Sowing calendar")
   expect tab.texts(css(".gone-by")) == ["For Bea: {caution}"]
-  turn_to_wedding(tab, "Cy", "Sowing calendar")
+  go_to_wedding(tab, "Cy", "Sowing calendar")
   expect tab.count(css(".gone-by")) == 0
 }
 
@@ -167,7 +167,7 @@ test "a season of two years has one seed order, and each letter has its own year
   expect cells(tab) == "Café dahlia | 2 | 136 | 170 | 95% | 180 tubers"
 
   for (name, year) in [("Ann", 2027), ("Bea", 2028)] {
-    turn_to_wedding(tab, name, "The letter")
+    go_to_wedding(tab, name, "The letter")
     expect tab.texts(heading) == ["The almanac for {year}"]
     expect tab.texts(css(".letter li"))
       == ["Café dahlia, blush 30 stems", "Hydrangea, cream 20 stems"]

@@ -1,7 +1,7 @@
 // Lemmas about the plants that are cut on one day.
 part of sharing
 
-proof fn nothing_is_cut_before_it_is_planned(crops: [Crop?], planter: Size, day: Day) {
+proof fn nothing_is_cut_before_it_is_planned(crops: [Crop?], planter: Turn, day: Day) {
   require are_shared_fairly(crops) and crops.size <= planter
   claim all_cut(crops, :sown_for(planter), day) == 0
 
