@@ -1,6 +1,6 @@
 import test_tabs { css, open_tab }
 import ./rules/advice { Trouble, trouble_with }
-import ./rules/catalog
+import ./rules/catalog { original }
 import ./rules/flowers { Flower, Habit }
 import ./rules/generated { Setting, any_catalog }
 import ./rules/notebook { Notebook }
@@ -112,8 +112,8 @@ test "she's told if her saved answers can't be read" {
 }
 
 // A panic on any page fails the test.
-fn read_from_cover_to_letter(wedding: Notebook, flowers: List<Flower>) {
-  tab = open_wedding(wedding, "The wedding", flowers: flowers)
+fn read_from_cover_to_letter(wedding: Notebook, catalog: List<Flower>) {
+  tab = open_wedding(wedding, "The wedding", catalog: catalog)
   while tab.count(css("#next-page")) == 1 { tab.click(css("#next-page")) }
   expect tab.count(css(".letter")) == 1
   tab.close()
@@ -127,8 +127,8 @@ test "every page opens, for any kind of crop in a likely wedding or an odd one" 
   var seen = Set<(Habit, Bool, Bool, Trouble?)>()
   for seed in 0..200 {
     wedding = (if is_odd { Setting.odd } else { :likely }).unpulled_wedding(seed)
-    flowers = if is_odd { any_catalog(seed) } else { catalog.original }
-    plan = Plan.of(wedding, flowers) else panic("there's no farm")
+    catalog = if is_odd { any_catalog(seed) } else { original }
+    plan = Plan.of(wedding, catalog) else panic("there's no farm")
     known = seen.size
     for crop in plan.crops() {
       seen.add(
@@ -136,14 +136,14 @@ test "every page opens, for any kind of crop in a likely wedding or an odd one" 
       )
     }
 
-    if seen.size > known { read_from_cover_to_letter(wedding, flowers) }
+    if seen.size > known { read_from_cover_to_letter(wedding, catalog) }
   }
 }
 
 test "every page opens and fits a phone, for a late wedding that shares several plantings" {
   set_time_limit(3m)
   diary = Setting.roomy.season_with_pulls(14)
-  last = plans_for(diary, catalog.original)[4] else panic("there's no farm")
+  last = plans_for(diary, original)[4] else panic("there's no farm")
   expect last.crops().any(crop => crop.shares.size > 1)
 
   tab = open_season(diary, "Couple 4", "The season")

@@ -3,7 +3,7 @@ import locale
 import router
 import storage
 import time
-import ./rules/catalog
+import ./rules/catalog { original, put_flower }
 import ./rules/chapters { chapter_id, chapters_of }
 import ./rules/diary { Diary, Turn, WeddingId }
 import ./rules/questions { Answer, Question }
@@ -17,16 +17,16 @@ pub var today = locale.local_date(Clock.now()) else time.date(Clock.now())
 // The sample has a diary of its own, so that trying answers there can't spoil her season.
 live own_slot = storage.slot("wedding", Diary())
 live sample_slot = storage.slot("sample", sample_season(@today))
-live catalog_slot = storage.slot("catalog", catalog.original)
+live catalog_slot = storage.slot("catalog", original)
 
 // Only the address says whose season is open, so that Back, a reload and a new tab all keep to it.
 pub live shows_sample = router.query("season") == "sample"
 live diary = if @shows_sample { @sample_slot.value } else { @own_slot.value }
 pub live has_begun = @own_slot.value != Diary()
-pub live flowers = @catalog_slot.value
+pub live catalog = @catalog_slot.value
 pub live is_unreadable = @own_slot.is_unreadable or @catalog_slot.is_unreadable
-pub live plans = plans_for(@diary, @flowers)
-pub live weddings = weddings_in(@diary, @flowers, @plans)
+pub live plans = plans_for(@diary, @catalog)
+pub live weddings = weddings_in(@diary, @catalog, @plans)
 pub live settled = settled_plans(@weddings, @plans)
 pub live perennials = known_perennials(@diary, @plans)
 
@@ -36,7 +36,7 @@ pub live wedding = @weddings[@turn]
 pub live answers = @diary.notebook(@turn)
 pub live plan = @plans[@turn]
 pub live earlier = List.filled_by(@turn, turn => @plans[turn])
-pub live contents = chapters_of(@answers, @flowers, @plan)
+pub live contents = chapters_of(@answers, @catalog, @plan)
 pub live unfinished = @wedding.unfinished
 
 fn sample_season(date: time.Date) -> Diary {
@@ -61,7 +61,7 @@ pub fn add_wedding(id: WeddingId) { change_diary(it => it.add(id)) }
 
 // What removing a wedding would change of the other weddings' sowings and plantings so far.
 pub fn upsets_if_removed(id: WeddingId) -> List<Upset> {
-  upsets_without(@diary, @flowers, @diary.turn_of(id) else return [], @today.day_number())
+  upsets_without(@diary, @catalog, @diary.turn_of(id) else return [], @today.day_number())
 }
 
 pub fn remove_wedding(id: WeddingId) { change_diary(it => it.remove(id)) }
@@ -74,22 +74,22 @@ pub fn start_over() {
 // The first wedding of her own that has a question unanswered, even while the sample is open.
 pub fn own_unfinished_wedding() -> Wedding? {
   own = @own_slot.value
-  weddings_in(own, @flowers, plans_for(own, @flowers))
+  weddings_in(own, @catalog, plans_for(own, @catalog))
     .first_where(it => not it.unfinished.is_empty())
 }
 
 // Whether any wedding of her own has a chapter for this flower, even while the sample is open.
 pub fn is_in_own_wedding(flower: Flower) -> Bool {
   own = @own_slot.value
-  for turn, plan in plans_for(own, @flowers) {
-    chapters = chapters_of(own.notebook(turn), @flowers, plan)
+  for turn, plan in plans_for(own, @catalog) {
+    chapters = chapters_of(own.notebook(turn), @catalog, plan)
     if chapters.any(it => it.id == chapter_id(flower)) { return true }
   }
 
   false
 }
 
-pub fn save_flower(flower: Flower) { @catalog_slot.change(it => catalog.put(edit it, flower)) }
+pub fn save_flower(flower: Flower) { @catalog_slot.change(it => put_flower(edit it, flower)) }
 
 // Her answers about the flower stay in the notebook, in case it's put back.
 pub fn remove_flower(id: Str) {
@@ -99,6 +99,6 @@ pub fn remove_flower(id: Str) {
 // The flowers that she has added are left alone.
 pub fn restore_catalog() {
   @catalog_slot.change(it => {
-    for flower in catalog.original { catalog.put(edit it, flower) }
+    for flower in original { put_flower(edit it, flower) }
   })
 }

@@ -71,21 +71,21 @@ test "substitutes are of a like color, in bloom, and not already grown" {
   expect not ids.has("astilbe") and not ids.has("lisianthus") and not ids.has("cornflower")
 }
 
-fn check_none_is_left_out(seed: Int, flowers: [Flower]) {
+fn check_none_is_left_out(seed: Int, catalog: [Flower]) {
   notebook = Setting.likely.unpulled_wedding(seed)
-  plan = Plan.of(notebook, flowers) else panic("there's no farm")
+  plan = Plan.of(notebook, catalog) else panic("there's no farm")
   short = plan.requests.first_where(it => it.shortfall() > 0 and it.substitute is none) else return
   wanted = short.crop.flower
-  offered = substitutes(notebook, flowers, plan, wanted).map(offer => offer.flower.id)
+  offered = substitutes(notebook, catalog, plan, wanted).map(offer => offer.flower.id)
   var rng = random.new(seed)
-  for flower in flowers {
+  for flower in catalog {
     if not plan.can_stand_in(flower, wanted) { continue }
     var chosen = notebook.given(about(wanted, :substitute), :flower(flower.id))
     for topic in flower_topics {
       chosen.write(about(flower, topic), any_answer(edit rng, topic))
     }
 
-    expect offered.has(flower.id) or Plan.of(chosen, flowers)?.crop_of(flower.id)?.promised() == 0
+    expect offered.has(flower.id) or Plan.of(chosen, catalog)?.crop_of(flower.id)?.promised() == 0
   }
 }
 

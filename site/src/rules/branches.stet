@@ -28,11 +28,11 @@ spec fn has_no_use_for(request: Request, question: Question, notebook: Notebook)
 spec fn gives_the_same(
   other: Notebook,
   notebook: Notebook,
-  flowers: [Flower],
+  catalog: [Flower],
   earlier: [Plan?],
   plan: Plan,
 ) -> Bool {
-  Plan.of(other, flowers, earlier: earlier) == plan
+  Plan.of(other, catalog, earlier: earlier) == plan
     and signed_letter(plan, other) == signed_letter(plan, notebook)
 }
 
@@ -40,15 +40,15 @@ spec fn gives_the_same(
 pub proof fn abandoned_answers_change_nothing(
   notebook: Notebook,
   other: Notebook,
-  flowers: [Flower],
+  catalog: [Flower],
   earlier: [Plan?],
   plan: Plan,
   abandoned: Question,
 ) {
-  require Plan.of(notebook, flowers, earlier: earlier) == plan
+  require Plan.of(notebook, catalog, earlier: earlier) == plan
     and is_abandoned(abandoned, notebook, plan)
   require notebook.differs_only_at(other, abandoned)
-  claim gives_the_same(other, notebook, flowers, earlier, plan)
+  claim gives_the_same(other, notebook, catalog, earlier, plan)
 
   prove every topic: Topic {
     other.counted(Question { topic }) == notebook.counted(Question { topic })
@@ -58,7 +58,7 @@ pub proof fn abandoned_answers_change_nothing(
     a_request_is_left_alone(notebook, other, abandoned, request)
   }
 
-  only_these_answers_matter(notebook, other, flowers, earlier, plan)
+  only_these_answers_matter(notebook, other, catalog, earlier, plan)
 }
 
 proof fn a_request_is_left_alone(
@@ -92,21 +92,21 @@ proof fn a_request_is_left_alone(
 pub proof fn the_plan_returns_intact(
   notebook: Notebook,
   away: Notebook,
-  flowers: [Flower],
+  catalog: [Flower],
   earlier: [Plan?],
   plan: Plan,
   fork: Question,
   first: Answer,
 ) {
-  require Plan.of(notebook, flowers, earlier: earlier) == plan and notebook.counted(fork) == first
+  require Plan.of(notebook, catalog, earlier: earlier) == plan and notebook.counted(fork) == first
   require notebook.differs_only_at(away, fork)
   claim if away.given(fork, first) returns back {
-    gives_the_same(back, notebook, flowers, earlier, plan)
+    gives_the_same(back, notebook, catalog, earlier, plan)
   }
 
   if away.given(fork, first) returns back {
     prove every question: Question { back.counted(question) == notebook.counted(question) }
-    only_these_answers_matter(notebook, back, flowers, earlier, plan)
+    only_these_answers_matter(notebook, back, catalog, earlier, plan)
   }
 }
 
@@ -115,21 +115,21 @@ pub proof fn a_detour_leaves_no_trace(
   notebook: Notebook,
   away: Notebook,
   further: Notebook,
-  flowers: [Flower],
+  catalog: [Flower],
   earlier: [Plan?],
   plan: Plan,
   fork: Question,
   first: Answer,
   on_the_way: Question,
 ) {
-  require Plan.of(notebook, flowers, earlier: earlier) == plan and notebook.counted(fork) == first
+  require Plan.of(notebook, catalog, earlier: earlier) == plan and notebook.counted(fork) == first
   require notebook.differs_only_at(away, fork) and away.differs_only_at(further, on_the_way)
   require is_abandoned(on_the_way, notebook, plan)
   claim if further.given(fork, first) returns back {
-    gives_the_same(back, notebook, flowers, earlier, plan)
+    gives_the_same(back, notebook, catalog, earlier, plan)
   }
 
   if further.given(fork, first) returns back {
-    abandoned_answers_change_nothing(notebook, back, flowers, earlier, plan, on_the_way)
+    abandoned_answers_change_nothing(notebook, back, catalog, earlier, plan, on_the_way)
   }
 }

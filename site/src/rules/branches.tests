@@ -6,13 +6,13 @@ import ./chapters { Chapter, chapters_of }
 import ./generated { Setting, any_answer, any_catalog }
 import ./helpers { Given, plan_of, sample_with }
 
-fn almanac(notebook: Notebook, flowers: [Flower]) -> (Plan, List<Chapter>, Text) {
-  plan = Plan.of(notebook, flowers) else panic("there's no farm")
-  (plan, chapters_of(notebook, flowers, plan), signed_letter(plan, notebook).plain())
+fn almanac(notebook: Notebook, catalog: [Flower]) -> (Plan, List<Chapter>, Text) {
+  plan = Plan.of(notebook, catalog) else panic("there's no farm")
+  (plan, chapters_of(notebook, catalog, plan), signed_letter(plan, notebook).plain())
 }
 
-fn questions_shown(notebook: Notebook, flowers: [Flower]) -> List<Question> {
-  (plan, chapters, _) = almanac(notebook, flowers)
+fn questions_shown(notebook: Notebook, catalog: [Flower]) -> List<Question> {
+  (plan, chapters, _) = almanac(notebook, catalog)
   short = plan.requests.filter(request => request.crop.shortfall() > 0)
   annuals = plan.crops().filter(crop => crop.flower.habit != :perennial)
   chapters.flat_map(chapter => chapter.questions)
@@ -29,9 +29,9 @@ fn another_answer(edit rng: Rng, topic: Topic) -> Answer {
   }
 }
 
-fn only_those_shown(notebook: Notebook, flowers: [Flower]) -> Notebook {
+fn only_those_shown(notebook: Notebook, catalog: [Flower]) -> Notebook {
   var fresh = Notebook()
-  for question in questions_shown(notebook, flowers) {
+  for question in questions_shown(notebook, catalog) {
     if notebook.counted(question) is some(answer) { fresh.write(question, answer) }
   }
 
@@ -40,8 +40,8 @@ fn only_those_shown(notebook: Notebook, flowers: [Flower]) -> Notebook {
 
 test "a fresh notebook with only the answers on show gives the same almanac" (seed: u32) {
   notebook = each(Setting.likely, :crowded).wedding_with_pulls(seed)
-  flowers = if each(false, true) { any_catalog(seed) } else { original }
-  expect almanac(only_those_shown(notebook, flowers), flowers) == almanac(notebook, flowers)
+  catalog = if each(false, true) { any_catalog(seed) } else { original }
+  expect almanac(only_those_shown(notebook, catalog), catalog) == almanac(notebook, catalog)
 }
 
 test "a fresh notebook with only the answers on show is offered the same flowers" (seed: u32) {

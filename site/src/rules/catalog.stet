@@ -82,14 +82,16 @@ fn Entry.flower(self) -> Flower {
 
 pub const original: List<Flower> = Entry.all.map(entry => entry.flower())
 
-pub fn find(catalog: [Flower], id: Str) -> Flower? {
+pub fn flower_in(catalog: [Flower], id: Str) -> Flower? {
   catalog.first_where(flower => flower.id == id)
 }
 
-pub fn original_flower(id: Str) -> Flower { find(original, id) else panic("no flower has this id") }
+pub fn original_flower(id: Str) -> Flower {
+  flower_in(original, id) else panic("no flower has this id")
+}
 
 // Adds a flower, or replaces the one that has its id.
-pub fn put(edit catalog: List<Flower>, flower: Flower) {
+pub fn put_flower(edit catalog: List<Flower>, flower: Flower) {
   match catalog.find_where(other => other.id == flower.id) {
     some(at) => catalog[at] = flower
     none => catalog.push(flower)

@@ -35,8 +35,8 @@ fn check_the_ground(field: Field, plan: Plan, chores: [Chore], crop: Crop) {
   }
 }
 
-fn check_the_letter(wedding: Notebook, flowers: [Flower]) {
-  plan = Plan.of(wedding, flowers) else panic("there's no farm")
+fn check_the_letter(wedding: Notebook, catalog: [Flower]) {
+  plan = Plan.of(wedding, catalog) else panic("there's no farm")
   (field, chores) = (Field.of(wedding), chores_in(plan))
   promised = Letter.of(plan, "", "").promises
   expect Set.of(promised.map(it => it.flower.id)).size == promised.size
@@ -60,8 +60,8 @@ fn check_the_letter(wedding: Notebook, flowers: [Flower]) {
 }
 
 test "every promised stem is in the buckets, from plants that have ground" (seed: u32) {
-  flowers = if each(false, true) { any_catalog(seed) } else { original }
-  check_the_letter(each(Setting.likely, :faraway, :odd, :crowded).wedding_with_pulls(seed), flowers)
+  catalog = if each(false, true) { any_catalog(seed) } else { original }
+  check_the_letter(each(Setting.likely, :faraway, :odd, :crowded).wedding_with_pulls(seed), catalog)
 }
 
 // Cosmos bloom for 56 days, so they open 27 days before the cutting. They're sown 75 days before
@@ -81,8 +81,8 @@ test "a southern farm sows in November for a wedding that's cut on a leap day" {
 
 test "the calendar plants nothing where another crop may still be standing" (seed: u32) {
   diary = Diary.of(each(Setting.likely, :faraway, :odd, :crowded).wedding_with_pulls(seed))
-  flowers = if each(false, true) { any_catalog(seed) } else { original }
-  check_no_foot_has_two_crops(diary, plans_of(diary, flowers: flowers))
+  catalog = if each(false, true) { any_catalog(seed) } else { original }
+  check_no_foot_has_two_crops(diary, plans_of(diary, catalog: catalog))
 }
 
 const bed_names: List<Text> = ["", "Bed 2", "Top", "top", "Top (2)", "Tunnel"]
@@ -117,8 +117,8 @@ fn count_and_lengths(detail: Str) -> (Int, List<Int>) {
 test "whatever the calendar puts straight into a bed fits there, and no others are counted on" (
   seed: u32,
 ) {
-  flowers = if each(false, true) { any_catalog(seed) } else { original }
-  plan = Plan.of(each(Setting.likely, :faraway, :odd, :crowded).wedding_with_pulls(seed), flowers)
+  catalog = if each(false, true) { any_catalog(seed) } else { original }
+  plan = Plan.of(each(Setting.likely, :faraway, :odd, :crowded).wedding_with_pulls(seed), catalog)
     else panic("there's no farm")
   chores = chores_in(plan)
   for chore in chores {

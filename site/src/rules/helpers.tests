@@ -45,8 +45,8 @@ pub fn plan_of(notebook: Notebook) -> Plan {
   Plan.of(notebook, original) else panic("there's no farm")
 }
 
-pub fn plans_of(diary: Diary, flowers: [Flower] = original) -> List<Plan> {
-  plans_for(diary, flowers).map(plan => plan else panic("a wedding has no plan"))
+pub fn plans_of(diary: Diary, catalog: [Flower] = original) -> List<Plan> {
+  plans_for(diary, catalog).map(plan => plan else panic("a wedding has no plan"))
 }
 
 const plain_farm: List<Given> = bed_of(200) + [

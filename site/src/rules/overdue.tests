@@ -29,8 +29,8 @@ test "the list is what she'd find by leafing through the calendar up to yesterda
   seed: u32,
   days_to_go: u8,
 ) {
-  flowers = if each(false, true) { any_catalog(seed) } else { original }
-  plan = Plan.of(each(Setting.likely, :faraway, :odd).wedding_with_pulls(seed), flowers)
+  catalog = if each(false, true) { any_catalog(seed) } else { original }
+  plan = Plan.of(each(Setting.likely, :faraway, :odd).wedding_with_pulls(seed), catalog)
     else panic("there's no farm")
   today = plan.farm.wedding - days_to_go
   sowings = chores_in(plan).filter(chore => chore.job is :start_indoors | :sow | :plant_out)

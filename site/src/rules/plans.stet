@@ -1,7 +1,7 @@
 // The plan for the whole wedding: a crop for each flower requested, and a substitute where one
 // falls short.
 import ./beds { Layout, Stretch, Tenant }
-import ./catalog
+import ./catalog { flower_in }
 import ./crops { Crop, keeps_its_ground, supply }
 import ./days { Day }
 import ./farm { Farm, Method }
@@ -59,16 +59,16 @@ spec fn Request.crops_of(self, id: Str) -> Int {
 
 // Every page waits on the plan, so no answers and no catalog may stop it. `earlier` has the plans
 // of the weddings that were booked before this one.
-pub fn Plan.of(notebook: Notebook, flowers: [Flower], earlier: [Plan?] = []) -> Plan? {
+pub fn Plan.of(notebook: Notebook, catalog: [Flower], earlier: [Plan?] = []) -> Plan? {
   claim never panics
   claim terminates
   claim Farm.of(notebook) returns _ and result?.farm == Farm.of(notebook)
-  claim if result is some(plan) { plan.follows(notebook, requested_flowers(notebook, flowers)) }
+  claim if result is some(plan) { plan.follows(notebook, requested_flowers(notebook, catalog)) }
   claim if result is some(plan) { plan.comes_after(earlier) }
-  claim result == replayed(notebook, flowers, earlier)
+  claim result == replayed(notebook, catalog, earlier)
 
   var plan = Plan(try Farm.of(notebook), earlier)
-  requested = requested_flowers(notebook, flowers)
+  requested = requested_flowers(notebook, catalog)
   spec bare = plan
   for at, flower in requested {
     invariant plan.farm == bare.farm and plan.follows(notebook, requested[..at])
@@ -86,9 +86,9 @@ pub fn Plan.of(notebook: Notebook, flowers: [Flower], earlier: [Plan?] = []) -> 
     invariant plan.farm == bare.farm and plan.follows(notebook, requested)
     invariant every left in at..requested.size { plan.requests[left].substitute is none }
     invariant plan.comes_after(earlier)
-    invariant with_substitutes(as_requested, earlier, notebook, flowers, at) == plan
+    invariant with_substitutes(as_requested, earlier, notebook, catalog, at) == plan
 
-    if plan.substitute_for(at, notebook, flowers) is some(flower) {
+    if plan.substitute_for(at, notebook, catalog) is some(flower) {
       plan.add_substitute(at, flower, Method.of(notebook, flower), earlier)
     }
   }
@@ -169,13 +169,13 @@ fn Plan.add_request(edit self, flower: Flower, method: Method, wanted: Amount, e
 }
 
 // The substitute that she chose for a request, if it's still needed and can still stand in.
-fn Plan.substitute_for(self, at: Size, notebook: Notebook, flowers: [Flower]) -> Flower? {
+fn Plan.substitute_for(self, at: Size, notebook: Notebook, catalog: [Flower]) -> Flower? {
   require at < @requests.size
   claim never panics
 
   crop = @requests[at].crop
   some(:flower(id)) = notebook.counted(about(crop.flower, :substitute)) else return none
-  flower = try catalog.find(flowers, id)
+  flower = try flower_in(catalog, id)
   if crop.shortfall() > 0 and @can_stand_in(flower, crop.flower) { flower } else { none }
 }
 
@@ -209,19 +209,19 @@ pub fn Plan.can_stand_in(self, flower: Flower, wanted: Flower) -> Bool {
 }
 
 // A flower that has been removed from the catalog drops out of the order until it's put back.
-pub fn requested_flowers(notebook: Notebook, flowers: [Flower]) -> List<Flower> {
-  flowers_with(notebook.requested(), flowers)
+pub fn requested_flowers(notebook: Notebook, catalog: [Flower]) -> List<Flower> {
+  flowers_with(notebook.requested(), catalog)
 }
 
-fn flowers_with(ids: [FlowerId], flowers: [Flower]) -> List<Flower> {
+fn flowers_with(ids: [FlowerId], catalog: [Flower]) -> List<Flower> {
   claim never panics
   claim every id in ids {
-    if catalog.find(flowers, id) is some(flower) {
+    if flower_in(catalog, id) is some(flower) {
       any found in result { found.id == flower.id }
     }
   }
 
-  claim every flower in result { ids.has(flower.id) and flowers.has(flower) }
+  claim every flower in result { ids.has(flower.id) and catalog.has(flower) }
   claim every later in 0..result.size {
     every earlier in 0..later { result[earlier].id != result[later].id }
   }
@@ -229,7 +229,7 @@ fn flowers_with(ids: [FlowerId], flowers: [Flower]) -> List<Flower> {
   var found = List<Flower>()
   for id in ids {
     if found.any(flower => flower.id == id) { continue }
-    if catalog.find(flowers, id) is some(flower) { found.push(flower) }
+    if flower_in(catalog, id) is some(flower) { found.push(flower) }
   }
 
   found
@@ -376,24 +376,24 @@ pub spec fn Request.is_answered_alike(self, notebook: Notebook, other: Notebook)
 pub proof fn only_these_answers_matter(
   notebook: Notebook,
   other: Notebook,
-  flowers: [Flower],
+  catalog: [Flower],
   earlier: [Plan?],
   plan: Plan,
 ) {
-  require Plan.of(notebook, flowers, earlier: earlier) == plan
+  require Plan.of(notebook, catalog, earlier: earlier) == plan
   require every topic: Topic {
     other.counted(Question { topic }) == notebook.counted(Question { topic })
   }
 
   require every request in plan.requests { request.is_answered_alike(notebook, other) }
-  claim Plan.of(other, flowers, earlier: earlier) == plan
+  claim Plan.of(other, catalog, earlier: earlier) == plan
 
   farms_agree(notebook, other)
-  requested = requested_flowers(notebook, flowers)
+  requested = requested_flowers(notebook, catalog)
   if bare_plan(plan.farm, earlier) is some(bare) {
     requests_agree(bare, earlier, notebook, other, requested, requested.size)
     if with_requests(bare, earlier, notebook, requested, requested.size) is some(as_requested) {
-      substitutes_agree(as_requested, earlier, notebook, other, flowers, requested.size, plan)
+      substitutes_agree(as_requested, earlier, notebook, other, catalog, requested.size, plan)
     }
   }
 }

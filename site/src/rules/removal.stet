@@ -11,10 +11,10 @@ import ./season { plans_for }
 pub data Upset { turn: Turn, flower: Flower }
 
 // These are in booking order. The weddings that were booked before the removed one never change.
-pub fn upsets_without(diary: Diary, flowers: [Flower], removed: Turn, today: Day) -> List<Upset> {
+pub fn upsets_without(diary: Diary, catalog: [Flower], removed: Turn, today: Day) -> List<Upset> {
   var without = copy diary
   without.remove(diary.id_at(removed))
-  (before, after) = (plans_for(diary, flowers), plans_for(without, flowers))
+  (before, after) = (plans_for(diary, catalog), plans_for(without, catalog))
 
   var upsets = List<Upset>()
   for turn in removed + 1..before.size {

@@ -17,27 +17,27 @@ import ./sharing {
 part proofs/season
 
 // There's one for each wedding, in booking order. A wedding that has no plan yet takes nothing.
-pub fn plans_for(diary: Diary, flowers: [Flower]) -> List<Plan?> {
+pub fn plans_for(diary: Diary, catalog: [Flower]) -> List<Plan?> {
   claim never panics
   claim terminates
-  claim result.size == diary.size() and are_planned_from(result, diary, flowers)
+  claim result.size == diary.size() and are_planned_from(result, diary, catalog)
   claim are_in_turn(result)
 
   var plans = List<Plan?>()
   for turn in 0..diary.size() {
-    invariant plans.size == turn and are_planned_from(plans, diary, flowers) and are_in_turn(plans)
+    invariant plans.size == turn and are_planned_from(plans, diary, catalog) and are_in_turn(plans)
 
-    plans.push(Plan.of(diary.notebook(turn), flowers, earlier: plans))
+    plans.push(Plan.of(diary.notebook(turn), catalog, earlier: plans))
   }
 
   plans
 }
 
-spec fn are_planned_from(plans: [Plan?], diary: Diary, flowers: [Flower]) -> Bool {
+spec fn are_planned_from(plans: [Plan?], diary: Diary, catalog: [Flower]) -> Bool {
   plans.size <= diary.size() and every turn in 0..plans.size {
     diary.notebook(turn) returns _
-      and Plan.of(diary.notebook(turn), flowers, earlier: plans[..turn]) returns _
-      and plans[turn] == Plan.of(diary.notebook(turn), flowers, earlier: plans[..turn])
+      and Plan.of(diary.notebook(turn), catalog, earlier: plans[..turn]) returns _
+      and plans[turn] == Plan.of(diary.notebook(turn), catalog, earlier: plans[..turn])
   }
 }
 
@@ -52,17 +52,17 @@ spec fn are_in_turn(plans: [Plan?]) -> Bool {
 pub proof fn later_weddings_change_nothing(
   diary: Diary,
   changed: Diary,
-  flowers: [Flower],
+  catalog: [Flower],
   plans: [Plan?],
   after: [Plan?],
   count: Size,
 ) {
-  require are_planned_from(plans, diary, flowers) and are_planned_from(after, changed, flowers)
+  require are_planned_from(plans, diary, catalog) and are_planned_from(after, changed, catalog)
   require count <= plans.size and count <= after.size and changed.agrees_with(diary, count)
   claim after[..count] == plans[..count]
 
   if count > 0 {
-    later_weddings_change_nothing(diary, changed, flowers, plans, after, count - 1)
+    later_weddings_change_nothing(diary, changed, catalog, plans, after, count - 1)
   }
 }
 
@@ -110,15 +110,15 @@ pub data Wedding {
   unfinished: List<Chapter>,
 }
 
-pub fn weddings_in(diary: Diary, flowers: [Flower], plans: [Plan?]) -> List<Wedding> {
+pub fn weddings_in(diary: Diary, catalog: [Flower], plans: [Plan?]) -> List<Wedding> {
   weddings = List.filled_by(diary.size(), turn => {
     notebook = diary.notebook(turn)
     Wedding {
       id: diary.id_at(turn),
       couple: words_for(notebook, :couple) else "Couple {turn + 1}",
       day: day_for(notebook, :wedding_date),
-      wanted: requested_flowers(notebook, flowers).sum(it => notebook.number(about(it, :stems))),
-      unfinished: chapters_of(notebook, flowers, plans[turn])
+      wanted: requested_flowers(notebook, catalog).sum(it => notebook.number(about(it, :stems))),
+      unfinished: chapters_of(notebook, catalog, plans[turn])
         .filter(it => not it.unanswered.is_empty()),
     }
   })

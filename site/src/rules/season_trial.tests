@@ -125,10 +125,10 @@ fn check_its_sharing(diary: Diary, plans: [Plan], flower: Flower) {
 
 test "each planting is shared as the rules say, and no stem goes to two couples" (seed: u32) {
   set_time_limit(2m)
-  flowers = if each(false, true) { any_catalog(seed) } else { original }
+  catalog = if each(false, true) { any_catalog(seed) } else { original }
   diary = each(Setting.likely, :faraway, :odd, :roomy).season_with_pulls(seed)
-  plans = plans_of(diary, flowers: flowers)
-  for flower in flowers {
+  plans = plans_of(diary, catalog: catalog)
+  for flower in catalog {
     if flower.habit != :single_cut {
       check_its_sharing(diary, plans, flower)
     } else {
@@ -139,18 +139,18 @@ test "each planting is shared as the rules say, and no stem goes to two couples"
 
 test "no wedding plants where another's crop may still be standing" (seed: u32) {
   set_time_limit(2m)
-  flowers = if each(false, true) { any_catalog(seed) } else { original }
+  catalog = if each(false, true) { any_catalog(seed) } else { original }
   diary = each(Setting.likely, :crowded, :roomy).season_with_pulls(seed)
-  check_no_foot_has_two_crops(diary, plans_of(diary, flowers: flowers))
+  check_no_foot_has_two_crops(diary, plans_of(diary, catalog: catalog))
 }
 
 test "the calendar pulls just the stretches that are clear on the day after their wedding" (
   seed: u32,
 ) {
   set_time_limit(2m)
-  flowers = if each(false, true) { any_catalog(seed) } else { original }
+  catalog = if each(false, true) { any_catalog(seed) } else { original }
   diary = each(Setting.likely, :odd, :crowded).season_with_pulls(seed)
-  plans = plans_of(diary, flowers: flowers)
+  plans = plans_of(diary, catalog: catalog)
   chores = season_chores(plans)
 
   var due = Map<(Turn, Text, Day), List<Text>>()

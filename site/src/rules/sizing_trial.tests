@@ -147,8 +147,8 @@ fn check_its_size(field: Field, beds: List<Bed>, earlier: [Stretch], crop: Crop,
   expect (Int(crop.own.stems), crop.own.free.plants, lull_in(crop)) == best
 }
 
-fn check_every_size(wedding: Notebook, flowers: [Flower], booked: [Plan?] = []) {
-  plan = Plan.of(wedding, flowers, earlier: booked) else panic("there's no farm")
+fn check_every_size(wedding: Notebook, catalog: [Flower], booked: [Plan?] = []) {
+  plan = Plan.of(wedding, catalog, earlier: booked) else panic("there's no farm")
   field = Field.of(wedding)
 
   var in_order = plan.requests.map(it => (it.crop, wedding.number(about(it.crop.flower, :stems))))
@@ -173,17 +173,17 @@ test "every crop has the plants that it needs, or else all that it has room for"
 // Its strawflowers are new perennials, a hundred of which count for 33 stems.
 test "that includes a crop whose yield is rounded down" {
   seed = 823_489_595
-  (wedding, flowers) = (Setting.likely.unpulled_wedding(seed), any_catalog(seed))
-  expect Plan.of(wedding, flowers)?.crop_of("strawflower")?.own.free.stems_per_hundred_plants == 33
-  check_every_size(wedding, flowers)
+  (wedding, catalog) = (Setting.likely.unpulled_wedding(seed), any_catalog(seed))
+  expect Plan.of(wedding, catalog)?.crop_of("strawflower")?.own.free.stems_per_hundred_plants == 33
+  check_every_size(wedding, catalog)
 }
 
 test "that includes what a later wedding can't share, on the ground that's left" (seed: u32) {
   set_time_limit(2m)
   diary = each(Setting.likely, :crowded, :roomy).season_with_pulls(seed)
-  flowers = if each(false, true) { any_catalog(seed) } else { original }
-  plans = plans_for(diary, flowers)
+  catalog = if each(false, true) { any_catalog(seed) } else { original }
+  plans = plans_for(diary, catalog)
   for turn in 1..diary.size() {
-    check_every_size(diary.notebook(turn), flowers, booked: plans[..turn])
+    check_every_size(diary.notebook(turn), catalog, booked: plans[..turn])
   }
 }

@@ -24,7 +24,7 @@ pub view CatalogPage() {
     column("stems_per_plant", "Stems"),
     data_table.actions_column("Actions", width: 72),
   ]
-  live table = data_table.table(book.flowers, flower => flower.id, @columns, default_sort: "name")
+  live table = data_table.table(book.catalog, flower => flower.id, @columns, default_sort: "name")
 
   <Leaf id="catalog" rubric="Appendix" title="The catalog">
     <p class="aside">

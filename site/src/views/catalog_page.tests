@@ -73,8 +73,8 @@ test "a flower that's removed is no longer counted among their wishes" {
 }
 
 fn pages_without_asters(order: List<Text>) -> List<Text> {
-  flowers = original.filter(flower => flower.id != "china_aster")
-  tab = open_wedding(sample_with(ordering(order)), "The wedding", flowers: flowers)
+  catalog = original.filter(flower => flower.id != "china_aster")
+  tab = open_wedding(sample_with(ordering(order)), "The wedding", catalog: catalog)
   var texts = List<Text>()
   for title in tab.texts(css("nav .name")) {
     go_to(tab, title)

@@ -19,7 +19,7 @@ const greenery: List<Flower> =
   ["eucalyptus", "lace_flower", "bupleurum"].map(id => original_flower(id))
 
 pub view Invitation() {
-  wishes = requested_flowers(book.answers, book.flowers)
+  wishes = requested_flowers(book.answers, book.catalog)
 
   <figure class="plate invitation">
     <Bouquet flowers={if wishes.is_empty() { greenery } else { wishes }}/>

@@ -3,12 +3,12 @@ import editing { Draft }
 import form_state
 import widgets/dialog
 import ../book
-import ../rules/catalog
+import ../rules/catalog { flower_in }
 import ../rules/flowers { Color, Flower, Habit, Hardiness, Shape, Stock }
 import ./drawings { Sprig }
 
 pub view FlowerEditor(flower: Flower, on.close) {
-  live saved = catalog.find(book.flowers, flower.id) else flower
+  live saved = flower_in(book.catalog, flower.id) else flower
   var draft = Draft.of(@saved)
   live pictured = Flower {
     ..flower,

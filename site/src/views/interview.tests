@@ -1,5 +1,5 @@
 import test_tabs { css, open_tab }
-import ../rules/catalog
+import ../rules/catalog { original }
 import ../rules/chapters { chapters_of }
 import ../rules/days { date_of }
 import ../rules/diary { Diary }
@@ -153,7 +153,7 @@ test "every open question takes in an answer from another tab, so moving on does
   set_time_limit(2m)
   wedding = sample_with(ordering(["zinnia", "mint"]))
   tab = open_wedding(wedding, "The wedding")
-  for chapter in chapters_of(wedding, catalog.original, none) {
+  for chapter in chapters_of(wedding, original, none) {
     go_to(tab, chapter.title)
     for question in chapter.questions {
       reopen(tab, wording_of(question).label)

@@ -9,7 +9,7 @@ import ../rules/plans { requested_flowers }
 import ../rules/questions { Answer }
 import ./drawings { Sprig }
 
-live chosen = requested_flowers(book.answers, book.flowers)
+live chosen = requested_flowers(book.answers, book.catalog)
 
 // The order with this flower added, or else taken out.
 fn toggling(id: Str) -> Answer {
@@ -26,7 +26,7 @@ fn moving(move: sortable.Move<FlowerId>) -> Answer {
 
 pub view OrderField(on.keep: Answer, on.finish: Answer) {
   var search = ""
-  live matches = book.flowers.filter(flower => {
+  live matches = book.catalog.filter(flower => {
     not @chosen.has(flower) and text_search.contains("{flower.name} {flower.color.name}", @search)
   })
 
@@ -81,7 +81,7 @@ pub view Gallery(on.keep: Answer) {
   for habit in Habit.all {
     <section class="gallery">
       <h2 class="rubric">"{habit.label}s"</h2>
-      for flower in book.flowers if flower.habit == habit {
+      for flower in book.catalog if flower.habit == habit {
         <button
           class="plain"
           aria-pressed={@chosen.has(flower)}

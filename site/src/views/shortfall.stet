@@ -20,7 +20,7 @@ pub view Shortfall(flower: Flower) {
 }
 
 view Prompt(plan: Plan, crop: Crop, trouble: Trouble) {
-  live ways = remedies(book.answers, book.flowers, plan, crop, earlier: book.earlier)
+  live ways = remedies(book.answers, book.catalog, plan, crop, earlier: book.earlier)
 
   <section class="shortfall" tabindex="-1">
     <h2>
@@ -69,7 +69,7 @@ fn choose_substitute(wanted: Flower, answer: Answer) {
 view Substitutes(plan: Plan, wanted: Flower) {
   live offers = substitutes(
     book.answers,
-    book.flowers,
+    book.catalog,
     plan,
     wanted,
     earlier: book.earlier,

@@ -26,10 +26,10 @@ pub fn save_season(tab: BrowserTab, diary: Diary) {
 }
 
 // A blank tab, in a browser that has this season saved, and this catalog if she has edited it.
-pub fn tab_with(diary: Diary, flowers: List<Flower>? = none) -> BrowserTab {
+pub fn tab_with(diary: Diary, catalog: List<Flower>? = none) -> BrowserTab {
   tab = open_blank_tab()
   save_season(tab, diary)
-  if flowers is some(edited) { tab.store(:local, "catalog", json.encode(edited)) }
+  if catalog is some(edited) { tab.store(:local, "catalog", json.encode(edited)) }
   tab
 }
 
@@ -42,8 +42,8 @@ pub fn open_saved_text(text: Str) -> BrowserTab {
 }
 
 // Opens a season that has just this wedding.
-pub fn open_wedding(wedding: Notebook, page: Str, flowers: List<Flower>? = none) -> BrowserTab {
-  tab = tab_with(Diary.of(wedding), flowers: flowers)
+pub fn open_wedding(wedding: Notebook, page: Str, catalog: List<Flower>? = none) -> BrowserTab {
+  tab = tab_with(Diary.of(wedding), catalog: catalog)
   tab.visit("/")
   go_to(tab, page)
   tab

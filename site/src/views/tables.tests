@@ -13,13 +13,13 @@ import ./steps { tab_with }
 with test_tabs
 
 fn open_table(diary: Diary, names: [Text], page: Str) -> BrowserTab {
-  flowers = original.map(flower => match flower.id {
+  catalog = original.map(flower => match flower.id {
     "zinnia" => Flower { ..flower, name: names[0] }
     "scarlet_zinnia" => Flower { ..flower, name: names[1] }
     else => flower
   })
 
-  tab = tab_with(diary, flowers: flowers)
+  tab = tab_with(diary, catalog: catalog)
   tab.visit("/?page={page}")
   if page == "catalog" { tab.type(css("[type=search]"), "Zinnia") }
   tab

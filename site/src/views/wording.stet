@@ -162,7 +162,7 @@ pub fn in_words(question: Question, answer: Answer) -> Text {
     :yearly(date) => date.in_words()
     :beds(beds) =>
       "{beds.size.with_noun("bed", "beds")}, {Unit.feet.counting(beds.sum(bed => bed.feet))}"
-    :flowers(ids) => book.flowers.count(flower => ids.has(flower.id)).with_noun("flower", "flowers")
+    :flowers(ids) => book.catalog.count(flower => ids.has(flower.id)).with_noun("flower", "flowers")
     :picking(picking) => picking.label
   }
 }

@@ -33,11 +33,11 @@ proof fn methods_agree(flower: Flower, notebook: Notebook, other: Notebook) {
 
 // `Plan.of`, with its two loops written as recursions so that two runs can be compared step by
 // step.
-spec fn replayed(notebook: Notebook, flowers: [Flower], earlier: [Plan?]) -> Plan? {
+spec fn replayed(notebook: Notebook, catalog: [Flower], earlier: [Plan?]) -> Plan? {
   bare = try bare_plan(try Farm.of(notebook), earlier)
-  requested = requested_flowers(notebook, flowers)
+  requested = requested_flowers(notebook, catalog)
   as_requested = try with_requests(bare, earlier, notebook, requested, requested.size)
-  with_substitutes(as_requested, earlier, notebook, flowers, requested.size)
+  with_substitutes(as_requested, earlier, notebook, catalog, requested.size)
 }
 
 // To a proof, this is none if memory runs out.
@@ -84,16 +84,16 @@ spec fn with_substitutes(
   as_requested: Plan,
   earlier: [Plan?],
   notebook: Notebook,
-  flowers: [Flower],
+  catalog: [Flower],
   count: Int,
 ) -> Plan? {
   decreases max(count, 0)
 
   if count <= 0 { return as_requested }
 
-  plan = try with_substitutes(as_requested, earlier, notebook, flowers, count - 1)
+  plan = try with_substitutes(as_requested, earlier, notebook, catalog, count - 1)
   if count > plan.requests.size { return none }
-  flower = plan.substitute_for(count - 1, notebook, flowers) else return plan
+  flower = plan.substitute_for(count - 1, notebook, catalog) else return plan
   with_substitute(plan, earlier, count - 1, flower, Method.of(notebook, flower))
 }
 
@@ -138,18 +138,18 @@ proof fn substitutes_agree(
   earlier: [Plan?],
   notebook: Notebook,
   other: Notebook,
-  flowers: [Flower],
+  catalog: [Flower],
   count: Size,
   plan: Plan,
 ) {
-  require with_substitutes(as_requested, earlier, notebook, flowers, count) == plan
+  require with_substitutes(as_requested, earlier, notebook, catalog, count) == plan
   require every request in plan.requests { request.is_answered_alike(notebook, other) }
-  claim with_substitutes(as_requested, earlier, other, flowers, count) == plan
+  claim with_substitutes(as_requested, earlier, other, catalog, count) == plan
 
   if count > 0
-      and with_substitutes(as_requested, earlier, notebook, flowers, count - 1) is some(before) {
-    substitutes_agree(as_requested, earlier, notebook, other, flowers, count - 1, before)
-    if before.substitute_for(count - 1, notebook, flowers) is some(flower) {
+      and with_substitutes(as_requested, earlier, notebook, catalog, count - 1) is some(before) {
+    substitutes_agree(as_requested, earlier, notebook, other, catalog, count - 1, before)
+    if before.substitute_for(count - 1, notebook, catalog) is some(flower) {
       methods_agree(flower, notebook, other)
     }
   }
