@@ -1,12 +1,12 @@
 import test_tabs { css, open_tab }
-import ./rules/advice { Trouble, trouble_with }
 import ./rules/catalog { original }
 import ./rules/flowers { Flower, Habit }
 import ./rules/generated { Setting, any_catalog }
 import ./rules/notebook { Notebook }
 import ./rules/plans { Plan }
 import ./rules/season { plans_for }
-import ./views/steps { fill_in, open_sample, open_season, open_wedding, go_to }
+import ./rules/troubles { Trouble, trouble_with }
+import ./views/steps { fill_in, go_to, open_sample, open_season, open_wedding }
 
 with test_tabs
 

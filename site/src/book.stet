@@ -6,11 +6,12 @@ import time
 import ./rules/catalog { original, put_flower }
 import ./rules/chapters { chapter_id, chapters_of }
 import ./rules/diary { Diary, Turn, WeddingId }
+import ./rules/flowers { Flower }
+import ./rules/offers { known_perennials }
 import ./rules/questions { Answer, Question }
 import ./rules/removal { Upset, upsets_without }
 import ./rules/sample
-import ./rules/season { Wedding, known_perennials, plans_for, settled_plans, weddings_in }
-import ./rules/flowers { Flower }
+import ./rules/season { Wedding, plans_for, settled_plans, weddings_in }
 
 pub var today = locale.local_date(Clock.now()) else time.date(Clock.now())
 

@@ -1,10 +1,10 @@
 // These go by the questions that the interview shows, which the proofs don't look at.
 import random { Rng }
-import ./advice { substitutes }
 import ./catalog { original }
 import ./chapters { Chapter, chapters_of }
 import ./generated { Setting, any_answer, any_catalog }
 import ./helpers { Given, plan_of, sample_with }
+import ./offers { substitutes }
 
 fn almanac(notebook: Notebook, catalog: [Flower]) -> (Plan, List<Chapter>, Text) {
   plan = Plan.of(notebook, catalog) else panic("there's no farm")

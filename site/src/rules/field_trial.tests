@@ -3,7 +3,7 @@
 import ./catalog { original }
 import ./chores { Chore, chores_in }
 import ./crops { Crop }
-import ./days { Day, Yearly, date_of, day_of, short }
+import ./days { short }
 import ./diary { Diary }
 import ./field { Field }
 import ./fieldwork { check_no_foot_has_two_crops, planting_days, sowing_days }
@@ -16,7 +16,7 @@ import ./helpers {
 import ./letter { Letter }
 import ./notebook { Notebook }
 import ./plans { Plan }
-import ./questions { FreeBed, Question, about }
+import ./questions { FreeBed, about }
 
 fn check_the_ground(field: Field, plan: Plan, chores: [Chore], crop: Crop) {
   flower = crop.flower

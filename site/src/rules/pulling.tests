@@ -1,5 +1,4 @@
 // Pulling a crop on the day after its wedding.
-import ./advice { remedies, substitutes }
 import ./catalog { original, original_flower }
 import ./chores { season_chores }
 import ./days { short }
@@ -7,8 +6,8 @@ import ./diary { Diary, Turn }
 import ./helpers {
   Given, ann, anns_zinnias, bed_of, couple, plans_of, pulling, season_of, staggered, wanting,
 }
-import ./plans { Plan }
-import ./season { plans_for }
+import ./offers { substitutes }
+import ./remedies { remedies }
 
 const cornflowers = wanting("cornflower", 60)
 const sunflowers = wanting("sunflower", 15) + staggered("sunflower", 3, 7)

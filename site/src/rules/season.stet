@@ -5,7 +5,7 @@ import ./chapters { Chapter, chapters_of }
 import ./days { Day }
 import ./diary { Diary, Turn, WeddingId }
 import ./farm { day_for, words_for }
-import ./flowers { Flower, FlowerId }
+import ./flowers { Flower }
 import ./plans { Plan, crops_in, requested_flowers }
 import ./plantings { Planting }
 import ./questions { about }
@@ -140,22 +140,6 @@ pub fn weddings_in(diary: Diary, catalog: [Flower], plans: [Plan?]) -> List<Wedd
 pub fn settled_plans(weddings: [Wedding], plans: [Plan?]) -> List<Plan> {
   count = weddings.find_where(wedding => not wedding.unfinished.is_empty()) else weddings.size
   plans[..count].map(plan => plan else panic("a finished wedding has its dates, frosts and beds"))
-}
-
-// The perennials that are in some wedding, and that she has said she has or hasn't got.
-pub fn known_perennials(diary: Diary, plans: [Plan?]) -> List<FlowerId> {
-  var known = List<FlowerId>()
-  for turn, found in plans {
-    plan = found else continue
-    notebook = diary.notebook(turn)
-    for crop in plan.crops() {
-      if notebook.counted(about(crop.flower, :is_established)) is not none {
-        known.push(crop.flower.id)
-      }
-    }
-  }
-
-  known
 }
 
 // A stretch, with the turn of the wedding that has it, and the day that its sowing first flowers.

@@ -7,7 +7,7 @@ import ./helpers {
   growing, plans_of, pulling, season_of, wanting,
 }
 import ./overdue { overdue_starts }
-import ./plans { Plan, crops_in }
+import ./plans { crops_in }
 import ./questions { Answer }
 import ./season { plans_for }
 

@@ -1,6 +1,5 @@
 // Sizes each crop of a generated wedding again by trying everything, to see that none is given
 // fewer plants than it needs and has room for. That includes the crops that are promised nothing.
-import ./advice { lull_in }
 import ./beds { Bed, Stretch }
 import ./catalog { original }
 import ./crops { Crop }
@@ -12,6 +11,7 @@ import ./notebook { Notebook }
 import ./plans { Plan }
 import ./questions { about }
 import ./season { plans_for }
+import ./troubles { lull_in }
 
 // A bed is taken from its foot `start` to `end`, on these days.
 data Taken { bed: Int, start: Int, end: Int, from: Day, until: Day }

@@ -4,7 +4,7 @@ import ../rules/helpers {
   staggered, wanting, wedding_of,
 }
 import ../rules/notebook { Notebook }
-import ./steps { open_sample, open_season, open_wedding, go_to }
+import ./steps { go_to, open_sample, open_season, open_wedding }
 
 with test_tabs
 

@@ -1,6 +1,5 @@
 // A crop's three paces, drawn as overlapping bands of bloom.
 import ../book
-import ../rules/advice { lull_in }
 import ../rules/crops { Crop }
 import ../rules/days { Span, short }
 import ../rules/flowers { Flower }
@@ -8,6 +7,7 @@ import ../rules/harvest { Bloom, Harvest, Pace }
 import ../rules/letter { in_stems }
 import ../rules/questions { Unit }
 import ../rules/sharing { Hold }
+import ../rules/troubles { lull_in }
 import ./timeline { Band, Timeline, Track, range_around }
 
 pub view BloomFigure(crop: Crop) {

@@ -3,7 +3,7 @@ import ../rules/diary { Diary }
 import ../rules/helpers {
   ann, couple, dated, growing, ordering, sample_with, sown_once, wanting, wedding_of,
 }
-import ./steps { at_noon_on, fill_in, open_wedding, saved_wedding, tab_with, go_to }
+import ./steps { at_noon_on, fill_in, go_to, open_wedding, saved_wedding, tab_with }
 
 with test_tabs
 

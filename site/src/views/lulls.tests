@@ -1,11 +1,9 @@
 // What the pages say when a year between the three paces falls in a lull between sowings.
 import test_tabs { css }
-import ../rules/catalog { original_flower }
 import ../rules/helpers {
   Given, ann, bed_of, growing, ordering, pinched, staggered, wanting, wedding_of,
 }
-import ../rules/questions { Question, about }
-import ./steps { fill_in, open_wedding, reopen, go_to }
+import ./steps { fill_in, go_to, open_wedding, reopen }
 
 with test_tabs
 

@@ -3,7 +3,7 @@ import test_tabs { BrowserTab, css }
 import ../rules/helpers {
   ann, anns_zinnias, bed_of, couple, growing, replacing, season_of, staggered, wanting,
 }
-import ./steps { open_saved_text, open_season, go_to, go_to_wedding }
+import ./steps { go_to, go_to_wedding, open_saved_text, open_season }
 
 with test_tabs
 

@@ -4,7 +4,7 @@ import ../rules/helpers {
   Given, ann, ann_and_bea, anns_zinnias, beas_zinnias, bed_of, couple, dated, five_day_cooler,
   growing, ordering, replacing, season_of, wanting,
 }
-import ./steps { fill_in, open_season, reopen, go_to, go_to_wedding }
+import ./steps { fill_in, go_to, go_to_wedding, open_season, reopen }
 
 with test_tabs
 

@@ -1,14 +1,17 @@
 // The prompt under a crop that falls short: what's wrong, and what she might do about it.
 import ../book
 import ../pages
-import ../rules/advice { Change, Trouble, remedies, substitutes, trouble_with }
+import ../rules/changes { Change }
 import ../rules/chapters { chapter_id }
 import ../rules/crops { Crop }
 import ../rules/days { short }
 import ../rules/flowers { Flower }
 import ../rules/letter { in_stems }
+import ../rules/offers { substitutes }
 import ../rules/plans { Plan }
 import ../rules/questions { Answer, Unit, about }
+import ../rules/remedies { remedies }
+import ../rules/troubles { Trouble, trouble_with }
 import ./drawings { Sprig }
 import ./wording { wording_of }
 

@@ -2,7 +2,7 @@ import test_tabs { BrowserTab, css, open_tab }
 import ../rules/helpers {
   ann, bed_of, couple, replacing, sample_with, season_of, sown_once, staggered, wanting, wedding_of,
 }
-import ./steps { answers, fill_in, open_sample, open_season, open_wedding, reopen, go_to }
+import ./steps { answers, fill_in, go_to, open_sample, open_season, open_wedding, reopen }
 
 with test_tabs
 

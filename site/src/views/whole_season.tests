@@ -1,13 +1,12 @@
 // What the almanac says of several weddings.
 import clock { FakeClock }
 import test_tabs { BrowserTab, css }
-import ../rules/days { day_of }
 import ../rules/helpers {
   ann, ann_and_bea, anns_zinnias, beas_zinnias, bed_of, couple, dated, growing, ordering, pulling,
   season_of, sown_once, staggered, wanting, with_beds,
 }
-import ../rules/questions { Answer, FreeBed }
-import ./steps { at_noon_on, fill_in, open_season, go_to, go_to_wedding }
+import ../rules/questions { FreeBed }
+import ./steps { at_noon_on, fill_in, go_to, go_to_wedding, open_season }
 
 with test_tabs
 
