@@ -11,7 +11,8 @@ import ./rules/offers { known_perennials }
 import ./rules/questions { Answer, Question }
 import ./rules/removal { Upset, upsets_without }
 import ./rules/sample
-import ./rules/season { Wedding, plans_for, settled_plans, weddings_in }
+import ./rules/season { plans_for }
+import ./rules/weddings { Wedding, settled_plans, weddings_in }
 
 pub var today = locale.local_date(Clock.now()) else time.date(Clock.now())
 

@@ -4,7 +4,7 @@ import ../book
 import ../pages { Section }
 import ../rules/days { date_of }
 import ../rules/plans { Plan }
-import ../rules/season { Wedding }
+import ../rules/weddings { Wedding }
 import ./beds_page { BedsPage }
 import ./blooms_page { BloomsPage }
 import ./calendar_page { CalendarPage }

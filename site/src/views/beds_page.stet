@@ -4,7 +4,7 @@ import ../book
 import ../rules/days { Day, short }
 import ../rules/flowers { Flower }
 import ../rules/plans { Plan }
-import ../rules/season { Plot, plots_in }
+import ../rules/plots { Plot, plots_in }
 import ./bed_map { BedMap }
 import ./drawings { NamedSprig }
 

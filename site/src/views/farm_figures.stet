@@ -2,13 +2,13 @@
 import ../book
 import ../rules/beds { Layout }
 import ../rules/catalog { original_flower }
-import ../rules/days { Span, long }
+import ../rules/days { long }
 import ../rules/farm { beds_in, day_for, frost_free_days, words_for }
 import ../rules/flowers { Flower }
 import ../rules/harvest { Pace }
 import ../rules/plans { requested_flowers }
+import ../rules/plots { plots_in }
 import ../rules/questions { Question, Unit }
-import ../rules/season { plots_in }
 import ./bed_map { BedMap }
 import ./days_gone_by { DaysGoneBy }
 import ./drawings { Bouquet }

@@ -8,8 +8,9 @@ import ../rules/flowers { Flower }
 import ../rules/generated { Setting }
 import ../rules/helpers { anns_zinnias, couple, ordering, season_of, staggered, wanting }
 import ../rules/plans { Plan }
-import ../rules/season { plans_for, weddings_in }
-import ./steps { at_noon_on, open_season, tab_with, go_to }
+import ../rules/season { plans_for }
+import ../rules/weddings { weddings_in }
+import ./steps { at_noon_on, go_to, open_season, tab_with }
 
 with test_tabs
 

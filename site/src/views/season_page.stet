@@ -9,7 +9,7 @@ import ../pages
 import ../rules/days { long }
 import ../rules/diary { Turn, WeddingId }
 import ../rules/letter { in_stems }
-import ../rules/season { Wedding }
+import ../rules/weddings { Wedding }
 import ./leaf { Leaf }
 
 data WeddingLine { id: WeddingId, couple: Text, date: Text, stems: Text, is_guess: Bool }
