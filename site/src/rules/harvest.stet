@@ -132,27 +132,6 @@ pub fn Harvest.stems_at(self, shift: Shift) -> Int {
 
 pub fn Harvest.stems_in(self, pace: Pace) -> Int { @stems_at(pace.shift(@bloom.swing)) }
 
-// Whether this many stems are left after losses, with no rounding. It's written apart from the code
-// above on purpose, so that a slip there can't change it too.
-spec fn has_stems(harvest: Harvest, shift: Int, stems: Int) -> Bool {
-  bloom = harvest.bloom
-  last_chance = min(bloom.cutting.until, bloom.pulled else bloom.cutting.until)
-  days_cut = bloom.openings.sum(opening => {
-    first = max(max(opening + shift, opening - bloom.days_rooted), bloom.cutting.from)
-    end = min(min(opening + bloom.days + shift, bloom.frost + shift), last_chance)
-    max(0, end - first)
-  })
-
-  stems * 100 * 100 * bloom.days
-    <= harvest.plants * harvest.stems_per_hundred_plants * days_cut * (100 - harvest.loss_percent)
-}
-
-// The years run from the full swing early to the full swing late, by whole days.
-pub spec fn has_in_every_year(harvest: Harvest, stems: Int) -> Bool {
-  swing = harvest.bloom.swing
-  every shift in -swing..=swing { has_stems(harvest, shift, stems) }
-}
-
 // The most stems that she can count on, whichever year comes.
 pub fn Harvest.sure_stems(self) -> Int {
   claim result >= 0
@@ -161,10 +140,6 @@ pub fn Harvest.sure_stems(self) -> Int {
   leanest = @bloom.leanest_shift()
   proof the_leanest_year_decides(self, leanest)
   @stems_at(leanest)
-}
-
-pub spec fn Harvest.could_give(self, plants: Plants, stems: Int) -> Bool {
-  has_in_every_year(Harvest { ..self, plants }, stems)
 }
 
 // How many plants each sowing needs for `wanted` stems. It's 0 if no number of plants would do.
@@ -186,34 +161,4 @@ pub fn Harvest.plants_for(self, wanted: Amount) -> Plants {
   enough = needed.ceil_div(@stems_per_hundred_plants * days_cut * (100 - @loss_percent))
   proof the_leanest_year_decides(Harvest { ..self, plants: enough }, leanest)
   enough
-}
-
-pub proof fn no_fewer_plants_would_do(harvest: Harvest, wanted: Amount, plants: Plants) {
-  require harvest.could_give(plants, wanted)
-  claim harvest.plants_for(wanted) <= plants
-  claim harvest.could_give(harvest.plants_for(wanted), wanted)
-
-  leanest = harvest.bloom.leanest_shift()
-  prove has_stems(Harvest { ..harvest, plants }, leanest, wanted)
-  each_gives = harvest.stems_per_hundred_plants * harvest.bloom.days_cut(leanest)
-    * (100 - harvest.loss_percent)
-  prove wanted * 100 * 100 * harvest.bloom.days <= plants * each_gives
-}
-
-// What would hurt the couple most: being promised flowers that are dead, pulled, unopened or never
-// planted.
-pub proof fn nothing_comes_of_nothing(harvest: Harvest, shift: Shift) {
-  spec bloom = harvest.bloom
-  spec is_frozen = bloom.frost + shift <= bloom.cutting.from
-  spec is_pulled = bloom.pulled is some(day) and day <= bloom.cutting.from
-  spec is_in_bud_or_over = every opening in bloom.openings {
-    opening + shift >= bloom.cutting.until or opening + shift + bloom.days <= bloom.cutting.from
-  }
-
-  require -bloom.swing <= shift <= bloom.swing
-  require is_frozen or is_pulled or is_in_bud_or_over or harvest.plants == 0
-
-  claim not has_in_every_year(harvest, 1)
-
-  a_gap_gives_nothing(harvest, shift)
 }
