@@ -1,4 +1,4 @@
-// What the claims about a crop mean, and their proofs.
+// What the claims in crops.stet mean, and what else is proved of it.
 part of crops
 
 pub spec fn Crop.is_booked_as(self, tenant: Tenant) -> Bool {
@@ -16,6 +16,8 @@ pub spec fn Crop.is_grown_on(self, farm: Farm, layout: Layout) -> Bool {
       and @own.free.plants <= patch.plants
   }
 }
+
+// The rest are lemmas, which only help the proofs.
 
 pub proof fn keeps_its_ground(farm: Farm, earlier: Layout, later: Layout) {
   require earlier.stretches.is_prefix_of(later.stretches)
