@@ -3,6 +3,8 @@ import json { Json }
 import ./notebook { Notebook }
 import ./questions { Answer, Question }
 
+part proofs/diary
+
 // A season's first wedding has the empty id.
 pub type WeddingId = Text
 
@@ -70,19 +72,4 @@ pub fn Diary.remove(edit self, id: Str) {
   claim @agrees_with(old self, old @turn_of(id) else @size())
 
   if @size() > 1 and @turn_of(id) is some(turn) { _ = @weddings.remove(turn) }
-}
-
-// Whether two diaries have the same answers about the farm, and about their first `count` weddings.
-pub spec fn Diary.agrees_with(self, other: Diary, count: Int) -> Bool {
-  count <= @size()
-    and count <= other.size()
-    and identical(@farm, other.farm)
-    and every turn in 0..count { identical(@weddings[turn], other.weddings[turn]) }
-}
-
-// No two weddings go by different answers about the farm, such as how many perennials she has.
-pub proof fn there_is_one_farm(diary: Diary, first: Turn, second: Turn, question: Question) {
-  require first < diary.size() and second < diary.size() and question.topic.is_the_farms()
-  require diary.notebook(first).asks(question) and diary.notebook(second).asks(question)
-  claim diary.notebook(first).counted(question) == diary.notebook(second).counted(question)
 }

@@ -4,6 +4,8 @@ import ./crops { Crop }
 import ./days { Day }
 import ./flowers { Flower }
 
+part proofs/overdue
+
 // The day of a flower's first sowing or planting, counting those of other weddings that it's cut
 // from.
 pub data Start { flower: Flower, day: Day }
@@ -43,12 +45,4 @@ pub fn overdue_starts(crops: [Crop], today: Day) -> List<Start> {
   }
 
   starts.sorted_by(start => start.day)
-}
-
-spec fn is_started_on(crop: Crop, day: Day) -> Bool {
-  is_own = any sowing in crop.sowings() { sowing.sown == day }
-  is_shared = any share in crop.shares { share.sown == day }
-  (is_own or is_shared)
-    and (every sowing in crop.sowings() { day <= sowing.sown })
-    and every share in crop.shares { day <= share.sown }
 }
