@@ -1,10 +1,16 @@
-// These go by the questions that the interview shows, which the proofs don't look at.
+// Answers on an abandoned branch. These go by the questions that the interview shows, which the
+// proofs in proofs/letter.stet don't look at.
 import random { Rng }
 import ./catalog { original }
 import ./chapters { Chapter, chapters_of }
+import ./flowers { Flower }
 import ./generated { Setting, any_answer, any_catalog }
 import ./helpers { Given, plan_of, sample_with }
+import ./letter { signed_letter }
+import ./notebook { Notebook }
 import ./offers { substitutes }
+import ./plans { Plan }
+import ./questions { Answer, Question, Topic, about }
 
 fn almanac(notebook: Notebook, catalog: [Flower]) -> (Plan, List<Chapter>, Text) {
   plan = Plan.of(notebook, catalog) else panic("there's no farm")

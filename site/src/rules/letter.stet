@@ -4,9 +4,11 @@ import ./days
 import ./farm { words_for }
 import ./flowers { Flower, FlowerId }
 import ./harvest { has_in_every_year }
-import ./notebook { Notebook }
-import ./plans { Plan, Request }
-import ./questions { Unit }
+import ./notebook { Notebook, a_chapter_is_left_alone }
+import ./plans { Plan, Request, only_these_answers_matter }
+import ./questions { Answer, Question, Topic, Unit, about }
+
+part proofs/letter
 
 pub data Promise { flower: Flower, stems: Int }
 

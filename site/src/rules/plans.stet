@@ -49,14 +49,6 @@ pub type Plan {
   // No flower has two crops, which could count on the same plants or the same ground.
   claim every id: FlowerId { @requests.sum(request => request.crops_of(id)) <= 1 }
 
-spec fn Request.is_booked_as(self, tenant: Tenant) -> Bool {
-  @crop.is_booked_as(tenant) or (@substitute is some(other) and other.is_booked_as(tenant))
-}
-
-spec fn Request.crops_of(self, id: Str) -> Int {
-  (if @crop.flower.id == id { 1 } else { 0 }) + (if @substitute?.flower.id == id { 1 } else { 0 })
-}
-
 // Every page waits on the plan, so no answers and no catalog may stop it. `earlier` has the plans
 // of the weddings that were booked before this one.
 pub fn Plan.of(notebook: Notebook, catalog: [Flower], earlier: [Plan?] = []) -> Plan? {
@@ -94,45 +86,6 @@ pub fn Plan.of(notebook: Notebook, catalog: [Flower], earlier: [Plan?] = []) -> 
   }
 
   plan
-}
-
-// Whether it has a request for each of these flowers, and grows every crop as her answers say.
-spec fn Plan.follows(self, notebook: Notebook, requested: [Flower]) -> Bool {
-  @requests.size == requested.size and every at, request in @requests {
-    request.crop.flower == requested[at] and request.follows(notebook)
-  }
-}
-
-pub spec fn Request.follows(self, notebook: Notebook) -> Bool {
-  notebook.requested().has(@crop.flower.id)
-    and @crop.wanted == notebook.number(about(@crop.flower, :stems))
-    and @crop.method == Method.of(notebook, @crop.flower)
-    and if @substitute is some(other) {
-      notebook.counted(about(@crop.flower, :substitute)) == Answer.flower(other.flower.id)
-        and other.method == Method.of(notebook, other.flower)
-    }
-}
-
-// Whether it keeps clear of the earlier weddings' ground, and of the plants that they hold.
-pub spec fn Plan.comes_after(self, earlier: [Plan?]) -> Bool {
-  has_the_ground_of(earlier, @layout.taken) and every request in @requests {
-    takes_its_turn(request.crop, earlier)
-      and if request.substitute is some(other) { takes_its_turn(other, earlier) }
-  }
-}
-
-spec fn has_the_ground_of(earlier: [Plan?], taken: [Stretch]) -> Bool {
-  every other in earlier {
-    if other is some(plan) {
-      every stretch in plan.layout.stretches { taken.has(stretch) }
-    }
-  }
-}
-
-spec fn takes_its_turn(crop: Crop, earlier: [Plan?]) -> Bool {
-  opaque
-
-  is_fair_to(crop, crops_in(earlier, crop.flower.id))
 }
 
 fn Plan.new(farm: Farm, earlier: [Plan?]) -> Plan {
@@ -268,16 +221,6 @@ pub fn Plan.crop_of(self, id: Str) -> Crop? {
   if request.crop.flower.id == id { request.crop } else { request.substitute }
 }
 
-pub proof fn every_crop_is_found(plan: Plan, crop: Crop) {
-  require plan.crops().has(crop)
-  claim plan.crop_of(crop.flower.id) == crop
-
-  if plan.crop_of(crop.flower.id) is some(found) {
-    prove any request in plan.requests { request.crops().has(found) }
-    is_the_only_one(plan.crops(), crop, found)
-  }
-}
-
 // A flower's crop in each of these weddings.
 pub fn crops_in(plans: [Plan?], id: Str) -> List<Crop?> {
   claim never panics
@@ -292,108 +235,3 @@ pub fn Plan.plantings(self) -> List<Planting> { @crops().filter_map(crop => crop
 pub fn Plan.wanted(self) -> Int { @requests.sum(request => request.crop.wanted) }
 
 pub fn Plan.promised(self) -> Int { @requests.sum(request => request.promised()) }
-
-// Whether the calendar has put this crop in a stretch by this day, and it's neither pulled nor over
-// in a year that runs `shift` days late. It doesn't look at the days that are booked.
-spec fn is_standing(crop: Crop, stretch: Stretch, shift: Int, day: Day) -> Bool {
-  planting = crop.planting else return false
-  (bloom, number) = (planting.harvest.bloom, stretch.tenant.sowing)
-  stretch.tenant.flower == crop.flower.id
-    and 0 <= number < planting.sowings.size
-    and planting.sowings[number].planted_out <= day
-    and (crop.flower.habit == :perennial
-      or (day < min(bloom.openings[number] + bloom.days, bloom.frost) + shift
-        and not planting.is_pulled_by(planting.sowings[number], day)))
-}
-
-// What would hurt the grower most: coming to plant a stretch, and finding a crop still in it.
-pub proof fn nothing_is_dug_up_for_another(
-  plan: Plan,
-  first: Size,
-  second: Size,
-  one: Crop,
-  other: Crop,
-  shift: Int,
-  day: Day,
-) {
-  spec stretches = plan.layout.stretches
-
-  require first < second < stretches.size and plan.crops().has(one) and plan.crops().has(other)
-  require -plan.farm.swing <= shift <= plan.farm.swing
-  require is_standing(one, stretches[first], shift, day)
-  require is_standing(other, stretches[second], shift, day)
-
-  claim stretches[first].bed != stretches[second].bed
-    or stretches[first].end <= stretches[second].start
-    or stretches[second].end <= stretches[first].start
-
-  is_its_booking(plan.crops(), one, stretches[first].tenant)
-  is_its_booking(plan.crops(), other, stretches[second].tenant)
-}
-
-// Nor is anything dug up for a later wedding.
-pub proof fn nothing_is_dug_up_for_a_later_wedding(
-  earlier: [Plan?],
-  first: Plan,
-  second: Plan,
-  hers: Stretch,
-  theirs: Stretch,
-  one: Crop,
-  other: Crop,
-  shift: Int,
-  day: Day,
-) {
-  require earlier.has(first) and second.comes_after(earlier)
-  require first.layout.stretches.has(hers) and first.crops().has(one)
-  require second.layout.stretches.has(theirs) and second.crops().has(other)
-  require shift <= first.farm.swing and shift <= second.farm.swing
-  require is_standing(one, hers, shift, day) and is_standing(other, theirs, shift, day)
-
-  claim hers.bed != theirs.bed or hers.end <= theirs.start or theirs.end <= hers.start
-
-  prove second.layout.taken.has(hers)
-
-  is_its_booking(first.crops(), one, hers.tenant)
-  is_its_booking(second.crops(), other, theirs.tenant)
-}
-
-spec fn agree_about(flower: Flower, notebook: Notebook, other: Notebook) -> Bool {
-  every topic: Topic {
-    topic == :substitute
-      or other.counted(about(flower, topic)) == notebook.counted(about(flower, topic))
-  }
-}
-
-pub spec fn Request.is_answered_alike(self, notebook: Notebook, other: Notebook) -> Bool {
-  choice = about(@crop.flower, :substitute)
-  agree_about(@crop.flower, notebook, other)
-    and (@crop.shortfall() == 0 or other.counted(choice) == notebook.counted(choice))
-    and if @substitute is some(chosen) { agree_about(chosen.flower, notebook, other) }
-}
-
-// A plan depends only on the answers that count about the farm, about the flowers that it grows,
-// and about substitutes for those that are short.
-pub proof fn only_these_answers_matter(
-  notebook: Notebook,
-  other: Notebook,
-  catalog: [Flower],
-  earlier: [Plan?],
-  plan: Plan,
-) {
-  require Plan.of(notebook, catalog, earlier: earlier) == plan
-  require every topic: Topic {
-    other.counted(Question { topic }) == notebook.counted(Question { topic })
-  }
-
-  require every request in plan.requests { request.is_answered_alike(notebook, other) }
-  claim Plan.of(other, catalog, earlier: earlier) == plan
-
-  farms_agree(notebook, other)
-  requested = requested_flowers(notebook, catalog)
-  if bare_plan(plan.farm, earlier) is some(bare) {
-    requests_agree(bare, earlier, notebook, other, requested, requested.size)
-    if with_requests(bare, earlier, notebook, requested, requested.size) is some(as_requested) {
-      substitutes_agree(as_requested, earlier, notebook, other, catalog, requested.size, plan)
-    }
-  }
-}

@@ -1,9 +1,6 @@
-// Proves that the plan and the letter ignore abandoned answers, and come back as they were.
-import ./flowers { Flower }
-import ./letter { signed_letter }
-import ./notebook { Notebook, a_chapter_is_left_alone }
-import ./plans { Plan, Request, only_these_answers_matter }
-import ./questions { Answer, Question, Topic, about }
+// What else is proved of letter.stet: that the letter, and the plan that it comes from, ignore
+// abandoned answers and come back as they were.
+part of letter
 
 // The notebook can't tell when a gap has closed, but the plan can. So besides what isn't asked,
 // this covers any flower that has no crop, and the choice of a substitute for one that isn't short.
@@ -61,33 +58,6 @@ pub proof fn abandoned_answers_change_nothing(
   only_these_answers_matter(notebook, other, catalog, earlier, plan)
 }
 
-proof fn a_request_is_left_alone(
-  notebook: Notebook,
-  other: Notebook,
-  changed: Question,
-  request: Request,
-) {
-  require notebook.differs_only_at(other, changed) and request.follows(notebook)
-  require has_no_use_for(request, changed, notebook)
-  claim request.is_answered_alike(notebook, other)
-
-  wanted = request.crop.flower
-  prove every topic: Topic {
-    (topic == :substitute and request.crop.shortfall() == 0)
-      or other.counted(about(wanted, topic)) == notebook.counted(about(wanted, topic))
-  } by {
-    a_chapter_is_left_alone(notebook, other, changed, wanted, wanted, topic)
-  }
-
-  if request.substitute?.flower is some(flower) {
-    prove every topic: Topic {
-      other.counted(about(flower, topic)) == notebook.counted(about(flower, topic))
-    } by {
-      a_chapter_is_left_alone(notebook, other, changed, wanted, flower, topic)
-    }
-  }
-}
-
 // She changes an answer, and changes it back.
 pub proof fn the_plan_returns_intact(
   notebook: Notebook,
@@ -131,5 +101,34 @@ pub proof fn a_detour_leaves_no_trace(
 
   if further.given(fork, first) returns back {
     abandoned_answers_change_nothing(notebook, back, catalog, earlier, plan, on_the_way)
+  }
+}
+
+// The rest are lemmas, which only help the proofs.
+
+proof fn a_request_is_left_alone(
+  notebook: Notebook,
+  other: Notebook,
+  changed: Question,
+  request: Request,
+) {
+  require notebook.differs_only_at(other, changed) and request.follows(notebook)
+  require has_no_use_for(request, changed, notebook)
+  claim request.is_answered_alike(notebook, other)
+
+  wanted = request.crop.flower
+  prove every topic: Topic {
+    (topic == :substitute and request.crop.shortfall() == 0)
+      or other.counted(about(wanted, topic)) == notebook.counted(about(wanted, topic))
+  } by {
+    a_chapter_is_left_alone(notebook, other, changed, wanted, wanted, topic)
+  }
+
+  if request.substitute?.flower is some(flower) {
+    prove every topic: Topic {
+      other.counted(about(flower, topic)) == notebook.counted(about(flower, topic))
+    } by {
+      a_chapter_is_left_alone(notebook, other, changed, wanted, flower, topic)
+    }
   }
 }
