@@ -22,13 +22,7 @@ pub fn promises(crops: [Crop]) -> List<Promise> {
     }
   }
 
-  claim every crop in crops {
-    if crop.wanted > 0 and has_in_every_year(crop.own.free, crop.wanted - crop.shared_stems()) {
-      result.has(Promise { flower: crop.flower, stems: crop.wanted })
-    }
-  }
-
-  // One that falls short is still listed, for all that it's sure of.
+  // Each is listed for all that it's sure of, even if it falls short.
   claim every crop in crops {
     if crop.promised() > 0 {
       result.has(Promise { flower: crop.flower, stems: crop.promised() })
