@@ -3,7 +3,7 @@ import widgets/dialog
 import widgets/toasts
 import widgets/tooltips
 import ./book
-import ./pages { Section }
+import ./pages { PageId }
 import ./views/almanac { AlmanacPage }
 import ./views/catalog_page { CatalogPage }
 import ./views/chapter { ChapterPage }
@@ -23,7 +23,7 @@ view Page() {
     <main>
       if book.shows_sample {
         <p class="sample-notice screen-only">
-          if pages.current == "catalog" {
+          if pages.current == :catalog {
             "The sample shares this catalog, so a change here changes your own wedding too. "
           } else {
             "This is the sample wedding. Change whatever you like. "
@@ -36,7 +36,7 @@ view Page() {
           "Your saved answers or catalog couldn’t be read, and have been set aside."
         </p>
       }
-      <OpenPage id={pages.current} key={(pages.current, book.shows_sample, book.wedding.id)}/>
+      <OpenPage page={pages.current} key={(pages.current, book.shows_sample, book.wedding.id)}/>
     </main>
     <dialog.ConfirmDialog/>
     <toasts.ToastList/>
@@ -44,16 +44,16 @@ view Page() {
   </div>
 }
 
-view OpenPage(id: Str) {
-  if book.contents.first_where(it => it.id == id) is some(found) {
-    <ChapterPage chapter={found}/>
-  } else if Section.all.first_where(it => it.id == id) is some(section) {
-    <AlmanacPage section={section}/>
-  } else if id == "season" {
-    <SeasonPage/>
-  } else if id == "catalog" {
-    <CatalogPage/>
-  } else {
-    <Cover/>
+view OpenPage(page: PageId) {
+  match page {
+    :cover => <Cover/>
+    :season => <SeasonPage/>
+    :catalog => <CatalogPage/>
+    :section(section) => <AlmanacPage section={section}/>
+    :chapter(id) => if book.contents.first_where(it => it.id == id) is some(found) {
+      <ChapterPage chapter={found}/>
+    } else {
+      <Cover/>
+    }
   }
 }

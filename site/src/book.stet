@@ -33,13 +33,15 @@ pub live settled = settled_plans(@weddings, @plans)
 pub live perennials = known_perennials(@diary, @plans)
 
 // The rest are the open wedding's. The address says which that is, or else it's the first.
-pub live turn = @diary.turn_of(router.query("wedding") else "") else 0
+pub live turn = named_turn() else 0
 pub live wedding = @weddings[@turn]
 pub live answers = @diary.notebook(@turn)
 pub live plan = @plans[@turn]
 pub live earlier = List.filled_by(@turn, turn => @plans[turn])
 pub live contents = chapters_of(@answers, @catalog, @plan)
 pub live unfinished = @wedding.unfinished
+
+fn named_turn() -> Turn? { @diary.turn_of(try router.query("wedding")) }
 
 fn sample_season(date: time.Date) -> Diary {
   Diary.of(sample.wedding(if date.month <= 6 { date.year } else { date.year + 1 }))

@@ -2,6 +2,9 @@
 // them.
 import router
 import ./book
+import ./rules/chapters { Part, chapter_id }
+import ./rules/diary { WeddingId, original_id }
+import ./rules/flowers { Flower }
 
 // The almanac's pages, which follow the chapters. `id` is what their addresses call them.
 pub table Section | id: Str    | title: Str        | covers_the_season: Bool {
@@ -12,41 +15,57 @@ pub table Section | id: Str    | title: Str        | covers_the_season: Bool {
   letter          | "letter"   | "The letter"      | false
 }
 
-pub data Stop { key id: Text, title: Text }
+pub type PageId = cover | season | catalog | section(Section) | chapter(Text)
 
-// The cover's id is empty.
-pub live current = router.query("page") else ""
+pub fn PageId.of_part(part: Part) -> PageId { :chapter(part.name) }
 
-pub live in_order = book.contents.map(chapter => Stop { id: chapter.id, title: chapter.title })
-  + Section.all.map(section => Stop { id: section.id, title: section.title })
+pub fn PageId.of_flower(flower: Flower) -> PageId { :chapter(chapter_id(flower)) }
 
-// A page of the sample or of her own season, with this wedding open.
-fn full_address(is_sample: Bool, wedding: Str, id: Str) -> Href {
-  match (is_sample, wedding) {
-    (false, "") => "?page={id}"
-    (false, _) => "?page={id}&wedding={wedding}"
-    (true, "") => "?season=sample&page={id}"
-    (true, _) => "?season=sample&page={id}&wedding={wedding}"
+// What an address calls a page.
+fn PageId.in_query(self) -> Text {
+  match self {
+    :cover => ""
+    :season => "season"
+    :catalog => "catalog"
+    :section(section) => section.id
+    :chapter(id) => id
   }
 }
 
-pub fn address_in(wedding: Str, id: Str) -> Href { full_address(book.shows_sample, wedding, id) }
+const fixed_pages: List<PageId> =
+  [PageId.cover, :season, :catalog] + Section.all.map(section => PageId.section(section))
 
-pub fn address(id: Str) -> Href { address_in(book.wedding.id, id) }
-
-pub fn turn_to_in(wedding: Str, id: Str) { router.push(address_in(wedding, id)) }
-
-pub fn turn_to(id: Str) { turn_to_in(book.wedding.id, id) }
-
-// Turns to a page of the sample or of her own season. Unless a wedding is given, that's the open
-// one's if she's already in that season, and otherwise the first's.
-pub fn turn_to_season(is_sample: Bool, id: Str, wedding: Text? = none) {
-  open: Text = if is_sample == book.shows_sample { book.wedding.id } else { "" }
-  router.push(full_address(is_sample, wedding else open, id))
+// Any other name is taken for a chapter's, which the open wedding may not have.
+fn page_named(name: Str) -> PageId {
+  fixed_pages.first_where(page => page.in_query() == name) else :chapter(name)
 }
 
+pub live current = router.query("page").map(name => page_named(name)) else :cover
+
+// A page of the sample or of her own season. If no wedding is named, that season's first is open.
+pub fn full_address(is_sample: Bool, wedding: WeddingId?, page: PageId) -> Href {
+  name = page.in_query()
+  if wedding is some(id) and id != original_id {
+    return if is_sample {
+      "?season=sample&page={name}&wedding={id}"
+    } else {
+      "?page={name}&wedding={id}"
+    }
+  }
+
+  if is_sample { "?season=sample&page={name}" } else { "?page={name}" }
+}
+
+// A page of the open wedding.
+pub fn address(page: PageId) -> Href { full_address(book.shows_sample, book.wedding.id, page) }
+
+pub data Stop { page: PageId, title: Text }
+
+live in_order = book.contents.map(it => Stop { page: :chapter(it.id), title: it.title })
+  + Section.all.map(it => Stop { page: :section(it), title: it.title })
+
 // The page that's this many further on, or back.
-pub fn neighbor(id: Str, step: Int) -> Stop? {
-  at = try @in_order.find_where(stop => stop.id == id)
+pub fn neighbor(page: PageId, step: Int) -> Stop? {
+  at = try @in_order.find_where(stop => stop.page == page)
   @in_order.get(at + step)
 }

@@ -5,8 +5,11 @@ import ./questions { Answer, Question }
 
 part proofs/diary
 
-// A season's first wedding has the empty id.
 pub type WeddingId = Text
+
+// The id of the wedding that a season begins with. That one is first for as long as it's kept, so
+// addresses leave it out.
+pub const original_id: WeddingId = ""
 
 // A wedding's position in booking order.
 pub type Turn = Size
@@ -31,7 +34,7 @@ pub fn Diary.of(notebook: Notebook) -> Diary {
   claim never panics
   claim result.size() == 1 and result.notebook(0) == notebook
 
-  only = Booking { id: "", answers: notebook.on_farm(Notebook()) }
+  only = Booking { id: original_id, answers: notebook.on_farm(Notebook()) }
   Diary { farm: Notebook().on_farm(notebook), weddings: [only] }
 }
 

@@ -46,8 +46,8 @@ test "an answer about the farm is every wedding's, and any other is one wedding'
 test "the farm's answers outlast the wedding that they were given in, and the last one stays" {
   var diary = sample_and_another()
   second = diary.notebook(1)
-  diary.remove("")
-  diary.write("", couple, :words("Gone"))
+  diary.remove(original_id)
+  diary.write(original_id, couple, :words("Gone"))
   diary.remove("second")
   expect diary.size() == 1 and diary.notebook(0) == second
 }

@@ -3,7 +3,7 @@
 // `sample_with`.
 import ./catalog { original, original_flower }
 import ./days { Yearly, date_of, day_of }
-import ./diary { Diary }
+import ./diary { Diary, original_id }
 import ./flowers { Flower, FlowerId }
 import ./notebook { Notebook }
 import ./plans { Plan }
@@ -21,9 +21,12 @@ fn question_on(id: Str, topic: Topic) -> Question {
 // These weddings in booking order, on the plain farm with some of its answers changed.
 pub fn season_of(farm: [Given], weddings: [List<Given>]) -> Diary {
   var diary = Diary()
-  for (id, topic, answer) in plain_farm + farm { diary.write("", question_on(id, topic), answer) }
+  for (id, topic, answer) in plain_farm + farm {
+    diary.write(original_id, question_on(id, topic), answer)
+  }
+
   for turn, answers in weddings {
-    wedding: Text = if turn == 0 { "" } else { "{turn}" }
+    wedding: Text = if turn == 0 { original_id } else { "{turn}" }
     if turn > 0 { diary.add(wedding) }
     for (id, topic, answer) in answers { diary.write(wedding, question_on(id, topic), answer) }
   }

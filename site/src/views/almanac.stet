@@ -1,7 +1,7 @@
 // The pages that she finishes with. They're held back until nothing in them is a guess.
 import icons { Icon }
 import ../book
-import ../pages { Section }
+import ../pages { PageId, Section }
 import ../rules/days { date_of }
 import ../rules/plans { Plan }
 import ../rules/weddings { Wedding }
@@ -16,7 +16,7 @@ pub view AlmanacPage(section: Section) {
   live plans = plans_on(section)
   live unfinished = book.weddings.get(book.settled.size)
 
-  <Leaf id={section.id} rubric={rubric_for(@plans)} title={section.title}>
+  <Leaf page={:section(section)} rubric={rubric_for(@plans)} title={section.title}>
     if @plans.is_empty() {
       if @unfinished is some(wedding) { <NotYet wedding={wedding}/> }
     } else {
@@ -64,7 +64,7 @@ view Written(section: Section, plans: List<Plan>) {
   } else {
     <div class="plate not-yet">
       <p>"There are no flowers on the couple’s list."</p>
-      <a class="button" href={pages.address("order")}>"Choose their flowers"</a>
+      <a class="button" href={pages.address(PageId.of_part(:order))}>"Choose their flowers"</a>
     </div>
   }
 }
@@ -84,6 +84,7 @@ view NotYet(wedding: Wedding) {
 // A link to a wedding's first unanswered question.
 view GoTo(wedding: Wedding, ...a) {
   chapter = wedding.unfinished.first() else return
+  address = pages.full_address(book.shows_sample, wedding.id, :chapter(chapter.id))
 
-  <a href={pages.address_in(wedding.id, chapter.id)} ...>"Go to “{chapter.title}”"</a>
+  <a href={address} ...>"Go to “{chapter.title}”"</a>
 }

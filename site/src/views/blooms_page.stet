@@ -1,6 +1,5 @@
 // Every crop's three paces, on one timeline.
-import ../pages
-import ../rules/chapters { chapter_id }
+import ../pages { PageId }
 import ../rules/letter { in_stems }
 import ../rules/plans { Plan }
 import ./blooms { Lull, Sources, all_bands }
@@ -21,7 +20,7 @@ pub view BloomsPage(plan: Plan) {
         for at, crop in request.crops() key at {
           <h2>
             <Sprig flower={crop.flower}/>
-            <a href={pages.address(chapter_id(crop.flower))}>{crop.flower.name}</a>
+            <a href={pages.address(PageId.of_flower(crop.flower))}>{crop.flower.name}</a>
             <small>
               "{crop.promised().with_commas()} of {crop.wanted.with_commas()}"
               if at > 0 { ", for {request.crop.flower.name}" }

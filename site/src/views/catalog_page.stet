@@ -26,7 +26,7 @@ pub view CatalogPage() {
   ]
   live table = data_table.table(book.catalog, flower => flower.id, @columns, default_sort: "name")
 
-  <Leaf id="catalog" rubric="Appendix" title="The catalog">
+  <Leaf page={:catalog} rubric="Appendix" title="The catalog">
     <p class="aside">
       "These growing times are made up. Put in your own before you send a letter."
     </p>

@@ -18,7 +18,7 @@ pub view ChapterPage(chapter: Chapter) {
   }
 
   <Leaf
-    id={chapter.id}
+    page={:chapter(chapter.id)}
     rubric="Chapter {@number}"
     title={chapter.title}
     is_finished={chapter.unanswered.is_empty()}

@@ -1,8 +1,9 @@
 // The table of contents, which is down the side of the book, or behind a button on a phone.
 import icons { Icon }
+import router
 import widgets/dialog
 import ../book
-import ../pages { Section }
+import ../pages { PageId, Section }
 import ../rules/chapters { Chapter }
 import ./drawings { Sprig }
 
@@ -16,12 +17,12 @@ pub view Contents() {
   }
 
   <header class="contents" class.unfolded={@is_unfolded}>
-    <a class="title" href={pages.address("")}>"Flowers " <i>"for a"</i> " Fixed Date"</a>
+    <a class="title" href={pages.address(:cover)}>"Flowers " <i>"for a"</i> " Fixed Date"</a>
     <button class="fold" aria-expanded={@is_unfolded} on.click={@is_unfolded = not @is_unfolded}>
       "Contents"
     </button>
     <nav aria-label="Contents">
-      <Entry id="season"><span class="name">"The season"</span></Entry>
+      <Entry page={:season}><span class="name">"The season"</span></Entry>
       <h2 class="open-wedding">{book.wedding.couple}</h2>
       for chapter in book.contents if chapter.subject is :part(:wedding) {
         <ChapterEntry chapter={chapter}/>
@@ -39,10 +40,10 @@ pub view Contents() {
       }
       <h2>"The almanac"</h2>
       for section in Section.all {
-        <Entry id={section.id}><span class="name">{section.title}</span></Entry>
+        <Entry page={:section(section)}><span class="name">{section.title}</span></Entry>
       }
       <footer>
-        <Entry id="catalog"><span class="name">"The catalog"</span></Entry>
+        <Entry page={:catalog}><span class="name">"The catalog"</span></Entry>
         <button class="plain" on.click={ask_to_start_over()}>
           if book.shows_sample { "Reset the sample" } else { "Start over" }
         </button>
@@ -51,14 +52,14 @@ pub view Contents() {
   </header>
 }
 
-view Entry(id: Str, children: view()) {
-  <a href={pages.address(id)} aria-current={if pages.current == id { "page" }}>
+view Entry(page: PageId, children: view()) {
+  <a href={pages.address(page)} aria-current={if pages.current == page { "page" }}>
     children()
   </a>
 }
 
 view ChapterEntry(chapter: Chapter) {
-  <Entry id={chapter.id}>
+  <Entry page={:chapter(chapter.id)}>
     if chapter.subject is :flower(flower) { <Sprig flower={flower}/> }
     <span class="name">{chapter.title}</span>
     if chapter.unanswered.is_empty() and missing_stems(chapter) > 0 {
@@ -92,6 +93,6 @@ action ask_to_start_over() {
 
   if await dialog.confirm(title, detail: detail, accept: "Yes, start over", is_destructive: true) {
     book.start_over()
-    pages.turn_to("")
+    router.push(pages.address(:cover))
   }
 }

@@ -1,6 +1,8 @@
+import router
 import ../book
-import ../pages { Section }
+import ../pages { PageId }
 import ../rules/catalog { original_flower }
+import ../rules/diary { WeddingId }
 import ../rules/flowers { Flower }
 import ./drawings { Bouquet }
 
@@ -35,10 +37,16 @@ pub view Cover() {
 // Opens the book at her first unanswered question, or else at its last page.
 pub fn open_own_wedding() {
   if book.own_unfinished_wedding() is some(found) {
-    pages.turn_to_season(is_sample: false, found.unfinished[0].id, wedding: found.id)
+    router.push(pages.full_address(is_sample: false, found.id, :chapter(found.unfinished[0].id)))
   } else {
-    pages.turn_to_season(is_sample: false, Section.letter.id)
+    go_to_season(is_sample: false, :section(:letter))
   }
 }
 
-fn open_sample() { pages.turn_to_season(is_sample: true, Section.blooms.id) }
+fn open_sample() { go_to_season(is_sample: true, :section(:blooms)) }
+
+// Her wedding stays open if she's already in that season.
+fn go_to_season(is_sample: Bool, page: PageId) {
+  wedding: WeddingId? = if is_sample == book.shows_sample { book.wedding.id } else { none }
+  router.push(pages.full_address(is_sample, wedding, page))
+}

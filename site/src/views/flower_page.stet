@@ -1,7 +1,6 @@
 // What stands around a flower's questions, and how its crop comes out, given the answers so far.
 import ../book
-import ../pages
-import ../rules/chapters { chapter_id }
+import ../pages { PageId }
 import ../rules/crops { Crop }
 import ../rules/days { short }
 import ../rules/flowers { Flower }
@@ -33,7 +32,9 @@ pub view CropReport(flower: Flower, is_answered: Bool) {
   } else {
     <p class="plate aside">
       "The seasons can be drawn once you’ve given your dates, frosts and beds. "
-      <a href={pages.address(book.unfinished.first()?.id else "")}>"Go to those questions"</a>
+      if book.unfinished.first() is some(chapter) {
+        <a href={pages.address(:chapter(chapter.id))}>"Go to those questions"</a>
+      }
     </p>
   }
 }
@@ -89,7 +90,7 @@ pub view Portrait(flower: Flower) {
       "{flower.habit.label}, {flower.color.name} and {flower.hardiness.label.lower_ascii()}."
       if book.plan?.request_with(flower.id)?.crop.flower is some(wanted)
           and wanted.id != flower.id {
-        " It stands in for " <a href={pages.address(chapter_id(wanted))}>{wanted.name}</a> "."
+        " It stands in for " <a href={pages.address(PageId.of_flower(wanted))}>{wanted.name}</a> "."
       }
     </p>
   </div>

@@ -1,8 +1,8 @@
 import icons { Icon }
-import ../pages
+import ../pages { PageId }
 
 // One page of the book, with its heading and the links to the pages on either side.
-pub view Leaf(id: Str, rubric: Str, title: Str, is_finished: Bool = true, children: view()) {
+pub view Leaf(page: PageId, rubric: Str, title: Str, is_finished: Bool = true, children: view()) {
   <title>"{title} · Flowers for a Fixed Date"</title>
   <article class="book-leaf">
     <header>
@@ -11,13 +11,18 @@ pub view Leaf(id: Str, rubric: Str, title: Str, is_finished: Bool = true, childr
     </header>
     children()
     <footer class="screen-only">
-      if pages.neighbor(id, -1) is some(previous) {
-        <a class="button ghost" href={pages.address(previous.id)}>
+      if pages.neighbor(page, -1) is some(previous) {
+        <a class="button ghost" href={pages.address(previous.page)}>
           <Icon name={icons.arrow_left}/>"Back"
         </a>
       }
-      if pages.neighbor(id, 1) is some(next) {
-        <a id="next-page" class="button" class.primary={is_finished} href={pages.address(next.id)}>
+      if pages.neighbor(page, 1) is some(next) {
+        <a
+          id="next-page"
+          class="button"
+          class.primary={is_finished}
+          href={pages.address(next.page)}
+        >
           "Next: {next.title}"<Icon name={icons.arrow_right}/>
         </a>
       }

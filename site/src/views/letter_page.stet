@@ -1,8 +1,7 @@
 import icons { Icon }
 import widgets/toasts
 import ../book
-import ../pages
-import ../rules/chapters { chapter_id }
+import ../pages { PageId }
 import ../rules/letter { in_stems, signed_letter }
 import ../rules/plans { Plan }
 import ./days_gone_by { DaysGoneBy }
@@ -19,7 +18,7 @@ pub view LetterPage(plan: Plan) {
       "Before you send it, you might find more stems for "
       for at, flower in @lacking {
         if at > 0 { ", " }
-        <a href={pages.address(chapter_id(flower))}>{flower.name}</a>
+        <a href={pages.address(PageId.of_flower(flower))}>{flower.name}</a>
       }
       "."
     </p>

@@ -2,10 +2,11 @@
 import fields
 import icons { Icon }
 import page
+import router
 import extra/data_table { column }
 import widgets/dialog
 import ../book
-import ../pages
+import ../pages { PageId }
 import ../rules/days { long }
 import ../rules/diary { Turn, WeddingId }
 import ../rules/letter { in_stems }
@@ -36,7 +37,7 @@ pub view SeasonPage() {
   ]
   live table = data_table.table(@lines, line => line.id, @columns, is_paged: false)
 
-  <Leaf id="season" rubric="In booking order" title="The season">
+  <Leaf page={:season} rubric="In booking order" title="The season">
     <p class="aside">
       "The first booked is the first served. A later wedding cuts what it can from earlier plantings, "
       "and gets the ground that’s left."
@@ -45,9 +46,7 @@ pub view SeasonPage() {
       view cell(line, field) {
         match field {
           "couple" => {
-            <a href={pages.address_in(line.id, "wedding")} aria-label="Open {line.couple}">
-              {line.couple}
-            </a>
+            <a href={first_page_of(line.id)} aria-label="Open {line.couple}">{line.couple}</a>
             if line.id == book.wedding.id { <small>" open"</small> }
           }
           "stems" => {
@@ -74,10 +73,14 @@ pub view SeasonPage() {
   </Leaf>
 }
 
+fn first_page_of(id: WeddingId) -> Href {
+  pages.full_address(book.shows_sample, id, PageId.of_part(:wedding))
+}
+
 fn add() {
   id = page.uuid()
   book.add_wedding(id)
-  pages.turn_to_in(id, "wedding")
+  router.push(first_page_of(id))
 }
 
 fn warning_for(id: WeddingId) -> Text {

@@ -1,6 +1,6 @@
 // The prompt under a crop that falls short: what's wrong, and what she might do about it.
 import ../book
-import ../pages
+import ../pages { PageId }
 import ../rules/changes { Change }
 import ../rules/chapters { chapter_id }
 import ../rules/crops { Crop }
@@ -109,7 +109,7 @@ view ChosenSubstitute(wanted: Flower, chosen: Crop) {
   <div class="chosen-substitute">
     <Sprig flower={chosen.flower}/>
     <p>
-      <a href={pages.address(chapter_id(chosen.flower))}>{chosen.flower.name}</a>
+      <a href={pages.address(PageId.of_flower(chosen.flower))}>{chosen.flower.name}</a>
       if book.unfinished.any(chapter => chapter.id == chapter_id(chosen.flower)) {
         " will stand in. Its chapter is next."
       } else {
