@@ -56,7 +56,8 @@ fn change_diary(change: pure fn(edit Diary)) {
   if @shows_sample { @sample_slot.change(change) } else { @own_slot.change(change) }
 }
 
-pub fn answer(question: Question, given: Answer) {
+// Giving none takes her answer back.
+pub fn answer(question: Question, given: read Answer?) {
   id = @wedding.id
   change_diary(it => it.write(id, question, given))
 }

@@ -52,7 +52,7 @@ pub fn Diary.notebook(self, turn: Turn) -> Notebook {
 }
 
 // Another tab may have removed the wedding, and then its own answers have nowhere to go.
-pub fn Diary.write(edit self, id: Str, question: Question, answer: Answer) {
+pub fn Diary.write(edit self, id: Str, question: Question, answer: read Answer?) {
   claim if not question.topic.is_the_farms() {
     @agrees_with(old self, old @turn_of(id) else @size())
   }

@@ -18,14 +18,18 @@ fn entry_for(question: Question) -> Entry {
   Entry { topic: question.topic, flower: question.flower?.id }
 }
 
-pub fn Notebook.write(edit self, question: Question, answer: Answer) {
+// With no answer, it leaves the question as if she had never answered it.
+pub fn Notebook.write(edit self, question: Question, answer: read Answer?) {
   claim @answers.get(entry_for(question)) == answer
   claim (old self).differs_only_at(self, question)
   claim every entry, earlier in old @answers {
     entry == entry_for(question) or @answers.get(entry) == earlier
   }
 
-  @answers[entry_for(question)] = answer
+  match answer {
+    some(given) => @answers[entry_for(question)] = given
+    none => _ = @answers.swap_remove(entry_for(question))
+  }
 }
 
 // The notebook as it would be after this answer.

@@ -37,8 +37,8 @@ pub view WordsField(first: Str, on.keep: Answer, on.finish: Answer) {
   </form>
 }
 
-// If a slip takes back the only date that she has given, it sends `:no`, which doesn't count.
-pub view DateField(given: FarmDate?, suggested: FarmDate?, on.keep: Answer, on.finish: Answer) {
+// If a slip takes back the only date that she has given, it keeps none.
+pub view DateField(given: FarmDate?, suggested: FarmDate?, on.keep: Answer?, on.finish: Answer) {
   live shown: FarmDate? = if given is none { suggested } else { given }
 
   <form on.submit={if @shown is some(date) { on.finish(:date(date)) }}>
@@ -48,7 +48,7 @@ pub view DateField(given: FarmDate?, suggested: FarmDate?, on.keep: Answer, on.f
       required
       first={given}
       suggested={suggested}
-      on.keep={on.keep(if value is some(date) { :date(date) } else { :no })}
+      on.keep={on.keep(value.map(date => Answer.date(date)))}
     />
     <NextButton/>
   </form>

@@ -149,3 +149,13 @@ test "a slip after emptying the field doesn't free the bed" {
   if each(false, true) { tab.reload() } else { go_to(tab, "Bed lengths") }
   expect tab.texts(css(".bed small")) == ["0 of 100 feet used, free from Jul 15"]
 }
+
+test "a slip in the first date that she gives leaves nothing saved for it" {
+  diary = season_of([], [ann.filter(((_, topic, _)) => topic != :wedding_date)])
+  tab = open_season(diary, "Ann", "The wedding")
+  type_over(tab, css("#answer"), "09182027")
+  expect saved_date(tab, :wedding_date) == FarmDate.of(date_of(day_of(2027, 9, 18)))
+
+  tab.press("backspace")
+  expect saved_wedding(tab) == diary.notebook(0) and tab.is_focused(css("#answer"))
+}

@@ -14,7 +14,7 @@ pub view Interview(chapter: Chapter, edit chosen: Topic?) {
   live open = chapter.questions.first_where(it => it.topic == @chosen)?.topic
     else chapter.unanswered.first()?.topic
 
-  fn keep(question: Question, answer: Answer) {
+  fn keep(question: Question, answer: Answer?) {
     @chosen = question.topic
     book.answer(question, answer)
   }
@@ -71,7 +71,7 @@ view ClosedQuestion(question: Question, on.open) {
   </button>
 }
 
-view OpenQuestion(question: Question, on.keep: Answer, on.finish: Answer) {
+view OpenQuestion(question: Question, on.keep: Answer?, on.finish: Answer) {
   live words = wording_of(question)
   live given = book.answers.counted(question)
   var in_field = @given
@@ -116,7 +116,7 @@ view OpenQuestion(question: Question, on.keep: Answer, on.finish: Answer) {
       given={@given}
       key={@fresh_starts}
       on.keep={
-        @in_field = if question.topic.takes(value) { value } else { none }
+        @in_field = value
         @is_typing = false
         on.keep(value)
       }
@@ -125,7 +125,7 @@ view OpenQuestion(question: Question, on.keep: Answer, on.finish: Answer) {
   </section>
 }
 
-view Field(question: Question, given: Answer?, on.keep: Answer, on.finish: Answer) {
+view Field(question: Question, given: Answer?, on.keep: Answer?, on.finish: Answer) {
   match question.topic.kind {
     :yes_or_no => <Choices
       question={question}

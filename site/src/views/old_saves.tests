@@ -31,3 +31,13 @@ test "a wedding from before there were seasons opens, and takes a new answer" {
   tab.reload()
   expect tab.texts(css(".figures dd")) == ["Jun 11", "140", "27 feet"]
 }
+
+test "a date that an earlier page took back by saving \"no\" is still unanswered" {
+  tab = open_saved_text(before_seasons.replace(`{"date":"2027-09-18"}`, `"no"`))
+  tab.click("Go on with my wedding")
+  expect tab.texts(css("#prompt")) == ["When is the wedding?"] and tab.value(css("#answer")) == ""
+
+  fill_in(tab, "2027-09-18")
+  go_to(tab, "The letter")
+  expect tab.texts(css(".letter li")) == ["Zinnia, apricot 80 stems"]
+}
