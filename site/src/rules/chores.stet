@@ -5,10 +5,9 @@ import ./days { Day, short }
 import ./diary { Turn }
 import ./flowers { Flower }
 import ./growing { Sowing }
-import ./letter { in_stems }
+import ./phrases { Unit, in_stems }
 import ./plans { Plan }
 import ./plantings { Planting }
-import ./questions { Unit }
 
 part proofs/chores
 

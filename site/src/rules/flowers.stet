@@ -26,9 +26,7 @@ pub table Stock | singular: Str {
   plants        | "plant"
 }
 
-pub fn Stock.counting(self, count: Int) -> Text {
-  "{count.with_commas()} {if count == 1 { @singular } else { @name }}"
-}
+pub fn Stock.counting(self, count: Int) -> Text { count.with_noun(@singular, @name) }
 
 // The shape only decides how a flower is drawn.
 pub type Shape = daisy | pompon | cup | spike | umbel | leaf

@@ -5,8 +5,9 @@ import ./farm { words_for }
 import ./flowers { Flower, FlowerId }
 import ./harvest { has_in_every_year }
 import ./notebook { Notebook, a_chapter_is_left_alone }
+import ./phrases { Unit, in_stems }
 import ./plans { Plan, Request, only_these_answers_matter }
-import ./questions { Answer, Question, Topic, Unit, about }
+import ./questions { Answer, Question, Topic, about }
 
 part proofs/letter
 
@@ -93,8 +94,6 @@ pub fn Letter.of(plan: Plan, couple: Str, grower: Str) -> Letter {
 pub fn signed_letter(plan: Plan, notebook: Notebook) -> Letter {
   Letter.of(plan, words_for(notebook, :couple) else "", words_for(notebook, :grower) else "")
 }
-
-pub fn in_stems(count: Int) -> Text { Unit.stems.counting(count) }
 
 // What the couple are told about a flower that they can't have in full.
 fn regret(request: Request) -> Text? {

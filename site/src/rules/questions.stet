@@ -3,21 +3,7 @@ import json { Json }
 import time
 import ./days { Yearly }
 import ./flowers { Flower, FlowerId }
-
-pub table Unit | one: Str  | many: Str {
-  days         | "day"     | "days"
-  feet         | "foot"    | "feet"
-  inches       | "inch"    | "inches"
-  percent      | "percent" | "percent"
-  stems        | "stem"    | "stems"
-  sowings      | "sowing"  | "sowings"
-  years        | "year"    | "years"
-  plants       | "plant"   | "plants"
-}
-
-pub fn Unit.counting(self, count: Int) -> Text {
-  "{count.with_commas()} {if count == 1 { @one } else { @many }}"
-}
+import ./phrases { Unit }
 
 // `usual` is what the page suggests, and what it assumes until the question is answered.
 pub type Kind =

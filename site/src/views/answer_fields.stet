@@ -1,7 +1,8 @@
 // The fields that take an answer. Each sends `on.keep` when it holds a whole answer, so that the
 // figures follow it and turning the page loses nothing, and `on.finish` when she moves on.
 import ../rules/days { Yearly, days_in_month, month_names }
-import ../rules/questions { Answer, FarmDate, Question, Unit }
+import ../rules/phrases { Unit }
+import ../rules/questions { Answer, FarmDate, Question }
 import ./date_input { DateInput }
 import ./wording { in_words }
 

@@ -3,8 +3,8 @@ import ../book
 import ../rules/beds { Layout }
 import ../rules/days { Day, short }
 import ../rules/farm { always }
+import ../rules/phrases { Unit }
 import ../rules/plots { Plot }
-import ../rules/questions { Unit }
 
 // With a `day`, only what's in the ground then is filled in, and it's green until it flowers.
 pub view BedMap(layout: Layout, plots: [Plot], day: Day? = none) {

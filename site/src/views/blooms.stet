@@ -4,8 +4,7 @@ import ../rules/crops { Crop }
 import ../rules/days { Span, short }
 import ../rules/flowers { Flower }
 import ../rules/harvest { Bloom, Harvest, Pace }
-import ../rules/letter { in_stems }
-import ../rules/questions { Unit }
+import ../rules/phrases { Unit, in_stems }
 import ../rules/sharing { Hold }
 import ../rules/troubles { lull_in }
 import ./timeline { Band, Timeline, Track, range_around }
@@ -73,8 +72,7 @@ pub view Sources(crop: Crop, range: Span) {
 }
 
 fn holding(hold: Hold) -> Text {
-  (held, free) = (hold.held, hold.free)
-  "holding {held.with_commas()} of {free.plants.with_commas()} free {if free.plants == 1 { "plant" } else { "plants" }}"
+  "holding {hold.held.with_commas()} of {hold.free.plants.with_noun("free plant")}"
 }
 
 view Paces(flower: Flower, harvest: Harvest, range: Span) {

@@ -1,6 +1,6 @@
 // Every crop's three paces, on one timeline.
 import ../pages { PageId }
-import ../rules/letter { in_stems }
+import ../rules/phrases { in_stems }
 import ../rules/plans { Plan }
 import ./blooms { Lull, Sources, all_bands }
 import ./drawings { Sprig }

@@ -6,9 +6,10 @@ import ../rules/days { long }
 import ../rules/farm { beds_in, day_for, frost_free_days, words_for }
 import ../rules/flowers { Flower }
 import ../rules/harvest { Pace }
+import ../rules/phrases { Unit }
 import ../rules/plans { requested_flowers }
 import ../rules/plots { plots_in }
-import ../rules/questions { Question, Unit }
+import ../rules/questions { Question }
 import ./bed_map { BedMap }
 import ./days_gone_by { DaysGoneBy }
 import ./drawings { Bouquet }

@@ -5,9 +5,10 @@ import ../rules/crops { Crop }
 import ../rules/days { short }
 import ../rules/flowers { Flower }
 import ../rules/overdue { overdue_starts }
+import ../rules/phrases { Unit, in_a_list }
 import ../rules/plans { crops_in }
 import ../rules/plantings { Planting }
-import ../rules/questions { Unit, about }
+import ../rules/questions { about }
 import ../rules/sharing { holders }
 import ./blooms { BloomFigure, Lull }
 import ./days_gone_by { DaysGoneBy }
@@ -72,12 +73,7 @@ view Held(crop: Crop) {
   if couples.is_empty() { return }
 
   <p class="caution held">
-    for at, couple in couples key at {
-      if at > 0 {
-        if at + 1 < couples.size { ", " } else { " and " }
-      }
-      "{couple}’s"
-    }
+    {in_a_list(couples.map(couple => Text("{couple}’s")))}
     if couples.size == 1 { " wedding holds" } else { " weddings hold" }
     " plants that would have given more."
   </p>

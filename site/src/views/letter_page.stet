@@ -2,7 +2,8 @@ import icons { Icon }
 import widgets/toasts
 import ../book
 import ../pages { PageId }
-import ../rules/letter { in_stems, signed_letter }
+import ../rules/letter { signed_letter }
+import ../rules/phrases { in_stems }
 import ../rules/plans { Plan }
 import ./days_gone_by { DaysGoneBy }
 import ./drawings { Bouquet, Sprig }

@@ -9,7 +9,7 @@ import ../book
 import ../pages { PageId }
 import ../rules/days { long }
 import ../rules/diary { Turn, WeddingId }
-import ../rules/letter { in_stems }
+import ../rules/phrases { in_a_list, in_stems }
 import ../rules/weddings { Wedding }
 import ./leaf { Leaf }
 
@@ -84,11 +84,10 @@ fn add() {
 }
 
 fn warning_for(id: WeddingId) -> Text {
-  var names =
+  names =
     book.upsets_if_removed(id).map(it => "{book.weddings[it.turn].couple}’s {it.flower.name}")
-  last = names.pop() else return ""
-  named = if names.is_empty() { last } else { "{names.join(", ")} and {last}" }
-  "That would change what was to be sown or planted out before today, for {named}. "
+  if names.is_empty() { return "" }
+  "That would change what was to be sown or planted out before today, for {in_a_list(names)}. "
     + "These would no longer match what you’ve done. Keeping the wedding leaves them as they are. "
 }
 

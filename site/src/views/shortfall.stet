@@ -6,10 +6,10 @@ import ../rules/chapters { chapter_id }
 import ../rules/crops { Crop }
 import ../rules/days { short }
 import ../rules/flowers { Flower }
-import ../rules/letter { in_stems }
 import ../rules/offers { substitutes }
+import ../rules/phrases { Unit, in_stems }
 import ../rules/plans { Plan }
-import ../rules/questions { Answer, Unit, about }
+import ../rules/questions { Answer, about }
 import ../rules/remedies { remedies }
 import ../rules/troubles { Trouble, trouble_with }
 import ./drawings { Sprig }

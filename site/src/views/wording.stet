@@ -3,7 +3,8 @@ import ../book
 import ../rules/days
 import ../rules/flowers { days_in_a_bucket }
 import ../rules/growing { pinching_delay }
-import ../rules/questions { Answer, Question, Unit }
+import ../rules/phrases { Unit }
+import ../rules/questions { Answer, Question }
 
 // `label` stands beside the answer while the question is closed.
 pub data Wording { label: Text, prompt: Text, hint: Text }
