@@ -3,7 +3,7 @@ import ../rules/chores { Chore, season_chores }
 import ../rules/days { Day, date_of, long, month_name, weekday_name }
 import ../rules/diary { Turn }
 import ../rules/plans { Plan }
-import ./days_gone_by { DaysGoneBy }
+import ./days_gone_by { PlanGoneBy }
 import ./drawings { Sprig }
 
 // These are for a northern year, from January on.
@@ -27,11 +27,7 @@ pub view CalendarPage(plans: List<Plan>) {
   live wedding_days = List.filled_by(plans.size, turn => (plans[turn].farm.wedding, turn)).sorted()
 
   if plans.get(book.turn) is some(open) {
-    <DaysGoneBy
-      wedding={open.farm.wedding}
-      crops={open.crops()}
-      couple={book.couple_at(book.turn)}
-    />
+    <PlanGoneBy plan={open} couple={book.couple_at(book.turn)}/>
   }
   if @months.is_empty() {
     <p class="aside">"There’s nothing to sow until some stems can be promised."</p>

@@ -11,7 +11,7 @@ import ../rules/plans { requested_flowers }
 import ../rules/plots { plots_in }
 import ../rules/questions { Question }
 import ./bed_map { BedMap }
-import ./days_gone_by { DaysGoneBy }
+import ./days_gone_by { WeddingGoneBy, has_passed }
 import ./drawings { Bouquet }
 import ./timeline { Band, Timeline, Track, range_around }
 
@@ -28,13 +28,13 @@ pub view Invitation() {
     <p class="couple">{words_for(book.answers, :couple) else "two people in love"}</p>
     if day_for(book.answers, :wedding_date) is some(wedding) {
       <p>{long(wedding)}</p>
-      <DaysGoneBy wedding={wedding} crops={[]}/>
+      if has_passed(wedding) { <WeddingGoneBy wedding={wedding}/> }
       if day_for(book.answers, :start_date) is some(start) {
         if start >= wedding {
           <p class="caution">
             "Your sowing would start too late for this wedding. Check both dates."
           </p>
-        } else if book.today.day_number() <= wedding {
+        } else if not has_passed(wedding) {
           <figcaption>"You have {Unit.days.counting(wedding - start)} to grow them."</figcaption>
         }
       }

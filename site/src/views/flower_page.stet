@@ -4,14 +4,13 @@ import ../pages { PageId }
 import ../rules/crops { Crop }
 import ../rules/days { short }
 import ../rules/flowers { Flower }
-import ../rules/overdue { overdue_starts }
 import ../rules/phrases { Unit, in_a_list }
 import ../rules/plans { crops_in }
 import ../rules/plantings { Planting }
 import ../rules/questions { about }
 import ../rules/sharing { holders }
 import ./blooms { BloomFigure, Lull }
-import ./days_gone_by { DaysGoneBy }
+import ./days_gone_by { CropGoneBy }
 import ./drawings { Sprig }
 import ./wording { wording_of }
 
@@ -52,9 +51,7 @@ view Needs(planting: Planting, feet: Int) {
 
 // What the three paces' figures don't show.
 view Cautions(crop: Crop) {
-  if not overdue_starts([crop], book.today.day_number()).is_empty() {
-    <DaysGoneBy wedding={crop.wedding} crops={[crop]}/>
-  }
+  <CropGoneBy crop={crop}/>
   <Lull crop={crop}/>
   <Held crop={crop}/>
 

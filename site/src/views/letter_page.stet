@@ -5,7 +5,7 @@ import ../pages { PageId }
 import ../rules/letter { signed_letter }
 import ../rules/phrases { in_stems }
 import ../rules/plans { Plan }
-import ./days_gone_by { DaysGoneBy }
+import ./days_gone_by { PlanGoneBy }
 import ./drawings { Bouquet, Sprig }
 
 pub view LetterPage(plan: Plan) {
@@ -13,7 +13,7 @@ pub view LetterPage(plan: Plan) {
   live lacking =
     plan.requests.filter(request => request.shortfall() > 0).map(request => request.crop.flower)
 
-  <DaysGoneBy wedding={plan.farm.wedding} crops={plan.crops()}/>
+  <PlanGoneBy plan={plan}/>
   if not @lacking.is_empty() {
     <p class="caution screen-only">
       "Before you send it, you might find more stems for "
