@@ -68,7 +68,10 @@ pub fn shares_in(earlier: [Crop?], habit: Habit, own: Bloom, wanted: Amount) -> 
     some(crop) = found else continue
     some(planting) = crop.planting else continue
     (source, whole) = (Source.sown_for(planter), open_to(planting, habit, own) else continue)
-    hold = Hold(source, whole, free_plants(source, whole, earlier), missing)
+    free = free_plants(source, whole, earlier)
+    if free == 0 { continue }
+
+    hold = Hold(source, whole, free, missing)
     if hold.stems == 0 { continue }
 
     missing -= hold.stems
