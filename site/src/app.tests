@@ -1,4 +1,4 @@
-import test_tabs { css, open_tab }
+import test_tabs { BrowserTab, css, open_tab }
 import ./rules/catalog { original }
 import ./rules/flowers { Flower, Habit }
 import ./rules/generated { Setting, any_catalog }
@@ -101,6 +101,67 @@ test "a whole interview ends in a letter that her one bed can keep" {
   go_to(tab, "The letter")
   expect tab.texts(css(".letter li")) == ["Cosmos, white 32 stems"]
   expect tab.is_visible("You asked for 50 stems of Cosmos, and I can only be sure of 32.")
+}
+
+fn ask_for_zinnias(tab: BrowserTab, stems: Str) {
+  go_to(tab, "The couple’s wishes")
+  tab.click(css(".gallery button", text: "Zinnia"))
+  tab.click("Next: Zinnia")
+  fill_in(tab, stems)
+  for answer in ["No", "Twice a week"] { tab.click(answer) }
+}
+
+test "the README's example goes just as it's shown" {
+  set_time_limit(3m)
+  tab = open_tab("/")
+  tab.click("Begin the interview")
+  for answer in ["Ann", "2027-09-18", "2027-02-01", "Hazel"] { fill_in(tab, answer) }
+  tab.click("Next: Frosts and losses")
+  for (month, day) in [("May", "5"), ("October", "10")] {
+    tab.type("Month", month)
+    tab.type("Day", day)
+    tab.click("Next")
+  }
+
+  for answer in ["7", "20"] { fill_in(tab, answer) }
+  tab.click("Next: Free beds")
+  tab.type("Feet long, bed 1", "200")
+  tab.click("Next")
+  fill_in(tab, "36")
+  tab.click("Next: Cooler and tunnel")
+  for _ in 0..2 { tab.click("No") }
+  ask_for_zinnias(tab, "80")
+  expect tab.texts(css(".verdict")) == ["You can promise 80 of 80 stems"]
+
+  go_to(tab, "The letter")
+  expect tab.texts(css(".letter li")) == ["Zinnia, apricot 80 stems"]
+  go_to(tab, "Seed order")
+  expect tab.texts(css("tbody strong")) == ["330 seeds"]
+  go_to(tab, "Bed lengths")
+  expect tab.texts(css("tbody td:last-child")) == ["Oct 17"]
+  go_to(tab, "Sowing calendar")
+  expect tab.texts(css(".month h2, .chore")) == [
+    "June 2027",
+    "Fri 11 Start indoors Zinnia 330 seeds",
+    "July 2027",
+    "Fri 2 Plant out Zinnia 280 plants in Bed 1, 0–53 ft",
+    "August 2027",
+    "Fri 20 Start picking Zinnia twice a week, from when the first ones open",
+    "September 2027",
+    "Thu 16 Cut Zinnia daily through Sep 17, into water, for 80 stems",
+  ]
+
+  go_to(tab, "The season")
+  tab.click("Add a wedding")
+  for answer in ["Bea", "2027-09-11", "2027-02-01"] { fill_in(tab, answer) }
+  ask_for_zinnias(tab, "120")
+  expect tab.texts(css(".source, .figures dd")) == [
+    "80 stems from Ann’s planting, holding 280 of 280 free plants",
+    "40 stems from this wedding’s own planting",
+    "Jun 4",
+    "140",
+    "27 feet",
+  ]
 }
 
 test "she's told if her saved answers can't be read" {
