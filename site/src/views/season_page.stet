@@ -84,8 +84,7 @@ fn add() {
 }
 
 fn warning_for(id: WeddingId) -> Text {
-  names =
-    book.upsets_if_removed(id).map(it => "{book.weddings[it.turn].couple}’s {it.flower.name}")
+  names = book.upsets_if_removed(id).map(it => "{book.weddings[it.turn].couple}’s {it.flower.name}")
   if names.is_empty() { return "" }
   "That would change what was to be sown or planted out before today, for {in_a_list(names)}. "
     + "These would no longer match what you’ve done. Keeping the wedding leaves them as they are. "
